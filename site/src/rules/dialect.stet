@@ -1,0 +1,24 @@
+// The ways in which a delimited file may have been written.
+
+pub table Separator | byte: u8 | noun: Str   | glyph: Str {
+  comma             | ','      | "comma"     | ","
+  semicolon         | ';'      | "semicolon" | ";"
+  tab               | '\t'     | "tab"       | "⇥"
+  pipe              | '|'      | "pipe"      | "|"
+}
+
+// A quote mark together with a way to escape it. The more usual styles come first.
+pub table Style      | quote: u8? | has_backslash: Bool | label: Str {
+  double             | '"'        | false               | `"double quotes", escaped as ""`
+  double_backslash   | '"'        | true                | `"double quotes", escaped as \"`
+  unquoted           | none       | false               | "no quotes, no escapes"
+  unquoted_backslash | none       | true                | `no quotes, \ escapes`
+  single             | '\''       | false               | "'single quotes', escaped as ''"
+  single_backslash   | '\''       | true                | `'single quotes', escaped as \'`
+}
+
+pub data Dialect { separator: Separator = :comma, style: Style = :double }
+
+pub fn all_dialects() -> List<Dialect> {
+  Separator.all.flat_map(separator => Style.all.map(style => Dialect { separator, style }))
+}

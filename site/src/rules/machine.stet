@@ -1,0 +1,38 @@
+// The state machine that says what each byte of a file means. It's as forgiving as a spreadsheet
+// or Python's csv module, so that a damaged file can be followed to its end.
+import ./dialect { Dialect }
+import ./lines { ends_line }
+
+// `half_break` is the CR of a CR LF. A quote is a `doubling_quote` if two of them stand for one.
+pub type Symbol = separator | line_break | half_break | quote | doubling_quote | backslash | other
+
+pub type State = between | bare | bare_escape | quoted | quoted_escape | closed
+
+pub fn symbol_at(bytes: [u8], dialect: Dialect, at: Size) -> Symbol {
+  require at < bytes.size
+
+  byte = bytes[at]
+  if byte == dialect.separator.byte { return :separator }
+  if byte is '\n' | '\r' {
+    return if ends_line(bytes, at) { :line_break } else { :half_break }
+  }
+
+  if byte == '\\' and dialect.style.has_backslash { return :backslash }
+  if dialect.style.quote != byte { return :other }
+  if dialect.style.has_backslash { :quote } else { :doubling_quote }
+}
+
+pub table step(state: State, symbol: Symbol) -> State {
+  :between       | :half_break               => :bare
+  _              | :half_break               => state
+  :bare_escape   | _                         => :bare
+  :quoted_escape | _                         => :quoted
+  :quoted        | :backslash                => :quoted_escape
+  :quoted        | :quote or :doubling_quote => :closed
+  :quoted        | _                         => :quoted
+  _              | :separator or :line_break => :between
+  :between       | :quote or :doubling_quote => :quoted
+  :closed        | :doubling_quote           => :quoted
+  _              | :backslash                => :bare_escape
+  _              | _                         => :bare
+}
