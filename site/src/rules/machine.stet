@@ -36,3 +36,29 @@ pub table step(state: State, symbol: Symbol) -> State {
   _              | :backslash                => :bare_escape
   _              | _                         => :bare
 }
+
+// The state once the first `count` bytes have been read.
+pub spec fn state_after(bytes: [u8], dialect: Dialect, count: Int) -> State {
+  if not (0 < count <= bytes.size) { return :between }
+  step(state_after(bytes, dialect, count - 1), symbol_at(bytes, dialect, count - 1))
+}
+
+// Whether the byte at `at` is a separator or a line break that's neither quoted nor escaped.
+pub spec fn ends_field(bytes: [u8], dialect: Dialect, at: Int) -> Bool {
+  0 <= at < bytes.size and state_after(bytes, dialect, at + 1) is :between
+}
+
+pub spec fn ends_record(bytes: [u8], dialect: Dialect, at: Int) -> Bool {
+  ends_field(bytes, dialect, at) and ends_line(bytes, at)
+}
+
+spec fn separators_before(bytes: [u8], dialect: Dialect, end: Int) -> Int {
+  if end <= 0 { return 0 }
+  separates = ends_field(bytes, dialect, end - 1) and bytes[end - 1] == dialect.separator.byte
+  separators_before(bytes, dialect, end - 1) + (if separates { 1 } else { 0 })
+}
+
+// How many separators from `start` up to `end` are neither quoted nor escaped.
+pub spec fn separators_in(bytes: [u8], dialect: Dialect, start: Int, end: Int) -> Int {
+  separators_before(bytes, dialect, end) - separators_before(bytes, dialect, start)
+}

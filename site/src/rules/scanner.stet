@@ -1,6 +1,6 @@
 // Splits bytes into fields and records.
 import ./dialect { Dialect }
-import ./machine { State, step, symbol_at }
+import ./machine { State, ends_field, ends_record, separators_in, state_after, step, symbol_at }
 
 // How a field uses quotes. A `loose` quote is in a field that didn't begin with one, and a field
 // that's `closed_early` has more text after its closing quote.
@@ -14,11 +14,40 @@ pub fn Field.is_misquoted(self) -> Bool { @quoting is :closed_early(_) | :unclos
 
 pub fn Field.opens_quote(self) -> Bool { @quoting is :quoted or @is_misquoted() }
 
+// Whether a field stops at the first place that it can, and is last unless that's a separator.
+spec fn is_field(bytes: [u8], dialect: Dialect, field: Field) -> Bool {
+  stop = field.next - 1
+  (every at in field.start..stop { not ends_field(bytes, dialect, at) })
+    and separators_in(bytes, dialect, field.start, field.next)
+      == (if field.is_last { 0 } else { 1 })
+    and if field.is_last {
+      field.next == bytes.size or ends_record(bytes, dialect, stop)
+    } else {
+      ends_field(bytes, dialect, stop) and not ends_record(bytes, dialect, stop)
+    }
+}
+
+// Whether the bytes from `start` up to `end` are just one record.
+pub spec fn is_record(bytes: [u8], dialect: Dialect, start: Int, end: Int) -> Bool {
+  (every at in start..end - 1 { not ends_record(bytes, dialect, at) })
+    and (end == bytes.size or ends_record(bytes, dialect, end - 1))
+}
+
 fn read_field(bytes: [u8], dialect: Dialect, start: Size) -> Field {
   require start <= bytes.size
+  claim result.start == start <= result.end <= result.next <= bytes.size
+  claim start < result.next or (start == bytes.size and result.is_last)
+  claim if state_after(bytes, dialect, start) is :between { is_field(bytes, dialect, result) }
 
   var state = State.between, flaw: Quoting? = none, end = start
   for at in start..bytes.size {
+    invariant start <= end <= at
+    invariant if state_after(bytes, dialect, start) is :between {
+      state == state_after(bytes, dialect, at)
+        and separators_in(bytes, dialect, start, at) == 0
+        and every earlier in start..at { not ends_field(bytes, dialect, earlier) }
+    }
+
     symbol = symbol_at(bytes, dialect, at)
     after = step(state, symbol)
     if after is :between {
@@ -49,9 +78,23 @@ fn quoting_at_end(state: State, flaw: Quoting?) -> Quoting {
 // The fields of the record that begins at `start`. The last one's `next` is where it ends.
 pub fn read_fields(bytes: [u8], dialect: Dialect, start: Size) -> List<Field> {
   require start <= bytes.size
+  claim not result.is_empty() and result[0].start == start
+  spec end = result[result.size - 1].next
+  claim end <= bytes.size and (start < end or start == bytes.size)
+  claim if state_after(bytes, dialect, start) is :between {
+    is_record(bytes, dialect, start, end)
+      and result.size == separators_in(bytes, dialect, start, end) + 1
+  }
 
   var fields = List<Field>(), at = start
   loop {
+    invariant start <= at <= bytes.size and (fields.first()?.start else at) == start
+    invariant if state_after(bytes, dialect, start) is :between {
+      state_after(bytes, dialect, at) is :between
+        and fields.size == separators_in(bytes, dialect, start, at)
+        and every earlier in start..at { not ends_record(bytes, dialect, earlier) }
+    }
+
     field = read_field(bytes, dialect, at)
     fields.push(field)
     if field.is_last { return fields }
@@ -83,9 +126,31 @@ fn worst_quotes(fields: [Field]) -> Quotes {
   if fields.any(field => field.quoting is :loose(_)) { :loose } else { :sound }
 }
 
+// Whether the records follow one another from the first byte up to `end`, with nothing left out.
+pub spec fn cover(records: [Record], end: Int) -> Bool {
+  (records.first()?.start else 0) == 0
+    and (records.last()?.end else 0) == end
+    and (every record in records { record.start < record.end <= end })
+    and every i in 1..records.size { records[i].start == records[i - 1].end }
+}
+
+// A record has one more field than it has separators, so a short one is never padded.
+pub spec fn is_read_right(bytes: [u8], dialect: Dialect, record: Record) -> Bool {
+  (record.start == 0 or ends_record(bytes, dialect, record.start - 1))
+    and is_record(bytes, dialect, record.start, record.end)
+    and record.field_count == separators_in(bytes, dialect, record.start, record.end) + 1
+}
+
 pub fn read_records(bytes: [u8], dialect: Dialect) -> List<Record> {
+  claim cover(result, bytes.size)
+  claim every record in result { is_read_right(bytes, dialect, record) }
+
   var records = List<Record>(), at: Size = 0
   while at < bytes.size {
+    invariant at <= bytes.size and cover(records, at)
+    invariant at == 0 or at == bytes.size or ends_record(bytes, dialect, at - 1)
+    invariant every record in records { is_read_right(bytes, dialect, record) }
+
     record = record_of(read_fields(bytes, dialect, at))
     records.push(record)
     at = record.end

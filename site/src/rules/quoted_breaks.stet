@@ -1,0 +1,55 @@
+// Proves that a line break inside a properly quoted field never starts a new record. "Properly
+// quoted" is defined here from the bytes, so that it can't share a mistake with the state machine.
+import ./dialect { Dialect, Style }
+import ./machine { ends_field, state_after }
+import ./scanner { read_records }
+
+// Whether every quote mark from `start` up to `end` is escaped, and no escape is left hanging.
+spec fn is_escaped(bytes: [u8], style: Style, start: Int, end: Int) -> Bool {
+  decreases end - start
+
+  if not (0 <= start < end <= bytes.size) { return start == end }
+  if style.has_backslash and bytes[start] == '\\' {
+    return start + 2 <= end and is_escaped(bytes, style, start + 2, end)
+  }
+
+  if style.quote != bytes[start] { return is_escaped(bytes, style, start + 1, end) }
+  not style.has_backslash
+    and start + 2 <= end
+    and style.quote == bytes[start + 1]
+    and is_escaped(bytes, style, start + 2, end)
+}
+
+// A field begins with a quote at `open`, and every quote after it is escaped until `close`.
+pub proof fn no_record_starts_inside_quotes(
+  bytes: [u8],
+  dialect: Dialect,
+  open: Size,
+  close: Size,
+) {
+  require open < close < bytes.size
+  require open == 0 or ends_field(bytes, dialect, open - 1)
+  require dialect.style.quote == bytes[open] and is_escaped(bytes, dialect.style, open + 1, close)
+  claim every record in read_records(bytes, dialect) { not (open < record.start <= close) }
+
+  stays_quoted(bytes, dialect, open + 1, close)
+}
+
+proof fn stays_quoted(bytes: [u8], dialect: Dialect, start: Size, end: Size) {
+  require start <= end <= bytes.size and is_escaped(bytes, dialect.style, start, end)
+
+  // A backslash before a CR LF is still waiting when the LF comes.
+  spec state = state_after(bytes, dialect, start)
+
+  require state is :quoted or (state is :quoted_escape and bytes.get(start) == '\n')
+
+  claim every at in start..end { not ends_field(bytes, dialect, at) }
+
+  decreases end - start
+
+  if start < end {
+    is_pair =
+      dialect.style.quote == bytes[start] or (dialect.style.has_backslash and bytes[start] == '\\')
+    stays_quoted(bytes, dialect, start + (if is_pair { 2 } else { 1 }), end)
+  }
+}
