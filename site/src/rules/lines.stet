@@ -1,6 +1,46 @@
 // Physical lines, as a text editor counts them. Quotes make no difference here.
 
+const break_bytes = ascii_set("\r\n")
+
 // Whether the byte at `at` is the last of a line break, which is LF, CR LF or a CR by itself.
 pub fn ends_line(bytes: [u8], at: Size) -> Bool {
   bytes.get(at) == '\n' or (bytes.get(at) == '\r' and bytes.get(at + 1) != '\n')
+}
+
+pub spec fn breaks_before(bytes: [u8], end: Int) -> Int {
+  if not (0 < end <= bytes.size) { return 0 }
+  breaks_before(bytes, end - 1) + (if ends_line(bytes, end - 1) { 1 } else { 0 })
+}
+
+// Whether `starts` has the offset of every line up to `end`, in order.
+pub spec fn are_line_starts(starts: [Size], bytes: [u8], end: Int) -> Bool {
+  starts.size == breaks_before(bytes, end) + 1 and every at in 0..=end {
+    0 <= breaks_before(bytes, at) < starts.size
+      and every line, start in starts { (start <= at) == (line <= breaks_before(bytes, at)) }
+  }
+}
+
+// If the file ends with a line break, the last of these is its size.
+pub fn line_starts(bytes: [u8]) -> List<Size> {
+  claim are_line_starts(result, bytes, bytes.size)
+
+  var starts: List<Size> = [0]
+  for at in 0..bytes.size {
+    invariant are_line_starts(starts, bytes, at)
+
+    if ends_line(bytes, at) { starts.push(at + 1) }
+  }
+
+  starts
+}
+
+// Where the text of the line that has `from` ends, before its line break.
+pub fn text_end(bytes: [u8], from: Size) -> Size {
+  from + bytes[from..].find_in_or_end(break_bytes)
+}
+
+// Where the line after the one that has `from` starts, or else the end of the file.
+pub fn next_line(bytes: [u8], from: Size) -> Size {
+  end = text_end(bytes, from)
+  if end == bytes.size { end } else if ends_line(bytes, end) { end + 1 } else { end + 2 }
 }

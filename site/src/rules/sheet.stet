@@ -1,0 +1,82 @@
+// A whole file as one dialect reads it, indexed by record and by physical line.
+import ./dialect { Dialect }
+import ./encoding { decode }
+import ./lines { are_line_starts, breaks_before }
+import ./scanner { Field, Record, cover, is_read_right, read_fields, read_records }
+
+// A runaway quote can make a record of megabytes, which is too slow to scan again for each line
+// that's drawn. So the fields of a record of more than this many bytes are kept.
+const long_record = 2000
+
+pub type Sheet {
+  pub readonly bytes: List<u8>,
+  pub readonly dialect: Dialect,
+  pub readonly records: List<Record>,
+  pub readonly line_starts: List<Size>,
+  kept_fields: Map<Int, List<Field>>,
+}
+  claim cover(@records, @bytes.size)
+  claim every record in @records { is_read_right(@bytes, @dialect, record) }
+  claim are_line_starts(@line_starts, @bytes, @bytes.size)
+
+// Where a byte is, as a person counts: from 1, with the header as record 1. Only a Sheet can make
+// one, so nothing can be located by its record without its line, or the other way round.
+pub type Place {
+  pub readonly offset: Size,
+  pub readonly record: Int,
+  pub readonly line: Int,
+  pub readonly character: Int,
+}
+
+pub fn Sheet.new(take bytes: List<u8>, dialect: Dialect) -> Sheet {
+  claim result.bytes == bytes and result.dialect == dialect
+
+  records = read_records(bytes, dialect)
+  var kept_fields = Map<Int, List<Field>>()
+  for index, record in records {
+    if record.end - record.start > long_record {
+      kept_fields[index] = read_fields(bytes, dialect, record.start)
+    }
+  }
+
+  Sheet { line_starts: lines.line_starts(bytes), bytes, dialect, records, kept_fields }
+}
+
+pub fn Sheet.fields(self, index: Size) -> List<Field> {
+  @kept_fields.get(index) else read_fields(@bytes, @dialect, @records[index].start)
+}
+
+// A line break at the very end of the file doesn't begin another line.
+pub fn Sheet.line_count(self) -> Size { @line_starts.partition_point(start => start < @bytes.size) }
+
+pub fn Sheet.line_index(self, offset: Size) -> Size {
+  require offset <= @bytes.size
+  claim result == breaks_before(@bytes, offset)
+
+  @line_starts.partition_point(start => start <= offset) - 1
+}
+
+// The end of the file counts as part of the last record.
+pub fn Sheet.record_index(self, offset: Size) -> Size {
+  require offset <= @bytes.size and not @bytes.is_empty()
+  claim result < @records.size and @records[result].start <= offset
+  claim offset < @records[result].end or result == @records.size - 1
+
+  @records.partition_point(record => record.start <= offset) - 1
+}
+
+pub fn Sheet.place(self, offset: Size) -> Place {
+  require offset <= @bytes.size and not @bytes.is_empty()
+  claim result.offset == offset and @is_right(result)
+
+  line = @line_index(offset)
+  character = decode(@bytes[@line_starts[line]..offset]).char_count() + 1
+  Place { offset, record: @record_index(offset) + 1, line: line + 1, character }
+}
+
+pub spec fn Sheet.is_right(self, place: Place) -> Bool {
+  record = @records.get(place.record - 1) else return false
+  place.line == breaks_before(@bytes, place.offset) + 1
+    and record.start <= place.offset
+    and (place.offset < record.end or place.offset == record.end == @bytes.size)
+}
