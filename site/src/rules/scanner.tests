@@ -35,7 +35,7 @@ test "the escape style decides where a quoted field ends" {
   expect split(`a\,b,c`, dialect: Dialect { style: :unquoted_backslash }) == [[`a\,b`, "c"]]
 }
 
-table Piece       | text: Str {
+pub table Piece   | text: Str {
   letter          | "é"
   comma           | ","
   tab             | "\t"

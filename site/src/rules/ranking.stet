@@ -1,0 +1,96 @@
+// Tries every dialect on a file, and puts the readings in order.
+import ./dialect { Dialect, all_dialects }
+import ./machine { State, ends_field, state_after, step, symbol_at }
+import ./scoring { Evidence, Score, weigh }
+
+pub data Reading { key dialect: Dialect, evidence: Evidence, score: Score, rank: Int = 0 }
+
+// The best reading is first. Within a tie, the one with fewer bad rows is, and then the more usual.
+pub fn rank_readings(bytes: [u8]) -> List<Reading> {
+  claim is_ranked(result)
+
+  var readings = List<Reading>(), weighed = Map<Effect, Evidence>()
+  for dialect in all_dialects() {
+    effect = effect_on(bytes, dialect)
+    if not weighed.has(effect) { weighed[effect] = weigh(bytes, dialect) }
+    evidence = weighed[effect]
+    readings.push(Reading { dialect, evidence, score: evidence.score() })
+  }
+
+  rank(readings.sorted_by(reading => reading.evidence.rows - reading.evidence.sound_rows))
+}
+
+// Readings share a rank just when they score equally, and none is listed above a better one.
+pub spec fn is_ranked(readings: [Reading]) -> Bool {
+  every i, a in readings {
+    a.rank == 1 + readings.count(other => other.score > a.score) and every j, b in readings {
+      (a.rank == b.rank) == (a.score == b.score) and (i > j or a.score >= b.score)
+    }
+  }
+}
+
+fn rank(readings: [Reading]) -> List<Reading> {
+  claim is_ranked(result) and result.size == readings.size
+
+  sorted = readings.sorted_by(reading => -reading.score)
+  sorted.map(reading => Reading {
+    ..reading,
+    rank: 1 + sorted.count(other => other.score > reading.score),
+  })
+}
+
+// The parts of a dialect that come into play in a file. Most files use few of them, so most of the
+// dialects needn't be weighed separately.
+data Effect { separator: u8?, quote: u8?, has_backslash: Bool }
+
+fn effect_on(bytes: [u8], dialect: Dialect) -> Effect {
+  separator = dialect.separator.byte
+  var effect = Effect {
+    separator: if bytes.has(separator) { separator } else { none },
+    quote: none,
+    has_backslash: dialect.style.has_backslash and bytes.has('\\'),
+  }
+
+  if dialect.style.quote is some(quote) and may_open_field(bytes, separator, quote) {
+    effect.quote = quote
+    if dialect.style.has_backslash and bytes.contains([quote, quote]) {
+      effect.has_backslash = true
+    }
+  }
+
+  effect
+}
+
+fn may_open_field(bytes: [u8], separator: u8, quote: u8) -> Bool {
+  var at = bytes.find_or_end(quote)
+  while at < bytes.size {
+    if at == 0 or bytes[at - 1] == separator or bytes[at - 1] is '\n' | '\r' { return true }
+    at += 1 + bytes[at + 1..].find_or_end(quote)
+  }
+
+  false
+}
+
+// The first byte that ends a field in one dialect but not in the other. If there's none, a tie
+// between them makes no difference to the rows and columns.
+pub fn first_disagreement(bytes: [u8], a: Dialect, b: Dialect) -> Size? {
+  claim every at in 0..(result else bytes.size) {
+    ends_field(bytes, a, at) == ends_field(bytes, b, at)
+  }
+
+  claim if result is some(at) { ends_field(bytes, a, at) != ends_field(bytes, b, at) }
+
+  var in_a = State.between, in_b = State.between
+  for at in 0..bytes.size {
+    invariant in_a == state_after(bytes, a, at) and in_b == state_after(bytes, b, at)
+    invariant every earlier in 0..at {
+      ends_field(bytes, a, earlier) == ends_field(bytes, b, earlier)
+    }
+
+    in_a = step(in_a, symbol_at(bytes, a, at))
+    in_b = step(in_b, symbol_at(bytes, b, at))
+    if (in_a is :between) != (in_b is :between) { return at }
+  }
+
+  none
+}

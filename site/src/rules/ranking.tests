@@ -1,0 +1,50 @@
+import ./scanner { Piece }
+
+fn winners(text: Str) -> List<Text> {
+  rank_readings(text)
+    .filter(it => it.rank == 1)
+    .map(it => "{it.dialect.separator.name} {it.dialect.style.name}")
+}
+
+test "column types settle it when two separators both give even rows" {
+  readings = rank_readings("1,5;2,5;3,5\n4,5;5,5;6,5\n7,5;8,5;9,5\n")
+  expect readings[0].dialect.separator == :semicolon and readings[0].score == 10_000
+  expect readings.first_where(it => it.dialect == Dialect {})?.score == 5000
+}
+
+test "quotes and escapes are worked out from the evidence" {
+  expect winners("id,note\n1,\"say \"\"a, b\"\"\"\n") == ["comma double"]
+  expect winners("id|note\n1|\"say \\\"a|b\\\"\"\n") == ["pipe double_backslash"]
+  expect winners("id;note\n1;'it''s; fine'\n") == ["semicolon single"]
+  expect winners("id\tnote\n1\t'it\\'s'\n") == ["tab single_backslash"]
+}
+
+test "readings that the file can't tell apart are tied" {
+  expect winners("a,\"b,c\"\n1,x\n") == ["comma double", "comma double_backslash"]
+  expect winners("a,b;c\nd,e;f\n").size == 12
+  expect winners("one\ncolumn\n").size == 24
+}
+
+test "a runaway quote costs one row, and ignoring it wins nothing" {
+  text = "id,name\n1,\"Ann\n2,Bob\n3\n4,x\nfive,Di\n"
+  expect weigh(text, Dialect {})
+    == Evidence { width: 2, rows: 6, sound_rows: 4, cells: 8, fitting_cells: 7 }
+  best = rank_readings(text)[0]
+  expect best.dialect == Dialect {} and best.score == 5832
+}
+
+test "the header's width stands until it's well outvoted, and a title's never does" {
+  expect weigh("a,b\n1,2,3\n1,2,3\n1,2,3\n", Dialect {}).width == 2
+  expect weigh("a,b\n1,2,3\n1,2,3\n1,2,3\n1,2,3\n", Dialect {}).width == 3
+  expect weigh("Report\na,b\n", Dialect {}).width == 2
+}
+
+test "sharing work between dialects changes no score" (pieces: List<Piece>) {
+  text = pieces.map(piece => "{piece.text}").join("")
+  readings = rank_readings(text)
+  expect Set.of(readings.map(it => it.dialect)).size == 24
+  for reading in readings { expect reading.evidence == weigh(text, reading.dialect) }
+}
+
+expect first_disagreement("a,\"b,c\"", Dialect {}, Dialect { style: :unquoted }) == 4
+expect first_disagreement("a,\"b\"", Dialect {}, Dialect { style: :unquoted }) is none
