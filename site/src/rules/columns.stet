@@ -1,0 +1,131 @@
+// What a file's sound rows say that its columns usually hold.
+import ./dialect { Dialect }
+import ./scanner { Field }
+import ./scoring { survey }
+import ./values { Kind, content, is_jumbled, kind_of, value_of }
+
+// A column with no more than this many different values may be a list of choices.
+const most_choices = 40
+
+pub type Column {
+  pub readonly name: Text,
+  pub readonly kind: Kind = :text,
+  seen: Int = 0,
+  kinds: List<Int> = List.filled(Kind.all.size, 0),
+  quoted: Int = 0,
+  indented: Int = 0,
+  with_separator: Int = 0,
+  shortest: Int = Int.max_value(),
+  longest: Int = 0,
+  choices: List<List<u8>> = [],
+}
+
+pub type Layout { pub readonly columns: List<Column>, header: List<u8>?, separator: u8 }
+
+pub fn Layout.new(bytes: [u8], dialect: Dialect, width: Size) -> Layout {
+  separator = dialect.separator.byte
+  var columns = List.filled_by(width, i => Column { name: "Column {i + 1}" })
+  var header: List<u8>? = none, has_begun = false
+  survey(bytes, dialect, fields => {
+    // A narrow row at the top is a title, and the header may be below it.
+    is_first = not has_begun and fields.size * 2 > width
+    if is_first { has_begun = true }
+
+    if is_first and fields.all(field => kind_of(content(bytes, field)) is :text | :empty) {
+      header = row_text(bytes, fields).list()
+      for i, field in fields.first_items(width) { columns[i].take_name(bytes, dialect, field) }
+    } else if fields.size == width and not fields.any(field => field.is_misquoted()) {
+      for i, field in fields { columns[i].learn(bytes, field, separator) }
+    }
+  })
+
+  for edit column in columns { column.kind = column.usual_kind() }
+  Layout { columns, header, separator }
+}
+
+pub fn Layout.width(self) -> Size { @columns.size }
+
+pub fn Layout.is_header(self, bytes: [u8], fields: [Field]) -> Bool {
+  @header is some(header) and header == row_text(bytes, fields)
+}
+
+fn row_text(bytes: [u8], fields: [Field]) -> [u8] {
+  bytes[fields[0].start..fields[fields.size - 1].end]
+}
+
+fn Column.take_name(edit self, bytes: [u8], dialect: Dialect, field: Field) {
+  if field.is_misquoted() { return }
+  name = value_of(bytes[field.start..field.end], dialect)
+  if not name.is_blank() { @name = name.trim().first_chars(60) }
+}
+
+fn Column.learn(edit self, bytes: [u8], field: Field, separator: u8) {
+  cell = content(bytes, field)
+  @seen += 1
+  @kinds[Int(kind_of(cell))] += 1
+  @shortest = min(@shortest, cell.size)
+  @longest = max(@longest, cell.size)
+  if field.opens_quote() { @quoted += 1 }
+  if cell.starts_with(" ") { @indented += 1 }
+  if cell.has(separator) { @with_separator += 1 }
+  if @choices.size <= most_choices and not @choices.any(choice => choice == cell) {
+    @choices.push(cell.list())
+  }
+}
+
+fn Column.usual_kind(self) -> Kind {
+  if @seen > 0 and @kinds[Int(Kind.empty)] == @seen { return :empty }
+  Kind.all.filter(kind => kind is not :empty).max_by(kind => (@kinds[Int(kind)], kind is :text))
+    else :text
+}
+
+fn Column.is_rare(self, count: Int) -> Bool { @seen > 0 and count * 8 <= @seen }
+
+// Whether a value plainly doesn't belong here. A leading space gives away the second half of
+// something like "Smith, Ann".
+pub fn Column.rejects(self, cell: [u8]) -> Bool {
+  kind = kind_of(cell)
+  kind is not :empty
+    and (@is_rare(@kinds[Int(kind)]) or (cell.starts_with(" ") and @is_rare(@indented)))
+}
+
+// How unlike its column a field is, from 0 up. Only the order of these sums matters.
+fn Column.surprise(self, bytes: [u8], field: Field, separator: u8) -> Int {
+  cell = content(bytes, field)
+  kind = kind_of(cell)
+  has_choices = @choices.size <= most_choices and @choices.size * 2 <= @seen
+
+  var points = 0
+  if @rejects(cell) { points += 6 }
+  if kind is :empty and @is_rare(@kinds[Int(kind)]) { points += 3 }
+  if has_choices and not @choices.any(choice => choice == cell) { points += 2 }
+  if not (@shortest / 2 <= cell.size <= @longest * 2) { points += 1 }
+  if @quoted == @seen and not field.opens_quote() { points += 1 }
+  if cell.has(separator) and @with_separator == 0 {
+    points += if kind is :text and is_jumbled(cell) { 2 } else { 1 }
+  }
+
+  points
+}
+
+// The total surprise of some fields, if the first of them is in `first_column`.
+pub fn Layout.surprise(self, bytes: [u8], fields: [Field], first_column: Size = 0) -> Int {
+  require first_column + fields.size <= @columns.size
+
+  var points = 0
+  for i, field in fields {
+    points += @columns[first_column + i].surprise(bytes, field, @separator)
+  }
+
+  points
+}
+
+// The positions of the fields that don't belong in their columns.
+pub fn Layout.misfits(self, bytes: [u8], fields: [Field]) -> List<Size> {
+  var found = List<Size>()
+  for i, field in fields.first_items(@width()) {
+    if @columns[i].rejects(content(bytes, field)) { found.push(i) }
+  }
+
+  found
+}
