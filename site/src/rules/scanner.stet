@@ -2,8 +2,8 @@
 import ./dialect { Dialect }
 import ./machine { State, ends_field, ends_record, separators_in, state_after, step, symbol_at }
 
-// How a field uses quotes. A `loose` quote is in a field that didn't begin with one, and a field
-// that's `closed_early` has more text after its closing quote.
+// How a field uses quotes. A `loose` quote is a double quote in a field that isn't quoted, and a
+// field that's `closed_early` has more text after its closing quote.
 pub type Quoting = bare | quoted | loose(at: Size) | closed_early(at: Size) | unclosed
 
 // A field's text is from `start` up to `end`, with its quotes. `next` is past the separator or the
@@ -56,8 +56,8 @@ fn read_field(bytes: [u8], dialect: Dialect, start: Size) -> Field {
     }
 
     if after is :bare | :bare_escape and flaw is none {
+      if bytes[at] == '"' { flaw = :loose(at) }
       if state is :closed { flaw = :closed_early(at - 1) }
-      if state is :bare and symbol is :quote | :doubling_quote { flaw = :loose(at) }
     }
 
     if symbol is not :half_break { end = at + 1 }

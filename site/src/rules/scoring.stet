@@ -79,14 +79,14 @@ fn usual_width(tallies: Map<Int, Tally>) -> Int {
 
 fn Tally.add(edit self, bytes: [u8], fields: [Field], is_first: Bool) {
   @rows += 1
-  if fields.any(field => field.is_misquoted() or has_ignored_quote(bytes, field)) { return }
+  if fields.any(field => field.is_misquoted() or has_ignored_quote(field)) { return }
 
   @sound_rows += 1
   if @kinds.is_empty() { @kinds.grow_by(fields.size * Kind.all.size, 0) }
   for column, field in fields {
     cell = content(bytes, field)
     kind = kind_of(cell)
-    if kind is :text and not field.opens_quote() and values.is_jumbled(cell) { continue }
+    if kind is :text and not field.opens_quote() and is_jumbled(cell) { continue }
 
     // The first row may be a header, which needn't have its columns' types.
     if is_first { @header_cells += 1 } else { @kinds[column * Kind.all.size + Int(kind)] += 1 }
@@ -94,9 +94,7 @@ fn Tally.add(edit self, bytes: [u8], fields: [Field], is_first: Bool) {
 }
 
 // A dialect mustn't win just by ignoring the stray quote that stops an importer.
-fn has_ignored_quote(bytes: [u8], field: Field) -> Bool {
-  not field.opens_quote() and bytes.get(field.start) == '"'
-}
+fn has_ignored_quote(field: Field) -> Bool { field.quoting == :loose(field.start) }
 
 fn Tally.fitting_cells(self) -> Int {
   var fitting = @header_cells

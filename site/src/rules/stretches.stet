@@ -1,0 +1,189 @@
+// Finds the damaged stretches of a file, and says what's wrong with each on its face.
+import ./columns { Layout }
+import ./dialect { Dialect }
+import ./lines { next_line, text_end }
+import ./scanner { Field, Record, read_fields }
+import ./sheet { Sheet }
+import ./values { content, kind_of }
+
+// A symptom that isn't severe leaves every value in its own column. One that `repeats` makes a
+// single stretch of neighbors that have it in the same way.
+pub table Symptom | is_severe: Bool | repeats: Bool {
+  broken_quote    | true            | false
+  swallowed_rows  | true            | false
+  split_row       | true            | false
+  too_many        | true            | true
+  too_few         | true            | true
+  shifted         | true            | true
+  repeated_header | false           | false
+  loose_quote     | false           | true
+  blank           | false           | true
+}
+
+// The records from index `first` to `last`, with both included.
+pub data Stretch { key first: Size, last: Size, symptom: Symptom }
+
+// A row that's split over more lines than this is reported in pieces.
+const most_pieces = 30
+
+pub fn Stretch.has(self, record: Int) -> Bool { @first <= record <= @last }
+
+spec fn is_flawed(record: Record, width: Int) -> Bool {
+  record.field_count != width or record.quotes is not :sound
+}
+
+spec fn breaks_an_import(record: Record, width: Int) -> Bool {
+  (record.field_count != width and not record.is_blank) or record.quotes is :broken
+}
+
+// Each flawed record before `end` is in a stretch, and no short or long row passes as harmless.
+spec fn account_for(stretches: [Stretch], records: [Record], width: Int, end: Int) -> Bool {
+  every index, record in records {
+    index >= end or not is_flawed(record, width) or any stretch in stretches {
+      stretch.has(index) and (stretch.symptom.is_severe or not breaks_an_import(record, width))
+    }
+  }
+}
+
+spec fn are_in_order(stretches: [Stretch], end: Int) -> Bool {
+  (every stretch in stretches { stretch.first <= stretch.last < end })
+    and every i in 1..stretches.size { stretches[i - 1].last < stretches[i].first }
+}
+
+pub fn find_stretches(sheet: Sheet, layout: Layout) -> List<Stretch> {
+  claim account_for(result, sheet.records, layout.width(), sheet.records.size)
+  claim are_in_order(result, sheet.records.size)
+
+  var stretches = List<Stretch>(), index: Size = 0
+  while index < sheet.records.size {
+    invariant index <= sheet.records.size and are_in_order(stretches, index)
+    invariant account_for(stretches, sheet.records, layout.width(), index)
+
+    found = stretch_from(sheet, layout, index) else {
+      index += 1
+      continue
+    }
+
+    if stretches.last() is some(previous) and continues(sheet, previous, found) {
+      stretches[stretches.size - 1].last = found.last
+    } else {
+      stretches.push(found)
+    }
+
+    index = found.last + 1
+  }
+
+  stretches
+}
+
+fn continues(sheet: Sheet, previous: Stretch, next: Stretch) -> Bool {
+  next.symptom.repeats
+    and next.symptom == previous.symptom
+    and next.first == previous.last + 1
+    and sheet.records[next.first].field_count == sheet.records[previous.last].field_count
+}
+
+fn stretch_from(sheet: Sheet, layout: Layout, first: Size) -> Stretch? {
+  if sheet.records[first].quotes is :broken {
+    return Stretch { first, last: end_of_fallout(sheet, layout, first), symptom: :broken_quote }
+  }
+
+  if end_of_split_row(sheet, layout, first) is some(last) {
+    return Stretch { first, last, symptom: :split_row }
+  }
+
+  Stretch { first, last: first, symptom: try symptom_of(sheet, layout, first) }
+}
+
+fn symptom_of(sheet: Sheet, layout: Layout, index: Size) -> Symptom? {
+  record = sheet.records[index]
+  if record.is_blank and record.field_count != layout.width() { return :blank }
+
+  fields = sheet.fields(index)
+  if swallower(sheet.bytes, sheet.dialect, layout, fields) is not none { return :swallowed_rows }
+  if record.field_count > layout.width() { return :too_many }
+  if record.field_count < layout.width() { return :too_few }
+  if record.quotes is :loose { return :loose_quote }
+  if layout.repeats_header(sheet.bytes, fields) { return :repeated_header }
+  if is_shifted(sheet.bytes, layout, fields) { :shifted } else { none }
+}
+
+// A broken quote can turn a quoted field inside out, so that its lines become records. They're part
+// of the same damage, as far as the one with the orphaned closing quote.
+fn end_of_fallout(sheet: Sheet, layout: Layout, first: Size) -> Size {
+  for index in first + 1..min(first + most_pieces, sheet.records.size) {
+    record = sheet.records[index]
+    if record.field_count == layout.width() { break }
+    if record.quotes is :loose { return index }
+  }
+
+  first
+}
+
+// Two stray quotes can pair up into one well-formed field. Returns the position of a field like
+// that, which shows itself by having what looks like a whole row after its first line break.
+pub fn swallower(bytes: [u8], dialect: Dialect, layout: Layout, fields: [Field]) -> Int? {
+  // With so little to go on, any prose with a comma in it would look like a row.
+  if layout.width() <= 2 and layout.columns.all(column => column.kind is :text) { return none }
+
+  fields.find_where(field => {
+    if field.quoting is not :quoted or text_end(bytes[..field.end], field.start) == field.end {
+      return false
+    }
+
+    start = next_line(bytes, field.start)
+    line = bytes[start..text_end(bytes, start)]
+    row = read_fields(line, dialect, 0)
+    row.size == layout.width()
+      and layout.misfits(line, row).is_empty()
+      and is_whole_row(bytes[fields[0].start..start], dialect, layout)
+  })
+}
+
+fn is_whole_row(line: [u8], dialect: Dialect, layout: Layout) -> Bool {
+  line.count(byte => byte == dialect.separator.byte) + 1 >= layout.width()
+}
+
+// Where the record at `first` would end, if it's one row that unquoted line breaks have split.
+fn end_of_split_row(sheet: Sheet, layout: Layout, first: Size) -> Size? {
+  claim if result is some(last) { first < last < sheet.records.size }
+
+  if sheet.records[first].is_blank { return none }
+  var joined: Int = sheet.records[first].field_count
+  for index in first + 1..min(first + most_pieces, sheet.records.size) {
+    record = sheet.records[index]
+    joined += record.field_count - 1
+    if joined > layout.width() or record.quotes is :broken { break }
+    if joined == layout.width() and not record.is_blank {
+      return if fits_when_joined(sheet, layout, first, index) { index } else { none }
+    }
+  }
+
+  none
+}
+
+// Field counts can add up by chance, so the values have to agree.
+fn fits_when_joined(sheet: Sheet, layout: Layout, first: Size, last: Size) -> Bool {
+  (head, tail) = (sheet.fields(first), sheet.fields(last))
+  if head[head.size - 1].opens_quote() or tail[0].opens_quote() { return false }
+
+  // A whole row beside a scrap of text is only split if that isn't a title or a footer.
+  if head.size == layout.width() or tail.size == layout.width() {
+    return head.size != tail.size
+      and first > 0
+      and last + 1 < sheet.records.size
+      and layout.columns[head.size - 1].kind is :text
+  }
+
+  layout.surprise(sheet.bytes, tail[1..], first_column: layout.width() - tail.size + 1)
+    <= layout.surprise(sheet.bytes, tail)
+}
+
+// A row can have one field too many and one too few. Then values sit beside their own columns.
+fn is_shifted(bytes: [u8], layout: Layout, fields: [Field]) -> Bool {
+  if layout.is_header(bytes, fields) { return false }
+  misfits = layout.misfits(bytes, fields)
+  misfits.size >= 2 and [-1, 1].any(shift => misfits.all(column => {
+    layout.columns.get(column + shift)?.kind == kind_of(content(bytes, fields[column]))
+  }))
+}

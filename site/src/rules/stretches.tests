@@ -1,0 +1,47 @@
+// A sound file of four columns, with `rows` put in after its fourth record.
+pub fn orders_with(rows: Str) -> Text {
+  "id,name,paid,note\n1,Ann Lee,12.50,\n2,Bo Chen,8.00,fragile\n3,Cy Diaz,140.25,by noon\n{rows}\n"
+    + "7,Di Frey,3.75,\n8,Ed Gray,61.00,\"ring, then wait\"\n9,Flo Hu,9.10,gift\n10,Gus Ito,5.00,\n11,Hal Jay,7.20,\n"
+}
+
+fn describe(text: Str, width: Size = 4) -> List<Text> {
+  stretches = find_stretches(Sheet(text.bytes.list(), Dialect {}), Layout(text, Dialect {}, width))
+  stretches.map(it => "{it.symptom.name} {it.first}-{it.last}")
+}
+
+test "a sound file has no stretches, even with quoted line breaks" {
+  expect describe(orders_with("4,Al Bay,1.00,\"one, two,\nthree, four, five, six\"")).is_empty()
+  expect describe("q,a\nwhy,\"well,\nthis,that\"\nhow,so\n", width: 2).is_empty()
+  expect describe("name\nAnn\n\nBo\nCy\n", width: 1).is_empty()
+}
+
+test "each symptom is recognized" {
+  expect describe(orders_with("4,\"Al Bay,1.00,")) == ["broken_quote 4-4"]
+  expect describe(orders_with("4,\"Al,1.00,\n5,Bay\",2.00,")) == ["swallowed_rows 4-4"]
+  expect describe(orders_with("4,Al\nBay,1.00,")) == ["split_row 4-5"]
+  expect describe(orders_with("4,Al Bay,1.00,call\n\nfirst")) == ["split_row 4-6"]
+  expect describe(orders_with("4,Bay, Al,1.00,")) == ["too_many 4-4"]
+  expect describe(orders_with("4,Al Bay")) == ["too_few 4-4"]
+  expect describe(orders_with("4,Bay,Al,1.00")) == ["shifted 4-4"]
+  expect describe(orders_with("id,name,paid,note")) == ["repeated_header 4-4"]
+  expect describe(orders_with("4,Al Bay,1.00,12\" pipe")) == ["loose_quote 4-4"]
+  expect describe(orders_with("\n")) == ["blank 4-5"]
+}
+
+test "neighbors share a stretch only if they're damaged alike" {
+  expect describe(orders_with("4,A,1,,\n5,B,2,,\n6,C,3,,,")) == ["too_many 4-5", "too_many 6-6"]
+}
+
+test "short rows whose counts add up by chance aren't joined" {
+  expect describe(orders_with("4,Al Bay\n5,Bo Day,2.00")) == ["too_few 4-4", "too_few 5-5"]
+}
+
+test "the lines of a field that a stray quote turns inside out belong to its stretch" {
+  rows = "4,\"Al Bay,1.00,\n5,Bo Day,2.00,\"one\ntwo\nthree\"\n6,Cy"
+  expect describe(orders_with(rows)) == ["broken_quote 4-6", "too_few 7-7"]
+}
+
+test "a title and a footer are short rows" {
+  expect describe("Orders\n{orders_with("4,Al,1.00,")}The end\n")
+    == ["too_few 0-0", "too_few 11-11"]
+}
