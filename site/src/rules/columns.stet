@@ -15,6 +15,7 @@ pub type Column {
   quoted: Int = 0,
   indented: Int = 0,
   with_separator: Int = 0,
+  jumbled: Int = 0,
   shortest: Int = Int.max_value(),
   longest: Int = 0,
   choices: List<List<u8>> = [],
@@ -74,6 +75,7 @@ fn Column.learn(edit self, bytes: [u8], field: Field, separator: u8) {
   if field.opens_quote() { @quoted += 1 }
   if cell.starts_with(" ") { @indented += 1 }
   if cell.has(separator) { @with_separator += 1 }
+  if is_jumbled(cell) { @jumbled += 1 }
   if @choices.size <= most_choices and not @choices.any(choice => choice == cell) {
     @choices.push(cell.list())
   }
@@ -95,6 +97,10 @@ pub fn Column.rejects(self, cell: [u8]) -> Bool {
     and (@is_rare(@kinds[Int(kind)]) or (cell.starts_with(" ") and @is_rare(@indented)))
 }
 
+pub fn Column.surprise_if_absent(self) -> Int {
+  if @is_rare(@kinds[Int(Kind.empty)]) { 3 } else { 0 }
+}
+
 // How unlike its column a field is, from 0 up. Only the order of these sums matters.
 fn Column.surprise(self, bytes: [u8], field: Field, separator: u8) -> Int {
   cell = content(bytes, field)
@@ -103,14 +109,12 @@ fn Column.surprise(self, bytes: [u8], field: Field, separator: u8) -> Int {
 
   var points = 0
   if @rejects(cell) { points += 6 }
-  if kind is :empty and @is_rare(@kinds[Int(kind)]) { points += 3 }
+  if kind is :empty { points += @surprise_if_absent() }
   if has_choices and not @choices.any(choice => choice == cell) { points += 2 }
   if not (@shortest / 2 <= cell.size <= @longest * 2) { points += 1 }
   if @quoted == @seen and not field.opens_quote() { points += 1 }
-  if cell.has(separator) and @with_separator == 0 {
-    points += if kind is :text and is_jumbled(cell) { 2 } else { 1 }
-  }
-
+  if cell.has(separator) and @with_separator == 0 { points += 1 }
+  if kind is :text and is_jumbled(cell) and @is_rare(@jumbled) { points += 2 }
   points
 }
 

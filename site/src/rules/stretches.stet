@@ -4,7 +4,7 @@ import ./dialect { Dialect }
 import ./lines { next_line, text_end }
 import ./scanner { Field, Record, read_fields }
 import ./sheet { Sheet }
-import ./values { content, kind_of }
+import ./values { content, is_jumbled, kind_of }
 
 // A symptom that isn't severe leaves every value in its own column. One that `repeats` makes a
 // single stretch of neighbors that have it in the same way.
@@ -167,16 +167,23 @@ fn fits_when_joined(sheet: Sheet, layout: Layout, first: Size, last: Size) -> Bo
   (head, tail) = (sheet.fields(first), sheet.fields(last))
   if head[head.size - 1].opens_quote() or tail[0].opens_quote() { return false }
 
-  // A whole row beside a scrap of text is only split if that isn't a title or a footer.
-  if head.size == layout.width() or tail.size == layout.width() {
-    return head.size != tail.size
-      and first > 0
-      and last + 1 < sheet.records.size
-      and layout.columns[head.size - 1].kind is :text
+  if tail.size == layout.width() { return false }
+  if head.size == layout.width() {
+    is_header_or_footer = first == 0 or last + 1 == sheet.records.size
+    return not is_header_or_footer and continues_last_column(sheet.bytes, layout, tail[0])
   }
 
   layout.surprise(sheet.bytes, tail[1..], first_column: layout.width() - tail.size + 1)
     <= layout.surprise(sheet.bytes, tail)
+}
+
+// Whether a field that's alone on its line is more like the end of a row than the start of one.
+fn continues_last_column(bytes: [u8], layout: Layout, field: Field) -> Bool {
+  scrap = content(bytes, field)
+  layout.columns.last()?.kind == :text
+    and kind_of(scrap) is :text
+    and not is_jumbled(scrap)
+    and layout.surprise(bytes, [field]) > 0
 }
 
 // A row can have one field too many and one too few. Then values sit beside their own columns.

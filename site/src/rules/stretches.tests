@@ -34,6 +34,7 @@ test "neighbors share a stretch only if they're damaged alike" {
 
 test "short rows whose counts add up by chance aren't joined" {
   expect describe(orders_with("4,Al Bay\n5,Bo Day,2.00")) == ["too_few 4-4", "too_few 5-5"]
+  expect describe(orders_with(each("4", "4;Al Bay;1.00;"))) == ["too_few 4-4"]
 }
 
 test "the lines of a field that a stray quote turns inside out belong to its stretch" {

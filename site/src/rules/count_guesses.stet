@@ -1,0 +1,56 @@
+// Guesses at why a record has the wrong number of fields.
+import ./dialect { Separator }
+import ./guesses { Guess, Scene, removing, replacing }
+import ./repairs { in_quotes }
+
+pub fn for_long_row(scene: Scene) -> List<Guess> {
+  extra = scene.fields.size - scene.width
+  var guesses = List<Guess>()
+  for column in 0..=scene.width {
+    surplus = scene.fields[column..column + extra]
+
+    // Surplus fields are blamed on the separator before them, unless they begin the row.
+    at = if column == 0 { surplus[0].start } else { surplus[0].start - 1 }
+    guesses.push(
+      if surplus.all(field => field.start == field.end) {
+        Guess { cause: :extra_separator, at, change: removing(at, at + extra) }
+      } else {
+        Guess { cause: :extra_value, at, change: :surplus(column) }
+      }
+    )
+
+    if column < scene.width and joining(scene, column, extra) is some(guess) { guesses.push(guess) }
+  }
+
+  guesses
+}
+
+// The guess that the field in `column` and the `extra` ones after it were meant as one value.
+fn joining(scene: Scene, column: Size, extra: Size) -> Guess? {
+  parts = scene.fields[column..=column + extra]
+  if parts.any(field => field.opens_quote() or field.start == field.end) { return none }
+
+  (start, end) = (parts[0].start, parts[extra].end)
+
+  // Where nothing can be quoted, the separators can only be taken out.
+  text = in_quotes(scene.bytes[start..end], scene.dialect.style)
+    else scene.bytes[start..end].replace([scene.dialect.separator.byte], " ")
+  Guess { cause: :unquoted_separator, at: parts[0].end, change: replacing(start, end, text) }
+}
+
+pub fn for_short_row(scene: Scene) -> List<Guess> {
+  List.filled_by(scene.fields.size + 1, column => {
+    at = scene.fields.get(column)?.start else scene.last_field().end
+    Guess { cause: :missing_value, at, change: :gap(column) }
+  })
+}
+
+// Where a row first uses another separator, if that one would give it the right number of fields.
+pub fn other_separator(scene: Scene) -> Size? {
+  text = scene.bytes[scene.start()..scene.last_field().end]
+  other = try Separator.all.first_where(it => {
+    it != scene.dialect.separator and text.count(byte => byte == it.byte) + 1 == scene.width
+  })
+
+  scene.start() + try text.find(other.byte)
+}

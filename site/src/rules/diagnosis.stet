@@ -1,0 +1,138 @@
+// Names the character that's most likely to blame for a damaged stretch.
+import ./columns { Layout }
+import ./count_guesses
+import ./guesses { Cause, Guess, Scene, removing }
+import ./repairs { Repair }
+import ./scanner { Field }
+import ./sheet { Place, Sheet }
+import ./stretches { Stretch, Symptom, swallower }
+import ./trials { try_guess }
+
+// Each guess reads the record again, so one that's larger than this gets only a first impression.
+const most_bytes_tried = 32_000
+const most_fields_tried = 1000
+
+// `meant` has the value that each column would hold if this is right, or none for one that has
+// none. It's empty if that can't be said. A doubtful suspect still leaves a value out of place.
+pub data Suspect {
+  cause: Cause,
+  place: Place,
+  repair: Repair?,
+  meant: List<Text?> = [],
+  is_doubtful: Bool = false,
+}
+
+// If there are several suspects, they explain the damage equally well.
+pub data Finding { stretch: Stretch, suspects: List<Suspect> } where not suspects.is_empty()
+
+pub fn diagnose(sheet: Sheet, layout: Layout, stretch: Stretch) -> Finding {
+  claim every suspect in result.suspects { sheet.is_right(suspect.place) }
+
+  fields = sheet.fields(stretch.first)
+  end = sheet.records[if stretch.symptom.repeats { stretch.first } else { stretch.last }].end
+  limit = min(end, fields[0].start + most_bytes_tried)
+  scene = Scene {
+    bytes: sheet.bytes[..limit],
+    dialect: sheet.dialect,
+    width: layout.width(),
+    fields,
+  }
+
+  can_try = fields.size <= most_fields_tried and limit == end
+  guesses = if can_try { guesses_for(scene, stretch.symptom) } else { [] }
+  var suspects = likeliest(sheet, layout, scene, guesses)
+  if suspects.is_empty() {
+    whole = Scene { ..scene, bytes: sheet.bytes }
+    suspects.push(
+      accuse(
+        sheet,
+        first_impression(whole, layout, stretch.symptom, sheet.records[stretch.last].end),
+      )
+    )
+  }
+
+  Finding { stretch, suspects }
+}
+
+fn accuse(sheet: Sheet, guess: Guess) -> Suspect {
+  repair = if guess.change is :repair(it) { some(it) } else { none }
+  Suspect { cause: guess.cause, place: sheet.place(guess.at), repair }
+}
+
+// The guesses that cost least. Of those that come to the same values, only the first is kept.
+fn likeliest(sheet: Sheet, layout: Layout, scene: Scene, guesses: [Guess]) -> List<Suspect> {
+  claim every suspect in result { sheet.is_right(suspect.place) }
+
+  trials = guesses.filter_map(guess => try_guess(scene, layout, guess))
+  least = trials.map(trial => trial.cost).min()
+  var suspects = List<Suspect>()
+  for trial in trials {
+    if trial.cost != least { continue }
+    meant = trial.values(scene)
+    if suspects.any(suspect => suspect.meant == meant) { continue }
+    suspects.push(Suspect {
+      ..accuse(sheet, trial.guess),
+      meant,
+      is_doubtful: trial.has_misfits(layout),
+    })
+  }
+
+  suspects
+}
+
+fn guesses_for(scene: Scene, symptom: Symptom) -> List<Guess> {
+  match symptom {
+    :too_many => count_guesses.for_long_row(scene)
+    :too_few if plain_shortfall(scene) is none => count_guesses.for_short_row(scene)
+    else => []
+  }
+}
+
+// What can be said without trying anything. `end` is where the stretch ends.
+fn first_impression(scene: Scene, layout: Layout, symptom: Symptom, end: Size) -> Guess {
+  (start, fields) = (scene.start(), scene.fields)
+  match symptom {
+    :broken_quote | :swallowed_rows => Guess {
+      cause: :stray_quote,
+      at: runaway(scene, layout).start,
+    }
+    :loose_quote => Guess { cause: :loose_quote, at: first_loose_quote(fields) else start }
+    :split_row => Guess { cause: :unquoted_break, at: scene.last_field().end }
+    :too_many => Guess { cause: :extra_value, at: fields[scene.width - 1].end }
+    :too_few => plain_shortfall(scene)
+      else Guess { cause: :missing_value, at: scene.last_field().end }
+    :shifted => Guess { cause: :shifted, at: fields[layout.misfits(scene.bytes, fields)[0]].start }
+    :repeated_header => Guess { cause: :repeated_header, at: start, change: removing(start, end) }
+    :blank => Guess { cause: :blank, at: start, change: removing(start, end) }
+  }
+}
+
+// The field whose quote is at fault, in a record that has one.
+fn runaway(scene: Scene, layout: Layout) -> Field {
+  column = scene.fields.find_where(field => field.is_misquoted())
+    else swallower(scene.bytes, scene.dialect, layout, scene.fields)
+    else panic("the record's quotes are sound")
+  scene.fields[column]
+}
+
+fn first_loose_quote(fields: [Field]) -> Size? {
+  for field in fields {
+    if field.quoting is :loose(at) { return at }
+  }
+
+  none
+}
+
+// Why a row is short, if that's plain without weighing its values.
+fn plain_shortfall(scene: Scene) -> Guess? {
+  last = scene.last_field()
+  if count_guesses.other_separator(scene) is some(at) {
+    return Guess { cause: :other_separator, at }
+  }
+
+  if scene.fields.size == 1 and scene.width > 2 {
+    return Guess { cause: :not_a_row, at: last.start }
+  }
+
+  if last.end == last.next { Guess { cause: :cut_off, at: last.end } } else { none }
+}

@@ -1,0 +1,42 @@
+// The mistakes that could explain a damaged record. These are only proposed here, and
+// diagnosis.stet tries each against the file.
+import ./dialect { Dialect }
+import ./repairs { Repair }
+import ./scanner { Field }
+
+// `handicap` counts against the rarer causes, in the same points as a column's surprise.
+pub table Cause      | handicap: Int {
+  unquoted_separator | 0
+  extra_separator    | 0
+  extra_value        | 2
+  missing_value      | 0
+  other_separator    | 0
+  cut_off            | 0
+  not_a_row          | 0
+  shifted            | 0
+  repeated_header    | 0
+  blank              | 0
+  stray_quote        | 0
+  loose_quote        | 2
+  unquoted_break     | 1
+}
+
+// What a guess would do to the record. A `gap` or a `surplus` says how its fields line up with the
+// columns, but isn't a repair, since that would make up a value or throw one away.
+pub type Change = repair(Repair) | gap(column: Size) | surplus(column: Size) | unknown
+
+// `at` is the byte to blame.
+pub data Guess { cause: Cause, at: Size, change: Change = :unknown }
+
+// A damaged record's fields. `bytes` is the file as far as a guess may look.
+pub data Scene { bytes: [u8], dialect: Dialect, width: Size, fields: [Field] }
+
+pub fn Scene.start(self) -> Size { @fields[0].start }
+
+pub fn Scene.last_field(self) -> Field { @fields[@fields.size - 1] }
+
+pub fn replacing(start: Size, end: Size, text: [u8]) -> Change {
+  :repair(Repair { start, end, text })
+}
+
+pub fn removing(start: Size, end: Size) -> Change { :repair(Repair { start, end }) }

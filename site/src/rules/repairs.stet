@@ -1,0 +1,42 @@
+// Changes to a file's bytes.
+import ./dialect { Dialect, Style }
+
+// Puts `text` in place of the bytes from `start` up to `end`.
+pub data Repair { start: Size, end: Size, text: List<u8> = [] } where start <= end
+
+pub fn Repair.apply(self, bytes: [u8]) -> List<u8> {
+  require @end <= bytes.size
+  claim result == bytes[..@start] + @text + bytes[@end..]
+
+  var repaired = bytes[..@start].list()
+  repaired.extend(@text)
+  repaired.extend(bytes[@end..])
+  repaired
+}
+
+// The repair that takes this one back, given the bytes from before it's applied.
+pub fn Repair.inverse(self, bytes: [u8]) -> Repair {
+  require @end <= bytes.size
+  spec repaired = bytes[..@start] + @text + bytes[@end..]
+  claim repaired[..result.start] + result.text + repaired[result.end..] == bytes
+
+  Repair { start: @start, end: @start + @text.size, text: bytes[@start..@end] }
+}
+
+// Writes the text of unquoted fields as one quoted field. It's none if the style has no quotes.
+pub fn in_quotes(text: [u8], style: Style) -> List<u8>? {
+  quote = try style.quote
+  inside = if style.has_backslash {
+    escape_quotes(text, quote, style)
+  } else {
+    text.replace([quote], [quote, quote])
+  }
+
+  concat([[quote], inside, [quote]])
+}
+
+// Escapes every quote as the style does, whether it was escaped in that way, the other or neither.
+pub fn escape_quotes(text: [u8], quote: u8, style: Style) -> List<u8> {
+  plain = text.replace(['\\', quote], [quote]).replace([quote, quote], [quote])
+  plain.replace([quote], [if style.has_backslash { '\\' } else { quote }, quote])
+}

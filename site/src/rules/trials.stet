@@ -1,0 +1,77 @@
+// Tries a guess on a damaged record, by reading the record again as the guess would have it.
+import ./columns { Layout }
+import ./guesses { Guess, Scene }
+import ./repairs { Repair }
+import ./scanner { Field, read_fields }
+import ./stretches { swallower }
+import ./values { content, value_of }
+
+// What it counts against a repair to leave a loose quote, or a broken record after the mended one.
+const loose_quote_cost = 4
+const leftover_cost = 5
+
+// `cells` has a field of `bytes` for each column, or none where the guess leaves a gap. The lower
+// the cost, the likelier the guess.
+pub type Trial {
+  pub readonly guess: Guess,
+  pub readonly cost: Int,
+  bytes: List<u8>,
+  cells: List<Field?>,
+}
+
+// Returns none if the guess doesn't give a well-formed row of the right width.
+pub fn try_guess(scene: Scene, layout: Layout, guess: Guess) -> Trial? {
+  start = scene.start()
+  bytes = match guess.change {
+    :repair(it) => Repair { start: it.start - start, end: it.end - start, text: it.text }.apply(
+      scene.bytes[start..]
+    )
+    else => scene.bytes[start..].list()
+  }
+
+  fields = read_fields(bytes, scene.dialect, 0)
+  cells = line_up(fields, guess, scene.width)
+  if cells.size != scene.width or fields.any(field => field.is_misquoted()) { return none }
+  if swallower(bytes, scene.dialect, layout, fields) is not none { return none }
+
+  var cost =
+    guess.cause.handicap + fields.count(field => field.quoting is :loose(_)) * loose_quote_cost
+  for column, cell in cells {
+    cost += match cell {
+      some(field) => layout.surprise(bytes, [field], first_column: column)
+      none => layout.columns[column].surprise_if_absent()
+    }
+  }
+
+  next = fields[fields.size - 1].next
+  if next < bytes.size and read_fields(bytes, scene.dialect, next).size != scene.width {
+    cost += leftover_cost
+  }
+
+  Trial { guess, cost, bytes, cells }
+}
+
+fn line_up(fields: [Field], guess: Guess, width: Size) -> List<Field?> {
+  var cells = fields.map(field => some(field))
+  match guess.change {
+    :gap(column) => for _ in fields.size..width { cells.insert(column, none) }
+    :surplus(column) => cells.remove_range(column, column + fields.size - width)
+    :repair(_) | :unknown => {}
+  }
+
+  cells
+}
+
+pub fn Trial.values(self, scene: Scene) -> List<Text?> {
+  @cells.map(cell => cell.map(field => value_of(@bytes[field.start..field.end], scene.dialect)))
+}
+
+pub fn Trial.has_misfits(self, layout: Layout) -> Bool {
+  for column, cell in @cells {
+    if cell is some(field) and layout.columns[column].rejects(content(@bytes, field)) {
+      return true
+    }
+  }
+
+  false
+}
