@@ -15,6 +15,7 @@ pub type Column {
   quoted: Int = 0,
   indented: Int = 0,
   with_separator: Int = 0,
+  with_quote: Int = 0,
   jumbled: Int = 0,
   shortest: Int = Int.max_value(),
   longest: Int = 0,
@@ -75,6 +76,7 @@ fn Column.learn(edit self, bytes: [u8], field: Field, separator: u8) {
   if field.opens_quote() { @quoted += 1 }
   if cell.starts_with(" ") { @indented += 1 }
   if cell.has(separator) { @with_separator += 1 }
+  if cell.has('"') { @with_quote += 1 }
   if is_jumbled(cell) { @jumbled += 1 }
   if @choices.size <= most_choices and not @choices.any(choice => choice == cell) {
     @choices.push(cell.list())
@@ -114,6 +116,7 @@ fn Column.surprise(self, bytes: [u8], field: Field, separator: u8) -> Int {
   if not (@shortest / 2 <= cell.size <= @longest * 2) { points += 1 }
   if @quoted == @seen and not field.opens_quote() { points += 1 }
   if cell.has(separator) and @with_separator == 0 { points += 1 }
+  if cell.has('"') and @with_quote == 0 { points += 1 }
   if kind is :text and is_jumbled(cell) and @is_rare(@jumbled) { points += 2 }
   points
 }

@@ -2,6 +2,7 @@
 import ./columns { Layout }
 import ./count_guesses
 import ./guesses { Cause, Guess, Scene, removing }
+import ./quote_guesses { first_loose_quote }
 import ./repairs { Repair }
 import ./scanner { Field }
 import ./sheet { Place, Sheet }
@@ -29,29 +30,43 @@ pub fn diagnose(sheet: Sheet, layout: Layout, stretch: Stretch) -> Finding {
   claim every suspect in result.suspects { sheet.is_right(suspect.place) }
 
   fields = sheet.fields(stretch.first)
-  end = sheet.records[if stretch.symptom.repeats { stretch.first } else { stretch.last }].end
-  limit = min(end, fields[0].start + most_bytes_tried)
-  scene = Scene {
-    bytes: sheet.bytes[..limit],
+  whole = Scene {
+    bytes: sheet.bytes[..sheet.records[stretch.last].end],
     dialect: sheet.dialect,
     width: layout.width(),
     fields,
   }
 
-  can_try = fields.size <= most_fields_tried and limit == end
-  guesses = if can_try { guesses_for(scene, stretch.symptom) } else { [] }
-  var suspects = likeliest(sheet, layout, scene, guesses)
+  var suspects = List<Suspect>()
+  if part_to_try(whole, layout, stretch.symptom) is some(end) {
+    scene = Scene { ..whole, bytes: sheet.bytes[..end] }
+    suspects = likeliest(sheet, layout, scene, guesses_for(sheet, layout, scene, stretch))
+  }
+
   if suspects.is_empty() {
-    whole = Scene { ..scene, bytes: sheet.bytes }
-    suspects.push(
-      accuse(
-        sheet,
-        first_impression(whole, layout, stretch.symptom, sheet.records[stretch.last].end),
-      )
-    )
+    suspects.push(accuse(sheet, first_impression(whole, layout, stretch.symptom)))
   }
 
   Finding { stretch, suspects }
+}
+
+// How far into the file the guesses are tried, or none if they shouldn't be.
+fn part_to_try(scene: Scene, layout: Layout, symptom: Symptom) -> Size? {
+  if scene.fields.size > most_fields_tried { return none }
+
+  limit = scene.start() + most_bytes_tried
+
+  // A runaway field is mended near its start, however far it ran.
+  if symptom is :broken_quote | :swallowed_rows {
+    if scene.bytes.size <= limit { return scene.bytes.size }
+    end = 1 + try scene.bytes[..limit].find_last_where(byte => byte is '\n' | '\r')
+    return if runaway(scene, layout).start < end { end } else { none }
+  }
+
+  // A header's names can't be lined up by their types.
+  if symptom is :too_few | :too_many and layout.is_header(scene.bytes, scene.fields) { return none }
+  end = if symptom.repeats { scene.last_field().next } else { scene.bytes.size }
+  if end <= limit { end } else { none }
 }
 
 fn accuse(sheet: Sheet, guess: Guess) -> Suspect {
@@ -80,23 +95,26 @@ fn likeliest(sheet: Sheet, layout: Layout, scene: Scene, guesses: [Guess]) -> Li
   suspects
 }
 
-fn guesses_for(scene: Scene, symptom: Symptom) -> List<Guess> {
-  match symptom {
-    :too_many => count_guesses.for_long_row(scene)
+fn guesses_for(sheet: Sheet, layout: Layout, scene: Scene, stretch: Stretch) -> List<Guess> {
+  match stretch.symptom {
+    :broken_quote | :swallowed_rows => quote_guesses.for_runaway(scene, runaway(scene, layout))
+    :loose_quote => quote_guesses.for_loose_quote(scene)
+    :split_row => quote_guesses.for_split_row(scene, sheet.fields(stretch.last)[0])
+    :too_many => quote_guesses.for_loose_quote(scene) + count_guesses.for_long_row(scene)
     :too_few if plain_shortfall(scene) is none => count_guesses.for_short_row(scene)
-    else => []
+    :too_few | :shifted | :repeated_header | :blank => []
   }
 }
 
-// What can be said without trying anything. `end` is where the stretch ends.
-fn first_impression(scene: Scene, layout: Layout, symptom: Symptom, end: Size) -> Guess {
-  (start, fields) = (scene.start(), scene.fields)
+// What can be said without trying anything. The scene ends where the stretch does.
+fn first_impression(scene: Scene, layout: Layout, symptom: Symptom) -> Guess {
+  (start, end, fields) = (scene.start(), scene.bytes.size, scene.fields)
   match symptom {
     :broken_quote | :swallowed_rows => Guess {
       cause: :stray_quote,
       at: runaway(scene, layout).start,
     }
-    :loose_quote => Guess { cause: :loose_quote, at: first_loose_quote(fields) else start }
+    :loose_quote => Guess { cause: :loose_quote, at: first_loose_quote(fields)?.1 else start }
     :split_row => Guess { cause: :unquoted_break, at: scene.last_field().end }
     :too_many => Guess { cause: :extra_value, at: fields[scene.width - 1].end }
     :too_few => plain_shortfall(scene)
@@ -113,14 +131,6 @@ fn runaway(scene: Scene, layout: Layout) -> Field {
     else swallower(scene.bytes, scene.dialect, layout, scene.fields)
     else panic("the record's quotes are sound")
   scene.fields[column]
-}
-
-fn first_loose_quote(fields: [Field]) -> Size? {
-  for field in fields {
-    if field.quoting is :loose(at) { return at }
-  }
-
-  none
 }
 
 // Why a row is short, if that's plain without weighing its values.

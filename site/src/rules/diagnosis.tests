@@ -1,4 +1,6 @@
 import ./dialect { Dialect, Style }
+import ./scanner { Piece }
+import ./scoring { weigh }
 import ./stretches { find_stretches, orders_with }
 
 fn suspects_in(text: Str, style: Style = :double, width: Size = 4) -> List<Suspect> {
@@ -55,4 +57,77 @@ test "other symptoms are located too" {
   expect explain("4,Bay,Al,1.00") == ["shifted: 4,Bay,‸Al,1.00"]
   expect explain("id,name,paid,note") == ["repeated_header: ‸id,name,paid,note => "]
   expect explain("\n") == ["blank: ‸\n => "]
+}
+
+test "a runaway field is blamed on its opening quote" {
+  expect explain(`4,"Al Bay,1.00,`) == [`stray_quote: 4,‸"Al Bay,1.00, => 4,Al Bay,1.00,`]
+  expect explain(`4,"Bay, Al,1.00,`) == [`unclosed_quote: 4,‸"Bay, Al,1.00, => 4,"Bay, Al",1.00,`]
+  expect explain("4,\"Al,1.00,\n5,Bay\",2.00,")
+    == ["stray_quote: 4,‸\"Al,1.00,\n5,Bay\",2.00, => 4,Al,1.00,\n5,Bay\",2.00,"]
+}
+
+test "a quote that runs on for thousands of lines is still mended" {
+  [suspect] = suspects_in(orders_with("4,\"Al Bay,1.00," + "\n5,Bo Day,2.00,".repeat(3000)))
+    else panic("not one")
+  expect suspect.cause == :stray_quote and suspect.meant == ["4", "Al Bay", "1.00", ""]
+}
+
+test "a quote inside a quoted field is escaped in the file's own style" {
+  expect explain(`4,Al,1.00,"12" pipe"`)
+    == [`unescaped_quote: 4,Al,1.00,"12‸" pipe" => 4,Al,1.00,"12"" pipe"`]
+  expect explain(`4,Al,1.00,"a "b" c"`, style: :double_backslash)
+    == [`unescaped_quote: 4,Al,1.00,"a ‸"b" c" => 4,Al,1.00,"a \"b\" c"`]
+  expect explain(`4,Al,1.00,"a \"b\" c"`)
+    == [`unescaped_quote: 4,Al,1.00,"a \‸"b\" c" => 4,Al,1.00,"a ""b"" c"`]
+  expect explain(`4,Al,1.00,"C:\in\"`, style: :double_backslash)
+    == [`stray_backslash: 4,Al,1.00,"C:\in‸\" => 4,Al,1.00,"C:\in\\"`]
+}
+
+test "a quote in an unquoted field is text, or has lost its partner" {
+  expect explain(`4,Al,1.00,pipe 12"`)
+    == [`loose_quote: 4,Al,1.00,pipe 12‸" => 4,Al,1.00,"pipe 12"""`]
+  expect explain(`4,"Big" Al,1.00,`) == [`loose_quote: 4,‸"Big" Al,1.00, => 4,"""Big"" Al",1.00,`]
+  expect explain(`4,Bay, Al",1.00,`) == [`unopened_quote: 4,Bay, Al‸",1.00, => 4,"Bay, Al",1.00,`]
+  expect explain(`4, "Bay, Al",1.00,`)
+    == [`space_before_quote: 4,‸ "Bay, Al",1.00, => 4,"Bay, Al",1.00,`]
+}
+
+test "a split row is blamed on its line break" {
+  expect explain("4,Al\r\nBay,1.00,")
+    == ["unquoted_break: 4,Al‸\r\nBay,1.00, => 4,\"Al\r\nBay\",1.00,"]
+  expect explain("4,Al Bay\n,1.00,") == ["stray_break: 4,Al Bay‸\n,1.00, => 4,Al Bay,1.00,"]
+}
+
+fn check_every_finding(bytes: [u8], dialect: Dialect) {
+  sheet = Sheet(bytes.list(), dialect)
+  layout = Layout(bytes, dialect, weigh(bytes, dialect).width)
+  separator = dialect.separator.byte
+  for stretch in find_stretches(sheet, layout) {
+    for suspect in diagnose(sheet, layout, stretch).suspects {
+      expect stretch.has(suspect.place.record - 1)
+      repaired = suspect.repair?.apply(bytes) else continue
+      expect stretch.symptom != :too_few and repaired != bytes
+      expect repaired.count(byte => byte == separator) <= bytes.count(byte => byte == separator)
+    }
+  }
+}
+
+test "any damage is blamed within its stretch, and no repair adds a separator" (
+  damage: List<(u8, Piece?)>,
+  style: Style,
+) {
+  var bytes = orders_with("4,\"Al \"\"B\"\"\",1.00,\"one\r\ntwo\"").into_bytes()
+  for (position, piece) in damage.first_items(30) {
+    start = Int(position) % bytes.size
+    bytes = match piece {
+      some(added) => Repair { start, end: start, text: added.text.bytes }.apply(bytes)
+      none => Repair { start, end: start + 1 }.apply(bytes)
+    }
+  }
+
+  check_every_finding(bytes, Dialect { style })
+}
+
+test "so is a file that's nothing but damage" (pieces: List<Piece>, dialect: Dialect) {
+  check_every_finding(pieces.map(piece => "{piece.text}").join(""), dialect)
 }

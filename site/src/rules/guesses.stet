@@ -18,7 +18,13 @@ pub table Cause      | handicap: Int {
   blank              | 0
   stray_quote        | 0
   loose_quote        | 2
-  unquoted_break     | 1
+  unclosed_quote     | 0
+  unopened_quote     | 0
+  unescaped_quote    | 0
+  stray_backslash    | 0
+  space_before_quote | 0
+  unquoted_break     | 0
+  stray_break        | 0
 }
 
 // What a guess would do to the record. A `gap` or a `surplus` says how its fields line up with the

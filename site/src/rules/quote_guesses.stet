@@ -1,0 +1,128 @@
+// Guesses at a quote that's astray, missing or unescaped.
+import ./guesses { Guess, Scene, removing, replacing }
+import ./lines { text_end }
+import ./repairs { escape_quotes, in_quotes }
+import ./scanner { Field }
+
+// How many of the places where a runaway field might have ended are tried.
+const most_ends = 12
+
+// `field` opens with a quote, and doesn't close where it should.
+pub fn for_runaway(scene: Scene, field: Field) -> List<Guess> {
+  (bytes, open) = (scene.bytes, field.start)
+  var guesses: List<Guess> = [
+    Guess { cause: :stray_quote, at: open, change: removing(open, open + 1) },
+  ]
+  for end in possible_ends(scene, open + 1) {
+    if end > open + 1 and bytes[end - 1] == bytes[open] {
+      guesses.push(closing_at(scene, field, end - 1))
+    } else if field.quoting is :closed_early(at) and at < end <= text_end(bytes, open) {
+      guesses.extend(quoting_whole(scene, open, end, open))
+    }
+
+    guesses.push(Guess {
+      cause: :unclosed_quote,
+      at: open,
+      change: replacing(end, end, [bytes[open]]),
+    })
+  }
+
+  guesses
+}
+
+// The separators and the ends of lines from `start` on, whether or not they seem to be quoted.
+fn possible_ends(scene: Scene, start: Size) -> List<Size> {
+  var ends = List<Size>()
+  for at in start..=scene.bytes.size {
+    if ends.size == most_ends { break }
+    byte = scene.bytes.get(at) else '\r'
+    starts_break = byte == '\r' or (byte == '\n' and scene.bytes[at - 1] != '\r')
+    if starts_break or byte == scene.dialect.separator.byte { ends.push(at) }
+  }
+
+  ends
+}
+
+// The guess that the quote at `close` was meant to end the field.
+fn closing_at(scene: Scene, field: Field, close: Size) -> Guess {
+  (quote, style) = (scene.bytes[close], scene.dialect.style)
+  if style.has_backslash and scene.bytes[close - 1] == '\\' {
+    return Guess { cause: :stray_backslash, at: close - 1, change: replacing(close, close, `\`) }
+  }
+
+  inside = scene.bytes[field.start + 1..close]
+  at = match field.quoting {
+    :closed_early(early) if early < close => early
+    else => field.start + (inside.find_last(quote).map(it => it + 1) else 0)
+  }
+
+  Guess {
+    cause: :unescaped_quote,
+    at,
+    change: replacing(field.start + 1, close, escape_quotes(inside, quote, style)),
+  }
+}
+
+// The guess that the quote at `at` is just part of the text from `start` up to `end`.
+fn quoting_whole(scene: Scene, start: Size, end: Size, at: Size) -> List<Guess> {
+  text = in_quotes(scene.bytes[start..end], scene.dialect.style) else return []
+  [Guess { cause: :loose_quote, at, change: replacing(start, end, text) }]
+}
+
+// The column and the offset of a record's first loose quote.
+pub fn first_loose_quote(fields: [Field]) -> (Size, Size)? {
+  for column, field in fields {
+    if field.quoting is :loose(at) { return (column, at) }
+  }
+
+  none
+}
+
+// The record has no fewer fields than it should, and may have a loose quote.
+pub fn for_loose_quote(scene: Scene) -> List<Guess> {
+  (column, at) = first_loose_quote(scene.fields) else return []
+  if scene.dialect.style.quote != '"' { return [] }
+
+  field = scene.fields[column]
+  var guesses = quoting_whole(scene, field.start, field.end, at)
+  if scene.bytes[field.start..at].trim().is_empty() {
+    guesses.push(Guess {
+      cause: :space_before_quote,
+      at: field.start,
+      change: removing(field.start, at),
+    })
+  }
+
+  // A quote after a digit is an inch mark, unless it would explain some extra fields.
+  extra = scene.fields.size - scene.width
+  if at + 1 == field.end and extra <= column and (extra > 0 or not scene.bytes[at - 1].is_digit()) {
+    open = scene.fields[column - extra].start
+    guesses.push(Guess { cause: :unopened_quote, at, change: replacing(open, open, `"`) })
+  }
+
+  guesses
+}
+
+// `tail` is the first field of the last of the records that a row was split into.
+pub fn for_split_row(scene: Scene, tail: Field) -> List<Guess> {
+  head = scene.last_field()
+  at = head.end
+  if head.start == head.end or tail.start == tail.end {
+    return [Guess { cause: :stray_break, at, change: removing(at, tail.start) }]
+  }
+
+  if tail.quoting == :loose(tail.end - 1) {
+    return [
+      Guess {
+        cause: :unopened_quote,
+        at: tail.end - 1,
+        change: replacing(head.start, head.start, `"`),
+      },
+    ]
+  }
+
+  text = in_quotes(scene.bytes[head.start..tail.end], scene.dialect.style)
+    else return [Guess { cause: :stray_break, at, change: replacing(at, tail.start, " ") }]
+
+  [Guess { cause: :unquoted_break, at, change: replacing(head.start, tail.end, text) }]
+}
