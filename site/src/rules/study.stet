@@ -1,0 +1,54 @@
+// Everything that's known about a file under one reading.
+import ./columns { Layout }
+import ./diagnosis { Finding, diagnose }
+import ./ranking { Reading }
+import ./sheet { Place, Sheet }
+import ./stretches { Stretch, find_stretches }
+
+pub type Study {
+  pub readonly sheet: Sheet,
+  pub readonly layout: Layout,
+  pub readonly stretches: List<Stretch>,
+}
+
+pub fn Study.new(bytes: [u8], reading: Reading) -> Study {
+  sheet = Sheet(bytes, reading.dialect)
+  layout = Layout(bytes, reading.dialect, reading.evidence.width)
+  Study { stretches: find_stretches(sheet, layout), sheet, layout }
+}
+
+// A file may have thousands of stretches, so each is diagnosed only when it's wanted.
+pub fn Study.finding(self, index: Size) -> Finding {
+  claim every suspect in result.suspects { @sheet.is_right(suspect.place) }
+
+  diagnose(@sheet, @layout, @stretches[index])
+}
+
+// The stretch where the rows first go wrong, or else the first with a lesser flaw.
+pub fn Study.first_trouble(self) -> Size? {
+  if @stretches.is_empty() { return none }
+  @stretches.find_where(stretch => stretch.symptom.is_severe) else 0
+}
+
+// The first stretch that isn't over before the given record.
+pub fn Study.stretch_from(self, record: Size) -> Size? {
+  index = @stretches.partition_point(stretch => stretch.last < record)
+  if index < @stretches.size { index } else { none }
+}
+
+pub fn Study.stretch_of(self, record: Size) -> Size? {
+  index = try @stretch_from(record)
+  if @stretches[index].has(record) { index } else { none }
+}
+
+// The numbers of the first and the last physical line of a stretch.
+pub fn Study.lines_of(self, stretch: Stretch) -> (Int, Int) {
+  (start, end) = (@sheet.records[stretch.first].start, @sheet.records[stretch.last].end)
+  (@sheet.line_index(start) + 1, @sheet.line_index(end - 1) + 1)
+}
+
+// Where a strict importer would first notice a broken quote, which may be long after it opened.
+pub fn Study.noticed_at(self, stretch: Stretch) -> Place? {
+  field = try @sheet.fields(stretch.first).first_where(it => it.is_misquoted())
+  @sheet.place(if field.quoting is :closed_early(at) { at } else { field.next - 1 })
+}
