@@ -1,0 +1,24 @@
+import ./dialect { Dialect }
+
+fn shown(text: Str, line: Size, blame: Blame? = none, most_bytes: Size = 100) -> List<Text> {
+  pieces = highlight(Sheet(text.bytes, Dialect {}), line, blame, most_bytes)
+  pieces.map(piece => if piece.is_blamed { "[{piece.text}]" } else { "{piece.text}" })
+}
+
+test "a line is cut at its own record's separators" {
+  expect shown("a,\"b\r\nc,d\",e\r\n", 0) == ["a", ",", `"b`, "↵"]
+  expect shown("a,\"b\r\nc,d\",e\r\n", 1) == [`c,d"`, ",", "e"]
+}
+
+test "the blame falls on a whole character, a line break or a gap" {
+  expect shown("aéb,c", 0, blame: Blame { offset: 1 }) == ["a", "[é]", "b", ",", "c"]
+  expect shown("a\nb", 0, blame: Blame { offset: 1 }) == ["a", "[↵]"]
+  expect shown("a,b", 0, blame: Blame { offset: 2, is_gap: true }) == ["a", ",", "[‸]", "b"]
+  expect shown("a,b", 0, blame: Blame { offset: 3, is_gap: true }) == ["a", ",", "b", "[‸]"]
+}
+
+test "a long line is cut down to the part with the blame" {
+  expect shown("abcdefghij", 0, most_bytes: 4) == ["abcd", "…"]
+  expect shown("abcdefghij", 0, blame: Blame { offset: 6 }, most_bytes: 4)
+    == ["…", "ef", "[g]", "h", "…"]
+}
