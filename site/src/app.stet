@@ -1,16 +1,28 @@
 import icons { Icon }
+import uploads
+import widgets/toasts
+import ./views/opening { OpenButtons, open_first }
 import ./views/text { FileText }
 import ./workspace
 
 view Page() {
-  <div class="app">
+  <uploads.DropZone class="app" on.files={open_first(value)}>
     <header class="top">
       <h1><span class="logo"><Icon name={icons.quote}/></span>"Why This CSV Breaks"</h1>
+      <p class="hint" role="status">
+        if workspace.is_busy {
+          <span class="spinner"></span>"Trying every separator, quote and escape…"
+        } else {
+          "Drop a file anywhere. It never leaves this device."
+        }
+      </p>
+      <OpenButtons/>
     </header>
-    <main aria-busy={workspace.is_busy}>
+    <main class.stale={workspace.is_busy}>
       if workspace.current is some(analysis) {
         <div class="file"><FileText study={analysis.study}/></div>
       }
     </main>
-  </div>
+    <toasts.ToastList/>
+  </uploads.DropZone>
 }

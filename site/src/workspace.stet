@@ -1,27 +1,31 @@
 // The file that's open, and what's known about it.
 import worker
-import ./examples { Example }
+import widgets/toasts
+import ./inputs { Input, Source, load }
 import ./rules/analysis { Analysis, analyze }
 import ./rules/dialect { Dialect }
-import ./rules/encoding { Encoding }
-
-pub data Source { name: Text, encoding: Encoding = :plain, is_example: Bool = false }
 
 pub var source = Source { name: "" }
 pub var current: Frozen<Analysis>? = none
 
-pub live is_busy = examine.running
+pub live is_busy = open.running
 
-task open_first_example { open_example(:orders) }
+task open_first_example { open(:example(:orders)) }
 
-pub fn open_example(example: Example) {
-  examine(Source { name: example.file_name, is_example: true }, example.text().into_bytes(), none)
-}
-
-action examine(source: Source, bytes: List<u8>, dialect: Dialect?) {
+// If the input is refused, the file that was open stays open.
+pub action open(input: Input) {
   restart if running
 
+  (opened, bytes) = await load(input) catch refused {
+    toasts.show(refused.message, kind: :error, duration: 10s)
+    return
+  }
+
+  await examine(bytes, none)
+  @source = opened
+}
+
+fn examine(bytes: List<u8>, dialect: Dialect?) {
   found = await worker.run(() => analyze(bytes, dialect)) else analyze(bytes, dialect)
-  @source = source
   @current = Frozen.of(found)
 }

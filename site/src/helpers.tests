@@ -1,0 +1,27 @@
+import test_tabs { BrowserTab, css, open_tab, wait }
+
+pub fn open_page() -> BrowserTab {
+  tab = open_tab("/")
+  wait(1s)
+  tab
+}
+
+pub fn drop_file(tab: BrowserTab, name: Str, bytes: [u8]) {
+  tab.add_file(name, "text/csv", bytes)
+  tab.drop_files(css(".app"), [name])
+  wait(1s)
+}
+
+pub fn open_file(bytes: [u8]) -> BrowserTab {
+  tab = open_page()
+  drop_file(tab, "mine.csv", bytes)
+  tab
+}
+
+pub fn open_example(name: Str) -> BrowserTab {
+  tab = open_page()
+  tab.click("Examples")
+  tab.click(css(".example b", text: name))
+  wait(1s)
+  tab
+}

@@ -1,0 +1,43 @@
+// The ways in which a file gets into the page.
+import ./examples { Example }
+import ./rules/encoding { Encoding, Refusal, unpack }
+
+// The whole file is held in memory, along with an index of its lines and records.
+const most_megabytes = 50
+
+pub type Input = example(Example) | file(File) | pasted(Text)
+
+pub data Source { name: Text, encoding: Encoding = :plain, is_example: Bool = false }
+
+pub data Refused { message: Text }
+
+pub fn load(input: Input) -> (Source, List<u8>) fails Refused {
+  (name, raw): (Text, List<u8>) = match input {
+    :example(example) => (example.file_name, example.text().into_bytes())
+    :pasted(text) => ("pasted.csv", text.bytes.list())
+    :file(file) => (Files.name(file), await read_file(file))
+  }
+
+  (encoding, bytes) = unpack(raw) catch refusal {
+    fail Refused { message: "{name} {excuse(refusal)}" }
+  }
+
+  (Source { name, encoding, is_example: input is :example(_) }, bytes)
+}
+
+fn read_file(file: File) -> List<u8> fails Refused {
+  name = Files.name(file)
+  if Files.size(file) > most_megabytes * 1_000_000 {
+    fail Refused {
+      message: "{name} is over {most_megabytes} MB, which is too large for this page.",
+    }
+  }
+
+  await Files.read_bytes(file) else fail Refused { message: "{name} couldn't be read." }
+}
+
+table excuse(refusal: Refusal) -> Str {
+  :empty    => "is empty."
+  :workbook => "is a workbook or an archive. Save or unpack it as CSV first."
+  :not_text => "doesn't look like text."
+}
