@@ -23,11 +23,10 @@ h1 { display: flex; align-items: center; gap: 10px; margin: 0; font-size: 1.1rem
 }
 
 main { display: flex; flex: 1; flex-direction: column; min-height: 0 }
-.file { display: flex; height: 100%; min-height: 0 }
 .hint { display: flex; flex: 1 1 16rem; align-items: center; gap: 8px; margin: 0; color: var(--muted-foreground) }
 
 /* The delay keeps a small file from making the page flicker. */
-.stale { opacity: 0.5; transition: opacity 0.2s 0.3s }
+.stale { opacity: 0.5; transition: opacity 0.2s 0.3s; pointer-events: none }
 
 .app.dropping::after {
   content: "Drop the file to examine it";
@@ -41,4 +40,8 @@ main { display: flex; flex: 1; flex-direction: column; min-height: 0 }
   background: color-mix(in srgb, var(--selected) 92%, transparent);
   font-size: 1.5rem;
   pointer-events: none;
+}
+
+@media (max-width: 899.98px) {
+  .app { height: auto; min-height: 100dvh }
 }

@@ -2,7 +2,7 @@ import icons { Icon }
 import uploads
 import widgets/toasts
 import ./views/opening { OpenButtons, open_first }
-import ./views/text { FileText }
+import ./views/bench { Bench }
 import ./workspace
 
 view Page() {
@@ -20,7 +20,7 @@ view Page() {
     </header>
     <main class.stale={workspace.is_busy}>
       if workspace.current is some(analysis) {
-        <div class="file"><FileText study={analysis.study}/></div>
+        <Bench analysis={analysis}/>
       }
     </main>
     <toasts.ToastList/>

@@ -8,7 +8,7 @@ import ./rules/dialect { Dialect }
 pub var source = Source { name: "" }
 pub var current: Frozen<Analysis>? = none
 
-pub live is_busy = open.running
+pub live is_busy = open.running or reread.running
 
 task open_first_example { open(:example(:orders)) }
 
@@ -21,8 +21,20 @@ pub action open(input: Input) {
     return
   }
 
+  reread.stop()
   await examine(bytes, none)
   @source = opened
+}
+
+pub fn read_as(dialect: Dialect) {
+  analysis = @current else return
+  if dialect != analysis.reading.dialect { reread(analysis.study.sheet.bytes, dialect) }
+}
+
+action reread(bytes: List<u8>, dialect: Dialect) {
+  skip if running
+
+  if not open.running { await examine(bytes, dialect) }
 }
 
 fn examine(bytes: List<u8>, dialect: Dialect?) {

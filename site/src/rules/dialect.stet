@@ -9,12 +9,12 @@ pub table Separator | byte: u8 | noun: Str   | glyph: Str {
 
 // A quote mark together with a way to escape it. The more usual styles come first.
 pub table Style      | quote: u8? | has_backslash: Bool | label: Str {
-  double             | '"'        | false               | `"double quotes", escaped as ""`
-  double_backslash   | '"'        | true                | `"double quotes", escaped as \"`
+  double             | '"'        | false               | "double quotes, escaped by doubling"
+  double_backslash   | '"'        | true                | "double quotes, escaped by backslash"
   unquoted           | none       | false               | "no quotes, no escapes"
-  unquoted_backslash | none       | true                | `no quotes, \ escapes`
-  single             | '\''       | false               | "'single quotes', escaped as ''"
-  single_backslash   | '\''       | true                | `'single quotes', escaped as \'`
+  unquoted_backslash | none       | true                | "no quotes, backslash escapes"
+  single             | '\''       | false               | "single quotes, escaped by doubling"
+  single_backslash   | '\''       | true                | "single quotes, escaped by backslash"
 }
 
 pub data Dialect { separator: Separator = :comma, style: Style = :double }

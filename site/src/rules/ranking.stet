@@ -43,6 +43,11 @@ fn rank(readings: [Reading]) -> List<Reading> {
 // dialects needn't be weighed separately.
 data Effect { separator: u8?, quote: u8?, has_backslash: Bool }
 
+// Whether two dialects differ only in things that the file doesn't have.
+pub fn read_alike(bytes: [u8], a: Dialect, b: Dialect) -> Bool {
+  effect_on(bytes, a) == effect_on(bytes, b)
+}
+
 fn effect_on(bytes: [u8], dialect: Dialect) -> Effect {
   separator = dialect.separator.byte
   var effect = Effect {

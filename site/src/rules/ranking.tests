@@ -39,11 +39,16 @@ test "the header's width stands until it's well outvoted, and a title's never do
   expect weigh("Report\na,b\n", Dialect {}).width == 2
 }
 
-test "sharing work between dialects changes no score" (pieces: List<Piece>) {
+test "sharing work between dialects changes no answer" (pieces: List<Piece>) {
   text = pieces.map(piece => "{piece.text}").join("")
   readings = rank_readings(text)
   expect Set.of(readings.map(it => it.dialect)).size == 24
-  for reading in readings { expect reading.evidence == weigh(text, reading.dialect) }
+  for reading in readings {
+    expect reading.evidence == weigh(text, reading.dialect)
+    for other in all_dialects().filter(it => read_alike(text, it, reading.dialect)) {
+      expect first_disagreement(text, reading.dialect, other) is none
+    }
+  }
 }
 
 expect first_disagreement("a,\"b,c\"", Dialect {}, Dialect { style: :unquoted }) == 4

@@ -1,0 +1,25 @@
+.bench { flex: 1; min-height: 0 }
+.file, .side { display: flex; flex-direction: column; height: 100%; min-width: 0 }
+
+.file header {
+  display: flex;
+  flex-wrap: wrap;
+  align-items: center;
+  gap: 2px 10px;
+  min-height: 45px;
+  padding: 4px 8px 4px 20px;
+  border-bottom: 1px solid var(--border);
+  flex: none;
+}
+
+h2 { margin: 0; font-size: 1em; overflow-wrap: anywhere }
+.size { margin-right: auto; font-size: 0.93em }
+.reading { display: flex; align-items: center; gap: 6px; height: auto; font-weight: 400; white-space: normal; text-align: start }
+.body { display: flex; flex: 1; min-height: 0 }
+.panel { flex: 1; min-height: 0; margin: 0; padding: 16px 20px 24px; overflow: auto; outline-offset: -2px }
+
+@media (max-width: 899.98px) {
+  .file { height: auto; border-bottom: 1px solid var(--border) }
+  .side { height: auto }
+  .body { flex: none; height: 42dvh }
+}

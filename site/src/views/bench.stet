@@ -1,0 +1,71 @@
+// The file on one side, and what's known about it on the other.
+import extra/panes { Pane, Panes }
+import ../rules/analysis { Analysis }
+import ../workspace
+import ./readings { DialectName, Readings }
+import ./text { FileText }
+
+const side_by_side = [
+  Pane { label: "File", least: 380 },
+  Pane { label: "Explanation", size: 480, least: 360 },
+]
+
+const wide_window = "(min-width: 900px)"
+
+var is_wide = Window.matches_media(wide_window)
+
+task follow_width {
+  loop {
+    await Window.wait_for(["resize"])
+    @is_wide = Window.matches_media(wide_window)
+  }
+}
+
+pub view Bench(analysis: Analysis) {
+  <div class="bench">
+    if @is_wide {
+      <Panes panes={side_by_side}>
+        view pane(index) {
+          if index == 0 { <FilePane analysis={analysis}/> } else { <SidePane analysis={analysis}/> }
+        }
+      </Panes>
+    } else {
+      <FilePane analysis={analysis}/>
+      <SidePane analysis={analysis}/>
+    }
+  </div>
+}
+
+view FilePane(analysis: Analysis) {
+  sheet = analysis.study.sheet
+
+  <section class="file" aria-label="File">
+    <header>
+      <h2>{workspace.source.name}</h2>
+      if workspace.source.is_example { <span class="badge">"Example"</span> }
+      <span class="muted size">
+        "{sheet.records.size.with_noun("record", "records")} on {sheet.line_count().with_noun("line", "lines")}"
+      </span>
+      <span class="reading">
+        <DialectName dialect={analysis.reading.dialect}/>
+        <Standing analysis={analysis}/>
+      </span>
+    </header>
+    <div class="body"><FileText study={analysis.study}/></div>
+  </section>
+}
+
+view Standing(analysis: Analysis) {
+  if analysis.reading.rank > 1 {
+    <span class="badge warning">"Ranked #{analysis.reading.rank}"</span>
+  }
+  if not analysis.rivals.is_empty() {
+    <span class="badge hue-2">"{analysis.rivals.size + 1}-way tie"</span>
+  }
+}
+
+view SidePane(analysis: Analysis) {
+  <section class="side" aria-label="Explanation">
+    <div class="panel"><Readings analysis={analysis}/></div>
+  </section>
+}

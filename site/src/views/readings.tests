@@ -1,0 +1,30 @@
+import test_tabs { css, wait }
+import ../helpers { open_example, open_file }
+
+with test_tabs
+
+test "readings that score equally are one group, and the page says whether the tie matters" {
+  tab = open_example("grid.csv")
+  expect tab.texts(css(".reading .badge")) == ["12-way tie"]
+  expect tab.texts(css(".group .rank")) == ["#1", "#13"]
+  expect tab.texts(css(".group summary .badge")) == ["12-way tie", "12-way tie"]
+  expect tab.texts(css(".group .score")) == ["50.00%", "0.00%"]
+  expect tab.texts(css(".rival"))
+    == List<Text>.filled(5, "Splits the file at the same places")
+      + List<Text>.filled(6, "Splits the file differently, from record 1 on line 1")
+}
+
+test "each reading shows its evidence, and choosing one reads the file again" {
+  tab = open_file("id,note\n1,\"a \"\"b\"\", c\"\n2,x\nthree,y\n")
+  expect tab.texts(css(".group .score"))[..2] == ["87.50%", "62.49%"]
+  expect tab.texts(css(".evidence"))[..2] == [
+    "2 columns · 4 of 4 rows sound · 87.50% of cells fit",
+    "2 columns · 3 of 4 rows sound · 83.33% of cells fit",
+  ]
+  expect tab.count(css(".reading .badge")) == 0
+
+  tab.click(css(".choice .dialect", text: "comma · no quotes, no escapes"))
+  wait(1s)
+  expect tab.texts(css(".field-count")) == ["2", "3", "2", "2"]
+  expect tab.texts(css(".reading .badge")) == ["Ranked #2", "5-way tie"]
+}
