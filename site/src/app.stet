@@ -1,6 +1,7 @@
 import icons { Icon }
 import uploads
 import widgets/toasts
+import widgets/tooltips
 import ./views/opening { OpenButtons, open_first }
 import ./views/bench { Bench }
 import ./workspace
@@ -24,5 +25,6 @@ view Page() {
       }
     </main>
     <toasts.ToastList/>
+    <tooltips.Tooltips/>
   </uploads.DropZone>
 }

@@ -1,7 +1,9 @@
-import test_tabs { BrowserTab, css, open_tab, wait }
+import test_tabs { BrowserTab, css, open_blank_tab, wait }
 
 pub fn open_page() -> BrowserTab {
-  tab = open_tab("/")
+  tab = open_blank_tab()
+  tab.resize(1280, 800)
+  tab.visit("/")
   wait(1s)
   tab
 }

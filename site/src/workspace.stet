@@ -3,10 +3,32 @@ import worker
 import widgets/toasts
 import ./inputs { Input, Source, load }
 import ./rules/analysis { Analysis, analyze }
+import ./rules/diagnosis { Finding, Suspect }
 import ./rules/dialect { Dialect }
+import ./rules/highlighting { Blame }
 
 pub var source = Source { name: "" }
 pub var current: Frozen<Analysis>? = none
+
+// The index of the selected stretch, and of the suspect that's shown for it.
+pub var selected: Size? = none
+pub var suspect_index: Size = 0
+
+// Counts the times that the text has been asked to scroll to the blame.
+pub var reveals = 0
+
+pub live finding: Finding? = if @selected is some(index) {
+  @current?.study.finding(index)
+} else {
+  none
+}
+
+pub live suspect: Suspect? = @finding?.suspects.get(@suspect_index)
+
+pub live blame = @suspect.map(it => Blame {
+  offset: it.place.offset,
+  is_gap: it.cause is :missing_value | :cut_off,
+})
 
 pub live is_busy = open.running or reread.running
 
@@ -39,5 +61,16 @@ action reread(bytes: List<u8>, dialect: Dialect) {
 
 fn examine(bytes: List<u8>, dialect: Dialect?) {
   found = await worker.run(() => analyze(bytes, dialect)) else analyze(bytes, dialect)
+  select(found.study.first_trouble())
   @current = Frozen.of(found)
+}
+
+pub fn select(stretch: Size?) {
+  @selected = stretch
+  show_suspect(0)
+}
+
+pub fn show_suspect(index: Size) {
+  @suspect_index = index
+  @reveals += 1
 }

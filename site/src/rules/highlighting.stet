@@ -42,7 +42,7 @@ pub fn highlight(sheet: Sheet, line: Size, blame: Blame?, most_bytes: Size) -> L
   cutter.pieces
 }
 
-fn gap() -> Piece { Piece { text: "‸", role: :gap, is_blamed: true } }
+fn gap() -> Piece { Piece { text: "", role: :gap, is_blamed: true } }
 
 type Cutter { bytes: [u8], from: Size, to: Size, blame: Blame?, pieces: List<Piece> = [] }
 

@@ -13,8 +13,8 @@ test "a line is cut at its own record's separators" {
 test "the blame falls on a whole character, a line break or a gap" {
   expect shown("aéb,c", 0, blame: Blame { offset: 1 }) == ["a", "[é]", "b", ",", "c"]
   expect shown("a\nb", 0, blame: Blame { offset: 1 }) == ["a", "[↵]"]
-  expect shown("a,b", 0, blame: Blame { offset: 2, is_gap: true }) == ["a", ",", "[‸]", "b"]
-  expect shown("a,b", 0, blame: Blame { offset: 3, is_gap: true }) == ["a", ",", "b", "[‸]"]
+  expect shown("a,b", 0, blame: Blame { offset: 2, is_gap: true }) == ["a", ",", "[]", "b"]
+  expect shown("a,b", 0, blame: Blame { offset: 3, is_gap: true }) == ["a", ",", "b", "[]"]
 }
 
 test "a long line is cut down to the part with the blame" {

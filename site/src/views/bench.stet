@@ -3,6 +3,7 @@ import extra/panes { Pane, Panes }
 import ../rules/analysis { Analysis }
 import ../workspace
 import ./readings { DialectName, Readings }
+import ./strip { Strip }
 import ./text { FileText }
 
 const side_by_side = [
@@ -51,7 +52,7 @@ view FilePane(analysis: Analysis) {
         <Standing analysis={analysis}/>
       </span>
     </header>
-    <div class="body"><FileText study={analysis.study}/></div>
+    <div class="body"><Strip study={analysis.study}/><FileText study={analysis.study}/></div>
   </section>
 }
 

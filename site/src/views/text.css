@@ -49,3 +49,30 @@ samp { padding: 0; border: 0; background: none; font: inherit }
 
 /* Right-to-left values mustn't reorder the fields around them. */
 samp span { unicode-bidi: isolate }
+
+.legend { display: flex; align-items: center; gap: 14px; padding-inline: 10px; font-size: 12px; white-space: nowrap }
+.bar { height: 10px; border-radius: 2px; background: var(--tone, var(--sound-bar)) }
+
+.severe { --tone: var(--severe-bar); --paper: color-mix(in srgb, var(--destructive-soft) 70%, var(--background)) }
+.mild { --tone: var(--warning-mark); --paper: var(--warning-soft) }
+.severe .field-count { color: var(--destructive); font-weight: bold }
+:is(.severe, .mild):not(.selected) { cursor: pointer }
+.selected .gutter { box-shadow: inset -3px 0 var(--tone) }
+
+mark {
+  margin-inline: 3px;
+  padding: 1px 3px;
+  border-radius: 4px;
+  background: var(--destructive-fill);
+  box-shadow: 0 0 0 3px color-mix(in srgb, var(--severe-bar) 30%, transparent);
+  color: var(--destructive-foreground);
+  font-weight: bold;
+  scroll-margin-inline: 280px 60px;
+}
+
+.gap::before { content: "?" }
+
+@media (max-width: 600px) {
+  .gutter { grid-template-columns: 44px 44px 18px 14px; gap: 3px; font-size: 11px }
+  mark { scroll-margin-inline: 200px 80px }
+}

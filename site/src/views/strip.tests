@@ -1,0 +1,46 @@
+import test_tabs { css, wait }
+import ../helpers { open_file, open_page }
+
+with test_tabs
+
+test "the strip's bars follow the field counts" {
+  tab = open_file("a,b,c\n1,2,3\n4,5\n6,7,8\n1,2,3,4,5\n")
+  widths = tab.bounding_boxes(css(".strip rect")).map(box => box.width)
+  whole = tab.bounding_box(css(".strip svg")).width
+  expect widths.map(width => (width / whole * 100.0).round()) == [60.0, 60.0, 40.0, 60.0, 100.0]
+  expect tab.count(css(".strip .severe")) == 2
+  expect tab.texts(css(".line.severe .field-count")) == ["2", "5"]
+}
+
+test "selecting damage in the strip brings its character into view" {
+  tab = open_page()
+  expect tab.texts(css(".line:has(mark) .line-number")) == ["3,402"]
+  expect tab.texts(css("#blamed")) == [`"`]
+
+  tab.click("Damage from record 4,016, line 8,630")
+  wait(1s)
+  expect tab.texts(css(".line:has(mark) .line-number")) == ["8,630"]
+  expect tab.texts(css("#blamed")) == [","]
+  expect tab.bounding_box(css("#blamed")).overlaps(tab.bounding_box(css("#text")))
+}
+
+test "a damaged line of the text can be selected, and a sound one can't" {
+  tab = open_file("a,b,c\n1,2,3\n4,5\n6,7,8\n1,2,,3\n")
+  tab.click(css(".line-number", text: "5"))
+  tab.click(css(".line-number", text: "4"))
+  expect tab.texts(css(".line.selected .line-number")) == ["5"]
+}
+
+test "dragging along the strip scrolls the text, until it's let go" {
+  tab = open_page()
+  tab.point_at(css(".strip svg"), 10.0, 40.0)
+  tab.pointer_down()
+  tab.point_at(css(".strip svg"), 10.0, -5.0)
+  tab.pointer_up()
+  tab.point_at(css(".strip svg"), 10.0, 30.0)
+  wait(1s)
+  expect tab.texts(css(".line-number"))[..8] == ["1", "2", "3", "4", "5", "6", "7", "8"]
+  expect tab.texts(css(".line samp"))[6] == `Mind the dog."`
+  expect tab.count(css(".continued")) == 1
+  expect tab.texts(css(".field-count")).all(count => count == "8")
+}
