@@ -7,6 +7,12 @@ import ./rules/diagnosis { Finding, Suspect }
 import ./rules/dialect { Dialect }
 import ./rules/highlighting { Blame }
 
+pub table Panel | label: Str {
+  diagnosis     | "Diagnosis"
+  readings      | "Readings"
+}
+
+pub var panel = Panel.diagnosis
 pub var source = Source { name: "" }
 pub var current: Frozen<Analysis>? = none
 
@@ -46,6 +52,7 @@ pub action open(input: Input) {
   reread.stop()
   await examine(bytes, none)
   @source = opened
+  @panel = :diagnosis
 }
 
 pub fn read_as(dialect: Dialect) {
@@ -61,13 +68,22 @@ action reread(bytes: List<u8>, dialect: Dialect) {
 
 fn examine(bytes: List<u8>, dialect: Dialect?) {
   found = await worker.run(() => analyze(bytes, dialect)) else analyze(bytes, dialect)
-  select(found.study.first_trouble())
+  @selected = found.study.first_trouble()
+  show_suspect(0)
   @current = Frozen.of(found)
 }
 
-pub fn select(stretch: Size?) {
+pub fn show_panel(panel: Panel) { @panel = panel }
+
+pub fn select(stretch: Size) {
   @selected = stretch
+  @panel = :diagnosis
   show_suspect(0)
+}
+
+pub fn step(by: Int) {
+  next = (@selected else return) + by
+  if 0 <= next < (@current?.study.stretches.size else 0) { select(next) }
 }
 
 pub fn show_suspect(index: Size) {

@@ -1,7 +1,10 @@
 // The file on one side, and what's known about it on the other.
+import icons { Icon }
 import extra/panes { Pane, Panes }
+import widgets/tabs
 import ../rules/analysis { Analysis }
-import ../workspace
+import ../workspace { Panel }
+import ./finding { Diagnosis }
 import ./readings { DialectName, Readings }
 import ./strip { Strip }
 import ./text { FileText }
@@ -47,10 +50,10 @@ view FilePane(analysis: Analysis) {
       <span class="muted size">
         "{sheet.records.size.with_noun("record", "records")} on {sheet.line_count().with_noun("line", "lines")}"
       </span>
-      <span class="reading">
+      <button class="ghost reading" on.click={workspace.show_panel(:readings)}>
         <DialectName dialect={analysis.reading.dialect}/>
         <Standing analysis={analysis}/>
-      </span>
+      </button>
     </header>
     <div class="body"><Strip study={analysis.study}/><FileText study={analysis.study}/></div>
   </section>
@@ -67,6 +70,36 @@ view Standing(analysis: Analysis) {
 
 view SidePane(analysis: Analysis) {
   <section class="side" aria-label="Explanation">
-    <div class="panel"><Readings analysis={analysis}/></div>
+    <tabs.Tabs
+      id="panels"
+      class="tabs"
+      aria-label="Panels"
+      items={Panel.all}
+      selected={workspace.panel}
+      on.select={workspace.show_panel(value)}
+    >
+      view label(panel) { {panel.label} }
+    </tabs.Tabs>
+    <tabs.Panel id="panels" class="panel" key={workspace.panel}>
+      match workspace.panel {
+        :diagnosis => <Selection analysis={analysis}/>
+        :readings => <Readings analysis={analysis}/>
+      }
+    </tabs.Panel>
   </section>
+}
+
+view Selection(analysis: Analysis) {
+  if workspace.finding is some(finding) and workspace.suspect is some(suspect) {
+    <Diagnosis study={analysis.study} finding={finding} suspect={suspect}/>
+  } else {
+    <div class="empty">
+      <Icon name={icons.circle_check}/>
+      <h3>"Nothing to diagnose"</h3>
+      <p>
+        "If an import still fails, it may be set to another reading. Choose that one to see why."
+      </p>
+      <button on.click={workspace.show_panel(:readings)}>"Compare the readings"</button>
+    </div>
+  }
 }

@@ -5,6 +5,7 @@ with test_tabs
 
 test "readings that score equally are one group, and the page says whether the tie matters" {
   tab = open_example("grid.csv")
+  tab.click("Compare the readings")
   expect tab.texts(css(".reading .badge")) == ["12-way tie"]
   expect tab.texts(css(".group .rank")) == ["#1", "#13"]
   expect tab.texts(css(".group summary .badge")) == ["12-way tie", "12-way tie"]
@@ -16,6 +17,7 @@ test "readings that score equally are one group, and the page says whether the t
 
 test "each reading shows its evidence, and choosing one reads the file again" {
   tab = open_file("id,note\n1,\"a \"\"b\"\", c\"\n2,x\nthree,y\n")
+  tab.click(css(".reading"))
   expect tab.texts(css(".group .score"))[..2] == ["87.50%", "62.49%"]
   expect tab.texts(css(".evidence"))[..2] == [
     "2 columns · 4 of 4 rows sound · 87.50% of cells fit",

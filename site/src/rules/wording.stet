@@ -1,0 +1,94 @@
+// What the page says about a finding.
+import ./guesses { Cause }
+import ./sheet { Place }
+import ./stretches { Stretch }
+import ./study { Study }
+
+pub fn locate(place: Place) -> Text {
+  (record, line) = (place.record.with_commas(), place.line.with_commas())
+  "record {record}, line {line}, character {place.character.with_commas()}"
+}
+
+// `separator` is the separator's name, such as "comma".
+pub fn title(cause: Cause, separator: Str) -> Text {
+  match cause {
+    :unquoted_separator => "Unquoted {separator} in a value"
+    :extra_separator => "Extra {separator}"
+    :extra_value => "Value with no column"
+    :missing_value => "Short row"
+    :other_separator => "Row with another separator"
+    :cut_off => "File ends in mid-row"
+    :not_a_row => "Line with only one field"
+    :shifted => "Values in the wrong columns"
+    :repeated_header => "Repeated header"
+    :blank => "Blank line"
+    :stray_quote => "Stray quote"
+    :loose_quote => "Quote in an unquoted value"
+    :unclosed_quote => "Quote that's never closed"
+    :unopened_quote => "Quote that's never opened"
+    :unescaped_quote => "Unescaped quote"
+    :stray_backslash => "Backslash before a closing quote"
+    :space_before_quote => "Space before a quote"
+    :unquoted_break => "Unquoted line break in a value"
+    :stray_break => "Stray line break"
+  }
+}
+
+pub fn explanation(cause: Cause, separator: Str) -> Text {
+  match cause {
+    :unquoted_separator => "This {separator} looks like part of a value, but it starts a new field."
+    :extra_separator => "This {separator} adds an empty field that the other rows don't have."
+    :extra_value => "What comes here has no column to go in."
+    :missing_value => "Something seems to be missing here. The row is left short, and not padded."
+    :other_separator =>
+      "This row is separated by this character, where the others use a {separator}."
+    :cut_off => "The last row stops short, with no line break. The file may have been cut off."
+    :not_a_row => "This may be a title, a comment or a footer, or all that's left of a row."
+    :shifted => "The count is right, but the row seems to have gained one field and lost another."
+    :repeated_header => "The header comes again here, as it does when two files are joined."
+    :blank => "Some importers skip a blank line, and others take it for a short row."
+    :stray_quote =>
+      "This opens a quoted field, so each {separator} and line break after it is just text."
+    :loose_quote => "This quote seems to be just text, but an importer may refuse it or act on it."
+    :unclosed_quote =>
+      "This field's closing quote is missing, so what follows is read as part of it."
+    :unopened_quote => "This looks like the end of a quoted field whose opening quote is missing."
+    :unescaped_quote =>
+      "This quote seems to be part of the value, but it isn't escaped as it should be."
+    :stray_backslash => "This backslash escapes the quote that should have closed the field."
+    :space_before_quote =>
+      "A quote only opens a field if it comes first, and this space is in its way."
+    :unquoted_break => "This line break looks like part of a value, but it ends the record."
+    :stray_break => "This line break comes in the middle of a row."
+  }
+}
+
+// What the damage does to the file's records, which is so whatever caused it.
+pub fn consequence(study: Study, stretch: Stretch) -> Text {
+  records = stretch.last - stretch.first + 1
+  if stretch.symptom is :split_row { return "One row is read as {records} records." }
+
+  var sentences = List<Text>()
+  (count, width) = (study.sheet.records[stretch.first].field_count, study.layout.width())
+  (first_line, last_line) = study.lines_of(Stretch { ..stretch, last: stretch.first })
+  if stretch.symptom is :broken_quote | :swallowed_rows and last_line > first_line {
+    swallowed = (last_line - first_line).with_noun("more line", "more lines")
+    sentences.push("The record swallows {swallowed}.")
+  }
+
+  if count != width and stretch.symptom is not :blank {
+    subject = if sentences.is_empty() { "The record" } else { "It" }
+    sentences.push("{subject} has {count.with_noun("field", "fields")} instead of {width}.")
+  }
+
+  if study.noticed_at(stretch) is some(place) and place.line > first_line {
+    sentences.push("A strict importer wouldn't fail until line {place.line.with_commas()}.")
+  }
+
+  if records > 1 {
+    (record, line) = (stretch.last + 1, study.lines_of(stretch).1)
+    sentences.push("This goes on to record {record.with_commas()}, line {line.with_commas()}.")
+  }
+
+  sentences.join(" ")
+}

@@ -1,0 +1,77 @@
+// The selected stretch: the character to blame, and what it did to the columns.
+import icons { Icon }
+import ../rules/diagnosis { Finding, Suspect }
+import ../rules/highlighting { highlight }
+import ../rules/study { Study }
+import ../rules/wording
+import ../workspace
+import ./text { Pieces }
+
+const excerpt_bytes = 40
+
+pub view Diagnosis(study: Study, finding: Finding, suspect: Suspect) {
+  separator = study.sheet.dialect.separator.noun
+  place = suspect.place
+
+  <article class="stack diagnosis">
+    <header>
+      <div>
+        <h3>{wording.title(suspect.cause, separator)}</h3>
+        <button class="link place" on.click={workspace.show_suspect(workspace.suspect_index)}>
+          {wording.locate(place)}
+        </button>
+      </div>
+      <Stepper count={study.stretches.size}/>
+    </header>
+    if finding.suspects.size > 1 { <Suspects count={finding.suspects.size}/> }
+    <div class="excerpt">
+      <Pieces pieces={highlight(study.sheet, place.line - 1, workspace.blame, excerpt_bytes)}/>
+    </div>
+    <p>
+      "{wording.explanation(suspect.cause, separator)} "
+      <span class="consequence">{wording.consequence(study, finding.stretch)}</span>
+    </p>
+    if suspect.is_doubtful {
+      <p class="alert warning">
+        "That still leaves a value out of place, so there may be a second mistake."
+      </p>
+    }
+  </article>
+}
+
+view Stepper(count: Size) {
+  index = workspace.selected else return
+
+  <div class="stepper">
+    <button
+      class="icon ghost"
+      aria-label="Previous finding"
+      disabled={index == 0}
+      on.click={workspace.step(-1)}
+    >
+      <Icon name={icons.chevron_left}/>
+    </button>
+    <span class="muted">"{(index + 1).with_commas()} of {count.with_commas()}"</span>
+    <button
+      class="icon ghost"
+      aria-label="Next finding"
+      disabled={index + 1 == count}
+      on.click={workspace.step(1)}
+    >
+      <Icon name={icons.chevron_right}/>
+    </button>
+  </div>
+}
+
+view Suspects(count: Size) {
+  <div class="row suspects">
+    <span class="badge hue-2">"Tie"</span>
+    <span>"Suspect {workspace.suspect_index + 1} of {count} that fit equally well"</span>
+    <button
+      class="small end"
+      on.click={workspace.show_suspect((workspace.suspect_index + 1) % count)}
+    >
+      "Next suspect"
+    </button>
+  </div>
+}
