@@ -5,6 +5,8 @@ import ../rules/highlighting { highlight }
 import ../rules/study { Study }
 import ../rules/wording
 import ../workspace
+import ../rules/displacement { compare }
+import ./comparison { Comparison }
 import ./text { Pieces }
 
 const excerpt_bytes = 40
@@ -35,6 +37,10 @@ pub view Diagnosis(study: Study, finding: Finding, suspect: Suspect) {
       <p class="alert warning">
         "That still leaves a value out of place, so there may be a second mistake."
       </p>
+    }
+    if finding.stretch.symptom is not :blank | :repeated_header {
+      cells = compare(study, study.sheet.fields(finding.stretch.first), suspect)
+      <Comparison cells={cells} has_guess={not suspect.meant.is_empty()}/>
     }
   </article>
 }

@@ -27,3 +27,23 @@ test "suspects that tie can each be seen" {
   tab.click("Next suspect")
   expect tab.texts(css(".place")) == ["record 4, line 4, character 5"]
 }
+
+test "a stray quote shows the columns that it swallowed" {
+  tab = open_page()
+  expect tab.texts(css(".tally")) == ["6 of 8 columns affected"]
+  expect tab.texts(css(".right")) == ["Bruno Novak", "Graz", "kettle", "1", "34.50", "fragile"]
+}
+
+test "an extra separator shows the columns that it displaced" {
+  tab = open_example("payments.csv")
+  expect tab.texts(css(".displaced")) == ["amount", "settled", "no column"]
+  expect tab.texts(css(".wrong")) == ["1", "250.00", "yes"]
+  expect tab.texts(css(".right")) == ["1,250.00", "yes", "no field"]
+  expect tab.texts(css(".tally")) == ["2 of 6 columns affected"]
+}
+
+test "a short row has no field where it's short, which isn't an empty one" {
+  tab = open_file("id,note,day,paid\n1,,2026-01-01,yes\n2,,2026-01-02\n3,,2026-01-03,no\n")
+  expect tab.texts(css(".found")) == ["2", "empty", "2026-01-02", "no field"]
+  expect tab.texts(css(".consequence")) == ["The record has 3 fields instead of 4."]
+}

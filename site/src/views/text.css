@@ -53,7 +53,7 @@ samp span { unicode-bidi: isolate }
 .legend { display: flex; align-items: center; gap: 14px; padding-inline: 10px; font-size: 12px; white-space: nowrap }
 .bar { height: 10px; border-radius: 2px; background: var(--tone, var(--sound-bar)) }
 
-.severe { --tone: var(--severe-bar); --paper: color-mix(in srgb, var(--destructive-soft) 70%, var(--background)) }
+.severe { --tone: var(--severe-bar); --paper: var(--damaged-paper) }
 .mild { --tone: var(--warning-mark); --paper: var(--warning-soft) }
 .severe .field-count { color: var(--destructive); font-weight: bold }
 :is(.severe, .mild):not(.selected) { cursor: pointer }
