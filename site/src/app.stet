@@ -4,6 +4,7 @@ import widgets/toasts
 import widgets/tooltips
 import ./views/opening { OpenButtons, open_first }
 import ./views/bench { Bench }
+import ./views/verdict { Verdict }
 import ./workspace
 
 view Page() {
@@ -21,6 +22,7 @@ view Page() {
     </header>
     <main class.stale={workspace.is_busy}>
       if workspace.current is some(analysis) {
+        <Verdict analysis={analysis}/>
         <Bench analysis={analysis}/>
       }
     </main>

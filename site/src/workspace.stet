@@ -9,6 +9,7 @@ import ./rules/highlighting { Blame }
 
 pub table Panel | label: Str {
   diagnosis     | "Diagnosis"
+  findings      | "Findings"
   readings      | "Readings"
 }
 

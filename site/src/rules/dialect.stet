@@ -22,3 +22,5 @@ pub data Dialect { separator: Separator = :comma, style: Style = :double }
 pub fn all_dialects() -> List<Dialect> {
   Separator.all.flat_map(separator => Style.all.map(style => Dialect { separator, style }))
 }
+
+pub fn Dialect.label(self) -> Text { "{@separator.noun}, {@style.label}" }

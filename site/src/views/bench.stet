@@ -5,6 +5,7 @@ import widgets/tabs
 import ../rules/analysis { Analysis }
 import ../workspace { Panel }
 import ./finding { Diagnosis }
+import ./findings { Findings }
 import ./readings { DialectName, Readings }
 import ./strip { Strip }
 import ./text { FileText }
@@ -83,6 +84,7 @@ view SidePane(analysis: Analysis) {
     <tabs.Panel id="panels" class="panel" key={workspace.panel}>
       match workspace.panel {
         :diagnosis => <Selection analysis={analysis}/>
+        :findings => <Findings analysis={analysis}/>
         :readings => <Readings analysis={analysis}/>
       }
     </tabs.Panel>

@@ -1,0 +1,67 @@
+// Sums up a whole file, in a sentence for the page and in a report to pass on.
+import ./analysis { Analysis }
+import ./study { Study }
+import ./wording { consequence, locate, title }
+
+const most_reported = 200
+
+pub type Tone = broken | doubtful | sound
+
+pub data Verdict { tone: Tone, headline: Text, detail: Text }
+
+pub fn verdict(study: Study) -> Verdict {
+  width = study.layout.width()
+  if width == 1 {
+    return Verdict {
+      tone: :doubtful,
+      headline: "This reading doesn't split the file into columns.",
+      detail: "The file may have just one, or another separator.",
+    }
+  }
+
+  index = study.first_trouble() else return Verdict {
+    tone: :sound,
+    headline: "Every record has {width.with_commas()} fields.",
+    detail: "No quote or separator seems out of place.",
+  }
+
+  finding = study.finding(index)
+  suspect = finding.suspects[0]
+  cause = title(suspect.cause, study.sheet.dialect.separator.noun).lower_ascii()
+  if not finding.stretch.symptom.is_severe {
+    return Verdict {
+      tone: :doubtful,
+      headline: "The columns line up, but an importer could still stumble.",
+      detail: "The first flaw is at {locate(suspect.place)}: {cause}.",
+    }
+  }
+
+  var detail = "Likely cause: {cause}."
+  if finding.suspects.size > 1 {
+    detail.add(" That's one of {finding.suspects.size} suspects that tie.")
+  }
+
+  if study.noticed_at(finding.stretch) is some(place) and place.line > suspect.place.line {
+    later = (place.line - suspect.place.line).with_noun("line", "lines")
+    detail.add(" An import may not fail until line {place.line.with_commas()}, {later} later.")
+  }
+
+  Verdict { tone: :broken, headline: "The rows first go wrong at {locate(suspect.place)}.", detail }
+}
+
+pub fn report(name: Str, analysis: Analysis) -> Text {
+  (study, dialect) = (analysis.study, analysis.reading.dialect)
+  var text = "{name}: {verdict(study).headline}\nRead as: {dialect.label()}\n"
+  for rival in analysis.rivals { text.add("Tied with: {rival.dialect.label()}\n") }
+
+  for index, stretch in study.stretches.first_items(most_reported) {
+    suspects = study.finding(index).suspects
+      .map(it => "{title(it.cause, dialect.separator.noun)} at {locate(it.place)}.")
+    entry = "{suspects.join(" Or: ")} {consequence(study, stretch)}"
+    text.add("\n{index + 1}. {entry.trim()}")
+  }
+
+  unlisted = study.stretches.size - most_reported
+  if unlisted > 0 { text.add("\n…and {unlisted.with_commas()} more.") }
+  text
+}
