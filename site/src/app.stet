@@ -1,5 +1,6 @@
 import icons { Icon }
 import uploads
+import widgets/dialog
 import widgets/toasts
 import widgets/tooltips
 import ./views/opening { OpenButtons, open_first }
@@ -26,6 +27,7 @@ view Page() {
         <Bench analysis={analysis}/>
       }
     </main>
+    <dialog.ConfirmDialog/>
     <toasts.ToastList/>
     <tooltips.Tooltips/>
   </uploads.DropZone>

@@ -41,3 +41,8 @@ table excuse(refusal: Refusal) -> Str {
   :workbook => "is a workbook or an archive. Save or unpack it as CSV first."
   :not_text => "doesn't look like text."
 }
+
+pub fn Source.fixed_name(self) -> Text {
+  (stem, some(extension)) = @name.cut_last('.') else return "{@name}-fixed"
+  "{stem}-fixed.{extension}"
+}

@@ -1,48 +1,49 @@
-// The file that's open, and what's known about it.
+// The file that's open, the fixes that have been made to it, and what's known about it.
+import router
 import worker
+import widgets/dialog
 import widgets/toasts
 import ./inputs { Input, Source, load }
 import ./rules/analysis { Analysis, analyze }
-import ./rules/diagnosis { Finding, Suspect }
 import ./rules/dialect { Dialect }
-import ./rules/highlighting { Blame }
+import ./rules/encoding { pack }
+import ./rules/repairs { Repair }
+import ./selection
 
-pub table Panel | label: Str {
-  diagnosis     | "Diagnosis"
-  findings      | "Findings"
-  readings      | "Readings"
-}
+pub type Revision = read_as(Dialect) | fix(Repair) | undo
 
-pub var panel = Panel.diagnosis
 pub var source = Source { name: "" }
 pub var current: Frozen<Analysis>? = none
 
-// The index of the selected stretch, and of the suspect that's shown for it.
-pub var selected: Size? = none
-pub var suspect_index: Size = 0
+// The repair that would take back each fix, with the latest last.
+var reversals = List<Repair>()
+var is_downloaded = false
 
-// Counts the times that the text has been asked to scroll to the blame.
-pub var reveals = 0
-
-pub live finding: Finding? = if @selected is some(index) {
-  @current?.study.finding(index)
-} else {
-  none
-}
-
-pub live suspect: Suspect? = @finding?.suspects.get(@suspect_index)
-
-pub live blame = @suspect.map(it => Blame {
-  offset: it.place.offset,
-  is_gap: it.cause is :missing_value | :cut_off,
-})
-
-pub live is_busy = open.running or reread.running
+pub live fix_count = @reversals.size
+pub live is_busy = replace_file.running or revise.running
+live has_unsaved_fixes = @fix_count > 0 and not @is_downloaded and not @source.is_example
 
 task open_first_example { open(:example(:orders)) }
 
-// If the input is refused, the file that was open stays open.
+task guard_fixes {
+  run while @has_unsaved_fixes
+
+  await router.ask_before_leaving("Leave without downloading your fixes?")
+}
+
 pub action open(input: Input) {
+  restart if running
+
+  if @has_unsaved_fixes {
+    detail = "You haven't downloaded your fixes to {@source.name}."
+    if not await dialog.confirm("Discard your fixes?", detail: detail, accept: "Discard") { return }
+  }
+
+  replace_file(input)
+}
+
+// If the input is refused, the file that was open stays open.
+action replace_file(input: Input) {
   restart if running
 
   (opened, bytes) = await load(input) catch refused {
@@ -50,44 +51,51 @@ pub action open(input: Input) {
     return
   }
 
-  reread.stop()
+  revise.stop()
   await examine(bytes, none)
   @source = opened
-  @panel = :diagnosis
+  @reversals.clear()
+  selection.start_over()
+  selection.show_panel(:diagnosis)
 }
 
-pub fn read_as(dialect: Dialect) {
-  analysis = @current else return
-  if dialect != analysis.reading.dialect { reread(analysis.study.sheet.bytes, dialect) }
-}
-
-action reread(bytes: List<u8>, dialect: Dialect) {
+// A revision is made to the file as it's shown, so it's ignored while that's being replaced.
+pub action revise(revision: Revision) {
   skip if running
 
-  if not open.running { await examine(bytes, dialect) }
+  analysis = @current else return
+  if replace_file.running { return }
+
+  bytes = analysis.study.sheet.bytes
+  match revision {
+    :read_as(dialect) => {
+      await examine(bytes, dialect)
+      selection.start_over()
+    }
+    :fix(repair) => {
+      await examine(repair.apply(bytes), analysis.reading.dialect)
+      @reversals.push(repair.inverse(bytes))
+      @is_downloaded = false
+      selection.show_mended(repair.start)
+    }
+    :undo => {
+      reversal = @reversals.last() else return
+      await examine(reversal.apply(bytes), analysis.reading.dialect)
+      _ = @reversals.pop()
+      @is_downloaded = false
+      selection.select_from(reversal.start)
+    }
+  }
 }
 
 fn examine(bytes: List<u8>, dialect: Dialect?) {
   found = await worker.run(() => analyze(bytes, dialect)) else analyze(bytes, dialect)
-  @selected = found.study.first_trouble()
-  show_suspect(0)
   @current = Frozen.of(found)
 }
 
-pub fn show_panel(panel: Panel) { @panel = panel }
-
-pub fn select(stretch: Size) {
-  @selected = stretch
-  @panel = :diagnosis
-  show_suspect(0)
-}
-
-pub fn step(by: Int) {
-  next = (@selected else return) + by
-  if 0 <= next < (@current?.study.stretches.size else 0) { select(next) }
-}
-
-pub fn show_suspect(index: Size) {
-  @suspect_index = index
-  @reveals += 1
+pub fn download() {
+  analysis = @current else return
+  raw = pack(@source.encoding, analysis.study.sheet.bytes)
+  Files.download(Files.from_bytes(@source.fixed_name(), "application/octet-stream", raw))
+  @is_downloaded = true
 }

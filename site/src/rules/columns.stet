@@ -105,6 +105,8 @@ pub fn Column.surprise_if_absent(self) -> Int {
 
 // How unlike its column a field is, from 0 up. Only the order of these sums matters.
 fn Column.surprise(self, bytes: [u8], field: Field, separator: u8) -> Int {
+  if @seen == 0 { return 0 }
+
   cell = content(bytes, field)
   kind = kind_of(cell)
   has_choices = @choices.size <= most_choices and @choices.size * 2 <= @seen

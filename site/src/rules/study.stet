@@ -36,6 +36,11 @@ pub fn Study.stretch_from(self, record: Size) -> Size? {
   if index < @stretches.size { index } else { none }
 }
 
+// The same, for the record that has the given byte.
+pub fn Study.stretch_after(self, offset: Size) -> Size? {
+  if @stretches.is_empty() { none } else { @stretch_from(@sheet.record_index(offset)) }
+}
+
 pub fn Study.stretch_of(self, record: Size) -> Size? {
   index = try @stretch_from(record)
   if @stretches[index].has(record) { index } else { none }

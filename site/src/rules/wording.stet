@@ -1,4 +1,5 @@
 // What the page says about a finding.
+import ./dialect { Dialect }
 import ./guesses { Cause }
 import ./sheet { Place }
 import ./stretches { Stretch }
@@ -60,6 +61,25 @@ pub fn explanation(cause: Cause, separator: Str) -> Text {
       "A quote only opens a field if it comes first, and this space is in its way."
     :unquoted_break => "This line break looks like part of a value, but it ends the record."
     :stray_break => "This line break comes in the middle of a row."
+  }
+}
+
+// What a suspect's repair does, if it has one.
+pub fn remedy(cause: Cause, dialect: Dialect) -> Str {
+  match cause {
+    :unquoted_separator if dialect.style.quote is none => "Replace it with a space"
+    :unquoted_separator | :loose_quote | :unquoted_break => "Quote the value"
+    :extra_separator => "Remove the empty field"
+    :repeated_header => "Remove this header"
+    :blank => "Close the gap"
+    :stray_quote => "Remove the quote"
+    :unclosed_quote => "Add the closing quote"
+    :unopened_quote => "Add the opening quote"
+    :unescaped_quote => "Escape the value's quotes"
+    :stray_backslash => "Escape the backslash"
+    :space_before_quote => "Remove the space"
+    :stray_break => "Join the lines"
+    :extra_value | :missing_value | :other_separator | :cut_off | :not_a_row | :shifted => ""
   }
 }
 

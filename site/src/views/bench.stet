@@ -3,9 +3,11 @@ import icons { Icon }
 import extra/panes { Pane, Panes }
 import widgets/tabs
 import ../rules/analysis { Analysis }
-import ../workspace { Panel }
+import ../selection { Panel }
+import ../workspace
 import ./finding { Diagnosis }
 import ./findings { Findings }
+import ./fixing { Mended }
 import ./readings { DialectName, Readings }
 import ./strip { Strip }
 import ./text { FileText }
@@ -51,7 +53,7 @@ view FilePane(analysis: Analysis) {
       <span class="muted size">
         "{sheet.records.size.with_noun("record", "records")} on {sheet.line_count().with_noun("line", "lines")}"
       </span>
-      <button class="ghost reading" on.click={workspace.show_panel(:readings)}>
+      <button class="ghost reading" on.click={selection.show_panel(:readings)}>
         <DialectName dialect={analysis.reading.dialect}/>
         <Standing analysis={analysis}/>
       </button>
@@ -76,13 +78,13 @@ view SidePane(analysis: Analysis) {
       class="tabs"
       aria-label="Panels"
       items={Panel.all}
-      selected={workspace.panel}
-      on.select={workspace.show_panel(value)}
+      selected={selection.panel}
+      on.select={selection.show_panel(value)}
     >
       view label(panel) { {panel.label} }
     </tabs.Tabs>
-    <tabs.Panel id="panels" class="panel" key={workspace.panel}>
-      match workspace.panel {
+    <tabs.Panel id="panels" class="panel" key={selection.panel}>
+      match selection.panel {
         :diagnosis => <Selection analysis={analysis}/>
         :findings => <Findings analysis={analysis}/>
         :readings => <Readings analysis={analysis}/>
@@ -92,8 +94,10 @@ view SidePane(analysis: Analysis) {
 }
 
 view Selection(analysis: Analysis) {
-  if workspace.finding is some(finding) and workspace.suspect is some(suspect) {
+  if selection.finding is some(finding) and selection.suspect is some(suspect) {
     <Diagnosis study={analysis.study} finding={finding} suspect={suspect}/>
+  } else if selection.subject is :mended(_) {
+    <Mended study={analysis.study}/>
   } else {
     <div class="empty">
       <Icon name={icons.circle_check}/>
@@ -101,7 +105,7 @@ view Selection(analysis: Analysis) {
       <p>
         "If an import still fails, it may be set to another reading. Choose that one to see why."
       </p>
-      <button on.click={workspace.show_panel(:readings)}>"Compare the readings"</button>
+      <button on.click={selection.show_panel(:readings)}>"Compare the readings"</button>
     </div>
   }
 }

@@ -4,9 +4,10 @@ import ../rules/diagnosis { Finding, Suspect }
 import ../rules/highlighting { highlight }
 import ../rules/study { Study }
 import ../rules/wording
-import ../workspace
+import ../selection
 import ../rules/displacement { compare }
 import ./comparison { Comparison }
+import ./fixing { FixButton }
 import ./text { Pieces }
 
 const excerpt_bytes = 40
@@ -19,7 +20,7 @@ pub view Diagnosis(study: Study, finding: Finding, suspect: Suspect) {
     <header>
       <div>
         <h3>{wording.title(suspect.cause, separator)}</h3>
-        <button class="link place" on.click={workspace.show_suspect(workspace.suspect_index)}>
+        <button class="link place" on.click={selection.show_suspect(selection.suspect_index)}>
           {wording.locate(place)}
         </button>
       </div>
@@ -27,7 +28,7 @@ pub view Diagnosis(study: Study, finding: Finding, suspect: Suspect) {
     </header>
     if finding.suspects.size > 1 { <Suspects count={finding.suspects.size}/> }
     <div class="excerpt">
-      <Pieces pieces={highlight(study.sheet, place.line - 1, workspace.blame, excerpt_bytes)}/>
+      <Pieces pieces={highlight(study.sheet, place.line - 1, selection.blame, excerpt_bytes)}/>
     </div>
     <p>
       "{wording.explanation(suspect.cause, separator)} "
@@ -38,6 +39,7 @@ pub view Diagnosis(study: Study, finding: Finding, suspect: Suspect) {
         "That still leaves a value out of place, so there may be a second mistake."
       </p>
     }
+    <FixButton study={study} suspect={suspect}/>
     if finding.stretch.symptom is not :blank | :repeated_header {
       cells = compare(study, study.sheet.fields(finding.stretch.first), suspect)
       <Comparison cells={cells} has_guess={not suspect.meant.is_empty()}/>
@@ -46,14 +48,14 @@ pub view Diagnosis(study: Study, finding: Finding, suspect: Suspect) {
 }
 
 view Stepper(count: Size) {
-  index = workspace.selected else return
+  index = selection.selected else return
 
   <div class="stepper">
     <button
       class="icon ghost"
       aria-label="Previous finding"
       disabled={index == 0}
-      on.click={workspace.step(-1)}
+      on.click={selection.step(-1)}
     >
       <Icon name={icons.chevron_left}/>
     </button>
@@ -62,7 +64,7 @@ view Stepper(count: Size) {
       class="icon ghost"
       aria-label="Next finding"
       disabled={index + 1 == count}
-      on.click={workspace.step(1)}
+      on.click={selection.step(1)}
     >
       <Icon name={icons.chevron_right}/>
     </button>
@@ -72,10 +74,10 @@ view Stepper(count: Size) {
 view Suspects(count: Size) {
   <div class="row suspects">
     <span class="badge hue-2">"Tie"</span>
-    <span>"Suspect {workspace.suspect_index + 1} of {count} that fit equally well"</span>
+    <span>"Suspect {selection.suspect_index + 1} of {count} that fit equally well"</span>
     <button
       class="small end"
-      on.click={workspace.show_suspect((workspace.suspect_index + 1) % count)}
+      on.click={selection.show_suspect((selection.suspect_index + 1) % count)}
     >
       "Next suspect"
     </button>

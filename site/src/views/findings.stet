@@ -5,6 +5,7 @@ import ../rules/analysis { Analysis }
 import ../rules/study { Study }
 import ../rules/summary { report }
 import ../rules/wording
+import ../selection
 import ../workspace
 
 pub view Findings(analysis: Analysis) {
@@ -46,8 +47,8 @@ view Entry(study: Study, index: Size) {
 
   <button
     class="plain entry"
-    aria-current={workspace.selected == index}
-    on.click={workspace.select(index)}
+    aria-current={selection.selected == index}
+    on.click={selection.select(index)}
   >
     <span class="dot" class.severe={finding.stretch.symptom.is_severe}></span>
     <span class="words">

@@ -36,7 +36,7 @@ view Choice(analysis: Analysis, reading: Reading) {
   <button
     class="plain choice"
     aria-pressed={is_current}
-    on.click={workspace.read_as(reading.dialect)}
+    on.click={workspace.revise(:read_as(reading.dialect))}
   >
     <span class="name">
       <DialectName dialect={reading.dialect}/>

@@ -1,7 +1,7 @@
 // The strip beside the text, which has the field counts of the whole file from top to bottom.
 import ../rules/overview { Band, bands_of, bar_length, patches_of, usual_bar }
 import ../rules/study { Study }
-import ../workspace
+import ../selection
 import ./text { line_height, scroll_to_line }
 
 const most_bands = 160
@@ -71,10 +71,10 @@ view Patches(study: Study, bands: [Band]) {
       class="plain patch"
       aria-label={label}
       data-tip={label}
-      aria-current={workspace.selected == patch.stretch}
+      aria-current={selection.selected == patch.stretch}
       style.top="{percent(patch.first, bands.size)}%"
       style.height="{percent(patch.end - patch.first, bands.size)}%"
-      on.click={workspace.select(patch.stretch)}
+      on.click={selection.select(patch.stretch)}
     ></button>
   }
 }

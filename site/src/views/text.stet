@@ -3,7 +3,7 @@ import page
 import ../rules/highlighting { Piece, highlight }
 import ../rules/overview { bar_length }
 import ../rules/study { Study }
-import ../workspace
+import ../selection
 
 pub const line_height = 24
 const most_bytes_in_line = 2000
@@ -22,10 +22,10 @@ fn note_view(first_line: Int) {
 
 pub view FileText(study: Study) {
   task show_blame {
-    restart on workspace.reveals
+    restart on selection.reveals
 
     await next_draw()
-    scroll_to_line((workspace.suspect?.place.line else 1) - 1)
+    scroll_to_line((selection.suspect?.place.line else 1) - 1)
     await Window.wait_for_match("#blamed")
     Window.scroll_into_view("blamed")
   }
@@ -64,12 +64,14 @@ view Line(study: Study, line: Size) {
   stretch = study.stretch_of(index)
   is_severe = stretch.map(it => study.stretches[it].symptom.is_severe)
 
+  // A click here is only a shortcut. The strip and the list of findings do the same by keyboard.
   <div
+    role="presentation"
     class="line"
     class.severe={is_severe == true}
     class.mild={is_severe == false}
-    class.selected={stretch is not none and stretch == workspace.selected}
-    on.click={if stretch is some(it) and it != workspace.selected { workspace.select(it) }}
+    class.selected={stretch is not none and stretch == selection.selected}
+    on.click={if stretch is some(it) and it != selection.selected { selection.select(it) }}
   >
     <div class="gutter">
       <span class="line-number">{(line + 1).with_commas()}</span>
@@ -85,7 +87,7 @@ view Line(study: Study, line: Size) {
       }
     </div>
     <Pieces
-      pieces={highlight(study.sheet, line, workspace.blame, most_bytes_in_line)}
+      pieces={highlight(study.sheet, line, selection.blame, most_bytes_in_line)}
       blame_id="blamed"
     />
   </div>

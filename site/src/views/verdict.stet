@@ -2,7 +2,8 @@
 import icons { Icon }
 import ../rules/analysis { Analysis }
 import ../rules/summary
-import ../workspace
+import ../selection
+import ./fixing { Fixes }
 
 pub view Verdict(analysis: Analysis) {
   verdict = summary.verdict(analysis.study)
@@ -21,11 +22,12 @@ pub view Verdict(analysis: Analysis) {
         <span class="detail">{verdict.detail}</span>
         if analysis.rivals.any(rival => rival.parts_at is not none) {
           " "
-          <button class="link" on.click={workspace.show_panel(:readings)}>
+          <button class="link" on.click={selection.show_panel(:readings)}>
             "A tied reading splits the file differently."
           </button>
         }
       </p>
     </div>
+    <Fixes/>
   </section>
 }

@@ -1,0 +1,74 @@
+import test_tabs { BrowserTab, css, wait }
+import ../helpers { drop_file, open_file, open_page }
+import ../rules/encoding { pack }
+
+with test_tabs
+
+const two_faults = "id,name,paid\r\n1,Zoë,2\r\n2,Lee, Al,3\r\n3,Bo,4\r\n4,Cy,,5\r\n5,Di\r\n6,Ed,7"
+
+fn press(tab: BrowserTab, button: Str) {
+  tab.click(button)
+  wait(1s)
+}
+
+test "removing the stray quote gives back the swallowed records, and can be undone" {
+  tab = open_page()
+  press(tab, "Remove the quote")
+  expect tab.texts(css(".outcome")) == ["The file now has 9,596 records, with 2 findings left."]
+  expect tab.texts(css(".line-number")).has("3,402") and tab.count(css(".line.severe")) == 0
+
+  press(tab, "Go to the next finding")
+  expect tab.texts(css(".place")) == ["record 8,626, line 8,630, character 25"]
+
+  press(tab, "Undo")
+  expect tab.texts(css(".place")) == ["record 3,398, line 3,402, character 18"]
+  expect not tab.is_visible("Undo")
+}
+
+test "the download has just the fixes, in the file's own encoding, with short rows left short" {
+  tab = open_file(pack(:utf16_little, two_faults))
+  press(tab, "Quote the value")
+  press(tab, "Go to the next finding")
+  press(tab, "Remove the empty field")
+  press(tab, "Go to the next finding")
+  expect tab.texts(css(".diagnosis h3")) == ["Short row"] and tab.count(css(".fix")) == 0
+
+  press(tab, "Download")
+  expect tab.downloads().map(file => file.name) == ["mine-fixed.csv"]
+  fixed = "id,name,paid\r\n1,Zoë,2\r\n2,\"Lee, Al\",3\r\n3,Bo,4\r\n4,Cy,5\r\n5,Di\r\n6,Ed,7"
+  expect tab.downloads()[0].body == pack(:utf16_little, fixed)
+}
+
+test "a double click makes one fix" {
+  tab = open_file(two_faults)
+  tab.double_click("Quote the value")
+  wait(1s)
+  expect tab.texts(css(".fix-count")) == ["1 fix"]
+}
+
+test "another file doesn't replace unsaved fixes without asking" {
+  tab = open_file(two_faults)
+  press(tab, "Quote the value")
+  drop_file(tab, "next.csv", "a,b")
+  press(tab, "Cancel")
+  expect tab.texts(css(".file h2")) == ["mine.csv"] and tab.is_visible("1 fix")
+
+  drop_file(tab, "next.csv", "a,b")
+  press(tab, "Discard")
+  expect tab.texts(css(".file h2")) == ["next.csv"] and not tab.is_visible("1 fix")
+}
+
+test "a fix that's under way doesn't land on a file that's dropped meanwhile" {
+  tab = open_page()
+  tab.click("Remove the quote")
+  drop_file(tab, "next.csv", "a,b")
+  expect tab.texts(css(".line samp")) == ["a,b"] and tab.count(css(".fix-count")) == 0
+}
+
+test "a fix may leave nothing of the file" {
+  tab = open_file(`"`)
+  press(tab, css(".fix"))
+  expect tab.texts(css(".size")) == ["0 records on 0 lines"]
+  press(tab, "Undo")
+  expect tab.texts(css(".line samp")) == [`"`]
+}
