@@ -7,6 +7,7 @@ pub table Panel | label: Str {
   diagnosis     | "Diagnosis"
   findings      | "Findings"
   readings      | "Readings"
+  trace         | "Trace a row"
 }
 
 // After a fix the page stays where it was made, so that the text can be seen to heal, and a second

@@ -11,6 +11,7 @@ import ./fixing { Mended }
 import ./readings { DialectName, Readings }
 import ./strip { Strip }
 import ./text { FileText }
+import ./trace { Trace }
 
 const side_by_side = [
   Pane { label: "File", least: 380 },
@@ -88,6 +89,7 @@ view SidePane(analysis: Analysis) {
         :diagnosis => <Selection analysis={analysis}/>
         :findings => <Findings analysis={analysis}/>
         :readings => <Readings analysis={analysis}/>
+        :trace => <Trace study={analysis.study}/>
       }
     </tabs.Panel>
   </section>

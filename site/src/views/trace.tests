@@ -1,0 +1,43 @@
+import test_tabs { css }
+import ../helpers { open_page }
+
+with test_tabs
+
+const field = "The import failed at row"
+
+test "row 8,012 leads back to the stray quote" {
+  tab = open_page()
+  tab.click("Next finding")
+  tab.click("Trace a row")
+  tab.type(field, "8,012")
+  expect tab.texts(css(".trail p")) == [
+    "That's record 3,398, line 8,012, which is damaged by this:",
+    "The file has no such row.",
+    "The file has no such row.",
+  ]
+  tab.click("Stray quote at record 3,398, line 3,402, character 18")
+  expect tab.texts(css(".diagnosis h3")) == ["Stray quote"]
+}
+
+test "each way of counting leads to its own row" {
+  tab = open_page()
+  tab.click("Trace a row")
+  tab.type(field, "3398")
+  expect tab.texts(css(".trail p")) == [
+    "That's record 3,395, line 3,398, which is sound. No row goes wrong above it.",
+    "That's record 3,398, line 3,402, which is damaged by this:",
+    "That's record 3,399, line 8,013, which is sound. The nearest damage above it is this:",
+  ]
+}
+
+test "what isn't one of the file's rows is turned down" {
+  tab = open_page()
+  tab.click("Trace a row")
+  for number in ["0", "-4", "9601", "9223372036854775807"] {
+    tab.type(field, number)
+    expect tab.texts(css(".trail p")) == List<Text>.filled(3, "The file has no such row.")
+  }
+
+  tab.type(field, "row nine")
+  expect tab.is_visible("Enter just the row's number.")
+}
