@@ -3,13 +3,14 @@ import uploads
 import widgets/dialog
 import widgets/toasts
 import widgets/tooltips
+import ./views/help { HelpDialog }
 import ./views/opening { OpenButtons, open_first }
 import ./views/bench { Bench }
 import ./views/verdict { Verdict }
 import ./workspace
 
 view Page() {
-  <uploads.DropZone class="app" on.files={open_first(value)}>
+  <uploads.DropZone class="app" on.files={open_first(value)} on.keydown={help.hear_key(event)}>
     <header class="top">
       <h1><span class="logo"><Icon name={icons.quote}/></span>"Why This CSV Breaks"</h1>
       <p class="hint" role="status">
@@ -27,6 +28,7 @@ view Page() {
         <Bench analysis={analysis}/>
       }
     </main>
+    <HelpDialog/>
     <dialog.ConfirmDialog/>
     <toasts.ToastList/>
     <tooltips.Tooltips/>

@@ -14,7 +14,18 @@
 
 h2 { margin: 0; font-size: 1em; overflow-wrap: anywhere }
 .size { margin-right: auto; font-size: 0.93em }
-.reading { display: flex; align-items: center; gap: 6px; height: auto; padding: 4px 8px; font-weight: 400; white-space: normal; text-align: start }
+
+.reading {
+  gap: 6px;
+  max-width: 100%;
+  height: auto;
+  margin-left: -8px;
+  padding: 4px 8px;
+  font-weight: 400;
+  text-align: start;
+  white-space: normal;
+}
+
 .body { display: flex; flex: 1; min-height: 0 }
 .tabs { flex: none; height: 45px; padding-inline: 20px }
 .panel { flex: 1; min-height: 0; margin: 0; padding: 16px 20px 24px; overflow: auto; outline-offset: -2px }

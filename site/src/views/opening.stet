@@ -5,6 +5,7 @@ import widgets/dialog
 import widgets/menus
 import ../examples { Example }
 import ../workspace
+import ./help
 
 pub fn open_first(files: [File]) {
   if files.first() is some(file) { workspace.open(:file(file)) }
@@ -14,6 +15,9 @@ pub view OpenButtons() {
   var is_pasting = false
 
   <div class="row buttons">
+    <button class="icon ghost" aria-label="Help" data-tip="Help" on.click={help.show()}>
+      <Icon name={icons.info}/>
+    </button>
     <menus.Menu class="ghost">
       view label() { "Examples" <Icon name={icons.chevron_down}/> }
       for example in Example.all {

@@ -21,7 +21,7 @@
 
 .track { position: relative; flex: 1; margin-inline: 8px }
 svg { position: absolute; width: 100%; height: 100%; cursor: ns-resize; touch-action: none }
-g { fill: var(--sound-bar) }
+g { fill: var(--sound-bar); translate: 0 0.1px }
 .severe { fill: var(--severe-bar) }
 .mild { fill: var(--warning-mark) }
 .faint { opacity: 0.35 }

@@ -6,13 +6,16 @@ import ../rules/study { Study }
 import ../selection
 
 pub const line_height = 24
+const caption_height = 28.0
 const most_bytes_in_line = 2000
 
 // The index of the first line that's in view, and how many are.
 pub var lines_in_view = (0, 0)
 
 // Leaves a few lines above it, for context.
-pub fn scroll_to_line(line: Int) { Window.scroll_to_row("text", "{max(line - 7, 0)}", 0.0) }
+pub fn scroll_to_line(line: Int) {
+  Window.scroll_to_row("text", "{max(line - 5, 0)}", -caption_height)
+}
 
 fn note_view(first_line: Int) {
   box = page.rect("#text") else return

@@ -3,6 +3,8 @@ h3 { margin: 0; font-size: 1em }
 .trail p { margin: 0 }
 
 .lead {
+  display: grid;
+  gap: 0;
   height: auto;
   padding-block: 6px;
   background: var(--damaged-paper);

@@ -59,8 +59,8 @@ view Outcome(study: Study, trail: Trail) {
   if trail.lead is :within(index) | :after(index) {
     suspect = study.finding(index).suspects[0]
     <button class="lead" on.click={selection.select(index)}>
-      "{wording.title(suspect.cause, study.sheet.dialect.separator.noun)} "
-      "at {wording.locate(suspect.place)}"
+      <b>{wording.title(suspect.cause, study.sheet.dialect.separator.noun)}</b>
+      " at {wording.locate(suspect.place)}"
     </button>
   }
 }
