@@ -1,9 +1,12 @@
 // The ways in which a file gets into the page.
 import ./examples { Example }
 import ./rules/encoding { Encoding, Refusal, unpack }
+import ./rules/lines { next_line }
 
 // The whole file is held in memory, along with an index of its lines and records.
 const most_megabytes = 50
+const most_lines = 2_000_000
+const longest_line = 1_000_000
 
 pub type Input = example(Example) | file(File) | pasted(Text)
 
@@ -22,6 +25,7 @@ pub fn load(input: Input) -> (Source, List<u8>) fails Refused {
     fail Refused { message: "{name} {excuse(refusal)}" }
   }
 
+  check_lines(name, bytes)
   (Source { name, encoding, is_example: input is :example(_) }, bytes)
 }
 
@@ -34,6 +38,23 @@ fn read_file(file: File) -> List<u8> fails Refused {
   }
 
   await Files.read_bytes(file) else fail Refused { message: "{name} couldn't be read." }
+}
+
+fn check_lines(name: Str, bytes: [u8]) fails Refused {
+  var start: Size = 0
+  for _ in 0..most_lines {
+    end = next_line(bytes, start)
+    if end - start > longest_line {
+      fail Refused { message: "{name} has a line of over 1 MB, which is too long for this page." }
+    }
+
+    if end == bytes.size { return }
+    start = end
+  }
+
+  fail Refused {
+    message: "{name} has over {most_lines.with_commas()} lines, which is too many for this page.",
+  }
 }
 
 table excuse(refusal: Refusal) -> Str {

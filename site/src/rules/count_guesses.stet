@@ -1,12 +1,35 @@
 // Guesses at why a record has the wrong number of fields.
+import ./columns { Layout }
 import ./dialect { Separator }
 import ./guesses { Guess, Scene, removing, replacing }
 import ./repairs { in_quotes }
 
-pub fn for_long_row(scene: Scene) -> List<Guess> {
+// This is more than mending one field can take off a row's surprise.
+const hopeless_margin = 24
+
+// The columns at which a row may have slipped, since the fields before fit from the left and the
+// rest fit from the right. Trying only these keeps a file with hundreds of columns quick.
+fn slip_columns(scene: Scene, layout: Layout) -> List<Size> {
+  shared = min(scene.fields.size, scene.width)
+  var costs: List<Int> = [0]
+  for i in 0..shared {
+    from_left = layout.surprise(scene.bytes, [scene.fields[i]], first_column: i)
+    from_right = layout.surprise(
+      scene.bytes,
+      [scene.fields.last_items(shared)[i]],
+      first_column: scene.width - shared + i,
+    )
+    costs.push(costs[i] + from_left - from_right)
+  }
+
+  limit = (costs.min() else 0) + hopeless_margin
+  List<Size>.filled_by(costs.size, column => column).filter(column => costs[column] <= limit)
+}
+
+pub fn for_long_row(scene: Scene, layout: Layout) -> List<Guess> {
   extra = scene.fields.size - scene.width
   var guesses = List<Guess>()
-  for column in 0..=scene.width {
+  for column in slip_columns(scene, layout) {
     surplus = scene.fields[column..column + extra]
 
     // Surplus fields are blamed on the separator before them, unless they begin the row.
@@ -38,8 +61,8 @@ fn joining(scene: Scene, column: Size, extra: Size) -> Guess? {
   Guess { cause: :unquoted_separator, at: parts[0].end, change: replacing(start, end, text) }
 }
 
-pub fn for_short_row(scene: Scene) -> List<Guess> {
-  List.filled_by(scene.fields.size + 1, column => {
+pub fn for_short_row(scene: Scene, layout: Layout) -> List<Guess> {
+  slip_columns(scene, layout).map(column => {
     at = scene.fields.get(column)?.start else scene.last_field().end
     Guess { cause: :missing_value, at, change: :gap(column) }
   })

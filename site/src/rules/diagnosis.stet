@@ -100,8 +100,8 @@ fn guesses_for(sheet: Sheet, layout: Layout, scene: Scene, stretch: Stretch) -> 
     :broken_quote | :swallowed_rows => quote_guesses.for_runaway(scene, runaway(scene, layout))
     :loose_quote => quote_guesses.for_loose_quote(scene)
     :split_row => quote_guesses.for_split_row(scene, sheet.fields(stretch.last)[0])
-    :too_many => quote_guesses.for_loose_quote(scene) + count_guesses.for_long_row(scene)
-    :too_few if plain_shortfall(scene) is none => count_guesses.for_short_row(scene)
+    :too_many => quote_guesses.for_loose_quote(scene) + count_guesses.for_long_row(scene, layout)
+    :too_few if plain_shortfall(scene) is none => count_guesses.for_short_row(scene, layout)
     :too_few | :shifted | :repeated_header | :blank => []
   }
 }

@@ -1,0 +1,86 @@
+"""Drives a built site in a real Chromium, over its debugging pipe."""
+import contextlib
+import functools
+import http.server
+import json
+import os
+import shutil
+import subprocess
+import tempfile
+import threading
+import time
+
+
+def find_browser():
+    names = [os.environ.get("CHROME_PATH"), "chromium", "chromium-browser", "google-chrome"]
+    return next((path for name in names if name and (path := shutil.which(name))), None)
+
+
+class QuietHandler(http.server.SimpleHTTPRequestHandler):
+    def log_message(self, *_):
+        pass
+
+
+class Page:
+    def __init__(self, process, address):
+        self.process, self.unread, self.last_id, self.session = process, b"", 0, {}
+        target = self.call("Target.createTarget", url=address)["targetId"]
+        self.session = self.call("Target.attachToTarget", targetId=target, flatten=True)
+
+    def call(self, method, **params):
+        self.last_id += 1
+        request = {"id": self.last_id, "method": method, "params": params, **self.session}
+        self.process.stdin.write(json.dumps(request).encode() + b"\0")
+        self.process.stdin.flush()
+        while (reply := self.next_message()).get("id") != self.last_id:
+            pass
+        assert "result" in reply, reply
+        return reply["result"]
+
+    def next_message(self):
+        while b"\0" not in self.unread:
+            more = self.process.stdout.read1()
+            assert more, "the browser has gone"
+            self.unread += more
+        message, self.unread = self.unread.split(b"\0", 1)
+        return json.loads(message)
+
+    def evaluate(self, selector, suffix=""):
+        expression = f"document.querySelector({json.dumps(selector)}){suffix}"
+        return self.call("Runtime.evaluate", expression=expression)["result"]
+
+    def text(self, selector):
+        return self.evaluate(selector, "?.textContent").get("value")
+
+    def choose_file(self, path):
+        field = self.evaluate("input[type=file]")["objectId"]
+        self.call("DOM.setFileInputFiles", files=[path], objectId=field)
+
+    def wait_for(self, selector, text, seconds=180, is_part=False):
+        deadline = time.monotonic() + seconds
+        while (found := self.text(selector) or "") != text and not (is_part and text in found):
+            assert time.monotonic() < deadline, f"{selector} says {found!r}, and not {text!r}"
+            time.sleep(0.05)
+
+
+@contextlib.contextmanager
+def open_site(folder):
+    handler = functools.partial(QuietHandler, directory=folder)
+    server = http.server.ThreadingHTTPServer(("127.0.0.1", 0), handler)
+    threading.Thread(target=server.serve_forever, daemon=True).start()
+    with tempfile.TemporaryDirectory(ignore_cleanup_errors=True) as profile:
+        flags = ["--headless", "--remote-debugging-pipe", "--window-size=1280,900",
+                 "--disable-background-networking", f"--user-data-dir={profile}"]
+        # Chromium has no sandbox for root, which is how a container often runs it.
+        if os.geteuid() == 0:
+            flags.append("--no-sandbox")
+
+        # Chromium reads its commands from descriptor 3, and answers on 4.
+        command = ["sh", "-c", 'exec "$@" 3<&0 4>&1 >/dev/null 2>&1', "sh", find_browser(), *flags]
+        process = subprocess.Popen(command, stdin=subprocess.PIPE, stdout=subprocess.PIPE)
+        try:
+            yield Page(process, f"http://127.0.0.1:{server.server_port}/")
+        finally:
+            process.terminate()
+            process.wait()
+            server.shutdown()
