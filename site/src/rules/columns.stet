@@ -1,5 +1,6 @@
 // What a file's sound rows say that its columns usually hold.
 import ./dialect { Dialect }
+import ./lines { has_break }
 import ./scanner { Field }
 import ./scoring { survey }
 import ./values { Kind, content, is_jumbled, kind_of, value_of }
@@ -16,6 +17,7 @@ pub type Column {
   indented: Int = 0,
   with_separator: Int = 0,
   with_quote: Int = 0,
+  with_break: Int = 0,
   jumbled: Int = 0,
   shortest: Int = Int.max_value(),
   longest: Int = 0,
@@ -77,6 +79,7 @@ fn Column.learn(edit self, bytes: [u8], field: Field, separator: u8) {
   if cell.starts_with(" ") { @indented += 1 }
   if cell.has(separator) { @with_separator += 1 }
   if cell.has('"') { @with_quote += 1 }
+  if has_break(cell) { @with_break += 1 }
   if is_jumbled(cell) { @jumbled += 1 }
   if @choices.size <= most_choices and not @choices.any(choice => choice == cell) {
     @choices.push(cell.list())
@@ -119,6 +122,7 @@ fn Column.surprise(self, bytes: [u8], field: Field, separator: u8) -> Int {
   if @quoted == @seen and not field.opens_quote() { points += 1 }
   if cell.has(separator) and @with_separator == 0 { points += 1 }
   if cell.has('"') and @with_quote == 0 { points += 1 }
+  if has_break(cell) and @with_break == 0 { points += 4 }
   if kind is :text and is_jumbled(cell) and @is_rare(@jumbled) { points += 2 }
   points
 }

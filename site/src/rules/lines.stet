@@ -34,6 +34,8 @@ pub fn line_starts(bytes: [u8]) -> List<Size> {
   starts
 }
 
+pub fn has_break(bytes: [u8]) -> Bool { bytes.find_in(break_bytes) is not none }
+
 // Where the text of the line that has `from` ends, before its line break.
 pub fn text_end(bytes: [u8], from: Size) -> Size {
   from + bytes[from..].find_in_or_end(break_bytes)

@@ -1,7 +1,7 @@
 // Finds the damaged stretches of a file, and says what's wrong with each on its face.
 import ./columns { Layout }
 import ./dialect { Dialect }
-import ./lines { next_line, text_end }
+import ./lines { has_break, next_line, text_end }
 import ./scanner { Field, Record, read_fields }
 import ./sheet { Sheet }
 import ./values { content, is_jumbled, kind_of }
@@ -112,12 +112,17 @@ fn symptom_of(sheet: Sheet, layout: Layout, index: Size) -> Symptom? {
 // of the same damage, as far as the one with the orphaned closing quote.
 fn end_of_fallout(sheet: Sheet, layout: Layout, first: Size) -> Size {
   for index in first + 1..min(first + most_pieces, sheet.records.size) {
-    record = sheet.records[index]
-    if record.field_count == layout.width() { break }
-    if record.quotes is :loose { return index }
+    if sheet.records[index].field_count == layout.width() { break }
+    if sheet.fields(index).any(field => is_orphan(sheet, field)) { return index }
   }
 
   first
+}
+
+fn is_orphan(sheet: Sheet, field: Field) -> Bool {
+  not field.opens_quote()
+    and field.start < field.end
+    and sheet.dialect.style.quote == sheet.bytes[field.end - 1]
 }
 
 // Two stray quotes can pair up into one well-formed field. Returns the position of a field like
@@ -127,9 +132,7 @@ pub fn swallower(bytes: [u8], dialect: Dialect, layout: Layout, fields: [Field])
   if layout.width() <= 2 and layout.columns.all(column => column.kind is :text) { return none }
 
   fields.find_where(field => {
-    if field.quoting is not :quoted or text_end(bytes[..field.end], field.start) == field.end {
-      return false
-    }
+    if field.quoting is not :quoted or not has_break(content(bytes, field)) { return false }
 
     start = next_line(bytes, field.start)
     line = bytes[start..text_end(bytes, start)]

@@ -42,6 +42,13 @@ test "the lines of a field that a stray quote turns inside out belong to its str
   expect describe(orders_with(rows)) == ["broken_quote 4-6", "too_few 7-7"]
 }
 
+test "the same goes for single quotes" {
+  text = "a,b,c\n1,'x,'one\ntwo'\n2,y,z\n"
+  dialect = Dialect { style: :single }
+  expect find_stretches(Sheet(text.bytes, dialect), Layout(text, dialect, 3))
+    == [Stretch { first: 1, last: 2, symptom: :broken_quote }]
+}
+
 test "a title and a footer are short rows" {
   expect describe("Orders\n{orders_with("4,Al,1.00,")}The end\n")
     == ["too_few 0-0", "too_few 11-11"]

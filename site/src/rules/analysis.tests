@@ -1,0 +1,109 @@
+type Mistake =
+  | stray_quote
+  | lost_closing_quote
+  | lost_quotes
+  | doubled_separator
+  | lost_field
+  | line_break
+
+type RowCount = Int where 4 <= it <= 40
+
+data Export { dialect: Dialect, rows: RowCount, quotes_everything: Bool, has_crlf: Bool }
+
+// The fields of each record as they're written, with a header. Every name has the separator in it,
+// and some notes have a line break or an escaped quote.
+fn Export.records(self, quote: Str) -> List<List<Text>> {
+  separator = Char(@dialect.separator.byte)
+  escaped = if @dialect.style.has_backslash { "\\{quote}" } else { "{quote}{quote}" }
+  notes: List<Text> = [
+    "gift",
+    "{quote}a {escaped}b{escaped} c{quote}",
+    "",
+    "{quote}up\nstairs{quote}",
+  ]
+
+  var records: List<List<Text>> = [["id", "name", "city", "note", "day", "paid"]]
+  for n in 1..=@rows {
+    name = "{quote}Lee{separator} Al {n}{quote}"
+    records.push([
+      "{n}",
+      name,
+      "Port {n * 7}",
+      notes[n % 4],
+      "2026-01-{n % 20 + 10}",
+      "{n * 13}.50",
+    ])
+  }
+
+  if not @quotes_everything { return records }
+  records.map(fields => fields.map(it => if it.starts_with(quote) {
+    "{it}"
+  } else {
+    "{quote}{it}{quote}"
+  }))
+}
+
+fn Export.text(self, records: [List<Text>]) -> Text {
+  ending = if @has_crlf { "\r\n" } else { "\n" }
+  records.map(fields => fields.join("{Char(@dialect.separator.byte)}") + ending).join("")
+}
+
+fn plant(edit fields: List<Text>, mistake: Mistake, quote: Str) {
+  match mistake {
+    :stray_quote => fields[2].insert(0, quote)
+    :lost_closing_quote => _ = fields[1].pop()
+    :lost_quotes => fields[1] = fields[1].replace(quote, "")
+    :doubled_separator => fields.insert(5, "")
+    :lost_field => _ = fields.remove(4)
+    :line_break => fields[2] = "Port\nRoyal"
+  }
+}
+
+test "a lost closing quote isn't explained by merging its row with the next" {
+  file = Export {
+    dialect: Dialect { separator: :semicolon, style: :single },
+    rows: 4,
+    quotes_everything: false,
+    has_crlf: false,
+  }
+
+  var records = file.records("'")
+  plant(edit records[2], :lost_closing_quote, "'")
+  expect analyze(file.text(records), none).study.finding(0).suspects[0].cause == :unclosed_quote
+}
+
+test "a sound export's dialect wins outright, with no findings" (file: Export) {
+  quote = "{Char(file.dialect.style.quote else return)}"
+  found = analyze(file.text(file.records(quote)), none)
+  expect found.reading.dialect == file.dialect and found.reading.score == 10_000
+  expect found.rivals.is_empty() and found.study.stretches.is_empty()
+}
+
+test "one planted mistake is found on its own record and line" (
+  file: Export,
+  mistake: Mistake,
+  row: u8,
+) {
+  check_planted(file, mistake, Int(row) % file.rows + 1)
+}
+
+fn check_planted(file: Export, mistake: Mistake, index: Size) {
+  quote = "{Char(file.dialect.style.quote else return)}"
+  var records = file.records(quote)
+  plant(edit records[index], mistake, quote)
+  text = file.text(records)
+  expect analyze(text, none).study.stretches[0].first == index
+
+  // If the only escape is in the damaged row, two styles tie, and the details need the right one.
+  found = analyze(text, file.dialect)
+  expect found.reading.rank == 1 and found.study.stretches.size == 1
+
+  suspect = found.study.finding(0).suspects[0]
+  (above, through) = (file.text(records[..index]), file.text(records[..=index]))
+  expect suspect.place.record == index + 1
+  expect above.count("\n") < suspect.place.line <= through.count("\n")
+  expect (suspect.repair is none) == (mistake is :lost_field)
+  if suspect.repair is some(repair) {
+    expect analyze(repair.apply(text), file.dialect).study.stretches.is_empty()
+  }
+}
