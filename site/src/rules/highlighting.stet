@@ -19,8 +19,9 @@ pub fn highlight(sheet: Sheet, line: Size, blame: Blame?, most_bytes: Size) -> L
   blamed = if blame is some(it) and start <= it.offset <= end { blame } else { none }
 
   center = blamed?.offset else start
-  from = character_start(sheet.bytes, max(start, min(center - most_bytes / 2, end - most_bytes)))
-  to = character_start(sheet.bytes, min(end, from + most_bytes))
+  left = max(start, min(center - most_bytes / 2, end - most_bytes))
+  from = character_start(sheet.bytes, left)
+  to = character_start(sheet.bytes, min(end, left + most_bytes))
   var cutter = Cutter { bytes: sheet.bytes, from, to, blame: blamed }
   if from > start { cutter.pieces.push(Piece { text: "…", role: :ellipsis }) }
 

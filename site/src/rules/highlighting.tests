@@ -19,6 +19,7 @@ test "the blame falls on a whole character, a line break or a gap" {
 
 test "a long line is cut down to the part with the blame" {
   expect shown("abcdefghij", 0, most_bytes: 4) == ["abcd", "…"]
+  expect shown("aébcd", 0, blame: Blame { offset: 6 }, most_bytes: 4) == ["…", "ébcd", "[↵]"]
   expect shown("abcdefghij", 0, blame: Blame { offset: 6 }, most_bytes: 4)
     == ["…", "ef", "[g]", "h", "…"]
 }
