@@ -18,6 +18,7 @@ pub type Sheet {
   claim cover(@records, @bytes.size)
   claim every record in @records { is_read_right(@bytes, @dialect, record) }
   claim are_line_starts(@line_starts, @bytes, @bytes.size)
+  claim every index, fields in @kept_fields { @records.get(index)?.field_count == fields.size }
 
 // Where a byte is, as a person counts: from 1, with the header as record 1. Only a Sheet can make
 // one, so nothing can be located by its record without its line, or the other way round.
@@ -43,6 +44,9 @@ pub fn Sheet.new(take bytes: List<u8>, dialect: Dialect) -> Sheet {
 }
 
 pub fn Sheet.fields(self, index: Size) -> List<Field> {
+  require index < @records.size
+  claim result.size == @records[index].field_count
+
   @kept_fields.get(index) else read_fields(@bytes, @dialect, @records[index].start)
 }
 
