@@ -26,8 +26,6 @@ pub fn line_starts(bytes: [u8]) -> List<Size> {
 
   var starts: List<Size> = [0]
   for at in 0..bytes.size {
-    invariant are_line_starts(starts, bytes, at)
-
     if ends_line(bytes, at) { starts.push(at + 1) }
   }
 

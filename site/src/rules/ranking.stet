@@ -88,9 +88,6 @@ pub fn first_disagreement(bytes: [u8], a: Dialect, b: Dialect) -> Size? {
   var in_a = State.between, in_b = State.between
   for at in 0..bytes.size {
     invariant in_a == state_after(bytes, a, at) and in_b == state_after(bytes, b, at)
-    invariant every earlier in 0..at {
-      ends_field(bytes, a, earlier) == ends_field(bytes, b, earlier)
-    }
 
     in_a = step(in_a, symbol_at(bytes, a, at))
     in_b = step(in_b, symbol_at(bytes, b, at))

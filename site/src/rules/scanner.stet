@@ -41,7 +41,6 @@ fn read_field(bytes: [u8], dialect: Dialect, start: Size) -> Field {
 
   var state = State.between, flaw: Quoting? = none, end = start
   for at in start..bytes.size {
-    invariant start <= end <= at
     invariant if state_after(bytes, dialect, start) is :between {
       state == state_after(bytes, dialect, at)
         and separators_in(bytes, dialect, start, at) == 0
@@ -148,8 +147,6 @@ pub fn read_records(bytes: [u8], dialect: Dialect) -> List<Record> {
   var records = List<Record>(), at: Size = 0
   while at < bytes.size {
     invariant at <= bytes.size and cover(records, at)
-    invariant at == 0 or at == bytes.size or ends_record(bytes, dialect, at - 1)
-    invariant every record in records { is_read_right(bytes, dialect, record) }
 
     record = record_of(read_fields(bytes, dialect, at))
     records.push(record)

@@ -57,6 +57,8 @@ pub fn find_stretches(sheet: Sheet, layout: Layout) -> List<Stretch> {
   var stretches = List<Stretch>(), index: Size = 0
   while index < sheet.records.size {
     invariant index <= sheet.records.size and are_in_order(stretches, index)
+
+    // A record is only passed over if it has no flaw, or the stretch before it takes it in.
     invariant account_for(stretches, sheet.records, layout.width(), index)
 
     found = stretch_from(sheet, layout, index) else {
