@@ -47,3 +47,18 @@ test "a short row has no field where it's short, which isn't an empty one" {
   expect tab.texts(css(".found")) == ["2", "empty", "2026-01-02", "no field"]
   expect tab.texts(css(".consequence")) == ["The record has 3 fields instead of 4."]
 }
+
+test "a guess that leaves a value out of place says so" {
+  warning = "That still leaves a value out of place, so there may be a second mistake."
+  tab = open_file("id,paid\n1,2\n2,,3\n3,4\nfour,,five\n")
+  expect not tab.is_visible(warning)
+  tab.click("Next finding")
+  expect tab.is_visible(warning)
+}
+
+test "in a very wide file, the table starts near the damage" {
+  row = "ab,1,".repeat(200)
+  tab = open_file("{row}2\n{row}3\n{row},4\n")
+  expect tab.texts(css(".found")) == ["ab", "1", "empty", "4"]
+  expect tab.is_visible("These are fields 399 to 402 of 402.")
+}

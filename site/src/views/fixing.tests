@@ -72,3 +72,22 @@ test "a fix may leave nothing of the file" {
   press(tab, "Undo")
   expect tab.texts(css(".line samp")) == [`"`]
 }
+
+test "once the fixes are downloaded, another file opens without a question" {
+  tab = open_file(two_faults)
+  press(tab, "Quote the value")
+  press(tab, "Download")
+  drop_file(tab, "next.csv", "a,b")
+  expect tab.texts(css(".file h2")) == ["next.csv"]
+}
+
+test "a fix is made in the chosen reading, which stays chosen" {
+  tab = open_file(two_faults)
+  chosen = "comma · no quotes, no escapes"
+  tab.click("Readings")
+  press(tab, css(".choice .dialect", text: chosen))
+  tab.click("Diagnosis")
+  press(tab, "Replace it with a space")
+  expect tab.texts(css(".reading .dialect")) == [chosen]
+  expect tab.texts(css(".field-count")) == ["3", "3", "3", "3", "4", "2", "3"]
+}

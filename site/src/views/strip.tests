@@ -44,3 +44,15 @@ test "dragging along the strip scrolls the text, until it's let go" {
   expect tab.count(css(".continued")) == 1
   expect tab.texts(css(".field-count")).all(count => count == "8")
 }
+
+test "a lone long row, and the part that's in view, are marked where they are in the file" {
+  tab = open_page()
+  whole = tab.bounding_box(css(".strip svg"))
+  [long] = tab.bounding_boxes(css(".strip .severe rect"))
+      .filter(box => box.width > whole.width * 0.7)
+    else panic("there should be one long bar")
+  lens = tab.bounding_box(css(".lens"))
+
+  // These are lines 8,630 and 3,397 of 9,600.
+  expect [long, lens].map(box => ((box.y - whole.y) / whole.height * 20.0).round()) == [18.0, 7.0]
+}
