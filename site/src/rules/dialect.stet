@@ -20,7 +20,7 @@ pub table Style      | quote: u8? | has_backslash: Bool | label: Str {
 pub data Dialect { separator: Separator = :comma, style: Style = :double }
 
 pub fn all_dialects() -> List<Dialect> {
-  Separator.all.flat_map(separator => Style.all.map(style => Dialect { separator, style }))
+  Style.all.flat_map(style => Separator.all.map(separator => Dialect { separator, style }))
 }
 
 pub fn Dialect.label(self) -> Text { "{@separator.noun}, {@style.label}" }

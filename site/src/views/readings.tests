@@ -10,9 +10,12 @@ test "readings that score equally are one group, and the page says whether the t
   expect tab.texts(css(".group .rank")) == ["#1", "#13"]
   expect tab.texts(css(".group summary .badge")) == ["12-way tie", "12-way tie"]
   expect tab.texts(css(".group .score")) == ["50.00%", "0.00%"]
+  expect tab.count(css(".verdict.doubtful")) == 1
+
+  same = "Splits the file at the same places"
+  different = "Splits the file differently, from record 1 on line 1"
   expect tab.texts(css(".rival"))
-    == List<Text>.filled(5, "Splits the file at the same places")
-      + List<Text>.filled(6, "Splits the file differently, from record 1 on line 1")
+    == List<Text>.filled_by(11, i => if i % 2 == 0 { different } else { same })
 }
 
 test "each reading shows its evidence, and choosing one reads the file again" {

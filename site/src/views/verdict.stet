@@ -7,10 +7,16 @@ import ./fixing { Fixes }
 
 pub view Verdict(analysis: Analysis) {
   verdict = summary.verdict(analysis.study)
+  is_contested = analysis.rivals.any(rival => rival.parts_at is not none)
+  tone: summary.Tone = if is_contested and verdict.tone is :sound {
+    :doubtful
+  } else {
+    verdict.tone
+  }
 
-  <section class="verdict {verdict.tone.name}" aria-label="Verdict">
+  <section class="verdict {tone.name}" aria-label="Verdict">
     <span class="sign">
-      match verdict.tone {
+      match tone {
         :broken => <Icon name={icons.crosshair}/>
         :doubtful => <Icon name={icons.triangle_alert}/>
         :sound => <Icon name={icons.circle_check}/>
@@ -20,7 +26,7 @@ pub view Verdict(analysis: Analysis) {
       <h2>{verdict.headline}</h2>
       <p>
         <span class="detail">{verdict.detail}</span>
-        if analysis.rivals.any(rival => rival.parts_at is not none) {
+        if is_contested {
           " "
           <button class="link" on.click={selection.show_panel(:readings)}>
             "A tied reading splits the file differently."
