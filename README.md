@@ -68,7 +68,7 @@ line numbers with those of Python's csv module.
   Each is rounded down to a hundredth of a percent, and a tie is judged on the score as it's shown.
   A reading with one column scores 0. Of tied readings, the page begins with the one that has fewer
   bad rows, and then the more usual.
-- The right field count is the first row's, unless other rows outvote it by more than three to one.
+- The right field count is the commonest, but the first row's counts three times over unless it's 1.
 - A short row, or a value that has no column, gets no fix. Fixes are made one at a time, since each is a guess.
 - A file may be UTF-8, Windows-1252, or UTF-16 with a byte order mark. It may have up to 50 MB and
   2,000,000 lines, with none over 1 MB. Reading took about 2 seconds for 10 MB here, and each fix reads it again.
