@@ -1,0 +1,58 @@
+import ./analysis { analyze }
+
+pub const ledger = """
+  id,name,amount,status
+  1,Ann,950.00,paid
+  2,Bo,1,200.00,open
+  3,Cy,2,310.50,paid
+  4,Di,4,075.25,open
+  5,Ed,1,999.99,paid
+  6,Flo,3,400.00,open
+  7,Gus,7,120.75,paid
+  8,Hal,2,005.10,open
+
+  """
+
+fn study_of(text: Str) -> Study { analyze(text, none).study }
+
+// The number of columns, and then each finding's cause, records, line and character.
+fn outline(text: Str) -> List<Text> {
+  study = study_of(text)
+  var lines: List<Text> = ["{study.layout.width()} columns"]
+  for index, stretch in study.stretches {
+    it = study.finding(index).suspects[0]
+    records = "{it.place.record}-{stretch.last + 1}"
+    lines.push("{it.cause.name} {records} {it.place.line}:{it.place.character}")
+  }
+
+  lines
+}
+
+test "long rows are blamed even when they're most of the file" {
+  expect outline(ledger) == ["4 columns", "unquoted_separator 3-9 3:7"]
+  expect study_of(ledger).finding(0).suspects.map(it => it.meant[2]) == ["1,200.00"]
+  expect outline("Sales report\n{ledger}")
+    == ["4 columns", "not_a_row 1-1 1:1", "unquoted_separator 4-10 4:7"]
+}
+
+test "so are short rows, which get no fix" {
+  text = "id,name,amount,note\n1,Ann,9.50,gift\n" + "2,Bo,4.00\n".repeat(7)
+  expect outline(text) == ["4 columns", "missing_value 3-9 3:10"]
+  expect study_of(text).finding(0).suspects.all(it => it.repair is none)
+}
+
+test "one sound row in 30,000 is enough, and the separator is still plain" {
+  set_time_limit(120s)
+  found = analyze(ledger + "9,Ivy,5,600.00,paid\n".repeat(30_000), none)
+  expect found.reading.dialect.separator == :comma
+  expect found.rivals.all(it => it.dialect.separator == :comma)
+  place = found.study.finding(0).suspects[0].place
+  expect (place.record, place.line, place.character) == (3, 3, 7)
+}
+
+test "a header that no row agrees with can be outvoted" {
+  expect outline("id,name,amount\n" + "1,Ann,9.50,\n".repeat(5))
+    == ["4 columns", "missing_value 1-1 1:15"]
+  titled = "Report for Acme, Inc., March\nid,name,amount,status\n" + "1,Ann,950.00,paid\n".repeat(5)
+  expect outline(titled) == ["4 columns", "missing_value 1-1 1:29"]
+}
