@@ -45,6 +45,17 @@ spec fn account_for(stretches: [Stretch], records: [Record], width: Int, end: In
   }
 }
 
+// No record is called short or long unless it is.
+spec fn is_fair(stretch: Stretch, records: [Record], width: Int) -> Bool {
+  every index, record in records {
+    not stretch.has(index) or match stretch.symptom {
+      :too_few => record.field_count < width
+      :too_many => record.field_count > width
+      else => true
+    }
+  }
+}
+
 spec fn are_in_order(stretches: [Stretch], end: Int) -> Bool {
   (every stretch in stretches { stretch.first <= stretch.last < end })
     and every i in 1..stretches.size { stretches[i - 1].last < stretches[i].first }
@@ -53,6 +64,7 @@ spec fn are_in_order(stretches: [Stretch], end: Int) -> Bool {
 pub fn find_stretches(sheet: Sheet, layout: Layout) -> List<Stretch> {
   claim account_for(result, sheet.records, layout.width(), sheet.records.size)
   claim are_in_order(result, sheet.records.size)
+  claim every stretch in result { is_fair(stretch, sheet.records, layout.width()) }
 
   var stretches = List<Stretch>(), index: Size = 0
   while index < sheet.records.size {

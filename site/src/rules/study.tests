@@ -1,4 +1,5 @@
 import ./analysis { analyze }
+import ./dialect { Dialect, Separator }
 
 pub const ledger = """
   id,name,amount,status
@@ -55,4 +56,72 @@ test "a header that no row agrees with can be outvoted" {
     == ["4 columns", "missing_value 1-1 1:15"]
   titled = "Report for Acme, Inc., March\nid,name,amount,status\n" + "1,Ann,950.00,paid\n".repeat(5)
   expect outline(titled) == ["4 columns", "missing_value 1-1 1:29"]
+}
+
+type Width = Int where 2 <= it <= 6
+type Copies = Int where 1 <= it <= 12
+
+// How many fields a row has gained, or lost if it's negative.
+type Slip = Int where -2 <= it <= 3
+type Slips = List<Slip> where it.size <= 8
+
+data Miscounted {
+  separator: Separator,
+  width: Width,
+  has_title: Bool,
+  has_amounts: Bool,
+  slips: Slips,
+  copies: Copies,
+  sound_at: u8,
+}
+
+// The field count of each row, of which at least one is right. They stay where the rule can tell
+// the header from a title: the header has over half as many fields as any row, and the title
+// doesn't.
+fn Miscounted.counts(self) -> List<Int> {
+  (fewest, most) = (if @has_title { 2 } else { 1 }, @width * 2 - 1)
+  var counts = @slips.flat_map(slip => List.filled(@copies, (@width + slip).clamp(fewest, most)))
+  counts.insert(Int(@sound_at) % (counts.size + 1), @width)
+  counts
+}
+
+// A short row loses its last fields, and a long one gains some after its id. An amount has a
+// decimal comma where it can, which makes the comma a rival separator.
+fn Miscounted.text(self) -> Text {
+  separator = "{Char(@separator.byte)}"
+  var text = if @has_title { "Sales report\n" } else { "" }
+  text.add(List.filled_by(@width, i => "name {i}").join(separator) + "\n")
+  for id, count in @counts() {
+    var fields = List.filled_by(max(count, @width), i => if i == 0 { "{id}" } else { "word {i}" })
+    if @has_amounts {
+      fields[fields.size - 1] = if @separator is :comma { "4.50" } else { "4,50" }
+    }
+
+    text.add(fields[..count].join(separator) + "\n")
+  }
+
+  text
+}
+
+test "if a row agrees with the header, just the rows that don't are short or long" (
+  file: Miscounted,
+) {
+  study = analyze(file.text(), Dialect { separator: file.separator }).study
+  expect study.layout.width() == file.width
+
+  header = if file.has_title { 1 } else { 0 }
+  expect study.stretch_of(header) is none
+  for row, count in file.counts() {
+    symptom = study.stretch_of(header + 1 + row).map(index => study.stretches[index].symptom)
+    if count == file.width { expect symptom is none }
+    if count < file.width { expect symptom == :too_few }
+    if count > file.width { expect symptom == :too_many }
+  }
+}
+
+test "and the file opens with its own separator, however few of its rows are sound" (
+  file: Miscounted,
+) {
+  winners = analyze(file.text(), none).readings.filter(it => it.rank == 1)
+  expect winners.all(it => it.dialect.separator == file.separator)
 }
