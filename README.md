@@ -58,6 +58,29 @@ equally, it shows them as a tie. Tests plant six kinds of mistake in generated f
 to be found in its own record. A script gives the built page a 50 MB file, and compares its record and
 line numbers with those of Python's csv module.
 
+## The right field count
+
+1. The header is the first record that has more than half the commonest field count, provided that it
+   has at least two fields and they're all text or empty. Otherwise there's no header.
+2. If any record below the header has the header's count, that count is right, however many records
+   differ. An exact repeat of the header doesn't count for this, nor does a record with broken quotes,
+   or a line that it swallows.
+3. Otherwise the right count is the commonest, but the first row's counts three times over unless it's 1.
+
+Blank lines have no say. Of two counts that are equally common, the first row's is taken unless it's 1,
+and otherwise the larger. A header whose own quote runs away past its line has no count to go by.
+
+The file can't always settle this, so the rule can mislead:
+
+- If the header really lacks a name, or has one too many, one bad row that matches it puts the blame
+  on all the good ones.
+- A title with enough separators, such as `Report for Acme, Inc., March` above four columns, is taken
+  for the header. So is a first row of plain text in a file that has none. One row of the same length
+  then does the same harm.
+- A header isn't found if a name looks like a value, as `2026` does, if the commonest rows are at least
+  twice its length, or if it's below a title and the commonest rows have one field. The broken rows can
+  then outvote the good ones.
+
 ## Where the brief is silent
 
 - Records, lines and characters count from 1. The header is a record, and so is a blank line, which
@@ -67,8 +90,9 @@ line numbers with those of Python's csv module.
 - A score is the share of sound rows times the share of their cells that fit their column's type.
   Each is rounded down to a hundredth of a percent, and a tie is judged on the score as it's shown.
   A reading with one column scores 0. Of tied readings, the page begins with the one that has fewer
-  bad rows, and then the more usual.
-- The right field count is the commonest, but the first row's counts three times over unless it's 1.
+  rows against it, and then the more usual.
+- Where a row agrees with the header, the rows with the commonest count are scored in place of the sound
+  ones if they do better, since they still show the separator. Such a score isn't rounded down to 0.
 - A short row, or a value that has no column, gets no fix. Fixes are made one at a time, since each is a guess.
 - A file may be UTF-8, Windows-1252, or UTF-16 with a byte order mark. It may have up to 50 MB and
   2,000,000 lines, with none over 1 MB. Reading took about 2 seconds for 10 MB here, and each fix reads it again.

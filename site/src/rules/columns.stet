@@ -1,5 +1,6 @@
 // What a file's sound rows say that its columns usually hold.
 import ./dialect { Dialect }
+import ./header { Header, find_header }
 import ./lines { has_break }
 import ./scanner { Field }
 import ./scoring { survey }
@@ -24,21 +25,15 @@ pub type Column {
   choices: List<List<u8>> = [],
 }
 
-type Header { start: Size, text: List<u8> }
-
 pub type Layout { pub readonly columns: List<Column>, header: Header?, separator: u8 }
 
-pub fn Layout.new(bytes: [u8], dialect: Dialect, width: Size) -> Layout {
+// `width` is the right number of fields, and `commonest` is the number that the most rows have.
+pub fn Layout.new(bytes: [u8], dialect: Dialect, width: Size, commonest: Size) -> Layout {
   separator = dialect.separator.byte
   var columns = List.filled_by(width, i => Column { name: "Column {i + 1}" })
-  var header: Header? = none, has_begun = false
+  header = find_header(bytes, dialect, commonest)
   survey(bytes, dialect, fields => {
-    // A narrow row at the top is a title, and the header may be below it.
-    is_first = not has_begun and fields.size * 2 > width
-    if is_first { has_begun = true }
-
-    if is_first and fields.all(field => kind_of(content(bytes, field)) is :text | :empty) {
-      header = Header { start: fields[0].start, text: row_text(bytes, fields) }
+    if header?.start == fields[0].start {
       for i, field in fields.first_items(width) { columns[i].take_name(bytes, dialect, field) }
     } else if fields.size == width and not fields.any(field => field.is_misquoted()) {
       for i, field in fields { columns[i].learn(bytes, field, separator) }
@@ -52,15 +47,11 @@ pub fn Layout.new(bytes: [u8], dialect: Dialect, width: Size) -> Layout {
 pub fn Layout.width(self) -> Size { @columns.size }
 
 pub fn Layout.is_header(self, bytes: [u8], fields: [Field]) -> Bool {
-  @header is some(header) and header.text == row_text(bytes, fields)
+  @header is some(header) and header.matches(bytes, fields)
 }
 
 pub fn Layout.repeats_header(self, bytes: [u8], fields: [Field]) -> Bool {
   @is_header(bytes, fields) and @header?.start != fields[0].start
-}
-
-fn row_text(bytes: [u8], fields: [Field]) -> [u8] {
-  bytes[fields[0].start..fields[fields.size - 1].end]
 }
 
 fn Column.take_name(edit self, bytes: [u8], dialect: Dialect, field: Field) {

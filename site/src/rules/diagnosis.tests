@@ -5,7 +5,7 @@ import ./stretches { find_stretches, orders_with }
 
 fn suspects_in(text: Str, style: Style = :double, width: Size = 4) -> List<Suspect> {
   sheet = Sheet(text.bytes.list(), Dialect { style })
-  layout = Layout(text, sheet.dialect, width)
+  layout = Layout(text, sheet.dialect, width, width)
   diagnose(sheet, layout, find_stretches(sheet, layout)[0]).suspects
 }
 
@@ -100,7 +100,8 @@ test "a split row is blamed on its line break" {
 
 fn check_every_finding(bytes: [u8], dialect: Dialect) {
   sheet = Sheet(bytes.list(), dialect)
-  layout = Layout(bytes, dialect, weigh(bytes, dialect).width)
+  weighing = weigh(bytes, dialect)
+  layout = Layout(bytes, dialect, weighing.evidence.width, weighing.commonest.width)
   separator = dialect.separator.byte
   for stretch in find_stretches(sheet, layout) {
     for suspect in diagnose(sheet, layout, stretch).suspects {

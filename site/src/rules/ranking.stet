@@ -1,23 +1,24 @@
 // Tries every dialect on a file, and puts the readings in order.
 import ./dialect { Dialect, all_dialects }
 import ./machine { State, ends_field, state_after, step, symbol_at }
-import ./scoring { Evidence, Score, weigh }
+import ./scoring { Score, Weighing, weigh }
 
-pub data Reading { key dialect: Dialect, evidence: Evidence, score: Score, rank: Int = 0 }
+pub data Reading { key dialect: Dialect, weighing: Weighing, score: Score, rank: Int = 0 }
 
-// The best reading is first. Within a tie, the one with fewer bad rows is, and then the more usual.
+// The best reading is first. Within a tie, the one with fewer stray rows is, and then the more
+// usual.
 pub fn rank_readings(bytes: [u8]) -> List<Reading> {
   claim is_ranked(result)
 
-  var readings = List<Reading>(), weighed = Map<Effect, Evidence>()
+  var readings = List<Reading>(), weighed = Map<Effect, Weighing>()
   for dialect in all_dialects() {
     effect = effect_on(bytes, dialect)
     if not weighed.has(effect) { weighed[effect] = weigh(bytes, dialect) }
-    evidence = weighed[effect]
-    readings.push(Reading { dialect, evidence, score: evidence.score() })
+    weighing = weighed[effect]
+    readings.push(Reading { dialect, weighing, score: weighing.score() })
   }
 
-  rank(readings.sorted_by(reading => reading.evidence.rows - reading.evidence.sound_rows))
+  rank(readings.sorted_by(reading => reading.weighing.stray_rows()))
 }
 
 // Readings share a rank just when they score equally, and none is listed above a better one.

@@ -1,4 +1,5 @@
 import ./scanner { Piece }
+import ./scoring { Evidence }
 
 fn winners(text: Str) -> List<Text> {
   rank_readings(text)
@@ -27,16 +28,16 @@ test "readings that the file can't tell apart are tied" {
 
 test "a runaway quote costs one row, and ignoring it wins nothing" {
   text = "id,name\n1,\"Ann\n2,Bob\n3\n4,x\nfive,Di\n"
-  expect weigh(text, Dialect {})
+  expect weigh(text, Dialect {}).evidence
     == Evidence { width: 2, rows: 6, sound_rows: 4, cells: 8, fitting_cells: 7 }
   best = rank_readings(text)[0]
   expect best.dialect == Dialect {} and best.score == 5832
 }
 
-test "the header's width stands until it's well outvoted, and a title's never does" {
-  expect weigh("a,b\n1,2,3\n1,2,3\n1,2,3\n", Dialect {}).width == 2
-  expect weigh("a,b\n1,2,3\n1,2,3\n1,2,3\n1,2,3\n", Dialect {}).width == 3
-  expect weigh("Report\na,b\n", Dialect {}).width == 2
+test "with no row to agree, the header's width stands until it's well outvoted, and a title's never does" {
+  expect weigh("a,b\n1,2,3\n1,2,3\n1,2,3\n", Dialect {}).evidence.width == 2
+  expect weigh("a,b\n1,2,3\n1,2,3\n1,2,3\n1,2,3\n", Dialect {}).evidence.width == 3
+  expect weigh("Report\na,b\n", Dialect {}).evidence.width == 2
 }
 
 test "sharing work between dialects changes no answer" (pieces: List<Piece>) {
@@ -44,7 +45,7 @@ test "sharing work between dialects changes no answer" (pieces: List<Piece>) {
   readings = rank_readings(text)
   expect Set.of(readings.map(it => it.dialect)).size == 24
   for reading in readings {
-    expect reading.evidence == weigh(text, reading.dialect)
+    expect reading.weighing == weigh(text, reading.dialect)
     for other in all_dialects().filter(it => read_alike(text, it, reading.dialect)) {
       expect first_disagreement(text, reading.dialect, other) is none
     }
@@ -53,3 +54,20 @@ test "sharing work between dialects changes no answer" (pieces: List<Piece>) {
 
 expect first_disagreement("a,\"b,c\"", Dialect {}, Dialect { style: :unquoted }) == 4
 expect first_disagreement("a,\"b\"", Dialect {}, Dialect { style: :unquoted }) is none
+
+test "rows that all repeat a mistake keep up the score, though they aren't sound" {
+  best = rank_readings("a,b\n1,2\n" + "1,2,3\n".repeat(8))[0]
+  expect best.score == 8000 and best.weighing.evidence.sound_rows == 2
+}
+
+test "a header and one row beat a single column, however many rows have lost their separator" {
+  set_time_limit(120s)
+  best = winners("id;name\n1;Ann\n" + "2\n".repeat(30_000))
+  expect best.all(it => it.starts_with("semicolon"))
+}
+
+test "ignoring the quotes of the only good rows wins nothing" {
+  good = "1,\"1,234.50\",paid\n".repeat(each(1, 4))
+  text = "id,amount,status\n{good}" + "2,1,234.50,open\n".repeat(7)
+  expect rank_readings(text)[0].dialect == Dialect {}
+}

@@ -1,5 +1,6 @@
 // Measures how consistent a file's rows and column types become under one dialect.
 import ./dialect { Dialect }
+import ./header { Header, find_header }
 import ./lines { next_line }
 import ./scanner { Field, read_fields }
 import ./values { Kind, content, is_jumbled, kind_of }
@@ -7,9 +8,9 @@ import ./values { Kind, content, is_jumbled, kind_of }
 // Scores are whole hundredths of a percent, so two that look equal on the page are equal.
 pub type Score = Int where 0 <= it <= 10_000
 
-// The header says how wide the rows should be, so its width stands unless it's outvoted by more
-// than this many rows to one.
-const header_weight = 3
+// Where no header settles how wide the rows should be, the first row's width stands unless it's
+// outvoted by more than this many rows to one.
+const first_row_weight = 3
 
 // A sound row has `width` fields and no trouble with its quotes. `cells` counts those of the sound
 // rows, and one fits if it's empty or has its column's usual type.
@@ -32,6 +33,26 @@ pub fn Evidence.type_score(self) -> Score { share(@fitting_cells, @cells) }
 
 pub fn Evidence.score(self) -> Score { @row_score() * @type_score() / 10_000 }
 
+// `evidence` is for the right number of fields, and `commonest` for the number that the most rows
+// have. `agreed_header` is the header, if a row agrees with it.
+pub data Weighing { evidence: Evidence, commonest: Evidence, agreed_header: Header? }
+
+// What the score rests on. Rows that all repeat one mistake aren't sound, but they still show how
+// the file was written.
+pub fn Weighing.basis(self) -> Evidence {
+  if @agreed_header is not none and @commonest.score() > @evidence.score() { return @commonest }
+  @evidence
+}
+
+// A header and a row that agree beat a single column, even if their share rounds down to nothing.
+pub fn Weighing.score(self) -> Score {
+  least = if @agreed_header is not none and @evidence.fitting_cells > 0 { 1 } else { 0 }
+  max(@basis().score(), least)
+}
+
+// How many rows count against the score.
+pub fn Weighing.stray_rows(self) -> Int { @evidence.rows - @basis().sound_rows }
+
 // What has been seen of the rows that have one number of fields. `kinds` has, for each column in
 // turn, a count of each Kind.
 type Tally { rows: Int = 0, sound_rows: Int = 0, header_cells: Int = 0, kinds: List<Int> = [] }
@@ -42,22 +63,37 @@ pub fn survey(bytes: [u8], dialect: Dialect, visit: fn([Field])) {
   var at: Size = 0
   while at < bytes.size {
     fields = read_fields(bytes, dialect, at)
-    last = fields[fields.size - 1]
-    if last.end > at { visit(fields) }
-
-    misquoted = fields.first_where(field => field.is_misquoted())
-    at = if misquoted is some(field) { next_line(bytes, field.start) } else { last.next }
+    if fields[fields.size - 1].end > at { visit(fields) }
+    at = next_row(bytes, fields)
   }
 }
 
-pub fn weigh(bytes: [u8], dialect: Dialect) -> Evidence {
+// Where a survey goes on from, after a row with these fields.
+pub fn next_row(bytes: [u8], fields: [Field]) -> Size {
+  misquoted =
+    fields.first_where(field => field.is_misquoted()) else return fields[fields.size - 1].next
+  next_line(bytes, misquoted.start)
+}
+
+pub fn weigh(bytes: [u8], dialect: Dialect) -> Weighing {
   var tallies = Map<Int, Tally>(), rows = 0
   survey(bytes, dialect, fields => {
     tallies.get_or_insert(fields.size, Tally {}).add(bytes, fields, rows == 0)
     rows += 1
   })
 
-  width = usual_width(tallies)
+  commonest = usual_width(tallies, 1)
+  header = find_header(bytes, dialect, commonest)
+  agreed_header = if header?.has_agreeing_row(bytes, dialect) == true { header } else { none }
+  width = agreed_header?.field_count else usual_width(tallies, first_row_weight)
+  Weighing {
+    evidence: evidence_for(width, tallies, rows),
+    commonest: evidence_for(commonest, tallies, rows),
+    agreed_header,
+  }
+}
+
+fn evidence_for(width: Int, tallies: Map<Int, Tally>, rows: Int) -> Evidence {
   tally = tallies.get(width) else Tally {}
   Evidence {
     width,
@@ -68,12 +104,13 @@ pub fn weigh(bytes: [u8], dialect: Dialect) -> Evidence {
   }
 }
 
-// A first row of one field is more likely a title than a header, so it has no extra say.
-fn usual_width(tallies: Map<Int, Tally>) -> Int {
+// The commonest width, if rows that are as wide as the first count `weight` times over. A first row
+// of one field is more likely a title than a header, so it has no extra say.
+fn usual_width(tallies: Map<Int, Tally>, weight: Int) -> Int {
   widths = tallies.keys()
   widths.max_by(width => {
-    is_header = width == widths[0] and width > 1
-    (tallies[width].rows * (if is_header { header_weight } else { 1 }), is_header, width)
+    is_favored = width == widths[0] and width > 1
+    (tallies[width].rows * (if is_favored { weight } else { 1 }), is_favored, width)
   }) else 1
 }
 

@@ -5,7 +5,8 @@ pub fn orders_with(rows: Str) -> Text {
 }
 
 fn describe(text: Str, width: Size = 4) -> List<Text> {
-  stretches = find_stretches(Sheet(text.bytes.list(), Dialect {}), Layout(text, Dialect {}, width))
+  stretches =
+    find_stretches(Sheet(text.bytes.list(), Dialect {}), Layout(text, Dialect {}, width, width))
   stretches.map(it => "{it.symptom.name} {it.first}-{it.last}")
 }
 
@@ -45,7 +46,7 @@ test "the lines of a field that a stray quote turns inside out belong to its str
 test "the same goes for single quotes" {
   text = "a,b,c\n1,'x,'one\ntwo'\n2,y,z\n"
   dialect = Dialect { style: :single }
-  expect find_stretches(Sheet(text.bytes, dialect), Layout(text, dialect, 3))
+  expect find_stretches(Sheet(text.bytes, dialect), Layout(text, dialect, 3, 3))
     == [Stretch { first: 1, last: 2, symptom: :broken_quote }]
 }
 

@@ -13,7 +13,8 @@ pub type Study {
 
 pub fn Study.new(bytes: [u8], reading: Reading) -> Study {
   sheet = Sheet(bytes, reading.dialect)
-  layout = Layout(bytes, reading.dialect, reading.evidence.width)
+  (width, commonest) = (reading.weighing.evidence.width, reading.weighing.commonest.width)
+  layout = Layout(bytes, reading.dialect, width, commonest)
   Study { stretches: find_stretches(sheet, layout), sheet, layout }
 }
 

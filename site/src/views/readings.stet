@@ -30,7 +30,7 @@ pub view Readings(analysis: Analysis) {
 }
 
 view Choice(analysis: Analysis, reading: Reading) {
-  evidence = reading.evidence
+  (evidence, basis) = (reading.weighing.evidence, reading.weighing.basis())
   is_current = reading.dialect == analysis.reading.dialect
 
   <button
@@ -51,6 +51,12 @@ view Choice(analysis: Analysis, reading: Reading) {
         "Leaves most rows in one piece"
       }
     </small>
+    if basis != evidence {
+      <small class="evidence">
+        "Scored by the {basis.sound_rows.with_noun("row", "rows")} with {basis.width.with_commas()} fields, "
+        "where {percent(basis.type_score())} of cells fit"
+      </small>
+    }
     if analysis.rivals.first_where(it => it.dialect == reading.dialect) is some(rival) {
       if rival.parts_at is some(place) {
         <small class="rival warning">

@@ -1,5 +1,6 @@
 import test_tabs { css, wait }
 import ../helpers { open_example, open_file }
+import ../rules/study { ledger }
 
 with test_tabs
 
@@ -32,4 +33,14 @@ test "each reading shows its evidence, and choosing one reads the file again" {
   wait(1s)
   expect tab.texts(css(".field-count")) == ["2", "3", "2", "2"]
   expect tab.texts(css(".reading .badge")) == ["Ranked #2", "5-way tie"]
+}
+
+test "a reading that's scored by its broken rows says so, and doesn't call them sound" {
+  tab = open_file(ledger)
+  tab.click(css(".reading"))
+  expect tab.texts(css(".group .score"))[0] == "77.77%"
+  expect tab.texts(css(".evidence"))[..2] == [
+    "4 columns · 2 of 9 rows sound · 100.00% of cells fit",
+    "Scored by the 7 rows with 5 fields, where 100.00% of cells fit",
+  ]
 }
