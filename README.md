@@ -93,6 +93,8 @@ The file can't always settle this, so the rule can mislead:
   rows against it, and then the more usual.
 - Where a row agrees with the header, the rows with the commonest count are scored in place of the sound
   ones if they do better, since they still show the separator. Such a score isn't rounded down to 0.
+- Two short rows whose fields add up may be taken for one row that a line break split. Where most rows
+  are short, that's only so if the second doesn't fit the columns as it stands.
 - A short row, or a value that has no column, gets no fix. Fixes are made one at a time, since each is a guess.
 - A file may be UTF-8, Windows-1252, or UTF-16 with a byte order mark. It may have up to 50 MB and
   2,000,000 lines, with none over 1 MB. Reading took about 2 seconds for 10 MB here, and each fix reads it again.

@@ -25,14 +25,26 @@ pub type Column {
   choices: List<List<u8>> = [],
 }
 
-pub type Layout { pub readonly columns: List<Column>, header: Header?, separator: u8 }
+// A file `is_mostly_short` if a row agrees with its header, but more rows are short than whole.
+pub type Layout {
+  pub readonly columns: List<Column>,
+  pub readonly is_mostly_short: Bool,
+  header: Header?,
+  separator: u8,
+}
 
 // `width` is the right number of fields, and `commonest` is the number that the most rows have.
 pub fn Layout.new(bytes: [u8], dialect: Dialect, width: Size, commonest: Size) -> Layout {
   separator = dialect.separator.byte
   var columns = List.filled_by(width, i => Column { name: "Column {i + 1}" })
   header = find_header(bytes, dialect, commonest)
+  var whole_rows = 0, short_rows = 0
   survey(bytes, dialect, fields => {
+    if fields.size == width { whole_rows += 1 }
+
+    // Among three or more columns, a lone field is more likely a scrap of text than a row.
+    if fields.size < width and (fields.size > 1 or width == 2) { short_rows += 1 }
+
     if header?.start == fields[0].start {
       for i, field in fields.first_items(width) { columns[i].take_name(bytes, dialect, field) }
     } else if fields.size == width and not fields.any(field => field.is_misquoted()) {
@@ -41,7 +53,8 @@ pub fn Layout.new(bytes: [u8], dialect: Dialect, width: Size, commonest: Size) -
   })
 
   for edit column in columns { column.kind = column.usual_kind() }
-  Layout { columns, header, separator }
+  is_mostly_short = header?.field_count == width and 1 < whole_rows < short_rows
+  Layout { columns, is_mostly_short, header, separator }
 }
 
 pub fn Layout.width(self) -> Size { @columns.size }

@@ -185,6 +185,10 @@ fn fits_when_joined(sheet: Sheet, layout: Layout, first: Size, last: Size) -> Bo
   if head[head.size - 1].opens_quote() or tail[0].opens_quote() { return false }
 
   if tail.size == layout.width() { return false }
+
+  // Where short rows are usual, a line that fits as it stands is one more of them.
+  if layout.is_mostly_short and layout.misfits(sheet.bytes, tail).is_empty() { return false }
+
   if head.size == layout.width() {
     is_header_or_footer = first == 0 or last + 1 == sheet.records.size
     return not is_header_or_footer and continues_last_column(sheet.bytes, layout, tail[0])

@@ -38,6 +38,12 @@ test "short rows whose counts add up by chance aren't joined" {
   expect describe(orders_with(each("4", "4;Al Bay;1.00;"))) == ["too_few 4-4"]
 }
 
+test "nor are they in a file of mostly short rows, where a row that's really split still is" {
+  rows = "id,name,note\n1,Ann,gift\n2,Bo\n3,Cy\n4,Di\n5,Ed\n"
+  expect describe(rows, width: 3) == ["too_few 2-5"]
+  expect describe("{rows}Gray,gift\n", width: 3) == ["too_few 2-4", "split_row 5-6"]
+}
+
 test "the lines of a field that a stray quote turns inside out belong to its stretch" {
   rows = "4,\"Al Bay,1.00,\n5,Bo Day,2.00,\"one\ntwo\nthree\"\n6,Cy"
   expect describe(orders_with(rows)) == ["broken_quote 4-6", "too_few 7-7"]

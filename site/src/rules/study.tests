@@ -111,10 +111,18 @@ test "if a row agrees with the header, just the rows that don't are short or lon
 
   header = if file.has_title { 1 } else { 0 }
   expect study.stretch_of(header) is none
-  for row, count in file.counts() {
+
+  // Where short rows are few, two that add up may be taken for one split row.
+  counts = file.counts()
+  short_rows = counts.count(it => min(2, file.width - 1) <= it < file.width)
+  may_be_split = short_rows <= 1 + counts.count(it => it == file.width)
+  for row, count in counts {
     symptom = study.stretch_of(header + 1 + row).map(index => study.stretches[index].symptom)
     if count == file.width { expect symptom is none }
-    if count < file.width { expect symptom == :too_few }
+    if count < file.width {
+      expect symptom == :too_few or (may_be_split and symptom == :split_row)
+    }
+
     if count > file.width { expect symptom == :too_many }
   }
 }
