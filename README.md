@@ -80,6 +80,8 @@ The file can't always settle this, so the rule can mislead:
 - A header isn't found if a name looks like a value, as `2026` does, if the commonest rows are at least
   twice its length, or if it's below a title and the commonest rows have one field. The broken rows can
   then outvote the good ones.
+- If most rows have lost every separator but hold another, as `Lee, Ann` does below `name;city`, the
+  header can pass for a title. The right separator then has to be chosen in Readings.
 
 ## Where the brief is silent
 
@@ -93,6 +95,8 @@ The file can't always settle this, so the rule can mislead:
   rows against it, and then the more usual.
 - Where a row agrees with the header, the rows with the commonest count are scored in place of the sound
   ones if they do better, since they still show the separator. Such a score isn't rounded down to 0.
+  If that reading also leaves no other separator in most rows' text, a separator that isn't in its
+  header is scored below it, unless the same is true of that one's reading.
 - Two short rows whose fields add up may be taken for one row that a line break split. Where most rows
   are short, that's only so if the second doesn't fit the columns as it stands.
 - A short row, or a value that has no column, gets no fix. Fixes are made one at a time, since each is a guess.

@@ -18,8 +18,31 @@ pub fn rank_readings(bytes: [u8]) -> List<Reading> {
     readings.push(Reading { dialect, weighing, score: weighing.score() })
   }
 
-  rank(readings.sorted_by(reading => reading.weighing.stray_rows()))
+  held = readings.map(reading => hold_back(reading, readings))
+  rank(held.sorted_by(reading => reading.weighing.stray_rows()))
 }
+
+// If rows go wrong in several ways, something like a decimal comma can split them more evenly than
+// their own separator does. So a reading has to score less than the best one that overrules it.
+fn hold_back(reading: Reading, readings: [Reading]) -> Reading {
+  limit =
+    readings.filter(it => it.overrules(reading)).map(it => it.score - 1).max() else return reading
+  Reading { ..reading, score: min(reading.score, limit) }
+}
+
+// A convincing reading overrules a separator that its header doesn't have, unless that convinces
+// too.
+fn Reading.overrules(self, other: Reading) -> Bool {
+  @is_convincing()
+    and not other.is_convincing()
+    and @weighing.agreed_header?.text.has(other.dialect.separator.byte) == false
+}
+
+fn Reading.is_convincing(self) -> Bool {
+  @weighing.agreed_header is not none and @weighing.splits_cleanly and @score > 0
+}
+
+pub fn Reading.is_held_back(self) -> Bool { @score < @weighing.score() }
 
 // Readings share a rank just when they score equally, and none is listed above a better one.
 pub spec fn is_ranked(readings: [Reading]) -> Bool {

@@ -71,3 +71,14 @@ test "ignoring the quotes of the only good rows wins nothing" {
   text = "id,amount,status\n{good}" + "2,1,234.50,open\n".repeat(7)
   expect rank_readings(text)[0].dialect == Dialect {}
 }
+
+test "a decimal comma doesn't win by splitting uneven rows evenly" {
+  text = "id|tags|paid\n1|a|4,50\n2|a|b|4,50\n3|a|b|c|4,50\n4|a|b|4,50\n5|a|b|c|4,50\n"
+  expect winners(text).all(it => it.starts_with("pipe"))
+  expect winners("paid|note\n9,50|gift\n" + "4,00\n".repeat(9)).all(it => it.starts_with("pipe"))
+}
+
+test "a title with a comma doesn't make that the separator" {
+  rows = each("1;Ann;4,50\n", "1;Ann;4\n").repeat(9)
+  expect winners("Acme, Inc.\nPortland, OR\n{rows}").all(it => it.starts_with("semicolon"))
+}

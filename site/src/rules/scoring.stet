@@ -34,8 +34,14 @@ pub fn Evidence.type_score(self) -> Score { share(@fitting_cells, @cells) }
 pub fn Evidence.score(self) -> Score { @row_score() * @type_score() / 10_000 }
 
 // `evidence` is for the right number of fields, and `commonest` for the number that the most rows
-// have. `agreed_header` is the header, if a row agrees with it.
-pub data Weighing { evidence: Evidence, commonest: Evidence, agreed_header: Header? }
+// have. `agreed_header` is the header, if a row agrees with it. A dialect `splits_cleanly` if it
+// leaves most rows with no jumbled field.
+pub data Weighing {
+  evidence: Evidence,
+  commonest: Evidence,
+  agreed_header: Header?,
+  splits_cleanly: Bool,
+}
 
 // What the score rests on. Rows that all repeat one mistake aren't sound, but they still show how
 // the file was written.
@@ -55,7 +61,13 @@ pub fn Weighing.stray_rows(self) -> Int { @evidence.rows - @basis().sound_rows }
 
 // What has been seen of the rows that have one number of fields. `kinds` has, for each column in
 // turn, a count of each Kind.
-type Tally { rows: Int = 0, sound_rows: Int = 0, header_cells: Int = 0, kinds: List<Int> = [] }
+type Tally {
+  rows: Int = 0,
+  sound_rows: Int = 0,
+  clean_rows: Int = 0,
+  header_cells: Int = 0,
+  kinds: List<Int> = [],
+}
 
 // Visits each row that isn't blank. After a quote that goes wrong, it starts again on the next
 // line. Otherwise a runaway quote would hide all the rows that it swallows, both good and bad.
@@ -90,6 +102,7 @@ pub fn weigh(bytes: [u8], dialect: Dialect) -> Weighing {
     evidence: evidence_for(width, tallies, rows),
     commonest: evidence_for(commonest, tallies, rows),
     agreed_header,
+    splits_cleanly: tallies.map((_, tally) => tally.clean_rows).sum() * 2 > rows,
   }
 }
 
@@ -120,14 +133,20 @@ fn Tally.add(edit self, bytes: [u8], fields: [Field], is_first: Bool) {
 
   @sound_rows += 1
   if @kinds.is_empty() { @kinds.grow_by(fields.size * Kind.all.size, 0) }
+  var is_clean = true
   for column, field in fields {
     cell = content(bytes, field)
     kind = kind_of(cell)
-    if kind is :text and not field.opens_quote() and is_jumbled(cell) { continue }
+    if kind is :text and not field.opens_quote() and is_jumbled(cell) {
+      is_clean = false
+      continue
+    }
 
     // The first row may be a header, which needn't have its columns' types.
     if is_first { @header_cells += 1 } else { @kinds[column * Kind.all.size + Int(kind)] += 1 }
   }
+
+  if is_clean { @clean_rows += 1 }
 }
 
 // A dialect mustn't win just by ignoring the stray quote that stops an importer.

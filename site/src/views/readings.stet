@@ -57,6 +57,11 @@ view Choice(analysis: Analysis, reading: Reading) {
         "where {percent(basis.type_score())} of cells fit"
       </small>
     }
+    if reading.is_held_back() {
+      <small class="evidence">
+        "Its score is lowered, since the header has no {reading.dialect.separator.noun}"
+      </small>
+    }
     if analysis.rivals.first_where(it => it.dialect == reading.dialect) is some(rival) {
       if rival.parts_at is some(place) {
         <small class="rival warning">

@@ -44,3 +44,11 @@ test "a reading that's scored by its broken rows says so, and doesn't call them 
     "Scored by the 7 rows with 5 fields, where 100.00% of cells fit",
   ]
 }
+
+test "so does one whose score is lowered" {
+  tab = open_file("id|tags|paid\n1|a|4,50\n2|a|b|4,50\n3|a|b|c|4,50\n4|a|b|4,50\n5|a|b|c|4,50\n")
+  tab.click(css(".reading"))
+  expect tab.texts(css(".group .score")) == ["33.33%", "33.32%", "0.00%"]
+  note = "Its score is lowered, since the header has no comma"
+  expect tab.texts(css(".evidence")).count(it => it == note) == 6
+}
