@@ -66,6 +66,8 @@ line numbers with those of Python's csv module.
    differ. An exact repeat of the header doesn't count for this, nor does a record with broken quotes,
    or a line that it swallows.
 3. Otherwise the right count is the commonest, but the first row's counts three times over unless it's 1.
+   If that goes against the header, then the verdict, the header's diagnosis and the report give both
+   counts, and say that either the header or the rows could be at fault.
 
 Blank lines have no say. Of two counts that are equally common, the first row's is taken unless it's 1,
 and otherwise the larger. A header whose own quote runs away past its line has no count to go by.
@@ -92,7 +94,7 @@ The file can't always settle this, so the rule can mislead:
 - A score is the share of sound rows times the share of their cells that fit their column's type.
   Each is rounded down to a hundredth of a percent, and a tie is judged on the score as it's shown.
   A reading with one column scores 0. Of tied readings, the page begins with the one that has fewer
-  rows against it, and then the more usual.
+  rows against it, and then the more usual. Of those that score 0, one that finds a header is first.
 - Where a row agrees with the header, the rows with the commonest count are scored in place of the sound
   ones if they do better, since they still show the separator. Such a score isn't rounded down to 0.
   If that reading also leaves no other separator in most rows' text, a separator that isn't in its

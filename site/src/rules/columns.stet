@@ -29,7 +29,7 @@ pub type Column {
 pub type Layout {
   pub readonly columns: List<Column>,
   pub readonly is_mostly_short: Bool,
-  header: Header?,
+  pub readonly header: Header?,
   separator: u8,
 }
 

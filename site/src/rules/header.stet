@@ -46,22 +46,23 @@ pub fn Header.matches(self, bytes: [u8], fields: [Field]) -> Bool {
   @text == row_text(bytes, fields)
 }
 
-// This reads whole records, so a line that a broken quote swallows has no say.
-pub fn Header.has_agreeing_row(self, bytes: [u8], dialect: Dialect) -> Bool {
-  count = @field_count else return false
+// The header's field count, if a row below agrees with it. This reads whole records, so a line that
+// a broken quote swallows has no say.
+pub fn Header.agreed_count(self, bytes: [u8], dialect: Dialect) -> Size? {
+  count = try @field_count
   var at = @next
   while at < bytes.size {
     fields = read_fields(bytes, dialect, at)
     if fields.size == count
         and not fields.any(field => field.is_misquoted())
         and not @matches(bytes, fields) {
-      return true
+      return count
     }
 
     at = fields[fields.size - 1].next
   }
 
-  false
+  none
 }
 
 fn row_text(bytes: [u8], fields: [Field]) -> [u8] {

@@ -5,8 +5,7 @@ import ./scoring { Score, Weighing, weigh }
 
 pub data Reading { key dialect: Dialect, weighing: Weighing, score: Score, rank: Int = 0 }
 
-// The best reading is first. Within a tie, the one with fewer stray rows is, and then the more
-// usual.
+// The best reading is first. A tie is listed by `tie_order`, and then with the more usual first.
 pub fn rank_readings(bytes: [u8]) -> List<Reading> {
   claim is_ranked(result)
 
@@ -19,7 +18,12 @@ pub fn rank_readings(bytes: [u8]) -> List<Reading> {
   }
 
   held = readings.map(reading => hold_back(reading, readings))
-  rank(held.sorted_by(reading => reading.weighing.stray_rows()))
+  rank(held.sorted_by(tie_order))
+}
+
+// Fewer stray rows come first. But where nothing scores, a header is the only sign of a separator.
+fn tie_order(reading: Reading) -> (Bool, Int) {
+  (reading.score == 0 and reading.weighing.header is none, reading.weighing.stray_rows())
 }
 
 // If rows go wrong in several ways, something like a decimal comma can split them more evenly than
@@ -35,11 +39,11 @@ fn hold_back(reading: Reading, readings: [Reading]) -> Reading {
 fn Reading.overrules(self, other: Reading) -> Bool {
   @is_convincing()
     and not other.is_convincing()
-    and @weighing.agreed_header?.text.has(other.dialect.separator.byte) == false
+    and @weighing.header?.text.has(other.dialect.separator.byte) == false
 }
 
 fn Reading.is_convincing(self) -> Bool {
-  @weighing.agreed_header is not none and @weighing.splits_cleanly and @score > 0
+  @weighing.has_agreeing_row and @weighing.splits_cleanly and @score > 0
 }
 
 pub fn Reading.is_held_back(self) -> Bool { @score < @weighing.score() }

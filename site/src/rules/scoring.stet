@@ -34,25 +34,25 @@ pub fn Evidence.type_score(self) -> Score { share(@fitting_cells, @cells) }
 pub fn Evidence.score(self) -> Score { @row_score() * @type_score() / 10_000 }
 
 // `evidence` is for the right number of fields, and `commonest` for the number that the most rows
-// have. `agreed_header` is the header, if a row agrees with it. A dialect `splits_cleanly` if it
-// leaves most rows with no jumbled field.
+// have. A dialect `splits_cleanly` if it leaves most rows with no jumbled field.
 pub data Weighing {
   evidence: Evidence,
   commonest: Evidence,
-  agreed_header: Header?,
+  header: Header?,
+  has_agreeing_row: Bool,
   splits_cleanly: Bool,
 }
 
 // What the score rests on. Rows that all repeat one mistake aren't sound, but they still show how
 // the file was written.
 pub fn Weighing.basis(self) -> Evidence {
-  if @agreed_header is not none and @commonest.score() > @evidence.score() { return @commonest }
+  if @has_agreeing_row and @commonest.score() > @evidence.score() { return @commonest }
   @evidence
 }
 
 // A header and a row that agree beat a single column, even if their share rounds down to nothing.
 pub fn Weighing.score(self) -> Score {
-  least = if @agreed_header is not none and @evidence.fitting_cells > 0 { 1 } else { 0 }
+  least = if @has_agreeing_row and @evidence.fitting_cells > 0 { 1 } else { 0 }
   max(@basis().score(), least)
 }
 
@@ -96,12 +96,13 @@ pub fn weigh(bytes: [u8], dialect: Dialect) -> Weighing {
 
   commonest = usual_width(tallies, 1)
   header = find_header(bytes, dialect, commonest)
-  agreed_header = if header?.has_agreeing_row(bytes, dialect) == true { header } else { none }
-  width = agreed_header?.field_count else usual_width(tallies, first_row_weight)
+  agreed = header?.agreed_count(bytes, dialect)
+  width = agreed else usual_width(tallies, first_row_weight)
   Weighing {
     evidence: evidence_for(width, tallies, rows),
     commonest: evidence_for(commonest, tallies, rows),
-    agreed_header,
+    header,
+    has_agreeing_row: agreed is not none,
     splits_cleanly: tallies.map((_, tally) => tally.clean_rows).sum() * 2 > rows,
   }
 }

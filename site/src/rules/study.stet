@@ -47,6 +47,10 @@ pub fn Study.stretch_of(self, record: Size) -> Size? {
   if @stretches[index].has(record) { index } else { none }
 }
 
+pub fn Study.has_header_in(self, stretch: Stretch) -> Bool {
+  @layout.header is some(header) and stretch.has(@sheet.record_index(header.start))
+}
+
 // The numbers of the first and the last physical line of a stretch.
 pub fn Study.lines_of(self, stretch: Stretch) -> (Int, Int) {
   (start, end) = (@sheet.records[stretch.first].start, @sheet.records[stretch.last].end)

@@ -1,7 +1,7 @@
 // Sums up a whole file, in a sentence for the page and in a report to pass on.
 import ./analysis { Analysis }
 import ./study { Study }
-import ./wording { consequence, locate, title }
+import ./wording { consequence, header_dispute, locate, title }
 
 const most_reported = 200
 
@@ -10,6 +10,12 @@ pub type Tone = broken | doubtful | sound
 pub data Verdict { tone: Tone, headline: Text, detail: Text }
 
 pub fn verdict(study: Study) -> Verdict {
+  found = verdict_on_rows(study)
+  dispute = header_dispute(study) else return found
+  Verdict { ..found, detail: "{found.detail} {dispute}" }
+}
+
+fn verdict_on_rows(study: Study) -> Verdict {
   width = study.layout.width()
   if width == 1 {
     return Verdict {
@@ -51,7 +57,9 @@ pub fn verdict(study: Study) -> Verdict {
 
 pub fn report(name: Str, analysis: Analysis) -> Text {
   (study, dialect) = (analysis.study, analysis.reading.dialect)
-  var text = "{name}: {verdict(study).headline}\nRead as: {dialect.label()}\n"
+  var text = "{name}: {verdict(study).headline}\n"
+  if header_dispute(study) is some(dispute) { text.add("{dispute}\n") }
+  text.add("Read as: {dialect.label()}\n")
   for rival in analysis.rivals { text.add("Tied with: {rival.dialect.label()}\n") }
 
   for index, stretch in study.stretches.first_items(most_reported) {

@@ -83,6 +83,14 @@ pub fn remedy(cause: Cause, dialect: Dialect) -> Str {
   }
 }
 
+// What to say if the rows outvoted the header.
+pub fn header_dispute(study: Study) -> Text? {
+  (count, width) = (try study.layout.header?.field_count, study.layout.width())
+  if count == width { return none }
+  "The header has {count.with_commas()} fields and the rows have {width.with_commas()}, "
+    + "so either the header or the rows could be at fault."
+}
+
 // What the damage does to the file's records, which is so whatever caused it.
 pub fn consequence(study: Study, stretch: Stretch) -> Text {
   records = stretch.last - stretch.first + 1

@@ -34,6 +34,9 @@ pub view Diagnosis(study: Study, finding: Finding, suspect: Suspect) {
       "{wording.explanation(suspect.cause, separator)} "
       <span class="consequence">{wording.consequence(study, finding.stretch)}</span>
     </p>
+    if study.has_header_in(finding.stretch) and wording.header_dispute(study) is some(dispute) {
+      <p class="alert warning">{dispute}</p>
+    }
     if suspect.is_doubtful {
       <p class="alert warning">
         "That still leaves a value out of place, so there may be a second mistake."

@@ -1,5 +1,6 @@
 import test_tabs { css }
-import ../helpers { drop_file, open_page }
+import ../helpers { drop_file, open_file, open_page }
+import ../rules/study { ledger }
 
 with test_tabs
 
@@ -30,4 +31,38 @@ test "the verdict fits the file" {
 
   drop_file(tab, "list.txt", "one\ntwo\n")
   expect tab.texts(words)[0] == "This reading doesn't split the file into columns."
+}
+
+test "when most rows are broken, they're the ones that are marked" {
+  tab = open_file(ledger)
+  expect tab.texts(css(".verdict h2, .verdict .detail")) == [
+    "The rows first go wrong at record 3, line 3, character 7.",
+    "Likely cause: unquoted comma in a value.",
+  ]
+  expect tab.texts(css(".line.severe .line-number")) == ["3", "4", "5", "6", "7", "8", "9"]
+  expect tab.texts(css(".right")) == ["1,200.00", "open", "no field"]
+}
+
+test "when the rows outvote the header, the verdict, its diagnosis and the report doubt both" {
+  dispute = "The header has 3 fields and the rows have 4, "
+    + "so either the header or the rows could be at fault."
+  text = "id,name,amount\n" + "1,Ann,9.50,\n".repeat(5)
+  tab = open_file(text)
+  expect tab.texts(css(".verdict .detail")) == ["Likely cause: short row. {dispute}"]
+  expect tab.texts(css(".diagnosis .alert")) == [dispute]
+  tab.click("Findings")
+  tab.click("Copy report")
+  expect tab.copied()?.lines()[1] == dispute
+
+  drop_file(tab, "titled.csv", "Sales\n{text}")
+  expect tab.texts(css(".verdict .detail")) == ["Likely cause: line with only one field. {dispute}"]
+  expect tab.count(css(".diagnosis .alert")) == 0
+  tab.click("Next finding")
+  expect tab.texts(css(".diagnosis .alert")) == [dispute]
+}
+
+test "that goes for rows that have lost their only separator too" {
+  tab = open_file("id;name\n1\n2\n3\n4\n")
+  expect tab.texts(css(".verdict .detail"))[0]
+    .contains("The header has 2 fields and the rows have 1,")
 }
