@@ -133,3 +133,15 @@ test "and the file opens with its own separator, however few of its rows are sou
   winners = analyze(file.text(), none).readings.filter(it => it.rank == 1)
   expect winners.all(it => it.dialect.separator == file.separator)
 }
+
+test "a value is kept whole, even if its first half is a usual one" {
+  top = "id,city,amount\n1,Portland,4.00\n2,Salem,5.50\n3,Portland,6.25\n4,Salem,7.00\n"
+  text = "{top}5,Portland, OR,8.75\n6,Salem,9.00\n"
+  expect outline(text) == ["3 columns", "unquoted_separator 6-6 6:11"]
+
+  [suspect] = study_of(text).finding(0).suspects else panic("not one")
+  expect suspect.meant == ["5", "Portland, OR", "8.75"]
+  fixed = "{top}5,\"Portland, OR\",8.75\n6,Salem,9.00\n"
+  expect suspect.repair?.apply(text).utf8_lossy() == fixed
+  expect outline(fixed) == ["3 columns"]
+}
