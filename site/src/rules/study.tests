@@ -145,3 +145,56 @@ test "a value is kept whole, even if its first half is a usual one" {
   expect suspect.repair?.apply(text).utf8_lossy() == fixed
   expect outline(fixed) == ["3 columns"]
 }
+
+table Ending | text: Str {
+  state      | " OR"
+  zip_code   | " 97201"
+  city       | " Salem"
+  long       | " the one that's in Oregon and not in Maine"
+}
+
+type Notes = never_filled | seldom_filled | always_filled
+type Endings = List<Ending> where 1 <= it.size <= 3
+
+data Deliveries {
+  separator: Separator,
+  copies: Copies,
+  notes: Notes,
+  quotes_cities: Bool,
+  city_at: u8,
+}
+
+fn Deliveries.row(self, city: Str, take others: List<Text>) -> List<Text> {
+  others.insert(Int(@city_at) % 3, city)
+  others
+}
+
+// The same two cities come again and again, above a `last` row.
+fn Deliveries.text(self, last: List<Text>) -> Text {
+  var rows: List<List<Text>> = [@row("city", ["id", "paid", "note"])]
+  for id in 0..@copies * 2 {
+    city = if id % 2 == 0 { "Portland" } else { "Salem" }
+    has_note = @notes is :always_filled or (@notes is :seldom_filled and id == 0)
+    note = if has_note { "gift" } else { "" }
+    rows.push(@row(if @quotes_cities { "\"{city}\"" } else { "{city}" }, ["{id}", "4.50", note]))
+  }
+
+  rows.push(last)
+  rows.map(row => row.join("{Char(@separator.byte)}") + "\n").join("")
+}
+
+test "any value with a separator and a space in it is what's likely meant, and can be quoted" (
+  file: Deliveries,
+  endings: Endings,
+  has_note: Bool,
+) {
+  city = "Portland" + endings.map(it => "{Char(file.separator.byte)}{it.text}").join("")
+  row = file.row(city, ["7", "8.75", if has_note { "gift" } else { "" }])
+  text = file.text(row)
+  suspects = study_of(text).finding(0).suspects
+  expect suspects.map(it => it.cause) == [:unquoted_separator]
+  expect suspects[0].meant == row.map(it => some(it))
+
+  fixed = suspects[0].repair?.apply(text) else panic("there's no fix")
+  expect analyze(fixed, none).study.stretches.is_empty()
+}
