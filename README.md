@@ -101,6 +101,9 @@ The file can't always settle this, so the rule can mislead:
   header is scored below it, unless the same is true of that one's reading.
 - Two short rows whose fields add up may be taken for one row that a line break split. Where most rows
   are short, that's only so if the second doesn't fit the columns as it stands.
+- If a row's extra separator is followed by a space, as in `Portland, OR`, keeping the pieces as one value
+  beats dropping one, so long as every value then fits its column's type. That doesn't apply if a space
+  follows most separators in the sound rows. It's still a guess, since the piece may really be a stray.
 - A short row, or a value that has no column, gets no fix. Fixes are made one at a time, since each is a guess.
 - A file may be UTF-8, Windows-1252, or UTF-16 with a byte order mark. It may have up to 50 MB and
   2,000,000 lines, with none over 1 MB. Reading took about 2 seconds for 10 MB here, and each fix reads it again.

@@ -59,6 +59,12 @@ pub fn Layout.new(bytes: [u8], dialect: Dialect, width: Size, commonest: Size) -
 
 pub fn Layout.width(self) -> Size { @columns.size }
 
+// Whether most of the sound rows' separators are followed by a space.
+pub fn Layout.is_usually_indented(self) -> Bool {
+  later = @columns[1..]
+  later.sum(column => column.indented) * 2 > later.sum(column => column.seen)
+}
+
 pub fn Layout.is_header(self, bytes: [u8], fields: [Field]) -> Bool {
   @header is some(header) and header.matches(bytes, fields)
 }
@@ -104,6 +110,12 @@ pub fn Column.rejects(self, cell: [u8]) -> Bool {
   kind = kind_of(cell)
   kind is not :empty
     and (@is_rare(@kinds[Int(kind)]) or (cell.starts_with(" ") and @is_rare(@indented)))
+}
+
+// This goes by the type alone. A column that's always empty has no type to go against.
+pub fn Column.fits_type(self, cell: [u8]) -> Bool {
+  kind = kind_of(cell)
+  kind is :empty or @kind is :empty or kind == @kind or not @is_rare(@kinds[Int(kind)])
 }
 
 pub fn Column.surprise_if_absent(self) -> Int {

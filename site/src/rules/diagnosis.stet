@@ -7,7 +7,7 @@ import ./repairs { Repair }
 import ./scanner { Field }
 import ./sheet { Place, Sheet }
 import ./stretches { Stretch, Symptom, swallower }
-import ./trials { try_guess }
+import ./trials { contenders, try_guess }
 
 // Each guess reads the record again, so one that's larger than this gets only a first impression.
 const most_bytes_tried = 32_000
@@ -78,7 +78,7 @@ fn accuse(sheet: Sheet, guess: Guess) -> Suspect {
 fn likeliest(sheet: Sheet, layout: Layout, scene: Scene, guesses: [Guess]) -> List<Suspect> {
   claim every suspect in result { sheet.is_right(suspect.place) }
 
-  trials = guesses.filter_map(guess => try_guess(scene, layout, guess))
+  trials = contenders(scene, layout, guesses.filter_map(guess => try_guess(scene, layout, guess)))
   least = trials.map(trial => trial.cost).min()
   var suspects = List<Suspect>()
   for trial in trials {

@@ -1,5 +1,6 @@
 import ./analysis { analyze }
 import ./dialect { Dialect, Separator }
+import ./guesses { Cause }
 
 pub const ledger = """
   id,name,amount,status
@@ -197,4 +198,21 @@ test "any value with a separator and a space in it is what's likely meant, and c
 
   fixed = suspects[0].repair?.apply(text) else panic("there's no fix")
   expect analyze(fixed, none).study.stretches.is_empty()
+}
+
+test "its second half isn't joined to the next value instead" {
+  text = "id;city;note\n" + "1;Portland;\n2;Salem;\n".repeat(2) + "7;Portland; Salem; 97201;gift\n"
+  expect study_of(text).finding(0).suspects.map(it => it.meant[1]) == ["Portland; Salem; 97201"]
+}
+
+fn cause_below_cities(row: Str, separator: Str = ",") -> Cause {
+  rows = "id,city,paid\n" + "1,Portland,4.00\n2,Salem,5.50\n".repeat(2)
+  study_of("{rows.replace(",", separator)}{row}\n").finding(0).suspects[0].cause
+}
+
+test "a piece can still be dropped if it has no space, or spaces are usual, or a type won't fit" {
+  expect cause_below_cities("1,Portland,OR,4.00") == :extra_value
+  expect cause_below_cities("1, Portland, OR, 4.00", separator: ", ") == :extra_value
+  expect cause_below_cities("1,Portland,4.00, OR") == :extra_value
+  expect cause_below_cities("1,Portland, OR,soon") == :extra_value
 }

@@ -62,6 +62,39 @@ fn line_up(fields: [Field], guess: Guess, width: Size) -> List<Field?> {
   cells
 }
 
+// The trials that are left to compete on cost. Half of "Portland, OR" can look more usual than the
+// whole, so keeping such a value beats dropping a piece, whatever they cost. It also beats blaming
+// another separator, if that leaves a value out of place.
+pub fn contenders(scene: Scene, layout: Layout, take trials: List<Trial>) -> List<Trial> {
+  if trials.any(trial => trial.keeps_a_phrase(scene, layout)) {
+    trials.retain(trial => match trial.guess.cause {
+      :extra_value => false
+      :unquoted_separator | :extra_separator =>
+        trial.keeps_a_phrase(scene, layout) or not trial.has_misfits(layout)
+      else => true
+    })
+  }
+
+  trials
+}
+
+// Whether this joins pieces that a space shows to be one value, and leaves every type fitting.
+fn Trial.keeps_a_phrase(self, scene: Scene, layout: Layout) -> Bool {
+  :repair(joined) = @guess.change else return false
+  if @guess.cause is not :unquoted_separator or layout.is_usually_indented() { return false }
+
+  later_pieces = scene.fields.filter(field => joined.start < field.start < joined.end)
+  if later_pieces.any(field => scene.bytes[field.start] != ' ') { return false }
+
+  for column, cell in @cells {
+    if cell is some(field) and not layout.columns[column].fits_type(content(@bytes, field)) {
+      return false
+    }
+  }
+
+  true
+}
+
 pub fn Trial.values(self, scene: Scene) -> List<Text?> {
   @cells.map(cell => cell.map(field => value_of(@bytes[field.start..field.end], scene.dialect)))
 }
