@@ -98,6 +98,20 @@ test "a split row is blamed on its line break" {
   expect explain("4,Al Bay\n,1.00,") == ["stray_break: 4,Al Bay‸\n,1.00, => 4,Al Bay,1.00,"]
 }
 
+test "joining a row's lines keeps those in the middle" {
+  expect explain("4,Al\nBay\n,1.00,")
+    == ["unquoted_break: 4,Al‸\nBay\n,1.00, => 4,\"Al\nBay\n\",1.00,"]
+  expect explain("4,Al\r\nvan\r\nBay,1.00,", style: :unquoted)
+    == ["stray_break: 4,Al‸\r\nvan\r\nBay,1.00, => 4,Al van Bay,1.00,"]
+}
+
+test "joining a value's pieces keeps its quotes and what's escaped" {
+  expect explain(`4,Al,1.00,a ""b, c`, style: :double_backslash)
+    == [`unquoted_separator: 4,Al,1.00,a ""b‸, c => 4,Al,1.00,"a \"\"b, c"`]
+  expect explain(`4,Bay\, A, Al,1.00,`, style: :unquoted_backslash)
+    == [`unquoted_separator: 4,Bay\, A‸, Al,1.00, => 4,Bay\, A  Al,1.00,`]
+}
+
 fn check_every_finding(bytes: [u8], dialect: Dialect) {
   sheet = Sheet(bytes.list(), dialect)
   weighing = weigh(bytes, dialect)
