@@ -1,7 +1,8 @@
 import ./dialect { Dialect, Style }
-import ./scanner { Piece }
+import ./scanner { Piece, read_fields, read_records }
 import ./scoring { weigh }
 import ./stretches { find_stretches, orders_with }
+import ./values { value_of }
 
 fn suspects_in(text: Str, style: Style = :double, width: Size = 4) -> List<Suspect> {
   sheet = Sheet(text.bytes.list(), Dialect { style })
@@ -112,6 +113,29 @@ test "joining a value's pieces keeps its quotes and what's escaped" {
     == [`unquoted_separator: 4,Bay\, A‸, Al,1.00, => 4,Bay\, A  Al,1.00,`]
 }
 
+// Every value that an importer would store, end to end.
+fn stored_text(bytes: [u8], dialect: Dialect) -> Text {
+  fields = read_records(bytes, dialect).flat_map(it => read_fields(bytes, dialect, it.start))
+  fields.map(it => value_of(bytes[it.start..it.end], dialect)).join("")
+}
+
+// What has to be left of a file's values after a fix. One that mends the quoting decides which
+// marks are text, so it only has to keep the letters and digits.
+fn text_to_keep(stored: [u8], symptom: Symptom, cause: Cause) -> List<u8> {
+  mends_quoting =
+    symptom is :broken_quote | :swallowed_rows or cause is :unopened_quote | :space_before_quote
+  stored.filter(byte => not mends_quoting or byte is 'a'..='z' | 'A'..='Z' | '0'..='9')
+}
+
+fn has_in_order(text: [u8], wanted: [u8]) -> Bool {
+  var found = 0
+  for byte in text {
+    if wanted.get(found) == byte { found += 1 }
+  }
+
+  found == wanted.size
+}
+
 fn check_every_finding(bytes: [u8], dialect: Dialect) {
   sheet = Sheet(bytes.list(), dialect)
   weighing = weigh(bytes, dialect)
@@ -123,11 +147,14 @@ fn check_every_finding(bytes: [u8], dialect: Dialect) {
       repaired = suspect.repair?.apply(bytes) else continue
       expect stretch.symptom != :too_few and repaired != bytes
       expect repaired.count(byte => byte == separator) <= bytes.count(byte => byte == separator)
+      if suspect.cause is :repeated_header { continue }
+      kept = text_to_keep(stored_text(bytes, dialect), stretch.symptom, suspect.cause)
+      expect has_in_order(stored_text(repaired, dialect), kept)
     }
   }
 }
 
-test "any damage is blamed within its stretch, and no repair adds a separator" (
+test "any damage is blamed within its stretch, and no repair adds a separator or loses text" (
   damage: List<(u8, Piece?)>,
   style: Style,
 ) {
@@ -145,4 +172,9 @@ test "any damage is blamed within its stretch, and no repair adds a separator" (
 
 test "so is a file that's nothing but damage" (pieces: List<Piece>, dialect: Dialect) {
   check_every_finding(pieces.map(piece => "{piece.text}").join(""), dialect)
+}
+
+test "so is any value that's written without its quotes" (pieces: List<Piece>, style: Style) {
+  name = pieces.first_items(8).map(piece => "{piece.text}").join("")
+  check_every_finding(orders_with("4,Al{name},1.00,"), Dialect { style })
 }
