@@ -1,7 +1,7 @@
 // Guesses at why a record has the wrong number of fields.
 import ./columns { Layout }
 import ./dialect { Separator }
-import ./guesses { Guess, Scene, removing, replacing }
+import ./guesses { Guess, Scene, replacing }
 import ./repairs { in_quotes }
 
 // This is more than mending one field can take off a row's surprise.
@@ -36,7 +36,14 @@ pub fn for_long_row(scene: Scene, layout: Layout) -> List<Guess> {
     at = if column == 0 { surplus[0].start } else { surplus[0].start - 1 }
     guesses.push(
       if surplus.all(field => field.start == field.end) {
-        Guess { cause: :extra_separator, at, change: removing(at, at + extra) }
+        // A value's escaped CR would be lost if it met the LF, so the row then ends with its own CR
+        // LF.
+        would_fuse = scene.bytes[..at].ends_with("\\\r") and scene.bytes.get(at + extra) == '\n'
+        Guess {
+          cause: :extra_separator,
+          at,
+          change: replacing(at, at + extra, if would_fuse { "\r" } else { "" }),
+        }
       } else {
         Guess { cause: :extra_value, at, change: :surplus(column) }
       }
@@ -56,9 +63,12 @@ fn joining(scene: Scene, column: Size, extra: Size) -> Guess? {
   (start, end) = (parts[0].start, parts[extra].end)
 
   // Where nothing can be quoted, the separators can only be taken out.
-  text = in_quotes(scene.bytes[start..end], scene.dialect.style)
-    else scene.bytes[start..end].replace([scene.dialect.separator.byte], " ")
-  Guess { cause: :unquoted_separator, at: parts[0].end, change: replacing(start, end, text) }
+  change = match in_quotes(scene.bytes[start..end], scene.dialect.style) {
+    some(text) => replacing(start, end, text)
+    none => scene.joining_by_spaces(parts)
+  }
+
+  Guess { cause: :unquoted_separator, at: parts[0].end, change }
 }
 
 pub fn for_short_row(scene: Scene, layout: Layout) -> List<Guess> {

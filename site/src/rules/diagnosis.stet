@@ -99,7 +99,11 @@ fn guesses_for(sheet: Sheet, layout: Layout, scene: Scene, stretch: Stretch) -> 
   match stretch.symptom {
     :broken_quote | :swallowed_rows => quote_guesses.for_runaway(scene, runaway(scene, layout))
     :loose_quote => quote_guesses.for_loose_quote(scene)
-    :split_row => quote_guesses.for_split_row(scene, sheet.fields(stretch.last)[0])
+    :split_row => {
+      rest =
+        List.filled_by(stretch.last - stretch.first, i => sheet.fields(stretch.first + 1 + i)[0])
+      quote_guesses.for_split_row(scene, rest)
+    }
     :too_many => quote_guesses.for_loose_quote(scene) + count_guesses.for_long_row(scene, layout)
     :too_few if plain_shortfall(scene) is none => count_guesses.for_short_row(scene, layout)
     :too_few | :shifted | :repeated_header | :blank => []

@@ -100,8 +100,9 @@ test "a split row is blamed on its line break" {
 }
 
 test "joining a row's lines keeps those in the middle" {
-  expect explain("4,Al\nBay\n,1.00,")
-    == ["unquoted_break: 4,Al‸\nBay\n,1.00, => 4,\"Al\nBay\n\",1.00,"]
+  expect explain("4,Al\nBay\n,1.00,") == ["stray_break: 4,Al‸\nBay\n,1.00, => 4,Al Bay,1.00,"]
+  expect explain("4,Al\n'a,b'\n,1.00,", style: :single)
+    == ["unquoted_break: 4,Al‸\n'a,b'\n,1.00, => 4,'Al\n''a,b''\n',1.00,"]
   expect explain("4,Al\r\nvan\r\nBay,1.00,", style: :unquoted)
     == ["stray_break: 4,Al‸\r\nvan\r\nBay,1.00, => 4,Al van Bay,1.00,"]
 }
@@ -111,6 +112,12 @@ test "joining a value's pieces keeps its quotes and what's escaped" {
     == [`unquoted_separator: 4,Al,1.00,a ""b‸, c => 4,Al,1.00,"a \"\"b, c"`]
   expect explain(`4,Bay\, A, Al,1.00,`, style: :unquoted_backslash)
     == [`unquoted_separator: 4,Bay\, A‸, Al,1.00, => 4,Bay\, A  Al,1.00,`]
+}
+
+test "removing an empty field keeps an escaped CR before it" {
+  text = "a\n\\\r,\nc\n"
+  suspect = suspects_in(text, style: :double_backslash, width: 1)[0]
+  expect suspect.repair?.apply(text).utf8_lossy() == "a\n\\\r\r\nc\n"
 }
 
 // Every value that an importer would store, end to end.

@@ -41,6 +41,13 @@ pub fn Scene.start(self) -> Size { @fields[0].start }
 
 pub fn Scene.last_field(self) -> Field { @fields[@fields.size - 1] }
 
+// Makes one field of several that follow one another, with a space between those that have text.
+pub fn Scene.joining_by_spaces(self, parts: [Field]) -> Change {
+  texts =
+    parts.filter(part => part.start < part.end).map(part => @bytes[part.start..part.end].list())
+  replacing(parts[0].start, parts[parts.size - 1].end, texts.join(" "))
+}
+
 pub fn replacing(start: Size, end: Size, text: [u8]) -> Change {
   :repair(Repair { start, end, text })
 }

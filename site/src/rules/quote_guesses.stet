@@ -103,13 +103,15 @@ pub fn for_loose_quote(scene: Scene) -> List<Guess> {
   guesses
 }
 
-// `tail` is the first field of the last of the records that a row was split into.
-pub fn for_split_row(scene: Scene, tail: Field) -> List<Guess> {
-  head = scene.last_field()
+// `rest` has the first field of each of the later records that a row was split into.
+pub fn for_split_row(scene: Scene, rest: [Field]) -> List<Guess> {
+  (head, tail) = (scene.last_field(), rest[rest.size - 1])
   at = head.end
-  if head.start == head.end or tail.start == tail.end {
-    return [Guess { cause: :stray_break, at, change: removing(at, tail.start) }]
-  }
+  on_one_line = Guess { cause: :stray_break, at, change: scene.joining_by_spaces([head] + rest) }
+  is_at_edge = head.start == head.end or tail.start == tail.end
+
+  // A quoted piece would stop being quoted if other text were put before it.
+  if is_at_edge and not rest.any(field => field.opens_quote()) { return [on_one_line] }
 
   if tail.quoting == :loose(tail.end - 1) {
     return [
@@ -121,8 +123,7 @@ pub fn for_split_row(scene: Scene, tail: Field) -> List<Guess> {
     ]
   }
 
-  text = in_quotes(scene.bytes[head.start..tail.end], scene.dialect.style)
-    else return [Guess { cause: :stray_break, at, change: replacing(at, tail.start, " ") }]
+  text = in_quotes(scene.bytes[head.start..tail.end], scene.dialect.style) else return [on_one_line]
 
   [Guess { cause: :unquoted_break, at, change: replacing(head.start, tail.end, text) }]
 }

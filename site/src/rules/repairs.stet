@@ -26,10 +26,14 @@ pub fn Repair.inverse(self, bytes: [u8]) -> Repair {
 // Writes the text of unquoted fields as one quoted field. It's none if the style has no quotes.
 pub fn in_quotes(text: [u8], style: Style) -> List<u8>? {
   quote = try style.quote
-  inside = if style.has_backslash {
-    escape_quotes(text, quote, style)
-  } else {
-    text.replace([quote], [quote, quote])
+  var inside = List<u8>(), is_escaped = false
+  for byte in text {
+    if byte == quote and not is_escaped {
+      inside.push(if style.has_backslash { '\\' } else { quote })
+    }
+
+    inside.push(byte)
+    is_escaped = style.has_backslash and byte == '\\' and not is_escaped
   }
 
   concat([[quote], inside, [quote]])
