@@ -73,6 +73,12 @@ test "a quote that runs on for thousands of lines is still mended" {
   expect suspect.cause == :stray_quote and suspect.meant == ["4", "Al Bay", "1.00", ""]
 }
 
+test "so is one that a second stray quote closes, thousands of lines later" {
+  rows = "4,\"Al Bay,1.00," + "\n5,Bo Day,2.00,".repeat(3000) + "\n6,Cy\",3.00,"
+  [suspect] = suspects_in(orders_with(rows)) else panic("not one")
+  expect suspect.cause == :stray_quote and suspect.meant == ["4", "Al Bay", "1.00", ""]
+}
+
 test "a quote inside a quoted field is escaped in the file's own style" {
   expect explain(`4,Al,1.00,"12" pipe"`)
     == [`unescaped_quote: 4,Al,1.00,"12‸" pipe" => 4,Al,1.00,"12"" pipe"`]
