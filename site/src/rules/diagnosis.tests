@@ -191,3 +191,11 @@ test "so is any value that's written without its quotes" (pieces: List<Piece>, s
   name = pieces.first_items(8).map(piece => "{piece.text}").join("")
   check_every_finding(orders_with("4,Al{name},1.00,"), Dialect { style })
 }
+
+test "a stray quote is blamed however it ends, and on either side of the limit on guessing" {
+  ending = each("6,Cy,3.00,", `6,Cy",3.00,`, `6,"Cy",3.00,`, `6,Cy",3.00,"x"`, `6,Cy,3.00,12"`)
+  row = "5,Bo Day,2.00,\n"
+  between = row.repeat(most_bytes_tried / row.size + each(-20, -1, 20))
+  suspects = suspects_in(orders_with("4,\"Al Bay,1.00,\n{between}{ending}"))
+  expect suspects.map(it => (it.cause, it.place.line, it.place.character)) == [(:stray_quote, 5, 3)]
+}
