@@ -97,7 +97,10 @@ fn likeliest(sheet: Sheet, layout: Layout, scene: Scene, guesses: [Guess]) -> Li
 
 fn guesses_for(sheet: Sheet, layout: Layout, scene: Scene, stretch: Stretch) -> List<Guess> {
   match stretch.symptom {
-    :broken_quote | :swallowed_rows => quote_guesses.for_runaway(scene, runaway(scene, layout))
+    :broken_quote | :swallowed_rows => {
+      // The field may run on past the end of the scene.
+      quote_guesses.for_runaway(scene, runaway(Scene { ..scene, bytes: sheet.bytes }, layout))
+    }
     :loose_quote => quote_guesses.for_loose_quote(scene)
     :split_row => {
       rest =
