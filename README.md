@@ -11,6 +11,12 @@ It's written in Stet, whose pages are experimental. It has been tried only in Ch
     stet test --thorough --scripts   # needs Chromium and Python
     stet release                     # writes the site to site/dist
 
+## An open question
+
+Should a reading with no quotes offer a fix for an unquoted separator? It can't quote `Portland, OR`, so
+its fix is "Replace it with a space", which keeps both pieces but not the comma. If that comma counts as
+the value's text, the fix has to go. Every reading that has quotes keeps it.
+
 ## Using it
 
 Drop a file on the page, choose one, paste some text, or try one of the six examples.
@@ -45,12 +51,20 @@ readings split the file differently, the search for the first such byte is prove
 **Short rows are never quietly padded.** It's proved that a record has one more field than it has
 separators that are neither quoted nor escaped, and that the table of columns has no value read where
 the record has no field. It's proved that every record with the wrong count is in a finding, which is
-marked minor only if the line is blank. Working out the right count, and that no fix adds a
-separator, are only tested.
+marked minor only if the line is blank. That no fix adds a separator is only tested.
+
+**When a row agrees with the header on the number of fields, neither is called short or long, and every
+row that disagrees is in a finding.** It's proved that a finding of short rows has only records with
+fewer fields than the count that was chosen, and one of long rows only records with more. Finding the
+header, choosing its count, and opening the file with its true separator are only tested, on generated
+files with any share of short and long rows.
 
 **A fix changes only its own bytes.** It's proved that applying one leaves the bytes on either side as
 they were, and that its inverse gives back the original. Choosing the fix, and writing the download in
 the file's own encoding, are only tested.
+
+**No fix loses any of a value's text.** This is only tested, on generated damage. A fix may take out the
+mark that it blames, or a repeated header.
 
 **Which character is to blame is a guess, and isn't proved.** The page proposes causes, reads the record
 again as each would have it, and keeps those whose values best fit their columns. If several fit
@@ -115,7 +129,7 @@ The file can't always settle this, so the rule can mislead:
 | In site/src | |
 |-|-|
 | rules/machine, scanner, lines, sheet | Bytes to fields, records and places. rules/quoted_breaks has the first rule's proof |
-| rules/values, scoring, ranking | Which reading is best |
+| rules/values, header, scoring, ranking | How many fields are right, and which reading is best |
 | rules/columns, stretches | What's usual, and which records aren't |
 | rules/guesses, count_guesses, quote_guesses, trials, diagnosis | Which character is to blame |
 | workspace, selection, inputs | The page's state |
