@@ -54,7 +54,7 @@ the record has no field. It's proved that every record with the wrong count is i
 marked minor only if the line is blank. That no fix adds a separator is only tested.
 
 **When a row agrees with the header on the number of fields, neither is called short or long, and every
-row that disagrees is in a finding.** It's proved that a finding of short rows has only records with
+row that disagrees is in a finding.** It's proved that a stretch of short rows has only records with
 fewer fields than the count that was chosen, and one of long rows only records with more. Finding the
 header, choosing its count, and opening the file with its true separator are only tested, on generated
 files with any share of short and long rows.
@@ -108,7 +108,7 @@ The file can't always settle this, so the rule can mislead:
 - A score is the share of sound rows times the share of their cells that fit their column's type.
   Each is rounded down to a hundredth of a percent, and a tie is judged on the score as it's shown.
   A reading with one column scores 0. Of tied readings, the page begins with the one that has fewer
-  rows against it, and then the more usual. Of those that score 0, one that finds a header is first.
+  rows against it, and then the more usual. But one that finds a header above a single column is first.
 - Where a row agrees with the header, the rows with the commonest count are scored in place of the sound
   ones if they do better, since they still show the separator. Such a score isn't rounded down to 0.
   If that reading also leaves no other separator in most rows' text, a separator that isn't in its

@@ -21,9 +21,10 @@ pub fn rank_readings(bytes: [u8]) -> List<Reading> {
   rank(held.sorted_by(tie_order))
 }
 
-// Fewer stray rows come first. But where nothing scores, a header is the only sign of a separator.
+// Fewer stray rows come first. But if the rows are in one piece, only a header shows the separator.
 fn tie_order(reading: Reading) -> (Bool, Int) {
-  (reading.score == 0 and reading.weighing.header is none, reading.weighing.stray_rows())
+  splits_only_header = reading.weighing.evidence.width == 1 and reading.weighing.header is not none
+  (not splits_only_header, reading.weighing.stray_rows())
 }
 
 // If rows go wrong in several ways, something like a decimal comma can split them more evenly than
