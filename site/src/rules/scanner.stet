@@ -27,6 +27,42 @@ spec fn is_field(bytes: [u8], dialect: Dialect, field: Field) -> Bool {
     }
 }
 
+// Whether all that follows a field's text is one separator, a line break or the end of the file.
+pub spec fn is_delimited(bytes: [u8], dialect: Dialect, field: Field) -> Bool {
+  field.start <= field.end <= field.next <= bytes.size
+    and if field.is_last {
+      (field.end < field.next or field.end == bytes.size)
+        and every at in field.end..field.next { bytes[at] is '\r' | '\n' }
+    } else {
+      field.next == field.end + 1 and bytes[field.end] == dialect.separator.byte
+    }
+}
+
+// Whether a field really has the quote that its `quoting` speaks of.
+pub spec fn has_its_quote(bytes: [u8], dialect: Dialect, field: Field) -> Bool {
+  opens = field.start < field.end <= bytes.size and dialect.style.quote == bytes[field.start]
+  match field.quoting {
+    :bare => true
+    :loose(at) => field.start <= at < field.end and bytes.get(at) == '"'
+    :closed_early(at) => opens and field.start < at < field.end
+    :quoted | :unclosed => opens
+  }
+}
+
+// Whether the fields follow one another from `start` up to `end`, with nothing left out.
+pub spec fn fill(fields: [Field], bytes: [u8], dialect: Dialect, start: Int, end: Int) -> Bool {
+  fields.first()?.start == start
+    and fields.last()?.next == end
+    and (every i in 1..fields.size { fields[i].start == fields[i - 1].next })
+    and every i, field in fields {
+      start <= field.start
+        and field.end <= fields[fields.size - 1].end
+        and field.is_last == (i == fields.size - 1)
+        and is_delimited(bytes, dialect, field)
+        and has_its_quote(bytes, dialect, field)
+    }
+}
+
 // Whether the bytes from `start` up to `end` are just one record.
 pub spec fn is_record(bytes: [u8], dialect: Dialect, start: Int, end: Int) -> Bool {
   (every at in start..end - 1 { not ends_record(bytes, dialect, at) })
@@ -38,6 +74,7 @@ fn read_field(bytes: [u8], dialect: Dialect, start: Size) -> Field {
   claim result.start == start <= result.end <= result.next <= bytes.size
   claim start < result.next or (start == bytes.size and result.is_last)
   claim if state_after(bytes, dialect, start) is :between { is_field(bytes, dialect, result) }
+  claim is_delimited(bytes, dialect, result) and has_its_quote(bytes, dialect, result)
 
   var state = State.between, flaw: Quoting? = none, end = start
   for at in start..bytes.size {
@@ -45,6 +82,18 @@ fn read_field(bytes: [u8], dialect: Dialect, start: Size) -> Field {
       state == state_after(bytes, dialect, at)
         and separators_in(bytes, dialect, start, at) == 0
         and every earlier in start..at { not ends_field(bytes, dialect, earlier) }
+    }
+
+    invariant start <= end
+    invariant end == at or (end == at - 1 and bytes[end] == '\r' and bytes.get(at) == '\n')
+    invariant (state is :between) == (at == start)
+    invariant if state is :quoted | :quoted_escape | :closed {
+      start < end and dialect.style.quote == bytes[start]
+    }
+
+    invariant if state is :closed { start + 1 < at }
+    invariant if flaw is some(quoting) {
+      has_its_quote(bytes, dialect, Field { start, end, next: end, quoting, is_last: true })
     }
 
     symbol = symbol_at(bytes, dialect, at)
@@ -80,6 +129,7 @@ pub fn read_fields(bytes: [u8], dialect: Dialect, start: Size) -> List<Field> {
   claim not result.is_empty() and result[0].start == start
   spec end = result[result.size - 1].next
   claim end <= bytes.size and (start < end or start == bytes.size)
+  claim fill(result, bytes, dialect, start, end)
   claim if state_after(bytes, dialect, start) is :between {
     is_record(bytes, dialect, start, end)
       and result.size == separators_in(bytes, dialect, start, end) + 1
@@ -93,6 +143,9 @@ pub fn read_fields(bytes: [u8], dialect: Dialect, start: Size) -> List<Field> {
         and fields.size == separators_in(bytes, dialect, start, at)
         and every earlier in start..at { not ends_record(bytes, dialect, earlier) }
     }
+
+    invariant (fields.last()?.next else start) == at
+    invariant every i in 1..fields.size { fields[i].start == fields[i - 1].next }
 
     field = read_field(bytes, dialect, at)
     fields.push(field)
@@ -138,6 +191,8 @@ pub spec fn is_read_right(bytes: [u8], dialect: Dialect, record: Record) -> Bool
   (record.start == 0 or ends_record(bytes, dialect, record.start - 1))
     and is_record(bytes, dialect, record.start, record.end)
     and record.field_count == separators_in(bytes, dialect, record.start, record.end) + 1
+    and read_fields(bytes, dialect, record.start) returns _
+    and record == record_of(read_fields(bytes, dialect, record.start))
 }
 
 pub fn read_records(bytes: [u8], dialect: Dialect) -> List<Record> {

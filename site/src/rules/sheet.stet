@@ -2,7 +2,7 @@
 import ./dialect { Dialect }
 import ./encoding { decode }
 import ./lines { are_line_starts, breaks_before }
-import ./scanner { Field, Record, cover, is_read_right, read_fields, read_records }
+import ./scanner { Field, Record, cover, fill, is_read_right, read_fields, read_records, record_of }
 
 // A runaway quote can make a record of megabytes, which is too slow to scan again for each line
 // that's drawn. So the fields of a record of more than this many bytes are kept.
@@ -18,7 +18,9 @@ pub type Sheet {
   claim cover(@records, @bytes.size)
   claim every record in @records { is_read_right(@bytes, @dialect, record) }
   claim are_line_starts(@line_starts, @bytes, @bytes.size)
-  claim every index, fields in @kept_fields { @records.get(index)?.field_count == fields.size }
+  claim every index, fields in @kept_fields {
+    @records.get(index) is some(record) and read_fields(@bytes, @dialect, record.start) == fields
+  }
 
 // Where a byte is, as a person counts: from 1, with the header as record 1. Only a Sheet can make
 // one, so nothing can be located by its record without its line, or the other way round.
@@ -45,7 +47,10 @@ pub fn Sheet.new(take bytes: List<u8>, dialect: Dialect) -> Sheet {
 
 pub fn Sheet.fields(self, index: Size) -> List<Field> {
   require index < @records.size
-  claim result.size == @records[index].field_count
+  spec record = @records[index]
+  claim result.size == record.field_count
+  claim result == read_fields(@bytes, @dialect, record.start) and record == record_of(result)
+  claim fill(result, @bytes, @dialect, record.start, record.end)
 
   @kept_fields.get(index) else read_fields(@bytes, @dialect, @records[index].start)
 }
