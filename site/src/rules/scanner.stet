@@ -162,6 +162,9 @@ pub data Record { start: Size, end: Size, field_count: Size, quotes: Quotes, is_
 
 pub fn record_of(fields: [Field]) -> Record {
   require not fields.is_empty()
+  claim (result.quotes is :sound) == every field in fields { field.quoting is :bare | :quoted }
+  claim (result.quotes is :broken)
+    == any field in fields { field.quoting is :closed_early(_) | :unclosed }
 
   (first, last) = (fields[0], fields[fields.size - 1])
   Record {

@@ -17,6 +17,9 @@ pub type Sheet {
 }
   claim cover(@records, @bytes.size)
   claim every record in @records { is_read_right(@bytes, @dialect, record) }
+  claim every record in @records {
+    record.field_count >= 1 and (record.field_count == 1 or not record.is_blank)
+  }
   claim are_line_starts(@line_starts, @bytes, @bytes.size)
   claim every index, fields in @kept_fields {
     @records.get(index) is some(record) and read_fields(@bytes, @dialect, record.start) == fields

@@ -37,7 +37,7 @@ spec fn breaks_an_import(record: Record, width: Int) -> Bool {
 }
 
 // Each flawed record before `end` is in a stretch, and no short or long row passes as harmless.
-spec fn account_for(stretches: [Stretch], records: [Record], width: Int, end: Int) -> Bool {
+pub spec fn account_for(stretches: [Stretch], records: [Record], width: Int, end: Int) -> Bool {
   every index, record in records {
     index >= end or not is_flawed(record, width) or any stretch in stretches {
       stretch.has(index) and (stretch.symptom.is_severe or not breaks_an_import(record, width))
@@ -45,18 +45,43 @@ spec fn account_for(stretches: [Stretch], records: [Record], width: Int, end: In
   }
 }
 
-// No record is called short or long unless it is.
-spec fn is_fair(stretch: Stretch, records: [Record], width: Int) -> Bool {
-  every index, record in records {
-    not stretch.has(index) or match stretch.symptom {
-      :too_few => record.field_count < width
-      :too_many => record.field_count > width
-      else => true
-    }
+// Each record of a stretch shows its symptom.
+pub spec fn is_fair(stretch: Stretch, sheet: Sheet, layout: Layout) -> Bool {
+  every index in 0..sheet.records.size {
+    not stretch.has(index) or shows(sheet, layout, index, stretch.symptom, index == stretch.first)
   }
 }
 
-spec fn are_in_order(stretches: [Stretch], end: Int) -> Bool {
+// What has to be true of a record for it to be marked, as the first of its stretch or a later one.
+spec fn shows(sheet: Sheet, layout: Layout, index: Size, symptom: Symptom, is_first: Bool) -> Bool {
+  opaque
+
+  require index < sheet.records.size
+
+  (record, fields, width) = (sheet.records[index], sheet.fields(index), layout.width())
+  match symptom {
+    :broken_quote => if is_first { record.quotes is :broken } else { record.field_count != width }
+    :swallowed_rows =>
+      is_first and swallower(sheet.bytes, sheet.dialect, layout, fields) is not none
+    :split_row => if is_first {
+      record.field_count <= width
+        and sheet.records.get(index + 1) is some(next)
+        and next.field_count < width
+    } else {
+      record.field_count < width
+    }
+    :too_many => record.field_count > width
+    :too_few => record.field_count < width and not record.is_blank
+    :shifted => record.field_count == width
+      and layout.misfits(sheet.bytes, fields) returns _
+      and layout.misfits(sheet.bytes, fields).size >= 2
+    :repeated_header => is_first and layout.repeats_header(sheet.bytes, fields)
+    :loose_quote => record.field_count == width and record.quotes is :loose
+    :blank => record.is_blank and record.field_count != width
+  }
+}
+
+pub spec fn are_in_order(stretches: [Stretch], end: Int) -> Bool {
   (every stretch in stretches { stretch.first <= stretch.last < end })
     and every i in 1..stretches.size { stretches[i - 1].last < stretches[i].first }
 }
@@ -64,7 +89,7 @@ spec fn are_in_order(stretches: [Stretch], end: Int) -> Bool {
 pub fn find_stretches(sheet: Sheet, layout: Layout) -> List<Stretch> {
   claim account_for(result, sheet.records, layout.width(), sheet.records.size)
   claim are_in_order(result, sheet.records.size)
-  claim every stretch in result { is_fair(stretch, sheet.records, layout.width()) }
+  claim every stretch in result { is_fair(stretch, sheet, layout) }
 
   var stretches = List<Stretch>(), index: Size = 0
   while index < sheet.records.size {
@@ -72,6 +97,7 @@ pub fn find_stretches(sheet: Sheet, layout: Layout) -> List<Stretch> {
 
     // A record is only passed over if it has no flaw, or the stretch before it takes it in.
     invariant account_for(stretches, sheet.records, layout.width(), index)
+    invariant every stretch in stretches { is_fair(stretch, sheet, layout) }
 
     found = stretch_from(sheet, layout, index) else {
       index += 1
@@ -98,6 +124,8 @@ fn continues(sheet: Sheet, previous: Stretch, next: Stretch) -> Bool {
 }
 
 fn stretch_from(sheet: Sheet, layout: Layout, first: Size) -> Stretch? {
+  claim if result is some(found) { is_fair(found, sheet, layout) }
+
   if sheet.records[first].quotes is :broken {
     return Stretch { first, last: end_of_fallout(sheet, layout, first), symptom: :broken_quote }
   }
@@ -110,6 +138,8 @@ fn stretch_from(sheet: Sheet, layout: Layout, first: Size) -> Stretch? {
 }
 
 fn symptom_of(sheet: Sheet, layout: Layout, index: Size) -> Symptom? {
+  claim if result is some(symptom) { shows(sheet, layout, index, symptom, true) }
+
   record = sheet.records[index]
   if record.is_blank and record.field_count != layout.width() { return :blank }
 
@@ -125,6 +155,10 @@ fn symptom_of(sheet: Sheet, layout: Layout, index: Size) -> Symptom? {
 // A broken quote can turn a quoted field inside out, so that its lines become records. They're part
 // of the same damage, as far as the one with the orphaned closing quote.
 fn end_of_fallout(sheet: Sheet, layout: Layout, first: Size) -> Size {
+  require first < sheet.records.size
+  claim first <= result < sheet.records.size
+  claim every index in first + 1..=result { sheet.records[index].field_count != layout.width() }
+
   for index in first + 1..min(first + most_pieces, sheet.records.size) {
     if sheet.records[index].field_count == layout.width() { break }
     if sheet.fields(index).any(field => is_orphan(sheet, field)) { return index }
@@ -142,6 +176,12 @@ fn is_orphan(sheet: Sheet, field: Field) -> Bool {
 // Two stray quotes can pair up into one well-formed field. Returns the position of a field like
 // that, which shows itself by having what looks like a whole row after its first line break.
 pub fn swallower(bytes: [u8], dialect: Dialect, layout: Layout, fields: [Field]) -> Int? {
+  claim if result is some(column) {
+    fields.get(column) is some(field)
+      and field.quoting is :quoted
+      and has_break(content(bytes, field))
+  }
+
   // With so little to go on, any prose with a comma in it would look like a row.
   if layout.width() <= 2 and layout.columns.all(column => column.kind is :text) { return none }
 
@@ -163,11 +203,20 @@ fn is_whole_row(line: [u8], dialect: Dialect, layout: Layout) -> Bool {
 
 // Where the record at `first` would end, if it's one row that unquoted line breaks have split.
 fn end_of_split_row(sheet: Sheet, layout: Layout, first: Size) -> Size? {
-  claim if result is some(last) { first < last < sheet.records.size }
+  claim if result is some(last) {
+    first < last < sheet.records.size
+      and sheet.records[first].field_count <= layout.width()
+      and every index in first + 1..=last { sheet.records[index].field_count < layout.width() }
+  }
 
   if sheet.records[first].is_blank { return none }
   var joined: Int = sheet.records[first].field_count
   for index in first + 1..min(first + most_pieces, sheet.records.size) {
+    invariant joined >= sheet.records[first].field_count >= 1
+    invariant every earlier in first + 1..index {
+      sheet.records[earlier].field_count == 1 or sheet.records[earlier].field_count < layout.width()
+    }
+
     record = sheet.records[index]
     joined += record.field_count - 1
     if joined > layout.width() or record.quotes is :broken { break }

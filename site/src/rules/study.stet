@@ -3,13 +3,16 @@ import ./columns { Layout }
 import ./diagnosis { Finding, diagnose }
 import ./ranking { Reading }
 import ./sheet { Place, Sheet }
-import ./stretches { Stretch, find_stretches }
+import ./stretches { Stretch, account_for, are_in_order, find_stretches, is_fair }
 
 pub type Study {
   pub readonly sheet: Sheet,
   pub readonly layout: Layout,
   pub readonly stretches: List<Stretch>,
 }
+  claim account_for(@stretches, @sheet.records, @layout.width(), @sheet.records.size)
+  claim are_in_order(@stretches, @sheet.records.size)
+  claim every stretch in @stretches { is_fair(stretch, @sheet, @layout) }
 
 pub fn Study.new(bytes: [u8], reading: Reading) -> Study {
   sheet = Sheet(bytes, reading.dialect)
@@ -42,7 +45,11 @@ pub fn Study.stretch_after(self, offset: Size) -> Size? {
   if @stretches.is_empty() { none } else { @stretch_from(@sheet.record_index(offset)) }
 }
 
+// The stretch that a record is marked with.
 pub fn Study.stretch_of(self, record: Size) -> Size? {
+  claim every index, stretch in @stretches { stretch.has(record) == (result == index) }
+  claim if result is some(index) { index < @stretches.size }
+
   index = try @stretch_from(record)
   if @stretches[index].has(record) { index } else { none }
 }
