@@ -27,6 +27,9 @@ fn slip_columns(scene: Scene, layout: Layout) -> List<Size> {
 }
 
 pub fn for_long_row(scene: Scene, layout: Layout) -> List<Guess> {
+  proved require scene.is_whole()
+  claim every guess in result { scene.record_has(guess.at) }
+
   extra = scene.fields.size - scene.width
   var guesses = List<Guess>()
   for column in slip_columns(scene, layout) {
@@ -57,6 +60,9 @@ pub fn for_long_row(scene: Scene, layout: Layout) -> List<Guess> {
 
 // The guess that the field in `column` and the `extra` ones after it were meant as one value.
 fn joining(scene: Scene, column: Size, extra: Size) -> Guess? {
+  proved require scene.is_whole()
+  claim if result is some(guess) { scene.record_has(guess.at) }
+
   parts = scene.fields[column..=column + extra]
   if parts.any(field => field.opens_quote() or field.start == field.end) { return none }
 
@@ -72,6 +78,9 @@ fn joining(scene: Scene, column: Size, extra: Size) -> Guess? {
 }
 
 pub fn for_short_row(scene: Scene, layout: Layout) -> List<Guess> {
+  proved require scene.is_whole()
+  claim every guess in result { scene.record_has(guess.at) }
+
   slip_columns(scene, layout).map(column => {
     at = scene.fields.get(column)?.start else scene.last_field().end
     Guess { cause: :missing_value, at, change: :gap(column) }
@@ -80,6 +89,8 @@ pub fn for_short_row(scene: Scene, layout: Layout) -> List<Guess> {
 
 // Where a row first uses another separator, if that one would give it the right number of fields.
 pub fn other_separator(scene: Scene) -> Size? {
+  claim if result is some(at) { scene.record_has(at) }
+
   text = scene.bytes[scene.start()..scene.last_field().end]
   other = try Separator.all.first_where(it => {
     it != scene.dialect.separator and text.count(byte => byte == it.byte) + 1 == scene.width

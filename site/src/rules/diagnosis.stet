@@ -4,9 +4,9 @@ import ./count_guesses
 import ./guesses { Cause, Guess, Scene, removing }
 import ./quote_guesses { first_loose_quote }
 import ./repairs { Repair }
-import ./scanner { Field }
+import ./scanner { Field, fill }
 import ./sheet { Place, Sheet }
-import ./stretches { Stretch, Symptom, swallower }
+import ./stretches { Stretch, Symptom, is_fair, swallower }
 import ./trials { contenders, try_guess }
 
 // Each guess reads the record again, so one that's larger than this gets only a first impression.
@@ -26,8 +26,38 @@ pub data Suspect {
 // If there are several suspects, they explain the damage equally well.
 pub data Finding { stretch: Stretch, suspects: List<Suspect> } where not suspects.is_empty()
 
+spec fn is_stretch(sheet: Sheet, layout: Layout, stretch: Stretch) -> Bool {
+  stretch.first <= stretch.last < sheet.records.size and is_fair(stretch, sheet, layout)
+}
+
+// Whether a scene has a stretch's first record, and the file as far as some point in that stretch.
+spec fn is_scene_of(scene: Scene, sheet: Sheet, stretch: Stretch) -> Bool {
+  stretch.first <= stretch.last < sheet.records.size
+    and scene.bytes.size <= sheet.records[stretch.last].end
+    and scene.bytes == sheet.bytes[..scene.bytes.size]
+    and scene.dialect == sheet.dialect
+    and fill(
+      scene.fields,
+      sheet.bytes,
+      sheet.dialect,
+      sheet.records[stretch.first].start,
+      sheet.records[stretch.first].end,
+    )
+}
+
+// The end of the file counts as part of the last record.
+spec fn has_byte(sheet: Sheet, stretch: Stretch, at: Int) -> Bool {
+  stretch.first <= stretch.last < sheet.records.size
+    and sheet.records[stretch.first].start <= at
+    and (at < sheet.records[stretch.last].end
+      or at == sheet.records[stretch.last].end == sheet.bytes.size)
+}
+
 pub fn diagnose(sheet: Sheet, layout: Layout, stretch: Stretch) -> Finding {
+  proved require is_stretch(sheet, layout, stretch)
+  claim result.stretch == stretch
   claim every suspect in result.suspects { sheet.is_right(suspect.place) }
+  claim every suspect in result.suspects { has_byte(sheet, stretch, suspect.place.offset) }
 
   fields = sheet.fields(stretch.first)
   whole = Scene {
@@ -52,6 +82,15 @@ pub fn diagnose(sheet: Sheet, layout: Layout, stretch: Stretch) -> Finding {
 
 // How far into the file the guesses are tried, or none if they shouldn't be.
 fn part_to_try(scene: Scene, layout: Layout, symptom: Symptom) -> Size? {
+  proved require scene.is_whole()
+  claim if result is some(end) {
+    end <= scene.bytes.size and match symptom {
+      :broken_quote | :swallowed_rows => true
+      :split_row => end == scene.bytes.size
+      else => end >= scene.last_field().next
+    }
+  }
+
   if scene.fields.size > most_fields_tried { return none }
 
   limit = scene.start() + most_bytes_tried
@@ -69,6 +108,12 @@ fn part_to_try(scene: Scene, layout: Layout, symptom: Symptom) -> Size? {
   if end <= limit { end } else { none }
 }
 
+spec fn Suspect.comes_from(self, guess: Guess) -> Bool {
+  @cause == guess.cause
+    and @place.offset == guess.at
+    and if @repair is some(repair) { guess.change == :repair(repair) }
+}
+
 fn accuse(sheet: Sheet, guess: Guess) -> Suspect {
   repair = if guess.change is :repair(it) { some(it) } else { none }
   Suspect { cause: guess.cause, place: sheet.place(guess.at), repair }
@@ -77,6 +122,9 @@ fn accuse(sheet: Sheet, guess: Guess) -> Suspect {
 // The guesses that cost least. Of those that come to the same values, only the first is kept.
 fn likeliest(sheet: Sheet, layout: Layout, scene: Scene, guesses: [Guess]) -> List<Suspect> {
   claim every suspect in result { sheet.is_right(suspect.place) }
+  claim every suspect in result {
+    any guess in guesses { suspect.comes_from(guess) }
+  }
 
   trials = contenders(scene, layout, guesses.filter_map(guess => try_guess(scene, layout, guess)))
   least = trials.map(trial => trial.cost).min()
@@ -96,6 +144,15 @@ fn likeliest(sheet: Sheet, layout: Layout, scene: Scene, guesses: [Guess]) -> Li
 }
 
 fn guesses_for(sheet: Sheet, layout: Layout, scene: Scene, stretch: Stretch) -> List<Guess> {
+  proved require is_stretch(sheet, layout, stretch) and is_scene_of(scene, sheet, stretch)
+  proved require match stretch.symptom {
+    :broken_quote | :swallowed_rows => true
+    :split_row => scene.bytes.size == sheet.records[stretch.last].end
+    else => scene.bytes.size >= sheet.records[stretch.first].end
+  }
+
+  claim every guess in result { has_byte(sheet, stretch, guess.at) }
+
   match stretch.symptom {
     :broken_quote | :swallowed_rows => {
       // The field may run on past the end of the scene.
@@ -115,6 +172,9 @@ fn guesses_for(sheet: Sheet, layout: Layout, scene: Scene, stretch: Stretch) -> 
 
 // What can be said without trying anything. The scene ends where the stretch does.
 fn first_impression(scene: Scene, layout: Layout, symptom: Symptom) -> Guess {
+  proved require scene.is_whole()
+  claim scene.record_has(result.at)
+
   (start, end, fields) = (scene.start(), scene.bytes.size, scene.fields)
   match symptom {
     :broken_quote | :swallowed_rows => Guess {
@@ -134,6 +194,8 @@ fn first_impression(scene: Scene, layout: Layout, symptom: Symptom) -> Guess {
 
 // The field whose quote is at fault, in a record that has one.
 fn runaway(scene: Scene, layout: Layout) -> Field {
+  claim scene.fields.has(result)
+
   column = scene.fields.find_where(field => field.is_misquoted())
     else swallower(scene.bytes, scene.dialect, layout, scene.fields)
     else panic("the record's quotes are sound")

@@ -2,7 +2,7 @@
 // diagnosis.stet tries each against the file.
 import ./dialect { Dialect }
 import ./repairs { Repair }
-import ./scanner { Field }
+import ./scanner { Field, fill }
 
 // `handicap` counts against the rarer causes, in the same points as a column's surprise.
 pub table Cause      | handicap: Int {
@@ -40,6 +40,16 @@ pub data Scene { bytes: [u8], dialect: Dialect, width: Size, fields: [Field] }
 pub fn Scene.start(self) -> Size { @fields[0].start }
 
 pub fn Scene.last_field(self) -> Field { @fields[@fields.size - 1] }
+
+// Only a record with a runaway quote may go on past the end of its scene.
+pub spec fn Scene.is_whole(self) -> Bool {
+  not @fields.is_empty() and fill(@fields, @bytes, @dialect, @start(), @last_field().next)
+}
+
+// Whether a byte is in the record's text, or is where that ends.
+pub spec fn Scene.record_has(self, at: Int) -> Bool {
+  not @fields.is_empty() and @start() <= at <= @last_field().end
+}
 
 // Makes one field of several that follow one another, with a space between those that have text.
 pub fn Scene.joining_by_spaces(self, parts: [Field]) -> Change {

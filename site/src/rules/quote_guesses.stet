@@ -2,13 +2,17 @@
 import ./guesses { Guess, Scene, removing, replacing }
 import ./lines { text_end }
 import ./repairs { escape_quotes, in_quotes }
-import ./scanner { Field }
+import ./scanner { Field, has_its_quote }
 
 // How many of the places where a runaway field might have ended are tried.
 const most_ends = 12
 
 // `field` opens with a quote, and doesn't close where it should.
 pub fn for_runaway(scene: Scene, field: Field) -> List<Guess> {
+  require field.start < scene.bytes.size
+  proved require if field.quoting is :closed_early(at) { field.start < at }
+  claim every guess in result { field.start <= guess.at < scene.bytes.size }
+
   (bytes, open) = (scene.bytes, field.start)
   var guesses: List<Guess> = [
     Guess { cause: :stray_quote, at: open, change: removing(open, open + 1) },
@@ -32,6 +36,8 @@ pub fn for_runaway(scene: Scene, field: Field) -> List<Guess> {
 
 // The separators and the ends of lines from `start` on, whether or not they seem to be quoted.
 fn possible_ends(scene: Scene, start: Size) -> List<Size> {
+  claim every end in result { start <= end <= scene.bytes.size }
+
   var ends = List<Size>()
   for at in start..=scene.bytes.size {
     if ends.size == most_ends { break }
@@ -80,6 +86,9 @@ pub fn first_loose_quote(fields: [Field]) -> (Size, Size)? {
 
 // The record has no fewer fields than it should, and may have a loose quote.
 pub fn for_loose_quote(scene: Scene) -> List<Guess> {
+  proved require scene.is_whole()
+  claim every guess in result { scene.record_has(guess.at) }
+
   (column, at) = first_loose_quote(scene.fields) else return []
   if scene.dialect.style.quote != '"' { return [] }
 
@@ -105,6 +114,16 @@ pub fn for_loose_quote(scene: Scene) -> List<Guess> {
 
 // `rest` has the first field of each of the later records that a row was split into.
 pub fn for_split_row(scene: Scene, rest: [Field]) -> List<Guess> {
+  proved require scene.is_whole()
+  proved require every field in rest {
+    scene.last_field().next <= field.start <= field.end <= scene.bytes.size
+      and has_its_quote(scene.bytes, scene.dialect, field)
+  }
+
+  claim every guess in result {
+    scene.record_has(guess.at) or scene.start() <= guess.at < scene.bytes.size
+  }
+
   (head, tail) = (scene.last_field(), rest[rest.size - 1])
   at = head.end
   on_one_line = Guess { cause: :stray_break, at, change: scene.joining_by_spaces([head] + rest) }

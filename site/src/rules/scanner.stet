@@ -56,6 +56,7 @@ pub spec fn fill(fields: [Field], bytes: [u8], dialect: Dialect, start: Int, end
     and (every i in 1..fields.size { fields[i].start == fields[i - 1].next })
     and every i, field in fields {
       start <= field.start
+        and field.next <= end
         and field.end <= fields[fields.size - 1].end
         and field.is_last == (i == fields.size - 1)
         and is_delimited(bytes, dialect, field)

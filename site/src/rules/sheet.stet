@@ -16,6 +16,9 @@ pub type Sheet {
   kept_fields: Map<Int, List<Field>>,
 }
   claim cover(@records, @bytes.size)
+  claim every later, record in @records {
+    every earlier in 0..later { @records[earlier].end <= record.start }
+  }
   claim every record in @records { is_read_right(@bytes, @dialect, record) }
   claim every record in @records {
     record.field_count >= 1 and (record.field_count == 1 or not record.is_blank)

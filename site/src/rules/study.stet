@@ -24,6 +24,8 @@ pub fn Study.new(bytes: [u8], reading: Reading) -> Study {
 // A file may have thousands of stretches, so each is diagnosed only when it's wanted.
 pub fn Study.finding(self, index: Size) -> Finding {
   claim every suspect in result.suspects { @sheet.is_right(suspect.place) }
+  claim result.stretch == @stretches[index]
+  claim every suspect in result.suspects { result.stretch.has(suspect.place.record - 1) }
 
   diagnose(@sheet, @layout, @stretches[index])
 }

@@ -21,6 +21,8 @@ pub type Trial {
 
 // Returns none if the guess doesn't give a well-formed row of the right width.
 pub fn try_guess(scene: Scene, layout: Layout, guess: Guess) -> Trial? {
+  claim if result is some(trial) { trial.guess == guess }
+
   start = scene.start()
   bytes = match guess.change {
     :repair(it) => Repair { start: it.start - start, end: it.end - start, text: it.text }.apply(
@@ -66,6 +68,8 @@ fn line_up(fields: [Field], guess: Guess, width: Size) -> List<Field?> {
 // whole, so keeping such a value beats dropping a piece, whatever they cost. It also beats blaming
 // another separator, if that leaves a value out of place.
 pub fn contenders(scene: Scene, layout: Layout, take trials: List<Trial>) -> List<Trial> {
+  claim every trial in result { trials.has(trial) }
+
   if trials.any(trial => trial.keeps_a_phrase(scene, layout)) {
     trials.retain(trial => match trial.guess.cause {
       :extra_value => false
