@@ -32,7 +32,7 @@ spec fn is_flawed(record: Record, width: Int) -> Bool {
   record.field_count != width or record.quotes is not :sound
 }
 
-spec fn breaks_an_import(record: Record, width: Int) -> Bool {
+pub spec fn breaks_an_import(record: Record, width: Int) -> Bool {
   (record.field_count != width and not record.is_blank) or record.quotes is :broken
 }
 

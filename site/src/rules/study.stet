@@ -30,8 +30,21 @@ pub fn Study.finding(self, index: Size) -> Finding {
   diagnose(@sheet, @layout, @stretches[index])
 }
 
+pub spec fn Study.first_goes_wrong_in(self, index: Int) -> Bool {
+  0 <= index < @stretches.size
+    and @stretches[index].symptom.is_severe
+    and every earlier in 0..index { not @stretches[earlier].symptom.is_severe }
+}
+
 // The stretch where the rows first go wrong, or else the first with a lesser flaw.
 pub fn Study.first_trouble(self) -> Size? {
+  claim (result is none) == @stretches.is_empty()
+  claim every index in 0..@stretches.size {
+    if @first_goes_wrong_in(index) { result == index }
+  }
+
+  claim if result is some(index) { index == 0 or @first_goes_wrong_in(index) }
+
   if @stretches.is_empty() { return none }
   @stretches.find_where(stretch => stretch.symptom.is_severe) else 0
 }

@@ -1,5 +1,6 @@
 // Sums up a whole file, in a sentence for the page and in a report to pass on.
 import ./analysis { Analysis }
+import ./stretches { breaks_an_import }
 import ./study { Study }
 import ./wording { consequence, header_dispute, locate, title }
 
@@ -10,6 +11,35 @@ pub type Tone = broken | doubtful | sound
 pub data Verdict { tone: Tone, headline: Text, detail: Text }
 
 pub fn verdict(study: Study) -> Verdict {
+  spec width = study.layout.width()
+  spec records = study.sheet.records
+
+  // It gives the all clear just when there are columns and no findings, and then it's true.
+  claim (result.tone is :sound) == (width != 1 and study.stretches.is_empty())
+  claim result.headline.starts_with("Every record") == (result.tone is :sound)
+  claim if result.tone is :sound {
+    result.headline == "Every record has {width.with_commas()} fields."
+      and every record in records { record.field_count == width and record.quotes is :sound }
+  }
+
+  // If there's a severe stretch, it names the first one's first suspect.
+  claim (result.tone is :broken) == (width != 1 and study.stretches.any(it => it.symptom.is_severe))
+  claim every index in 0..study.stretches.size {
+    if width != 1 and study.first_goes_wrong_in(index) {
+      result.headline
+        == "The rows first go wrong at {locate(study.finding(index).suspects[0].place)}."
+    }
+  }
+
+  // Nobody is reassured about a file that would break an import, or sent past the damage.
+  claim every position, record in records {
+    if width != 1 and breaks_an_import(record, width) {
+      result.tone is :broken and any index, stretch in study.stretches {
+        study.first_goes_wrong_in(index) and stretch.first <= position
+      }
+    }
+  }
+
   found = verdict_on_rows(study)
   dispute = header_dispute(study) else return found
   Verdict { ..found, detail: "{found.detail} {dispute}" }

@@ -6,6 +6,8 @@ import ./stretches { Stretch }
 import ./study { Study }
 
 pub fn locate(place: Place) -> Text {
+  claim result.starts_with("record {place.record.with_commas()}, line {place.line.with_commas()}, ")
+
   (record, line) = (place.record.with_commas(), place.line.with_commas())
   "record {record}, line {line}, character {place.character.with_commas()}"
 }
