@@ -1,6 +1,7 @@
 // All the slow work on a file, which the page does in one go, away from its own thread.
 import ./dialect { Dialect }
-import ./ranking { Reading, first_disagreement, rank_readings, read_alike }
+import ./effects { read_alike }
+import ./ranking { Reading, first_disagreement, rank_readings }
 import ./sheet { Place, Sheet }
 import ./study { Study }
 

@@ -1,9 +1,11 @@
 // Finds a file's header, and whether any row bears out its number of fields.
 import ./dialect { Dialect }
 import ./lines { has_break }
-import ./scanner { Field, read_fields }
+import ./scanner { Field, are_alike, may_start_field, read_fields }
 import ./scoring { next_row }
 import ./values { content, kind_of }
+
+part alike/headers
 
 // `next` is where the record below starts. `field_count` is none if a broken quote runs on past the
 // header's line, since its fields are then partly those of other rows.
@@ -11,12 +13,14 @@ pub type Header {
   pub readonly start: Size,
   pub readonly text: List<u8>,
   pub readonly field_count: Size?,
-  next: Size,
+  pub readonly next: Size,
 }
 
 // A record with no more than half the `commonest` field count is a title, and the header may be
 // below it.
 pub fn find_header(bytes: [u8], dialect: Dialect, commonest: Int) -> Header? {
+  claim if result is some(header) { may_start_field(bytes, dialect.separator.byte, header.next) }
+
   var at: Size = 0
   while at < bytes.size {
     fields = read_fields(bytes, dialect, at)

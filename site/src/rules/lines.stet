@@ -41,6 +41,8 @@ pub fn text_end(bytes: [u8], from: Size) -> Size {
 
 // Where the line after the one that has `from` starts, or else the end of the file.
 pub fn next_line(bytes: [u8], from: Size) -> Size {
+  claim result == bytes.size or (from < result < bytes.size and ends_line(bytes, result - 1))
+
   end = text_end(bytes, from)
   if end == bytes.size { end } else if ends_line(bytes, end) { end + 1 } else { end + 2 }
 }

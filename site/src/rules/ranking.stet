@@ -1,5 +1,6 @@
 // Tries every dialect on a file, and puts the readings in order.
 import ./dialect { Dialect, all_dialects }
+import ./effects { Effect, effect_on }
 import ./machine { State, ends_field, state_after, step, symbol_at }
 import ./scoring { Score, Weighing, weigh }
 
@@ -66,43 +67,6 @@ fn rank(readings: [Reading]) -> List<Reading> {
     ..reading,
     rank: 1 + sorted.count(other => other.score > reading.score),
   })
-}
-
-// The parts of a dialect that come into play in a file. Most files use few of them, so most of the
-// dialects needn't be weighed separately.
-data Effect { separator: u8?, quote: u8?, has_backslash: Bool }
-
-// Whether two dialects differ only in things that the file doesn't have.
-pub fn read_alike(bytes: [u8], a: Dialect, b: Dialect) -> Bool {
-  effect_on(bytes, a) == effect_on(bytes, b)
-}
-
-fn effect_on(bytes: [u8], dialect: Dialect) -> Effect {
-  separator = dialect.separator.byte
-  var effect = Effect {
-    separator: if bytes.has(separator) { separator } else { none },
-    quote: none,
-    has_backslash: dialect.style.has_backslash and bytes.has('\\'),
-  }
-
-  if dialect.style.quote is some(quote) and may_open_field(bytes, separator, quote) {
-    effect.quote = quote
-    if dialect.style.has_backslash and bytes.contains([quote, quote]) {
-      effect.has_backslash = true
-    }
-  }
-
-  effect
-}
-
-fn may_open_field(bytes: [u8], separator: u8, quote: u8) -> Bool {
-  var at = bytes.find_or_end(quote)
-  while at < bytes.size {
-    if at == 0 or bytes[at - 1] == separator or bytes[at - 1] is '\n' | '\r' { return true }
-    at += 1 + bytes[at + 1..].find_or_end(quote)
-  }
-
-  false
 }
 
 // The first byte that ends a field in one dialect but not in the other. If there's none, a tie

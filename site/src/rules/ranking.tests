@@ -1,3 +1,4 @@
+import ./effects { read_alike }
 import ./scanner { Piece }
 import ./scoring { Evidence }
 

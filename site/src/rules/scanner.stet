@@ -2,6 +2,8 @@
 import ./dialect { Dialect }
 import ./machine { State, ends_field, ends_record, separators_in, state_after, step, symbol_at }
 
+part alike/fields
+
 // How a field uses quotes. A `loose` quote is a double quote in a field that isn't quoted, and a
 // field that's `closed_early` has more text after its closing quote.
 pub type Quoting = bare | quoted | loose(at: Size) | closed_early(at: Size) | unclosed

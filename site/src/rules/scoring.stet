@@ -1,9 +1,11 @@
 // Measures how consistent a file's rows and column types become under one dialect.
 import ./dialect { Dialect }
-import ./header { Header, find_header }
+import ./header { Header, find_header, same_agreed_count, same_header }
 import ./lines { next_line }
-import ./scanner { Field, read_fields }
+import ./scanner { Field, are_alike, may_start_field, read_fields }
 import ./values { Kind, content, is_jumbled, kind_of }
+
+part alike/weighings
 
 // Scores are whole hundredths of a percent, so two that look equal on the page are equal.
 pub type Score = Int where 0 <= it <= 10_000
@@ -88,12 +90,7 @@ pub fn next_row(bytes: [u8], fields: [Field]) -> Size {
 }
 
 pub fn weigh(bytes: [u8], dialect: Dialect) -> Weighing {
-  var tallies = Map<Int, Tally>(), rows = 0
-  survey(bytes, dialect, fields => {
-    tallies.get_or_insert(fields.size, Tally {}).add(bytes, fields, rows == 0)
-    rows += 1
-  })
-
+  (tallies, rows) = tally_rows(bytes, dialect)
   commonest = usual_width(tallies, 1)
   header = find_header(bytes, dialect, commonest)
   agreed = header?.agreed_count(bytes, dialect)
@@ -105,6 +102,23 @@ pub fn weigh(bytes: [u8], dialect: Dialect) -> Weighing {
     has_agreeing_row: agreed is not none,
     splits_cleanly: tallies.map((_, tally) => tally.clean_rows).sum() * 2 > rows,
   }
+}
+
+// A tally for each number of fields, and the number of rows in all. These are the rows of a survey,
+// but the loop is written out so that a proof can compare two dialects' passes of it.
+fn tally_rows(bytes: [u8], dialect: Dialect) -> (Map<Int, Tally>, Int) {
+  var tallies = Map<Int, Tally>(), rows = 0, at: Size = 0
+  while at < bytes.size {
+    fields = read_fields(bytes, dialect, at)
+    if fields[fields.size - 1].end > at {
+      tallies.get_or_insert(fields.size, Tally {}).add(bytes, fields, rows == 0)
+      rows += 1
+    }
+
+    at = next_row(bytes, fields)
+  }
+
+  (tallies, rows)
 }
 
 fn evidence_for(width: Int, tallies: Map<Int, Tally>, rows: Int) -> Evidence {
@@ -129,6 +143,8 @@ fn usual_width(tallies: Map<Int, Tally>, weight: Int) -> Int {
 }
 
 fn Tally.add(edit self, bytes: [u8], fields: [Field], is_first: Bool) {
+  claim @rows == old @rows + 1
+
   @rows += 1
   if fields.any(field => field.is_misquoted() or has_ignored_quote(field)) { return }
 
