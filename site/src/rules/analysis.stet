@@ -1,7 +1,9 @@
 // All the slow work on a file, which the page does in one go, away from its own thread.
 import ./dialect { Dialect }
 import ./effects { read_alike }
+import ./machine { ends_field }
 import ./ranking { Reading, first_disagreement, rank_readings }
+import ./scanner { same_field_ends }
 import ./sheet { Place, Sheet }
 import ./study { Study }
 
@@ -14,15 +16,52 @@ pub data Analysis { readings: List<Reading>, reading: Reading, rivals: List<Riva
 
 // Studies the file in the given dialect, or else in the best.
 pub fn analyze(bytes: [u8], dialect: Dialect?) -> Analysis {
+  claim result.readings == rank_readings(bytes) and result.readings.has(result.reading)
+  claim if dialect is some(chosen) {
+    result.reading.dialect == chosen
+  } else {
+    every other in result.readings { other.score <= result.reading.score }
+  }
+
+  claim result.study.sheet.bytes == bytes and result.study.sheet.dialect == result.reading.dialect
+
+  // The rivals are just the other readings that have the same score.
+  claim every other: Dialect {
+    (any rival in result.rivals { rival.dialect == other })
+      == (other != result.reading.dialect and any tied in result.readings {
+        tied.dialect == other and tied.score == result.reading.score
+      })
+  }
+
+  claim every rival in result.rivals { rival.is_right(result.study.sheet) }
+
   readings = rank_readings(bytes)
   reading = readings.first_where(it => it.dialect == dialect) else readings[0]
   study = Study(bytes, reading)
   tied = readings.filter(it => it.rank == reading.rank and it.dialect != reading.dialect)
-  Analysis { rivals: tied.map(it => rival(study.sheet, it.dialect)), study, reading, readings }
+  Analysis { rivals: tied.map(it => rival_for(study.sheet, it.dialect)), study, reading, readings }
 }
 
-fn rival(sheet: Sheet, dialect: Dialect) -> Rival {
-  if read_alike(sheet.bytes, sheet.dialect, dialect) { return Rival { dialect, parts_at: none } }
+// Whether it ends fields just where the sheet does until `parts_at`, and doesn't there.
+spec fn Rival.is_right(self, sheet: Sheet) -> Bool {
+  (bytes, own) = (sheet.bytes, sheet.dialect)
+  (every at in 0..(@parts_at?.offset else bytes.size) {
+    ends_field(bytes, own, at) == ends_field(bytes, @dialect, at)
+  })
+    and if @parts_at is some(place) {
+      sheet.is_right(place)
+        and ends_field(bytes, own, place.offset) != ends_field(bytes, @dialect, place.offset)
+    }
+}
+
+fn rival_for(sheet: Sheet, dialect: Dialect) -> Rival {
+  claim result.dialect == dialect and result.is_right(sheet)
+
+  if read_alike(sheet.bytes, sheet.dialect, dialect) {
+    proof same_field_ends(sheet.bytes, sheet.dialect, dialect)
+    return Rival { dialect, parts_at: none }
+  }
+
   offset = first_disagreement(sheet.bytes, sheet.dialect, dialect)
   Rival { dialect, parts_at: offset.map(at => sheet.place(at)) }
 }

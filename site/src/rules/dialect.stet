@@ -20,6 +20,8 @@ pub table Style      | quote: u8? | has_backslash: Bool | label: Str {
 pub data Dialect { separator: Separator = :comma, style: Style = :double }
 
 pub fn all_dialects() -> List<Dialect> {
+  claim result.size == 24 and every dialect: Dialect { result.has(dialect) }
+
   Style.all.flat_map(style => Separator.all.map(separator => Dialect { separator, style }))
 }
 

@@ -1,25 +1,107 @@
 // Tries every dialect on a file, and puts the readings in order.
 import ./dialect { Dialect, all_dialects }
-import ./effects { Effect, effect_on }
+import ./effects { Effect, effect_on, read_alike }
 import ./machine { State, ends_field, state_after, step, symbol_at }
-import ./scoring { Score, Weighing, weigh }
+import ./scoring { Score, Weighing, same_weighing, weigh }
 
 pub data Reading { key dialect: Dialect, weighing: Weighing, score: Score, rank: Int = 0 }
 
 // The best reading is first. A tie is listed by `tie_order`, and then with the more usual first.
 pub fn rank_readings(bytes: [u8]) -> List<Reading> {
   claim is_ranked(result)
+  claim result.size == 24 and every dialect: Dialect {
+    any reading in result { reading.dialect == dialect }
+  }
+
+  claim every reading in result { reading.is_of(bytes) }
+  claim every reading in result { has_its_score(reading, result) }
+
+  readings = weigh_all(bytes)
+  held = readings.map(reading => hold_back(reading, readings)).sorted_by(tie_order)
+  ranked = rank(held)
+
+  // Only a convincing reading overrules, and those keep their scores.
+  prove keeps_convincing(readings, held) and keeps_convincing(held, readings)
+  prove keeps_convincing(held, ranked) and keeps_convincing(ranked, held)
+  prove keeps_convincing(readings, ranked) and keeps_convincing(ranked, readings)
+  prove every reading in held { has_its_score(reading, readings) }
+  prove every reading in ranked { has_its_score(reading, readings) }
+  prove every reading in ranked { has_its_score(reading, ranked) } by {
+    score_carries_over(reading, readings, ranked)
+  }
+
+  ranked
+}
+
+// Whether a reading's evidence is what its own dialect would find, with no shortcut.
+pub spec fn Reading.is_of(self, bytes: [u8]) -> Bool {
+  if weigh(bytes, @dialect) returns weighing { @weighing == weighing }
+}
+
+// A score is what its evidence gives, unless it's held just below the best reading that overrules
+// it.
+pub spec fn has_its_score(reading: Reading, readings: [Reading]) -> Bool {
+  reading.weighing.score() returns _ and is_held(reading, reading.weighing.score(), readings)
+}
+
+spec fn is_held(reading: Reading, earned: Score, readings: [Reading]) -> Bool {
+  if every other in readings { not other.overrules(reading) } { return reading.score == earned }
+  any best in readings {
+    best.overrules(reading)
+      and reading.score == min(earned, best.score - 1)
+      and every other in readings { not other.overrules(reading) or other.score <= best.score }
+  }
+}
+
+spec fn keeps_convincing(before: [Reading], after: [Reading]) -> Bool {
+  every a in before {
+    not a.is_convincing() or any b in after { a.weighing == b.weighing and a.score == b.score }
+  }
+}
+
+proof fn score_carries_over(reading: Reading, before: [Reading], after: [Reading]) {
+  require keeps_convincing(before, after) and keeps_convincing(after, before)
+  require has_its_score(reading, before)
+  claim has_its_score(reading, after)
+}
+
+spec fn is_weighing_for(bytes: [u8], effect: Effect, weighing: Weighing) -> Bool {
+  every dialect: Dialect {
+    if effect_on(bytes, dialect) == effect and weigh(bytes, dialect) returns _ {
+      weigh(bytes, dialect) == weighing
+    }
+  }
+}
+
+fn weigh_all(bytes: [u8]) -> List<Reading> {
+  claim result.map(it => it.dialect) == all_dialects()
+  claim every reading in result { reading.is_of(bytes) }
+  claim every reading in result {
+    reading.weighing.score() returns _ and reading.score == reading.weighing.score()
+  }
 
   var readings = List<Reading>(), weighed = Map<Effect, Weighing>()
   for dialect in all_dialects() {
+    invariant every shared, weighing in weighed { is_weighing_for(bytes, shared, weighing) }
+
     effect = effect_on(bytes, dialect)
-    if not weighed.has(effect) { weighed[effect] = weigh(bytes, dialect) }
+    if not weighed.has(effect) {
+      weighed[effect] = weigh(bytes, dialect)
+      prove every other: Dialect {
+        if effect_on(bytes, other) == effect and weigh(bytes, other) returns _ {
+          weigh(bytes, other) == weighed[effect]
+        }
+      } by {
+        prove read_alike(bytes, dialect, other)
+        same_weighing(bytes, dialect, other)
+      }
+    }
+
     weighing = weighed[effect]
     readings.push(Reading { dialect, weighing, score: weighing.score() })
   }
 
-  held = readings.map(reading => hold_back(reading, readings))
-  rank(held.sorted_by(tie_order))
+  readings
 }
 
 // Fewer stray rows come first. But if the rows are in one piece, only a header shows the separator.
@@ -31,6 +113,10 @@ fn tie_order(reading: Reading) -> (Bool, Int) {
 // If rows go wrong in several ways, something like a decimal comma can split them more evenly than
 // their own separator does. So a reading has to score less than the best one that overrules it.
 fn hold_back(reading: Reading, readings: [Reading]) -> Reading {
+  claim result == Reading { ..reading, score: result.score }
+  claim is_held(result, reading.score, readings)
+  claim if reading.is_convincing() or result.is_convincing() { result == reading }
+
   limit =
     readings.filter(it => it.overrules(reading)).map(it => it.score - 1).max() else return reading
   Reading { ..reading, score: min(reading.score, limit) }
@@ -61,6 +147,13 @@ pub spec fn is_ranked(readings: [Reading]) -> Bool {
 
 fn rank(readings: [Reading]) -> List<Reading> {
   claim is_ranked(result) and result.size == readings.size
+  claim every reading in readings {
+    any ranked in result { ranked == Reading { ..reading, rank: ranked.rank } }
+  }
+
+  claim every ranked in result {
+    any reading in readings { ranked == Reading { ..reading, rank: ranked.rank } }
+  }
 
   sorted = readings.sorted_by(reading => -reading.score)
   sorted.map(reading => Reading {

@@ -33,7 +33,19 @@ pub fn Evidence.row_score(self) -> Score {
 
 pub fn Evidence.type_score(self) -> Score { share(@fitting_cells, @cells) }
 
-pub fn Evidence.score(self) -> Score { @row_score() * @type_score() / 10_000 }
+pub fn Evidence.score(self) -> Score {
+  claim result
+    == if @width <= 1 or @rows == 0 or @cells == 0 {
+      0
+    } else {
+      (@sound_rows * 10_000 / @rows) * (@fitting_cells * 10_000 / @cells) / 10_000
+    }
+
+  claim (result == 10_000)
+    == (@width > 1 and 0 < @sound_rows == @rows and 0 < @fitting_cells == @cells)
+
+  @row_score() * @type_score() / 10_000
+}
 
 // `evidence` is for the right number of fields, and `commonest` for the number that the most rows
 // have. A dialect `splits_cleanly` if it leaves most rows with no jumbled field.
@@ -54,6 +66,11 @@ pub fn Weighing.basis(self) -> Evidence {
 
 // A header and a row that agree beat a single column, even if their share rounds down to nothing.
 pub fn Weighing.score(self) -> Score {
+  claim result >= @evidence.score() and (@has_agreeing_row or result == @evidence.score())
+  claim if @has_agreeing_row {
+    result == max(max(@evidence.score(), @commonest.score()), min(@evidence.fitting_cells, 1))
+  }
+
   least = if @has_agreeing_row and @evidence.fitting_cells > 0 { 1 } else { 0 }
   max(@basis().score(), least)
 }
