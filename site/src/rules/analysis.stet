@@ -4,6 +4,7 @@ import ./effects { read_alike }
 import ./machine { ends_field }
 import ./ranking { Reading, first_disagreement, rank_readings }
 import ./scanner { same_field_ends }
+import ./scoring { weigh }
 import ./sheet { Place, Sheet }
 import ./study { Study }
 
@@ -24,6 +25,7 @@ pub fn analyze(bytes: [u8], dialect: Dialect?) -> Analysis {
   }
 
   claim result.study.sheet.bytes == bytes and result.study.sheet.dialect == result.reading.dialect
+  claim if weigh(bytes, result.reading.dialect) returns _ { result.study.follows_header() }
 
   // The rivals are just the other readings that have the same score.
   claim every other: Dialect {

@@ -35,6 +35,8 @@ pub type Layout {
 
 // `width` is the right number of fields, and `commonest` is the number that the most rows have.
 pub fn Layout.new(bytes: [u8], dialect: Dialect, width: Size, commonest: Size) -> Layout {
+  claim result.width() == width and result.header == find_header(bytes, dialect, commonest)
+
   separator = dialect.separator.byte
   var columns = List.filled_by(width, i => Column { name: "Column {i + 1}" })
   header = find_header(bytes, dialect, commonest)

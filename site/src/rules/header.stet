@@ -1,6 +1,7 @@
 // Finds a file's header, and whether any row bears out its number of fields.
 import ./dialect { Dialect }
 import ./lines { has_break }
+import ./machine { starts_record }
 import ./scanner { Field, are_alike, may_start_field, read_fields }
 import ./scoring { next_row }
 import ./values { content, kind_of }
@@ -16,13 +17,70 @@ pub type Header {
   pub readonly next: Size,
 }
 
+// Whether this is what's read from its start, with a count unless one of its quotes is broken.
+pub spec fn Header.is_read_right(self, bytes: [u8], dialect: Dialect) -> Bool {
+  if not (@start < bytes.size and read_fields(bytes, dialect, @start) returns _) { return false }
+  fields = read_fields(bytes, dialect, @start)
+  last = fields[fields.size - 1]
+  @text == bytes[@start..last.end]
+    and @next == last.next
+    and (@field_count == fields.size
+      or (@field_count is none and any field in fields { field.is_misquoted() }))
+}
+
+// Whether a record starts at `at` that has the header's count, and isn't broken or a repeat.
+pub spec fn Header.is_agreed_at(self, bytes: [u8], dialect: Dialect, at: Int) -> Bool {
+  if not (0 <= at < bytes.size and starts_record(bytes, dialect, at)) { return false }
+  if not (read_fields(bytes, dialect, at) returns _) { return false }
+  fields = read_fields(bytes, dialect, at)
+  @field_count == fields.size
+    and (every field in fields { not field.is_misquoted() })
+    and @text != bytes[at..fields[fields.size - 1].end]
+}
+
+// Whether every record before `end` is a title whose quotes aren't broken, or is blank.
+spec fn are_titles(bytes: [u8], dialect: Dialect, commonest: Int, end: Int) -> Bool {
+  every at in 0..min(end, bytes.size) {
+    if starts_record(bytes, dialect, at) and read_fields(bytes, dialect, at) returns _ {
+      fields = read_fields(bytes, dialect, at)
+      (fields.size * 2 <= commonest or fields[fields.size - 1].end == at)
+        and every field in fields { not field.is_misquoted() }
+    }
+  }
+}
+
+// Whether a record starts at `at` that's all names, and has too many of them to be a title.
+spec fn has_names_at(bytes: [u8], dialect: Dialect, commonest: Int, at: Int) -> Bool {
+  if not (0 <= at < bytes.size and starts_record(bytes, dialect, at)) { return false }
+  if not (read_fields(bytes, dialect, at) returns _) { return false }
+  fields = read_fields(bytes, dialect, at)
+  fields.size >= 2
+    and fields.size * 2 > commonest
+    and has_only_names(bytes, fields) returns _
+    and has_only_names(bytes, fields)
+}
+
 // A record with no more than half the `commonest` field count is a title, and the header may be
 // below it.
 pub fn find_header(bytes: [u8], dialect: Dialect, commonest: Int) -> Header? {
   claim if result is some(header) { may_start_field(bytes, dialect.separator.byte, header.next) }
+  claim if result is some(header) { header.is_read_right(bytes, dialect) }
+  claim every start in 0..bytes.size {
+    if are_titles(bytes, dialect, commonest, start)
+        and has_names_at(bytes, dialect, commonest, start) {
+      result?.start == start
+    }
+  }
 
   var at: Size = 0
   while at < bytes.size {
+    invariant every start in 0..bytes.size {
+      if are_titles(bytes, dialect, commonest, start)
+          and has_names_at(bytes, dialect, commonest, start) {
+        at <= start and starts_record(bytes, dialect, at)
+      }
+    }
+
     fields = read_fields(bytes, dialect, at)
     is_blank = row_text(bytes, fields).is_empty()
     if fields.size * 2 > commonest and not is_blank { return as_header(bytes, fields) }
@@ -32,9 +90,12 @@ pub fn find_header(bytes: [u8], dialect: Dialect, commonest: Int) -> Header? {
   none
 }
 
+fn has_only_names(bytes: [u8], fields: [Field]) -> Bool {
+  fields.all(field => kind_of(content(bytes, field)) is :text | :empty)
+}
+
 fn as_header(bytes: [u8], fields: [Field]) -> Header? {
-  has_only_names = fields.all(field => kind_of(content(bytes, field)) is :text | :empty)
-  if fields.size < 2 or not has_only_names { return none }
+  if fields.size < 2 or not has_only_names(bytes, fields) { return none }
 
   runs_away = fields.any(field => field.is_misquoted() and has_break(content(bytes, field)))
   Header {
@@ -53,9 +114,20 @@ pub fn Header.matches(self, bytes: [u8], fields: [Field]) -> Bool {
 // The header's field count, if a row below agrees with it. This reads whole records, so a line that
 // a broken quote swallows has no say.
 pub fn Header.agreed_count(self, bytes: [u8], dialect: Dialect) -> Size? {
+  claim result is none or result == @field_count
+  claim if starts_record(bytes, dialect, @next) {
+    (result is not none) == any start in @next..bytes.size { @is_agreed_at(bytes, dialect, start) }
+  }
+
   count = try @field_count
   var at = @next
   while at < bytes.size {
+    invariant if starts_record(bytes, dialect, @next) {
+      @next <= at
+        and (at >= bytes.size or starts_record(bytes, dialect, at))
+        and every start in @next..at { not @is_agreed_at(bytes, dialect, start) }
+    }
+
     fields = read_fields(bytes, dialect, at)
     if fields.size == count
         and not fields.any(field => field.is_misquoted())

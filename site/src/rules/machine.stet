@@ -52,6 +52,10 @@ pub spec fn ends_record(bytes: [u8], dialect: Dialect, at: Int) -> Bool {
   ends_field(bytes, dialect, at) and ends_line(bytes, at)
 }
 
+pub spec fn starts_record(bytes: [u8], dialect: Dialect, at: Int) -> Bool {
+  at == 0 or ends_record(bytes, dialect, at - 1)
+}
+
 spec fn separators_before(bytes: [u8], dialect: Dialect, end: Int) -> Int {
   if end <= 0 { return 0 }
   separates = ends_field(bytes, dialect, end - 1) and bytes[end - 1] == dialect.separator.byte

@@ -1,6 +1,8 @@
 // Splits bytes into fields and records.
 import ./dialect { Dialect }
-import ./machine { State, ends_field, ends_record, separators_in, state_after, step, symbol_at }
+import ./machine {
+  State, ends_field, ends_record, separators_in, starts_record, state_after, step, symbol_at,
+}
 
 part alike/fields
 
@@ -194,7 +196,7 @@ pub spec fn cover(records: [Record], end: Int) -> Bool {
 
 // A record has one more field than it has separators, so a short one is never padded.
 pub spec fn is_read_right(bytes: [u8], dialect: Dialect, record: Record) -> Bool {
-  (record.start == 0 or ends_record(bytes, dialect, record.start - 1))
+  starts_record(bytes, dialect, record.start)
     and is_record(bytes, dialect, record.start, record.end)
     and record.field_count == separators_in(bytes, dialect, record.start, record.end) + 1
     and read_fields(bytes, dialect, record.start) returns _

@@ -107,6 +107,11 @@ pub fn next_row(bytes: [u8], fields: [Field]) -> Size {
 }
 
 pub fn weigh(bytes: [u8], dialect: Dialect) -> Weighing {
+  claim result.header == find_header(bytes, dialect, result.commonest.width)
+  spec settled = result.header?.agreed_count(bytes, dialect)
+  claim result.has_agreeing_row == (settled is not none)
+  claim if settled is some(count) { result.evidence.width == count }
+
   (tallies, rows) = tally_rows(bytes, dialect)
   commonest = usual_width(tallies, 1)
   header = find_header(bytes, dialect, commonest)

@@ -81,6 +81,12 @@ spec fn shows(sheet: Sheet, layout: Layout, index: Size, symptom: Symptom, is_fi
   }
 }
 
+pub spec fn is_called_short_or_long(stretches: [Stretch], index: Int) -> Bool {
+  any stretch in stretches {
+    stretch.has(index) and stretch.symptom is :too_few | :too_many
+  }
+}
+
 pub spec fn are_in_order(stretches: [Stretch], end: Int) -> Bool {
   (every stretch in stretches { stretch.first <= stretch.last < end })
     and every i in 1..stretches.size { stretches[i - 1].last < stretches[i].first }
@@ -90,6 +96,9 @@ pub fn find_stretches(sheet: Sheet, layout: Layout) -> List<Stretch> {
   claim account_for(result, sheet.records, layout.width(), sheet.records.size)
   claim are_in_order(result, sheet.records.size)
   claim every stretch in result { is_fair(stretch, sheet, layout) }
+  claim every index, record in sheet.records {
+    if record.field_count == layout.width() { not is_called_short_or_long(result, index) }
+  }
 
   var stretches = List<Stretch>(), index: Size = 0
   while index < sheet.records.size {

@@ -2,8 +2,11 @@
 import ./columns { Layout }
 import ./diagnosis { Finding, diagnose }
 import ./ranking { Reading }
+import ./scoring { weigh }
 import ./sheet { Place, Sheet }
-import ./stretches { Stretch, account_for, are_in_order, find_stretches, is_fair }
+import ./stretches {
+  Stretch, account_for, are_in_order, find_stretches, is_called_short_or_long, is_fair,
+}
 
 pub type Study {
   pub readonly sheet: Sheet,
@@ -14,11 +17,38 @@ pub type Study {
   claim are_in_order(@stretches, @sheet.records.size)
   claim every stretch in @stretches { is_fair(stretch, @sheet, @layout) }
 
+// Whether the record at `top` is the header, and the one at `row` agrees with it.
+pub spec fn Study.agrees_with_header(self, top: Int, row: Int) -> Bool {
+  header = @layout.header else return false
+  if not (0 <= top < row < @sheet.records.size) { return false }
+  @sheet.records[top].start == header.start
+    and header.is_agreed_at(@sheet.bytes, @sheet.dialect, @sheet.records[row].start)
+}
+
 pub fn Study.new(bytes: [u8], reading: Reading) -> Study {
+  claim result.sheet.bytes == bytes and result.sheet.dialect == reading.dialect
+  claim if weigh(bytes, reading.dialect) returns _ and reading.is_of(bytes) {
+    result.follows_header()
+  }
+
   sheet = Sheet(bytes, reading.dialect)
   (width, commonest) = (reading.weighing.evidence.width, reading.weighing.commonest.width)
   layout = Layout(bytes, reading.dialect, width, commonest)
   Study { stretches: find_stretches(sheet, layout), sheet, layout }
+}
+
+// If a row agrees with the header, theirs is the right count, and neither is called short or long.
+pub spec fn Study.follows_header(self) -> Bool {
+  every top, header in @sheet.records {
+    every row, record in @sheet.records {
+      if @agrees_with_header(top, row) {
+        header.field_count == @layout.width()
+          and record.field_count == @layout.width()
+          and not is_called_short_or_long(@stretches, top)
+          and not is_called_short_or_long(@stretches, row)
+      }
+    }
+  }
 }
 
 // A file may have thousands of stretches, so each is diagnosed only when it's wanted.
