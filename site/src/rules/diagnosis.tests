@@ -90,6 +90,15 @@ test "a quote inside a quoted field is escaped in the file's own style" {
     == [`stray_backslash: 4,Al,1.00,"C:\in‸\" => 4,Al,1.00,"C:\in\\"`]
 }
 
+test "escaping a value's quotes keeps two that are side by side, and a backslash before one" {
+  expect explain(`4,Al,1.00,"a \"\" b"`)
+    == [`unescaped_quote: 4,Al,1.00,"a \‸"\" b" => 4,Al,1.00,"a """" b"`]
+  expect explain(`4,Al,1.00,"\"\" 2" x"`, style: :double_backslash)
+    == [`unescaped_quote: 4,Al,1.00,"\"\" 2‸" x" => 4,Al,1.00,"\"\" 2\" x"`]
+  expect explain(`4,Al,1.00,"\"" 2" x"`)
+    == [`unescaped_quote: 4,Al,1.00,"\"" 2‸" x" => 4,Al,1.00,"\"" 2"" x"`]
+}
+
 test "a quote in an unquoted field is text, or has lost its partner" {
   expect explain(`4,Al,1.00,pipe 12"`)
     == [`loose_quote: 4,Al,1.00,pipe 12‸" => 4,Al,1.00,"pipe 12"""`]

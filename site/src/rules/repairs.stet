@@ -40,7 +40,22 @@ pub fn in_quotes(text: [u8], style: Style) -> List<u8>? {
 }
 
 // Escapes every quote as the style does, whether it was escaped in that way, the other or neither.
+// Where the text could be read either way, the style's own escapes are believed.
 pub fn escape_quotes(text: [u8], quote: u8, style: Style) -> List<u8> {
-  plain = text.replace(['\\', quote], [quote]).replace([quote, quote], [quote])
-  plain.replace([quote], [if style.has_backslash { '\\' } else { quote }, quote])
+  var escaped = List<u8>(), at: Size = 0
+  while at < text.size {
+    (byte, is_before_quote) = (text[at], text.get(at + 1) == quote)
+    if style.has_backslash and byte == '\\' {
+      escaped.extend([byte, text.get(at + 1) else byte])
+      at = min(at + 2, text.size)
+    } else if byte == quote or (byte == '\\' and is_before_quote and text.get(at + 2) != quote) {
+      escaped.extend([if style.has_backslash { '\\' } else { quote }, quote])
+      at += if is_before_quote { 2 } else { 1 }
+    } else {
+      escaped.push(byte)
+      at += 1
+    }
+  }
+
+  escaped
 }
