@@ -114,6 +114,14 @@ test "a split row is blamed on its line break" {
   expect explain("4,Al Bay\n,1.00,") == ["stray_break: 4,Al Bay‸\n,1.00, => 4,Al Bay,1.00,"]
 }
 
+test "a split row isn't given an opening quote that its reading would take for text" {
+  rows = "4,Al Bay,1.00,pipe\nof 12\""
+  expect explain(rows, style: :single)
+    == ["unquoted_break: 4,Al Bay,1.00,pipe‸\nof 12\" => 4,Al Bay,1.00,'pipe\nof 12\"'"]
+  expect explain(rows, style: :unquoted)
+    == ["stray_break: 4,Al Bay,1.00,pipe‸\nof 12\" => 4,Al Bay,1.00,pipe of 12\""]
+}
+
 test "joining a row's lines keeps those in the middle" {
   expect explain("4,Al\nBay\n,1.00,") == ["stray_break: 4,Al‸\nBay\n,1.00, => 4,Al Bay,1.00,"]
   expect explain("4,Al\n'a,b'\n,1.00,", style: :single)

@@ -132,7 +132,7 @@ pub fn for_split_row(scene: Scene, rest: [Field]) -> List<Guess> {
   // A quoted piece would stop being quoted if other text were put before it.
   if is_at_edge and not rest.any(field => field.opens_quote()) { return [on_one_line] }
 
-  if tail.quoting == :loose(tail.end - 1) {
+  if scene.dialect.style.quote == '"' and tail.quoting == :loose(tail.end - 1) {
     return [
       Guess {
         cause: :unopened_quote,
