@@ -1,8 +1,8 @@
 // Guesses at why a record has the wrong number of fields.
 import ./columns { Layout }
 import ./dialect { Separator }
+import ./escapes { in_quotes }
 import ./guesses { Guess, Scene, replacing }
-import ./repairs { in_quotes }
 
 // This is more than mending one field can take off a row's surprise.
 const hopeless_margin = 24

@@ -1,7 +1,7 @@
 // Guesses at a quote that's astray, missing or unescaped.
+import ./escapes { escape_quotes, in_quotes }
 import ./guesses { Guess, Scene, removing, replacing }
 import ./lines { text_end }
-import ./repairs { escape_quotes, in_quotes }
 import ./scanner { Field, has_its_quote }
 
 // How many of the places where a runaway field might have ended are tried.
@@ -65,7 +65,7 @@ fn closing_at(scene: Scene, field: Field, close: Size) -> Guess {
   Guess {
     cause: :unescaped_quote,
     at,
-    change: replacing(field.start + 1, close, escape_quotes(inside, quote, style)),
+    change: replacing(field.start + 1, close, escape_quotes(inside, style)),
   }
 }
 

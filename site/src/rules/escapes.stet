@@ -1,0 +1,121 @@
+// Writes a value inside quotes, so that it reads back as it was.
+import ./dialect { Style }
+
+// The value of an unquoted field.
+pub spec fn bare_text(text: [u8], style: Style) -> [u8] {
+  first = text.first() else return []
+  if not (style.has_backslash and first == '\\') { return [first] + bare_text(text[1..], style) }
+  if text.size == 1 { [] } else { [text[1]] + bare_text(text[2..], style) }
+}
+
+spec fn starts_with_escape(text: [u8], style: Style) -> Bool {
+  text.size >= 2
+    and if style.has_backslash {
+      text[0] == '\\'
+    } else {
+      style.quote == text[0] and style.quote == text[1]
+    }
+}
+
+spec fn needs_escape(byte: u8, style: Style) -> Bool {
+  style.quote == byte or (style.has_backslash and byte == '\\')
+}
+
+// The value of what's between a field's quotes. It's cut short by a mark that isn't escaped.
+pub spec fn quoted_text(text: [u8], style: Style) -> [u8] {
+  if starts_with_escape(text, style) { return [text[1]] + quoted_text(text[2..], style) }
+  if text.is_empty() or needs_escape(text[0], style) { return [] }
+  [text[0]] + quoted_text(text[1..], style)
+}
+
+// The value that was meant, if a quote may also be escaped in the other style's way, or not at all.
+pub spec fn meant_text(text: [u8], style: Style) -> [u8] {
+  first = text.first() else return []
+  quote = style.quote else return text
+  escapes_quote =
+    text.get(1) == quote and (first == quote or (first == '\\' and text.get(2) != quote))
+  if starts_with_escape(text, style) or escapes_quote {
+    return [text[1]] + meant_text(text[2..], style)
+  }
+
+  [first] + meant_text(text[1..], style)
+}
+
+// Whether `field` is in quotes, and holds just what `text` did without them.
+pub spec fn is_in_quotes(field: [u8], text: [u8], style: Style) -> Bool {
+  field.size >= 2
+    and style.quote == field[0]
+    and style.quote == field[field.size - 1]
+    and quoted_text(field[1..field.size - 1], style) == bare_text(text, style)
+}
+
+// Writes the text of unquoted fields as one quoted field. It's none if the style has no quotes.
+pub fn in_quotes(text: [u8], style: Style) -> List<u8>? {
+  claim (result is none) == (style.quote is none)
+  claim if result is some(field) { is_in_quotes(field, text, style) }
+
+  quote = try style.quote
+  var inside = List<u8>(), at: Size = 0
+  while at < text.size {
+    invariant at == text.size or (at < text.size and is_complete(inside, style))
+    invariant quoted_text(inside, style) + bare_text(text[at..], style) == bare_text(text, style)
+
+    spec before = inside
+    next = min(at + (if style.has_backslash and text[at] == '\\' { 2 } else { 1 }), text.size)
+    if text[at] == quote {
+      inside.push(if style.has_backslash { '\\' } else { quote })
+    }
+
+    inside.extend(text[at..next])
+    proof reads_on(before, inside[before.size..], style)
+    at = next
+  }
+
+  concat([[quote], inside, [quote]])
+}
+
+// Escapes every quote as the style does, whether it was escaped in that way, the other or neither.
+// Where the text could be read either way, the style's own escapes are believed.
+pub fn escape_quotes(text: [u8], style: Style) -> List<u8> {
+  claim quoted_text(result, style) == meant_text(text, style)
+
+  quote = style.quote else panic("the style has no quotes")
+  var escaped = List<u8>(), at: Size = 0
+  while at < text.size {
+    invariant at <= text.size and is_complete(escaped, style)
+    invariant quoted_text(escaped, style) + meant_text(text[at..], style) == meant_text(text, style)
+
+    spec before = escaped
+    (byte, is_before_quote) = (text[at], text.get(at + 1) == quote)
+    if style.has_backslash and byte == '\\' {
+      escaped.extend([byte, text.get(at + 1) else byte])
+      at = min(at + 2, text.size)
+    } else if byte == quote or (byte == '\\' and is_before_quote and text.get(at + 2) != quote) {
+      escaped.extend([if style.has_backslash { '\\' } else { quote }, quote])
+      at += if is_before_quote { 2 } else { 1 }
+    } else {
+      escaped.push(byte)
+      at += 1
+    }
+
+    proof reads_on(before, escaped[before.size..], style)
+  }
+
+  escaped
+}
+
+// Whether text is read to its end, with no escape left hanging.
+spec fn is_complete(text: [u8], style: Style) -> Bool {
+  if starts_with_escape(text, style) { return is_complete(text[2..], style) }
+  text.is_empty() or (not needs_escape(text[0], style) and is_complete(text[1..], style))
+}
+
+proof fn reads_on(done: [u8], more: [u8], style: Style) {
+  require is_complete(done, style)
+  claim quoted_text(done + more, style) == quoted_text(done, style) + quoted_text(more, style)
+  claim is_complete(done + more, style) == is_complete(more, style)
+
+  if not done.is_empty() {
+    reads_on(done[if starts_with_escape(done, style) { 2 } else { 1 }..], more, style)
+  }
+}
