@@ -27,41 +27,53 @@ fn slip_columns(scene: Scene, layout: Layout) -> List<Size> {
 }
 
 pub fn for_long_row(scene: Scene, layout: Layout) -> List<Guess> {
+  require 0 < scene.width < scene.fields.size
   proved require scene.is_whole()
   claim every guess in result { scene.record_has(guess.at) }
+  claim every guess in result { guess.is_safe_in(scene) }
 
   extra = scene.fields.size - scene.width
   var guesses = List<Guess>()
   for column in slip_columns(scene, layout) {
-    surplus = scene.fields[column..column + extra]
-
-    // Surplus fields are blamed on the separator before them, unless they begin the row.
-    at = if column == 0 { surplus[0].start } else { surplus[0].start - 1 }
-    guesses.push(
-      if surplus.all(field => field.start == field.end) {
-        // A value's escaped CR would be lost if it met the LF, so the row then ends with its own CR
-        // LF.
-        would_fuse = scene.bytes[..at].ends_with("\\\r") and scene.bytes.get(at + extra) == '\n'
-        Guess {
-          cause: :extra_separator,
-          at,
-          change: replacing(at, at + extra, if would_fuse { "\r" } else { "" }),
-        }
-      } else {
-        Guess { cause: :extra_value, at, change: :surplus(column) }
-      }
-    )
-
+    guesses.push(dropping(scene, column, extra))
     if column < scene.width and joining(scene, column, extra) is some(guess) { guesses.push(guess) }
   }
 
   guesses
 }
 
+// The guess that the `extra` fields from `column` on don't belong in the row.
+fn dropping(scene: Scene, column: Size, extra: Size) -> Guess {
+  proved require scene.is_whole() and extra < scene.fields.size
+  claim scene.record_has(result.at) and result.is_safe_in(scene)
+
+  surplus = scene.fields[column..column + extra]
+
+  // Surplus fields are blamed on the separator before them, unless they begin the row.
+  at = if column == 0 { surplus[0].start } else { surplus[0].start - 1 }
+  if surplus.any(field => field.start < field.end) {
+    return Guess { cause: :extra_value, at, change: :surplus(column) }
+  }
+
+  prove every i in 0..extra { scene.fields[column + i].start == surplus[0].start + i }
+  prove every byte in at..at + extra {
+    scene.fields[max(column - 1, 0) + byte - at].end == byte
+      and scene.bytes[byte] == scene.dialect.separator.byte
+  }
+
+  // A value's escaped CR would be lost if it met the LF, so the row then ends with its own CR LF.
+  would_fuse = scene.bytes[..at].ends_with("\\\r") and scene.bytes.get(at + extra) == '\n'
+  Guess {
+    cause: :extra_separator,
+    at,
+    change: replacing(at, at + extra, if would_fuse { "\r" } else { "" }),
+  }
+}
+
 // The guess that the field in `column` and the `extra` ones after it were meant as one value.
 fn joining(scene: Scene, column: Size, extra: Size) -> Guess? {
   proved require scene.is_whole()
-  claim if result is some(guess) { scene.record_has(guess.at) }
+  claim if result is some(guess) { scene.record_has(guess.at) and guess.is_safe_in(scene) }
 
   parts = scene.fields[column..=column + extra]
   if parts.any(field => field.opens_quote() or field.start == field.end) { return none }
@@ -80,6 +92,7 @@ fn joining(scene: Scene, column: Size, extra: Size) -> Guess? {
 pub fn for_short_row(scene: Scene, layout: Layout) -> List<Guess> {
   proved require scene.is_whole()
   claim every guess in result { scene.record_has(guess.at) }
+  claim every guess in result { guess.change is :gap(_) }
 
   slip_columns(scene, layout).map(column => {
     at = scene.fields.get(column)?.start else scene.last_field().end

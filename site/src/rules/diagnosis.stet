@@ -4,6 +4,7 @@ import ./count_guesses
 import ./guesses { Cause, Guess, Scene, removing }
 import ./quote_guesses { first_loose_quote }
 import ./repairs { Repair }
+import ./safe_fixes { is_safe }
 import ./scanner { Field, fill }
 import ./sheet { Place, Sheet }
 import ./stretches { Stretch, Symptom, is_fair, swallower }
@@ -53,11 +54,29 @@ spec fn has_byte(sheet: Sheet, stretch: Stretch, at: Int) -> Bool {
       or at == sheet.records[stretch.last].end == sheet.bytes.size)
 }
 
+// A repeated header's fix may take out only the header's text and a line break.
+pub spec fn Suspect.has_safe_fix(self, sheet: Sheet, layout: Layout) -> Bool {
+  repair = @repair else return true
+  if @cause is not :repeated_header { return is_safe(repair, @cause, sheet.bytes, sheet.dialect) }
+
+  header = layout.header else return false
+  text_end = repair.start + header.text.size
+  repair.text.is_empty()
+    and repair.start != header.start
+    and text_end <= repair.end <= sheet.bytes.size
+    and sheet.bytes[repair.start..text_end] == header.text
+    and every at in text_end..repair.end { sheet.bytes[at] is '\r' | '\n' }
+}
+
 pub fn diagnose(sheet: Sheet, layout: Layout, stretch: Stretch) -> Finding {
   proved require is_stretch(sheet, layout, stretch)
   claim result.stretch == stretch
   claim every suspect in result.suspects { sheet.is_right(suspect.place) }
   claim every suspect in result.suspects { has_byte(sheet, stretch, suspect.place.offset) }
+  claim every suspect in result.suspects { suspect.has_safe_fix(sheet, layout) }
+  claim if stretch.symptom is :too_few {
+    every suspect in result.suspects { suspect.repair is none }
+  }
 
   fields = sheet.fields(stretch.first)
   whole = Scene {
@@ -75,6 +94,9 @@ pub fn diagnose(sheet: Sheet, layout: Layout, stretch: Stretch) -> Finding {
 
   if suspects.is_empty() {
     suspects.push(accuse(sheet, first_impression(whole, layout, stretch.symptom)))
+    prove if stretch.symptom is :blank { has_only_breaks(sheet, stretch.first, stretch.last) } by {
+      blank_lines_are_breaks(sheet, stretch.first, stretch.last)
+    }
   }
 
   Finding { stretch, suspects }
@@ -152,6 +174,10 @@ fn guesses_for(sheet: Sheet, layout: Layout, scene: Scene, stretch: Stretch) -> 
   }
 
   claim every guess in result { has_byte(sheet, stretch, guess.at) }
+  claim every guess in result { guess.is_safe_in(scene) }
+  claim if stretch.symptom is :too_few {
+    every guess in result { guess.change is :gap(_) }
+  }
 
   match stretch.symptom {
     :broken_quote | :swallowed_rows => {
@@ -174,6 +200,12 @@ fn guesses_for(sheet: Sheet, layout: Layout, scene: Scene, stretch: Stretch) -> 
 fn first_impression(scene: Scene, layout: Layout, symptom: Symptom) -> Guess {
   proved require scene.is_whole()
   claim scene.record_has(result.at)
+  claim if result.change is :repair(repair) {
+    (symptom, result.cause) is (:blank, :blank) | (:repeated_header, :repeated_header)
+      and repair.start == scene.start()
+      and repair.end == scene.bytes.size
+      and repair.text.is_empty()
+  }
 
   (start, end, fields) = (scene.start(), scene.bytes.size, scene.fields)
   match symptom {
@@ -194,7 +226,7 @@ fn first_impression(scene: Scene, layout: Layout, symptom: Symptom) -> Guess {
 
 // The field whose quote is at fault, in a record that has one.
 fn runaway(scene: Scene, layout: Layout) -> Field {
-  claim scene.fields.has(result)
+  claim scene.fields.has(result) and result.opens_quote()
 
   column = scene.fields.find_where(field => field.is_misquoted())
     else swallower(scene.bytes, scene.dialect, layout, scene.fields)
@@ -214,4 +246,19 @@ fn plain_shortfall(scene: Scene) -> Guess? {
   }
 
   if last.end == last.next { Guess { cause: :cut_off, at: last.end } } else { none }
+}
+
+spec fn has_only_breaks(sheet: Sheet, first: Size, last: Size) -> Bool {
+  first <= last < sheet.records.size
+    and every at in sheet.records[first].start..sheet.records[last].end {
+      sheet.bytes[at] is '\r' | '\n'
+    }
+}
+
+proof fn blank_lines_are_breaks(sheet: Sheet, first: Size, last: Size) {
+  require first <= last < sheet.records.size
+  require every index in first..=last { sheet.records[index].is_blank }
+  claim has_only_breaks(sheet, first, last)
+
+  if first < last { blank_lines_are_breaks(sheet, first, last - 1) }
 }

@@ -130,6 +130,11 @@ test "joining a row's lines keeps those in the middle" {
     == ["stray_break: 4,Al‸\r\nvan\r\nBay,1.00, => 4,Al van Bay,1.00,"]
 }
 
+test "a row that's split in two of its values gets no fix" {
+  expect explain("4,Al\nBay,1.\n00,gift", style: each(Style.double, Style.unquoted))
+    == ["unquoted_break: 4,Al‸\nBay,1.\n00,gift"]
+}
+
 test "joining a value's pieces keeps its quotes and what's escaped" {
   expect explain(`4,Al,1.00,a ""b, c`, style: :double_backslash)
     == [`unquoted_separator: 4,Al,1.00,a ""b‸, c => 4,Al,1.00,"a \"\"b, c"`]

@@ -1,5 +1,5 @@
 // Writes a value inside quotes, so that it reads back as it was.
-import ./dialect { Style }
+import ./dialect { Separator, Style }
 
 // The value of an unquoted field.
 pub spec fn bare_text(text: [u8], style: Style) -> [u8] {
@@ -49,16 +49,23 @@ pub spec fn is_in_quotes(field: [u8], text: [u8], style: Style) -> Bool {
     and quoted_text(field[1..field.size - 1], style) == bare_text(text, style)
 }
 
+pub spec fn has_same_separators(a: [u8], b: [u8]) -> Bool {
+  every separator: Separator { a.count_of(separator.byte) == b.count_of(separator.byte) }
+}
+
 // Writes the text of unquoted fields as one quoted field. It's none if the style has no quotes.
 pub fn in_quotes(text: [u8], style: Style) -> List<u8>? {
   claim (result is none) == (style.quote is none)
-  claim if result is some(field) { is_in_quotes(field, text, style) }
+  claim if result is some(field) {
+    is_in_quotes(field, text, style) and has_same_separators(field, text)
+  }
 
   quote = try style.quote
   var inside = List<u8>(), at: Size = 0
   while at < text.size {
     invariant at == text.size or (at < text.size and is_complete(inside, style))
     invariant quoted_text(inside, style) + bare_text(text[at..], style) == bare_text(text, style)
+    invariant has_same_separators(inside, text[..at])
 
     spec before = inside
     next = min(at + (if style.has_backslash and text[at] == '\\' { 2 } else { 1 }), text.size)
@@ -77,13 +84,14 @@ pub fn in_quotes(text: [u8], style: Style) -> List<u8>? {
 // Escapes every quote as the style does, whether it was escaped in that way, the other or neither.
 // Where the text could be read either way, the style's own escapes are believed.
 pub fn escape_quotes(text: [u8], style: Style) -> List<u8> {
-  claim quoted_text(result, style) == meant_text(text, style)
+  claim quoted_text(result, style) == meant_text(text, style) and has_same_separators(result, text)
 
   quote = style.quote else panic("the style has no quotes")
   var escaped = List<u8>(), at: Size = 0
   while at < text.size {
     invariant at <= text.size and is_complete(escaped, style)
     invariant quoted_text(escaped, style) + meant_text(text[at..], style) == meant_text(text, style)
+    invariant has_same_separators(escaped, text[..at])
 
     spec before = escaped
     (byte, is_before_quote) = (text[at], text.get(at + 1) == quote)

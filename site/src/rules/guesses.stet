@@ -2,7 +2,8 @@
 // diagnosis.stet tries each against the file.
 import ./dialect { Dialect }
 import ./repairs { Repair }
-import ./scanner { Field, fill }
+import ./safe_fixes { is_safe, without_gaps }
+import ./scanner { Field, fill, is_delimited }
 
 // `handicap` counts against the rarer causes, in the same points as a column's surprise.
 pub table Cause      | handicap: Int {
@@ -34,6 +35,10 @@ pub type Change = repair(Repair) | gap(column: Size) | surplus(column: Size) | u
 // `at` is the byte to blame.
 pub data Guess { cause: Cause, at: Size, change: Change = :unknown }
 
+pub spec fn Guess.is_safe_in(self, scene: Scene) -> Bool {
+  if @change is :repair(repair) { is_safe(repair, @cause, scene.bytes, scene.dialect) }
+}
+
 // A damaged record's fields. `bytes` is the file as far as a guess may look.
 pub data Scene { bytes: [u8], dialect: Dialect, width: Size, fields: [Field] }
 
@@ -53,9 +58,40 @@ pub spec fn Scene.record_has(self, at: Int) -> Bool {
 
 // Makes one field of several that follow one another, with a space between those that have text.
 pub fn Scene.joining_by_spaces(self, parts: [Field]) -> Change {
-  texts =
-    parts.filter(part => part.start < part.end).map(part => @bytes[part.start..part.end].list())
-  replacing(parts[0].start, parts[parts.size - 1].end, texts.join(" "))
+  require not parts.is_empty()
+  proved require every part in parts { is_delimited(@bytes, @dialect, part) }
+  proved require every i in 1..parts.size { parts[i].start == parts[i - 1].next }
+  spec separator = @dialect.separator.byte
+  claim result is :repair(repair) and is_safe(repair, :stray_break, @bytes, @dialect)
+
+  // Each piece is kept whole, with its own spaces and whatever it has escaped.
+  claim result is :repair(joined)
+    and every part in parts { joined.text.contains(@bytes[part.start..part.end]) }
+
+  start = parts[0].start
+  var text = List<u8>()
+  for i, part in parts {
+    invariant if i == 0 {
+      text.is_empty()
+    } else {
+      start <= parts[i - 1].end
+        and without_gaps(text, separator)
+          == without_gaps(@bytes[start..parts[i - 1].end], separator)
+        and text.count_of(separator) <= @bytes[start..parts[i - 1].end].count_of(separator)
+    }
+
+    invariant every done in parts[..i] { text.contains(@bytes[done.start..done.end]) }
+
+    if part.start < part.end and not text.is_empty() { text.push(' ') }
+    text.extend(@bytes[part.start..part.end])
+
+    spec gap = if i == 0 { start } else { parts[i - 1].end }
+    prove @bytes[start..part.end]
+      == @bytes[start..gap] + @bytes[gap..part.start] + @bytes[part.start..part.end]
+    prove without_gaps(@bytes[gap..part.start], separator).is_empty()
+  }
+
+  replacing(start, parts[parts.size - 1].end, text)
 }
 
 pub fn replacing(start: Size, end: Size, text: [u8]) -> Change {

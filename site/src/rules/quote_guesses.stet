@@ -2,7 +2,7 @@
 import ./escapes { escape_quotes, in_quotes }
 import ./guesses { Guess, Scene, removing, replacing }
 import ./lines { text_end }
-import ./scanner { Field, has_its_quote }
+import ./scanner { Field, has_its_quote, is_delimited }
 
 // How many of the places where a runaway field might have ended are tried.
 const most_ends = 12
@@ -10,8 +10,10 @@ const most_ends = 12
 // `field` opens with a quote, and doesn't close where it should.
 pub fn for_runaway(scene: Scene, field: Field) -> List<Guess> {
   require field.start < scene.bytes.size
+  proved require if scene.bytes.get(field.start) is some(byte) { scene.dialect.style.quote == byte }
   proved require if field.quoting is :closed_early(at) { field.start < at }
   claim every guess in result { field.start <= guess.at < scene.bytes.size }
+  claim every guess in result { guess.is_safe_in(scene) }
 
   (bytes, open) = (scene.bytes, field.start)
   var guesses: List<Guess> = [
@@ -88,6 +90,7 @@ pub fn first_loose_quote(fields: [Field]) -> (Size, Size)? {
 pub fn for_loose_quote(scene: Scene) -> List<Guess> {
   proved require scene.is_whole()
   claim every guess in result { scene.record_has(guess.at) }
+  claim every guess in result { guess.is_safe_in(scene) }
 
   (column, at) = first_loose_quote(scene.fields) else return []
   if scene.dialect.style.quote != '"' { return [] }
@@ -115,14 +118,26 @@ pub fn for_loose_quote(scene: Scene) -> List<Guess> {
 // `rest` has the first field of each of the later records that a row was split into.
 pub fn for_split_row(scene: Scene, rest: [Field]) -> List<Guess> {
   proved require scene.is_whole()
+  proved require rest.first()?.start == scene.last_field().next
+  proved require every i in 1..rest.size {
+    not rest[i - 1].is_last or rest[i].start == rest[i - 1].next
+  }
+
   proved require every field in rest {
-    scene.last_field().next <= field.start <= field.end <= scene.bytes.size
+    scene.last_field().next <= field.start
+      and is_delimited(scene.bytes, scene.dialect, field)
       and has_its_quote(scene.bytes, scene.dialect, field)
   }
 
   claim every guess in result {
     scene.record_has(guess.at) or scene.start() <= guess.at < scene.bytes.size
   }
+
+  claim every guess in result { guess.is_safe_in(scene) }
+
+  // A line in the middle with several fields means that more than one value was split, and making
+  // one of them would lose the rest.
+  if rest[..rest.size - 1].any(field => not field.is_last) { return [] }
 
   (head, tail) = (scene.last_field(), rest[rest.size - 1])
   at = head.end

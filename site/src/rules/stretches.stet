@@ -47,9 +47,10 @@ pub spec fn account_for(stretches: [Stretch], records: [Record], width: Int, end
 
 // Each record of a stretch shows its symptom.
 pub spec fn is_fair(stretch: Stretch, sheet: Sheet, layout: Layout) -> Bool {
-  every index in 0..sheet.records.size {
-    not stretch.has(index) or shows(sheet, layout, index, stretch.symptom, index == stretch.first)
-  }
+  (stretch.symptom is not :split_row or stretch.first < stretch.last)
+    and every index in 0..sheet.records.size {
+      not stretch.has(index) or shows(sheet, layout, index, stretch.symptom, index == stretch.first)
+    }
 }
 
 // What has to be true of a record for it to be marked, as the first of its stretch or a later one.

@@ -56,6 +56,10 @@ pub fn Study.finding(self, index: Size) -> Finding {
   claim every suspect in result.suspects { @sheet.is_right(suspect.place) }
   claim result.stretch == @stretches[index]
   claim every suspect in result.suspects { result.stretch.has(suspect.place.record - 1) }
+  claim every suspect in result.suspects { suspect.has_safe_fix(@sheet, @layout) }
+  claim if result.stretch.symptom is :too_few {
+    every suspect in result.suspects { suspect.repair is none }
+  }
 
   diagnose(@sheet, @layout, @stretches[index])
 }
