@@ -28,6 +28,17 @@ pub fn bands_of(study: Study, most_bands: Size) -> List<Band> {
 }
 
 fn worst_stretch(study: Study, first: Size, last: Size) -> Size? {
+  claim if result is some(index) {
+    study.stretches.get(index) is some(worst) and worst.first <= last and first <= worst.last
+  }
+
+  claim every stretch in study.stretches {
+    if stretch.first <= last and first <= stretch.last {
+      result is some(index)
+        and (study.stretches.get(index)?.symptom.is_severe == true or not stretch.symptom.is_severe)
+    }
+  }
+
   from = try study.stretch_from(first)
   touched = study.stretches[from..study.stretches.partition_point(it => it.first <= last)]
   if touched.is_empty() { return none }

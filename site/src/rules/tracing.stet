@@ -14,8 +14,39 @@ pub type Lead = within(stretch: Size) | after(stretch: Size) | clear
 
 pub data Trail { place: Place, lead: Lead }
 
+// A sound row leads to the nearest severe stretch above it.
+spec fn is_right_lead(study: Study, record: Int, lead: Lead) -> Bool {
+  match lead {
+    :within(index) => study.stretches.get(index) is some(it) and it.first <= record <= it.last
+    :after(index) => study.stretches.get(index) is some(it)
+      and it.last < record
+      and it.symptom.is_severe
+      and is_clear_from(study, index + 1, record)
+    :clear => is_clear_from(study, 0, record)
+  }
+}
+
+// Whether no stretch from index `first` on has the record, or is severe and above it.
+spec fn is_clear_from(study: Study, first: Int, record: Int) -> Bool {
+  every index, it in study.stretches {
+    index < first or record < it.first or (it.last < record and not it.symptom.is_severe)
+  }
+}
+
 // Returns none if the file has no such row.
 pub fn follow(study: Study, row: Int, counting: Counting) -> Trail? {
+  claim if result is some(trail) {
+    study.sheet.is_right(trail.place) and is_right_lead(study, trail.place.record - 1, trail.lead)
+  }
+
+  claim if result is some(trail) {
+    match counting {
+      :lines => trail.place.offset == study.sheet.line_starts[row - 1]
+      :records => trail.place.record == row
+      :data_rows => trail.place.record == row + 1
+    }
+  }
+
   sheet = study.sheet
   if not (1 <= row <= sheet.line_count()) { return none }
 
