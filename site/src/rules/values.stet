@@ -32,9 +32,11 @@ pub fn content(bytes: [u8], field: Field) -> [u8] {
 pub fn value_of(raw: [u8], dialect: Dialect) -> Text {
   var value = List<u8>(), state = State.between
   for at, byte in raw {
-    after = step(state, symbol_at(raw, dialect, at))
+    symbol = symbol_at(raw, dialect, at)
+    after = step(state, symbol)
     opens = state is :between and after is :quoted
-    if not opens and after is not :closed | :bare_escape | :quoted_escape { value.push(byte) }
+    escapes = symbol is :backslash and after is :bare_escape | :quoted_escape
+    if not opens and not escapes and after is not :closed { value.push(byte) }
     state = after
   }
 

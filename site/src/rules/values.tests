@@ -19,3 +19,5 @@ expect value_of(`"say ""hi"", then go"`, Dialect {}) == `say "hi", then go`
 expect value_of(`"say \"hi\" \\"`, Dialect { style: :double_backslash }) == `say "hi" \`
 expect value_of(`"kept"`, Dialect { style: :unquoted }) == `"kept"`
 expect value_of(`12" pipe`, Dialect {}) == `12" pipe`
+
+expect value_of("a\\\r\nb", Dialect { style: :double_backslash }) == "a\r\nb"
