@@ -83,3 +83,9 @@ test "a title with a comma doesn't make that the separator" {
   rows = each("1;Ann;4,50\n", "1;Ann;4\n").repeat(9)
   expect winners("Acme, Inc.\nPortland, OR\n{rows}").all(it => it.starts_with("semicolon"))
 }
+
+test "of tied readings, the one with fewer rows against it is first" {
+  readings = rank_readings("a,b;c\nd,e\nf;g|\nh;i|\n").filter(it => it.dialect.style is :double)
+  expect readings[..2].map(it => (it.dialect.separator, it.rank, it.weighing.stray_rows()))
+    == [(:semicolon, 1, 1), (:comma, 1, 2)]
+}

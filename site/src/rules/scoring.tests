@@ -61,4 +61,5 @@ test "the field count and the evidence are those of a plain count" (top: Row, ru
   weighing = weigh(text, Dialect {})
   expect weighing.evidence == plain_evidence(rows, right_count(rows))
   expect weighing.commonest == plain_evidence(rows, commonest_count(rows, 1))
+  expect weighing.splits_cleanly == (rows.count(row => row.has(:jumbled)) * 2 < rows.size)
 }

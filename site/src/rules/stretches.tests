@@ -16,6 +16,15 @@ test "a sound file has no stretches, even with quoted line breaks" {
   expect describe("name\nAnn\n\nBo\nCy\n", width: 1).is_empty()
 }
 
+test "a quoted line break hides rows only if the lines on both sides of it are whole ones" {
+  expect describe(orders_with("4,\"Al\n5,Bo Day,2.00,gift\",1.00,")).is_empty()
+  expect describe(orders_with("4,Al Bay,1.00,\"go to\n5,Elm Road\"")).is_empty()
+}
+
+test "two odd values don't make a row shifted unless one shift explains both" {
+  expect describe(orders_with("four,Al Bay,2026-01-02,")).is_empty()
+}
+
 test "each symptom is recognized" {
   expect describe(orders_with("4,\"Al Bay,1.00,")) == ["broken_quote 4-4"]
   expect describe(orders_with("4,\"Al,1.00,\n5,Bay\",2.00,")) == ["swallowed_rows 4-4"]

@@ -1,0 +1,21 @@
+import ./analysis { analyze }
+import ./stretches { Symptom, orders_with }
+
+fn judge(rows: Str) -> (Symptom?, Tone) {
+  study = analyze(orders_with(rows), none).study
+  (study.stretches.first()?.symptom, verdict(study).tone)
+}
+
+// The verdict's claims take it as given which symptoms are severe.
+test judge {
+  "4,\"Al Bay,1.00,"            => (:broken_quote, :broken)
+  "4,\"Al,1.00,\n5,Bay\",2.00," => (:swallowed_rows, :broken)
+  "4,Al\nBay,1.00,"             => (:split_row, :broken)
+  "4,Bay, Al,1.00,"             => (:too_many, :broken)
+  "4,Al Bay"                    => (:too_few, :broken)
+  "4,Bay,Al,1.00"               => (:shifted, :broken)
+  "id,name,paid,note"           => (:repeated_header, :doubtful)
+  "4,Al Bay,1.00,12\" pipe"     => (:loose_quote, :doubtful)
+  ""                            => (:blank, :doubtful)
+  "4,Al Bay,1.00,"              => (none, :sound)
+}
