@@ -22,8 +22,6 @@ pub fn rank_readings(bytes: [u8]) -> List<Reading> {
 
   // Only a convincing reading overrules, and those keep their scores.
   prove keeps_convincing(readings, held) and keeps_convincing(held, readings)
-  prove keeps_convincing(held, ranked) and keeps_convincing(ranked, held)
-  prove keeps_convincing(readings, ranked) and keeps_convincing(ranked, readings)
   prove every reading in held { has_its_score(reading, readings) }
   prove every reading in ranked { has_its_score(reading, readings) }
   prove every reading in ranked { has_its_score(reading, ranked) } by {

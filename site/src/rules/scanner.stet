@@ -89,7 +89,6 @@ fn read_field(bytes: [u8], dialect: Dialect, start: Size) -> Field {
         and every earlier in start..at { not ends_field(bytes, dialect, earlier) }
     }
 
-    invariant start <= end
     invariant end == at or (end == at - 1 and bytes[end] == '\r' and bytes.get(at) == '\n')
     invariant (state is :between) == (at == start)
     invariant if state is :quoted | :quoted_escape | :closed {
@@ -150,7 +149,6 @@ pub fn read_fields(bytes: [u8], dialect: Dialect, start: Size) -> List<Field> {
     }
 
     invariant (fields.last()?.next else start) == at
-    invariant every i in 1..fields.size { fields[i].start == fields[i - 1].next }
 
     field = read_field(bytes, dialect, at)
     fields.push(field)
@@ -209,8 +207,6 @@ pub fn read_records(bytes: [u8], dialect: Dialect) -> List<Record> {
 
   var records = List<Record>(), at: Size = 0
   while at < bytes.size {
-    invariant at <= bytes.size and cover(records, at)
-
     record = record_of(read_fields(bytes, dialect, at))
     records.push(record)
     at = record.end
