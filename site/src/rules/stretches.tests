@@ -18,6 +18,7 @@ test "a sound file has no stretches, even with quoted line breaks" {
 
 test "a quoted line break hides rows only if the lines on both sides of it are whole ones" {
   expect describe(orders_with("4,\"Al\n5,Bo Day,2.00,gift\",1.00,")).is_empty()
+  expect describe(orders_with("4,\"Al\n5,Bo Day\",1.00,")).is_empty()
   expect describe(orders_with("4,Al Bay,1.00,\"go to\n5,Elm Road\"")).is_empty()
 }
 
