@@ -72,6 +72,12 @@ pub fn Layout.is_header(self, bytes: [u8], fields: [Field]) -> Bool {
 }
 
 pub fn Layout.repeats_header(self, bytes: [u8], fields: [Field]) -> Bool {
+  claim if result {
+    @header is some(header)
+      and header.start != fields[0].start
+      and header.text == bytes[fields[0].start..fields[fields.size - 1].end]
+  }
+
   @is_header(bytes, fields) and @header?.start != fields[0].start
 }
 
