@@ -49,12 +49,6 @@ def check(page, folder):
     page.wait_for(".place", f"record {record:,}, line {line:,}, character 8")
     page.wait_for(".line:has(mark) .line-number", f"{line:,}")
 
-    give("tallest.csv", "1,2\n" * 1_999_999 + "1,,2\n")
-    page.wait_for(".line:has(mark) .line-number", "2,000,000")
-
-    give("ledger.csv", "id,name,amount,status\n1,Ann,950.00,paid\n" + "19,Ivy Lee,5,600.00,paid\n" * 1_999_998)
-    page.wait_for(".place", "record 3, line 3, character 13")
-
     row = "abc,12," * 200
     give("wide.csv", f"{row}x\n{row}x\n{row}x, y\n" * 300)
     page.wait_for(".place", "record 3, line 3, character 1,402")

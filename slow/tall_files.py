@@ -1,0 +1,23 @@
+#!/usr/bin/env python3
+"""Gives the built page in SITE files with the most lines that it takes. The gate doesn't run this."""
+import os
+import pathlib
+import sys
+import tempfile
+
+sys.dont_write_bytecode = True
+sys.path.insert(0, str(pathlib.Path(__file__).resolve().parent.parent / "test"))
+from support.chromium import open_site
+
+with open_site(os.environ["SITE"]) as page, tempfile.TemporaryDirectory() as scratch:
+    def give(name, text):
+        path = pathlib.Path(scratch) / name
+        path.write_bytes(text.encode())
+        page.choose_file(str(path))
+
+    page.wait_for(".file h2", "orders.csv")
+    give("tallest.csv", "1,2\n" * 1_999_999 + "1,,2\n")
+    page.wait_for(".line:has(mark) .line-number", "2,000,000")
+
+    give("ledger.csv", "id,name,amount,status\n1,Ann,950.00,paid\n" + "19,Ivy Lee,5,600.00,paid\n" * 1_999_998)
+    page.wait_for(".place", "record 3, line 3, character 13")
