@@ -10,12 +10,16 @@ It's written in Stet, whose pages are experimental. It has been tried only in Ch
     stet prove --thorough
     stet test --thorough --scripts   # needs Chromium and Python
     stet release                     # writes the site to site/dist
+    stet build && SITE=site/tmp/site slow/tall_files.py   # 2,000,000 lines
 
-## An open question
+## Open questions
 
 Should a reading with no quotes offer a fix for an unquoted separator? It can't quote `Portland, OR`, so
 its fix is "Replace it with a space", which keeps both pieces but not the comma. If that comma counts as
 the value's text, the fix has to go. Every reading that has quotes keeps it.
+
+Is the backslash in `"a \" b"` text, in a reading that escapes by doubling? "Escape the value's quotes" takes
+it for an escape in the other style, and drops it. That's wrong if the value is a path such as `C:\"x`.
 
 ## Using it
 
@@ -32,39 +36,83 @@ Drop a file on the page, choose one, paste some text, or try one of the six exam
 
 ## The rules that it keeps
 
-The proofs are about the functions in site/src/rules. That the page draws their answers is only tested.
+The proofs are about the functions in site/src/rules, and cover the calls that return. That those don't
+panic, that the page draws their answers, and that it applies the fix that it shows are only tested.
 
 **A line break inside a properly quoted field never starts a new record.** It's proved that once a
 field opens with a quote, no record starts for as long as the quotes after it are escaped. It's also
 proved that the records cover every byte in order, and end at just those line breaks that the
-scanner's state machine finds neither quoted nor escaped. The rest of that machine is only tested.
+scanner's state machine finds neither quoted nor escaped. The rest of that machine is only tested,
+against a plain reader that shares no code with it.
 
 **Every finding gives both the record number and the physical line.** It's proved that both numbers
-are right for the byte that's blamed. What counts as a line break, and the character's position in
-its line, are only tested.
+are right for the byte that's blamed, and that this byte is in the stretch that it explains. What counts
+as a line break, and the character's position in its line, are only tested.
 
-**Readings that score equally are shown as a tie.** It's proved that two readings share a rank just
-when they share a score, and that none is listed above a better one. Where the page says that two tied
-readings split the file differently, the search for the first such byte is proved. The scores, that all
-24 readings are listed, and a shortcut for readings that a file can't tell apart are only tested.
+**The verdict names the first severe stretch.** Unless the reading has just one column, it's proved that
+the headline gives the place of that stretch's first suspect, and that no record above the stretch has
+broken quotes or the wrong count, apart from blank lines. It's proved to say "Every record has N fields"
+just when there are columns and no findings, and every record then has N fields and sound quotes. The
+other headlines, the sentence below them and the report are only tested.
+
+**Readings that score equally are shown as a tie.** It's proved that:
+
+- All 24 readings are listed. Two share a rank just when they share a score, none is above a better
+  one, and the file opens in one of the best.
+- Each has the evidence that its own dialect would find, despite the shortcut for readings that a file
+  can't tell apart.
+- Its score is what that evidence gives, unless it's held just below the best reading that overrules it.
+- The readings given as tied with the one that's shown are just those that have its score. Each is said
+  to split the file differently just when it does, from the first byte where it does.
+
+Counting the evidence is only tested, against a plain count. So are a value's type, which reading
+overrules which, and the order within a tie, by examples.
 
 **Short rows are never quietly padded.** It's proved that a record has one more field than it has
 separators that are neither quoted nor escaped, and that the table of columns has no value read where
 the record has no field. It's proved that every record with the wrong count is in a finding, which is
-marked minor only if the line is blank. That no fix adds a separator is only tested.
+marked minor only if the line is blank. It's proved that a stretch of short rows gets no fix, and that
+no fix adds a separator.
 
 **When a row agrees with the header on the number of fields, neither is called short or long, and every
-row that disagrees is in a finding.** It's proved that a stretch of short rows has only records with
-fewer fields than the count that was chosen, and one of long rows only records with more. Finding the
-header, choosing its count, and opening the file with its true separator are only tested, on generated
-files with any share of short and long rows.
+row that disagrees is in a finding.** This is proved for the header that's found, as is that its count is
+the chosen one. It's proved that a header is found where rule 1 below says so, given the commonest count
+and which values are text. Those two are only tested, as are rule 3, that a file with no header isn't given
+one, and opening the file with its true separator. The proofs leave out a header whose own quote is broken,
+or that's below a title with a broken quote.
+
+**A record is marked only for a flaw that it has.** It's proved that one which is called short, long or blank,
+or is said to have a broken or a loose quote, is so as the scanner reads it. After the first record, a broken
+quote's stretch takes in only those with the wrong count. A record with the right count and sound quotes
+is proved to be marked only as:
+
+- a repeat of the header, if it is one;
+- the start of a split row, if the next record is short;
+- swallowing rows, if it has a quoted line break;
+- shifted, if two of its values are judged not to fit their columns.
+
+The last three are guesses that need more evidence than that, and weighing it is only tested. It's also
+proved that a record's mark leads to its own stretch, that a band of the strip shows a severe stretch if
+its records touch one, and that a traced row leads to its stretch or the nearest severe one above. Which
+records a band has is only tested.
 
 **A fix changes only its own bytes.** It's proved that applying one leaves the bytes on either side as
 they were, and that its inverse gives back the original. Choosing the fix, and writing the download in
 the file's own encoding, are only tested.
 
-**No fix loses any of a value's text.** This is only tested, on generated damage. A fix may take out the
-mark that it blames, or a repeated header.
+**No fix loses any of a value's text.** It's proved that every fix does just one of these, as its cause allows:
+
+- It adds or removes one quote, or adds one backslash.
+- It removes only separators, only white space, only line breaks, or one exact repeat of the header. It
+  may leave a CR in the separators' place.
+- It puts text in quotes, or escapes a value's quotes, and undoing the escapes gives that text back.
+  `\"` and `""` are each taken for one quote when they're escaped again.
+- It joins a value's pieces with spaces. Only separators, line breaks and spaces can change, and the
+  function that joins them keeps each piece whole.
+
+That's about the bytes that a fix replaces. A quote that's added or removed also changes how the bytes after
+it are read. That the scanner then stores the same text, and that a fix is offered at all, are only tested,
+on generated damage.
 
 **Which character is to blame is a guess, and isn't proved.** The page proposes causes, reads the record
 again as each would have it, and keeps those whose values best fit their columns. If several fit
@@ -112,7 +160,8 @@ The file can't always settle this, so the rule can mislead:
 - Where a row agrees with the header, the rows with the commonest count are scored in place of the sound
   ones if they do better, since they still show the separator. Such a score isn't rounded down to 0.
   If that reading also leaves no other separator in most rows' text, a separator that isn't in its
-  header is scored below it, unless the same is true of that one's reading.
+  header is scored below it, unless the same is true of that one's reading. If there are several such
+  readings, it's only held below the best.
 - Two short rows whose fields add up may be taken for one row that a line break split. Where most rows
   are short, that's only so if the second doesn't fit the columns as it stands.
 - If a row's extra separator is followed by a space, as in `Portland, OR`, keeping the pieces as one value
@@ -130,8 +179,10 @@ The file can't always settle this, so the rule can mislead:
 |-|-|
 | rules/machine, scanner, lines, sheet | Bytes to fields, records and places. rules/quoted_breaks has the first rule's proof |
 | rules/values, header, scoring, ranking | How many fields are right, and which reading is best |
+| rules/effects, alike/ | The shortcut for readings that a file can't tell apart, and its proof |
 | rules/columns, stretches | What's usual, and which records aren't |
 | rules/guesses, count_guesses, quote_guesses, trials, diagnosis | Which character is to blame |
+| rules/repairs, escapes, safe_fixes | Making a fix, and what each kind may change |
 | workspace, selection, inputs | The page's state |
 | views/ | What it draws |
 
