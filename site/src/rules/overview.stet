@@ -41,6 +41,14 @@ fn worst_stretch(study: Study, first: Size, last: Size) -> Size? {
 
   from = try study.stretch_from(first)
   touched = study.stretches[from..study.stretches.partition_point(it => it.first <= last)]
+
+  // The stretches are in order, so those that touch the records are side by side.
+  prove every index, stretch in study.stretches {
+    (stretch.first <= last) == (index < from + touched.size)
+  }
+
+  prove every index in from..from + touched.size { study.stretches[index] == touched[index - from] }
+
   if touched.is_empty() { return none }
   from + (touched.find_where(stretch => stretch.symptom.is_severe) else 0)
 }

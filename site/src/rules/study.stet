@@ -85,6 +85,10 @@ pub fn Study.first_trouble(self) -> Size? {
 
 // The first stretch that isn't over before the given record.
 pub fn Study.stretch_from(self, record: Size) -> Size? {
+  claim every index, stretch in @stretches {
+    (stretch.last < record) == (index < (result else @stretches.size))
+  }
+
   index = @stretches.partition_point(stretch => stretch.last < record)
   if index < @stretches.size { index } else { none }
 }
