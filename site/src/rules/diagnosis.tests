@@ -99,6 +99,24 @@ test "escaping a value's quotes keeps two that are side by side, and a backslash
     == [`unescaped_quote: 4,Al,1.00,"\"" 2‸" x" => 4,Al,1.00,"\"" 2"" x"`]
 }
 
+test "escaping a value's quotes keeps a path's last backslash" {
+  expect explain(`4,Al,1.00,"cd "C:\in\" now"`)
+    == [`unescaped_quote: 4,Al,1.00,"cd ‸"C:\in\" now" => 4,Al,1.00,"cd ""C:\in\"" now"`]
+}
+
+test "it keeps both quotes of an empty JSON string too" {
+  suspects =
+    suspects_in(orders_with(`4,Al,1.00,"{"to":""}"`), style: each(Style.double, :double_backslash))
+  expect suspects.map(it => it.meant[3]) == [`{"to":""}`]
+}
+
+test "a reading that can't quote a value's separator leaves it in, and has no fix" {
+  style = each(Style.unquoted, :unquoted_backslash)
+  [suspect] = suspects_in(orders_with("4,Al Bay,1,250.00,gift"), style: style) else panic("not one")
+  expect suspect.cause == :unquoted_separator and suspect.repair is none
+  expect suspect.meant == ["4", "Al Bay", "1,250.00", "gift"]
+}
+
 test "a quote in an unquoted field is text, or has lost its partner" {
   expect explain(`4,Al,1.00,pipe 12"`)
     == [`loose_quote: 4,Al,1.00,pipe 12‸" => 4,Al,1.00,"pipe 12"""`]
