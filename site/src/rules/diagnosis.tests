@@ -232,6 +232,30 @@ test "so is any value that's written without its quotes" (pieces: List<Piece>, s
   check_every_finding(orders_with("4,Al{name},1.00,"), Dialect { style })
 }
 
+test "a note whose quotes weren't escaped is what's meant, and what's stored after the fix" (
+  pieces: List<Piece>,
+  style: Style,
+) {
+  quote = "{Char(style.quote else return)}"
+  marks = pieces.filter(it => it is not :line_feed | :carriage_return | :comma).first_items(8)
+  note = "say {quote}a{marks.map(it => "{it.text}").join("")}z"
+  written = note.replace(`\`, if style.has_backslash { `\\` } else { `\` })
+  text = orders_with("4,Al Bay,1.00,{quote}{written}{quote}")
+  suspect = suspects_in(text, style: style)[0]
+  expect suspect.meant[3] == note
+  fixed = suspect.repair?.apply(text) else panic("there's no fix")
+  expect stored_text(fixed, Dialect { style }).contains("1.00{note}7")
+}
+
+test "a note whose separators weren't quoted is what's meant in every style" (
+  pieces: List<Piece>,
+  style: Style,
+) {
+  marks = pieces.filter(it => it is :letter | :comma | :apostrophe).first_items(8)
+  note = "ring, " + marks.map(it => "{it.text} a").join("")
+  expect suspects_in(orders_with("4,Al Bay,1.00,{note}"), style: style)[0].meant[3] == note
+}
+
 test "a stray quote is blamed however it ends, and on either side of the limit on guessing" {
   ending = each("6,Cy,3.00,", `6,Cy",3.00,`, `6,"Cy",3.00,`, `6,Cy",3.00,"x"`, `6,Cy,3.00,12"`)
   row = "5,Bo Day,2.00,\n"

@@ -75,8 +75,8 @@ pub fn Scene.joining_by_spaces(self, parts: [Field]) -> Change {
       text.is_empty()
     } else {
       start <= parts[i - 1].end
-        and without_gaps(text, separator)
-          == without_gaps(@bytes[start..parts[i - 1].end], separator)
+        and without_gaps(text)
+          == without_gaps(@bytes[start..parts[i - 1].end])
         and text.count_of(separator) <= @bytes[start..parts[i - 1].end].count_of(separator)
     }
 
@@ -88,7 +88,7 @@ pub fn Scene.joining_by_spaces(self, parts: [Field]) -> Change {
     spec gap = if i == 0 { start } else { parts[i - 1].end }
     prove @bytes[start..part.end]
       == @bytes[start..gap] + @bytes[gap..part.start] + @bytes[part.start..part.end]
-    prove without_gaps(@bytes[gap..part.start], separator).is_empty()
+    prove without_gaps(@bytes[gap..part.start]).is_empty()
   }
 
   replacing(start, parts[parts.size - 1].end, text)

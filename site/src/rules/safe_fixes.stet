@@ -1,6 +1,6 @@
 // What a fix may do to a file. It's proved of every fix that a diagnosis offers.
 import ./dialect { Dialect }
-import ./escapes { is_in_quotes, meant_text, quoted_text }
+import ./escapes { bare_text, is_in_quotes, quoted_text }
 import ./guesses { Cause }
 import ./repairs { Repair }
 
@@ -19,14 +19,12 @@ spec fn keeps_text(before: [u8], after: [u8], cause: Cause, dialect: Dialect) ->
     :unclosed_quote | :unopened_quote =>
       before.is_empty() and after.size == 1 and style.quote == after[0]
     :stray_backslash => before.is_empty() and after == `\` and style.has_backslash
-    :unescaped_quote => quoted_text(after, style) == meant_text(before, style)
+    :unescaped_quote => quoted_text(after, style) == bare_text(before, style)
     :space_before_quote => after.is_empty() and every byte in before { byte.is_space() }
     :extra_separator => (after.is_empty() or after == "\r")
       and every byte in before { byte == separator }
     :blank => after.is_empty() and every byte in before { byte is '\r' | '\n' }
-    :unquoted_separator if style.quote is none =>
-      without_gaps(after, separator) == without_gaps(before, separator)
-    :stray_break => without_gaps(after, separator) == without_gaps(before, separator)
+    :stray_break => without_gaps(after) == without_gaps(before)
     :unquoted_separator | :loose_quote | :unquoted_break => is_in_quotes(after, before, style)
 
     // Removing a repeated header does lose text, so diagnosis.stet has a rule of its own for that.
@@ -35,7 +33,5 @@ spec fn keeps_text(before: [u8], after: [u8], cause: Cause, dialect: Dialect) ->
   }
 }
 
-// Leaves out all that can stand between the pieces of a value, before or after they're joined.
-pub spec fn without_gaps(text: [u8], separator: u8) -> [u8] {
-  text.filter(byte => byte != separator and byte is not ' ' | '\r' | '\n')
-}
+// Leaves out all that can stand between the lines of a value, before or after they're joined.
+pub spec fn without_gaps(text: [u8]) -> [u8] { text.filter(byte => byte is not ' ' | '\r' | '\n') }
