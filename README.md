@@ -14,12 +14,11 @@ It's written in Stet, whose pages are experimental. It has been tried only in Ch
 
 ## Open questions
 
-Should a reading with no quotes offer a fix for an unquoted separator? It can't quote `Portland, OR`, so
-its fix is "Replace it with a space", which keeps both pieces but not the comma. If that comma counts as
-the value's text, the fix has to go. Every reading that has quotes keeps it.
+Should there be a fix that turns `\"` into `""`, in a reading that escapes by doubling? The backslash may be
+the end of a path, so "Escape the value's quotes" keeps it. If it was really an escape, it's left in the value.
 
-Is the backslash in `"a \" b"` text, in a reading that escapes by doubling? "Escape the value's quotes" takes
-it for an escape in the other style, and drops it. That's wrong if the value is a path such as `C:\"x`.
+Is a line break a value's text? "Join the lines" puts a space in its place. It's offered where the break is
+at the edge of a field, or the reading has no quotes.
 
 ## Using it
 
@@ -105,10 +104,9 @@ the file's own encoding, are only tested.
 - It adds or removes one quote, or adds one backslash.
 - It removes only separators, only white space, only line breaks, or one exact repeat of the header. It
   may leave a CR in the separators' place.
-- It puts text in quotes, or escapes a value's quotes, and undoing the escapes gives that text back.
-  `\"` and `""` are each taken for one quote when they're escaped again.
-- It joins a value's pieces with spaces. Only separators, line breaks and spaces can change, and the
-  function that joins them keeps each piece whole.
+- It puts text in quotes, or escapes its quotes, and that text then has the value that it had outside quotes.
+- It joins a value's lines with spaces. Only line breaks and spaces can change, and the function that
+  joins them keeps each line whole.
 
 That's about the bytes that a fix replaces. A quote that's added or removed also changes how the bytes after
 it are read. That the scanner then stores the same text, and that a fix is offered at all, are only tested,
@@ -167,7 +165,8 @@ The file can't always settle this, so the rule can mislead:
 - If a row's extra separator is followed by a space, as in `Portland, OR`, keeping the pieces as one value
   beats dropping one, so long as every value then fits its column's type. That doesn't apply if a space
   follows most separators in the sound rows. It's still a guess, since the piece may really be a stray.
-- A short row, or a value that has no column, gets no fix. Fixes are made one at a time, since each is a guess.
+- A short row, or a value that has no column, gets no fix. Nor does a separator in a value, if the reading
+  has no quotes. Fixes are made one at a time, since each is a guess.
 - A file may be UTF-8, Windows-1252, or UTF-16 with a byte order mark. It may have up to 50 MB and
   2,000,000 lines, with none over 1 MB. Reading took about 2 seconds for 10 MB here, and each fix reads it again.
 - The text shows up to 2,000 bytes of a line. A record of over 1,000 fields or 32 KB is located, but no

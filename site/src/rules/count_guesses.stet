@@ -2,7 +2,7 @@
 import ./columns { Layout }
 import ./dialect { Separator }
 import ./escapes { in_quotes }
-import ./guesses { Guess, Scene, replacing }
+import ./guesses { Change, Guess, Scene, replacing }
 
 // This is more than mending one field can take off a row's surprise.
 const hopeless_margin = 24
@@ -79,11 +79,9 @@ fn joining(scene: Scene, column: Size, extra: Size) -> Guess? {
   if parts.any(field => field.opens_quote() or field.start == field.end) { return none }
 
   (start, end) = (parts[0].start, parts[extra].end)
-
-  // Where nothing can be quoted, the separators can only be taken out.
   change = match in_quotes(scene.bytes[start..end], scene.dialect.style) {
     some(text) => replacing(start, end, text)
-    none => scene.joining_by_spaces(parts)
+    none => Change.joined(column)
   }
 
   Guess { cause: :unquoted_separator, at: parts[0].end, change }

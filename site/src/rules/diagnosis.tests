@@ -85,14 +85,14 @@ test "a quote inside a quoted field is escaped in the file's own style" {
   expect explain(`4,Al,1.00,"a "b" c"`, style: :double_backslash)
     == [`unescaped_quote: 4,Al,1.00,"a ‸"b" c" => 4,Al,1.00,"a \"b\" c"`]
   expect explain(`4,Al,1.00,"a \"b\" c"`)
-    == [`unescaped_quote: 4,Al,1.00,"a \‸"b\" c" => 4,Al,1.00,"a ""b"" c"`]
+    == [`unescaped_quote: 4,Al,1.00,"a \‸"b\" c" => 4,Al,1.00,"a \""b\"" c"`]
   expect explain(`4,Al,1.00,"C:\in\"`, style: :double_backslash)
     == [`stray_backslash: 4,Al,1.00,"C:\in‸\" => 4,Al,1.00,"C:\in\\"`]
 }
 
 test "escaping a value's quotes keeps two that are side by side, and a backslash before one" {
   expect explain(`4,Al,1.00,"a \"\" b"`)
-    == [`unescaped_quote: 4,Al,1.00,"a \‸"\" b" => 4,Al,1.00,"a """" b"`]
+    == [`unescaped_quote: 4,Al,1.00,"a \‸"\" b" => 4,Al,1.00,"a \""\"" b"`]
   expect explain(`4,Al,1.00,"\"\" 2" x"`, style: :double_backslash)
     == [`unescaped_quote: 4,Al,1.00,"\"\" 2‸" x" => 4,Al,1.00,"\"\" 2\" x"`]
   expect explain(`4,Al,1.00,"\"" 2" x"`)
@@ -157,7 +157,7 @@ test "joining a value's pieces keeps its quotes and what's escaped" {
   expect explain(`4,Al,1.00,a ""b, c`, style: :double_backslash)
     == [`unquoted_separator: 4,Al,1.00,a ""b‸, c => 4,Al,1.00,"a \"\"b, c"`]
   expect explain(`4,Bay\, A, Al,1.00,`, style: :unquoted_backslash)
-    == [`unquoted_separator: 4,Bay\, A‸, Al,1.00, => 4,Bay\, A  Al,1.00,`]
+    == [`unquoted_separator: 4,Bay\, A‸, Al,1.00,`]
 }
 
 test "removing an empty field keeps an escaped CR before it" {
@@ -241,10 +241,14 @@ test "a note whose quotes weren't escaped is what's meant, and what's stored aft
   note = "say {quote}a{marks.map(it => "{it.text}").join("")}z"
   written = note.replace(`\`, if style.has_backslash { `\\` } else { `\` })
   text = orders_with("4,Al Bay,1.00,{quote}{written}{quote}")
-  suspect = suspects_in(text, style: style)[0]
-  expect suspect.meant[3] == note
-  fixed = suspect.repair?.apply(text) else panic("there's no fix")
-  expect stored_text(fixed, Dialect { style }).contains("1.00{note}7")
+  for suspect in suspects_in(text, style: style) {
+    fixed = suspect.repair?.apply(text) else panic("there's no fix")
+
+    // A single quote may be taken for a stray one, which leaves the last as an apostrophe.
+    kept = if quote == "'" and suspect.cause is :stray_quote { "{note}'" } else { note }
+    expect suspect.meant[3] == kept
+    expect stored_text(fixed, Dialect { style }).contains("1.00{kept}7")
+  }
 }
 
 test "a note whose separators weren't quoted is what's meant in every style" (

@@ -1,7 +1,7 @@
 // Writes a value inside quotes, so that it reads back as it was.
 import ./dialect { Separator, Style }
 
-// The value of an unquoted field.
+// The value of an unquoted field, or of what follows a quote that closes a field early.
 pub spec fn bare_text(text: [u8], style: Style) -> [u8] {
   first = text.first() else return []
   if not (style.has_backslash and first == '\\') { return [first] + bare_text(text[1..], style) }
@@ -28,19 +28,6 @@ pub spec fn quoted_text(text: [u8], style: Style) -> [u8] {
   [text[0]] + quoted_text(text[1..], style)
 }
 
-// The value that was meant, if a quote may also be escaped in the other style's way, or not at all.
-pub spec fn meant_text(text: [u8], style: Style) -> [u8] {
-  first = text.first() else return []
-  quote = style.quote else return text
-  escapes_quote =
-    text.get(1) == quote and (first == quote or (first == '\\' and text.get(2) != quote))
-  if starts_with_escape(text, style) or escapes_quote {
-    return [text[1]] + meant_text(text[2..], style)
-  }
-
-  [first] + meant_text(text[1..], style)
-}
-
 // Whether `field` is in quotes, and holds just what `text` did without them.
 pub spec fn is_in_quotes(field: [u8], text: [u8], style: Style) -> Bool {
   field.size >= 2
@@ -61,6 +48,14 @@ pub fn in_quotes(text: [u8], style: Style) -> List<u8>? {
   }
 
   quote = try style.quote
+  concat([[quote], escape_quotes(text, style), [quote]])
+}
+
+// Rewrites text that's read as unquoted, so that it has the same value inside quotes.
+pub fn escape_quotes(text: [u8], style: Style) -> List<u8> {
+  claim quoted_text(result, style) == bare_text(text, style) and has_same_separators(result, text)
+
+  quote = style.quote else panic("the style has no quotes")
   var inside = List<u8>(), at: Size = 0
   while at < text.size {
     invariant at == text.size or (at < text.size and is_complete(inside, style))
@@ -78,38 +73,7 @@ pub fn in_quotes(text: [u8], style: Style) -> List<u8>? {
     at = next
   }
 
-  concat([[quote], inside, [quote]])
-}
-
-// Escapes every quote as the style does, whether it was escaped in that way, the other or neither.
-// Where the text could be read either way, the style's own escapes are believed.
-pub fn escape_quotes(text: [u8], style: Style) -> List<u8> {
-  claim quoted_text(result, style) == meant_text(text, style) and has_same_separators(result, text)
-
-  quote = style.quote else panic("the style has no quotes")
-  var escaped = List<u8>(), at: Size = 0
-  while at < text.size {
-    invariant at <= text.size and is_complete(escaped, style)
-    invariant quoted_text(escaped, style) + meant_text(text[at..], style) == meant_text(text, style)
-    invariant has_same_separators(escaped, text[..at])
-
-    spec before = escaped
-    (byte, is_before_quote) = (text[at], text.get(at + 1) == quote)
-    if style.has_backslash and byte == '\\' {
-      escaped.extend([byte, text.get(at + 1) else byte])
-      at = min(at + 2, text.size)
-    } else if byte == quote or (byte == '\\' and is_before_quote and text.get(at + 2) != quote) {
-      escaped.extend([if style.has_backslash { '\\' } else { quote }, quote])
-      at += if is_before_quote { 2 } else { 1 }
-    } else {
-      escaped.push(byte)
-      at += 1
-    }
-
-    proof reads_on(before, escaped[before.size..], style)
-  }
-
-  escaped
+  inside
 }
 
 // Whether text is read to its end, with no escape left hanging.

@@ -21,15 +21,3 @@ test "the scanner reads back a value that's been put in quotes" (
   field = in_quotes(with_backslashes_escaped(value, style), style) else return
   expect read_back(field, style) == value
 }
-
-test "and one whose quotes were escaped in either way" (
-  pieces: List<Piece>,
-  style: Style,
-  by_backslash: Bool,
-) {
-  quote = "{Char(style.quote else return)}"
-  value = pieces.map(piece => "{piece.text}").join("")
-  escape = if by_backslash { "\\{quote}" } else { quote + quote }
-  written = with_backslashes_escaped(value, style).replace(quote, escape)
-  expect read_back(concat([quote, escape_quotes(written, style), quote]), style) == value
-}

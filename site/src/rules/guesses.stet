@@ -28,9 +28,14 @@ pub table Cause      | handicap: Int {
   stray_break        | 0
 }
 
-// What a guess would do to the record. A `gap` or a `surplus` says how its fields line up with the
-// columns, but isn't a repair, since that would make up a value or throw one away.
-pub type Change = repair(Repair) | gap(column: Size) | surplus(column: Size) | unknown
+// What a guess would do to the record. A `gap`, a `surplus` or a `joined` value says how its fields
+// line up with the columns, but isn't a repair, since that would make up text or throw some away.
+pub type Change =
+  | repair(Repair)
+  | gap(column: Size)
+  | surplus(column: Size)
+  | joined(column: Size)
+  | unknown
 
 // `at` is the byte to blame.
 pub data Guess { cause: Cause, at: Size, change: Change = :unknown }
@@ -56,11 +61,14 @@ pub spec fn Scene.record_has(self, at: Int) -> Bool {
   not @fields.is_empty() and @start() <= at <= @last_field().end
 }
 
-// Makes one field of several that follow one another, with a space between those that have text.
+// Makes one field of several that line breaks part, with a space between those that have text.
 pub fn Scene.joining_by_spaces(self, parts: [Field]) -> Change {
   require not parts.is_empty()
   proved require every part in parts { is_delimited(@bytes, @dialect, part) }
-  proved require every i in 1..parts.size { parts[i].start == parts[i - 1].next }
+  proved require every i in 1..parts.size {
+    parts[i - 1].is_last and parts[i].start == parts[i - 1].next
+  }
+
   spec separator = @dialect.separator.byte
   claim result is :repair(repair) and is_safe(repair, :stray_break, @bytes, @dialect)
 
@@ -75,8 +83,7 @@ pub fn Scene.joining_by_spaces(self, parts: [Field]) -> Change {
       text.is_empty()
     } else {
       start <= parts[i - 1].end
-        and without_gaps(text)
-          == without_gaps(@bytes[start..parts[i - 1].end])
+        and without_gaps(text) == without_gaps(@bytes[start..parts[i - 1].end])
         and text.count_of(separator) <= @bytes[start..parts[i - 1].end].count_of(separator)
     }
 

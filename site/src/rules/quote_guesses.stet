@@ -12,6 +12,7 @@ pub fn for_runaway(scene: Scene, field: Field) -> List<Guess> {
   require field.start < scene.bytes.size
   proved require if scene.bytes.get(field.start) is some(byte) { scene.dialect.style.quote == byte }
   proved require if field.quoting is :closed_early(at) { field.start < at }
+  proved require field.start < field.end
   claim every guess in result { field.start <= guess.at < scene.bytes.size }
   claim every guess in result { guess.is_safe_in(scene) }
 
@@ -53,21 +54,23 @@ fn possible_ends(scene: Scene, start: Size) -> List<Size> {
 
 // The guess that the quote at `close` was meant to end the field.
 fn closing_at(scene: Scene, field: Field, close: Size) -> Guess {
-  (quote, style) = (scene.bytes[close], scene.dialect.style)
+  style = scene.dialect.style
   if style.has_backslash and scene.bytes[close - 1] == '\\' {
     return Guess { cause: :stray_backslash, at: close - 1, change: replacing(close, close, `\`) }
   }
 
-  inside = scene.bytes[field.start + 1..close]
+  // The escapes are sound as far as the quote that closed the field. If none has, then the one at
+  // `close` was taken for the second of a pair.
   at = match field.quoting {
     :closed_early(early) if early < close => early
-    else => field.start + (inside.find_last(quote).map(it => it + 1) else 0)
+    :quoted if field.end <= close + 1 => field.end - 1
+    else => close - 1
   }
 
   Guess {
     cause: :unescaped_quote,
     at,
-    change: replacing(field.start + 1, close, escape_quotes(inside, style)),
+    change: replacing(at, close, escape_quotes(scene.bytes[at..close], style)),
   }
 }
 

@@ -58,6 +58,11 @@ fn line_up(fields: [Field], guess: Guess, width: Size) -> List<Field?> {
   match guess.change {
     :gap(column) => for _ in fields.size..width { cells.insert(column, none) }
     :surplus(column) => cells.remove_range(column, column + fields.size - width)
+    :joined(column) => {
+      last = column + fields.size - width
+      cells[last] = Field { ..fields[last], start: fields[column].start }
+      cells.remove_range(column, last)
+    }
     :repair(_) | :unknown => {}
   }
 
@@ -84,10 +89,10 @@ pub fn contenders(scene: Scene, layout: Layout, take trials: List<Trial>) -> Lis
 
 // Whether this joins pieces that a space shows to be one value, and leaves every type fitting.
 fn Trial.keeps_a_phrase(self, scene: Scene, layout: Layout) -> Bool {
-  :repair(joined) = @guess.change else return false
   if @guess.cause is not :unquoted_separator or layout.is_usually_indented() { return false }
 
-  later_pieces = scene.fields.filter(field => joined.start < field.start < joined.end)
+  extra = scene.fields.size - scene.width
+  later_pieces = scene.fields.filter(field => field.start > @guess.at).first_items(extra)
   if later_pieces.any(field => scene.bytes[field.start] != ' ') { return false }
 
   for column, cell in @cells {

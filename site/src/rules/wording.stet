@@ -1,5 +1,4 @@
 // What the page says about a finding.
-import ./dialect { Dialect }
 import ./guesses { Cause }
 import ./sheet { Place }
 import ./stretches { Stretch }
@@ -67,9 +66,8 @@ pub fn explanation(cause: Cause, separator: Str) -> Text {
 }
 
 // What a suspect's repair does, if it has one.
-pub fn remedy(cause: Cause, dialect: Dialect) -> Str {
+pub fn remedy(cause: Cause) -> Str {
   match cause {
-    :unquoted_separator if dialect.style.quote is none => "Replace it with a space"
     :unquoted_separator | :loose_quote | :unquoted_break => "Quote the value"
     :extra_separator => "Remove the empty field"
     :repeated_header => "Remove this header"

@@ -42,7 +42,7 @@ pub view Diagnosis(study: Study, finding: Finding, suspect: Suspect) {
         "That still leaves a value out of place, so there may be a second mistake."
       </p>
     }
-    <FixButton study={study} suspect={suspect}/>
+    <FixButton suspect={suspect}/>
     if finding.stretch.symptom is not :blank | :repeated_header {
       cells = compare(study, study.sheet.fields(finding.stretch.first), suspect)
       <Comparison cells={cells} has_guess={not suspect.meant.is_empty()}/>

@@ -6,12 +6,12 @@ import ../rules/wording
 import ../selection
 import ../workspace
 
-pub view FixButton(study: Study, suspect: Suspect) {
+pub view FixButton(suspect: Suspect) {
   repair = suspect.repair else return
 
   <div class="row">
     <button class="fix" on.click={workspace.revise(:fix(repair))}>
-      <Icon name={icons.wrench}/>{wording.remedy(suspect.cause, study.sheet.dialect)}
+      <Icon name={icons.wrench}/>{wording.remedy(suspect.cause)}
     </button>
     <small class="muted">"This changes a copy, and can be undone."</small>
   </div>

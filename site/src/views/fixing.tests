@@ -87,7 +87,8 @@ test "a fix is made in the chosen reading, which stays chosen" {
   tab.click("Readings")
   press(tab, css(".choice .dialect", text: chosen))
   tab.click("Diagnosis")
-  press(tab, "Replace it with a space")
+  tab.click("Next finding")
+  press(tab, "Remove the empty field")
   expect tab.texts(css(".reading .dialect")) == [chosen]
-  expect tab.texts(css(".field-count")) == ["3", "3", "3", "3", "4", "2", "3"]
+  expect tab.texts(css(".field-count")) == ["3", "3", "4", "3", "3", "2", "3"]
 }
