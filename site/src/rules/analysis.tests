@@ -107,3 +107,15 @@ fn check_planted(file: Export, mistake: Mistake, index: Size) {
     expect analyze(repair.apply(text), file.dialect).study.stretches.is_empty()
   }
 }
+
+// With backslash escapes, each of these files is one broken record, from whichever line it's read.
+test "a sound list of folders opens promptly" {
+  row = each(`"1","C:\in\"`, `"Lee; Al";C:\in\`)
+  expect analyze("{row}\n".repeat(20_000), none).reading.score == 10_000
+}
+
+test "so does a file whose every row has lost its last quote" {
+  study = analyze("\"id\",\"name\"\n" + "\"1\",\"Ann\n".repeat(20_000), none).study
+  place = study.finding(0).suspects[0].place
+  expect (study.layout.width(), place.line, place.character) == (2, 2, 5)
+}
