@@ -53,6 +53,9 @@ def check(page, folder):
     give("wide.csv", f"{row}x\n{row}x\n{row}x, y\n" * 300)
     page.wait_for(".place", "record 3, line 3, character 1,402")
 
+    give("folders.csv", '"id","folder"\n' + '"1","C:\\in\\"\n' * 100_000)
+    page.wait_for(".verdict h2", "Every record has 2 fields.")
+
     for name, contents, complaint in [
         ("heavy.csv", text + "x", "is over 50 MB"),
         ("tall.csv", "1,2\n" * 2_000_001, "has over 2,000,000 lines"),
