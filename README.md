@@ -130,7 +130,8 @@ line numbers with those of Python's csv module.
    counts, and say that either the header or the rows could be at fault.
 
 Blank lines have no say. Of two counts that are equally common, the first row's is taken unless it's 1,
-and otherwise the larger. A header whose own quote runs away past its line has no count to go by.
+and otherwise the larger. A header whose own quote runs away past its line has no count to go by. Nor has
+a swallowed line whose own quote is broken, if its record goes on past the line where that quote closes.
 
 The file can't always settle this, so the rule can mislead:
 
@@ -177,7 +178,7 @@ The file can't always settle this, so the rule can mislead:
 | In site/src | |
 |-|-|
 | rules/machine, scanner, lines, sheet | Bytes to fields, records and places. rules/quoted_breaks has the first rule's proof |
-| rules/values, header, scoring, ranking | How many fields are right, and which reading is best |
+| rules/values, survey, header, scoring, ranking | How many fields are right, and which reading is best |
 | rules/effects, alike/ | The shortcut for readings that a file can't tell apart, and its proof |
 | rules/columns, stretches | What's usual, and which records aren't |
 | rules/guesses, count_guesses, quote_guesses, trials, diagnosis | Which character is to blame |

@@ -3,7 +3,7 @@ import ./dialect { Dialect }
 import ./header { Header, find_header }
 import ./lines { has_break }
 import ./scanner { Field }
-import ./scoring { survey }
+import ./survey { survey }
 import ./values { Kind, content, is_jumbled, kind_of, value_of }
 
 // A column with no more than this many different values may be a list of choices.

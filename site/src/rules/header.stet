@@ -3,7 +3,7 @@ import ./dialect { Dialect }
 import ./lines { has_break }
 import ./machine { starts_record }
 import ./scanner { Field, are_alike, may_start_field, read_fields }
-import ./scoring { next_row }
+import ./survey { Position, are_alike_from, read_row }
 import ./values { content, kind_of }
 
 part alike/headers
@@ -72,19 +72,22 @@ pub fn find_header(bytes: [u8], dialect: Dialect, commonest: Int) -> Header? {
     }
   }
 
-  var at: Size = 0
-  while at < bytes.size {
+  var position = Position {}
+  while position.at < bytes.size {
     invariant every start in 0..bytes.size {
       if are_titles(bytes, dialect, commonest, start)
           and has_names_at(bytes, dialect, commonest, start) {
-        at <= start and starts_record(bytes, dialect, at)
+        position.read_to == position.at <= start and starts_record(bytes, dialect, position.at)
       }
     }
 
-    fields = read_fields(bytes, dialect, at)
-    is_blank = row_text(bytes, fields).is_empty()
-    if fields.size * 2 > commonest and not is_blank { return as_header(bytes, fields) }
-    at = next_row(bytes, fields)
+    row = read_row(bytes, dialect, position)
+    if row.fields is some(fields) {
+      is_blank = row_text(bytes, fields).is_empty()
+      if fields.size * 2 > commonest and not is_blank { return as_header(bytes, fields) }
+    }
+
+    position = row.next
   }
 
   none

@@ -1,8 +1,8 @@
 // Measures how consistent a file's rows and column types become under one dialect.
 import ./dialect { Dialect }
 import ./header { Header, find_header, same_agreed_count, same_header }
-import ./lines { next_line }
-import ./scanner { Field, are_alike, may_start_field, read_fields }
+import ./scanner { Field, are_alike }
+import ./survey { Position, are_alike_from, read_row }
 import ./values { Kind, content, is_jumbled, kind_of }
 
 part alike/weighings
@@ -88,24 +88,6 @@ type Tally {
   kinds: List<Int> = [],
 }
 
-// Visits each row that isn't blank. After a quote that goes wrong, it starts again on the next
-// line. Otherwise a runaway quote would hide all the rows that it swallows, both good and bad.
-pub fn survey(bytes: [u8], dialect: Dialect, visit: fn([Field])) {
-  var at: Size = 0
-  while at < bytes.size {
-    fields = read_fields(bytes, dialect, at)
-    if fields[fields.size - 1].end > at { visit(fields) }
-    at = next_row(bytes, fields)
-  }
-}
-
-// Where a survey goes on from, after a row with these fields.
-pub fn next_row(bytes: [u8], fields: [Field]) -> Size {
-  misquoted =
-    fields.first_where(field => field.is_misquoted()) else return fields[fields.size - 1].next
-  next_line(bytes, misquoted.start)
-}
-
 pub fn weigh(bytes: [u8], dialect: Dialect) -> Weighing {
   claim result.header == find_header(bytes, dialect, result.commonest.width)
   spec settled = result.header?.agreed_count(bytes, dialect)
@@ -129,15 +111,16 @@ pub fn weigh(bytes: [u8], dialect: Dialect) -> Weighing {
 // A tally for each number of fields, and the number of rows in all. These are the rows of a survey,
 // but the loop is written out so that a proof can compare two dialects' passes of it.
 fn tally_rows(bytes: [u8], dialect: Dialect) -> (Map<Int, Tally>, Int) {
-  var tallies = Map<Int, Tally>(), rows = 0, at: Size = 0
-  while at < bytes.size {
-    fields = read_fields(bytes, dialect, at)
-    if fields[fields.size - 1].end > at {
+  var tallies = Map<Int, Tally>(), rows = 0, position = Position {}
+  while position.at < bytes.size {
+    row = read_row(bytes, dialect, position)
+    if row.fields is none { rows += 1 }
+    if row.fields is some(fields) and fields[fields.size - 1].end > position.at {
       tallies.get_or_insert(fields.size, Tally {}).add(bytes, fields, rows == 0)
       rows += 1
     }
 
-    at = next_row(bytes, fields)
+    position = row.next
   }
 
   (tallies, rows)

@@ -1,6 +1,4 @@
 // Works out the right field count and the evidence as README.md gives them, from a table of cells.
-import ./dialect { Style }
-import ./scanner { Piece }
 
 // A cell that has no `kind` fits no column, since it still has another separator in it.
 table Cell | text: Str    | kind: Kind? {
@@ -64,19 +62,4 @@ test "the field count and the evidence are those of a plain count" (top: Row, ru
   expect weighing.evidence == plain_evidence(rows, right_count(rows))
   expect weighing.commonest == plain_evidence(rows, commonest_count(rows, 1))
   expect weighing.splits_cleanly == (rows.count(row => row.has(:jumbled)) * 2 < rows.size)
-}
-
-// An exporter that makes a mistake makes it on every line.
-test "a survey of any repeated line of four marks reads the file no more than four times over" {
-  style = Style.all[each(0..6)]
-  for number in 0..Piece.all.size.pow(4) {
-    pieces = List.filled_by(4, i => Piece.all[number / Piece.all.size.pow(i) % Piece.all.size])
-    text = (pieces.map(piece => "{piece.text}").join("") + "\n").repeat(40)
-    var bytes_read = 0
-    survey(text, Dialect { style }, fields => {
-      bytes_read += fields[fields.size - 1].next - fields[0].start
-    })
-
-    expect bytes_read <= 4 * text.size
-  }
 }

@@ -28,16 +28,20 @@ pub spec fn are_alike(bytes: [u8], a: Dialect, b: Dialect) -> Bool {
       or (a.style.quote == b.style.quote and (escape_alike or never_doubles(bytes, a.style.quote))))
 }
 
+// Whether the machine could be in this state when it comes to the byte at `at`.
+pub spec fn may_be_in(bytes: [u8], dialect: Dialect, state: State, at: Int) -> Bool {
+  (state is not :between or may_start_field(bytes, dialect.separator.byte, at))
+    and (state is not :quoted | :quoted_escape | :closed or not never_opens(bytes, dialect))
+    and (state is not :closed or dialect.style.quote == bytes.get(at - 1) or bytes.get(at) == '\n')
+}
+
 pub proof fn same_field_ends(bytes: [u8], a: Dialect, b: Dialect) {
   require are_alike(bytes, a, b)
   claim every at in 0..bytes.size { ends_field(bytes, a, at) == ends_field(bytes, b, at) }
 
   prove every at in 0..=bytes.size {
     state = state_after(bytes, a, at)
-    state == state_after(bytes, b, at)
-      and (state is not :between or may_start_field(bytes, a.separator.byte, at))
-      and (state is not :quoted | :quoted_escape | :closed or not never_opens(bytes, a))
-      and (state is not :closed or a.style.quote == bytes.get(at - 1) or bytes.get(at) == '\n')
+    state == state_after(bytes, b, at) and may_be_in(bytes, a, state, at)
   }
 }
 

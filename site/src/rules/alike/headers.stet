@@ -13,9 +13,9 @@ pub proof fn same_header(bytes: [u8], a: Dialect, b: Dialect, commonest: Int) {
   prove every n in 0..=passes {
     if find_header.given(bytes, a, commonest).reaches(n)
         and find_header.given(bytes, b, commonest).reaches(n) {
-      may_start_field(bytes, a.separator.byte, find_header.given(bytes, a, commonest).after(n).at)
-        and find_header.given(bytes, a, commonest).after(n).at
-          == find_header.given(bytes, b, commonest).after(n).at
+      are_alike_from(bytes, a, b, find_header.given(bytes, a, commonest).after(n).position)
+        and find_header.given(bytes, a, commonest).after(n).position
+          == find_header.given(bytes, b, commonest).after(n).position
     }
   }
 

@@ -9,8 +9,9 @@ proof fn same_tallies(bytes: [u8], a: Dialect, b: Dialect) {
   spec passes = min(tally_rows.given(bytes, a).passes(), tally_rows.given(bytes, b).passes())
   prove every n in 0..=passes {
     if tally_rows.given(bytes, a).reaches(n) and tally_rows.given(bytes, b).reaches(n) {
-      may_start_field(bytes, a.separator.byte, tally_rows.given(bytes, a).after(n).at)
-        and tally_rows.given(bytes, a).after(n).at == tally_rows.given(bytes, b).after(n).at
+      are_alike_from(bytes, a, b, tally_rows.given(bytes, a).after(n).position)
+        and tally_rows.given(bytes, a).after(n).position
+          == tally_rows.given(bytes, b).after(n).position
         and tally_rows.given(bytes, a).after(n).rows == tally_rows.given(bytes, b).after(n).rows
         and identical(
           tally_rows.given(bytes, a).after(n).tallies,
