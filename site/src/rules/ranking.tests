@@ -89,3 +89,17 @@ test "of tied readings, the one with fewer rows against it is first" {
   expect readings[..2].map(it => (it.dialect.separator, it.rank, it.weighing.stray_rows()))
     == [(:semicolon, 1, 1), (:comma, 1, 2)]
 }
+
+test "a sound file isn't split at the separator of its lists" {
+  expect winners("id,tags\n" + "1,a|b|c\n".repeat(20)).all(it => it.starts_with("comma"))
+  expect winners("id\tcolor\n" + "1\t255,0,0\n".repeat(20)).all(it => it.starts_with("tab"))
+}
+
+test "a file with unescaped JSON in every row opens with its own separator" {
+  row = `1,"{"a":1,"b":2}"`
+  expect rank_readings("id,data\n" + "{row}\n".repeat(20))[0].dialect == Dialect {}
+}
+
+test "ignoring a quote that's broken in every row wins nothing, however many rows there are" {
+  expect rank_readings("id,item\n" + "1,\"12\" pipe\"\n".repeat(10_000))[0].dialect == Dialect {}
+}
