@@ -108,6 +108,16 @@ fn check_planted(file: Export, mistake: Mistake, index: Size) {
   }
 }
 
+test "a mistake that's planted in every row leaves the file its own separator" (
+  file: Export,
+  mistake: Mistake,
+) {
+  quote = "{Char(file.dialect.style.quote else return)}"
+  var records = file.records(quote)
+  for index in 1..records.size { plant(edit records[index], mistake, quote) }
+  expect analyze(file.text(records), none).reading.dialect.separator == file.dialect.separator
+}
+
 // With backslash escapes, each of these files is one broken record, from whichever line it's read.
 test "a sound list of folders opens promptly" {
   row = each(`"1","C:\in\"`, `"Lee; Al";C:\in\`)

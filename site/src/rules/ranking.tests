@@ -1,3 +1,4 @@
+import ./dialect { Separator }
 import ./effects { read_alike }
 import ./scanner { Piece }
 import ./scoring { Evidence }
@@ -102,4 +103,34 @@ test "a file with unescaped JSON in every row opens with its own separator" {
 
 test "ignoring a quote that's broken in every row wins nothing, however many rows there are" {
   expect rank_readings("id,item\n" + "1,\"12\" pipe\"\n".repeat(10_000))[0].dialect == Dialect {}
+}
+
+table Item | text: Str {
+  word     | "red"
+  number   | "255"
+  pair     | `"a":1`
+}
+
+type Count = Int where 1 <= it <= 5
+
+// Each row ends with a list that has a separator of its own.
+data Lists {
+  separator: Separator,
+  inner: Separator,
+  item: Item,
+  items: Count,
+  ids: Count,
+  rows: Count,
+}
+
+// A list of pairs is put in quotes, but its own aren't escaped.
+fn Lists.text(self) -> Text {
+  separator = Char(@separator.byte)
+  list = List<Text>.filled(@items, @item.text).join("{Char(@inner.byte)}")
+  row = "7{separator}".repeat(@ids) + (if @item is :pair { "\"[{list}]\"" } else { list })
+  "id{separator}".repeat(@ids) + "list\n" + "{row}\n".repeat(@rows * @rows)
+}
+
+test "a file opens with its header's separator, whatever lists its rows end with" (file: Lists) {
+  expect rank_readings(file.text())[0].dialect == Dialect { separator: file.separator }
 }
