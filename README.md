@@ -145,6 +145,8 @@ The file can't always settle this, so the rule can mislead:
   then outvote the good ones.
 - If most rows have lost every separator but hold another, as `Lee, Ann` does below `name;city`, the
   header can pass for a title. The right separator then has to be chosen in Readings.
+- In a file that has no header, a title such as `Acme,March` can pass for one if most rows have as many
+  commas, as `1;Ann;4,50` does. The right separator has to be chosen there too.
 
 ## Where the brief is silent
 
@@ -155,12 +157,15 @@ The file can't always settle this, so the rule can mislead:
 - A score is the share of sound rows times the share of their cells that fit their column's type.
   Each is rounded down to a hundredth of a percent, and a tie is judged on the score as it's shown.
   A reading with one column scores 0. Of tied readings, the page begins with the one that has fewer
-  rows against it, and then the more usual. But one that finds a header above a single column is first.
+  rows against it, and then the more usual. But one that finds a header above a single column is first,
+  and one that leaves most rows in one piece, with another separator or a broken quote, is last.
 - Where a row agrees with the header, the rows with the commonest count are scored in place of the sound
-  ones if they do better, since they still show the separator. Such a score isn't rounded down to 0.
-  If that reading also leaves no other separator in most rows' text, a separator that isn't in its
-  header is scored below it, unless the same is true of that one's reading. If there are several such
-  readings, it's only held below the best.
+  ones if they do better, since they still show the separator. Where the header has the right count,
+  the score isn't rounded down to 0.
+- A reading convinces if a row agrees with its header, and it leaves no other separator in most rows' text.
+  It may leave one, as in the list `a|b|c`, if most rows are sound and the header has only its own separator,
+  and not as prose has a comma. A separator that isn't in its header is then scored below it, unless that
+  one's reading convinces too. If several convince, it's only held below the best.
 - Two short rows whose fields add up may be taken for one row that a line break split. Where most rows
   are short, that's only so if the second doesn't fit the columns as it stands.
 - If a row's extra separator is followed by a space, as in `Portland, OR`, keeping the pieces as one value

@@ -1,10 +1,10 @@
 // Finds a file's header, and whether any row bears out its number of fields.
-import ./dialect { Dialect }
+import ./dialect { Dialect, Separator }
 import ./lines { has_break }
 import ./machine { starts_record }
 import ./scanner { Field, are_alike, may_start_field, read_fields }
 import ./survey { Position, are_alike_from, read_row }
-import ./values { content, kind_of }
+import ./values { content, is_jumbled, kind_of }
 
 part alike/headers
 
@@ -112,6 +112,11 @@ fn as_header(bytes: [u8], fields: [Field]) -> Header? {
 // Whether a record is the header, or a repeat of it.
 pub fn Header.matches(self, bytes: [u8], fields: [Field]) -> Bool {
   @text == row_text(bytes, fields)
+}
+
+// Whether it has just one kind of separator, and isn't prose such as "Acme, Inc."
+pub fn Header.is_plain(self) -> Bool {
+  Separator.all.count(it => @text.has(it.byte)) == 1 and is_jumbled(@text)
 }
 
 // The header's field count, if a row below agrees with it. This reads whole records, so a line that

@@ -102,10 +102,13 @@ fn weigh_all(bytes: [u8]) -> List<Reading> {
   readings
 }
 
-// Fewer stray rows come first. But if the rows are in one piece, only a header shows the separator.
-fn tie_order(reading: Reading) -> (Bool, Int) {
-  splits_only_header = reading.weighing.evidence.width == 1 and reading.weighing.header is not none
-  (not splits_only_header, reading.weighing.stray_rows())
+// Fewer stray rows come first. But if the rows are in one piece, only a header shows the separator,
+// and if they still have another in them, this one has just failed to split them.
+fn tie_order(reading: Reading) -> (Bool, Bool, Int) {
+  weighing = reading.weighing
+  splits_only_header = weighing.evidence.width == 1 and weighing.header is not none
+  fails_to_split = weighing.evidence.width == 1 and not weighing.splits_cleanly
+  (not splits_only_header, fails_to_split, weighing.stray_rows())
 }
 
 // If rows go wrong in several ways, something like a decimal comma can split them more evenly than
@@ -128,8 +131,12 @@ fn Reading.overrules(self, other: Reading) -> Bool {
     and @weighing.header?.text.has(other.dialect.separator.byte) == false
 }
 
+// If most rows agree with a plain header, another separator in their values is that of a list.
 fn Reading.is_convincing(self) -> Bool {
-  @weighing.has_agreeing_row and @weighing.splits_cleanly and @score > 0
+  is_mostly_sound = @weighing.evidence.sound_rows > @weighing.evidence.rows / 2
+  @weighing.has_agreeing_row
+    and (@weighing.splits_cleanly or (@weighing.has_plain_header and is_mostly_sound))
+    and @score > 0
 }
 
 pub fn Reading.is_held_back(self) -> Bool { @score < @weighing.score() }

@@ -54,6 +54,7 @@ pub data Weighing {
   commonest: Evidence,
   header: Header?,
   has_agreeing_row: Bool,
+  has_plain_header: Bool,
   splits_cleanly: Bool,
 }
 
@@ -64,14 +65,27 @@ pub fn Weighing.basis(self) -> Evidence {
   @evidence
 }
 
-// A header and a row that agree beat a single column, even if their share rounds down to nothing.
+// A header that has the right count beats a single column, even if the share of sound rows rounds
+// down to nothing.
 pub fn Weighing.score(self) -> Score {
-  claim result >= @evidence.score() and (@has_agreeing_row or result == @evidence.score())
-  claim if @has_agreeing_row {
-    result == max(max(@evidence.score(), @commonest.score()), min(@evidence.fitting_cells, 1))
+  spec floor = if @header?.field_count == @evidence.width {
+    min(@evidence.fitting_cells, 1)
+  } else {
+    0
   }
 
-  least = if @has_agreeing_row and @evidence.fitting_cells > 0 { 1 } else { 0 }
+  claim if @has_agreeing_row {
+    result == max(max(@evidence.score(), @commonest.score()), floor)
+  } else {
+    result == max(@evidence.score(), floor)
+  }
+
+  least = if @header?.field_count == @evidence.width and @evidence.fitting_cells > 0 {
+    1
+  } else {
+    0
+  }
+
   max(@basis().score(), least)
 }
 
@@ -104,6 +118,7 @@ pub fn weigh(bytes: [u8], dialect: Dialect) -> Weighing {
     commonest: evidence_for(commonest, tallies, rows),
     header,
     has_agreeing_row: agreed is not none,
+    has_plain_header: header?.is_plain() == true,
     splits_cleanly: tallies.map((_, tally) => tally.clean_rows).sum() * 2 > rows,
   }
 }
