@@ -70,3 +70,9 @@ test "a title and a footer are short rows" {
   expect describe("Orders\n{orders_with("4,Al,1.00,")}The end\n")
     == ["too_few 0-0", "too_few 11-11"]
 }
+
+test "a header below a title isn't joined to the next line, nor a footer to the last row" {
+  text = orders_with("4,Al,1.00,").replace("note\n", "note\nNorth\n")
+  expect describe("Orders\n{text}The end\n\n")
+    == ["too_few 0-0", "too_few 2-2", "too_few 12-12", "blank 13-13"]
+}

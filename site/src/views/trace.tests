@@ -1,5 +1,5 @@
 import test_tabs { css }
-import ../helpers { open_page }
+import ../helpers { open_file, open_page }
 
 with test_tabs
 
@@ -40,4 +40,11 @@ test "what isn't one of the file's rows is turned down" {
 
   tab.type(field, "row nine")
   expect tab.is_visible("Enter just the row's number.")
+}
+
+test "records after the header are counted from the header, when it's below a title" {
+  tab = open_file("Sales\n\nid,name,paid\n1,Ann,2\n2,Bo\n3,Cy,4\n")
+  tab.click("Trace a row")
+  tab.type(field, "2")
+  expect tab.texts(css(".trail p"))[2] == "That's record 5, line 5, which is damaged by this:"
 }
