@@ -43,7 +43,8 @@ pub fn follow(study: Study, row: Int, counting: Counting) -> Trail? {
     match counting {
       :lines => trail.place.offset == study.sheet.line_starts[row - 1]
       :records => trail.place.record == row
-      :data_rows => trail.place.record == row + 1
+      :data_rows => study.sheet.records.get(trail.place.record - 1 - row) is some(header)
+        and header.start <= (study.layout.header?.start else 0) < header.end
     }
   }
 
