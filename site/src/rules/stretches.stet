@@ -249,8 +249,9 @@ fn fits_when_joined(sheet: Sheet, layout: Layout, first: Size, last: Size) -> Bo
   if layout.is_mostly_short and layout.misfits(sheet.bytes, tail).is_empty() { return false }
 
   if head.size == layout.width() {
-    is_header_or_footer = first == 0 or last + 1 == sheet.records.size
-    return not is_header_or_footer and continues_last_column(sheet.bytes, layout, tail[0])
+    is_header = first == 0 or layout.is_header(sheet.bytes, head)
+    is_footer = sheet.records[last + 1..].all(record => record.is_blank)
+    return not is_header and not is_footer and continues_last_column(sheet.bytes, layout, tail[0])
   }
 
   layout.surprise(sheet.bytes, tail[1..], first_column: layout.width() - tail.size + 1)

@@ -51,10 +51,12 @@ pub fn follow(study: Study, row: Int, counting: Counting) -> Trail? {
   sheet = study.sheet
   if not (1 <= row <= sheet.line_count()) { return none }
 
+  // If no header was found, an importer would still take the first record for one.
+  header_index = sheet.record_index(study.layout.header?.start else 0)
   place = sheet.place(match counting {
     :lines => sheet.line_starts[row - 1]
     :records => try sheet.records.get(row - 1)?.start
-    :data_rows => try sheet.records.get(row)?.start
+    :data_rows => try sheet.records.get(header_index + row)?.start
   })
 
   record = place.record - 1
