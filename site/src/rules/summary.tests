@@ -19,3 +19,8 @@ test judge {
   ""                            => (:blank, :doubtful)
   "4,Al Bay,1.00,"              => (none, :sound)
 }
+
+test "two stray quotes don't get the all clear because the row below the first has an odd value" {
+  rows = "4,\"Al,1.00,\n5,Bo,unpaid,\n" + "5,Cy,2.00,\n".repeat(200) + "6,Di\",3.00,"
+  expect judge(rows) == (:swallowed_rows, :broken)
+}
