@@ -24,3 +24,23 @@ test "two stray quotes don't get the all clear because the row below the first h
   rows = "4,\"Al,1.00,\n5,Bo,unpaid,\n" + "5,Cy,2.00,\n".repeat(200) + "6,Di\",3.00,"
   expect judge(rows) == (:swallowed_rows, :broken)
 }
+
+table Oddity | text: Str {
+  misfit     | "5,Bo,unpaid,"
+  short      | "5,Bo"
+  long       | "5,Day, Bo,2.00,"
+  blank      | ""
+  header     | "id,name,paid,note"
+}
+
+type Oddities = List<(u8, Oddity)> where it.size <= 6
+
+test "two stray quotes are found wherever a few of the lines between them are odd" (
+  oddities: Oddities,
+) {
+  var between = List<Text>.filled(8, "5,Cy,2.00,")
+  for (at, oddity) in oddities { between.insert(Int(at) % between.size, oddity.text) }
+  text = orders_with("4,\"Al,1.00,\n{between.join("\n")}\n6,Di\",3.00,")
+  expect verdict(analyze(text, none).study).headline
+    == "The rows first go wrong at record 5, line 5, character 3."
+}
