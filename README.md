@@ -166,6 +166,9 @@ The file can't always settle this, so the rule can mislead:
   It may leave one, as in the list `a|b|c`, if most rows are sound and the header has only its own separator,
   and not as prose has a comma. A separator that isn't in its header is then scored below it, unless that
   one's reading convinces too. If several convince, it's only held below the best.
+- Two stray quotes can pair up into one well-formed field. It's marked if its first line has enough separators
+  for a row, and the next line looks like one, or most of the next 30 do. That isn't tried in a file of two text
+  columns, where any prose would pass, so such a file gets the all clear.
 - Two short rows whose fields add up may be taken for one row that a line break split. Where most rows
   are short, that's only so if the second doesn't fit the columns as it stands.
 - If a row's extra separator is followed by a space, as in `Portland, OR`, keeping the pieces as one value

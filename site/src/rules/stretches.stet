@@ -26,6 +26,9 @@ pub data Stretch { key first: Size, last: Size, symptom: Symptom }
 // A row that's split over more lines than this is reported in pieces.
 const most_pieces = 30
 
+// A quoted field is judged by no more than this many of its lines.
+const most_lines_sampled = 30
+
 pub fn Stretch.has(self, record: Int) -> Bool { @first <= record <= @last }
 
 spec fn is_flawed(record: Record, width: Int) -> Bool {
@@ -184,7 +187,7 @@ fn is_orphan(sheet: Sheet, field: Field) -> Bool {
 }
 
 // Two stray quotes can pair up into one well-formed field. Returns the position of a field like
-// that, which shows itself by having what looks like a whole row after its first line break.
+// that, which shows itself by having what look like whole rows after its line breaks.
 pub fn swallower(bytes: [u8], dialect: Dialect, layout: Layout, fields: [Field]) -> Int? {
   claim if result is some(column) {
     fields.get(column) is some(field)
@@ -199,12 +202,29 @@ pub fn swallower(bytes: [u8], dialect: Dialect, layout: Layout, fields: [Field])
     if field.quoting is not :quoted or not has_break(content(bytes, field)) { return false }
 
     start = next_line(bytes, field.start)
-    line = bytes[start..text_end(bytes, start)]
-    row = read_fields(line, dialect, 0)
-    row.size == layout.width()
-      and layout.misfits(line, row).is_empty()
+    has_rows(bytes, dialect, layout, start, field.end)
       and is_whole_row(bytes[fields[0].start..start], dialect, layout)
   })
+}
+
+// Whether the first of the lines that begin from `start` up to `end` looks like a row, or most do.
+fn has_rows(bytes: [u8], dialect: Dialect, layout: Layout, start: Size, end: Size) -> Bool {
+  var at = start, lines = 0, rows = 0
+  while at < end and lines < most_lines_sampled {
+    line = bytes[at..text_end(bytes, at)]
+    at = next_line(bytes, at)
+    if line.is_empty() { continue }
+
+    row = read_fields(line, dialect, 0)
+    if row.size == layout.width() and layout.misfits(line, row).is_empty() {
+      if lines == 0 { return true }
+      rows += 1
+    }
+
+    lines += 1
+  }
+
+  rows * 2 > lines
 }
 
 fn is_whole_row(line: [u8], dialect: Dialect, layout: Layout) -> Bool {
