@@ -110,6 +110,12 @@ test "it keeps both quotes of an empty JSON string too" {
   expect suspects.map(it => it.meant[3]) == [`{"to":""}`]
 }
 
+test "an unescaped quote is found in a value that has a dozen separators" {
+  list = "a, ".repeat(12)
+  expect explain("4,Al,1.00,\"{list}12\" pipe\"")
+    == ["unescaped_quote: 4,Al,1.00,\"{list}12‸\" pipe\" => 4,Al,1.00,\"{list}12\"\" pipe\""]
+}
+
 test "a reading that can't quote a value's separator leaves it in, and has no fix" {
   style = each(Style.unquoted, :unquoted_backslash)
   [suspect] = suspects_in(orders_with("4,Al Bay,1,250.00,gift"), style: style) else panic("not one")
