@@ -257,6 +257,19 @@ test "a note whose quotes weren't escaped is what's meant, and what's stored aft
   }
 }
 
+type Items = Int where 0 <= it <= 90
+
+test "its first quote is blamed, however many separators are on either side" (
+  earlier: Items,
+  later: Items,
+  quotes_later_items: Bool,
+) {
+  start = "a, ".repeat(earlier) + "12"
+  note = "{start}\" pipe" + (if quotes_later_items { `,"b"` } else { ", b" }).repeat(later)
+  suspect = suspects_in(orders_with("4,Al,1.00,\"{note}\""))[0]
+  expect suspect.place.character == start.size + 12 and suspect.meant[3] == note
+}
+
 test "a note whose separators weren't quoted is what's meant in every style" (
   pieces: List<Piece>,
   style: Style,
