@@ -179,7 +179,8 @@ The file can't always settle this, so the rule can mislead:
 - A file may be UTF-8, Windows-1252, or UTF-16 with a byte order mark. It may have up to 50 MB and
   2,000,000 lines, with none over 1 MB. Reading took about 2 seconds for 10 MB here, and each fix reads it again.
 - The text shows up to 2,000 bytes of a line. A record of over 1,000 fields or 32 KB is located, but no
-  guesses are tried on it, except near the start of a runaway quote.
+  guesses are tried on it, except near the start of a runaway quote. Such a field's end is looked for at the
+  next 12 separators and line breaks, and then after each quote, up to the end of the line where it closes.
 
 ## The code
 

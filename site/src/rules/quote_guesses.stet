@@ -4,8 +4,10 @@ import ./guesses { Guess, Scene, removing, replacing }
 import ./lines { text_end }
 import ./scanner { Field, has_its_quote, is_delimited }
 
-// How many of the places where a runaway field might have ended are tried.
+// How many of the places where a runaway field might have ended are tried, and how many if
+// the later ones have a quote before them.
 const most_ends = 12
+const most_quoted_ends = 200
 
 // `field` opens with a quote, and doesn't close where it should.
 pub fn for_runaway(scene: Scene, field: Field) -> List<Guess> {
@@ -20,7 +22,7 @@ pub fn for_runaway(scene: Scene, field: Field) -> List<Guess> {
   var guesses: List<Guess> = [
     Guess { cause: :stray_quote, at: open, change: removing(open, open + 1) },
   ]
-  for end in possible_ends(scene, open + 1) {
+  for end in possible_ends(scene, field) {
     if end > open + 1 and bytes[end - 1] == bytes[open] {
       guesses.push(closing_at(scene, field, end - 1))
     } else if field.quoting is :closed_early(at) and at < end <= text_end(bytes, open) {
@@ -37,16 +39,21 @@ pub fn for_runaway(scene: Scene, field: Field) -> List<Guess> {
   guesses
 }
 
-// The separators and the ends of lines from `start` on, whether or not they seem to be quoted.
-fn possible_ends(scene: Scene, start: Size) -> List<Size> {
-  claim every end in result { start <= end <= scene.bytes.size }
+// The separators and the ends of lines after a field's opening quote, whether or not they seem to
+// be quoted. A long value may have many, so those after a quote are tried on the line where it
+// closes.
+fn possible_ends(scene: Scene, field: Field) -> List<Size> {
+  claim every end in result { field.start < end <= scene.bytes.size }
 
-  var ends = List<Size>()
-  for at in start..=scene.bytes.size {
-    if ends.size == most_ends { break }
-    byte = scene.bytes.get(at) else '\r'
-    starts_break = byte == '\r' or (byte == '\n' and scene.bytes[at - 1] != '\r')
-    if starts_break or byte == scene.dialect.separator.byte { ends.push(at) }
+  var ends = List<Size>(), may_close = field.quoting is :closed_early(_)
+  for at in field.start + 1..=scene.bytes.size {
+    if ends.size >= (if may_close { most_quoted_ends } else { most_ends }) { break }
+    (previous, byte) = (scene.bytes[at - 1], scene.bytes.get(at) else '\r')
+    starts_break = byte == '\r' or (byte == '\n' and previous != '\r')
+    if not starts_break and byte != scene.dialect.separator.byte { continue }
+
+    if ends.size < most_ends or scene.dialect.style.quote == previous { ends.push(at) }
+    if starts_break and field.quoting is :closed_early(early) and early < at { may_close = false }
   }
 
   ends
