@@ -44,3 +44,12 @@ test "two stray quotes are found wherever a few of the lines between them are od
   expect verdict(analyze(text, none).study).headline
     == "The rows first go wrong at record 5, line 5, character 3."
 }
+
+fn first_entry(rows: Str) -> Text {
+  report("a.csv", analyze(orders_with(rows), none)).cut_text("\n1. ").1 else ""
+}
+
+test "a properly quoted line break isn't said to be swallowed" {
+  expect first_entry("4,\"Al\nBay\",1.00,\"12\" pipe\"")
+    == "Unescaped quote at record 5, line 6, character 14."
+}
