@@ -53,3 +53,24 @@ test "a properly quoted line break isn't said to be swallowed" {
   expect first_entry("4,\"Al\nBay\",1.00,\"12\" pipe\"")
     == "Unescaped quote at record 5, line 6, character 14."
 }
+
+type Few = Int where 0 <= it <= 4
+
+test "just the lines that a broken quote runs over are said to be swallowed" (
+  quoted: Few,
+  lost: Few,
+) {
+  name = "Al" + "\nBay".repeat(quoted)
+  for row in [
+    "4,\"{name}\",1.00,\"12\" pipe\"",
+    "4,\"12\" pipe\",1.00,\"{name}\"",
+    "4,Al,1.00,\"{name} 12\" pipe\"",
+  ] {
+    expect not first_entry(row).contains(". ")
+  }
+
+  // The next quote is two lines below these rows.
+  entry = first_entry("4,\"{name}\",1.00,\"gift" + "\n5,Cy,2.00,".repeat(lost))
+  expect entry.contains("The record swallows {lost + 2} more lines.")
+  expect entry.contains("wouldn't fail until line {5 + quoted + lost + 2}.")
+}
