@@ -117,6 +117,20 @@ pub fn Study.lines_of(self, stretch: Stretch) -> (Int, Int) {
   (@sheet.line_index(start) + 1, @sheet.line_index(end - 1) + 1)
 }
 
+// How many lines a stretch's first record takes in below the blame, if a runaway quote is the
+// reason.
+pub fn Study.lines_swallowed(self, stretch: Stretch, blame: Place) -> Int {
+  runs_on = stretch.symptom is :swallowed_rows or @sheet.fields(stretch.first).any(field => {
+    field.is_misquoted() and @sheet.line_index(field.end) + 1 > blame.line
+  })
+
+  if runs_on {
+    @lines_of(Stretch { ..stretch, last: stretch.first }).1 - blame.line
+  } else {
+    0
+  }
+}
+
 // Where a strict importer would first notice a broken quote, which may be long after it opened.
 pub fn Study.noticed_at(self, stretch: Stretch) -> Place? {
   field = try @sheet.fields(stretch.first).first_where(it => it.is_misquoted())

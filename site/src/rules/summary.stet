@@ -94,8 +94,8 @@ pub fn report(name: Str, analysis: Analysis) -> Text {
 
   for index, stretch in study.stretches.first_items(most_reported) {
     suspects = study.finding(index).suspects
-      .map(it => "{title(it.cause, dialect.separator.noun)} at {locate(it.place)}.")
-    entry = "{suspects.join(" Or: ")} {consequence(study, stretch)}"
+    blames = suspects.map(it => "{title(it.cause, dialect.separator.noun)} at {locate(it.place)}.")
+    entry = "{blames.join(" Or: ")} {consequence(study, stretch, suspects[0].place)}"
     text.add("\n{index + 1}. {entry.trim()}")
   }
 

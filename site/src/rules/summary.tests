@@ -64,7 +64,7 @@ test "just the lines that a broken quote runs over are said to be swallowed" (
   for row in [
     "4,\"{name}\",1.00,\"12\" pipe\"",
     "4,\"12\" pipe\",1.00,\"{name}\"",
-    "4,Al,1.00,\"{name} 12\" pipe\"",
+    "4,\"{name} 12\" pipe\",1.00,",
   ] {
     expect not first_entry(row).contains(". ")
   }

@@ -91,17 +91,16 @@ pub fn header_dispute(study: Study) -> Text? {
     + "so either the header or the rows could be at fault."
 }
 
-// What the damage does to the file's records, which is so whatever caused it.
-pub fn consequence(study: Study, stretch: Stretch) -> Text {
+// What the damage does to the file's records, from the character that's blamed on.
+pub fn consequence(study: Study, stretch: Stretch, blame: Place) -> Text {
   records = stretch.last - stretch.first + 1
   if stretch.symptom is :split_row { return "One row is read as {records} records." }
 
   var sentences = List<Text>()
   (count, width) = (study.sheet.records[stretch.first].field_count, study.layout.width())
-  (first_line, last_line) = study.lines_of(Stretch { ..stretch, last: stretch.first })
-  if stretch.symptom is :broken_quote | :swallowed_rows and last_line > first_line {
-    swallowed = (last_line - first_line).with_noun("more line", "more lines")
-    sentences.push("The record swallows {swallowed}.")
+  swallowed = study.lines_swallowed(stretch, blame)
+  if swallowed > 0 {
+    sentences.push("The record swallows {swallowed.with_noun("more line", "more lines")}.")
   }
 
   if count != width and stretch.symptom is not :blank {
@@ -109,7 +108,7 @@ pub fn consequence(study: Study, stretch: Stretch) -> Text {
     sentences.push("{subject} has {count.with_noun("field", "fields")} instead of {width}.")
   }
 
-  if study.noticed_at(stretch) is some(place) and place.line > first_line {
+  if study.noticed_at(stretch) is some(place) and place.line > blame.line {
     sentences.push("A strict importer wouldn't fail until line {place.line.with_commas()}.")
   }
 

@@ -32,7 +32,7 @@ pub view Diagnosis(study: Study, finding: Finding, suspect: Suspect) {
     </div>
     <p>
       "{wording.explanation(suspect.cause, separator)} "
-      <span class="consequence">{wording.consequence(study, finding.stretch)}</span>
+      <span class="consequence">{wording.consequence(study, finding.stretch, place)}</span>
     </p>
     if study.has_header_in(finding.stretch) and wording.header_dispute(study) is some(dispute) {
       <p class="alert warning">{dispute}</p>
