@@ -35,6 +35,10 @@ test "the escape style decides where a quoted field ends" {
   expect split(`a\,b,c`, dialect: Dialect { style: :unquoted_backslash }) == [[`a\,b`, "c"]]
 }
 
+test "a quote that's escaped isn't loose" {
+  expect quotings(`12\" pipe`, style: each(Style.double_backslash, :unquoted_backslash)) == [:bare]
+}
+
 pub table Piece   | text: Str {
   letter          | "é"
   comma           | ","
