@@ -1,5 +1,5 @@
 import ./dialect { Style }
-import ./scanner { Piece }
+import ./scanner { Piece, Quotes }
 import ./values { value_of }
 
 fn locate(text: Str, offset: Size) -> (Int, Int, Int) {
@@ -31,7 +31,7 @@ test "a long record's kept fields are those that the scanner reads" {
 // A plain reader that shares nothing with the state machine. A token is a byte or a CR LF.
 type Reader { tokens: List<Text>, dialect: Dialect, at: Size = 0 }
 
-data PlainRecord { line: Int, values: List<Text>, is_broken: Bool }
+data PlainRecord { line: Int, values: List<Text>, quotes: Quotes }
 
 fn Reader.new(text: Str, dialect: Dialect) -> Reader {
   var tokens = List<Text>()
@@ -66,35 +66,39 @@ fn Reader.is_at_field_end(self) -> Bool {
   @at >= @tokens.size or is_break(@tokens[@at]) or @sees(@dialect.separator.byte)
 }
 
-// A field's value, and whether its quotes are broken.
-fn Reader.take_field(edit self) -> (Text, Bool) {
+// A field's value, and the state of its quotes.
+fn Reader.take_field(edit self) -> (Text, Quotes) {
   quote = @dialect.style.quote
-  var value = "", is_broken = false
+  var value = "", quotes = Quotes.sound
   if @skips(quote) {
     loop {
-      if @at >= @tokens.size { return (value, true) }
+      if @at >= @tokens.size { return (value, :broken) }
       if @skips(quote) and (@dialect.style.has_backslash or not @sees(quote)) { break }
       value.add(@take_text())
     }
 
-    is_broken = not @is_at_field_end()
+    if not @is_at_field_end() { quotes = :broken }
   }
 
-  while not @is_at_field_end() { value.add(@take_text()) }
-  (value, is_broken)
+  while not @is_at_field_end() {
+    if @sees('"') and quotes is :sound { quotes = :loose }
+    value.add(@take_text())
+  }
+
+  (value, quotes)
 }
 
 fn Reader.take_record(edit self) -> PlainRecord {
   var record = PlainRecord {
     line: @tokens[..@at].count(it => is_break(it)) + 1,
     values: [],
-    is_broken: false,
+    quotes: :sound,
   }
 
   loop {
-    (value, is_broken) = @take_field()
+    (value, quotes) = @take_field()
     record.values.push(value)
-    if is_broken { record.is_broken = true }
+    if quotes is :broken or record.quotes is :sound { record.quotes = quotes }
     if not @skips(@dialect.separator.byte) { break }
   }
 
@@ -110,7 +114,7 @@ fn check_against_plain_reader(pieces: [Piece], dialect: Dialect) {
     expect reader.take_record() == PlainRecord {
       line: sheet.place(record.start).line,
       values: sheet.fields(index).map(it => value_of(text.bytes[it.start..it.end], dialect)),
-      is_broken: record.quotes is :broken,
+      quotes: record.quotes,
     }
   }
 
