@@ -6,8 +6,8 @@ import ./machine {
 
 part alike/fields
 
-// How a field uses quotes. A `loose` quote is a double quote in a field that isn't quoted, and a
-// field that's `closed_early` has more text after its closing quote.
+// How a field uses quotes. A `loose` quote is an unescaped double quote in a field that isn't
+// quoted, and a field that's `closed_early` has more text after its closing quote.
 pub type Quoting = bare | quoted | loose(at: Size) | closed_early(at: Size) | unclosed
 
 // A field's text is from `start` up to `end`, with its quotes. `next` is past the separator or the
@@ -108,7 +108,7 @@ fn read_field(bytes: [u8], dialect: Dialect, start: Size) -> Field {
     }
 
     if after is :bare | :bare_escape and flaw is none {
-      if bytes[at] == '"' { flaw = :loose(at) }
+      if bytes[at] == '"' and state is not :bare_escape { flaw = :loose(at) }
       if state is :closed { flaw = :closed_early(at - 1) }
     }
 
