@@ -48,6 +48,11 @@ test "a short row is explained, and never repaired by padding" {
   expect suspects_in("Orders\n" + orders_with("4,Al,1.00,"))[0].cause == :not_a_row
 }
 
+test "a short last row is blamed on its own line, even if its line break is escaped" {
+  suspects = suspects_in(orders_with("4,Al,1.00,") + "12,C:\\\r\n", style: :double_backslash)
+  expect suspects.map(it => (it.cause, it.place.line, it.place.character)) == [(:cut_off, 11, 7)]
+}
+
 test "suspects that fit equally well are all given" {
   suspects = suspects_in("a,b,c\nred,tan,sky\nash,oak,elm\nfig,yam\n", width: 3)
   expect suspects.map(it => it.meant)
