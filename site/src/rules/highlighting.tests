@@ -1,4 +1,6 @@
-import ./dialect { Dialect }
+import ./analysis { analyze }
+import ./dialect { Dialect, Style }
+import ./scanner
 
 fn shown(text: Str, line: Size, blame: Blame? = none, most_bytes: Size = 100) -> List<Text> {
   pieces = highlight(Sheet(text.bytes, Dialect {}), line, blame, most_bytes)
@@ -22,4 +24,20 @@ test "a long line is cut down to the part with the blame" {
   expect shown("aébcd", 0, blame: Blame { offset: 6 }, most_bytes: 4) == ["…", "ébcd", "[↵]"]
   expect shown("abcdefghij", 0, blame: Blame { offset: 6 }, most_bytes: 4)
     == ["…", "ef", "[g]", "h", "…"]
+}
+
+test "every suspect is on one of the file's lines, and is marked there" (
+  marks: List<scanner.Piece>,
+  style: Style,
+) {
+  text = "id,name,paid\n1,Al,2\n3," + marks.map(mark => "{mark.text}").join("") + each("", "\\\n")
+  study = analyze(text, Dialect { style }).study
+  for index in 0..study.stretches.size {
+    for suspect in study.finding(index).suspects {
+      place = suspect.place
+      expect place.line <= study.sheet.line_count()
+      pieces = highlight(study.sheet, place.line - 1, Blame { offset: place.offset }, 40)
+      expect pieces.count(piece => piece.is_blamed) == 1
+    }
+  }
 }
