@@ -245,7 +245,12 @@ fn plain_shortfall(scene: Scene) -> Guess? {
     return Guess { cause: :not_a_row, at: last.start }
   }
 
-  if last.end == last.next { Guess { cause: :cut_off, at: last.end } } else { none }
+  if last.end != last.next { return none }
+
+  // The file may end with an escaped line break, which has no line after it.
+  text = scene.bytes[last.start..last.end]
+  ending = if text.ends_with("\r\n") { 2 } else if text is [.., '\r' | '\n'] { 1 } else { 0 }
+  Guess { cause: :cut_off, at: last.end - ending }
 }
 
 spec fn has_only_breaks(sheet: Sheet, first: Size, last: Size) -> Bool {
