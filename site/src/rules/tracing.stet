@@ -48,8 +48,17 @@ pub fn follow(study: Study, row: Int, counting: Counting) -> Trail? {
     }
   }
 
+  claim (result is not none) == match counting {
+    :lines => 1 <= row <= study.sheet.line_count()
+    :records => 1 <= row <= study.sheet.records.size
+    :data_rows => 1 <= row < study.sheet.records.size
+      and (study.layout.header?.start else 0)
+        < study.sheet.records[study.sheet.records.size - row].start
+  }
+
   sheet = study.sheet
-  if not (1 <= row <= sheet.line_count()) { return none }
+  most = if counting is :lines { sheet.line_count() } else { sheet.records.size }
+  if not (1 <= row <= most) { return none }
 
   // If no header was found, an importer would still take the first record for one.
   header_index = sheet.record_index(study.layout.header?.start else 0)
