@@ -48,7 +48,7 @@ fn gap() -> Piece { Piece { text: "", role: :gap, is_blamed: true } }
 type Cutter { bytes: [u8], from: Size, to: Size, blame: Blame?, pieces: List<Piece> = [] }
 
 fn Cutter.add(edit self, start: Size, end: Size, role: Role) {
-  if @blame is some(blame) and start <= blame.offset < end {
+  if @blame is some(blame) and start <= blame.offset < min(end, @to) {
     at = blame.offset
     after = if blame.is_gap { at } else { at + (@bytes.decode_char(at)?.1 else 1) }
     @add_text(start, at, role, false)

@@ -29,6 +29,7 @@ test "a long line is cut down to the part with the blame" {
 test "every suspect is on one of the file's lines, and is marked there" (
   marks: List<scanner.Piece>,
   style: Style,
+  is_gap: Bool,
 ) {
   text = "id,name,paid\n1,Al,2\n3," + marks.map(mark => "{mark.text}").join("") + each("", "\\\n")
   study = analyze(text, Dialect { style }).study
@@ -36,7 +37,7 @@ test "every suspect is on one of the file's lines, and is marked there" (
     for suspect in study.finding(index).suspects {
       place = suspect.place
       expect place.line <= study.sheet.line_count()
-      pieces = highlight(study.sheet, place.line - 1, Blame { offset: place.offset }, 40)
+      pieces = highlight(study.sheet, place.line - 1, Blame { offset: place.offset, is_gap }, 40)
       expect pieces.count(piece => piece.is_blamed) == 1
     }
   }
