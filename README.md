@@ -14,6 +14,16 @@ It's written in Stet, whose pages are experimental. It has been tried only in Ch
 
 ## Open questions
 
+Should rows with broken quotes vote on the field count? They do, so if every row below `id,data` is like
+`1,"{"a":1,"b":2}"`, they outvote the header. It's then the first to be blamed, and their quotes get no fix.
+Without their votes, the page would blame the first unescaped quote.
+
+Should "Remove this header" be offered where every column is text? If such a file has no header, its first
+row is taken for one, and the fix deletes a later row that has the same values.
+
+Should a file of two text columns be checked for a pair of stray quotes? It isn't, since a quoted poem would
+look the same. So it gets the all clear, however many rows the pair swallows.
+
 Should there be a fix that turns `\"` into `""`, in a reading that escapes by doubling? The backslash may be
 the end of a path, so "Escape the value's quotes" keeps it. If it was really an escape, it's left in the value.
 
@@ -51,8 +61,9 @@ as a line break, and the character's position in its line, are only tested.
 **The verdict names the first severe stretch.** Unless the reading has just one column, it's proved that
 the headline gives the place of that stretch's first suspect, and that no record above the stretch has
 broken quotes or the wrong count, apart from blank lines. It's proved to say "Every record has N fields"
-just when there are columns and no findings, and every record then has N fields and sound quotes. The
-other headlines, the sentence below them and the report are only tested.
+just when there are columns and no findings, and every record then has N fields, and quotes that
+the scanner calls sound. That it notices each broken or loose quote is only tested. The
+other headlines, the sentence below them and the report are only tested too.
 
 **Readings that score equally are shown as a tie.** It's proved that:
 
@@ -65,7 +76,7 @@ other headlines, the sentence below them and the report are only tested.
   to split the file differently just when it does, from the first byte where it does.
 
 Counting the evidence is only tested, against a plain count. So are a value's type, which reading
-overrules which, and the order within a tie, by examples.
+overrules which, the order within a tie, and that the work grows no faster than the file.
 
 **Short rows are never quietly padded.** It's proved that a record has one more field than it has
 separators that are neither quoted nor escaped, and that the table of columns has no value read where
@@ -92,8 +103,8 @@ is proved to be marked only as:
 
 The last three are guesses that need more evidence than that, and weighing it is only tested. It's also
 proved that a record's mark leads to its own stretch, that a band of the strip shows a severe stretch if
-its records touch one, and that a traced row leads to its stretch or the nearest severe one above. Which
-records a band has is only tested.
+its records touch one, and that Trace finds any row that the file has, and leads to its stretch or the
+nearest severe one above. Which records a band has is only tested.
 
 **A fix changes only its own bytes.** It's proved that applying one leaves the bytes on either side as
 they were, and that its inverse gives back the original. Choosing the fix, and writing the download in
@@ -109,8 +120,8 @@ the file's own encoding, are only tested.
   joins them keeps each line whole.
 
 That's about the bytes that a fix replaces. A quote that's added or removed also changes how the bytes after
-it are read. That the scanner then stores the same text, and that a fix is offered at all, are only tested,
-on generated damage.
+it are read. That the scanner then stores the same text, that escaping begins at the first quote
+that needs it, and that a fix is offered at all, are only tested, on generated damage.
 
 **Which character is to blame is a guess, and isn't proved.** The page proposes causes, reads the record
 again as each would have it, and keeps those whose values best fit their columns. If several fit
@@ -145,17 +156,19 @@ The file can't always settle this, so the rule can mislead:
   then outvote the good ones.
 - If most rows have lost every separator but hold another, as `Lee, Ann` does below `name;city`, the
   header can pass for a title. The right separator then has to be chosen in Readings.
-- In a file that has no header, a title such as `Acme,March` can pass for one if most rows have as many
-  commas, as `1;Ann;4,50` does. The right separator has to be chosen there too.
+- If no other header is found, a title such as `Acme,March` can pass for one where most rows have as many
+  commas, as `1;Ann;4,50` does. The file may then get the all clear, with the wrong separator.
 
 ## Where the brief is silent
 
 - Records, lines and characters count from 1. The header is a record, and so is a blank line, which
-  has one empty field. LF, CR LF and a lone CR each end a line.
+  has one empty field. LF, CR LF and a lone CR each end a line. Trace counts "records after the header" from
+  the header that's found, or else from the first record.
 - Damaged text is read as a forgiving importer reads it, so a runaway quote swallows lines until the
   next quote. Damage in those lines shows once that's fixed, and the later record numbers then change.
 - A score is the share of sound rows times the share of their cells that fit their column's type.
-  Each is rounded down to a hundredth of a percent, and a tie is judged on the score as it's shown.
+  Unquoted text that has another separator in it fits no column, unless that's a comma or semicolon before a space.
+  Each share is rounded down to a hundredth of a percent, and a tie is judged on the score as it's shown.
   A reading with one column scores 0. Of tied readings, the page begins with the one that has fewer
   rows against it, and then the more usual. But one that finds a header above a single column is first,
   and one that leaves most rows in one piece, with another separator or a broken quote, is last.
@@ -167,8 +180,7 @@ The file can't always settle this, so the rule can mislead:
   and not as prose has a comma. A separator that isn't in its header is then scored below it, unless that
   one's reading convinces too. If several convince, it's only held below the best.
 - Two stray quotes can pair up into one well-formed field. It's marked if its first line has enough separators
-  for a row, and the next line looks like one, or most of the next 30 do. That isn't tried in a file of two text
-  columns, where any prose would pass, so such a file gets the all clear.
+  for a row, and the next line looks like one, or most of the next 30 do.
 - Two short rows whose fields add up may be taken for one row that a line break split. Where most rows
   are short, that's only so if the second doesn't fit the columns as it stands.
 - If a row's extra separator is followed by a space, as in `Portland, OR`, keeping the pieces as one value
@@ -177,7 +189,8 @@ The file can't always settle this, so the rule can mislead:
 - A short row, or a value that has no column, gets no fix. Nor does a separator in a value, if the reading
   has no quotes. Fixes are made one at a time, since each is a guess.
 - A file may be UTF-8, Windows-1252, or UTF-16 with a byte order mark. It may have up to 50 MB and
-  2,000,000 lines, with none over 1 MB. Reading took about 2 seconds for 10 MB here, and each fix reads it again.
+  2,000,000 lines, with none over 1 MB. One that has a NUL byte is refused. Reading took 2 to 5 seconds
+  for 10 MB here, and each fix reads it again.
 - The text shows up to 2,000 bytes of a line. A record of over 1,000 fields or 32 KB is located, but no
   guesses are tried on it, except near the start of a runaway quote. Such a field's end is looked for at the
   next 12 separators and line breaks, and then after each quote, up to the end of the line where it closes.
