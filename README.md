@@ -58,12 +58,12 @@ against a plain reader that shares no code with it.
 are right for the byte that's blamed, and that this byte is in the stretch that it explains. What counts
 as a line break, and the character's position in its line, are only tested.
 
-**The verdict names the first severe stretch.** Unless the reading has just one column, it's proved that
-the headline gives the place of that stretch's first suspect, and that no record above the stretch has
-broken quotes or the wrong count, apart from blank lines. It's proved to say "Every record has N fields"
-just when there are columns and no findings, and every record then has N fields, and quotes that
-the scanner calls sound. That it notices each broken or loose quote is only tested. The
-other headlines, the sentence below them and the report are only tested too.
+**The verdict names the first severe stretch.** Unless the reading has just one column, it's proved that the
+headline gives the place of that stretch's first suspect, and that no record above the stretch has broken
+quotes or the wrong count, apart from blank lines. It's proved to say "Every record has N fields" just when
+there are columns and no findings, and every record then has N fields, and quotes that the scanner calls
+sound. That it notices each broken or loose quote is only tested. The other headlines, the sentence below
+them and the report are only tested too.
 
 **Readings that score equally are shown as a tie.** It's proved that:
 
@@ -102,9 +102,9 @@ is proved to be marked only as:
 - shifted, if two of its values are judged not to fit their columns.
 
 The last three are guesses that need more evidence than that, and weighing it is only tested. It's also
-proved that a record's mark leads to its own stretch, that a band of the strip shows a severe stretch if
-its records touch one, and that Trace finds any row that the file has, and leads to its stretch or the
-nearest severe one above. Which records a band has is only tested.
+proved that a record's mark leads to its own stretch, that a band of the strip shows a severe stretch if its
+records touch one, and that Trace finds any row that the file has, and leads to its stretch or the nearest
+severe one above. Which records a band has is only tested.
 
 **A fix changes only its own bytes.** It's proved that applying one leaves the bytes on either side as
 they were, and that its inverse gives back the original. Choosing the fix, and writing the download in
@@ -120,8 +120,8 @@ the file's own encoding, are only tested.
   joins them keeps each line whole.
 
 That's about the bytes that a fix replaces. A quote that's added or removed also changes how the bytes after
-it are read. That the scanner then stores the same text, that escaping begins at the first quote
-that needs it, and that a fix is offered at all, are only tested, on generated damage.
+it are read. That the scanner then stores the same text, that escaping begins at the first quote that needs
+it, and that a fix is offered at all, are only tested, on generated damage.
 
 **Which character is to blame is a guess, and isn't proved.** The page proposes causes, reads the record
 again as each would have it, and keeps those whose values best fit their columns. If several fit
@@ -166,12 +166,12 @@ The file can't always settle this, so the rule can mislead:
   the header that's found, or else from the first record.
 - Damaged text is read as a forgiving importer reads it, so a runaway quote swallows lines until the
   next quote. Damage in those lines shows once that's fixed, and the later record numbers then change.
-- A score is the share of sound rows times the share of their cells that fit their column's type.
-  Unquoted text that has another separator in it fits no column, unless that's a comma or semicolon before a space.
-  Each share is rounded down to a hundredth of a percent, and a tie is judged on the score as it's shown.
-  A reading with one column scores 0. Of tied readings, the page begins with the one that has fewer
-  rows against it, and then the more usual. But one that finds a header above a single column is first,
-  and one that leaves most rows in one piece, with another separator or a broken quote, is last.
+- A score is the share of sound rows times the share of their cells that fit their column's type. Unquoted
+  text that has another separator in it fits no column, unless that's a comma or semicolon before a space.
+  Each share is rounded down to a hundredth of a percent, and a tie is judged on the score as it's shown. A
+  reading with one column scores 0. Of tied readings, the page begins with the one that has fewer rows
+  against it, and then the more usual. But one that finds a header above a single column is first, and one
+  that leaves most rows in one piece, with another separator or a broken quote, is last.
 - Where a row agrees with the header, the rows with the commonest count are scored in place of the sound
   ones if they do better, since they still show the separator. Where the header has the right count,
   the score isn't rounded down to 0.
@@ -188,9 +188,9 @@ The file can't always settle this, so the rule can mislead:
   follows most separators in the sound rows. It's still a guess, since the piece may really be a stray.
 - A short row, or a value that has no column, gets no fix. Nor does a separator in a value, if the reading
   has no quotes. Fixes are made one at a time, since each is a guess.
-- A file may be UTF-8, Windows-1252, or UTF-16 with a byte order mark. It may have up to 50 MB and
-  2,000,000 lines, with none over 1 MB. One that has a NUL byte is refused. Reading took 2 to 5 seconds
-  for 10 MB here, and each fix reads it again.
+- A file may be UTF-8, Windows-1252, or UTF-16 with a byte order mark. It may have up to 50 MB and 2,000,000
+  lines, with none over 1 MB. One that has a NUL byte is refused. Reading took 2 to 5 seconds for 10 MB
+  here, and each fix reads it again.
 - The text shows up to 2,000 bytes of a line. A record of over 1,000 fields or 32 KB is located, but no
   guesses are tried on it, except near the start of a runaway quote. Such a field's end is looked for at the
   next 12 separators and line breaks, and then after each quote, up to the end of the line where it closes.

@@ -47,6 +47,7 @@ fn worst_stretch(study: Study, first: Size, last: Size) -> Size? {
     (stretch.first <= last) == (index < from + touched.size)
   }
 
+  // Without this, the prover searches a long time for a stretch's place among those.
   prove every index in from..from + touched.size { study.stretches[index] == touched[index - from] }
 
   if touched.is_empty() { return none }

@@ -18,11 +18,6 @@ pub proof fn same_header(bytes: [u8], a: Dialect, b: Dialect, commonest: Int) {
           == find_header.given(bytes, b, commonest).after(n).position
     }
   }
-
-  prove find_header.given(bytes, a, commonest).reaches(passes)
-    and find_header.given(bytes, b, commonest).reaches(passes)
-  prove find_header.given(bytes, a, commonest).passes()
-    == find_header.given(bytes, b, commonest).passes()
 }
 
 pub proof fn same_agreed_count(bytes: [u8], a: Dialect, b: Dialect, header: Header) {
