@@ -216,3 +216,19 @@ test "a piece can still be dropped if it has no space, or spaces are usual, or a
   expect cause_below_cities("1,Portland,4.00, OR") == :extra_value
   expect cause_below_cities("1,Portland, OR,soon") == :extra_value
 }
+
+const calls = "id,name,note\n1,Ann,\"call, then ring\"\n2,Bo,gift\n"
+
+test "a file that's cut off inside a quoted value ends in mid-row, and has no fix" {
+  text = "{calls}3,\"Lee, D"
+  expect analyze(text, none).reading.dialect == Dialect {}
+  expect outline(text) == ["3 columns", "cut_off 4-4 4:10"]
+  expect study_of(text).finding(0).suspects.map(it => it.repair) == [none]
+}
+
+test "an open quote is still a stray one if a line break ends the file" {
+  text = "{calls}3,Cy,\"gift\n"
+  expect outline(text) == ["3 columns", "stray_quote 4-4 4:6"]
+  fix = study_of(text).finding(0).suspects[0].repair
+  expect fix?.apply(text).utf8_lossy() == "{calls}3,Cy,gift\n"
+}

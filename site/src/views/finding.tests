@@ -62,3 +62,12 @@ test "in a very wide file, the table starts near the damage" {
   expect tab.texts(css(".found")) == ["ab", "1", "empty", "4"]
   expect tab.is_visible("These are fields 399 to 402 of 402.")
 }
+
+test "a row that's cut off in its last quoted value has no fix, and isn't called short" {
+  tab = open_file("\"id\",\"amount\"\n\"1\",\"9.50\"\n\"2\",\"4.00\"\n\"3\",\"1")
+  expect tab.texts(css(".reading .dialect")) == ["comma · double quotes, escaped by doubling"]
+  expect tab.texts(css(".diagnosis h3")) == ["File ends in mid-row"] and tab.is_visible("1 of 1")
+  expect tab.texts(css(".place")) == ["record 4, line 4, character 7"]
+  expect tab.has_text(css(".diagnosis"), "The file may have been cut off.")
+  expect tab.count(css(".fix")) == 0 and not tab.screen().lower_ascii().contains("short")
+}
