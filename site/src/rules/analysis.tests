@@ -118,6 +118,30 @@ test "a mistake that's planted in every row leaves the file its own separator" (
   expect analyze(file.text(records), none).reading.dialect.separator == file.dialect.separator
 }
 
+test "an export that's cut off in the first line of any quoted value says so, and has no fix" (
+  file: Export,
+  row: u8,
+) {
+  quote = "{Char(file.dialect.style.quote else return)}"
+  (records, index) = (file.records(quote), Int(row) % (file.rows + 1))
+  for column, field in records[index] {
+    if not field.starts_with(quote) { continue }
+
+    for size in 1..min(field.size, field.find_or_end('\n') + 1) {
+      // Half of a doubled quote closes the field.
+      if not file.dialect.style.has_backslash and field[..size].count(quote) % 2 == 0 { continue }
+
+      last_row =
+        (records[index][..column] + [field[..size]]).join("{Char(file.dialect.separator.byte)}")
+      text = file.text(records[..index]) + last_row
+      study = analyze(text, file.dialect).study
+      expect study.stretches.map(it => it.first) == [index]
+      expect study.finding(0).suspects.map(it => (it.cause, it.place.offset, it.repair))
+        == [(:cut_off, text.size, none)]
+    }
+  }
+}
+
 // With backslash escapes, each of these files is one broken record, from whichever line it's read.
 test "a sound list of folders opens promptly" {
   row = each(`"1","C:\in\"`, `"Lee; Al";C:\in\`)

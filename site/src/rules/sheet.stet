@@ -1,7 +1,7 @@
 // A whole file as one dialect reads it, indexed by record and by physical line.
 import ./dialect { Dialect }
 import ./encoding { decode }
-import ./lines { are_line_starts, breaks_before }
+import ./lines { are_line_starts, breaks_before, has_break }
 import ./scanner { Field, Record, cover, fill, is_read_right, read_fields, read_records, record_of }
 
 // A runaway quote can make a record of megabytes, which is too slow to scan again for each line
@@ -59,6 +59,16 @@ pub fn Sheet.fields(self, index: Size) -> List<Field> {
   claim fill(result, @bytes, @dialect, record.start, record.end)
 
   @kept_fields.get(index) else read_fields(@bytes, @dialect, @records[index].start)
+}
+
+// Whether a record's first broken quote opens on the file's last line, and is still open where the
+// file ends, with no line break.
+pub fn Sheet.is_cut_in_quote(self, index: Size) -> Bool {
+  require index < @records.size
+
+  if index != @records.size - 1 { return false }
+  field = @fields(index).first_where(it => it.is_misquoted()) else return false
+  field.quoting is :unclosed and not has_break(@bytes[field.start..])
 }
 
 // A line break at the very end of the file doesn't begin another line.

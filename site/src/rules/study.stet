@@ -61,6 +61,19 @@ pub fn Study.finding(self, index: Size) -> Finding {
     every suspect in result.suspects { suspect.repair is none }
   }
 
+  // A file that ends inside a quote is said to be cut off there, and nothing else is suspected.
+  spec last = result.stretch.last
+  claim if @sheet.is_cut_in_quote(last) returns _ and @sheet.is_cut_in_quote(last) {
+    every suspect in result.suspects {
+      suspect.cause is :cut_off and suspect.place.offset == @sheet.bytes.size
+    }
+  }
+
+  // No fix can bring back what's lost, so any fix would hide the loss.
+  claim if result.suspects.any(suspect => suspect.cause is :cut_off) {
+    every suspect in result.suspects { suspect.repair is none }
+  }
+
   diagnose(@sheet, @layout, @stretches[index])
 }
 
