@@ -106,6 +106,10 @@ proved that a record's mark leads to its own stretch, that a band of the strip s
 records touch one, and that Trace finds any row that the file has, and leads to its stretch or the nearest
 severe one above. Which records a band has is only tested.
 
+**A row that's said to be cut off never gets a fix.** That's proved. So is that a finding which takes in a last
+record that's cut inside a quote has no other suspect, and is placed at the end of the file. Recognizing such a
+record, and giving it a finding of its own, are only tested.
+
 **A fix changes only its own bytes.** It's proved that applying one leaves the bytes on either side as
 they were, and that its inverse gives back the original. Choosing the fix, and writing the download in
 the file's own encoding, are only tested.
@@ -181,6 +185,10 @@ The file can't always settle this, so the rule can mislead:
   one's reading convinces too. If several convince, it's only held below the best.
 - Two stray quotes can pair up into one well-formed field. It's marked if its first line has enough separators
   for a row, and the next line looks like one, or most of the next 30 do.
+- If a file ends inside a quote that opened on its last line, with no line break at the end and no broken quote
+  earlier in that record, it "ends in mid-row". That's placed at the end of the file, and has no fix even if the
+  field count is right. It's a guess: a real stray quote on an unended last line gets no fix, and a cut in a
+  value's later line isn't recognized, so its quote is blamed and may get one.
 - Two short rows whose fields add up may be taken for one row that a line break split. Where most rows
   are short, that's only so if the second doesn't fit the columns as it stands.
 - If a row's extra separator is followed by a space, as in `Portland, OR`, keeping the pieces as one value

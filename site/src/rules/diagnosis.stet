@@ -78,6 +78,18 @@ pub fn diagnose(sheet: Sheet, layout: Layout, stretch: Stretch) -> Finding {
     every suspect in result.suspects { suspect.repair is none }
   }
 
+  claim if result.suspects.any(suspect => suspect.cause is :cut_off) {
+    every suspect in result.suspects { suspect.repair is none }
+  }
+
+  // The rest of the row is lost, and mending its quote would only hide that.
+  if sheet.is_cut_in_quote(stretch.last) {
+    return Finding {
+      stretch,
+      suspects: [accuse(sheet, Guess { cause: :cut_off, at: sheet.bytes.size })],
+    }
+  }
+
   fields = sheet.fields(stretch.first)
   whole = Scene {
     bytes: sheet.bytes[..sheet.records[stretch.last].end],

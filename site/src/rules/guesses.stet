@@ -40,8 +40,10 @@ pub type Change =
 // `at` is the byte to blame.
 pub data Guess { cause: Cause, at: Size, change: Change = :unknown }
 
+// A cut is never one of the guesses that are tried, since it could tie with one that has a fix.
 pub spec fn Guess.is_safe_in(self, scene: Scene) -> Bool {
-  if @change is :repair(repair) { is_safe(repair, @cause, scene.bytes, scene.dialect) }
+  @cause is not :cut_off
+    and if @change is :repair(repair) { is_safe(repair, @cause, scene.bytes, scene.dialect) }
 }
 
 // A damaged record's fields. `bytes` is the file as far as a guess may look.

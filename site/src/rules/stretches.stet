@@ -166,7 +166,8 @@ fn symptom_of(sheet: Sheet, layout: Layout, index: Size) -> Symptom? {
 }
 
 // A broken quote can turn a quoted field inside out, so that its lines become records. They're part
-// of the same damage, as far as the one with the orphaned closing quote.
+// of the same damage, as far as the one with the orphaned closing quote. If that one is cut off,
+// it's a finding of its own.
 fn end_of_fallout(sheet: Sheet, layout: Layout, first: Size) -> Size {
   require first < sheet.records.size
   claim first <= result < sheet.records.size
@@ -174,7 +175,9 @@ fn end_of_fallout(sheet: Sheet, layout: Layout, first: Size) -> Size {
 
   for index in first + 1..min(first + most_pieces, sheet.records.size) {
     if sheet.records[index].field_count == layout.width() { break }
-    if sheet.fields(index).any(field => is_orphan(sheet, field)) { return index }
+    if sheet.fields(index).any(field => is_orphan(sheet, field)) {
+      return if sheet.is_cut_in_quote(index) { index - 1 } else { index }
+    }
   }
 
   first

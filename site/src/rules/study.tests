@@ -232,3 +232,19 @@ test "an open quote is still a stray one if a line break ends the file" {
   fix = study_of(text).finding(0).suspects[0].repair
   expect fix?.apply(text).utf8_lossy() == "{calls}3,Cy,gift\n"
 }
+
+test "a cut is recognized below a sound line break, or in a row that's too long to guess at" {
+  expect outline("{calls}3,\"Cy\nLee\",\"gi") == ["3 columns", "cut_off 4-4 5:9"]
+  expect outline("{calls}3,Cy,gift,\"gi") == ["3 columns", "cut_off 4-4 4:14"]
+  expect outline("{calls}3,Cy,\"" + "gift ".repeat(8000)) == ["3 columns", "cut_off 4-4 4:40007"]
+}
+
+test "it isn't in a value's later line, or after a broken quote in the same record" {
+  expect outline("{calls}3,Cy,\"call,\nthen ri") == ["3 columns", "unclosed_quote 4-4 4:6"]
+  expect outline("{calls}3,\"Cy\"x,\"gi") == ["3 columns", "stray_quote 4-4 4:3"]
+}
+
+test "a row that's cut off isn't taken for the fallout of a broken quote above it" {
+  expect outline("{calls}3,Cy,\"12\" pipe\"\n4\",\"Le")
+    == ["3 columns", "unescaped_quote 4-4 4:9", "cut_off 5-5 5:7"]
+}

@@ -1,7 +1,7 @@
 // What the page says about a finding.
 import ./guesses { Cause }
 import ./sheet { Place }
-import ./stretches { Stretch }
+import ./stretches { Stretch, Symptom }
 import ./study { Study }
 
 pub fn locate(place: Place) -> Text {
@@ -36,7 +36,7 @@ pub fn title(cause: Cause, separator: Str) -> Text {
   }
 }
 
-pub fn explanation(cause: Cause, separator: Str) -> Text {
+pub fn explanation(cause: Cause, symptom: Symptom, separator: Str) -> Text {
   match cause {
     :unquoted_separator => "This {separator} looks like part of a value, but it starts a new field."
     :extra_separator => "This {separator} adds an empty field that the other rows don't have."
@@ -44,6 +44,7 @@ pub fn explanation(cause: Cause, separator: Str) -> Text {
     :missing_value => "Something seems to be missing here. The row is left short, and not padded."
     :other_separator =>
       "This row is separated by this character, where the others use a {separator}."
+    :cut_off if symptom is :broken_quote => "The last row stops inside a quoted value, with no line break. The file may have been cut off."
     :cut_off => "The last row stops short, with no line break. The file may have been cut off."
     :not_a_row => "This may be a title, a comment or a footer, or all that's left of a row."
     :shifted => "The count is right, but the row seems to have gained one field and lost another."

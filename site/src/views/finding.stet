@@ -31,7 +31,7 @@ pub view Diagnosis(study: Study, finding: Finding, suspect: Suspect) {
       <Pieces pieces={highlight(study.sheet, place.line - 1, selection.blame, excerpt_bytes)}/>
     </div>
     <p>
-      "{wording.explanation(suspect.cause, separator)} "
+      "{wording.explanation(suspect.cause, finding.stretch.symptom, separator)} "
       <span class="consequence">{wording.consequence(study, finding.stretch, place)}</span>
     </p>
     if study.has_header_in(finding.stretch) and wording.header_dispute(study) is some(dispute) {

@@ -65,10 +65,13 @@ test "a fix that's under way doesn't land on a file that's dropped meanwhile" {
   expect tab.texts(css(".line samp")) == ["a,b"] and tab.count(css(".fix-count")) == 0
 }
 
-test "a fix may leave nothing of the file" {
+test "a fix may leave nothing of the file but a line break" {
   tab = open_file(`"`)
+  expect tab.texts(css(".diagnosis h3")) == ["File ends in mid-row"] and tab.count(css(".fix")) == 0
+
+  drop_file(tab, "ended.csv", "\"\n")
   press(tab, css(".fix"))
-  expect tab.texts(css(".size")) == ["0 records on 0 lines"]
+  expect tab.texts(css(".size")) == ["1 record on 1 line"] and tab.texts(css(".line samp")) == [""]
   press(tab, "Undo")
   expect tab.texts(css(".line samp")) == [`"`]
 }
