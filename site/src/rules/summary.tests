@@ -1,4 +1,5 @@
 import ./analysis { analyze }
+import ./dialect { Dialect }
 import ./stretches { Symptom, orders_with }
 
 fn judge(rows: Str) -> (Symptom?, Tone) {
@@ -73,4 +74,23 @@ test "just the lines that a broken quote runs over are said to be swallowed" (
   entry = first_entry("4,\"{name}\",1.00,\"gift" + "\n5,Cy,2.00,".repeat(lost))
   expect entry.contains("The record swallows {lost + 2} more lines.")
   expect entry.contains("wouldn't fail until line {5 + quoted + lost + 2}.")
+}
+
+test "two stray quotes don't get the all clear in a file of two text columns" {
+  found = analyze("name,city\nAnn,Leeds\nBo,\"York\nCy,Hull\nDi,Bath\nEd,Ely\"\nFlo,Wells\n", none)
+  expect found.reading.dialect == Dialect {}
+  expect (found.study.sheet.records.size, found.study.sheet.line_count()) == (4, 7)
+  expect verdict(found.study).headline
+    == "The rows first go wrong at record 3, line 3, character 4."
+  expect report("a.csv", found).ends_with(
+    "\n1. Stray quote at record 3, line 3, character 4. The record swallows 3 more lines."
+  )
+}
+
+test "a poem and an address in two text columns still do" {
+  poem = "Rose,\"Roses are red,\nViolets are blue,\nAnd so are you.\"\n"
+  address = "Ann,\"Flat 1, Mill House\nHigh Street, Leeds\nYorkshire, UK\"\n"
+  found = analyze("title,text\n{poem}{address}", none)
+  expect found.reading.dialect == Dialect {}
+  expect verdict(found.study).headline == "Every record has 2 fields."
 }
