@@ -94,3 +94,46 @@ test "a poem and an address in two text columns still do" {
   expect found.reading.dialect == Dialect {}
   expect verdict(found.study).headline == "Every record has 2 fields."
 }
+
+table Line      | text: Str        | is_row: Bool {
+  row           | "Cy,Hull"        | true
+  spaced_values | "Cy Lee,St Ives" | true
+  prose         | "Hull, UK"       | false
+  no_name       | ",Hull"          | false
+  no_city       | "Cy,"            | false
+  one_value     | "Hull"           | false
+  three_values  | "Cy,Hull,UK"     | false
+  blank         | ""               | false
+}
+
+type Copies = Int where 1 <= it <= 20
+
+// Whether each run is of rows, or else what it's of, and how long it is.
+type Runs = List<(Bool, Line, Copies)> where 1 <= it.size <= 4
+
+test "in two text columns, a field is marked just if most of its next 30 lines, and at least two, are rows" (
+  runs: Runs,
+  dialect: Dialect,
+  has_crlf: Bool,
+) {
+  quote = Char(dialect.style.quote else return)
+  lines = runs.flat_map(
+    ((is_row, line, copies)) => List.filled(copies, if is_row { Line.row } else { line })
+  )
+
+  // The closing quote is on the last line, so that one isn't blank.
+  last = lines.size - 1
+  sampled = (lines[..last].filter(it => it is not :blank) + [lines[last]]).first_items(30).list()
+  rows = sampled.count(it => it.is_row)
+
+  swallowed = lines.map(it => "{it.text}").join("\n")
+  text = "name,city\nAnn,Leeds\nBo,{quote}York\n{swallowed}{quote}\nFlo,Wells\n"
+    .replace(",", "{Char(dialect.separator.byte)}")
+    .replace("\n", if has_crlf { "\r\n" } else { "\n" })
+  expect verdict(analyze(text, dialect).study).headline
+    == if rows >= 2 and rows * 2 > sampled.size {
+      "The rows first go wrong at record 3, line 3, character 4."
+    } else {
+      "Every record has 2 fields."
+    }
+}
