@@ -21,9 +21,6 @@ Without their votes, the page would blame the first unescaped quote.
 Should "Remove this header" be offered where every column is text? If such a file has no header, its first
 row is taken for one, and the fix deletes a later row that has the same values.
 
-Should a file of two text columns be checked for a pair of stray quotes? It isn't, since a quoted poem would
-look the same. So it gets the all clear, however many rows the pair swallows.
-
 Should there be a fix that turns `\"` into `""`, in a reading that escapes by doubling? The backslash may be
 the end of a path, so "Escape the value's quotes" keeps it. If it was really an escape, it's left in the value.
 
@@ -184,7 +181,11 @@ The file can't always settle this, so the rule can mislead:
   and not as prose has a comma. A separator that isn't in its header is then scored below it, unless that
   one's reading convinces too. If several convince, it's only held below the best.
 - Two stray quotes can pair up into one well-formed field. It's marked if its first line has enough separators
-  for a row, and the next line looks like one, or most of the next 30 do.
+  for a row, and the next line looks like one, or most of the next 30 do. Blank lines aren't counted. In two
+  text columns, a line looks like a row only if it has two values, neither empty, and no space after its
+  separator, and the field is marked only if most of those lines do, and at least two. That's a guess: it misses
+  a single swallowed row, or rows like `Cy, Hull` and `Cy,`, and it marks prose like `red,green` on line after
+  line. One column of text isn't checked.
 - If a file ends inside a quote that opened on its last line, with no line break at the end and no broken quote
   earlier in that record, it "ends in mid-row". That's placed at the end of the file, and has no fix even if the
   field count is right. It's a guess: a real stray quote on an unended last line gets no fix, and a cut in a

@@ -4,7 +4,7 @@ import ./dialect { Dialect }
 import ./lines { has_break, next_line, text_end }
 import ./scanner { Field, Record, read_fields }
 import ./sheet { Sheet }
-import ./values { content, is_jumbled, kind_of }
+import ./values { content, is_jumbled, kind_of, value_of }
 
 // A symptom that isn't severe leaves every value in its own column. One that `repeats` makes a
 // single stretch of neighbors that have it in the same way.
@@ -190,28 +190,45 @@ fn is_orphan(sheet: Sheet, field: Field) -> Bool {
 }
 
 // Two stray quotes can pair up into one well-formed field. Returns the position of a field like
-// that, which shows itself by having what look like whole rows after its line breaks.
-pub fn swallower(bytes: [u8], dialect: Dialect, layout: Layout, fields: [Field]) -> Int? {
+// that, which shows itself by having what look like whole rows after its line breaks. In two
+// columns of text, that takes at least `fewest_pairs` of them.
+pub fn swallower(
+  bytes: [u8],
+  dialect: Dialect,
+  layout: Layout,
+  fields: [Field],
+  fewest_pairs: Int = 2,
+) -> Int? {
   claim if result is some(column) {
     fields.get(column) is some(field)
       and field.quoting is :quoted
       and has_break(content(bytes, field))
   }
 
-  // With so little to go on, any prose with a comma in it would look like a row.
-  if layout.width() <= 2 and layout.columns.all(column => column.kind is :text) { return none }
+  // In one column of text, any line would look like a row.
+  if layout.width() == 1 and layout.columns[0].kind is :text { return none }
 
   fields.find_where(field => {
     if field.quoting is not :quoted or not has_break(content(bytes, field)) { return false }
 
     start = next_line(bytes, field.start)
-    has_rows(bytes, dialect, layout, start, field.end)
+    has_rows(bytes, dialect, layout, start, field.end, fewest_pairs)
       and is_whole_row(bytes[fields[0].start..start], dialect, layout)
   })
 }
 
 // Whether the first of the lines that begin from `start` up to `end` looks like a row, or most do.
-fn has_rows(bytes: [u8], dialect: Dialect, layout: Layout, start: Size, end: Size) -> Bool {
+fn has_rows(
+  bytes: [u8],
+  dialect: Dialect,
+  layout: Layout,
+  start: Size,
+  end: Size,
+  fewest_pairs: Int,
+) -> Bool {
+  // Any prose with a comma in it would fit two columns of text, so they need more evidence.
+  is_strict = layout.width() == 2 and layout.columns.all(column => column.kind is :text)
+
   var at = start, lines = 0, rows = 0
   while at < end and lines < most_lines_sampled {
     line = bytes[at..text_end(bytes, at)]
@@ -219,15 +236,22 @@ fn has_rows(bytes: [u8], dialect: Dialect, layout: Layout, start: Size, end: Siz
     if line.is_empty() { continue }
 
     row = read_fields(line, dialect, 0)
-    if row.size == layout.width() and layout.misfits(line, row).is_empty() {
-      if lines == 0 { return true }
+    fits = row.size == layout.width() and layout.misfits(line, row).is_empty()
+    if fits and not (is_strict and may_be_prose(line, dialect, row)) {
+      if lines == 0 and not is_strict { return true }
       rows += 1
     }
 
     lines += 1
   }
 
-  rows * 2 > lines
+  rows * 2 > lines and (rows >= fewest_pairs or not is_strict)
+}
+
+// Whether one of a line's two values is empty, or a space follows its separator.
+fn may_be_prose(line: [u8], dialect: Dialect, pair: [Field]) -> Bool {
+  pair.any(field => value_of(line[field.start..field.end], dialect).is_empty())
+    or line[pair[1].start] == ' '
 }
 
 fn is_whole_row(line: [u8], dialect: Dialect, layout: Layout) -> Bool {

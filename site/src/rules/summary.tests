@@ -137,3 +137,11 @@ test "in two text columns, a field is marked just if most of its next 30 lines, 
       "Every record has 2 fields."
     }
 }
+
+test "a list of 500 names and cities doesn't lose 390 rows unnoticed" {
+  row = "Cy,Hull\n"
+  text = "name,city\n{row.repeat(50)}Bo,\"York\n{row.repeat(389)}Ed,Ely\"\n{row.repeat(59)}"
+  expect report("a.csv", analyze(text, none)).ends_with(
+    "\n1. Stray quote at record 52, line 52, character 4. The record swallows 390 more lines."
+  )
+}

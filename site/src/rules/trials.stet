@@ -34,7 +34,9 @@ pub fn try_guess(scene: Scene, layout: Layout, guess: Guess) -> Trial? {
   fields = read_fields(bytes, scene.dialect, 0)
   cells = line_up(fields, guess, scene.width)
   if cells.size != scene.width or fields.any(field => field.is_misquoted()) { return none }
-  if swallower(bytes, scene.dialect, layout, fields) is not none { return none }
+
+  // One row is too few to mark a field for, but a guess mustn't leave even one swallowed.
+  if swallower(bytes, scene.dialect, layout, fields, fewest_pairs: 1) is not none { return none }
 
   var cost =
     guess.cause.handicap + fields.count(field => field.quoting is :loose(_)) * loose_quote_cost
