@@ -248,3 +248,23 @@ test "a row that's cut off isn't taken for the fallout of a broken quote above i
   expect outline("{calls}3,Cy,\"12\" pipe\"\n4\",\"Le")
     == ["3 columns", "unescaped_quote 4-4 4:9", "cut_off 5-5 5:7"]
 }
+
+test "a good header isn't blamed when every row has unescaped JSON" {
+  text = "id,data\n" + """
+    1,"\{"a":1,"b":2}"
+    2,"\{"a":3,"b":4}"
+    3,"\{"a":5,"b":6}"
+    4,"\{"a":7,"b":8}"
+
+    """
+  expect analyze(text, none).reading.dialect == Dialect {}
+  expect outline(text) == [
+    "2 columns",
+    "unescaped_quote 2-2 2:5",
+    "unescaped_quote 3-3 3:5",
+    "unescaped_quote 4-4 4:5",
+    "unescaped_quote 5-5 5:5",
+  ]
+  fixed = study_of(text).finding(0).suspects[0].repair?.apply(text) else panic("there's no fix")
+  expect fixed.utf8_lossy().lines()[1] == `1,"{""a"":1,""b"":2}"`
+}
