@@ -1,6 +1,6 @@
 // Works out the right field count and the evidence as README.md gives them, from a table of cells.
 
-// A cell that has no `kind` fits no column, since it still has another separator in it.
+// A cell that has no `kind` fits no column, since it has another separator in it or a broken quote.
 table Cell | text: Str    | kind: Kind? {
   word     | "plum"       | :text
   quoted   | `"a, b"`     | :text
@@ -8,6 +8,7 @@ table Cell | text: Str    | kind: Kind? {
   day      | "2026-01-02" | :date
   nothing  | ""           | :empty
   jumbled  | "a|b"        | none
+  broken   | `"a"b"`      | none
 }
 
 type Row = List<Cell> where 1 <= it.size <= 5
@@ -15,10 +16,11 @@ type Copies = Int where 1 <= it <= 5
 type Runs = List<(Row, Copies)> where it.size <= 5
 
 fn commonest_count(rows: [Row], first_weight: Int) -> Int {
+  voters = rows.filter(row => not row.has(:broken) or rows.all(it => it.has(:broken)))
   var best = (0, false, 1)
   for count in 1..=5 {
     is_first = count == rows[0].size and count != 1
-    votes = rows.count(row => row.size == count) * (if is_first { first_weight } else { 1 })
+    votes = voters.count(row => row.size == count) * (if is_first { first_weight } else { 1 })
     if (votes, is_first, count) > best { best = (votes, is_first, count) }
   }
 
@@ -29,22 +31,25 @@ fn right_count(rows: [Row]) -> Int {
   top = rows.find_where(row => row.size * 2 > commonest_count(rows, 1)) else panic("no rows")
   names = rows[top]
   is_header = names.size >= 2 and names.all(cell => cell is not :number | :day)
-  is_agreed = rows[top + 1..].any(row => row.size == names.size and row != names)
+  is_agreed =
+    rows[top + 1..].any(row => row.size == names.size and row != names and not row.has(:broken))
   if is_header and is_agreed { names.size } else { commonest_count(rows, 3) }
 }
 
+fn is_sound(row: Row, width: Int) -> Bool { row.size == width and not row.has(:broken) }
+
 fn plain_evidence(rows: [Row], width: Int) -> Evidence {
-  sound_rows = rows.count(row => row.size == width)
+  sound_rows = rows.count(row => is_sound(row, width))
 
   // The first row's cells needn't have their columns' types.
-  var fitting_cells = if rows[0].size == width {
+  var fitting_cells = if is_sound(rows[0], width) {
     rows[0].count(it => it.kind is not none)
   } else {
     0
   }
 
   for column in 0..width {
-    kinds = rows[1..].filter(row => row.size == width).filter_map(row => row[column].kind)
+    kinds = rows[1..].filter(row => is_sound(row, width)).filter_map(row => row[column].kind)
     fitting_cells += Kind.all.map(usual => kinds.count(it => it == usual or it is :empty)).max()
       else 0
   }
@@ -61,5 +66,6 @@ test "the field count and the evidence are those of a plain count" (top: Row, ru
   weighing = weigh(text, Dialect {})
   expect weighing.evidence == plain_evidence(rows, right_count(rows))
   expect weighing.commonest == plain_evidence(rows, commonest_count(rows, 1))
-  expect weighing.splits_cleanly == (rows.count(row => row.has(:jumbled)) * 2 < rows.size)
+  expect weighing.splits_cleanly
+    == (rows.count(row => row.has(:jumbled) or row.has(:broken)) * 2 < rows.size)
 }

@@ -28,7 +28,7 @@ pub spec fn Study.agrees_with_header(self, top: Int, row: Int) -> Bool {
 pub fn Study.new(bytes: [u8], reading: Reading) -> Study {
   claim result.sheet.bytes == bytes and result.sheet.dialect == reading.dialect
   claim if weigh(bytes, reading.dialect) returns _ and reading.is_of(bytes) {
-    result.follows_header()
+    result.follows_header() and result.spares_lone_header()
   }
 
   sheet = Sheet(bytes, reading.dialect)
@@ -48,6 +48,18 @@ pub spec fn Study.follows_header(self) -> Bool {
           and not is_called_short_or_long(@stretches, row)
       }
     }
+  }
+}
+
+// If every row has broken quotes, a sound header on the first line isn't called short or long.
+pub spec fn Study.spares_lone_header(self) -> Bool {
+  header = @sheet.records.first() else return true
+  if header.field_count >= 2
+      and header.quotes is not :broken
+      and every row, record in @sheet.records {
+        row == 0 or record.is_blank or record.quotes is :broken
+      } {
+    header.field_count == @layout.width() and not is_called_short_or_long(@stretches, 0)
   }
 }
 

@@ -268,3 +268,26 @@ test "a good header isn't blamed when every row has unescaped JSON" {
   fixed = study_of(text).finding(0).suspects[0].repair?.apply(text) else panic("there's no fix")
   expect fixed.utf8_lossy().lines()[1] == `1,"{""a"":1,""b"":2}"`
 }
+
+// The value has some separators after its broken quote, and may have a later line with some more.
+data BrokenRow { separators: Few, later_line: Few?, is_after_blank: Bool }
+type Few = Int where 0 <= it <= 8
+type BrokenRows = List<(BrokenRow, Copies)> where 1 <= it.size <= 3
+
+fn BrokenRow.text(self, width: Width) -> Text {
+  later = @later_line.map(count => "\n" + "a,".repeat(count)) else ""
+  (if @is_after_blank { "\n" } else { "" })
+    + "7,".repeat(width - 1)
+    + "\"size{later}12\" pipe{",b".repeat(@separators)}\"\n"
+}
+
+test "a sound header has no finding, however the rows' broken quotes split them" (
+  width: Width,
+  rows: BrokenRows,
+) {
+  header = List.filled_by(width, i => "name {i}").join(",")
+  text = "{header}\n" + rows.map(((row, copies)) => row.text(width).repeat(copies)).join("")
+  study = analyze(text, Dialect {}).study
+  expect study.layout.width() == width and study.stretch_of(0) is none
+  expect study.layout.header?.start == 0
+}
