@@ -14,10 +14,6 @@ It's written in Stet, whose pages are experimental. It has been tried only in Ch
 
 ## Open questions
 
-Should rows with broken quotes vote on the field count? They do, so if every row below `id,data` is like
-`1,"{"a":1,"b":2}"`, they outvote the header. It's then the first to be blamed, and their quotes get no fix.
-Without their votes, the page would blame the first unescaped quote.
-
 Should "Remove this header" be offered where every column is text? If such a file has no header, its first
 row is taken for one, and the fix deletes a later row that has the same values.
 
@@ -88,6 +84,10 @@ and which values are text. Those two are only tested, as are rule 3, that a file
 one, and opening the file with its true separator. The proofs leave out a header whose own quote is broken,
 or that's below a title with a broken quote.
 
+**A sound header on the first line is never called short or long if every row below has broken quotes.** This is
+proved in every reading, for a first record of two or more fields, as is that its count is the chosen one. That
+the file opens in the reading which finds those quotes broken is only tested.
+
 **A record is marked only for a flaw that it has.** It's proved that one which is called short, long or blank,
 or is said to have a broken or a loose quote, is so as the scanner reads it. After the first record, a broken
 quote's stretch takes in only those with the wrong count. A record with the right count and sound quotes
@@ -141,9 +141,13 @@ line numbers with those of Python's csv module.
    If that goes against the header, then the verdict, the header's diagnosis and the report give both
    counts, and say that either the header or the rows could be at fault.
 
-Blank lines have no say. Of two counts that are equally common, the first row's is taken unless it's 1,
-and otherwise the larger. A header whose own quote runs away past its line has no count to go by. Nor has
-a swallowed line whose own quote is broken, if its record goes on past the line where that quote closes.
+Blank lines have no say. Nor has a record with broken quotes a vote on the commonest count, unless every record
+that isn't blank has them. The lines that it swallows vote as rows of their own. But if the first record has two or
+more fields and is the only one without broken quotes, its count is right, whatever those lines have.
+
+Of two counts that are equally common, the first row's is taken unless it's 1, and otherwise the larger. A header
+whose own quote runs away past its line has no count to go by. Nor has a swallowed line whose own quote is broken,
+if its record goes on past the line where that quote closes.
 
 The file can't always settle this, so the rule can mislead:
 
@@ -155,6 +159,8 @@ The file can't always settle this, so the rule can mislead:
 - A header isn't found if a name looks like a value, as `2026` does, if the commonest rows are at least
   twice its length, or if it's below a title and the commonest rows have one field. The broken rows can
   then outvote the good ones.
+- If every row has broken quotes, a title can settle the count. That happens if it has a separator, or there's no
+  sound header below it.
 - If most rows have lost every separator but hold another, as `Lee, Ann` does below `name;city`, the
   header can pass for a title. The right separator then has to be chosen in Readings.
 - If no other header is found, a title such as `Acme,March` can pass for one where most rows have as many
@@ -209,7 +215,7 @@ The file can't always settle this, so the rule can mislead:
 | In site/src | |
 |-|-|
 | rules/machine, scanner, lines, sheet | Bytes to fields, records and places. rules/quoted_breaks has the first rule's proof |
-| rules/values, survey, header, scoring, ranking | How many fields are right, and which reading is best |
+| rules/values, survey, voting, header, scoring, ranking | How many fields are right, and which reading is best |
 | rules/effects, alike/ | The shortcut for readings that a file can't tell apart, and its proof |
 | rules/columns, stretches | What's usual, and which records aren't |
 | rules/guesses, count_guesses, quote_guesses, trials, diagnosis | Which character is to blame |

@@ -25,7 +25,9 @@ pub fn analyze(bytes: [u8], dialect: Dialect?) -> Analysis {
   }
 
   claim result.study.sheet.bytes == bytes and result.study.sheet.dialect == result.reading.dialect
-  claim if weigh(bytes, result.reading.dialect) returns _ { result.study.follows_header() and result.study.spares_lone_header() }
+  claim if weigh(bytes, result.reading.dialect) returns _ {
+    result.study.follows_header() and result.study.spares_lone_header()
+  }
 
   // The rivals are just the other readings that have the same score.
   claim every other: Dialect {

@@ -33,7 +33,7 @@ pub type Layout {
   separator: u8,
 }
 
-// `width` is the right number of fields, and `commonest` is the number that the most rows have.
+// `width` is the right number of fields, and `commonest` is the number that the most rows vote for.
 pub fn Layout.new(bytes: [u8], dialect: Dialect, width: Size, commonest: Size) -> Layout {
   claim result.width() == width and result.header == find_header(bytes, dialect, commonest)
 

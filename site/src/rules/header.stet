@@ -72,8 +72,16 @@ pub fn find_header(bytes: [u8], dialect: Dialect, commonest: Int) -> Header? {
     }
   }
 
+  // It looks no further than a first record that's too long for a title.
+  spec stops_at_top = not bytes.is_empty()
+    and read_fields(bytes, dialect, 0) returns top
+    and top.size >= 2
+    and top.size * 2 > commonest
+  claim if stops_at_top and result is some(header) { header.start == 0 }
+
   var position = Position {}
   while position.at < bytes.size {
+    invariant if stops_at_top { position == Position {} }
     invariant every start in 0..bytes.size {
       if are_titles(bytes, dialect, commonest, start)
           and has_names_at(bytes, dialect, commonest, start) {

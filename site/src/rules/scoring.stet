@@ -1,9 +1,10 @@
 // Measures how consistent a file's rows and column types become under one dialect.
 import ./dialect { Dialect }
 import ./header { Header, find_header, same_agreed_count, same_header }
-import ./scanner { Field, are_alike }
+import ./scanner { Field, are_alike, read_fields }
 import ./survey { Position, are_alike_from, read_row }
 import ./values { Kind, content, is_jumbled, kind_of }
+import ./voting { Voters, find_voters, has_lone_header, same_voters }
 
 part alike/weighings
 
@@ -48,7 +49,7 @@ pub fn Evidence.score(self) -> Score {
 }
 
 // `evidence` is for the right number of fields, and `commonest` for the number that the most rows
-// have. A dialect `splits_cleanly` if it leaves most rows with no jumbled field.
+// vote for. A dialect `splits_cleanly` if it leaves most rows with no jumbled field.
 pub data Weighing {
   evidence: Evidence,
   commonest: Evidence,
@@ -96,6 +97,7 @@ pub fn Weighing.stray_rows(self) -> Int { @evidence.rows - @basis().sound_rows }
 // turn, a count of each Kind.
 type Tally {
   rows: Int = 0,
+  unbroken_rows: Int = 0,
   sound_rows: Int = 0,
   clean_rows: Int = 0,
   header_cells: Int = 0,
@@ -107,12 +109,16 @@ pub fn weigh(bytes: [u8], dialect: Dialect) -> Weighing {
   spec settled = result.header?.agreed_count(bytes, dialect)
   claim result.has_agreeing_row == (settled is not none)
   claim if settled is some(count) { result.evidence.width == count }
+  claim if has_lone_header(bytes, dialect) {
+    result.evidence.width == read_fields(bytes, dialect, 0).size
+  }
 
   (tallies, rows) = tally_rows(bytes, dialect)
-  commonest = usual_width(tallies, 1)
+  voters = find_voters(bytes, dialect)
+  commonest = usual_width(tallies, voters, 1)
   header = find_header(bytes, dialect, commonest)
   agreed = header?.agreed_count(bytes, dialect)
-  width = agreed else usual_width(tallies, first_row_weight)
+  width = agreed else usual_width(tallies, voters, first_row_weight)
   Weighing {
     evidence: evidence_for(width, tallies, rows),
     commonest: evidence_for(commonest, tallies, rows),
@@ -154,11 +160,14 @@ fn evidence_for(width: Int, tallies: Map<Int, Tally>, rows: Int) -> Evidence {
 
 // The commonest width, if rows that are as wide as the first count `weight` times over. A first row
 // of one field is more likely a title than a header, so it has no extra say.
-fn usual_width(tallies: Map<Int, Tally>, weight: Int) -> Int {
+fn usual_width(tallies: Map<Int, Tally>, voters: Voters, weight: Int) -> Int {
+  if voters is :first_record(field_count) { return field_count }
+
   widths = tallies.keys()
   widths.max_by(width => {
     is_favored = width == widths[0] and width > 1
-    (tallies[width].rows * (if is_favored { weight } else { 1 }), is_favored, width)
+    votes = if voters is :every_row { tallies[width].rows } else { tallies[width].unbroken_rows }
+    (votes * (if is_favored { weight } else { 1 }), is_favored, width)
   }) else 1
 }
 
@@ -166,7 +175,10 @@ fn Tally.add(edit self, bytes: [u8], fields: [Field], is_first: Bool) {
   claim @rows == old @rows + 1
 
   @rows += 1
-  if fields.any(field => field.is_misquoted() or has_ignored_quote(field)) { return }
+  if fields.any(field => field.is_misquoted()) { return }
+
+  @unbroken_rows += 1
+  if fields.any(has_ignored_quote) { return }
 
   @sound_rows += 1
   if @kinds.is_empty() { @kinds.grow_by(fields.size * Kind.all.size, 0) }

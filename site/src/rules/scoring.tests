@@ -69,3 +69,18 @@ test "the field count and the evidence are those of a plain count" (top: Row, ru
   expect weighing.splits_cleanly
     == (rows.count(row => row.has(:jumbled) or row.has(:broken)) * 2 < rows.size)
 }
+
+fn width_of(text: Str) -> Int { weigh(text, Dialect {}).evidence.width }
+
+test "the lines that a quote swallows still outvote a title" {
+  rows = "1,\"Ann,2,x\n" + "3,Bo,4,y\n".repeat(5)
+  expect width_of(each("Sales\n", "Acme, March\nid,name,paid,note\n") + rows) == 4
+}
+
+test "they don't outvote a first record that's the only one with sound quotes" {
+  expect width_of(each("", "\n") + "id,name\n1,\"Ann\n" + "3,Bo,4,y\n".repeat(5)) == 2
+}
+
+test "if every record has broken quotes they all vote, though the lines that they swallow have none" {
+  expect width_of("1,\"one\n12\" pipe\",2\n\n".repeat(5)) == 3
+}

@@ -7,6 +7,7 @@ import ./sheet { Place, Sheet }
 import ./stretches {
   Stretch, account_for, are_in_order, find_stretches, is_called_short_or_long, is_fair,
 }
+import ./voting { has_lone_header }
 
 pub type Study {
   pub readonly sheet: Sheet,
@@ -28,10 +29,18 @@ pub spec fn Study.agrees_with_header(self, top: Int, row: Int) -> Bool {
 pub fn Study.new(bytes: [u8], reading: Reading) -> Study {
   claim result.sheet.bytes == bytes and result.sheet.dialect == reading.dialect
   claim if weigh(bytes, reading.dialect) returns _ and reading.is_of(bytes) {
-    result.follows_header() and result.spares_lone_header()
+    result.follows_header()
+  }
+
+  claim if weigh(bytes, reading.dialect) returns _ and reading.is_of(bytes) {
+    result.spares_lone_header()
   }
 
   sheet = Sheet(bytes, reading.dialect)
+  prove if has_only_broken_rows(sheet) { has_lone_header(bytes, reading.dialect) } by {
+    header_is_lone(sheet)
+  }
+
   (width, commonest) = (reading.weighing.evidence.width, reading.weighing.commonest.width)
   layout = Layout(bytes, reading.dialect, width, commonest)
   Study { stretches: find_stretches(sheet, layout), sheet, layout }
@@ -53,14 +62,32 @@ pub spec fn Study.follows_header(self) -> Bool {
 
 // If every row has broken quotes, a sound header on the first line isn't called short or long.
 pub spec fn Study.spares_lone_header(self) -> Bool {
-  header = @sheet.records.first() else return true
-  if header.field_count >= 2
-      and header.quotes is not :broken
-      and every row, record in @sheet.records {
-        row == 0 or record.is_blank or record.quotes is :broken
-      } {
-    header.field_count == @layout.width() and not is_called_short_or_long(@stretches, 0)
+  if has_only_broken_rows(@sheet) {
+    @sheet.records[0].field_count == @layout.width() and not is_called_short_or_long(@stretches, 0)
   }
+}
+
+spec fn has_only_broken_rows(sheet: Sheet) -> Bool {
+  header = sheet.records.first() else return false
+  header.field_count >= 2 and header.quotes is not :broken and every row, record in sheet.records {
+    row == 0 or record.is_blank or record.quotes is :broken
+  }
+}
+
+proof fn header_is_lone(sheet: Sheet) {
+  require has_only_broken_rows(sheet)
+  claim has_lone_header(sheet.bytes, sheet.dialect)
+
+  every_byte_is_in_a_record(sheet, sheet.records.size - 1)
+}
+
+proof fn every_byte_is_in_a_record(sheet: Sheet, last: Size) {
+  require last < sheet.records.size
+  claim every at in 0..sheet.records[last].end {
+    any record in sheet.records { record.start <= at < record.end }
+  }
+
+  if last > 0 { every_byte_is_in_a_record(sheet, last - 1) }
 }
 
 // A file may have thousands of stretches, so each is diagnosed only when it's wanted.

@@ -30,6 +30,7 @@ pub proof fn same_weighing(bytes: [u8], a: Dialect, b: Dialect) {
   claim weigh(bytes, a) == weigh(bytes, b)
 
   same_tallies(bytes, a, b)
+  same_voters(bytes, a, b)
   same_header(bytes, a, b, weigh(bytes, a).commonest.width)
   if weigh(bytes, a).header is some(header) and header.field_count is not none {
     same_agreed_count(bytes, a, b, header)
