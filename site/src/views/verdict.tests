@@ -66,3 +66,24 @@ test "that goes for rows that have lost their only separator too" {
   expect tab.texts(css(".verdict .detail"))[0]
     .contains("The header has 2 fields and the rows have 1,")
 }
+
+test "a one-column file's verdict and report say where it goes wrong" {
+  headline = "This reading doesn't split the file into columns."
+  doubt = "The file may have just one, or another separator."
+  damage =
+    "If the file has just one column, the rows first go wrong at record 3, line 3, character 1. "
+      + "Likely cause: stray quote."
+  text = "email\na@b.org\n\"c@d.org\ne@f.org\ng@h.org\n"
+  tab = open_file(text)
+  expect tab.texts(css(".reading .dialect")) == ["comma · double quotes, escaped by doubling"]
+  expect tab.texts(css(".verdict h2, .verdict .detail")) == [headline, "{doubt} {damage}"]
+  tab.click("Findings")
+  tab.click("Copy report")
+  expect tab.copied()?.starts_with("mine.csv: {headline}\n{damage}\nRead as: ") == true
+
+  drop_file(tab, "sound.csv", text.replace("\"", ""))
+  expect tab.texts(css(".verdict h2, .verdict .detail")) == [headline, doubt]
+  tab.click("Findings")
+  tab.click("Copy report")
+  expect tab.copied()?.starts_with("sound.csv: {headline}\nRead as: ") == true
+}
