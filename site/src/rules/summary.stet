@@ -31,10 +31,19 @@ pub fn verdict(study: Study) -> Verdict {
     }
   }
 
+  // With just one column, the sentence below the headline does.
+  claim every index in 0..study.stretches.size {
+    if width == 1 and study.first_goes_wrong_in(index) {
+      result.detail.contains(
+        "the rows first go wrong at {locate(study.finding(index).suspects[0].place)}."
+      )
+    }
+  }
+
   // Nobody is reassured about a file that would break an import, or sent past the damage.
   claim every position, record in records {
-    if width != 1 and breaks_an_import(record, width) {
-      result.tone is :broken and any index, stretch in study.stretches {
+    if breaks_an_import(record, width) {
+      (width == 1 or result.tone is :broken) and any index, stretch in study.stretches {
         study.first_goes_wrong_in(index) and stretch.first <= position
       }
     }
