@@ -51,12 +51,12 @@ against a plain reader that shares no code with it.
 are right for the byte that's blamed, and that this byte is in the stretch that it explains. What counts
 as a line break, and the character's position in its line, are only tested.
 
-**The verdict names the first severe stretch.** Unless the reading has just one column, it's proved that the
-headline gives the place of that stretch's first suspect, and that no record above the stretch has broken
-quotes or the wrong count, apart from blank lines. It's proved to say "Every record has N fields" just when
-there are columns and no findings, and every record then has N fields, and quotes that the scanner calls
-sound. That it notices each broken or loose quote is only tested. The other headlines, the sentence below
-them and the report are only tested too.
+**The verdict names the first severe stretch.** It's proved that the headline gives the place of that stretch's
+first suspect, or the sentence below it does if the reading has just one column, and that no record above the
+stretch has broken quotes or the wrong count, apart from blank lines. It's proved to say "Every record has N
+fields" just when there are columns and no findings, and every record then has N fields, and quotes that the
+scanner calls sound. That it notices each broken or loose quote is only tested. The rest of the verdict's
+words, and the report, are only tested too.
 
 **Readings that score equally are shown as a tie.** It's proved that:
 

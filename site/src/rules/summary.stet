@@ -1,5 +1,6 @@
 // Sums up a whole file, in a sentence for the page and in a report to pass on.
 import ./analysis { Analysis }
+import ./diagnosis { Finding }
 import ./stretches { breaks_an_import }
 import ./study { Study }
 import ./wording { consequence, header_dispute, locate, title }
@@ -57,10 +58,12 @@ pub fn verdict(study: Study) -> Verdict {
 fn verdict_on_rows(study: Study) -> Verdict {
   width = study.layout.width()
   if width == 1 {
+    var detail = "The file may have just one, or another separator."
+    if damage_in_one_column(study) is some(damage) { detail.add(" {damage}") }
     return Verdict {
       tone: :doubtful,
       headline: "This reading doesn't split the file into columns.",
-      detail: "The file may have just one, or another separator.",
+      detail,
     }
   }
 
@@ -72,20 +75,15 @@ fn verdict_on_rows(study: Study) -> Verdict {
 
   finding = study.finding(index)
   suspect = finding.suspects[0]
-  cause = title(suspect.cause, study.sheet.dialect.separator.noun).lower_ascii()
   if not finding.stretch.symptom.is_severe {
     return Verdict {
       tone: :doubtful,
       headline: "The columns line up, but an importer could still stumble.",
-      detail: "The first flaw is at {locate(suspect.place)}: {cause}.",
+      detail: "The first flaw is at {locate(suspect.place)}: {cause_of(study, finding)}.",
     }
   }
 
-  var detail = "Likely cause: {cause}."
-  if finding.suspects.size > 1 {
-    detail.add(" That's one of {finding.suspects.size} suspects that tie.")
-  }
-
+  var detail = likely_cause(study, finding)
   if study.noticed_at(finding.stretch) is some(place) and place.line > suspect.place.line {
     later = (place.line - suspect.place.line).with_noun("line", "lines")
     detail.add(" An import may not fail until line {place.line.with_commas()}, {later} later.")
@@ -94,9 +92,33 @@ fn verdict_on_rows(study: Study) -> Verdict {
   Verdict { tone: :broken, headline: "The rows first go wrong at {locate(suspect.place)}.", detail }
 }
 
+// A reading with one column may be the wrong one, so its damage is only given with that doubt.
+fn damage_in_one_column(study: Study) -> Text? {
+  if study.layout.width() != 1 { return none }
+  finding = study.finding(try study.first_trouble())
+  if not finding.stretch.symptom.is_severe { return none }
+
+  blame = "the rows first go wrong at {locate(finding.suspects[0].place)}."
+  "If the file has just one column, {blame} {likely_cause(study, finding)}"
+}
+
+fn cause_of(study: Study, finding: Finding) -> Text {
+  title(finding.suspects[0].cause, study.sheet.dialect.separator.noun).lower_ascii()
+}
+
+fn likely_cause(study: Study, finding: Finding) -> Text {
+  var text = "Likely cause: {cause_of(study, finding)}."
+  if finding.suspects.size > 1 {
+    text.add(" That's one of {finding.suspects.size} suspects that tie.")
+  }
+
+  text
+}
+
 pub fn report(name: Str, analysis: Analysis) -> Text {
   (study, dialect) = (analysis.study, analysis.reading.dialect)
   var text = "{name}: {verdict(study).headline}\n"
+  if damage_in_one_column(study) is some(damage) { text.add("{damage}\n") }
   if header_dispute(study) is some(dispute) { text.add("{dispute}\n") }
   text.add("Read as: {dialect.label()}\n")
   for rival in analysis.rivals { text.add("Tied with: {rival.dialect.label()}\n") }

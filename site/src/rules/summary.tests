@@ -145,3 +145,11 @@ test "a list of 500 names and cities doesn't lose 390 rows unnoticed" {
     "\n1. Stray quote at record 52, line 52, character 4. The record swallows 390 more lines."
   )
 }
+
+test "in one column, a minor flaw adds nothing to the verdict, and isn't given for a severe one" {
+  text = "size\n12\" pipe\nvalve\n"
+  expect verdict(analyze(text, Dialect {}).study).detail
+    == "The file may have just one, or another separator."
+  expect verdict(analyze("{text}\"elbow, lo", Dialect {}).study).detail
+    .ends_with("go wrong at record 4, line 4, character 11. Likely cause: file ends in mid-row.")
+}
