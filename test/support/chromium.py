@@ -52,6 +52,13 @@ class Page:
     def text(self, selector):
         return self.evaluate(selector, "?.textContent").get("value")
 
+    def click(self, label):
+        buttons = "[...document.querySelectorAll('button')]"
+        expression = f"{buttons}.find(it => it.textContent.trim() === {json.dumps(label)}).click()"
+        self.call("Page.bringToFront")
+        reply = self.call("Runtime.evaluate", expression=expression, userGesture=True)
+        assert "exceptionDetails" not in reply, reply
+
     def choose_file(self, path):
         field = self.evaluate("input[type=file]")["objectId"]
         self.call("DOM.setFileInputFiles", files=[path], objectId=field)

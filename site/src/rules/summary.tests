@@ -153,3 +153,14 @@ test "in one column, a minor flaw adds nothing to the verdict, and isn't given f
   expect verdict(analyze("{text}\"elbow, lo", Dialect {}).study).detail
     .ends_with("go wrong at record 4, line 4, character 11. Likely cause: file ends in mid-row.")
 }
+
+test "where 990 suspects tie, the report gives the first five and counts the rest" {
+  header = List.filled_by(990, i => "q{i + 1}").join(",")
+  short_row = "1,".repeat(988) + "1\n"
+  found = analyze("{header}\n" + "1,{short_row}{short_row}".repeat(200), none)
+  expect found.reading.dialect == Dialect {} and found.study.stretches.size == 200
+
+  blames = [1, 3, 5, 7, 9].map(it => "Short row at record 3, line 3, character {it}.")
+  expect report("a.csv", found).lines().first_where(line => line.starts_with("1. "))
+    == "1. {blames.join(" Or: ")} And 985 more tie. The record has 989 fields instead of 990."
+}

@@ -1,0 +1,51 @@
+#!/usr/bin/env python3
+"""Times the built page's findings and report on files with hundreds of columns."""
+import os
+import pathlib
+import sys
+import tempfile
+import time
+
+sys.dont_write_bytecode = True
+from support.chromium import find_browser, open_site
+
+MOST_SECONDS = 5
+
+
+def wide_file(sound, damaged):
+    """Returns a header and 400 rows, which are sound and damaged by turns."""
+    header = [f"q{n + 1}" for n in range(len(sound))]
+    return "".join(",".join(row) + "\n" for row in [header] + [sound, damaged] * 200)
+
+
+FILES = {
+    "short.csv": wide_file(["1"] * 990, ["1"] * 989),
+}
+
+
+def check(page, path):
+    def press(button, selector, text):
+        start = time.monotonic()
+        page.click(button)
+        page.wait_for(selector, text, is_part=True)
+        seconds = time.monotonic() - start
+        print(f"{path.name}: {button} took {seconds:.1f} s", flush=True)
+        assert seconds < MOST_SECONDS
+
+    page.wait_for(".file h2", "orders.csv")
+    page.choose_file(str(path))
+    page.wait_for(".file h2", path.name)
+    press("Findings", ".entry small", "record 3, line 3")
+    assert page.text(".total") == "200 findings"
+    press("Copy report", ".toasts", "The report is copied.")
+
+
+if not find_browser():
+    pathlib.Path(os.environ["SKIP_FILE"]).write_text("There's no Chromium.")
+    sys.exit(0)
+
+for name, contents in FILES.items():
+    with open_site(os.environ["SITE"]) as opened, tempfile.TemporaryDirectory() as scratch:
+        file = pathlib.Path(scratch) / name
+        file.write_text(contents)
+        check(opened, file)
