@@ -18,8 +18,18 @@ def wide_file(sound, damaged):
     return "".join(",".join(row) + "\n" for row in [header] + [sound, damaged] * 200)
 
 
+# The columns are alike, so a row may have slipped at any of them.
+NUMBERS = [f"{n + 100}" for n in range(991)]
+WORDS = ["somewhat agree with this", "neither agree nor disagree"] * 495
+SPARSE = ["", "", "1"] * 330
 FILES = {
     "short.csv": wide_file(["1"] * 990, ["1"] * 989),
+    "abandoned.csv": wide_file(WORDS, WORDS[:500]),
+    "long.csv": wide_file(["1"] * 990, ["1"] * 991),
+    "distinct.csv": wide_file(NUMBERS[:990], NUMBERS),
+    "sparse.csv": wide_file(SPARSE, SPARSE + [""]),
+    "phrase.csv": wide_file(WORDS, WORDS[:500] + [" mostly"] + WORDS[500:]),
+    "comment.csv": wide_file(NUMBERS[:989] + ['"a\nb"'], NUMBERS[:990] + ['"a\nb"']),
 }
 
 
@@ -35,7 +45,7 @@ def check(page, path):
     page.wait_for(".file h2", "orders.csv")
     page.choose_file(str(path))
     page.wait_for(".file h2", path.name)
-    press("Findings", ".entry small", "record 3, line 3")
+    press("Findings", ".entry small", "record 3, line")
     assert page.text(".total") == "200 findings"
     press("Copy report", ".toasts", "The report is copied.")
 
