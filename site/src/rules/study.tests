@@ -291,3 +291,9 @@ test "a sound header has no finding, however the rows' broken quotes split them"
   expect study.layout.width() == width and study.stretch_of(0) is none
   expect study.layout.header?.start == 0
 }
+
+test "in two text columns, a later line that's like one row doesn't cost a long row its fix" {
+  text = "name,tags\nAnn,\"tan\npink,gray\"\nBo,,\"red\ngreen,blue\"\nCy,tan\n"
+  suspect = analyze(text, Dialect {}).study.finding(0).suspects[0]
+  expect suspect.repair?.apply(text).utf8_lossy() == text.replace(",,", ",")
+}

@@ -35,8 +35,11 @@ pub fn try_guess(scene: Scene, layout: Layout, guess: Guess) -> Trial? {
   cells = line_up(fields, guess, scene.width)
   if cells.size != scene.width or fields.any(field => field.is_misquoted()) { return none }
 
-  // One row is too few to mark a field for, but a guess mustn't leave even one swallowed.
-  if swallower(bytes, scene.dialect, layout, fields, fewest_pairs: 1) is not none { return none }
+  // One row is too few to mark a field for, but a quote that's added mustn't enclose even one.
+  fewest_pairs = if guess.cause is :unclosed_quote { 1 } else { 2 }
+  if swallower(bytes, scene.dialect, layout, fields, fewest_pairs: fewest_pairs) is not none {
+    return none
+  }
 
   var cost =
     guess.cause.handicap + fields.count(field => field.quoting is :loose(_)) * loose_quote_cost

@@ -30,7 +30,7 @@ fn outcome_of(scene: Scene, layout: Layout, guess: Guess) -> Outcome? {
   }
 
   if cells.size != scene.width or fields.any(field => field.is_misquoted()) { return none }
-  if swallower(bytes, scene.dialect, layout, fields, fewest_pairs: 1) is not none { return none }
+  if swallower(bytes, scene.dialect, layout, fields) is not none { return none }
 
   var outcome = Outcome {
     guess,
