@@ -31,7 +31,8 @@ Drop a file on the page, choose one, paste some text, or try one of the six exam
   Select a red or amber stretch in either.
 - **Diagnosis** shows the character that's likely to blame, and the record's columns as they're read
   and as they were likely meant. Where there's a fix, you can make it, undo it and download the result.
-- **Findings** lists every stretch, and copies a report of the first 200.
+- **Findings** lists every stretch, and copies a report of the first 200. Where more than five suspects tie, the
+  report gives the first five and how many more there are. Diagnosis steps through them all.
 - **Readings** ranks 24 ways to read the file: comma, semicolon, tab or pipe, with double, single or
   no quotes, and with or without backslash escapes. Choose one to see the file as it does.
 - **Trace a row** takes the number from an importer's error, and leads back to the damage.
@@ -127,8 +128,10 @@ it, and that a fix is offered at all, are only tested, on generated damage.
 **Which character is to blame is a guess, and isn't proved.** The page proposes causes, reads the record
 again as each would have it, and keeps those whose values best fit their columns. If several fit
 equally, it shows them as a tie. Tests plant six kinds of mistake in generated files, and expect each
-to be found in its own record. A script gives the built page a 50 MB file, and compares its record and
-line numbers with those of Python's csv module.
+to be found in its own record. For a short or a long row the page reads again only what a guess changes, which
+is tested against reading it all. One script gives the built page a 50 MB file, and compares its record and line
+numbers with those of Python's csv module. Another gives it 200 such rows of 990 columns, and allows Findings and
+the report five seconds each.
 
 ## The right field count
 
@@ -209,6 +212,10 @@ The file can't always settle this, so the rule can mislead:
 - The text shows up to 2,000 bytes of a line. A record of over 1,000 fields or 32 KB is located, but no
   guesses are tried on it, except near the start of a runaway quote. Such a field's end is looked for at the
   next 12 separators and line breaks, and then after each quote, up to the end of the line where it closes.
+- The report on 200 short rows of 990 columns took under a second here. Two kinds of wide row are slower, since each
+  guess rewrites much of the row. With 200 rows that each have a broken quote among 990 quoted values it took 6
+  seconds, and with 200 that are twice as long as their 500 columns, from 12 to 100 seconds. A long row whose first
+  value has a line break is slow too.
 
 ## The code
 
@@ -218,7 +225,7 @@ The file can't always settle this, so the rule can mislead:
 | rules/values, survey, voting, header, scoring, ranking | How many fields are right, and which reading is best |
 | rules/effects, alike/ | The shortcut for readings that a file can't tell apart, and its proof |
 | rules/columns, stretches | What's usual, and which records aren't |
-| rules/guesses, count_guesses, quote_guesses, trials, diagnosis | Which character is to blame |
+| rules/guesses, count_guesses, quote_guesses, lineup, trials, diagnosis | Which character is to blame |
 | rules/repairs, escapes, safe_fixes | Making a fix, and what each kind may change |
 | workspace, selection, inputs | The page's state |
 | views/ | What it draws |

@@ -24,12 +24,12 @@ pub var reveals = 0
 pub live selected: Size? = if @subject is :stretch(index) { index } else { none }
 
 pub live finding: Finding? = if @selected is some(index) {
-  workspace.current?.study.finding(index)
+  workspace.current?.study.finding(index, skipped: @suspect_index)
 } else {
   none
 }
 
-pub live suspect: Suspect? = @finding?.suspects.get(@suspect_index)
+pub live suspect: Suspect? = @finding?.suspects.first()
 
 pub live blame = @suspect.map(it => Blame {
   offset: it.place.offset,

@@ -1,32 +1,21 @@
 // Guesses at why a record has the wrong number of fields.
-import ./columns { Layout }
 import ./dialect { Separator }
 import ./escapes { in_quotes }
 import ./guesses { Change, Guess, Scene, replacing }
+import ./lineup { Lineup }
 
 // This is more than mending one field can take off a row's surprise.
 const hopeless_margin = 24
 
 // The columns at which a row may have slipped, since the fields before fit from the left and the
 // rest fit from the right. Trying only these keeps a file with hundreds of columns quick.
-fn slip_columns(scene: Scene, layout: Layout) -> List<Size> {
-  shared = min(scene.fields.size, scene.width)
-  var costs: List<Int> = [0]
-  for i in 0..shared {
-    from_left = layout.surprise(scene.bytes, [scene.fields[i]], first_column: i)
-    from_right = layout.surprise(
-      scene.bytes,
-      [scene.fields.last_items(shared)[i]],
-      first_column: scene.width - shared + i,
-    )
-    costs.push(costs[i] + from_left - from_right)
-  }
-
+fn slip_columns(lineup: Lineup) -> List<Size> {
+  costs = lineup.slip_surprises()
   limit = (costs.min() else 0) + hopeless_margin
   List<Size>.filled_by(costs.size, column => column).filter(column => costs[column] <= limit)
 }
 
-pub fn for_long_row(scene: Scene, layout: Layout) -> List<Guess> {
+pub fn for_long_row(scene: Scene, lineup: Lineup) -> List<Guess> {
   require 0 < scene.width < scene.fields.size
   proved require scene.is_whole()
   claim every guess in result { scene.record_has(guess.at) }
@@ -34,7 +23,7 @@ pub fn for_long_row(scene: Scene, layout: Layout) -> List<Guess> {
 
   extra = scene.fields.size - scene.width
   var guesses = List<Guess>()
-  for column in slip_columns(scene, layout) {
+  for column in slip_columns(lineup) {
     guesses.push(dropping(scene, column, extra))
     if column < scene.width and joining(scene, column, extra) is some(guess) { guesses.push(guess) }
   }
@@ -87,12 +76,12 @@ fn joining(scene: Scene, column: Size, extra: Size) -> Guess? {
   Guess { cause: :unquoted_separator, at: parts[0].end, change }
 }
 
-pub fn for_short_row(scene: Scene, layout: Layout) -> List<Guess> {
+pub fn for_short_row(scene: Scene, lineup: Lineup) -> List<Guess> {
   proved require scene.is_whole()
   claim every guess in result { scene.record_has(guess.at) }
   claim every guess in result { guess.change is :gap(_) }
 
-  slip_columns(scene, layout).map(column => {
+  slip_columns(lineup).map(column => {
     at = scene.fields.get(column)?.start else scene.last_field().end
     Guess { cause: :missing_value, at, change: :gap(column) }
   })

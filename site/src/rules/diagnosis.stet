@@ -2,17 +2,22 @@
 import ./columns { Layout }
 import ./count_guesses
 import ./guesses { Cause, Guess, Scene, removing }
+import ./lineup { Lineup, Splice }
 import ./quote_guesses { first_loose_quote }
 import ./repairs { Repair }
 import ./safe_fixes { is_safe }
 import ./scanner { Field, fill }
 import ./sheet { Place, Sheet }
 import ./stretches { Stretch, Symptom, is_fair, swallower }
-import ./trials { contenders, try_guess }
+import ./trials { Trial, contenders, try_guess }
 
-// Each guess reads the record again, so one that's larger than this gets only a first impression.
+// A guess may read the record again, so one that's larger than this gets only a first impression.
 const most_bytes_tried = 32_000
 const most_fields_tried = 1000
+
+// Hundreds of suspects may tie, each with a value for every column, so they're given a few at a
+// time.
+const suspects_at_a_time = 5
 
 // `meant` has the value that each column would hold if this is right, or none for one that has
 // none. It's empty if that can't be said. A doubtful suspect still leaves a value out of place.
@@ -24,8 +29,9 @@ pub data Suspect {
   is_doubtful: Bool = false,
 }
 
-// If there are several suspects, they explain the damage equally well.
-pub data Finding { stretch: Stretch, suspects: List<Suspect> } where not suspects.is_empty()
+// `suspects` has some of the `suspect_count` that explain the damage equally well.
+pub data Finding { stretch: Stretch, suspects: List<Suspect>, suspect_count: Size = 1 }
+  where not suspects.is_empty()
 
 spec fn is_stretch(sheet: Sheet, layout: Layout, stretch: Stretch) -> Bool {
   stretch.first <= stretch.last < sheet.records.size and is_fair(stretch, sheet, layout)
@@ -68,7 +74,8 @@ pub spec fn Suspect.has_safe_fix(self, sheet: Sheet, layout: Layout) -> Bool {
     and every at in text_end..repair.end { sheet.bytes[at] is '\r' | '\n' }
 }
 
-pub fn diagnose(sheet: Sheet, layout: Layout, stretch: Stretch) -> Finding {
+// Its suspects begin after the first `skipped`, which has to be fewer than there are.
+pub fn diagnose(sheet: Sheet, layout: Layout, stretch: Stretch, skipped: Size = 0) -> Finding {
   proved require is_stretch(sheet, layout, stretch)
   claim result.stretch == stretch
   claim every suspect in result.suspects { sheet.is_right(suspect.place) }
@@ -98,20 +105,28 @@ pub fn diagnose(sheet: Sheet, layout: Layout, stretch: Stretch) -> Finding {
     fields,
   }
 
-  var suspects = List<Suspect>()
   if part_to_try(whole, layout, stretch.symptom) is some(end) {
     scene = Scene { ..whole, bytes: sheet.bytes[..end] }
-    suspects = likeliest(sheet, layout, scene, guesses_for(sheet, layout, scene, stretch))
-  }
+    lineup = if stretch.symptom is :too_few | :too_many {
+      Lineup(scene, layout)
+    } else {
+      Lineup.unweighed(scene.width)
+    }
 
-  if suspects.is_empty() {
-    suspects.push(accuse(sheet, first_impression(whole, layout, stretch.symptom)))
-    prove if stretch.symptom is :blank { has_only_breaks(sheet, stretch.first, stretch.last) } by {
-      blank_lines_are_breaks(sheet, stretch.first, stretch.last)
+    tied = likeliest(scene, layout, lineup, guesses_for(sheet, layout, scene, lineup, stretch))
+    if not tied.is_empty() {
+      suspects =
+        tied[skipped..].first_items(suspects_at_a_time).map(it => describe(sheet, lineup, it))
+      return Finding { stretch, suspects, suspect_count: tied.size }
     }
   }
 
-  Finding { stretch, suspects }
+  suspect = accuse(sheet, first_impression(whole, layout, stretch.symptom))
+  prove if stretch.symptom is :blank { has_only_breaks(sheet, stretch.first, stretch.last) } by {
+    blank_lines_are_breaks(sheet, stretch.first, stretch.last)
+  }
+
+  Finding { stretch, suspects: [suspect] }
 }
 
 // How far into the file the guesses are tried, or none if they shouldn't be.
@@ -153,31 +168,39 @@ fn accuse(sheet: Sheet, guess: Guess) -> Suspect {
   Suspect { cause: guess.cause, place: sheet.place(guess.at), repair }
 }
 
-// The guesses that cost least. Of those that come to the same values, only the first is kept.
-fn likeliest(sheet: Sheet, layout: Layout, scene: Scene, guesses: [Guess]) -> List<Suspect> {
-  claim every suspect in result { sheet.is_right(suspect.place) }
-  claim every suspect in result {
-    any guess in guesses { suspect.comes_from(guess) }
-  }
+fn describe(sheet: Sheet, lineup: Lineup, trial: Trial) -> Suspect {
+  claim sheet.is_right(result.place) and result.comes_from(trial.guess)
 
-  trials = contenders(scene, layout, guesses.filter_map(guess => try_guess(scene, layout, guess)))
-  least = trials.map(trial => trial.cost).min()
-  var suspects = List<Suspect>()
-  for trial in trials {
-    if trial.cost != least { continue }
-    meant = trial.values(scene)
-    if suspects.any(suspect => suspect.meant == meant) { continue }
-    suspects.push(Suspect {
-      ..accuse(sheet, trial.guess),
-      meant,
-      is_doubtful: trial.has_misfits(layout),
-    })
+  Suspect {
+    ..accuse(sheet, trial.guess),
+    meant: lineup.values_with(trial.splice),
+    is_doubtful: trial.has_misfits(),
   }
-
-  suspects
 }
 
-fn guesses_for(sheet: Sheet, layout: Layout, scene: Scene, stretch: Stretch) -> List<Guess> {
+// The guesses that cost least. Of those that come to the same values, only the first is kept.
+fn likeliest(scene: Scene, layout: Layout, lineup: Lineup, guesses: [Guess]) -> List<Trial> {
+  claim every trial in result { guesses.has(trial.guess) }
+
+  trials = contenders(scene, layout, guesses.filter_map(it => try_guess(scene, layout, lineup, it)))
+  least = trials.map(trial => trial.cost).min()
+  var tied = List<Trial>(), seen = Set<Splice>()
+  for trial in trials {
+    if trial.cost != least or seen.has(trial.splice) { continue }
+    seen.add(trial.splice)
+    tied.push(trial)
+  }
+
+  tied
+}
+
+fn guesses_for(
+  sheet: Sheet,
+  layout: Layout,
+  scene: Scene,
+  lineup: Lineup,
+  stretch: Stretch,
+) -> List<Guess> {
   proved require is_stretch(sheet, layout, stretch) and is_scene_of(scene, sheet, stretch)
   proved require match stretch.symptom {
     :broken_quote | :swallowed_rows => true
@@ -202,8 +225,8 @@ fn guesses_for(sheet: Sheet, layout: Layout, scene: Scene, stretch: Stretch) -> 
         List.filled_by(stretch.last - stretch.first, i => sheet.fields(stretch.first + 1 + i)[0])
       quote_guesses.for_split_row(scene, rest)
     }
-    :too_many => quote_guesses.for_loose_quote(scene) + count_guesses.for_long_row(scene, layout)
-    :too_few if plain_shortfall(scene) is none => count_guesses.for_short_row(scene, layout)
+    :too_many => quote_guesses.for_loose_quote(scene) + count_guesses.for_long_row(scene, lineup)
+    :too_few if plain_shortfall(scene) is none => count_guesses.for_short_row(scene, lineup)
     :too_few | :shifted | :repeated_header | :blank => []
   }
 }

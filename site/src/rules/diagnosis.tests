@@ -4,10 +4,20 @@ import ./scoring { weigh }
 import ./stretches { find_stretches, orders_with }
 import ./values { value_of }
 
+pub fn all_suspects(sheet: Sheet, layout: Layout, stretch: Stretch) -> List<Suspect> {
+  count = diagnose(sheet, layout, stretch).suspect_count
+  var suspects = List<Suspect>()
+  while suspects.size < count {
+    suspects.append(diagnose(sheet, layout, stretch, skipped: suspects.size).suspects)
+  }
+
+  suspects
+}
+
 fn suspects_in(text: Str, style: Style = :double, width: Size = 4) -> List<Suspect> {
   sheet = Sheet(text.bytes.list(), Dialect { style })
   layout = Layout(text, sheet.dialect, width, width)
-  diagnose(sheet, layout, find_stretches(sheet, layout)[0]).suspects
+  all_suspects(sheet, layout, find_stretches(sheet, layout)[0])
 }
 
 // Each suspect's cause, the rows with ‸ before the character to blame, and the rows as repaired.
@@ -206,7 +216,7 @@ fn check_every_finding(bytes: [u8], dialect: Dialect) {
   layout = Layout(bytes, dialect, weighing.evidence.width, weighing.commonest.width)
   separator = dialect.separator.byte
   for stretch in find_stretches(sheet, layout) {
-    for suspect in diagnose(sheet, layout, stretch).suspects {
+    for suspect in all_suspects(sheet, layout, stretch) {
       expect stretch.has(suspect.place.record - 1)
       repaired = suspect.repair?.apply(bytes) else continue
       expect stretch.symptom != :too_few and repaired != bytes

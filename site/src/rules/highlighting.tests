@@ -1,4 +1,5 @@
 import ./analysis { analyze }
+import ./diagnosis { all_suspects }
 import ./dialect { Dialect, Style }
 import ./scanner
 
@@ -33,8 +34,8 @@ test "every suspect is on one of the file's lines, and is marked there" (
 ) {
   text = "id,name,paid\n1,Al,2\n3," + marks.map(mark => "{mark.text}").join("") + each("", "\\\n")
   study = analyze(text, Dialect { style }).study
-  for index in 0..study.stretches.size {
-    for suspect in study.finding(index).suspects {
+  for stretch in study.stretches {
+    for suspect in all_suspects(study.sheet, study.layout, stretch) {
       place = suspect.place
       expect place.line <= study.sheet.line_count()
       pieces = highlight(study.sheet, place.line - 1, Blame { offset: place.offset, is_gap }, 40)

@@ -254,7 +254,7 @@ fn may_be_prose(line: [u8], dialect: Dialect, pair: [Field]) -> Bool {
     or line[pair[1].start] == ' '
 }
 
-fn is_whole_row(line: [u8], dialect: Dialect, layout: Layout) -> Bool {
+pub fn is_whole_row(line: [u8], dialect: Dialect, layout: Layout) -> Bool {
   line.count(byte => byte == dialect.separator.byte) + 1 >= layout.width()
 }
 

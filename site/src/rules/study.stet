@@ -90,8 +90,9 @@ proof fn every_byte_is_in_a_record(sheet: Sheet, last: Size) {
   if last > 0 { every_byte_is_in_a_record(sheet, last - 1) }
 }
 
-// A file may have thousands of stretches, so each is diagnosed only when it's wanted.
-pub fn Study.finding(self, index: Size) -> Finding {
+// A file may have thousands of stretches, so each is diagnosed only when it's wanted. Its suspects
+// begin after the first `skipped`.
+pub fn Study.finding(self, index: Size, skipped: Size = 0) -> Finding {
   claim every suspect in result.suspects { @sheet.is_right(suspect.place) }
   claim result.stretch == @stretches[index]
   claim every suspect in result.suspects { result.stretch.has(suspect.place.record - 1) }
@@ -113,7 +114,7 @@ pub fn Study.finding(self, index: Size) -> Finding {
     every suspect in result.suspects { suspect.repair is none }
   }
 
-  diagnose(@sheet, @layout, @stretches[index])
+  diagnose(@sheet, @layout, @stretches[index], skipped: skipped)
 }
 
 pub spec fn Study.first_goes_wrong_in(self, index: Int) -> Bool {

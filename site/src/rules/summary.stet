@@ -108,8 +108,8 @@ fn cause_of(study: Study, finding: Finding) -> Text {
 
 fn likely_cause(study: Study, finding: Finding) -> Text {
   var text = "Likely cause: {cause_of(study, finding)}."
-  if finding.suspects.size > 1 {
-    text.add(" That's one of {finding.suspects.size} suspects that tie.")
+  if finding.suspect_count > 1 {
+    text.add(" That's one of {finding.suspect_count} suspects that tie.")
   }
 
   text
@@ -124,13 +124,24 @@ pub fn report(name: Str, analysis: Analysis) -> Text {
   for rival in analysis.rivals { text.add("Tied with: {rival.dialect.label()}\n") }
 
   for index, stretch in study.stretches.first_items(most_reported) {
-    suspects = study.finding(index).suspects
-    blames = suspects.map(it => "{title(it.cause, dialect.separator.noun)} at {locate(it.place)}.")
-    entry = "{blames.join(" Or: ")} {consequence(study, stretch, suspects[0].place)}"
+    finding = study.finding(index)
+    entry = "{blames(study, finding)} {consequence(study, stretch, finding.suspects[0].place)}"
     text.add("\n{index + 1}. {entry.trim()}")
   }
 
   unlisted = study.stretches.size - most_reported
   if unlisted > 0 { text.add("\n…and {unlisted.with_commas()} more.") }
+  text
+}
+
+fn blames(study: Study, finding: Finding) -> Text {
+  separator = study.sheet.dialect.separator.noun
+  var text =
+    finding.suspects.map(it => "{title(it.cause, separator)} at {locate(it.place)}.").join(" Or: ")
+  others = finding.suspect_count - finding.suspects.size
+  if others > 0 {
+    text.add(" And {others.with_noun("more ties", "more tie")}.")
+  }
+
   text
 }

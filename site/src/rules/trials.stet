@@ -1,78 +1,110 @@
-// Tries a guess on a damaged record, by reading the record again as the guess would have it.
+// Tries a guess on a damaged record, by reading what it changes as the guess would have it.
 import ./columns { Layout }
-import ./guesses { Guess, Scene }
+import ./guesses { Cause, Guess, Scene }
+import ./lineup { Fit, Lineup, Splice, fit_of }
 import ./repairs { Repair }
 import ./scanner { Field, read_fields }
 import ./stretches { swallower }
-import ./values { content, value_of }
+import ./values { value_of }
 
 // What it counts against a repair to leave a loose quote, or a broken record after the mended one.
 const loose_quote_cost = 4
 const leftover_cost = 5
 
-// `cells` has a field of `bytes` for each column, or none where the guess leaves a gap. The lower
-// the cost, the likelier the guess.
+// The lower the cost, the likelier the guess. Trials that come to the same values have the same
+// `splice`.
 pub type Trial {
   pub readonly guess: Guess,
   pub readonly cost: Int,
-  bytes: List<u8>,
-  cells: List<Field?>,
+  pub readonly splice: Splice,
+  fit: Fit,
+}
+
+// The `fields` of `bytes` that a guess puts from `column` on, after a `gap` of so many columns.
+data Patch {
+  column: Size,
+  gap: Size = 0,
+  bytes: List<u8> = [],
+  fields: List<Field> = [],
+  penalty: Int = 0,
 }
 
 // Returns none if the guess doesn't give a well-formed row of the right width.
-pub fn try_guess(scene: Scene, layout: Layout, guess: Guess) -> Trial? {
+pub fn try_guess(scene: Scene, layout: Layout, lineup: Lineup, guess: Guess) -> Trial? {
   claim if result is some(trial) { trial.guess == guess }
 
-  start = scene.start()
-  bytes = match guess.change {
-    :repair(it) => Repair { start: it.start - start, end: it.end - start, text: it.text }.apply(
-      scene.bytes[start..]
-    )
-    else => scene.bytes[start..].list()
+  patch = match guess.change {
+    :gap(column) => Patch { column, gap: scene.width - scene.fields.size }
+    :surplus(column) => Patch { column }
+    :joined(column) => joined_at(scene, column)
+    :repair(repair) => try read_again(scene, layout, lineup, guess.cause, repair)
+    :unknown => return none
   }
 
+  values = patch.fields.map(field => value_of(patch.bytes[field.start..field.end], scene.dialect))
+  splice = Splice { column: patch.column, gap: patch.gap, values }
+  var fit = lineup.fit_around(splice)
+  for i, field in patch.fields {
+    fit = fit.plus(fit_of(layout, patch.bytes, field, patch.column + i))
+  }
+
+  cost = guess.cause.handicap + patch.penalty + fit.surprise
+  Trial { guess, cost, splice: lineup.simplest(splice), fit }
+}
+
+fn joined_at(scene: Scene, column: Size) -> Patch {
+  last = scene.fields[column + scene.fields.size - scene.width]
+  bytes = scene.bytes[scene.fields[column].start..last.end]
+  Patch {
+    column,
+    bytes,
+    fields: [Field { start: 0, end: bytes.size, next: bytes.size, quoting: :bare, is_last: true }],
+  }
+}
+
+// Reads the record as it's repaired, or just the fields that the repair touches if that will do.
+fn read_again(
+  scene: Scene,
+  layout: Layout,
+  lineup: Lineup,
+  cause: Cause,
+  repair: Repair,
+) -> Patch? {
+  is_local = lineup.is_local(cause)
+  column = if is_local { scene.fields.partition_point(it => it.end < repair.start) } else { 0 }
+  rest = scene.fields[column..]
+  replaced = if is_local {
+    rest[..rest.partition_point(it => it.start <= repair.end)]
+  } else {
+    rest
+  }
+
+  (start, last) = (replaced[0].start, replaced[replaced.size - 1])
+  end = if last.is_last { scene.bytes.size } else { last.end }
+  bytes = Repair { start: repair.start - start, end: repair.end - start, text: repair.text }.apply(
+    scene.bytes[start..end]
+  )
+
   fields = read_fields(bytes, scene.dialect, 0)
-  cells = line_up(fields, guess, scene.width)
-  if cells.size != scene.width or fields.any(field => field.is_misquoted()) { return none }
+  count = scene.fields.size - replaced.size + fields.size
+  if count != scene.width or fields.any(field => field.is_misquoted()) { return none }
 
   // One row is too few to mark a field for, but a quote that's added mustn't enclose even one.
-  fewest_pairs = if guess.cause is :unclosed_quote { 1 } else { 2 }
+  fewest_pairs = if cause is :unclosed_quote { 1 } else { 2 }
   if swallower(bytes, scene.dialect, layout, fields, fewest_pairs: fewest_pairs) is not none {
     return none
   }
 
-  var cost =
-    guess.cause.handicap + fields.count(field => field.quoting is :loose(_)) * loose_quote_cost
-  for column, cell in cells {
-    cost += match cell {
-      some(field) => layout.surprise(bytes, [field], first_column: column)
-      none => layout.columns[column].surprise_if_absent()
-    }
-  }
-
+  var penalty = (loose_quotes(fields) - loose_quotes(replaced)) * loose_quote_cost
   next = fields[fields.size - 1].next
   if next < bytes.size and read_fields(bytes, scene.dialect, next).size != scene.width {
-    cost += leftover_cost
+    penalty += leftover_cost
   }
 
-  Trial { guess, cost, bytes, cells }
+  Patch { column, bytes, fields, penalty }
 }
 
-fn line_up(fields: [Field], guess: Guess, width: Size) -> List<Field?> {
-  var cells = fields.map(field => some(field))
-  match guess.change {
-    :gap(column) => for _ in fields.size..width { cells.insert(column, none) }
-    :surplus(column) => cells.remove_range(column, column + fields.size - width)
-    :joined(column) => {
-      last = column + fields.size - width
-      cells[last] = Field { ..fields[last], start: fields[column].start }
-      cells.remove_range(column, last)
-    }
-    :repair(_) | :unknown => {}
-  }
-
-  cells
-}
+fn loose_quotes(fields: [Field]) -> Int { fields.count(field => field.quoting is :loose(_)) }
 
 // The trials that are left to compete on cost. Half of "Portland, OR" can look more usual than the
 // whole, so keeping such a value beats dropping a piece, whatever they cost. It also beats blaming
@@ -80,11 +112,11 @@ fn line_up(fields: [Field], guess: Guess, width: Size) -> List<Field?> {
 pub fn contenders(scene: Scene, layout: Layout, take trials: List<Trial>) -> List<Trial> {
   claim every trial in result { trials.has(trial) }
 
-  if trials.any(trial => trial.keeps_a_phrase(scene, layout)) {
+  if trials.any(trial => trial.keeps_a_phrase(scene)) and not layout.is_usually_indented() {
     trials.retain(trial => match trial.guess.cause {
       :extra_value => false
       :unquoted_separator | :extra_separator =>
-        trial.keeps_a_phrase(scene, layout) or not trial.has_misfits(layout)
+        trial.keeps_a_phrase(scene) or not trial.has_misfits()
       else => true
     })
   }
@@ -93,32 +125,11 @@ pub fn contenders(scene: Scene, layout: Layout, take trials: List<Trial>) -> Lis
 }
 
 // Whether this joins pieces that a space shows to be one value, and leaves every type fitting.
-fn Trial.keeps_a_phrase(self, scene: Scene, layout: Layout) -> Bool {
-  if @guess.cause is not :unquoted_separator or layout.is_usually_indented() { return false }
+fn Trial.keeps_a_phrase(self, scene: Scene) -> Bool {
+  if @guess.cause is not :unquoted_separator or @fit.wrong_types > 0 { return false }
 
-  extra = scene.fields.size - scene.width
-  later_pieces = scene.fields.filter(field => field.start > @guess.at).first_items(extra)
-  if later_pieces.any(field => scene.bytes[field.start] != ' ') { return false }
-
-  for column, cell in @cells {
-    if cell is some(field) and not layout.columns[column].fits_type(content(@bytes, field)) {
-      return false
-    }
-  }
-
-  true
+  later = scene.fields[scene.fields.partition_point(field => field.start <= @guess.at)..]
+  later.first_items(scene.fields.size - scene.width).all(field => scene.bytes[field.start] == ' ')
 }
 
-pub fn Trial.values(self, scene: Scene) -> List<Text?> {
-  @cells.map(cell => cell.map(field => value_of(@bytes[field.start..field.end], scene.dialect)))
-}
-
-pub fn Trial.has_misfits(self, layout: Layout) -> Bool {
-  for column, cell in @cells {
-    if cell is some(field) and layout.columns[column].rejects(content(@bytes, field)) {
-      return true
-    }
-  }
-
-  false
-}
+pub fn Trial.has_misfits(self) -> Bool { @fit.misfits > 0 }

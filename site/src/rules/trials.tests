@@ -1,10 +1,11 @@
 // Finds a miscounted row's suspects the slow way, by reading the whole row again for each guess.
 import ./count_guesses { for_long_row, for_short_row, other_separator }
-import ./diagnosis { diagnose }
+import ./diagnosis { all_suspects }
 import ./dialect { Dialect, Style }
 import ./quote_guesses { for_loose_quote }
 import ./sheet { Sheet }
 import ./stretches { find_stretches }
+import ./values { content }
 
 data Outcome {
   guess: Guess,
@@ -66,10 +67,11 @@ fn Outcome.is_phrase(self, scene: Scene, layout: Layout) -> Bool {
 }
 
 fn best_outcomes(scene: Scene, layout: Layout) -> List<Outcome> {
+  lineup = Lineup(scene, layout)
   guesses = if scene.fields.size > scene.width {
-    for_loose_quote(scene) + for_long_row(scene, layout)
+    for_loose_quote(scene) + for_long_row(scene, lineup)
   } else {
-    for_short_row(scene, layout)
+    for_short_row(scene, lineup)
   }
 
   var outcomes = guesses.filter_map(guess => outcome_of(scene, layout, guess))
@@ -139,7 +141,7 @@ test "a short or a long row has the suspects that reading it all again for each 
       or (stretch.symptom is :too_few and fields.size > 1 and other_separator(scene) is none)
     if not is_weighed { continue }
 
-    suspects = diagnose(sheet, layout, stretch).suspects
+    suspects = all_suspects(sheet, layout, stretch)
     expect suspects.map(it => (it.cause, it.place.offset, it.meant, it.is_doubtful))
       == best_outcomes(scene, layout)
         .map(it => (it.guess.cause, it.guess.at, it.meant, it.has_misfits))

@@ -26,7 +26,7 @@ pub view Diagnosis(study: Study, finding: Finding, suspect: Suspect) {
       </div>
       <Stepper count={study.stretches.size}/>
     </header>
-    if finding.suspects.size > 1 { <Suspects count={finding.suspects.size}/> }
+    if finding.suspect_count > 1 { <Suspects count={finding.suspect_count}/> }
     <div class="excerpt">
       <Pieces pieces={highlight(study.sheet, place.line - 1, selection.blame, excerpt_bytes)}/>
     </div>

@@ -1,5 +1,5 @@
 import test_tabs { css }
-import ../helpers { open_example, open_file, open_page }
+import ../helpers { drop_file, open_example, open_file, open_page }
 
 with test_tabs
 
@@ -26,6 +26,25 @@ test "suspects that tie can each be seen" {
   expect tab.is_visible("Suspect 1 of 3 that fit equally well")
   tab.click("Next suspect")
   expect tab.texts(css(".place")) == ["record 4, line 4, character 5"]
+}
+
+test "so can more than five, of which the report gives just the first five" {
+  tab = open_file("a,b,c,d,e,f\n1,1,1,1,1,1\n1,1,1,1,1\n")
+  expect tab.has_text(css(".verdict"), "That's one of 6 suspects that tie.")
+  for number, character in [1, 3, 5, 7, 9, 10, 1] {
+    expect tab.is_visible("Suspect {number % 6 + 1} of 6 that fit equally well")
+    expect tab.texts(css(".place")) == ["record 3, line 3, character {character}"]
+    expect tab.texts(css(".meant")).find("no field") == number % 6
+    tab.click("Next suspect")
+  }
+
+  tab.click("Findings")
+  expect tab.texts(css(".entry .badge")) == ["6 suspects"]
+  tab.click("Copy report")
+  expect tab.copied()?.contains("character 9. And 1 more ties. The record has 5") == true
+
+  drop_file(tab, "next.csv", "a,b\n1,2\n3,,4\n")
+  expect tab.texts(css(".place")) == ["record 3, line 3, character 2"]
 }
 
 test "a stray quote shows the columns that it swallowed" {

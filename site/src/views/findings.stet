@@ -56,8 +56,8 @@ view Entry(study: Study, index: Size) {
       <small class="muted">{wording.locate(suspect.place)}</small>
     </span>
     (first, last) = study.lines_of(finding.stretch)
-    if finding.suspects.size > 1 {
-      <span class="badge hue-2">"{finding.suspects.size} suspects"</span>
+    if finding.suspect_count > 1 {
+      <span class="badge hue-2">"{finding.suspect_count} suspects"</span>
     }
     if last > first {
       <span class="badge">"{(last - first + 1).with_commas()} lines"</span>
