@@ -181,7 +181,8 @@ The file can't always settle this, so the rule can mislead:
   Each share is rounded down to a hundredth of a percent, and a tie is judged on the score as it's shown. A
   reading with one column scores 0. Of tied readings, the page begins with the one that has fewer rows
   against it, and then the more usual. But one that finds a header above a single column is first, and one
-  that leaves most rows in one piece, with another separator or a broken quote, is last.
+  that leaves most rows in one piece, with another separator or a broken quote, is last. So is one that ignores
+  double quotes and has no sound row.
 - Where a row agrees with the header, the rows with the commonest count are scored in place of the sound
   ones if they do better, since they still show the separator. Where the header has the right count,
   the score isn't rounded down to 0.

@@ -103,12 +103,14 @@ fn weigh_all(bytes: [u8]) -> List<Reading> {
 }
 
 // Fewer stray rows come first. But if the rows are in one piece, only a header shows the separator,
-// and if they still have another in them, this one has just failed to split them.
+// and if they still have another in them, this one has just failed to split them. Nor is anything
+// won by splitting them all at separators inside quotes that are ignored.
 fn tie_order(reading: Reading) -> (Bool, Bool, Int) {
   weighing = reading.weighing
   splits_only_header = weighing.evidence.width == 1 and weighing.header is not none
   fails_to_split = weighing.evidence.width == 1 and not weighing.splits_cleanly
-  (not splits_only_header, fails_to_split, weighing.stray_rows())
+  ignores_quotes = weighing.evidence.sound_rows == 0 and reading.dialect.style.quote != '"'
+  (not splits_only_header, fails_to_split or ignores_quotes, weighing.stray_rows())
 }
 
 // If rows go wrong in several ways, something like a decimal comma can split them more evenly than

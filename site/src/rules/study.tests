@@ -297,3 +297,10 @@ test "in two text columns, a later line that's like one row doesn't cost a long 
   suspect = analyze(text, Dialect {}).study.finding(0).suspects[0]
   expect suspect.repair?.apply(text).utf8_lossy() == text.replace(",,", ",")
 }
+
+test "a one-column file whose every row has broken quotes opens with them, and its header has no finding" {
+  row = each(`"{"a":1,"b":2}"`, `"12" pipe, long"`)
+  found = analyze("data\n" + "{row}\n".repeat(each(1, 4)), none)
+  expect found.reading.dialect == Dialect {}
+  expect found.study.layout.width() == 1 and found.study.stretch_of(0) is none
+}
