@@ -14,9 +14,6 @@ It's written in Stet, whose pages are experimental. It has been tried only in Ch
 
 ## Open questions
 
-Should "Remove this header" be offered where every column is text? If such a file has no header, its first
-row is taken for one, and the fix deletes a later row that has the same values.
-
 Should there be a fix that turns `\"` into `""`, in a reading that escapes by doubling? The backslash may be
 the end of a path, so "Escape the value's quotes" keeps it. If it was really an escape, it's left in the value.
 
@@ -205,6 +202,8 @@ The file can't always settle this, so the rule can mislead:
 - If a row's extra separator is followed by a space, as in `Portland, OR`, keeping the pieces as one value
   beats dropping one, so long as every value then fits its column's type. That doesn't apply if a space
   follows most separators in the sound rows. It's still a guess, since the piece may really be a stray.
+- "Remove this header" is offered even where every column is text or always empty. The diagnosis then warns that
+  if the file has no header, this is a duplicate row, and the fix would delete it.
 - A short row, or a value that has no column, gets no fix. Nor does a separator in a value, if the reading
   has no quotes. Fixes are made one at a time, since each is a guess.
 - A file may be UTF-8, Windows-1252, or UTF-16 with a byte order mark. It may have up to 50 MB and 2,000,000

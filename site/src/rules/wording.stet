@@ -92,6 +92,13 @@ pub fn header_dispute(study: Study) -> Text? {
     + "so either the header or the rows could be at fault."
 }
 
+// What to say of a repeated header, if no column's type tells the first record from a row.
+pub fn duplicate_warning(study: Study, cause: Cause) -> Str? {
+  if cause is not :repeated_header { return none }
+  if study.layout.columns.any(column => column.kind is not :text | :empty) { return none }
+  "If the file has no header, this is a duplicate row, and the fix would delete it."
+}
+
 // What the damage does to the file's records, from the character that's blamed on.
 pub fn consequence(study: Study, stretch: Stretch, blame: Place) -> Text {
   records = stretch.last - stretch.first + 1

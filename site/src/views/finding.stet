@@ -37,6 +37,9 @@ pub view Diagnosis(study: Study, finding: Finding, suspect: Suspect) {
     if study.has_header_in(finding.stretch) and wording.header_dispute(study) is some(dispute) {
       <p class="alert warning">{dispute}</p>
     }
+    if wording.duplicate_warning(study, suspect.cause) is some(warning) {
+      <p class="alert warning">{warning}</p>
+    }
     if suspect.is_doubtful {
       <p class="alert warning">
         "That still leaves a value out of place, so there may be a second mistake."

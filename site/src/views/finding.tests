@@ -90,3 +90,21 @@ test "a row that's cut off in its last quoted value has no fix, and isn't called
   expect tab.has_text(css(".diagnosis"), "The file may have been cut off.")
   expect tab.count(css(".fix")) == 0 and not tab.screen().lower_ascii().contains("short")
 }
+
+test "a repeated header is said to be perhaps a duplicate row, just where every column is text" {
+  warning = "If the file has no header, this is a duplicate row, and the fix would delete it."
+  tab = open_file("Ann,Leeds\nBo,York\nAnn,Leeds\n")
+  words = css(".diagnosis h3, .place, .diagnosis .alert, .fix")
+  expect tab.texts(words)
+    == ["Repeated header", "record 3, line 3, character 1", warning, "Remove this header"]
+
+  drop_file(tab, "unused.csv", "Ann,Leeds,\nBo,York,\nAnn,Leeds,\n")
+  expect tab.is_visible(warning)
+
+  drop_file(tab, "stock.csv", "name,qty\nBo,1\nCy,2\nname,qty\nDi,3\n")
+  expect tab.texts(words)
+    == ["Repeated header", "record 4, line 4, character 1", "Remove this header"]
+
+  drop_file(tab, "gap.csv", "Ann,Leeds\n\nBo,York\n")
+  expect tab.texts(words) == ["Blank line", "record 2, line 2, character 1", "Close the gap"]
+}
