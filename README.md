@@ -12,14 +12,6 @@ It's written in Stet, whose pages are experimental. It has been tried only in Ch
     stet release                     # writes the site to site/dist
     stet build && SITE=site/tmp/site slow/tall_files.py   # 2,000,000 lines
 
-## Open questions
-
-Should there be a fix that turns `\"` into `""`, in a reading that escapes by doubling? The backslash may be
-the end of a path, so "Escape the value's quotes" keeps it. If it was really an escape, it's left in the value.
-
-Is a line break a value's text? "Join the lines" puts a space in its place. It's offered where the break is
-at the edge of a field, or the reading has no quotes.
-
 ## Using it
 
 Drop a file on the page, choose one, paste some text, or try one of the six examples.
@@ -84,7 +76,8 @@ or that's below a title with a broken quote.
 
 **A sound header on the first line is never called short or long if every row below has broken quotes.** This is
 proved in every reading, for a first record of two or more fields, as is that its count is the chosen one. That
-the file opens in the reading which finds those quotes broken is only tested.
+the file opens in the reading which finds those quotes broken is only tested. It may not, if the values have line
+breaks or another separator.
 
 **A record is marked only for a flaw that it has.** It's proved that one which is called short, long or blank,
 or is said to have a broken or a loose quote, is so as the scanner reads it. After the first record, a broken
@@ -204,6 +197,10 @@ The file can't always settle this, so the rule can mislead:
   follows most separators in the sound rows. It's still a guess, since the piece may really be a stray.
 - "Remove this header" is offered even where every column is text or always empty. The diagnosis then warns that
   if the file has no header, this is a duplicate row, and the fix would delete it.
+- No fix turns `\"` into `""`. In a reading that escapes by doubling, the backslash may be the end of a path, so
+  "Escape the value's quotes" keeps it.
+- "Join the lines" puts a space in place of a line break, which isn't then a value's text. It's offered where the
+  break is at the edge of a field, or the reading has no quotes.
 - A short row, or a value that has no column, gets no fix. Nor does a separator in a value, if the reading
   has no quotes. Fixes are made one at a time, since each is a guess.
 - A file may be UTF-8, Windows-1252, or UTF-16 with a byte order mark. It may have up to 50 MB and 2,000,000
