@@ -33,7 +33,13 @@ pub fn compare(study: Study, record: [Field], suspect: Suspect) -> List<Cell> {
     })
 
     meant: Text? = suspect.meant.get(position) else none
-    is_wrong = if suspect.meant.is_empty() { misfits.has(position) } else { found != meant }
+    is_cut = suspect.cause is :cut_off and record.get(position)?.quoting == :unclosed
+    is_wrong = if suspect.meant.is_empty() {
+      is_cut or misfits.has(position)
+    } else {
+      found != meant
+    }
+
     Cell { position, is_displaced: is_wrong or name is none or found is none, name, found, meant }
   })
 }

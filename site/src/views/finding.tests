@@ -91,6 +91,11 @@ test "a row that's cut off in its last quoted value has no fix, and isn't called
   expect tab.count(css(".fix")) == 0 and not tab.screen().lower_ascii().contains("short")
 }
 
+test "the column whose value is cut off is affected, even if what's left fits it" {
+  tab = open_file("id,name,note\n1,Ann,\"call, then ring\"\n2,Bo,\"gi")
+  expect tab.texts(css(".tally, .displaced")) == ["1 of 3 columns affected", "note"]
+}
+
 test "a repeated header is said to be perhaps a duplicate row, just where every column is text" {
   warning = "If the file has no header, this is a duplicate row, and the fix would delete it."
   tab = open_file("Ann,Leeds\nBo,York\nAnn,Leeds\n")
