@@ -209,10 +209,9 @@ The file can't always settle this, so the rule can mislead:
 - The text shows up to 2,000 bytes of a line. A record of over 1,000 fields or 32 KB is located, but no
   guesses are tried on it, except near the start of a runaway quote. Such a field's end is looked for at the
   next 12 separators and line breaks, and then after each quote, up to the end of the line where it closes.
-- The report on 200 short rows of 990 columns took under a second here. Two kinds of wide row are slower, since each
-  guess rewrites much of the row. With 200 rows that each have a broken quote among 990 quoted values it took 6
-  seconds, and with 200 that are twice as long as their 500 columns, from 12 to 100 seconds. A long row whose first
-  value has a line break is slow too.
+- The report on 200 short rows of 990 columns took under a second here. Wide rows are slower where each guess
+  reads much of the row again: 6 seconds for 200 that have a broken quote among 990 quoted values, and from 12 to
+  100 for 200 that are twice as long as their 500 columns. So is a long row whose first value has a line break.
 
 ## The code
 

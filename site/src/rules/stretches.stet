@@ -174,7 +174,10 @@ fn end_of_fallout(sheet: Sheet, layout: Layout, first: Size) -> Size {
   claim every index in first + 1..=result { sheet.records[index].field_count != layout.width() }
 
   for index in first + 1..min(first + most_pieces, sheet.records.size) {
-    if sheet.records[index].field_count == layout.width() { break }
+    // A long record with broken quotes is another damaged row, and not a piece of this one.
+    record = sheet.records[index]
+    if record.field_count == layout.width() { break }
+    if record.field_count > layout.width() and record.quotes is :broken { break }
     if sheet.fields(index).any(field => is_orphan(sheet, field)) {
       return if sheet.is_cut_in_quote(index) { index - 1 } else { index }
     }

@@ -304,3 +304,13 @@ test "a one-column file whose every row has broken quotes opens with them, and i
   expect found.reading.dialect == Dialect {}
   expect found.study.layout.width() == 1 and found.study.stretch_of(0) is none
 }
+
+test "each row of unescaped JSON is a finding of its own, even if it ends like a value's last line" {
+  row = `1,"{"a": 1, "b": 2}"`
+  expect outline("id,data\n" + "{row}\n".repeat(3)) == [
+    "2 columns",
+    "unescaped_quote 2-2 2:5",
+    "unescaped_quote 3-3 3:5",
+    "unescaped_quote 4-4 4:5",
+  ]
+}
