@@ -20,8 +20,10 @@ Drop a file on the page, choose one, paste some text, or try one of the six exam
   Select a red or amber stretch in either.
 - **Diagnosis** shows the character that's likely to blame, and the record's columns as they're read
   and as they were likely meant. Where there's a fix, you can make it, undo it and download the result.
-- **Findings** lists every stretch, and copies a report of the first 200. Where more than five suspects tie, the
-  report gives the first five and how many more there are. Diagnosis steps through them all.
+- **Findings** begins with the damaged rows in groups, each of which can be stepped through or fixed at once.
+  It offers the sound rows and the rejects as two downloads. Then it lists every stretch, and copies a report of
+  all the groups and the first 200 stretches. Where more than five suspects tie, the report gives the first five
+  and how many more there are. Diagnosis steps through them all.
 - **Readings** ranks 24 ways to read the file: comma, semicolon, tab or pipe, with double, single or
   no quotes, and with or without backslash escapes. Choose one to see the file as it does.
 - **Trace a row** takes the number from an importer's error, and leads back to the damage.
@@ -123,6 +125,45 @@ is tested against reading it all. One script gives the built page a 50 MB file, 
 numbers with those of Python's csv module. Another gives it 200 such rows of 990 columns, and allows Findings and
 the report five seconds each.
 
+## Groups, and setting rows aside
+
+Three rules always hold:
+
+- Fixing a group changes each ready row just as its own fix would, and every other record keeps its bytes and
+  its values.
+- One Undo gives back the exact file from before a group's fix.
+- Every record is in just one of the two downloads, with its text unchanged.
+
+**A row** is one record of a run that has the same flaw, or all the pieces of a split row or of one broken quote's
+damage. Each is diagnosed on its own, and grouped by its first suspect's cause and the column that the fix mends.
+It has no column if its suspects tie, it has no fix, or the fix removes an empty field, a blank line or a header.
+"Join the lines" mends the column where the break is. The largest group is first, and equal ones are in file
+order. A group's record and line are where its first row starts, which may be above the character that's blamed.
+
+**A row is ready** unless one of these holds it back. The group counts it under the first that applies.
+
+1. It has a quote that swallows lines.
+2. Its suspects tie. A short row is counted under the next instead, since none of its suspects has a fix.
+3. It has no fix.
+4. It may have a second mistake.
+5. It may be a duplicate row.
+6. Its fix neither removes it nor leaves one record with the right count and sound quotes.
+7. Its fix would put an LF just after the lone CR that ends the record above, and so make one line break of two.
+   The ticket doesn't list this, but the first rule needs it. It takes a file with mixed line breaks.
+
+"Fix N rows" shows up to five rows before and after, and changes nothing until it's confirmed. Every row is judged
+on the file as it was before that step, which counts as one fix. The groups are worked out again after each fix,
+Undo or change of reading, once the verdict is shown. The report and the two downloads wait for them.
+
+**Sound rows** has every record that's in no finding, byte for byte. **Rejects** has the rest, under
+`record,line,cause,text`, with commas, doubled double quotes and LF. Both are in the file's own encoding. The page
+says how many records go in each, and warns if the header is a reject or if rejects swallow lines.
+
+- A quote that's open at the end of the file takes in the last line break, so that's part of the reject's text.
+- In a one-column file with mixed line breaks, a sound blank line's LF could land just after a lone CR. Sound rows
+  then has one LF more than the file did, since the blank record would otherwise be lost.
+- Fixes count as saved once the whole file, or both of these, have been downloaded.
+
 ## The right field count
 
 1. The header is the first record that has more than half the commonest field count, provided that it
@@ -202,7 +243,7 @@ The file can't always settle this, so the rule can mislead:
 - "Join the lines" puts a space in place of a line break, which isn't then a value's text. It's offered where the
   break is at the edge of a field, or the reading has no quotes.
 - A short row, or a value that has no column, gets no fix. Nor does a separator in a value, if the reading
-  has no quotes. Fixes are made one at a time, since each is a guess.
+  has no quotes.
 - A file may be UTF-8, Windows-1252, or UTF-16 with a byte order mark. It may have up to 50 MB and 2,000,000
   lines, with none over 1 MB. One that has a NUL byte is refused. Reading took 2 to 5 seconds for 10 MB
   here, and each fix reads it again.
