@@ -160,6 +160,49 @@ pub fn Study.stretch_of(self, record: Size) -> Size? {
   if @stretches[index].has(record) { index } else { none }
 }
 
+// The damaged row that a record is part of. In a run of records with the same flaw, each is a row.
+pub fn Study.row_at(self, record: Size) -> Stretch? {
+  claim (result is none) == not @is_marked(record)
+  claim if result is some(row) {
+    row.has(record) and row.last < @sheet.records.size and is_fair(row, @sheet, @layout)
+  }
+
+  claim every stretch in @stretches {
+    if stretch.has(record) {
+      result
+        == if stretch.symptom.repeats {
+          Stretch { first: record, last: record, symptom: stretch.symptom }
+        } else {
+          stretch
+        }
+    }
+  }
+
+  stretch = @stretches[try @stretch_of(record)]
+  if stretch.symptom.repeats { Stretch { ..stretch, first: record, last: record } } else { stretch }
+}
+
+pub spec fn Study.is_marked(self, record: Int) -> Bool {
+  any stretch in @stretches { stretch.has(record) }
+}
+
+// Diagnoses just the row that a marked record is part of.
+pub fn Study.row_finding(self, record: Size, skipped: Size = 0) -> Finding {
+  claim @row_at(record) == result.stretch
+  claim every suspect in result.suspects {
+    @sheet.is_right(suspect.place)
+      and result.stretch.has(suspect.place.record - 1)
+      and suspect.has_safe_fix(@sheet, @layout)
+  }
+
+  claim if result.stretch.symptom is :too_few or result.suspects.any(it => it.cause is :cut_off) {
+    every suspect in result.suspects { suspect.repair is none }
+  }
+
+  row = @row_at(record) else panic("the record is in no finding")
+  diagnose(@sheet, @layout, row, skipped: skipped)
+}
+
 pub fn Study.has_header_in(self, stretch: Stretch) -> Bool {
   @layout.header is some(header) and stretch.has(@sheet.record_index(header.start))
 }

@@ -15,7 +15,7 @@ pub const ledger = """
 
   """
 
-fn study_of(text: Str) -> Study { analyze(text, none).study }
+pub fn study_of(text: Str) -> Study { analyze(text, none).study }
 
 // The number of columns, and then each finding's cause, records, line and character.
 fn outline(text: Str) -> List<Text> {
@@ -313,4 +313,18 @@ test "each row of unescaped JSON is a finding of its own, even if it ends like a
     "unescaped_quote 3-3 3:5",
     "unescaped_quote 4-4 4:5",
   ]
+}
+
+test "each record of a run is a row with a diagnosis of its own" {
+  study = study_of("id,name,amount\n1,Ann,9.50\n2,Lee, Bo,4.00\n3,Cy,1,200.00\n5,Ed,3.10\n\n\n")
+  expect study.stretches.map(it => (it.first, it.last)) == [(2, 3), (5, 6)]
+  expect study.row_at(1) is none
+  expect study.row_finding(2).suspects.map(it => it.meant) == [["2", "Lee, Bo", "4.00"]]
+  expect study.row_finding(3).suspects.map(it => it.meant) == [["3", "Cy", "1,200.00"]]
+  expect study.row_finding(6).suspects[0].repair.map(it => it.end - it.start) == 1
+}
+
+test "the pieces of a split row, or of a broken quote's damage, are one row" {
+  study = study_of(calls + each("3,Cy\nLee,gift\n", "3,\"Cy \"C\" Lee\nJr\",gift\n"))
+  expect study.row_at(each(3, 4)).map(it => (it.first, it.last)) == (3, 4)
 }
