@@ -1,0 +1,170 @@
+import ./analysis { analyze }
+import ./dialect { Dialect, Style }
+import ./scanner { Piece }
+import ./sheet { Sheet }
+import ./study { study_of }
+import ./summary { verdict }
+import ./values { value_of }
+
+pub const commas = "id,name,amount\n1,Ann,9.50\n2,Lee, Bo,4.00\n3,Cy,1,200.00\n4,Roy, Di,7.25\n5,Ed,3.10\n6,Fox, Flo,8.00\n"
+pub const nicknames = "id,name,amount\n1,Ann,9.50\n2,\"Bo \"B\" Lee\",4.00\n3,Cy,2.00\n4,\"Di \"D\" Roy\",soon\n5,Ed,3.10\n6,\"Flo \"F\" Fox\",8.00\n7,Gus,1.00\n"
+pub const juniors = "id,first,last,amount\n1,Ann,Lee,9.50\n3,Cy,Roy,2.00\n4,Di,Fox, Jr,7.25\n5,Ed,Day,3.10\n6,Flo,Ray, Jr,soon\n7,Gus,Orr,1.00\n8,Hal,Key\n"
+pub const runaway = "id,name,amount\n1,Ann,9.50\n2,\"Bo,4.00\n3,Cy,2.00\n4,Roy, Di,7.25\n5,\"Ed\",3.10\n6,Fox, Flo,8.00\n7,Gus,1.00\n"
+pub const split_notes = "id,note,amount\n1,\"call,\nthen ring\",9.50\n2,ring\ntwice,4.00\n3,gift,2.00\n4,leave at\nthe door,7.25\n5,none,3.10\n"
+pub const joined_files = "name,qty\nBo,1\n\nname,qty\nCy,2\n\n\nname,qty\nDi,3\n"
+
+// Each group's cause and column, the record numbers of its rows, and why some are held back.
+fn outline(text: Str) -> List<Text> {
+  study = study_of(text)
+  group_rows(study).map(group => {
+    column = group.mistake.column.map(index => " in {study.layout.columns[index].name}") else ""
+    holds = group.held.map((hold, count) => ", {count} {hold.name}").join("")
+    "{group.mistake.cause.name}{column}: {group.rows.map(row => "{row + 1}").join(" ")}{holds}"
+  })
+}
+
+fn fix_group(text: Str, index: Size) -> Text {
+  group_rows(study_of(text))[index].fixes.apply(text).utf8_lossy()
+}
+
+test "one run of long rows may have mistakes in two columns, and the larger group is first" {
+  expect study_of(commas).stretches.size == 2
+  expect outline(commas) == ["unquoted_separator in name: 3 5 7", "unquoted_separator in amount: 4"]
+  fixed = fix_group(commas, 0)
+  expect fixed
+    == "id,name,amount\n1,Ann,9.50\n2,\"Lee, Bo\",4.00\n3,Cy,1,200.00\n4,\"Roy, Di\",7.25\n5,Ed,3.10\n6,\"Fox, Flo\",8.00\n"
+  expect outline(fixed) == ["unquoted_separator in amount: 4"]
+}
+
+test "a row that may have a second mistake is left as it was" {
+  expect outline(nicknames) == ["unescaped_quote in name: 3 5 7, 1 second_mistake"]
+  expect fix_group(nicknames, 0) == nicknames.replace(`"B"`, `""B""`).replace(`"F"`, `""F""`)
+}
+
+test "a tie is grouped by its cause alone, and equal groups are in file order" {
+  expect outline(juniors) == [
+    "unquoted_separator in last: 4",
+    "unquoted_separator: 6, 1 tie",
+    "missing_value: 8, 1 no_fix",
+  ]
+}
+
+test "the lines that a quote swallows aren't touched by another group's fix" {
+  expect outline(runaway)
+    == ["stray_quote in name: 3, 1 swallows_lines", "unquoted_separator in name: 4"]
+  expect group_rows(study_of(runaway)).map(it => it.swallowed_lines) == [3, 0]
+  expect fix_group(runaway, 1) == runaway.replace("Fox, Flo", `"Fox, Flo"`)
+}
+
+test "the pieces of a split row count as one, and are fixed as one" {
+  expect outline(split_notes) == ["unquoted_break in note: 3 6"]
+  fixed = study_of(fix_group(split_notes, 0))
+  expect (fixed.sheet.records.size, fixed.sheet.line_count()) == (6, 9)
+  expect verdict(fixed).headline == "Every record has 3 fields."
+}
+
+test "blank lines and repeated headers can be removed in either order" {
+  expect outline(joined_files) == ["blank: 3 6 7", "repeated_header: 4 8"]
+  expect fix_group(fix_group(joined_files, each(0, 1)), 0) == "name,qty\nBo,1\nCy,2\nDi,3\n"
+  expect outline("Ann,Leeds\nBo,York\nAnn,Leeds\n") == ["repeated_header: 3, 1 duplicate"]
+}
+
+test "a sound file has no groups" { expect outline("id,name\n1,Ann\n").is_empty() }
+
+table Line        | text: Str {
+  sound           | "4,Al Bay,1.00"
+  quoted_break    | "4,\"Al\nBay\",1.00"
+  comma_in_name   | "4,Bay, Al,1.00"
+  comma_in_amount | "4,Al Bay,1,250.00"
+  empty_field     | "4,Al Bay,1.00,"
+  lone_comma      | ","
+  unescaped       | `4,"Al "B" Bay",1.00`
+  inch_mark       | `4,Al 12" Bay,1.00`
+  stray_quote     | `4,"Al Bay,1.00`
+  unopened        | `4,Bay, Al",1.00`
+  first_half      | "4,Al"
+  second_half     | "Bay,1.00"
+  header          | "id,name,paid"
+  blank           | ""
+}
+
+table Ending | text: Str {
+  lf         | "\n"
+  crlf       | "\r\n"
+  cr         | "\r"
+}
+
+type Lines = List<(Line, Ending)> where it.size <= 20
+type Scratches = List<(u8, Piece)> where it.size <= 3
+
+// Damaged rows with any line breaks, and perhaps some marks put in anywhere.
+pub data Export { has_top: Bool, lines: Lines, scratches: Scratches, style: Style }
+
+pub fn Export.study(self) -> Study {
+  top = "id,name,paid\n" + "1,Ann Lee,12.50\n2,Bo Chen,8.00\n".repeat(12)
+  var bytes = @lines.map(((line, ending)) => "{line.text}{ending.text}").join("").into_bytes()
+  for (position, piece) in @scratches {
+    at = Int(position) % (bytes.size + 1)
+    bytes = concat([bytes[..at], piece.text, bytes[at..]])
+  }
+
+  analyze(concat([if @has_top { top } else { "a\n" }, bytes]), Dialect { style: @style }).study
+}
+
+// A record's bytes, and its values.
+fn contents(sheet: Sheet, index: Size) -> (List<u8>, List<Text>) {
+  record = sheet.records[index]
+  values = sheet.fields(index).map(it => value_of(sheet.bytes[it.start..it.end], sheet.dialect))
+  (sheet.bytes[record.start..record.end].list(), values)
+}
+
+test "each marked record is in just one row of one group, which is ready or held" (file: Export) {
+  study = file.study()
+  groups = group_rows(study)
+  rows = groups.flat_map(group => group.rows.filter_map(first => study.row_at(first)))
+  for index in 0..study.sheet.records.size {
+    expect rows.count(it => it.has(index)) == study.stretches.count(it => it.has(index))
+  }
+
+  for group in groups { expect group.held.values().sum() == group.held_count() }
+}
+
+fn check_fix(study: Study, group: Group) {
+  sheet = study.sheet
+  var expected = List<(List<u8>, List<Text>)>(), index: Size = 0
+  while index < sheet.records.size {
+    if not group.ready.has(index) {
+      expected.push(contents(sheet, index))
+      index += 1
+      continue
+    }
+
+    // The row as it is in a file that has had just its own fix.
+    own = study.row_finding(index)
+    alone = own.suspects[0].repair?.apply(sheet.bytes) else panic("there's no fix")
+    below = sheet.bytes.size - sheet.records[own.stretch.last].end
+    row = Sheet(alone[sheet.records[index].start..alone.size - below].list(), sheet.dialect)
+    for record in row.records {
+      expect record.field_count == study.layout.width() and record.quotes is :sound
+      expected.push(contents(row, 0))
+    }
+
+    index = own.stretch.last + 1
+  }
+
+  fixed = Sheet(group.fixes.apply(sheet.bytes), sheet.dialect)
+  expect List.filled_by(fixed.records.size, it => contents(fixed, it)) == expected
+  expect group.fixes.inverse(sheet.bytes).apply(fixed.bytes) == sheet.bytes
+}
+
+test "a group's fix does to each ready row what its own would, and keeps every other record" (
+  file: Export,
+) {
+  study = file.study()
+  for group in group_rows(study) { check_fix(study, group) }
+}
+
+test "so it does in any file that's nothing but damage" (pieces: List<Piece>, dialect: Dialect) {
+  study = analyze("a" + pieces.map(piece => "{piece.text}").join(""), dialect).study
+  for group in group_rows(study) { check_fix(study, group) }
+}
