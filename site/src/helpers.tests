@@ -20,6 +20,12 @@ pub fn open_file(bytes: [u8]) -> BrowserTab {
   tab
 }
 
+pub fn open_findings(bytes: [u8]) -> BrowserTab {
+  tab = open_file(bytes)
+  tab.click("Findings")
+  tab
+}
+
 pub fn open_example(name: Str) -> BrowserTab {
   tab = open_page()
   tab.click("Examples")

@@ -7,13 +7,18 @@ import ./inputs { Input, Source, load }
 import ./rules/analysis { Analysis, analyze }
 import ./rules/dialect { Dialect }
 import ./rules/encoding { pack }
+import ./rules/groups { Group, group_rows }
 import ./rules/repairs { Repair }
+import ./rules/study { Study }
 import ./selection
 
 pub type Revision = read_as(Dialect) | fix(Repair) | undo
 
 pub var source = Source { name: "" }
 pub var current: Frozen<Analysis>? = none
+
+// The groups of `current`, or none until they've been worked out.
+pub var groups: Frozen<List<Group>>? = none
 
 // The repair that would take back each fix, with the latest last.
 var reversals = List<Repair>()
@@ -29,6 +34,18 @@ task guard_fixes {
   run while @has_unsaved_fixes
 
   await router.ask_before_leaving("Leave without downloading your fixes?")
+}
+
+// Every damaged row has to be diagnosed, which may be slow, so this gives way to any verdict.
+task regroup {
+  run while @groups is none and not @is_busy
+
+  analysis = @current else return
+
+  // The worker studies the file again, since sending it a whole Study would hold up the page.
+  (bytes, reading) = (analysis.study.sheet.bytes, analysis.reading)
+  found = await worker.run(() => group_rows(Study(bytes, reading))) else group_rows(analysis.study)
+  @groups = Frozen.of(found)
 }
 
 pub action open(input: Input) {
@@ -91,6 +108,7 @@ pub action revise(revision: Revision) {
 fn examine(bytes: List<u8>, dialect: Dialect?) {
   found = await worker.run(() => analyze(bytes, dialect)) else analyze(bytes, dialect)
   @current = Frozen.of(found)
+  @groups = if found.study.stretches.is_empty() { Frozen.of([]) } else { none }
 }
 
 pub fn download() {

@@ -1,9 +1,12 @@
 // Sums up a whole file, in a sentence for the page and in a report to pass on.
 import ./analysis { Analysis }
 import ./diagnosis { Finding }
+import ./groups { Group }
 import ./stretches { breaks_an_import }
 import ./study { Study }
-import ./wording { consequence, header_dispute, locate, title }
+import ./wording {
+  consequence, group_extent, header_dispute, held_back, locate, mistake_title, title,
+}
 
 const most_reported = 200
 
@@ -115,13 +118,19 @@ fn likely_cause(study: Study, finding: Finding) -> Text {
   text
 }
 
-pub fn report(name: Str, analysis: Analysis) -> Text {
+pub fn report(name: Str, analysis: Analysis, groups: [Group]) -> Text {
   (study, dialect) = (analysis.study, analysis.reading.dialect)
   var text = "{name}: {verdict(study).headline}\n"
   if damage_in_one_column(study) is some(damage) { text.add("{damage}\n") }
   if header_dispute(study) is some(dispute) { text.add("{dispute}\n") }
   text.add("Read as: {dialect.label()}\n")
   for rival in analysis.rivals { text.add("Tied with: {rival.dialect.label()}\n") }
+
+  if not groups.is_empty() { text.add("\nDamaged rows:\n") }
+  for group in groups {
+    entry = "{mistake_title(study, group.mistake)}: {group_extent(study, group)}."
+    text.add("- {([entry] + held_back(group)).join(" ")}\n")
+  }
 
   for index, stretch in study.stretches.first_items(most_reported) {
     finding = study.finding(index)

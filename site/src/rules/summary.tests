@@ -1,5 +1,6 @@
 import ./analysis { analyze }
 import ./dialect { Dialect }
+import ./groups { group_rows, juniors }
 import ./stretches { Symptom, orders_with }
 
 fn judge(rows: Str) -> (Symptom?, Tone) {
@@ -46,8 +47,10 @@ test "two stray quotes are found wherever a few of the lines between them are od
     == "The rows first go wrong at record 5, line 5, character 3."
 }
 
+fn report_on(analysis: Analysis) -> Text { report("a.csv", analysis, group_rows(analysis.study)) }
+
 fn first_entry(rows: Str) -> Text {
-  report("a.csv", analyze(orders_with(rows), none)).cut_text("\n1. ").1 else ""
+  report_on(analyze(orders_with(rows), none)).cut_text("\n1. ").1 else ""
 }
 
 test "a properly quoted line break isn't said to be swallowed" {
@@ -82,7 +85,7 @@ test "two stray quotes don't get the all clear in a file of two text columns" {
   expect (found.study.sheet.records.size, found.study.sheet.line_count()) == (4, 7)
   expect verdict(found.study).headline
     == "The rows first go wrong at record 3, line 3, character 4."
-  expect report("a.csv", found).ends_with(
+  expect report_on(found).ends_with(
     "\n1. Stray quote at record 3, line 3, character 4. The record swallows 3 more lines."
   )
 }
@@ -141,7 +144,7 @@ test "in two text columns, a field is marked just if most of its next 30 lines, 
 test "a list of 500 names and cities doesn't lose 390 rows unnoticed" {
   row = "Cy,Hull\n"
   text = "name,city\n{row.repeat(50)}Bo,\"York\n{row.repeat(389)}Ed,Ely\"\n{row.repeat(59)}"
-  expect report("a.csv", analyze(text, none)).ends_with(
+  expect report_on(analyze(text, none)).ends_with(
     "\n1. Stray quote at record 52, line 52, character 4. The record swallows 390 more lines."
   )
 }
@@ -161,6 +164,27 @@ test "where 990 suspects tie, the report gives the first five and counts the res
   expect found.reading.dialect == Dialect {} and found.study.stretches.size == 200
 
   blames = [1, 3, 5, 7, 9].map(it => "Short row at record 3, line 3, character {it}.")
-  expect report("a.csv", found).lines().first_where(line => line.starts_with("1. "))
+  expect report_on(found).lines().first_where(line => line.starts_with("1. "))
     == "1. {blames.join(" Or: ")} And 985 more tie. The record has 989 fields instead of 990."
+}
+
+test "the report lists every group before its findings, and says why rows are held back" {
+  expect report_on(analyze(juniors, none)).contains("""
+    Damaged rows:
+    - Unquoted comma in a value: 1 row in last, at record 4, line 4.
+    - Unquoted comma in a value: 1 row, at record 6, line 6. 1 row is held back, since its suspects tie.
+    - Short row: 1 row, at record 8, line 8. 1 row is held back, since it has no fix.
+
+    1. Unquoted comma
+    """)
+}
+
+test "its groups cover the rows beyond its 200 findings" {
+  text = "id,name,paid\n" + "1,Ann,9.50\n2,Lee, Bo,4.00\n".repeat(1200) + "3,Cy\n4,Di,2.00\n5,Ed\n"
+  lines = report_on(analyze(text, none)).lines()
+  expect lines.filter(line => line.starts_with("- ")) == [
+    "- Unquoted comma in a value: 1,200 rows in name, first at record 3, line 3.",
+    "- Short row: 2 rows, first at record 2,402, line 2,402. 2 rows are held back, since they have no fix.",
+  ]
+  expect lines.last() == "…and 1,002 more."
 }

@@ -1,5 +1,7 @@
-// What the page says about a finding.
+// What the page says about a finding, or a group of rows.
+import ./groups { Group }
 import ./guesses { Cause }
+import ./readiness { Hold, Mistake }
 import ./sheet { Place }
 import ./stretches { Stretch, Symptom }
 import ./study { Study }
@@ -126,4 +128,46 @@ pub fn consequence(study: Study, stretch: Stretch, blame: Place) -> Text {
   }
 
   sentences.join(" ")
+}
+
+// Where the record with this index starts.
+pub fn locate_record(study: Study, index: Size) -> Text {
+  line = study.sheet.line_index(study.sheet.records[index].start) + 1
+  "record {(index + 1).with_commas()}, line {line.with_commas()}"
+}
+
+pub fn mistake_title(study: Study, mistake: Mistake) -> Text {
+  title(mistake.cause, study.sheet.dialect.separator.noun)
+}
+
+// Such as "3 rows in name".
+pub fn group_size(study: Study, group: Group) -> Text {
+  rows = group.rows.size.with_noun("row", "rows")
+  column = group.mistake.column else return rows
+  "{rows} in {study.layout.columns[column].name}"
+}
+
+pub fn group_extent(study: Study, group: Group) -> Text {
+  at = if group.rows.size > 1 { "first at" } else { "at" }
+  "{group_size(study, group)}, {at} {locate_record(study, group.rows[0])}"
+}
+
+// A sentence for each reason that some of a group's rows are held back.
+pub fn held_back(group: Group) -> List<Text> {
+  Hold.all.filter_map(hold => {
+    count = try group.held.get(hold)
+    reason = if count == 1 { reasons(hold).0 } else { reasons(hold).1 }
+    "{count.with_noun("row is", "rows are")} held back, since {reason}."
+  })
+}
+
+// For one row, and for several.
+table reasons(hold: Hold) -> (Str, Str) {
+  :swallows_lines => ("it swallows lines", "they swallow lines")
+  :tie            => ("its suspects tie", "their suspects tie")
+  :no_fix         => ("it has no fix", "they have no fix")
+  :second_mistake => ("it may have a second mistake", "they may have a second mistake")
+  :duplicate      => ("it may be a duplicate row", "they may be duplicate rows")
+  :still_damaged  => ("its fix would leave it damaged", "their fixes would leave them damaged")
+  :joins_breaks   => ("its fix would join two line breaks", "their fixes would join line breaks")
 }

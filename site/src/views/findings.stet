@@ -1,4 +1,4 @@
-// Every finding in the file, in order.
+// The file's groups of damaged rows, and then every finding in order.
 import icons { Icon }
 import widgets/toasts
 import ../rules/analysis { Analysis }
@@ -7,12 +7,15 @@ import ../rules/summary { report }
 import ../rules/wording
 import ../selection
 import ../workspace
+import ./groups { Groups }
 
 pub view Findings(analysis: Analysis) {
   action copy_report() {
     skip if running
 
-    if await Clipboard.write(report(workspace.source.name, analysis)) {
+    while workspace.groups is none { await sleep(50ms) }
+    (some(shown), some(groups)) = (workspace.current, workspace.groups) else return
+    if await Clipboard.write(report(workspace.source.name, shown, groups)) {
       toasts.show("The report is copied.", kind: :success)
     } else {
       toasts.show("This browser wouldn't copy the report.", kind: :error)
@@ -22,10 +25,16 @@ pub view Findings(analysis: Analysis) {
   count = analysis.study.stretches.size
 
   <div class="stack">
+    if count > 0 { <Groups study={analysis.study}/> }
     <div class="row">
       <b class="total">{count.with_noun("finding", "findings")}</b>
       <button class="small end" on.click={copy_report()}>
-        <Icon name={icons.clipboard}/>"Copy report"
+        if copy_report.running {
+          <span class="spinner"></span>
+        } else {
+          <Icon name={icons.clipboard}/>
+        }
+        "Copy report"
       </button>
     </div>
     if analysis.study.stretches.any(it => it.symptom is :broken_quote | :swallowed_rows) {

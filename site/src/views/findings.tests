@@ -30,6 +30,9 @@ test "the report can be copied" {
     Read as: comma, double quotes, escaped by doubling
     Tied with: comma, double quotes, escaped by backslash
 
+    Damaged rows:
+    - Extra comma: 2 rows, first at record 3, line 4.
+
     1. Extra comma at record 3, line 4, character 4. The record has 4 fields instead of 3. This goes on to record 4, line 5.
     """
 }

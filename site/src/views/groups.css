@@ -1,0 +1,7 @@
+.groups { display: grid; gap: 4px; padding-bottom: 12px; border-bottom: 1px solid var(--border) }
+h3, p { margin: 0; font-size: 1em }
+ul { margin: 0 -10px; padding: 0; list-style: none }
+li { margin: 0 }
+.group { display: grid; padding: 8px 10px; overflow-wrap: anywhere }
+.group b { font-weight: 600 }
+.held { color: var(--warning) }
