@@ -1,6 +1,8 @@
 // What the person is looking at in the open file.
 import ./rules/diagnosis { Finding, Suspect }
+import ./rules/groups { Group }
 import ./rules/highlighting { Blame }
+import ./rules/readiness { Mistake }
 import ./workspace
 
 pub table Panel | label: Str {
@@ -12,22 +14,32 @@ pub table Panel | label: Str {
 
 // After a fix the page stays where it was made, so that the text can be seen to heal, and a second
 // click can't land on the next finding's fix.
-pub type Subject = nothing | stretch(index: Size) | mended(offset: Size)
+pub type Subject = nothing | stretch(index: Size) | row(first: Size) | mended(offset: Size)
 
 pub var panel = Panel.diagnosis
 pub var subject = Subject.nothing
 pub var suspect_index: Size = 0
 
+// The mistake whose rows are being stepped through. It outlasts a fix to one of them.
+pub var scope: Mistake? = none
+
 // Counts the times that the text has been asked to scroll to the blame.
 pub var reveals = 0
 
-pub live selected: Size? = if @subject is :stretch(index) { index } else { none }
-
-pub live finding: Finding? = if @selected is some(index) {
-  workspace.current?.study.finding(index, skipped: @suspect_index)
-} else {
-  none
+pub live selected: Size? = match @subject {
+  :stretch(index) => index
+  :row(first) => workspace.current?.study.stretch_of(first)
+  :nothing | :mended(_) => none
 }
+
+pub live finding: Finding? = match @subject {
+  :stretch(index) => workspace.current?.study.finding(index, skipped: @suspect_index)
+  :row(first) => workspace.current?.study.row_finding(first, skipped: @suspect_index)
+  :nothing | :mended(_) => none
+}
+
+pub live group: Group? = workspace.groups?.first_where(it => it.mistake == @scope)
+pub live is_regrouping = @scope is not none and workspace.groups is none
 
 pub live suspect: Suspect? = @finding?.suspects.first()
 
@@ -46,6 +58,7 @@ pub fn show_suspect(index: Size) {
 pub fn show_mended(offset: Size) { @subject = :mended(offset) }
 
 pub fn start_over() {
+  @scope = none
   @subject = if workspace.current?.study.first_trouble() is some(index) {
     :stretch(index)
   } else {
@@ -56,7 +69,17 @@ pub fn start_over() {
 }
 
 pub fn select(index: Size) {
-  @subject = :stretch(index)
+  @scope = none
+  show(:stretch(index))
+}
+
+pub fn select_group(group: Group) {
+  @scope = group.mistake
+  show(:row(group.rows[0]))
+}
+
+fn show(subject: Subject) {
+  @subject = subject
   @panel = :diagnosis
   show_suspect(0)
 }
@@ -71,10 +94,17 @@ pub fn select_from(offset: Size) {
 }
 
 pub fn step(by: Int) {
-  count = workspace.current?.study.stretches.size else return
-  match @subject {
-    :stretch(index) => if 0 <= index + by < count { select(index + by) }
-    :mended(offset) => if count > 0 { select_from(offset) }
-    :nothing => {}
+  analysis = workspace.current else return
+  count = analysis.study.stretches.size
+  match (@subject, @group) {
+    (:stretch(index), _) => if 0 <= index + by < count { select(index + by) }
+    (:row(first), some(group)) =>
+      if group.rows.get(group.rows_before(first) + by) is some(row) { show(:row(row)) }
+    (:mended(offset), some(group)) => {
+      passed = group.rows_before(analysis.study.sheet.record_index(offset))
+      show(:row(group.rows.get(passed) else group.rows[0]))
+    }
+    (:mended(offset), none) => if count > 0 and not @is_regrouping { select_from(offset) }
+    (:row(_), none) | (:nothing, _) => {}
   }
 }

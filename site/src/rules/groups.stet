@@ -16,6 +16,8 @@ pub data Group {
 
 pub fn Group.held_count(self) -> Int { @rows.size - @ready.size }
 
+pub fn Group.rows_before(self, record: Size) -> Size { @rows.partition_point(row => row < record) }
+
 // The largest group is first, and equal ones are in file order.
 pub fn group_rows(study: Study) -> List<Group> {
   var groups = Map<Mistake, Group>()

@@ -24,8 +24,23 @@ pub view Diagnosis(study: Study, finding: Finding, suspect: Suspect) {
           {wording.locate(place)}
         </button>
       </div>
-      <Stepper count={study.stretches.size}/>
+      if selection.group is some(group) {
+        <Stepper
+          noun="row"
+          index={group.rows_before(finding.stretch.first)}
+          count={group.rows.size}
+        />
+      } else if selection.selected is some(index) {
+        <Stepper noun="finding" index={index} count={study.stretches.size}/>
+      }
     </header>
+    if selection.group is some(group) and selection.selected is some(index) {
+      <div class="row scope">
+        <span class="badge">"Group"</span>
+        <span class="scope-size">{wording.group_size(study, group)}</span>
+        <button class="small end" on.click={selection.select(index)}>"Leave the group"</button>
+      </div>
+    }
     if finding.suspect_count > 1 { <Suspects count={finding.suspect_count}/> }
     <div class="excerpt">
       <Pieces pieces={highlight(study.sheet, place.line - 1, selection.blame, excerpt_bytes)}/>
@@ -53,13 +68,11 @@ pub view Diagnosis(study: Study, finding: Finding, suspect: Suspect) {
   </article>
 }
 
-view Stepper(count: Size) {
-  index = selection.selected else return
-
+view Stepper(noun: Str, index: Size, count: Size) {
   <div class="stepper">
     <button
       class="icon ghost"
-      aria-label="Previous finding"
+      aria-label="Previous {noun}"
       disabled={index == 0}
       on.click={selection.step(-1)}
     >
@@ -68,7 +81,7 @@ view Stepper(count: Size) {
     <span class="muted">"{(index + 1).with_commas()} of {count.with_commas()}"</span>
     <button
       class="icon ghost"
-      aria-label="Next finding"
+      aria-label="Next {noun}"
       disabled={index + 1 == count}
       on.click={selection.step(1)}
     >

@@ -5,6 +5,7 @@ import ../rules/study { Study }
 import ../rules/wording
 import ../selection
 import ../workspace
+import ./groups { Grouping }
 
 pub view FixButton(suspect: Suspect) {
   repair = suspect.repair else return
@@ -27,7 +28,11 @@ pub view Mended(study: Study) {
       "The file now has {study.sheet.records.size.with_noun("record", "records")}, "
       "with {left.with_noun("finding", "findings")} left."
     </p>
-    if left > 0 {
+    if selection.is_regrouping {
+      <Grouping/>
+    } else if selection.group is not none {
+      <button autofocus on.click={selection.step(1)}>"Go to the group's next row"</button>
+    } else if left > 0 {
       <button autofocus on.click={selection.step(1)}>"Go to the next finding"</button>
     }
   </div>

@@ -2,6 +2,7 @@
 h3, p { margin: 0; font-size: 1em }
 ul { margin: 0 -10px; padding: 0; list-style: none }
 li { margin: 0 }
-.group { display: grid; padding: 8px 10px; overflow-wrap: anywhere }
+.group { display: grid; width: 100%; padding: 8px 10px; text-align: start; overflow-wrap: anywhere }
+.group:hover { background: var(--muted) }
 .group b { font-weight: 600 }
 .held { color: var(--warning) }

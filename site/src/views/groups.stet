@@ -2,6 +2,7 @@
 import ../rules/groups { Group }
 import ../rules/study { Study }
 import ../rules/wording
+import ../selection
 import ../workspace
 
 pub view Groups(study: Study) {
@@ -22,9 +23,13 @@ pub view Grouping() {
 }
 
 view GroupEntry(study: Study, group: Group) {
-  <div class="group">
+  <button
+    class="plain group"
+    aria-current={selection.scope == group.mistake}
+    on.click={selection.select_group(group)}
+  >
     <b>{wording.mistake_title(study, group.mistake)}</b>
     <small class="muted extent">{wording.group_extent(study, group)}</small>
     for sentence in wording.held_back(group) { <small class="held">{sentence}</small> }
-  </div>
+  </button>
 }

@@ -1,6 +1,6 @@
 import test_tabs { BrowserTab, css, wait }
 import ../helpers { drop_file, open_findings }
-import ../rules/groups { commas, juniors }
+import ../rules/groups { commas, juniors, nicknames, runaway }
 
 with test_tabs
 
@@ -50,4 +50,61 @@ test "the verdict doesn't wait for the groups, but the report does" {
   expect tab.is_visible("Grouping the damaged rows…") and tab.count(css(".group")) == 0
   press(tab, "Copy report")
   expect tab.copied()?.contains("3 rows in name, first at record 3, line 3.") == true
+}
+
+fn select_group(tab: BrowserTab, extent: Str) {
+  tab.click("Findings")
+  tab.click(css(".extent", text: extent))
+}
+
+test "a group steps through just its rows, by the buttons or the keys" {
+  tab = open_findings(commas)
+  select_group(tab, "3 rows in name, first at record 3, line 3")
+  expect tab.is_visible("1 of 3") and tab.is_disabled("Previous row")
+  tab.click("Next row")
+  expect tab.texts(css(".place")) == ["record 5, line 5, character 6"]
+  expect tab.texts(css(".meant")) == ["4", "Roy, Di", "7.25", "no field"]
+  for key in ["n", "n"] { tab.press(key) }
+  expect tab.texts(css(".place")) == ["record 7, line 7, character 6"]
+  expect tab.is_visible("3 of 3") and tab.is_disabled("Next row")
+
+  tab.press("p")
+  tab.click("Leave the group")
+  expect tab.is_visible("1 of 2") and tab.texts(css(".place")) == ["record 3, line 3, character 6"]
+}
+
+test "a row in the middle of a run can be fixed singly, and the group then goes on" {
+  tab = open_findings(commas)
+  select_group(tab, "3 rows in name, first at record 3, line 3")
+  tab.click("Next row")
+  press(tab, "Quote the value")
+  press(tab, "Go to the group's next row")
+  expect tab.is_visible("2 of 2") and tab.texts(css(".place")) == ["record 7, line 7, character 6"]
+  press(tab, "Download")
+  expect tab.downloads()[0].body == commas.replace("Roy, Di", `"Roy, Di"`)
+
+  press(tab, "Quote the value")
+  press(tab, "Go to the group's next row")
+  press(tab, "Quote the value")
+  press(tab, "Go to the next finding")
+  expect tab.texts(css(".place")) == ["record 4, line 4, character 7"]
+}
+
+test "so can a row that's held back" {
+  tab = open_findings(nicknames)
+  expect tab.texts(css(".held")) == ["1 row is held back, since it may have a second mistake."]
+  select_group(tab, "3 rows in name, first at record 3, line 3")
+  tab.click("Next row")
+  press(tab, "Escape the value's quotes")
+  press(tab, "Download")
+  expect tab.downloads()[0].body == nicknames.replace(`"D"`, `""D""`)
+}
+
+test "removing a stray quote brings out a group from the lines that it swallowed" {
+  tab = open_findings(runaway)
+  expect tab.texts(css(".held")) == ["1 row is held back, since it swallows lines."]
+  select_group(tab, "1 row in name, at record 3, line 3")
+  press(tab, "Remove the quote")
+  tab.click("Findings")
+  expect tab.texts(css(".extent")) == ["2 rows in name, first at record 5, line 5"]
 }
