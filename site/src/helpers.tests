@@ -20,6 +20,11 @@ pub fn open_file(bytes: [u8]) -> BrowserTab {
   tab
 }
 
+pub fn press_and_wait(tab: BrowserTab, button: Str) {
+  tab.click(button)
+  wait(1s)
+}
+
 pub fn open_findings(bytes: [u8]) -> BrowserTab {
   tab = open_file(bytes)
   tab.click("Findings")

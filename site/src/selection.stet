@@ -57,8 +57,10 @@ pub fn show_suspect(index: Size) {
 
 pub fn show_mended(offset: Size) { @subject = :mended(offset) }
 
+pub fn leave_group() { @scope = none }
+
 pub fn start_over() {
-  @scope = none
+  leave_group()
   @subject = if workspace.current?.study.first_trouble() is some(index) {
     :stretch(index)
   } else {
@@ -69,7 +71,7 @@ pub fn start_over() {
 }
 
 pub fn select(index: Size) {
-  @scope = none
+  leave_group()
   show(:stretch(index))
 }
 

@@ -5,14 +5,19 @@ import widgets/dialog
 import widgets/toasts
 import ./inputs { Input, Source, load }
 import ./rules/analysis { Analysis, analyze }
+import ./rules/batches { Batch }
 import ./rules/dialect { Dialect }
 import ./rules/encoding { pack }
 import ./rules/groups { Group, group_rows }
+import ./rules/readiness { Mistake }
 import ./rules/repairs { Repair }
 import ./rules/study { Study }
 import ./selection
 
-pub type Revision = read_as(Dialect) | fix(Repair) | undo
+pub type Revision = read_as(Dialect) | fix(Repair) | fix_group(Mistake) | undo
+
+// How many of a group's rows were fixed, and how many were held back.
+pub data Outcome { fixed: Int, held: Int }
 
 pub var source = Source { name: "" }
 pub var current: Frozen<Analysis>? = none
@@ -20,8 +25,11 @@ pub var current: Frozen<Analysis>? = none
 // The groups of `current`, or none until they've been worked out.
 pub var groups: Frozen<List<Group>>? = none
 
-// The repair that would take back each fix, with the latest last.
-var reversals = List<Repair>()
+// This is set while the latest revision is a group's fix.
+pub var outcome: Outcome? = none
+
+// The repairs that would take back each fix, with the latest last.
+var reversals = List<Batch>()
 var is_downloaded = false
 
 pub live fix_count = @reversals.size
@@ -90,24 +98,37 @@ pub action revise(revision: Revision) {
       selection.start_over()
     }
     :fix(repair) => {
-      await examine(repair.apply(bytes), analysis.reading.dialect)
-      @reversals.push(repair.inverse(bytes))
-      @is_downloaded = false
-      selection.show_mended(repair.start)
+      var fixes = Batch()
+      fixes.add(repair)
+      await make(fixes, bytes, analysis.reading.dialect)
+    }
+    :fix_group(mistake) => {
+      group = @groups?.first_where(it => it.mistake == mistake) else return
+      await make(group.fixes, bytes, analysis.reading.dialect)
+      @outcome = Outcome { fixed: group.ready.size, held: group.held_count() }
+      selection.leave_group()
     }
     :undo => {
       reversal = @reversals.last() else return
       await examine(reversal.apply(bytes), analysis.reading.dialect)
       _ = @reversals.pop()
       @is_downloaded = false
-      selection.select_from(reversal.start)
+      selection.select_from(reversal.starts[0])
     }
   }
+}
+
+fn make(fixes: Batch, bytes: [u8], dialect: Dialect) {
+  await examine(fixes.apply(bytes), dialect)
+  @reversals.push(fixes.inverse(bytes))
+  @is_downloaded = false
+  selection.show_mended(fixes.starts[0])
 }
 
 fn examine(bytes: List<u8>, dialect: Dialect?) {
   found = await worker.run(() => analyze(bytes, dialect)) else analyze(bytes, dialect)
   @current = Frozen.of(found)
+  @outcome = none
   @groups = if found.study.stretches.is_empty() { Frozen.of([]) } else { none }
 }
 

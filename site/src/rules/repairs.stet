@@ -12,12 +12,3 @@ pub fn Repair.apply(self, bytes: [u8]) -> List<u8> {
   repaired.extend(bytes[@end..])
   repaired
 }
-
-// The repair that takes this one back, given the bytes from before it's applied.
-pub fn Repair.inverse(self, bytes: [u8]) -> Repair {
-  require @end <= bytes.size
-  spec repaired = bytes[..@start] + @text + bytes[@end..]
-  claim repaired[..result.start] + result.text + repaired[result.end..] == bytes
-
-  Repair { start: @start, end: @start + @text.size, text: bytes[@start..@end] }
-}

@@ -25,7 +25,7 @@ pub view Findings(analysis: Analysis) {
   count = analysis.study.stretches.size
 
   <div class="stack">
-    if count > 0 { <Groups study={analysis.study}/> }
+    <Groups study={analysis.study}/>
     <div class="row">
       <b class="total">{count.with_noun("finding", "findings")}</b>
       <button class="small end" on.click={copy_report()}>

@@ -5,6 +5,7 @@ import ../rules/study { Study }
 import ../rules/wording
 import ../selection
 import ../workspace
+import ./group_fix { GroupOutcome }
 import ./groups { Grouping }
 
 pub view FixButton(suspect: Suspect) {
@@ -24,6 +25,7 @@ pub view Mended(study: Study) {
   <div class="empty mended">
     <Icon name={icons.circle_check}/>
     <h3>"Fixed"</h3>
+    <GroupOutcome/>
     <p class="outcome">
       "The file now has {study.sheet.records.size.with_noun("record", "records")}, "
       "with {left.with_noun("finding", "findings")} left."

@@ -1,13 +1,8 @@
 import test_tabs { BrowserTab, css, wait }
-import ../helpers { drop_file, open_findings }
+import ../helpers { drop_file, open_findings, press_and_wait }
 import ../rules/groups { commas, juniors, nicknames, runaway }
 
 with test_tabs
-
-fn press(tab: BrowserTab, button: Str) {
-  tab.click(button)
-  wait(1s)
-}
 
 test "Findings begins with the groups, and still lists the stretches" {
   tab = open_findings(commas)
@@ -48,7 +43,7 @@ test "the verdict doesn't wait for the groups, but the report does" {
 
   tab.click("Findings")
   expect tab.is_visible("Grouping the damaged rows…") and tab.count(css(".group")) == 0
-  press(tab, "Copy report")
+  press_and_wait(tab, "Copy report")
   expect tab.copied()?.contains("3 rows in name, first at record 3, line 3.") == true
 }
 
@@ -77,16 +72,16 @@ test "a row in the middle of a run can be fixed singly, and the group then goes 
   tab = open_findings(commas)
   select_group(tab, "3 rows in name, first at record 3, line 3")
   tab.click("Next row")
-  press(tab, "Quote the value")
-  press(tab, "Go to the group's next row")
+  press_and_wait(tab, "Quote the value")
+  press_and_wait(tab, "Go to the group's next row")
   expect tab.is_visible("2 of 2") and tab.texts(css(".place")) == ["record 7, line 7, character 6"]
-  press(tab, "Download")
+  press_and_wait(tab, "Download")
   expect tab.downloads()[0].body == commas.replace("Roy, Di", `"Roy, Di"`)
 
-  press(tab, "Quote the value")
-  press(tab, "Go to the group's next row")
-  press(tab, "Quote the value")
-  press(tab, "Go to the next finding")
+  press_and_wait(tab, "Quote the value")
+  press_and_wait(tab, "Go to the group's next row")
+  press_and_wait(tab, "Quote the value")
+  press_and_wait(tab, "Go to the next finding")
   expect tab.texts(css(".place")) == ["record 4, line 4, character 7"]
 }
 
@@ -95,8 +90,8 @@ test "so can a row that's held back" {
   expect tab.texts(css(".held")) == ["1 row is held back, since it may have a second mistake."]
   select_group(tab, "3 rows in name, first at record 3, line 3")
   tab.click("Next row")
-  press(tab, "Escape the value's quotes")
-  press(tab, "Download")
+  press_and_wait(tab, "Escape the value's quotes")
+  press_and_wait(tab, "Download")
   expect tab.downloads()[0].body == nicknames.replace(`"D"`, `""D""`)
 }
 
@@ -104,7 +99,7 @@ test "removing a stray quote brings out a group from the lines that it swallowed
   tab = open_findings(runaway)
   expect tab.texts(css(".held")) == ["1 row is held back, since it swallows lines."]
   select_group(tab, "1 row in name, at record 3, line 3")
-  press(tab, "Remove the quote")
+  press_and_wait(tab, "Remove the quote")
   tab.click("Findings")
   expect tab.texts(css(".extent")) == ["2 rows in name, first at record 5, line 5"]
 }

@@ -1,0 +1,99 @@
+import test_tabs { BrowserTab, css, wait }
+import ../helpers { open_findings, press_and_wait }
+import ../rules/groups { commas, joined_files, juniors, nicknames, runaway }
+
+with test_tabs
+
+fn fix(tab: BrowserTab, button: Str) {
+  tab.click(button)
+  press_and_wait(tab, "Confirm")
+}
+
+fn text_of(tab: BrowserTab) -> Text { tab.texts(css(".line samp")).join("\n") + "\n" }
+
+test "a group's fix is shown first, counts as one, and is taken back by one Undo" {
+  tab = open_findings(commas)
+  tab.click("Fix 3 rows")
+  expect tab.texts(css(".where")) == ["record 3, line 3", "record 5, line 5", "record 7, line 7"]
+  expect tab.texts(css(".before")) == ["2,Lee, Bo,4.00", "4,Roy, Di,7.25", "6,Fox, Flo,8.00"]
+  expect tab.texts(css(".after")) == [`2,"Lee, Bo",4.00`, `4,"Roy, Di",7.25`, `6,"Fox, Flo",8.00`]
+  press_and_wait(tab, "Cancel")
+  expect text_of(tab) == commas and tab.count(css(".fix-count")) == 0
+
+  fix(tab, "Fix 3 rows")
+  expect tab.texts(css(".fix-count")) == ["1 fix"]
+  expect tab.texts(css(".group-outcome")) == ["3 rows were fixed, and 0 held back."]
+  expect tab.texts(css(".extent")) == ["1 row in amount, at record 4, line 4"]
+  press_and_wait(tab, "Download")
+  expect tab.downloads()[0].body
+    == "id,name,amount\n1,Ann,9.50\n2,\"Lee, Bo\",4.00\n3,Cy,1,200.00\n4,\"Roy, Di\",7.25\n5,Ed,3.10\n6,\"Fox, Flo\",8.00\n"
+
+  press_and_wait(tab, "Undo")
+  tab.click("Findings")
+  expect text_of(tab) == commas and tab.count(css(".group-outcome")) == 0
+  expect tab.texts(css(".fix-group")) == ["Fix 3 rows", "Fix 1 row"]
+}
+
+test "rows that are held back are counted, and a group of just those offers no fix" {
+  tab = open_findings(nicknames)
+  fix(tab, "Fix 2 rows")
+  expect tab.texts(css(".group-outcome")) == ["2 rows were fixed, and 1 held back."]
+  expect tab.texts(css(".extent")) == ["1 row in name, at record 5, line 5"]
+  expect tab.count(css(".fix-group")) == 0
+}
+
+test "a group's fix mixes with a single one in Undo" {
+  tab = open_findings(runaway)
+  fix(tab, "Fix 1 row")
+  after_group = runaway.replace("Fox, Flo", `"Fox, Flo"`)
+  tab.click(css(".group b", text: "Stray quote"))
+  press_and_wait(tab, "Remove the quote")
+  tab.click("Findings")
+  expect tab.texts(css(".extent")) == ["1 row in name, at record 5, line 5"]
+  expect tab.texts(css(".fix-count")) == ["2 fixes"]
+
+  press_and_wait(tab, "Undo")
+  expect text_of(tab).replace("↵", "") == after_group
+  press_and_wait(tab, "Undo")
+  expect text_of(tab).replace("↵", "") == runaway
+}
+
+test "rows that are removed are shown so, and the last group's outcome stays" {
+  tab = open_findings(joined_files)
+  tab.click("Fix 2 rows")
+  expect tab.texts(css(".before")) == ["name,qty↵", "name,qty↵"]
+  expect tab.texts(css(".after")) == ["removed", "removed"]
+  press_and_wait(tab, "Confirm")
+  fix(tab, "Fix 3 rows")
+  expect text_of(tab) == "name,qty\nBo,1\nCy,2\nDi,3\n"
+  expect tab.texts(css(".group-outcome")) == ["3 rows were fixed, and 0 held back."]
+}
+
+test "a fix that's waiting to be confirmed, or under way, doesn't land on another file" {
+  tab = open_findings(commas)
+  tab.click("Fix 3 rows")
+  is_confirmed = each(false, true)
+  if is_confirmed { tab.click("Confirm") }
+  tab.add_file("next.csv", "text/csv", juniors)
+  tab.drop_files(if is_confirmed { css(".app") } else { css("dialog") }, ["next.csv"])
+  wait(1s)
+  tab.click("Findings")
+  expect text_of(tab) == juniors and tab.count(css(".fix-count")) == 0
+  expect not tab.is_visible("Confirm") and tab.texts(css(".fix-group")) == ["Fix 1 row"]
+}
+
+test "a group can be fixed by keyboard, and on a phone" {
+  tab = open_findings(commas)
+  tab.resize(360, 740)
+  wait(1s)
+  tab.press_in("Fix 3 rows", "enter")
+  expect not tab.overflows_horizontally(css("dialog"))
+  tab.press("escape")
+  expect tab.is_focused("Fix 3 rows")
+
+  tab.press("enter")
+  tab.press_in("Confirm", "enter")
+  wait(1s)
+  expect tab.texts(css(".fix-count")) == ["1 fix"] and tab.is_focused(css(".groups"))
+  expect not tab.overflows_horizontally(css("html"))
+}
