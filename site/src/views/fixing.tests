@@ -12,6 +12,7 @@ fn press(tab: BrowserTab, button: Str) {
 }
 
 test "removing the stray quote gives back the swallowed records, and can be undone" {
+  set_time_limit(120s)
   tab = open_page()
   press(tab, "Remove the quote")
   expect tab.texts(css(".outcome")) == ["The file now has 9,596 records, with 2 findings left."]

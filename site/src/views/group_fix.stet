@@ -8,7 +8,7 @@ import ../rules/wording
 import ../workspace
 
 const columns = [
-  data_table.column("row", "Row", width: 150, cell_class: "wrap", has_data: false),
+  data_table.column("row", "Row", width: 190, cell_class: "wrap", has_data: false),
   data_table.column("was", "Before", cell_class: "wrap", has_data: false),
   data_table.column("becomes", "After", cell_class: "wrap", has_data: false),
 ]
