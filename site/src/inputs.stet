@@ -63,7 +63,9 @@ table excuse(refusal: Refusal) -> Str {
   :not_text => "doesn't look like text."
 }
 
-pub fn Source.fixed_name(self) -> Text {
-  (stem, some(extension)) = @name.cut_last('.') else return "{@name}-fixed"
-  "{stem}-fixed.{extension}"
+// The name of a download, which has the file's own extension unless it's given another.
+pub fn Source.name_with(self, suffix: Str, extension: Str? = none) -> Text {
+  (stem, own) = @name.cut_last('.')
+  ending = (extension else own) else return "{stem}-{suffix}"
+  "{stem}-{suffix}.{ending}"
 }

@@ -9,12 +9,18 @@ import ./rules/batches { Batch }
 import ./rules/dialect { Dialect }
 import ./rules/encoding { pack }
 import ./rules/groups { Group, group_rows }
+import ./rules/halves { rejects, sound_rows }
 import ./rules/readiness { Mistake }
 import ./rules/repairs { Repair }
 import ./rules/study { Study }
 import ./selection
 
 pub type Revision = read_as(Dialect) | fix(Repair) | fix_group(Mistake) | undo
+
+pub table Half | label: Str {
+  sound | "Sound rows"
+  rejects | "Rejects"
+}
 
 // How many of a group's rows were fixed, and how many were held back.
 pub data Outcome { fixed: Int, held: Int }
@@ -30,11 +36,13 @@ pub var outcome: Outcome? = none
 
 // The repairs that would take back each fix, with the latest last.
 var reversals = List<Batch>()
-var is_downloaded = false
+
+// The whole file counts as both halves.
+var downloaded = Set<Half>()
 
 pub live fix_count = @reversals.size
 pub live is_busy = replace_file.running or revise.running
-live has_unsaved_fixes = @fix_count > 0 and not @is_downloaded and not @source.is_example
+live has_unsaved_fixes = @fix_count > 0 and @downloaded.size < Half.all.size and not @source.is_example
 
 task open_first_example { open(:example(:orders)) }
 
@@ -95,6 +103,9 @@ pub action revise(revision: Revision) {
   match revision {
     :read_as(dialect) => {
       await examine(bytes, dialect)
+
+      // Another reading parts the file in another way, so one half is no use with the other.
+      if @downloaded.size < Half.all.size { @downloaded.clear() }
       selection.start_over()
     }
     :fix(repair) => {
@@ -112,7 +123,7 @@ pub action revise(revision: Revision) {
       reversal = @reversals.last() else return
       await examine(reversal.apply(bytes), analysis.reading.dialect)
       _ = @reversals.pop()
-      @is_downloaded = false
+      @downloaded.clear()
       selection.select_from(reversal.starts[0])
     }
   }
@@ -121,7 +132,7 @@ pub action revise(revision: Revision) {
 fn make(fixes: Batch, bytes: [u8], dialect: Dialect) {
   await examine(fixes.apply(bytes), dialect)
   @reversals.push(fixes.inverse(bytes))
-  @is_downloaded = false
+  @downloaded.clear()
   selection.show_mended(fixes.starts[0])
 }
 
@@ -134,7 +145,20 @@ fn examine(bytes: List<u8>, dialect: Dialect?) {
 
 pub fn download() {
   analysis = @current else return
-  raw = pack(@source.encoding, analysis.study.sheet.bytes)
-  Files.download(Files.from_bytes(@source.fixed_name(), "application/octet-stream", raw))
-  @is_downloaded = true
+  save(@source.name_with("fixed"), analysis.study.sheet.bytes)
+  @downloaded = Set.of(Half.all)
+}
+
+pub fn download_half(half: Half) {
+  (some(analysis), some(found)) = (@current, @groups) else return
+  match half {
+    :sound => save(@source.name_with("sound"), sound_rows(analysis.study))
+    :rejects => save(@source.name_with("rejects", extension: "csv"), rejects(analysis.study, found))
+  }
+
+  @downloaded.add(half)
+}
+
+fn save(name: Str, bytes: [u8]) {
+  Files.download(Files.from_bytes(name, "application/octet-stream", pack(@source.encoding, bytes)))
 }

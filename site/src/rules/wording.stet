@@ -171,3 +171,17 @@ table reasons(hold: Hold) -> (Str, Str) {
   :still_damaged  => ("its fix would leave it damaged", "their fixes would leave them damaged")
   :joins_breaks   => ("its fix would join two line breaks", "their fixes would join line breaks")
 }
+
+// What to say before rows are set aside, if runaway quotes take other lines with them.
+pub fn swallow_warning(groups: [Group]) -> Text? {
+  rows = groups.sum(group => group.held.get(:swallows_lines) else 0)
+  if rows == 0 { return none }
+
+  lines = groups.sum(group => group.swallowed_lines)
+  "{rows.with_noun("rejected row swallows", "rejected rows swallow")} "
+    + if lines == 1 {
+      "1 more line, which may be a good row. It goes in Rejects too."
+    } else {
+      "{lines.with_commas()} more lines, which may be good rows. They go in Rejects too."
+    }
+}

@@ -8,6 +8,7 @@ import ../rules/wording
 import ../selection
 import ../workspace
 import ./groups { Groups }
+import ./halves { Halves }
 
 pub view Findings(analysis: Analysis) {
   action copy_report() {
@@ -26,6 +27,7 @@ pub view Findings(analysis: Analysis) {
 
   <div class="stack">
     <Groups study={analysis.study}/>
+    if count > 0 { <Halves study={analysis.study}/> }
     <div class="row">
       <b class="total">{count.with_noun("finding", "findings")}</b>
       <button class="small end" on.click={copy_report()}>
