@@ -59,6 +59,16 @@ class Page:
         reply = self.call("Runtime.evaluate", expression=expression, userGesture=True)
         assert "exceptionDetails" not in reply, reply
 
+    def download(self, label, path, seconds=60):
+        """Presses a button, and returns the text of the file that it should save at `path`."""
+        self.call("Browser.setDownloadBehavior", behavior="allow", downloadPath=str(path.parent))
+        self.click(label)
+        deadline = time.monotonic() + seconds
+        while not path.exists():
+            assert time.monotonic() < deadline, f"{path.name} wasn't downloaded"
+            time.sleep(0.05)
+        return path.read_bytes().decode()
+
     def choose_file(self, path):
         field = self.evaluate("input[type=file]")["objectId"]
         self.call("DOM.setFileInputFiles", files=[path], objectId=field)
