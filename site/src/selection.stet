@@ -100,8 +100,9 @@ pub fn step(by: Int) {
   count = analysis.study.stretches.size
   match (@subject, @group) {
     (:stretch(index), _) => if 0 <= index + by < count { select(index + by) }
-    (:row(first), some(group)) =>
-      if group.rows.get(group.rows_before(first) + by) is some(row) { show(:row(row)) }
+    (:row(first), some(group)) => if group.rows.get(group.rows_before(first) + by) is some(row) {
+      show(:row(row))
+    }
     (:mended(offset), some(group)) => {
       passed = group.rows_before(analysis.study.sheet.record_index(offset))
       show(:row(group.rows.get(passed) else group.rows[0]))

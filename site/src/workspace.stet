@@ -18,8 +18,8 @@ import ./selection
 pub type Revision = read_as(Dialect) | fix(Repair) | fix_group(Mistake) | undo
 
 pub table Half | label: Str {
-  sound | "Sound rows"
-  rejects | "Rejects"
+  sound        | "Sound rows"
+  rejects      | "Rejects"
 }
 
 // How many of a group's rows were fixed, and how many were held back.
@@ -42,7 +42,9 @@ var downloaded = Set<Half>()
 
 pub live fix_count = @reversals.size
 pub live is_busy = replace_file.running or revise.running
-live has_unsaved_fixes = @fix_count > 0 and @downloaded.size < Half.all.size and not @source.is_example
+
+live has_unsaved_fixes =
+  @fix_count > 0 and @downloaded.size < Half.all.size and not @source.is_example
 
 task open_first_example { open(:example(:orders)) }
 

@@ -41,11 +41,17 @@ pub spec fn Batch.has_at(self, index: Int, repair: Repair) -> Bool {
     and @text(index) == repair.text
 }
 
+// Whether it has the repairs of `shorter`, and then just one more.
+pub spec fn Batch.extends(self, shorter: Batch, repair: Repair) -> Bool {
+  @starts == shorter.starts + [repair.start]
+    and @ends == shorter.ends + [repair.end]
+    and @text(shorter.size()) == repair.text
+    and every i in 0..shorter.size() { @text(i) == shorter.text(i) }
+}
+
 pub fn Batch.add(edit self, repair: Repair) {
   require @end() <= repair.start
-  claim @starts == old @starts + [repair.start] and @ends == old @ends + [repair.end]
-  claim @has_at(@size() - 1, repair)
-  claim every i in 0..@size() - 1 { @text(i) == old @text(i) }
+  claim @extends(old self, repair)
 
   @starts.push(repair.start)
   @ends.push(repair.end)

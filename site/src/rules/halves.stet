@@ -2,6 +2,7 @@
 import ./escapes { in_quotes, is_in_quotes }
 import ./groups { Group }
 import ./guesses { Cause }
+import ./lines { breaks_before }
 import ./sheet { Sheet }
 import ./study { Study }
 import ./wording { title }
@@ -15,10 +16,24 @@ pub fn is_header_rejected(study: Study) -> Bool {
   study.stretch_of(study.sheet.record_index(header.start)) is not none
 }
 
+// The bytes of the records before `end` that are in no finding.
+spec fn sound_before(study: Study, end: Int) -> [u8] {
+  record = study.sheet.records.get(end - 1) else return []
+  above = sound_before(study, end - 1)
+  if study.is_marked(end - 1) { return above }
+
+  own = study.sheet.bytes[record.start..record.end]
+  if above.last() == '\r' and own[0] == '\n' { above + "\n" + own } else { above + own }
+}
+
 pub fn sound_rows(study: Study) -> List<u8> {
+  claim result == sound_before(study, study.sheet.records.size)
+
   bytes = study.sheet.bytes[..]
   var rows = List<u8>()
   for index, record in study.sheet.records {
+    invariant rows == sound_before(study, index)
+
     if study.stretch_of(index) is not none { continue }
 
     // A blank record would be lost if its LF became part of the line break above.
@@ -29,11 +44,33 @@ pub fn sound_rows(study: Study) -> List<u8> {
   rows
 }
 
+// An entry for each record before `end` that's in a finding.
+spec fn rejects_before(study: Study, causes: [Cause?], end: Int) -> [u8] {
+  if not (0 < end <= min(study.sheet.records.size, causes.size)) { return [] }
+  above = rejects_before(study, causes, end - 1)
+  if not study.is_marked(end - 1) { return above }
+
+  cause = causes[end - 1] else return above
+  above + entry(study.sheet, end - 1, cause)
+}
+
 // `groups` has to be the study's own.
 pub fn rejects(study: Study, groups: [Group]) -> List<u8> {
+  spec count = study.sheet.records.size
+  spec given = causes_by_record(study, groups)
+  claim result == rejects_header.bytes + rejects_before(study, given, count)
+  claim every index in 0..count {
+    if study.is_marked(index) { given[index] is not none }
+  }
+
   causes = causes_by_record(study, groups)
   var entries = rejects_header.bytes.list()
   for index in 0..study.sheet.records.size {
+    invariant entries == rejects_header.bytes + rejects_before(study, causes, index)
+    invariant every done in 0..index {
+      if study.is_marked(done) { causes[done] is not none }
+    }
+
     if study.stretch_of(index) is none { continue }
 
     cause = causes[index] else panic("the record is in no group")
@@ -44,6 +81,8 @@ pub fn rejects(study: Study, groups: [Group]) -> List<u8> {
 }
 
 fn causes_by_record(study: Study, groups: [Group]) -> List<Cause?> {
+  claim result.size == study.sheet.records.size
+
   var causes = List<Cause?>.filled(study.sheet.records.size, none)
   for group in groups {
     for first in group.rows {
@@ -57,6 +96,22 @@ fn causes_by_record(study: Study, groups: [Group]) -> List<Cause?> {
 
 // No cause's title has a comma or a double quote, so only the text needs quotes.
 fn entry(sheet: Sheet, index: Size, cause: Cause) -> List<u8> {
+  require index < sheet.records.size
+  spec record = sheet.records[index]
+  spec own = sheet.fields(index)
+  spec end_of_text = own[own.size - 1].end
+  spec line_number = breaks_before(sheet.bytes, record.start) + 1
+  spec lead = "{index + 1},{line_number},{title(cause, sheet.dialect.separator.noun)},"
+  claim result.starts_with(lead) and result.ends_with("\n")
+
+  // The last field holds the whole record, but for a line break at its end.
+  claim is_in_quotes(
+    result[lead.size..result.size - 1],
+    sheet.bytes[record.start..end_of_text],
+    :double,
+  )
+  claim every at in end_of_text..record.end { sheet.bytes[at] is '\r' | '\n' }
+
   fields = sheet.fields(index)
   (start, end) = (fields[0].start, fields[fields.size - 1].end)
   text = in_quotes(sheet.bytes[start..end], :double) else panic("the style has quotes")
