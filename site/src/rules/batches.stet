@@ -75,6 +75,8 @@ pub fn Batch.apply(self, bytes: [u8]) -> List<u8> {
   var repaired = List<u8>(), from: Size = 0
   for i, start in @starts {
     invariant from == @end_of(i)
+
+    // What's written so far and what's still to come make up the whole.
     invariant repaired + @after(i, bytes) == @after(0, bytes)
 
     repaired.extend(bytes[from..start])
@@ -94,6 +96,8 @@ pub fn Batch.inverse(self, bytes: [u8]) -> Batch {
   var inverse = Batch(), from: Size = 0
   for i, start in @starts {
     invariant from == @end_of(i) and inverse.size() == i
+
+    // This is what `gives_back` starts from.
     invariant every done in 0..i { inverse.takes_back(self, done, bytes) }
 
     moved = inverse.end() + (start - from)
