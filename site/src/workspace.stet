@@ -60,10 +60,15 @@ task regroup {
 
   analysis = @current else return
 
-  // The worker studies the file again, since sending it a whole Study would hold up the page.
+  // It has a worker of its own, since stopping one that's shared would slow the next verdict. That
+  // studies the file again, since sending it a whole Study would hold up the page.
   (bytes, reading) = (analysis.study.sheet.bytes, analysis.reading)
-  found = await worker.run(() => group_rows(Study(bytes, reading))) else group_rows(analysis.study)
-  @groups = Frozen.of(found)
+  var study = await worker.keep(() => Study(bytes, reading)) else {
+    @groups = Frozen.of(group_rows(analysis.study))
+    return
+  }
+
+  @groups = Frozen.of(await study.run(it => group_rows(it)))
 }
 
 pub action open(input: Input) {
