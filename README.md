@@ -101,7 +101,7 @@ record that's cut inside a quote has no other suspect, and is placed at the end 
 record, and giving it a finding of its own, are only tested.
 
 **A fix changes only its own bytes.** It's proved that applying one leaves the bytes on either side as
-they were, and that its inverse gives back the original. Choosing the fix, and writing the download in
+they were. Choosing the fix, and writing the download in
 the file's own encoding, are only tested.
 
 **No fix loses any of a value's text.** It's proved that every fix does just one of these, as its cause allows:
@@ -117,22 +117,34 @@ That's about the bytes that a fix replaces. A quote that's added or removed also
 it are read. That the scanner then stores the same text, that escaping begins at the first quote that needs
 it, and that a fix is offered at all, are only tested, on generated damage.
 
+**Fixing a group changes each ready row just as its own fix would, and every other record keeps its bytes and its
+values.** It's proved that every damaged row is in the one group that has its cause and column, and that the groups
+are in order. It's proved that a group's fix has just its ready rows' own fixes, that each of those stays within its
+row, and that applying them leaves every other byte as it was. A ready row is proved to have one suspect, neither
+warning, and no swallowed lines counted against it. Counting those lines is only tested. So are finding the column,
+that a row which meets the conditions is ready, that its fix leaves it sound, and that the other records are then
+read as they were before.
+
+**One Undo gives back the exact file from before a group's fix.** It's proved that the inverse of any fix, of one
+row or many, gives back the original bytes. That the page keeps it and applies it is only tested.
+
+**Every record is in just one of the two downloads, with its text unchanged.** It's proved that Sound rows has the
+bytes of just the records that are in no finding, in order, with nothing added but the LF that's described below.
+It's proved that Rejects has an entry for just the others, in order, and that each has the record's number, its
+first line, and a quoted field that holds all its text but for line breaks at the end. That every reject has a cause
+is checked on every call. That the cause is its row's, that just the last line break is left off, that the scanner
+reads both files back, their encoding, and the counts and warnings beforehand are only tested.
+
 **Which character is to blame is a guess, and isn't proved.** The page proposes causes, reads the record
 again as each would have it, and keeps those whose values best fit their columns. If several fit
 equally, it shows them as a tie. Tests plant six kinds of mistake in generated files, and expect each
 to be found in its own record. For a short or a long row the page reads again only what a guess changes, which
 is tested against reading it all. One script gives the built page a 50 MB file, and compares its record and line
 numbers with those of Python's csv module. Another gives it 200 such rows of 990 columns, and allows Findings and
-the report five seconds each.
+the report five seconds each. A third gives it one mistake in 25,000 of 250,000 rows, and allows the group and its
+fix ten seconds each.
 
 ## Groups, and setting rows aside
-
-Three rules always hold:
-
-- Fixing a group changes each ready row just as its own fix would, and every other record keeps its bytes and
-  its values.
-- One Undo gives back the exact file from before a group's fix.
-- Every record is in just one of the two downloads, with its text unchanged.
 
 **A row** is one record of a run that has the same flaw, or all the pieces of a split row or of one broken quote's
 damage. Each is diagnosed on its own, and grouped by its first suspect's cause and the column that the fix mends.
@@ -163,6 +175,9 @@ says how many records go in each, and warns if the header is a reject or if reje
 - In a one-column file with mixed line breaks, a sound blank line's LF could land just after a lone CR. Sound rows
   then has one LF more than the file did, since the blank record would otherwise be lost.
 - Fixes count as saved once the whole file, or both of these, have been downloaded.
+
+With 25,000 damaged rows in 9 MB, the group came 3 seconds after the verdict here, and its fix took 4. With 2,000,000
+in 50 MB, they took about 80 and 30 seconds, and the page paused for 13 while it wrote Rejects.
 
 ## The right field count
 
@@ -253,6 +268,7 @@ The file can't always settle this, so the rule can mislead:
 - The report on 200 short rows of 990 columns took under a second here. Wide rows are slower where each guess
   reads much of the row again: 6 seconds for 200 that have a broken quote among 990 quoted values, and from 12 to
   100 for 200 that are twice as long as their 500 columns. So is a long row whose first value has a line break.
+  The groups diagnose every row, and the report waits for them, so it takes longer the more such rows there are.
 
 ## The code
 
@@ -264,6 +280,8 @@ The file can't always settle this, so the rule can mislead:
 | rules/columns, stretches | What's usual, and which records aren't |
 | rules/guesses, count_guesses, quote_guesses, lineup, trials, diagnosis | Which character is to blame |
 | rules/repairs, escapes, safe_fixes | Making a fix, and what each kind may change |
+| rules/readiness, groups, batches, previews | Grouping the damaged rows, and fixing a group |
+| rules/halves | Sound rows and Rejects |
 | workspace, selection, inputs | The page's state |
 | views/ | What it draws |
 
@@ -272,5 +290,6 @@ shortcuts. It leaves out three parts that might seem to fit:
 
 - code_view colors by language and marks whole lines. This text is colored by column, marks one
   character, and has record numbers and field counts in its margin.
-- diff_view compares lines, and what matters here is which column a value lands in.
+- diff_view compares lines, and what matters here is which column a value lands in. A group's preview
+  has rows from all over the file, each with its record and line, so it's a data_table.
 - undo keeps a whole copy for each step, which could be 50 MB. The page keeps each fix's inverse.
