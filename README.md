@@ -177,7 +177,7 @@ says how many records go in each, and warns if the header is a reject or if reje
 - Fixes count as saved once the whole file, or both of these, have been downloaded.
 
 With 25,000 damaged rows in 9 MB, the group came 3 seconds after the verdict here, and its fix took 4. With 2,000,000
-in 50 MB, they took about 80 and 30 seconds, and the page paused for 13 while it wrote Rejects.
+in 50 MB, they took about 60 and 15 seconds, and the page paused for 10 while it wrote Rejects.
 
 ## The right field count
 
@@ -265,10 +265,10 @@ The file can't always settle this, so the rule can mislead:
 - The text shows up to 2,000 bytes of a line. A record of over 1,000 fields or 32 KB is located, but no
   guesses are tried on it, except near the start of a runaway quote. Such a field's end is looked for at the
   next 12 separators and line breaks, and then after each quote, up to the end of the line where it closes.
-- The report on 200 short rows of 990 columns took under a second here. Wide rows are slower where each guess
-  reads much of the row again: 6 seconds for 200 that have a broken quote among 990 quoted values, and from 12 to
-  100 for 200 that are twice as long as their 500 columns. So is a long row whose first value has a line break.
-  The groups diagnose every row, and the report waits for them, so it takes longer the more such rows there are.
+- The report on 200 short rows of 990 columns took under a second here, after about a second for the groups. Wide
+  rows are slower where each guess reads much of the row again: 6 seconds for 200 that have a broken quote among 990
+  quoted values, and from 12 to 100 for 200 that are twice as long as their 500 columns. So is a long row whose first
+  value has a line break. The groups take as long again for every 200 such rows, and the report waits for them.
 
 ## The code
 
