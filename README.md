@@ -27,6 +27,7 @@ Drop a file on the page, choose one, paste some text, or try one of the six exam
 - **Readings** ranks 24 ways to read the file: comma, semicolon, tab or pipe, with double, single or
   no quotes, and with or without backslash escapes. Choose one to see the file as it does.
 - **Trace a row** takes the number from an importer's error, and leads back to the damage.
+- **Lines to skip**, beside the file's reading, passes over a title or comments above the header.
 
 ## The rules that it keeps
 
@@ -178,6 +179,26 @@ says how many records go in each, and warns if the header is a reject or if reje
 
 With 25,000 damaged rows in 9 MB, the group came 3 seconds after the verdict here, and its fix took 4. With 2,000,000
 in 50 MB, they took about 60 and 15 seconds, and the page paused for 10 while it wrote Rejects.
+
+## Skipping lines
+
+"Lines to skip" is 0 for each file that's opened, and the page never sets it. A number takes effect on Enter, or on
+leaving the box. That many physical lines at the top are then skipped, whatever quotes they have. The readings are
+ranked again on the rest, and the best is shown. Setting the number that's already in force changes nothing.
+
+- The rest gets the readings, findings and fixes that it would on its own. Records count from the first one below the
+  skipped lines, and lines from the top of the file. The encoding is still the whole file's, so a byte order mark
+  below the first line is just text.
+- Skipped lines stay in the text, dimmed, with no record number or field count, and no bar in the strip. They're in no
+  finding or group. The report says how many there are, and Trace says so if it's asked for one.
+- No fix changes a skipped line, and the whole-file download keeps them. Sound rows and Rejects leave them out, and
+  the page says so beforehand. As after a change of reading, one of those two no longer counts toward saving the fixes.
+- If the last skipped line ends in a lone CR, and a fix leaves an LF just below it, that LF becomes a CR LF. The two
+  would otherwise make one line break, which would change the skipped line and lose the next. It takes mixed line breaks.
+- Setting the number isn't a fix. The fixes stay, and Undo leaves the number alone. Undo takes back the last fix even
+  if its line has been skipped since, and the lines are then counted again from the top.
+- An empty box means 0. Anything but digits is refused, and so is a number that leaves no lines, or only blank ones,
+  since a file of those is refused as empty. The page gives the reason, and the box goes back to the number in force.
 
 ## The right field count
 
