@@ -2,6 +2,7 @@
 import ./dialect { Dialect }
 import ./effects { read_alike }
 import ./machine { ends_field }
+import ./preamble { Preamble }
 import ./ranking { Reading, first_disagreement, rank_readings }
 import ./scanner { same_field_ends }
 import ./scoring { weigh }
@@ -12,20 +13,23 @@ import ./study { Study }
 // differently, if they ever do.
 pub data Rival { dialect: Dialect, parts_at: Place? }
 
-// `reading` is the one of `readings` that was studied.
-pub data Analysis { readings: List<Reading>, reading: Reading, rivals: List<Rival>, study: Study }
+// `reading` is the one of `readings` that was studied. All but `preamble` is about the rest of the file.
+pub data Analysis { preamble: Preamble, readings: List<Reading>, reading: Reading, rivals: List<Rival>, study: Study }
 
-// Studies the file in the given dialect, or else in the best.
-pub fn analyze(bytes: [u8], dialect: Dialect?) -> Analysis {
-  claim result.readings == rank_readings(bytes) and result.readings.has(result.reading)
+// Studies the file below its skipped lines, in the given dialect or else in the best.
+pub fn analyze(file: [u8], dialect: Dialect?, skipped_lines: Size = 0) -> Analysis {
+  spec rest = result.study.sheet.bytes
+  claim result.preamble.bytes + rest == file
+  claim result.preamble.count == skipped_lines == result.study.sheet.skipped_lines
+  claim result.readings == rank_readings(rest) and result.readings.has(result.reading)
   claim if dialect is some(chosen) {
     result.reading.dialect == chosen
   } else {
     every other in result.readings { other.score <= result.reading.score }
   }
 
-  claim result.study.sheet.bytes == bytes and result.study.sheet.dialect == result.reading.dialect
-  claim if weigh(bytes, result.reading.dialect) returns _ {
+  claim result.study.sheet.dialect == result.reading.dialect
+  claim if weigh(rest, result.reading.dialect) returns _ {
     result.study.follows_header() and result.study.spares_lone_header()
   }
 
@@ -39,11 +43,13 @@ pub fn analyze(bytes: [u8], dialect: Dialect?) -> Analysis {
 
   claim every rival in result.rivals { rival.is_right(result.study.sheet) }
 
+  preamble = Preamble(file, skipped_lines)
+  bytes = file[preamble.bytes.size..]
   readings = rank_readings(bytes)
   reading = readings.first_where(it => it.dialect == dialect) else readings[0]
-  study = Study(bytes, reading)
+  study = Study(bytes, reading, skipped_lines: skipped_lines)
   tied = readings.filter(it => it.rank == reading.rank and it.dialect != reading.dialect)
-  Analysis { rivals: tied.map(it => rival_for(study.sheet, it.dialect)), study, reading, readings }
+  Analysis { rivals: tied.map(it => rival_for(study.sheet, it.dialect)), study, reading, readings, preamble }
 }
 
 // Whether it ends fields just where the sheet does until `parts_at`, and doesn't there.

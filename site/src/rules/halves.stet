@@ -100,7 +100,7 @@ fn entry(sheet: Sheet, index: Size, cause: Cause) -> List<u8> {
   spec record = sheet.records[index]
   spec own = sheet.fields(index)
   spec end_of_text = own[own.size - 1].end
-  spec line_number = breaks_before(sheet.bytes, record.start) + 1
+  spec line_number = sheet.skipped_lines + breaks_before(sheet.bytes, record.start) + 1
   spec lead = "{index + 1},{line_number},{title(cause, sheet.dialect.separator.noun)},"
   claim result.starts_with(lead) and result.ends_with("\n")
 
@@ -115,6 +115,6 @@ fn entry(sheet: Sheet, index: Size, cause: Cause) -> List<u8> {
   fields = sheet.fields(index)
   (start, end) = (fields[0].start, fields[fields.size - 1].end)
   text = in_quotes(sheet.bytes[start..end], :double) else panic("the style has quotes")
-  line = sheet.line_index(start) + 1
+  line = sheet.line_number(start)
   concat(["{index + 1},{line},{title(cause, sheet.dialect.separator.noun)},", text, "\n"])
 }

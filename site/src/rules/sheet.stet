@@ -1,4 +1,4 @@
-// A whole file as one dialect reads it, indexed by record and by physical line.
+// A file as one dialect reads it, indexed by record and by physical line.
 import ./dialect { Dialect }
 import ./encoding { decode }
 import ./lines { are_line_starts, breaks_before, has_break }
@@ -8,7 +8,10 @@ import ./scanner { Field, Record, cover, fill, is_read_right, read_fields, read_
 // that's drawn. So the fields of a record of more than this many bytes are kept.
 const long_record = 2000
 
+// It has just the bytes below any skipped lines, and every offset and index counts from there. Only
+// a line's number counts from the top of the file.
 pub type Sheet {
+  pub readonly skipped_lines: Size,
   pub readonly bytes: List<u8>,
   pub readonly dialect: Dialect,
   pub readonly records: List<Record>,
@@ -37,8 +40,9 @@ pub type Place {
   pub readonly character: Int,
 }
 
-pub fn Sheet.new(take bytes: List<u8>, dialect: Dialect) -> Sheet {
+pub fn Sheet.new(take bytes: List<u8>, dialect: Dialect, skipped_lines: Size = 0) -> Sheet {
   claim result.bytes == bytes and result.dialect == dialect
+  claim result.skipped_lines == skipped_lines
 
   records = read_records(bytes, dialect)
   var kept_fields = Map<Int, List<Field>>()
@@ -48,7 +52,14 @@ pub fn Sheet.new(take bytes: List<u8>, dialect: Dialect) -> Sheet {
     }
   }
 
-  Sheet { line_starts: lines.line_starts(bytes), bytes, dialect, records, kept_fields }
+  Sheet {
+    line_starts: lines.line_starts(bytes),
+    bytes,
+    dialect,
+    records,
+    kept_fields,
+    skipped_lines,
+  }
 }
 
 pub fn Sheet.fields(self, index: Size) -> List<Field> {
@@ -81,6 +92,13 @@ pub fn Sheet.line_index(self, offset: Size) -> Size {
   @line_starts.partition_point(start => start <= offset) - 1
 }
 
+pub fn Sheet.line_number(self, offset: Size) -> Int {
+  require offset <= @bytes.size
+  claim result == @skipped_lines + breaks_before(@bytes, offset) + 1
+
+  @skipped_lines + @line_index(offset) + 1
+}
+
 // The end of the file counts as part of the last record.
 pub fn Sheet.record_index(self, offset: Size) -> Size {
   require offset <= @bytes.size and not @bytes.is_empty()
@@ -94,14 +112,13 @@ pub fn Sheet.place(self, offset: Size) -> Place {
   require offset <= @bytes.size and not @bytes.is_empty()
   claim result.offset == offset and @is_right(result)
 
-  line = @line_index(offset)
-  character = decode(@bytes[@line_starts[line]..offset]).char_count() + 1
-  Place { offset, record: @record_index(offset) + 1, line: line + 1, character }
+  character = decode(@bytes[@line_starts[@line_index(offset)]..offset]).char_count() + 1
+  Place { offset, record: @record_index(offset) + 1, line: @line_number(offset), character }
 }
 
 pub spec fn Sheet.is_right(self, place: Place) -> Bool {
   record = @records.get(place.record - 1) else return false
-  place.line == breaks_before(@bytes, place.offset) + 1
+  place.line == @skipped_lines + breaks_before(@bytes, place.offset) + 1
     and record.start <= place.offset
     and (place.offset < record.end or place.offset == record.end == @bytes.size)
 }

@@ -26,8 +26,10 @@ pub spec fn Study.agrees_with_header(self, top: Int, row: Int) -> Bool {
     and header.is_agreed_at(@sheet.bytes, @sheet.dialect, @sheet.records[row].start)
 }
 
-pub fn Study.new(bytes: [u8], reading: Reading) -> Study {
+// `bytes` and `reading` are those of the file below its skipped lines.
+pub fn Study.new(bytes: [u8], reading: Reading, skipped_lines: Size = 0) -> Study {
   claim result.sheet.bytes == bytes and result.sheet.dialect == reading.dialect
+  claim result.sheet.skipped_lines == skipped_lines
   claim if weigh(bytes, reading.dialect) returns _ and reading.is_of(bytes) {
     result.follows_header()
   }
@@ -36,7 +38,7 @@ pub fn Study.new(bytes: [u8], reading: Reading) -> Study {
     result.spares_lone_header()
   }
 
-  sheet = Sheet(bytes, reading.dialect)
+  sheet = Sheet(bytes, reading.dialect, skipped_lines: skipped_lines)
   prove if has_only_broken_rows(sheet) { has_lone_header(bytes, reading.dialect) } by {
     header_is_lone(sheet)
   }
@@ -210,14 +212,14 @@ pub fn Study.has_header_in(self, stretch: Stretch) -> Bool {
 // The numbers of the first and the last physical line of a stretch.
 pub fn Study.lines_of(self, stretch: Stretch) -> (Int, Int) {
   (start, end) = (@sheet.records[stretch.first].start, @sheet.records[stretch.last].end)
-  (@sheet.line_index(start) + 1, @sheet.line_index(end - 1) + 1)
+  (@sheet.line_number(start), @sheet.line_number(end - 1))
 }
 
 // How many lines a stretch's first record takes in below the blame, if a runaway quote is the
 // reason.
 pub fn Study.lines_swallowed(self, stretch: Stretch, blame: Place) -> Int {
   runs_on = stretch.symptom is :swallowed_rows or @sheet.fields(stretch.first).any(field => {
-    field.is_misquoted() and @sheet.line_index(field.end) + 1 > blame.line
+    field.is_misquoted() and @sheet.line_number(field.end) > blame.line
   })
 
   if runs_on {

@@ -5,7 +5,8 @@ import ./groups { Group }
 import ./stretches { breaks_an_import }
 import ./study { Study }
 import ./wording {
-  consequence, group_extent, header_dispute, held_back, locate, mistake_title, title,
+  consequence, group_extent, header_dispute, held_back, locate, mistake_title, skipped_notice,
+  title,
 }
 
 const most_reported = 200
@@ -123,6 +124,7 @@ pub fn report(name: Str, analysis: Analysis, groups: [Group]) -> Text {
   var text = "{name}: {verdict(study).headline}\n"
   if damage_in_one_column(study) is some(damage) { text.add("{damage}\n") }
   if header_dispute(study) is some(dispute) { text.add("{dispute}\n") }
+  if skipped_notice(study) is some(notice) { text.add("{notice}\n") }
   text.add("Read as: {dialect.label()}\n")
   for rival in analysis.rivals { text.add("Tied with: {rival.dialect.label()}\n") }
 

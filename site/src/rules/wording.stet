@@ -86,6 +86,11 @@ pub fn remedy(cause: Cause) -> Str {
   }
 }
 
+pub fn skipped_notice(study: Study) -> Text? {
+  count = study.sheet.skipped_lines
+  if count == 0 { none } else { "{count.with_noun("line is", "lines are")} skipped at the top." }
+}
+
 // What to say if the rows outvoted the header.
 pub fn header_dispute(study: Study) -> Text? {
   (count, width) = (try study.layout.header?.field_count, study.layout.width())
@@ -132,7 +137,7 @@ pub fn consequence(study: Study, stretch: Stretch, blame: Place) -> Text {
 
 // Where the record with this index starts.
 pub fn locate_record(study: Study, index: Size) -> Text {
-  line = study.sheet.line_index(study.sheet.records[index].start) + 1
+  line = study.sheet.line_number(study.sheet.records[index].start)
   "record {(index + 1).with_commas()}, line {line.with_commas()}"
 }
 

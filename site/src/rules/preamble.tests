@@ -1,0 +1,132 @@
+import ./analysis { Analysis, analyze }
+import ./dialect { Dialect }
+import ./groups { Export, group_rows }
+import ./halves { rejects, sound_rows }
+import ./scanner { Piece }
+import ./summary { report, verdict }
+import ./wording { group_extent, locate, mistake_title }
+
+pub const statement = """
+  Account statement
+  Account,12345678
+  Period,2026-03-01,2026-03-31
+
+  id,name,amount,status
+  1,Ann,9.50,paid
+  2,Lee, Bo,4.00,open
+  3,Cy,2.00,paid
+  4,Di,7.25,paid
+  5,Ed,3.10,open
+
+  """
+
+pub const commented = "# from the ledger\n\nname,qty\nBo,1\n\nCy,2\n\nDi,3\n"
+
+fn skipping(count: Size, file: [u8]) -> Analysis { analyze(file, none, skipped_lines: count) }
+
+fn findings_in(found: Analysis) -> List<Text> {
+  List.filled_by(found.study.stretches.size, index => {
+    suspect = found.study.finding(index).suspects[0]
+    "{suspect.cause.name} at {locate(suspect.place)}"
+  })
+}
+
+fn groups_in(found: Analysis) -> List<Text> {
+  group_rows(found.study).map(it => {
+    "{mistake_title(found.study, it.mistake)}: {group_extent(found.study, it)}"
+  })
+}
+
+test "records count from below the skipped lines, and lines from the top" {
+  expect findings_in(skipping(0, statement))[0].contains(" at record 1, line 1, ")
+
+  found = skipping(4, statement)
+  expect found.study.sheet.records.size == 6
+  expect found.study.layout.columns.map(it => "{it.name}") == ["id", "name", "amount", "status"]
+  expect verdict(found.study).headline
+    == "The rows first go wrong at record 3, line 7, character 6."
+  expect findings_in(found) == ["unquoted_separator at record 3, line 7, character 6"]
+  expect groups_in(found) == ["Unquoted comma in a value: 1 row in name, at record 3, line 7"]
+
+  expect findings_in(skipping(3, statement)) == [
+    "blank at record 1, line 4, character 1",
+    "unquoted_separator at record 4, line 7, character 6",
+  ]
+  expect groups_in(skipping(2, commented)) == ["Blank line: 2 rows, first at record 3, line 5"]
+}
+
+test "the readings are ranked on the rest" {
+  acme = "Acme,March\n1;Ann;4,50\n2;Bo;7,25\n3;Cy;2,00\n"
+  expect skipping(0, acme).reading.dialect.separator is :comma
+
+  found = skipping(1, each(acme, "sep=;\r\nid;name;amount\r\n1;Ann;9,50\r\n2;Bo;4,00\r\n"))
+  expect found.reading.dialect.separator is :semicolon
+  expect verdict(found.study).headline == "Every record has 3 fields."
+}
+
+test "a quote in a skipped line swallows nothing" {
+  sales = "\"Sales for March\nid,name,amount\n1,Ann,9.50\n2,Bo,4.00\n"
+  opened = skipping(0, sales).study.sheet
+  expect opened.records.size == 1 and opened.fields(0)[0].quoting is :unclosed
+
+  found = skipping(1, sales)
+  expect found.study.sheet.records.size == 3 and found.reading.dialect == Dialect {}
+  expect verdict(found.study).headline == "Every record has 3 fields."
+}
+
+test "the report says how many lines are skipped, and gives every line from the top" {
+  found = skipping(2, "Sales\rMarch\r\nid,name\n1,Ann\n2,\"Bo\n3,Cy\n4,\"Di\"\n5,Ed\n")
+  expect report("a.csv", found, group_rows(found.study)) == """
+    a.csv: The rows first go wrong at record 3, line 5, character 3.
+    2 lines are skipped at the top.
+    Read as: comma, double quotes, escaped by doubling
+    Tied with: comma, double quotes, escaped by backslash
+
+    Damaged rows:
+    - Stray quote: 1 row in name, at record 3, line 5. 1 row is held back, since it swallows lines.
+
+    1. Stray quote at record 3, line 5, character 3. The record swallows 2 more lines. A strict importer wouldn't fail until line 7.
+    """
+  expect report("a.csv", skipping(1, "Sales\na,b\n"), []).lines()[1]
+    == "1 line is skipped at the top."
+}
+
+test "the two downloads leave the skipped lines out" {
+  study = skipping(4, statement).study
+  expect sound_rows(study)
+    == "id,name,amount,status\n1,Ann,9.50,paid\n3,Cy,2.00,paid\n4,Di,7.25,paid\n5,Ed,3.10,open\n"
+  expect rejects(study, group_rows(study))
+    == "record,line,cause,text\n3,7,Unquoted comma in a value,\"2,Lee, Bo,4.00,open\"\n"
+}
+
+// Any marks at all, and then a line break.
+data Top { pieces: List<Piece>, has_lone_cr: Bool }
+
+fn Top.text(self) -> Text {
+  @pieces.map(piece => "{piece.text}").join("") + (if @has_lone_cr { "\r" } else { "\n" })
+}
+
+fn Top.line_count(self) -> Size {
+  @text().replace("\r\n", "\n").bytes.count(byte => byte is '\r' | '\n')
+}
+
+test "the rest gets what it would on its own, apart from line numbers" (top: Top, file: Export) {
+  (rest, count) = (file.study().sheet.bytes, top.line_count())
+  (alone, found) = (analyze(rest, none), skipping(count, concat([top.text(), rest])))
+  expect found.preamble.bytes == top.text() and found.study.sheet.bytes == rest
+  expect (found.readings, found.reading) == (alone.readings, alone.reading)
+  expect found.study.stretches == alone.study.stretches
+  expect group_rows(found.study) == group_rows(alone.study)
+  for index, stretch in alone.study.stretches {
+    (first, last) = alone.study.lines_of(stretch)
+    expect found.study.lines_of(stretch) == (first + count, last + count)
+
+    (own, below) = (alone.study.finding(index).suspects, found.study.finding(index).suspects)
+    expect below.map(it => (it.cause, it.repair, it.meant, it.is_doubtful))
+      == own.map(it => (it.cause, it.repair, it.meant, it.is_doubtful))
+    expect below.map(it => (it.place.record, it.place.line, it.place.character))
+      == own.map(it => (it.place.record, it.place.line + count, it.place.character))
+    expect found.study.lines_swallowed(stretch, below[0].place)
+      == alone.study.lines_swallowed(stretch, own[0].place)
+  }
+}
