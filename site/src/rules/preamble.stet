@@ -1,4 +1,5 @@
 // The lines that are skipped at the top of a file. Everything else reads just the rest.
+import ./batches { Batch }
 import ./lines { ends_line, line_starts }
 
 pub type Preamble { pub readonly count: Size, pub readonly bytes: List<u8>, starts: List<Size> }
@@ -18,3 +19,29 @@ fn end_of_lines(file: [u8], count: Size) -> Size {
 
   file.size
 }
+
+// Takes back a fix that was made below the first `kept` bytes, whichever lines are skipped by then.
+// The rest of the fixed file begins at `rest_start`.
+pub type Reversal { kept: Size, rest_start: Size, inverse: Batch }
+
+// Returns the whole file with these fixes to its `rest`, and what would take them back.
+pub fn Preamble.fix_below(self, rest: [u8], fixes: Batch) -> (List<u8>, Reversal) {
+  require fixes.end() <= rest.size
+
+  fixed = fixes.apply(rest)
+  var file = @bytes
+
+  // An LF would become part of the skipped line's break, so it's given a CR of its own.
+  if @bytes.last() == '\r' and fixed.first() == '\n' { file.push('\r') }
+
+  reversal = Reversal { kept: @bytes.size, rest_start: file.size, inverse: fixes.inverse(rest) }
+  file.extend(fixed)
+  (file, reversal)
+}
+
+pub fn Reversal.apply(self, file: [u8]) -> List<u8> {
+  file[..@kept] + @inverse.apply(file[@rest_start..])
+}
+
+// Where in the whole file it makes its first change.
+pub fn Reversal.start(self) -> Size { @kept + @inverse.starts[0] }

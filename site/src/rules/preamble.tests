@@ -130,3 +130,33 @@ test "the rest gets what it would on its own, apart from line numbers" (top: Top
       == alone.study.lines_swallowed(stretch, own[0].place)
   }
 }
+
+fn first_fix(found: Analysis) -> (List<u8>, Reversal) {
+  var fixes = Batch()
+  fixes.add(found.study.row_finding(0).suspects[0].repair else panic("there's no fix"))
+  found.preamble.fix_below(found.study.sheet.bytes, fixes)
+}
+
+test "a fix can't join an LF to a skipped line's lone CR" {
+  file = "Sales\r\r\n\nid,name\n1,Ann\n"
+  (fixed, reversal) = first_fix(skipping(1, file))
+  expect fixed == "Sales\r\r\nid,name\n1,Ann\n" and reversal.apply(fixed) == file
+  expect findings_in(skipping(1, fixed)) == ["blank at record 1, line 2, character 1"]
+
+  expect first_fix(skipping(1, "Sales\r\"\n")).0 == "Sales\r\r\n"
+}
+
+test "a group's fix leaves the skipped lines as they were, and can be taken back" (
+  top: Top,
+  file: Export,
+) {
+  whole = concat([top.text(), file.study().sheet.bytes])
+  found = skipping(top.line_count(), whole)
+  rest = found.study.sheet.bytes
+  for group in group_rows(found.study) {
+    (fixed, reversal) = found.preamble.fix_below(rest, group.fixes)
+    expect Preamble(fixed, top.line_count()).bytes == top.text()
+    expect fixed == concat([top.text(), group.fixes.apply(rest)])
+    expect reversal.apply(fixed) == whole
+  }
+}
