@@ -20,6 +20,25 @@ fn end_of_lines(file: [u8], count: Size) -> Size {
   file.size
 }
 
+pub type Unusable = not_whole | leaves_no_lines | leaves_blank_lines
+
+// Reads a number of lines to skip, as a person typed it.
+pub fn count_to_skip(typed: Str, file: [u8]) -> Size fails Unusable {
+  digits = typed.trim()
+  if digits.is_empty() { return 0 }
+  if not digits.bytes.all(byte => byte.is_digit()) { fail :not_whole }
+
+  // Digits that are too many for a Size are too many for any file.
+  count = Size.of(digits.to_int() else fail :leaves_no_lines) else fail :leaves_no_lines
+  if count == 0 { return 0 }
+
+  // The rest has to be a file that could be opened on its own.
+  rest = file[end_of_lines(file, count)..]
+  if rest.is_empty() { fail :leaves_no_lines }
+  if rest.trim().is_empty() { fail :leaves_blank_lines }
+  count
+}
+
 // Takes back a fix that was made below the first `kept` bytes, whichever lines are skipped by then.
 // The rest of the fixed file begins at `rest_start`.
 pub type Reversal { kept: Size, rest_start: Size, inverse: Batch }

@@ -160,3 +160,23 @@ test "a group's fix leaves the skipped lines as they were, and can be taken back
     expect reversal.apply(fixed) == whole
   }
 }
+
+test "a number is used if it leaves a line that isn't blank" {
+  expect count_to_skip(each("", " ", "0", "00"), each(statement, "\n")) == 0
+  expect count_to_skip(each("9", " 9 ", "09"), statement) == 9
+  expect count_to_skip("2", each("a\r\nb\rc", "\n\n,\n")) == 2
+
+  expect count_to_skip(
+    each("10", "11", "9".repeat(18), "9".repeat(40)),
+    statement,
+  ) fails :leaves_no_lines
+  expect count_to_skip("3", "a\r\nb\rc") fails :leaves_no_lines
+  expect count_to_skip("1", "a,b\n\n \n") fails :leaves_blank_lines
+}
+
+test "anything but a whole number is refused" {
+  expect count_to_skip(
+    each("-1", "1.5", "1,5", "abc", "4a", "1 2", "1e0", "0x1"),
+    statement,
+  ) fails :not_whole
+}
