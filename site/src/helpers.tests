@@ -38,3 +38,13 @@ pub fn open_example(name: Str) -> BrowserTab {
   wait(1s)
   tab
 }
+
+pub const skip_box = "Lines to skip"
+
+pub fn skip_lines(tab: BrowserTab, typed: Str) {
+  tab.type(skip_box, typed)
+  tab.press("enter")
+  wait(1s)
+}
+
+pub fn text_of(tab: BrowserTab) -> Text { tab.texts(css(".line samp")).join("\n") + "\n" }

@@ -10,6 +10,7 @@ import ./rules/dialect { Dialect }
 import ./rules/encoding { pack }
 import ./rules/groups { Group, group_rows }
 import ./rules/halves { rejects, sound_rows }
+import ./rules/preamble { Reversal, Unusable, count_to_skip }
 import ./rules/readiness { Mistake }
 import ./rules/repairs { Repair }
 import ./rules/study { Study }
@@ -34,14 +35,19 @@ pub var groups: Frozen<List<Group>>? = none
 // This is set while the latest revision is a group's fix.
 pub var outcome: Outcome? = none
 
-// The repairs that would take back each fix, with the latest last.
-var reversals = List<Batch>()
+// What's in the box of lines to skip, which `current` may not have yet, and why the last entry was
+// refused.
+pub var skip_entry = "0"
+pub var skip_refusal: Unusable? = none
+
+// What would take back each fix, with the latest last.
+var reversals = List<Reversal>()
 
 // The whole file counts as both halves.
 var downloaded = Set<Half>()
 
 pub live fix_count = @reversals.size
-pub live is_busy = replace_file.running or revise.running
+pub live is_busy = replace_file.running or revise.running or skip_lines.running
 
 live has_unsaved_fixes =
   @fix_count > 0 and @downloaded.size < Half.all.size and not @source.is_example
@@ -92,7 +98,10 @@ action replace_file(input: Input) {
   }
 
   revise.stop()
-  await examine(bytes, none)
+  skip_lines.stop()
+  reset_skip_entry()
+  await examine(bytes, none, 0)
+  reset_skip_entry()
   @source = opened
   @reversals.clear()
   selection.start_over()
@@ -104,55 +113,87 @@ pub action revise(revision: Revision) {
   skip if running
 
   analysis = @current else return
-  if replace_file.running { return }
+  if replace_file.running or skip_lines.running { return }
 
-  bytes = analysis.study.sheet.bytes
+  skipped_lines = analysis.preamble.count
   match revision {
-    :read_as(dialect) => {
-      await examine(bytes, dialect)
-
-      // Another reading parts the file in another way, so one half is no use with the other.
-      if @downloaded.size < Half.all.size { @downloaded.clear() }
-      selection.start_over()
-    }
+    :read_as(dialect) => await reread(analysis.whole_file(), dialect, skipped_lines)
     :fix(repair) => {
       var fixes = Batch()
       fixes.add(repair)
-      await make(fixes, bytes, analysis.reading.dialect)
+      await make(fixes, analysis)
     }
     :fix_group(mistake) => {
       group = @groups?.first_where(it => it.mistake == mistake) else return
-      await make(group.fixes, bytes, analysis.reading.dialect)
+      await make(group.fixes, analysis)
       @outcome = Outcome { fixed: group.ready.size, held: group.held_count() }
       selection.leave_group()
     }
     :undo => {
       reversal = @reversals.last() else return
-      await examine(reversal.apply(bytes), analysis.reading.dialect)
+      await examine(reversal.apply(analysis.whole_file()), analysis.reading.dialect, skipped_lines)
       _ = @reversals.pop()
       @downloaded.clear()
-      selection.select_from(reversal.starts[0])
+
+      // The fix may have been in a line that's skipped by now.
+      selection.select_from(max(reversal.start() - (@current?.preamble.bytes.size else 0), 0))
     }
   }
 }
 
-fn make(fixes: Batch, bytes: [u8], dialect: Dialect) {
-  await examine(fixes.apply(bytes), dialect)
-  @reversals.push(fixes.inverse(bytes))
+pub fn enter_skip(typed: Str) {
+  @skip_entry = typed
+  @skip_refusal = none
+}
+
+// The box can be typed in while the page is busy, so a number waits its turn. But it's meant for
+// the file that's shown, so it's dropped if that's being replaced.
+pub action skip_lines(typed: Text) {
+  queue if running
+
+  while revise.running { await sleep(50ms) }
+  if @current is some(analysis) and not replace_file.running {
+    file = analysis.whole_file()
+    count = count_to_skip(typed, file) catch refusal {
+      @skip_refusal = refusal
+      analysis.preamble.count
+    }
+
+    if count != analysis.preamble.count { await reread(file, none, count) }
+  }
+
+  if @skip_entry == typed { reset_skip_entry() }
+}
+
+fn reset_skip_entry() { @skip_entry = "{@current?.preamble.count else 0}" }
+
+fn reread(file: List<u8>, dialect: Dialect?, skipped_lines: Size) {
+  await examine(file, dialect, skipped_lines)
+
+  // The file is now parted in another way, so one half is no use with the other.
+  if @downloaded.size < Half.all.size { @downloaded.clear() }
+  selection.start_over()
+}
+
+fn make(fixes: Batch, analysis: Analysis) {
+  (file, reversal) = analysis.preamble.fix_below(analysis.study.sheet.bytes, fixes)
+  await examine(file, analysis.reading.dialect, analysis.preamble.count)
+  @reversals.push(reversal)
   @downloaded.clear()
   selection.show_mended(fixes.starts[0])
 }
 
-fn examine(bytes: List<u8>, dialect: Dialect?) {
-  found = await worker.run(() => analyze(bytes, dialect)) else analyze(bytes, dialect)
+fn examine(file: List<u8>, dialect: Dialect?, skipped_lines: Size) {
+  found = await worker.run(() => analyze(file, dialect, skipped_lines: skipped_lines)) else analyze(file, dialect, skipped_lines: skipped_lines)
   @current = Frozen.of(found)
   @outcome = none
+  @skip_refusal = none
   @groups = if found.study.stretches.is_empty() { Frozen.of([]) } else { none }
 }
 
 pub fn download() {
   analysis = @current else return
-  save(@source.name_with("fixed"), analysis.study.sheet.bytes)
+  save(@source.name_with("fixed"), analysis.whole_file())
   @downloaded = Set.of(Half.all)
 }
 

@@ -52,6 +52,8 @@ pub fn analyze(file: [u8], dialect: Dialect?, skipped_lines: Size = 0) -> Analys
   Analysis { rivals: tied.map(it => rival_for(study.sheet, it.dialect)), study, reading, readings, preamble }
 }
 
+pub fn Analysis.whole_file(self) -> List<u8> { @preamble.bytes + @study.sheet.bytes }
+
 // Whether it ends fields just where the sheet does until `parts_at`, and doesn't there.
 spec fn Rival.is_right(self, sheet: Sheet) -> Bool {
   (bytes, own) = (sheet.bytes, sheet.dialect)

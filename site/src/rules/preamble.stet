@@ -1,6 +1,7 @@
 // The lines that are skipped at the top of a file. Everything else reads just the rest.
 import ./batches { Batch }
-import ./lines { ends_line, line_starts }
+import ./encoding { character_start, decode }
+import ./lines { ends_line, line_starts, text_end }
 
 pub type Preamble { pub readonly count: Size, pub readonly bytes: List<u8>, starts: List<Size> }
 
@@ -18,6 +19,14 @@ fn end_of_lines(file: [u8], count: Size) -> Size {
   }
 
   file.size
+}
+
+// A line's text, cut down to its start if it's longer than `most_bytes`.
+pub fn Preamble.text(self, line: Size, most_bytes: Size) -> Text {
+  start = @starts[line]
+  end = text_end(@bytes, start)
+  to = character_start(@bytes, min(end, start + most_bytes))
+  decode(@bytes[start..to]) + (if to < end { "…" } else { "" })
 }
 
 pub type Unusable = not_whole | leaves_no_lines | leaves_blank_lines

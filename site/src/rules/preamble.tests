@@ -180,3 +180,8 @@ test "anything but a whole number is refused" {
     statement,
   ) fails :not_whole
 }
+
+test "a long skipped line is cut between characters" {
+  preamble = Preamble("ab\r\néé€\nrest", 2)
+  expect [preamble.text(0, 5), preamble.text(1, 5), preamble.text(1, 7)] == ["ab", "éé…", "éé€"]
+}

@@ -85,6 +85,9 @@ pub fn Sheet.is_cut_in_quote(self, index: Size) -> Bool {
 // A line break at the very end of the file doesn't begin another line.
 pub fn Sheet.line_count(self) -> Size { @line_starts.partition_point(start => start < @bytes.size) }
 
+// With the skipped ones.
+pub fn Sheet.total_lines(self) -> Size { @skipped_lines + @line_count() }
+
 pub fn Sheet.line_index(self, offset: Size) -> Size {
   require offset <= @bytes.size
   claim result == breaks_before(@bytes, offset)

@@ -9,6 +9,7 @@ import ./finding { Diagnosis }
 import ./findings { Findings }
 import ./fixing { Mended }
 import ./readings { DialectName, Readings }
+import ./skipping { SkipBox }
 import ./strip { Strip }
 import ./text { FileText }
 import ./trace { Trace }
@@ -53,13 +54,15 @@ view FilePane(analysis: Analysis) {
       if workspace.source.is_example { <span class="badge">"Example"</span> }
       <span class="muted size">
         "{sheet.records.size.with_noun("record", "records")} on {sheet.line_count().with_noun("line", "lines")}"
+        if sheet.skipped_lines > 0 { ", below {sheet.skipped_lines.with_commas()} skipped" }
       </span>
       <button class="ghost reading" on.click={selection.show_panel(:readings)}>
         <DialectName dialect={analysis.reading.dialect}/>
         <Standing analysis={analysis}/>
       </button>
+      <SkipBox/>
     </header>
-    <div class="body"><Strip study={analysis.study}/><FileText study={analysis.study}/></div>
+    <div class="body"><Strip study={analysis.study}/><FileText preamble={analysis.preamble} study={analysis.study}/></div>
   </section>
 }
 

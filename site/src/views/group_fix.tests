@@ -1,5 +1,5 @@
 import test_tabs { BrowserTab, css, wait }
-import ../helpers { open_findings, press_and_wait }
+import ../helpers { open_findings, press_and_wait, text_of }
 import ../rules/groups { commas, joined_files, juniors, nicknames, runaway }
 
 with test_tabs
@@ -8,8 +8,6 @@ fn fix(tab: BrowserTab, button: Str) {
   tab.click(button)
   press_and_wait(tab, "Confirm")
 }
-
-fn text_of(tab: BrowserTab) -> Text { tab.texts(css(".line samp")).join("\n") + "\n" }
 
 test "a group's fix is shown first, counts as one, and is taken back by one Undo" {
   tab = open_findings(commas)

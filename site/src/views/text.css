@@ -53,6 +53,9 @@ samp span { unicode-bidi: isolate }
 .legend { display: flex; align-items: center; gap: 14px; padding-inline: 10px; font-size: 12px; white-space: nowrap }
 .bar { height: 10px; border-radius: 2px; background: var(--tone, var(--sound-bar)) }
 
+.skipped { --paper: var(--sidebar); color: var(--muted-foreground) }
+.skipped samp { font-style: italic; opacity: 0.8 }
+
 .severe { --tone: var(--severe-bar); --paper: var(--damaged-paper) }
 .mild { --tone: var(--warning-mark); --paper: var(--warning-soft) }
 .severe .field-count { color: var(--destructive); font-weight: bold }

@@ -2,6 +2,7 @@
 import page
 import ../rules/highlighting { Piece, highlight }
 import ../rules/overview { bar_length }
+import ../rules/preamble { Preamble }
 import ../rules/study { Study }
 import ../selection
 
@@ -23,12 +24,12 @@ fn note_view(first_line: Int) {
   @lines_in_view = (first_line, count)
 }
 
-pub view FileText(study: Study) {
+pub view FileText(preamble: Preamble, study: Study) {
   task show_blame {
     restart on selection.reveals
 
     await next_draw()
-    scroll_to_line((selection.suspect?.place.line else 1) - 1)
+    scroll_to_line((selection.suspect?.place.line else (preamble.count + 1)) - 1)
     await Window.wait_for_match("#blamed")
     Window.scroll_into_view("blamed")
   }
@@ -53,11 +54,27 @@ pub view FileText(study: Study) {
           }
         </samp>
       </div>
-      for line in 0..study.sheet.line_count() row_height 24 { <Line study={study} line={line}/> }
+      for line in 0..study.sheet.total_lines() row_height 24 {
+        if line < preamble.count {
+          <SkippedLine preamble={preamble} line={line}/>
+        } else {
+          <Line study={study} line={line - preamble.count}/>
+        }
+      }
     </div>
   </div>
 }
 
+view SkippedLine(preamble: Preamble, line: Size) {
+  if line >= preamble.count { return }
+
+  <div class="line skipped">
+    <div class="gutter"><span class="line-number">{(line + 1).with_commas()}</span></div>
+    <samp>{preamble.text(line, most_bytes_in_line).replace("\t", "⇥")}</samp>
+  </div>
+}
+
+// `line` counts from below the skipped lines.
 view Line(study: Study, line: Size) {
   if line >= study.sheet.line_count() { return }
 
@@ -77,7 +94,7 @@ view Line(study: Study, line: Size) {
     on.click={if stretch is some(it) and it != selection.selected { selection.select(it) }}
   >
     <div class="gutter">
-      <span class="line-number">{(line + 1).with_commas()}</span>
+      <span class="line-number">{study.sheet.line_number(start).with_commas()}</span>
       if record.start == start {
         <span class="record-number">{(index + 1).with_commas()}</span>
         <span class="field-count">{record.field_count}</span>

@@ -1,0 +1,151 @@
+import test_tabs { BrowserTab, css, wait }
+import ../helpers { drop_file, open_file, press_and_wait, skip_box, skip_lines, text_of }
+import ../rules/encoding { Encoding, pack }
+import ../rules/preamble { commented, statement }
+
+with test_tabs
+
+const at_the_comma = "The rows first go wrong at record 3, line 7, character 6."
+
+fn headline(tab: BrowserTab) -> Text { tab.texts(css(".verdict h2"))[0] }
+
+test "skipped lines stay in the text, and the rest is read without them" {
+  tab = open_file(statement)
+  opening = headline(tab)
+  expect opening.contains("record 1, line 1,") and tab.value(skip_box) == "0"
+
+  skip_lines(tab, "4")
+  expect headline(tab) == at_the_comma and tab.is_focused(skip_box)
+  expect tab.texts(css(".size")) == ["6 records on 6 lines, below 4 skipped"]
+  expect tab.texts(css(".legend span")) == ["id", "name", "amount", "status"]
+  expect text_of(tab) == statement
+  expect tab.texts(css(".line-number")) == List.filled_by(10, line => "{line + 1}")
+  expect tab.texts(css(".skipped .gutter")) == ["1", "2", "3", "4"]
+  expect tab.texts(css(".record-number")) == ["1", "2", "3", "4", "5", "6"]
+  expect tab.texts(css(".field-count")) == ["4", "4", "5", "4", "4", "4"]
+  expect tab.texts(css(".line:has(mark) .line-number")) == ["7"]
+  expect tab.texts(css(".excerpt")) == ["2,Lee, Bo,4.00,open"]
+
+  tab.click("Findings")
+  expect tab.texts(css(".total, .extent")) == ["1 row in name, at record 3, line 7", "1 finding"]
+  skip_lines(tab, "3")
+  expect tab.texts(css(".entry small"))
+    == ["record 1, line 4, character 1", "record 4, line 7, character 6"]
+
+  skip_lines(tab, each("0", ""))
+  expect headline(tab) == opening and tab.value(skip_box) == "0"
+  expect tab.count(css(".skipped")) == 0 and tab.texts(css(".size")) == ["10 records on 10 lines"]
+}
+
+test "a new number shows the best reading, and the same number keeps the chosen one" {
+  tab = open_file("Acme,March\n1;Ann;4,50\n2;Bo;7,25\n3;Cy;2,00\n")
+  expect tab.texts(css(".reading b")) == ["comma"]
+  skip_lines(tab, "1")
+  expect tab.texts(css(".reading b")) == ["semicolon"]
+  expect headline(tab) == "Every record has 3 fields."
+
+  tab.click("Readings")
+  press_and_wait(tab, css(".choice .dialect", text: "comma · no quotes, no escapes"))
+  skip_lines(tab, "01")
+  expect tab.texts(css(".reading b")) == ["comma"]
+    and tab.texts(css(".skipped samp")) == ["Acme,March"]
+}
+
+test "a number that can't be used is refused, and another file starts at 0" {
+  tab = open_file(statement)
+  skip_lines(tab, "4")
+  for typed in ["10", "-1", "1.5", "abc"] {
+    skip_lines(tab, typed)
+    expect headline(tab) == at_the_comma and tab.value(skip_box) == "4"
+    expect tab.texts(css(".refusal")) == [
+      if typed == "10" {
+        "Skipping that many would leave no lines."
+      } else {
+        "Lines to skip takes only a whole number from 0 up, in digits."
+      },
+    ]
+  }
+
+  skip_lines(tab, "9")
+  expect tab.texts(css(".line:has(.record-number) .line-number")) == ["10"]
+  expect tab.count(css(".refusal")) == 0
+
+  skip_lines(tab, "abc")
+  drop_file(tab, "next.csv", statement)
+  expect tab.value(skip_box) == "0" and tab.count(css(".skipped, .refusal")) == 0
+}
+
+test "the download keeps the skipped lines, and Undo leaves the number alone" {
+  encoding = each(Encoding.plain, :utf16_little)
+  tab = open_file(pack(encoding, statement))
+  skip_lines(tab, "4")
+  press_and_wait(tab, "Quote the value")
+  expect headline(tab) == "Every record has 4 fields."
+  press_and_wait(tab, "Download")
+  expect tab.downloads()[0].body == pack(encoding, statement.replace("Lee, Bo", `"Lee, Bo"`))
+
+  skip_lines(tab, "3")
+  expect tab.is_visible("1 fix")
+  press_and_wait(tab, "Undo")
+  expect tab.texts(css(".place")) == ["record 4, line 7, character 6"]
+  expect tab.value(skip_box) == "3" and text_of(tab) == statement
+}
+
+test "a group's fix leaves a skipped blank line, and Undo reaches a line that's skipped since" {
+  tab = open_file(commented)
+  skip_lines(tab, "2")
+  tab.click("Findings")
+  expect tab.texts(css(".groups b, .extent")) == ["Blank line", "2 rows, first at record 3, line 5"]
+  tab.click("Fix 2 rows")
+  press_and_wait(tab, "Confirm")
+  press_and_wait(tab, "Download")
+  expect tab.downloads()[0].body == "# from the ledger\n\nname,qty\nBo,1\nCy,2\nDi,3\n"
+
+  skip_lines(tab, "5")
+  press_and_wait(tab, "Undo")
+  expect tab.texts(css(".skipped samp")) == ["# from the ledger", "", "name,qty", "Bo,1", ""]
+  expect tab.texts(css(".place")) == ["record 2, line 7, character 1"]
+}
+
+test "Undo may take away the only line that isn't skipped" {
+  tab = open_file("\"abc\n")
+  tab.click("Next suspect")
+  press_and_wait(tab, "Add the closing quote")
+  skip_lines(tab, "1")
+  press_and_wait(tab, "Undo")
+  expect tab.texts(css(".size")) == ["0 records on 0 lines, below 1 skipped"]
+
+  skip_lines(tab, "0")
+  expect tab.texts(css(".size")) == ["1 record on 1 line"]
+}
+
+test "numbers wait for a fix and for each other, but don't land on the next file" {
+  tab = open_file(statement)
+  skip_lines(tab, "4")
+  tab.click("Quote the value")
+  for typed in ["2", "3"] {
+    tab.type(skip_box, typed)
+    tab.press("enter")
+  }
+
+  wait(2s)
+  expect tab.is_visible("1 fix") and tab.value(skip_box) == "3" and tab.count(css(".skipped")) == 3
+
+  press_and_wait(tab, "Download")
+  tab.type(skip_box, "4")
+  if each(true, false) { tab.press("enter") }
+  drop_file(tab, "next.csv", commented)
+  expect tab.value(skip_box) == "0" and tab.texts(css(".size")) == ["8 records on 8 lines"]
+}
+
+test "the box fits a phone, and takes its number as the focus leaves" {
+  tab = open_file(statement)
+  tab.resize(360, 740)
+  tab.type(skip_box, "4")
+  tab.press("tab")
+  wait(1s)
+  expect headline(tab) == at_the_comma
+
+  skip_lines(tab, "abc")
+  expect not tab.overflows_horizontally(css("html"))
+}
