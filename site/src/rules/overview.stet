@@ -9,14 +9,18 @@ pub data Band { fewest: Size, most: Size, stretch: Size?, is_continued: Bool }
 // The bands from `first` up to `end` all lead to one stretch.
 pub data Patch { key first: Size, end: Size, stretch: Size }
 
-pub fn bands_of(study: Study, most_bands: Size) -> List<Band> {
+// A band is none if all its lines are skipped.
+pub fn bands_of(study: Study, most_bands: Size) -> List<Band?> {
   sheet = study.sheet
-  lines = sheet.line_count()
+  lines = sheet.total_lines()
   count = min(lines, most_bands)
   List.filled_by(count, band => {
-    start = sheet.line_starts[band * lines / count]
+    end_line = (band + 1) * lines / count - sheet.skipped_lines
+    if end_line <= 0 { return none }
+
+    start = sheet.line_starts[max(band * lines / count - sheet.skipped_lines, 0)]
     first = sheet.record_index(start)
-    last = sheet.record_index(sheet.line_starts[(band + 1) * lines / count - 1])
+    last = sheet.record_index(sheet.line_starts[end_line - 1])
     counts = sheet.records[first..=last].map(record => record.field_count)
     Band {
       fewest: counts.min() else panic("a band has no records"),
@@ -54,10 +58,10 @@ fn worst_stretch(study: Study, first: Size, last: Size) -> Size? {
   from + (touched.find_where(stretch => stretch.symptom.is_severe) else 0)
 }
 
-pub fn patches_of(bands: [Band]) -> List<Patch> {
+pub fn patches_of(bands: [Band?]) -> List<Patch> {
   var patches = List<Patch>(), first: Size = 0
-  for run in bands.chunks_by(band => band.stretch) {
-    if run[0].stretch is some(stretch) {
+  for run in bands.chunks_by(band => band?.stretch) {
+    if run[0]?.stretch is some(stretch) {
       patches.push(Patch { first, end: first + run.size, stretch })
     }
 

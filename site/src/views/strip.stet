@@ -8,7 +8,7 @@ const most_bands = 160
 
 pub view Strip(study: Study) {
   live bands = bands_of(study, most_bands)
-  live lines = study.sheet.line_count()
+  live lines = study.sheet.total_lines()
   var is_held = false
 
   fn scrub(event: PointerEvent) {
@@ -32,7 +32,9 @@ pub view Strip(study: Study) {
         on.pointerup={@is_held = false}
         on.pointercancel={@is_held = false}
       >
-        for i, band in @bands key i { <Bar study={study} band={band} y={i}/> }
+        for i, band in @bands key i {
+          if band is some(it) { <Bar study={study} band={it} y={i}/> }
+        }
         <line x1={usual_bar} x2={usual_bar} y1="0" y2={@bands.size}/>
       </svg>
       <Patches study={study} bands={@bands}/>
@@ -62,7 +64,7 @@ view Bar(study: Study, band: Band, y: Int) {
   </g>
 }
 
-view Patches(study: Study, bands: [Band]) {
+view Patches(study: Study, bands: [Band?]) {
   for patch in patches_of(bands) {
     stretch = study.stretches[patch.stretch]
     (line, _) = study.lines_of(stretch)

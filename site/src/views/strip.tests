@@ -1,5 +1,5 @@
 import test_tabs { css, wait }
-import ../helpers { open_file, open_page }
+import ../helpers { open_file, open_page, skip_lines }
 
 with test_tabs
 
@@ -55,4 +55,14 @@ test "a lone long row, and the part that's in view, are marked where they are in
 
   // These are lines 8,630 and 3,397 of 9,600.
   expect [long, lens].map(box => ((box.y - whole.y) / whole.height * 20.0).round()) == [18.0, 7.0]
+}
+
+test "the bars stay level with their lines when some are skipped" {
+  tab = open_file("Sales\nMarch\na,b,c\n1,2,3\n4,5\n6,7,8\n")
+  skip_lines(tab, "2")
+  bars = tab.bounding_boxes(css(".strip rect"))
+  lines = tab.bounding_boxes(css(".line:not(.skipped)"))
+  expect bars.size == 4 and lines.size == 4
+  for i, bar in bars { expect 0.0 <= bar.y - lines[i].y < 6.0 }
+  expect tab.is_visible("Damage from record 3, line 5")
 }
