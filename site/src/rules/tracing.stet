@@ -33,7 +33,12 @@ spec fn is_clear_from(study: Study, first: Int, record: Int) -> Bool {
   }
 }
 
-// Returns none if the file has no such row.
+// Only a physical line can be a skipped one, since those are in no record.
+pub fn is_skipped(study: Study, row: Int, counting: Counting) -> Bool {
+  counting is :lines and 1 <= row <= study.sheet.skipped_lines
+}
+
+// Returns none if the row is skipped, or the file has no such row.
 pub fn follow(study: Study, row: Int, counting: Counting) -> Trail? {
   claim if result is some(trail) {
     study.sheet.is_right(trail.place) and is_right_lead(study, trail.place.record - 1, trail.lead)
@@ -41,7 +46,8 @@ pub fn follow(study: Study, row: Int, counting: Counting) -> Trail? {
 
   claim if result is some(trail) {
     match counting {
-      :lines => trail.place.offset == study.sheet.line_starts[row - 1]
+      :lines => trail.place.line == row
+        and trail.place.offset == study.sheet.line_starts[row - 1 - study.sheet.skipped_lines]
       :records => trail.place.record == row
       :data_rows => study.sheet.records.get(trail.place.record - 1 - row) is some(header)
         and header.start <= (study.layout.header?.start else 0) < header.end
@@ -49,7 +55,7 @@ pub fn follow(study: Study, row: Int, counting: Counting) -> Trail? {
   }
 
   claim (result is not none) == match counting {
-    :lines => 1 <= row <= study.sheet.line_count()
+    :lines => 1 <= row - study.sheet.skipped_lines <= study.sheet.line_count()
     :records => 1 <= row <= study.sheet.records.size
     :data_rows => 1 <= row < study.sheet.records.size
       and (study.layout.header?.start else 0)
@@ -57,13 +63,13 @@ pub fn follow(study: Study, row: Int, counting: Counting) -> Trail? {
   }
 
   sheet = study.sheet
-  most = if counting is :lines { sheet.line_count() } else { sheet.records.size }
-  if not (1 <= row <= most) { return none }
+  most = if counting is :lines { sheet.total_lines() } else { sheet.records.size }
+  if not (1 <= row <= most) or is_skipped(study, row, counting) { return none }
 
   // If no header was found, an importer would still take the first record for one.
   header_index = sheet.record_index(study.layout.header?.start else 0)
   place = sheet.place(match counting {
-    :lines => sheet.line_starts[row - 1]
+    :lines => sheet.line_starts[row - 1 - sheet.skipped_lines]
     :records => try sheet.records.get(row - 1)?.start
     :data_rows => try sheet.records.get(header_index + row)?.start
   })

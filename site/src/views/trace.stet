@@ -1,7 +1,7 @@
 // Takes the row number from an importer's error, and says where its trouble began.
 import ../examples { failed_row }
 import ../rules/study { Study }
-import ../rules/tracing { Counting, Trail, follow }
+import ../rules/tracing { Counting, Trail, follow, is_skipped }
 import ../rules/wording
 import ../selection
 import ./text { scroll_to_line }
@@ -27,6 +27,14 @@ pub view Trace(study: Study) {
           <h3>{counting.label}</h3>
           if follow(study, row, counting) is some(trail) {
             <Outcome study={study} trail={trail}/>
+          } else if is_skipped(study, row, counting) {
+            <p>
+              "That's "
+              <button class="link" on.click={scroll_to_line(row - 1)}>
+                "line {row.with_commas()}"
+              </button>
+              ", which is skipped."
+            </p>
           } else {
             <p class="muted">"The file has no such row."</p>
           }

@@ -1,5 +1,6 @@
 import test_tabs { css }
-import ../helpers { open_file, open_page }
+import ../helpers { open_file, open_page, skip_lines }
+import ../rules/preamble { statement }
 
 with test_tabs
 
@@ -47,4 +48,27 @@ test "records after the header are counted from the header, when it's below a ti
   tab.click("Trace a row")
   tab.type(field, "2")
   expect tab.texts(css(".trail p"))[2] == "That's record 5, line 5, which is damaged by this:"
+}
+
+test "a skipped line is said to be one, and records count from below it" {
+  tab = open_file(statement)
+  skip_lines(tab, "4")
+  tab.click("Trace a row")
+  tab.type(field, "3")
+  expect tab.texts(css(".trail p")) == [
+    "That's line 3, which is skipped.",
+    "That's record 3, line 7, which is damaged by this:",
+    "That's record 4, line 8, which is sound. The nearest damage above it is this:",
+  ]
+
+  for (row, answer) in [
+    ("0", "The file has no such row."),
+    ("4", "That's line 4, which is skipped."),
+    ("5", "That's record 1, line 5, which is sound. No row goes wrong above it."),
+    ("10", "That's record 6, line 10, which is sound. The nearest damage above it is this:"),
+    ("11", "The file has no such row."),
+  ] {
+    tab.type(field, row)
+    expect tab.texts(css(".trail p"))[0] == answer
+  }
 }
