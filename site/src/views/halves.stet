@@ -10,6 +10,9 @@ pub view Halves(study: Study) {
 
   <section class="halves" aria-label="Set rows aside">
     <h3>"Set rows aside"</h3>
+    if wording.skipped_notice(study) is some(notice) {
+      <p class="alert">"{notice} Sound rows and Rejects leave skipped lines out."</p>
+    }
     if is_header_rejected(study) {
       <p class="alert warning">"The header is a reject, so the sound rows won't have it."</p>
     }

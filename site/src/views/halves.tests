@@ -1,8 +1,9 @@
 import test_tabs { css }
-import ../helpers { drop_file, open_findings, press_and_wait }
+import ../helpers { drop_file, open_findings, press_and_wait, skip_lines }
 import ../rules/encoding { Encoding, pack }
 import ../rules/groups { commas, runaway }
 import ../rules/halves { cut_short }
+import ../rules/preamble { statement }
 
 with test_tabs
 
@@ -57,4 +58,31 @@ test "they have the fixes so far, which are saved once both are downloaded" {
   drop_file(tab, "next.csv", "a,b")
   tab.click("Findings")
   expect tab.texts(css(".file h2")) == ["next.csv"] and not tab.is_visible("Rejects")
+}
+
+test "the page says that both leave out the skipped lines, and the report says how many there are" {
+  tab = open_findings(statement)
+  expect not tab.has_text(css(".halves"), "skipped")
+  skip_lines(tab, "4")
+  expect tab.texts(css(".halves .alert"))
+    == ["4 lines are skipped at the top. Sound rows and Rejects leave skipped lines out."]
+  expect tab.texts(css(".half small")) == ["5 records", "1 record"]
+
+  for button in ["Sound rows", "Rejects", "Copy report"] { press_and_wait(tab, button) }
+  expect tab.downloads().map(it => it.body.utf8_lossy()) == [
+    "id,name,amount,status\n1,Ann,9.50,paid\n3,Cy,2.00,paid\n4,Di,7.25,paid\n5,Ed,3.10,open\n",
+    "record,line,cause,text\n3,7,Unquoted comma in a value,\"2,Lee, Bo,4.00,open\"\n",
+  ]
+  expect tab.copied()?.lines()[1] == "4 lines are skipped at the top."
+}
+
+test "halves with different lines skipped don't add up to saving the fixes" {
+  tab = open_findings("Sales\n{commas}")
+  skip_lines(tab, "1")
+  tab.click("Fix 3 rows")
+  for button in ["Confirm", "Sound rows"] { press_and_wait(tab, button) }
+  skip_lines(tab, "0")
+  press_and_wait(tab, "Rejects")
+  drop_file(tab, "next.csv", "a,b")
+  expect tab.is_visible("Discard your fixes?")
 }

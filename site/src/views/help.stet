@@ -48,6 +48,11 @@ pub view HelpDialog() {
         "the whole file. Select a red or amber stretch to see the character that's likely to blame."
       </p>
       <p>"Each column has its own color, so a displaced value stands out from those above it."</p>
+      <p>
+        "If there's a title or a comment above the header, set "
+        <b>"Lines to skip"</b>
+        ". Records then count from below those lines, and lines still count from the top."
+      </p>
       <shortcuts.Sheet commands={commands}/>
       <button on.click={@is_open = false}>"Close"</button>
     </div>

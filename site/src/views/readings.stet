@@ -8,9 +8,11 @@ import ../workspace
 pub fn percent(score: Score) -> Text { "{score / 100}.{(score % 100).zero_pad(2)}%" }
 
 pub view Readings(analysis: Analysis) {
+  part = if analysis.preamble.count == 0 { "the whole file" } else { "all but the skipped lines" }
+
   <div class="stack">
     <p class="muted">
-      "All {analysis.readings.size} readings were tried on the whole file. A score is the share of rows "
+      "All {analysis.readings.size} readings were tried on {part}. A score is the share of rows "
       "that are sound, times the share of their cells that fit their column's type. "
       "Rows that a runaway quote swallows still count."
     </p>
