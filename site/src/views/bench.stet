@@ -56,11 +56,13 @@ view FilePane(analysis: Analysis) {
         "{sheet.records.size.with_noun("record", "records")} on {sheet.line_count().with_noun("line", "lines")}"
         if sheet.skipped_lines > 0 { ", below {sheet.skipped_lines.with_commas()} skipped" }
       </span>
-      <button class="ghost reading" on.click={selection.show_panel(:readings)}>
-        <DialectName dialect={analysis.reading.dialect}/>
-        <Standing analysis={analysis}/>
-      </button>
-      <SkipBox/>
+      <div class="settings">
+        <button class="ghost reading" on.click={selection.show_panel(:readings)}>
+          <DialectName dialect={analysis.reading.dialect}/>
+          <Standing analysis={analysis}/>
+        </button>
+        <SkipBox/>
+      </div>
     </header>
     <div class="body"><Strip study={analysis.study}/><FileText preamble={analysis.preamble} study={analysis.study}/></div>
   </section>

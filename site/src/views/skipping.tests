@@ -138,6 +138,16 @@ test "numbers wait for a fix and for each other, but don't land on the next file
   expect tab.value(skip_box) == "0" and tab.texts(css(".size")) == ["8 records on 8 lines"]
 }
 
+test "the box is beside the reading, and the click that leaves it isn't lost" {
+  tab = open_file(statement)
+  (reading, box) = (tab.bounding_box(css(".reading")), tab.bounding_box(css(".skip")))
+  expect (box.y - reading.y).abs() < 8.0
+
+  tab.type(skip_box, "4")
+  press_and_wait(tab, "Findings")
+  expect tab.texts(css(".extent")) == ["1 row in name, at record 3, line 7"]
+}
+
 test "the box fits a phone, and takes its number as the focus leaves" {
   tab = open_file(statement)
   tab.resize(360, 740)
