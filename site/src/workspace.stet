@@ -184,7 +184,8 @@ fn make(fixes: Batch, analysis: Analysis) {
 }
 
 fn examine(file: List<u8>, dialect: Dialect?, skipped_lines: Size) {
-  found = await worker.run(() => analyze(file, dialect, skipped_lines: skipped_lines)) else analyze(file, dialect, skipped_lines: skipped_lines)
+  found = await worker.run(() => analyze(file, dialect, skipped_lines: skipped_lines))
+    else analyze(file, dialect, skipped_lines: skipped_lines)
   @current = Frozen.of(found)
   @outcome = none
   @skip_refusal = none

@@ -1,6 +1,7 @@
 // All the slow work on a file, which the page does in one go, away from its own thread.
 import ./dialect { Dialect }
 import ./effects { read_alike }
+import ./lines { breaks_add_up, breaks_before }
 import ./machine { ends_field }
 import ./preamble { Preamble }
 import ./ranking { Reading, first_disagreement, rank_readings }
@@ -13,14 +14,30 @@ import ./study { Study }
 // differently, if they ever do.
 pub data Rival { dialect: Dialect, parts_at: Place? }
 
-// `reading` is the one of `readings` that was studied. All but `preamble` is about the rest of the file.
-pub data Analysis { preamble: Preamble, readings: List<Reading>, reading: Reading, rivals: List<Rival>, study: Study }
+// `reading` is the one of `readings` that was studied. All but `preamble` is about the rest of the
+// file.
+pub data Analysis {
+  preamble: Preamble,
+  readings: List<Reading>,
+  reading: Reading,
+  rivals: List<Rival>,
+  study: Study,
+}
 
 // Studies the file below its skipped lines, in the given dialect or else in the best.
 pub fn analyze(file: [u8], dialect: Dialect?, skipped_lines: Size = 0) -> Analysis {
   spec rest = result.study.sheet.bytes
   claim result.preamble.bytes + rest == file
   claim result.preamble.count == skipped_lines == result.study.sheet.skipped_lines
+  claim result.preamble.is_top_of(file) or breaks_before(file, file.size) < skipped_lines
+
+  // So a line's number in the sheet is the one that it has in the whole file.
+  claim every at in 0..=rest.size {
+    rest.is_empty()
+      or skipped_lines + breaks_before(rest, at)
+        == breaks_before(file, result.preamble.bytes.size + at)
+  }
+
   claim result.readings == rank_readings(rest) and result.readings.has(result.reading)
   claim if dialect is some(chosen) {
     result.reading.dialect == chosen
@@ -45,11 +62,25 @@ pub fn analyze(file: [u8], dialect: Dialect?, skipped_lines: Size = 0) -> Analys
 
   preamble = Preamble(file, skipped_lines)
   bytes = file[preamble.bytes.size..]
+  prove every at in 0..=bytes.size {
+    bytes.is_empty()
+      or skipped_lines + breaks_before(bytes, at) == breaks_before(file, preamble.bytes.size + at)
+  } by {
+    breaks_add_up(file, preamble.bytes.size, preamble.bytes.size)
+    breaks_add_up(file, preamble.bytes.size, preamble.bytes.size + at)
+  }
+
   readings = rank_readings(bytes)
   reading = readings.first_where(it => it.dialect == dialect) else readings[0]
   study = Study(bytes, reading, skipped_lines: skipped_lines)
   tied = readings.filter(it => it.rank == reading.rank and it.dialect != reading.dialect)
-  Analysis { rivals: tied.map(it => rival_for(study.sheet, it.dialect)), study, reading, readings, preamble }
+  Analysis {
+    rivals: tied.map(it => rival_for(study.sheet, it.dialect)),
+    study,
+    reading,
+    readings,
+    preamble,
+  }
 }
 
 pub fn Analysis.whole_file(self) -> List<u8> { @preamble.bytes + @study.sheet.bytes }

@@ -20,6 +20,23 @@ pub spec fn are_line_starts(starts: [Size], bytes: [u8], end: Int) -> Bool {
   }
 }
 
+// Whether the bytes before `end` are just the first `count` lines, each with its whole line break.
+pub spec fn are_first_lines(bytes: [u8], count: Int, end: Int) -> Bool {
+  0 <= end <= bytes.size
+    and breaks_before(bytes, end) == count
+    and (end == 0 or ends_line(bytes, end - 1))
+}
+
+// Cutting a file in two loses no line break and adds none, unless the cut is inside a CR LF.
+pub proof fn breaks_add_up(bytes: [u8], cut: Size, end: Size) {
+  require cut <= bytes.size and end <= bytes.size
+  require cut == 0 or bytes[cut - 1] != '\r' or bytes.get(cut) != '\n'
+  claim breaks_before(bytes, end)
+    == breaks_before(bytes[..cut], min(end, cut)) + breaks_before(bytes[cut..], end - cut)
+
+  if end > 0 { breaks_add_up(bytes, cut, end - 1) }
+}
+
 // If the file ends with a line break, the last of these is its size.
 pub fn line_starts(bytes: [u8]) -> List<Size> {
   claim are_line_starts(result, bytes, bytes.size)

@@ -1,19 +1,37 @@
 // The lines that are skipped at the top of a file. Everything else reads just the rest.
 import ./batches { Batch }
 import ./encoding { character_start, decode }
-import ./lines { ends_line, line_starts, text_end }
+import ./lines { are_first_lines, breaks_add_up, breaks_before, ends_line, line_starts, text_end }
 
 pub type Preamble { pub readonly count: Size, pub readonly bytes: List<u8>, starts: List<Size> }
 
+// Whether it has all the lines that were asked for.
+spec fn Preamble.is_whole(self) -> Bool { are_first_lines(@bytes, @count, @bytes.size) }
+
+// Whether skipping `count` lines of the file would skip just these bytes.
+pub spec fn Preamble.is_top_of(self, file: [u8]) -> Bool {
+  @is_whole() and are_first_lines(file, @count, @bytes.size) and file[..@bytes.size] == @bytes
+}
+
 // If the file has no more than `count` lines, it takes them all.
 pub fn Preamble.new(file: [u8], count: Size) -> Preamble {
+  claim result.count == count and file.starts_with(result.bytes)
+  claim result.is_top_of(file) or (result.bytes == file and breaks_before(file, file.size) < count)
+
   bytes = file[..end_of_lines(file, count)]
+  proof breaks_add_up(file, bytes.size, bytes.size)
   Preamble { count, bytes, starts: line_starts(bytes) }
 }
 
 fn end_of_lines(file: [u8], count: Size) -> Size {
+  claim are_first_lines(file, count, result)
+    or (result == file.size and breaks_before(file, file.size) < count)
+
   var passed = 0
   for at in 0..file.size {
+    invariant are_first_lines(file, count, at) or passed < count
+    invariant passed == breaks_before(file, at)
+
     if passed == count { return at }
     if ends_line(file, at) { passed += 1 }
   }
@@ -33,6 +51,11 @@ pub type Unusable = not_whole | leaves_no_lines | leaves_blank_lines
 
 // Reads a number of lines to skip, as a person typed it.
 pub fn count_to_skip(typed: Str, file: [u8]) -> Size fails Unusable {
+  claim if succeeds { result == (typed.trim().to_int() else 0) }
+  claim if succeeds and result > 0 {
+    any end in 0..file.size { are_first_lines(file, result, end) }
+  }
+
   digits = typed.trim()
   if digits.is_empty() { return 0 }
   if not digits.bytes.all(byte => byte.is_digit()) { fail :not_whole }
@@ -55,6 +78,17 @@ pub type Reversal { kept: Size, rest_start: Size, inverse: Batch }
 // Returns the whole file with these fixes to its `rest`, and what would take them back.
 pub fn Preamble.fix_below(self, rest: [u8], fixes: Batch) -> (List<u8>, Reversal) {
   require fixes.end() <= rest.size
+  spec alone = fixes.after(0, rest)
+  claim result.0
+    == if @bytes.last() == '\r' and alone.first() == '\n' {
+      @bytes + "\r" + alone
+    } else {
+      @bytes + alone
+    }
+
+  // Skipping as many lines again skips the same bytes.
+  claim if @is_whole() { @is_top_of(result.0) }
+  claim result.1.after(result.0) == @bytes + rest
 
   fixed = fixes.apply(rest)
   var file = @bytes
@@ -64,10 +98,19 @@ pub fn Preamble.fix_below(self, rest: [u8], fixes: Batch) -> (List<u8>, Reversal
 
   reversal = Reversal { kept: @bytes.size, rest_start: file.size, inverse: fixes.inverse(rest) }
   file.extend(fixed)
+  proof breaks_add_up(file, @bytes.size, @bytes.size)
   (file, reversal)
 }
 
+spec fn Reversal.after(self, file: [u8]) -> [u8] {
+  if not (@kept <= @rest_start <= file.size) { return [] }
+  file[..@kept] + @inverse.after(0, file[@rest_start..])
+}
+
 pub fn Reversal.apply(self, file: [u8]) -> List<u8> {
+  require @kept <= @rest_start <= file.size
+  claim result == @after(file)
+
   file[..@kept] + @inverse.apply(file[@rest_start..])
 }
 

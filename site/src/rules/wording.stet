@@ -88,7 +88,11 @@ pub fn remedy(cause: Cause) -> Str {
 
 pub fn skipped_notice(study: Study) -> Text? {
   count = study.sheet.skipped_lines
-  if count == 0 { none } else { "{count.with_noun("line is", "lines are")} skipped at the top." }
+  if count == 0 {
+    none
+  } else {
+    "{count.with_noun("line is", "lines are")} skipped at the top."
+  }
 }
 
 // What to say if the rows outvoted the header.

@@ -64,7 +64,9 @@ view FilePane(analysis: Analysis) {
         <SkipBox/>
       </div>
     </header>
-    <div class="body"><Strip study={analysis.study}/><FileText preamble={analysis.preamble} study={analysis.study}/></div>
+    <div class="body">
+      <Strip study={analysis.study}/><FileText preamble={analysis.preamble} study={analysis.study}/>
+    </div>
   </section>
 }
 

@@ -43,7 +43,14 @@ pub view Diagnosis(study: Study, finding: Finding, suspect: Suspect) {
     }
     if finding.suspect_count > 1 { <Suspects count={finding.suspect_count}/> }
     <div class="excerpt">
-      <Pieces pieces={highlight(study.sheet, study.sheet.line_index(place.offset), selection.blame, excerpt_bytes)}/>
+      <Pieces
+        pieces={highlight(
+          study.sheet,
+          study.sheet.line_index(place.offset),
+          selection.blame,
+          excerpt_bytes,
+        )}
+      />
     </div>
     <p>
       "{wording.explanation(suspect.cause, finding.stretch.symptom, separator)} "
