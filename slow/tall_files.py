@@ -18,6 +18,11 @@ with open_site(os.environ["SITE"]) as page, tempfile.TemporaryDirectory() as scr
     page.wait_for(".file h2", "orders.csv")
     give("tallest.csv", "1,2\n" * 1_999_999 + "1,,2\n")
     page.wait_for(".line:has(mark) .line-number", "2,000,000")
+    page.enter(".skip input", "2000000")
+    page.wait_for(".refusal", "Skipping that many would leave no lines.")
+    page.enter(".skip input", "1999990")
+    page.wait_for(".place", "record 10, line 2,000,000, character 2")
+    page.wait_for(".line:has(mark) .line-number", "2,000,000")
 
     give("ledger.csv", "id,name,amount,status\n1,Ann,950.00,paid\n" + "19,Ivy Lee,5,600.00,paid\n" * 1_999_998)
     page.wait_for(".place", "record 3, line 3, character 13")

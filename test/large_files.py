@@ -49,6 +49,15 @@ def check(page, folder):
     page.wait_for(".place", f"record {record:,}, line {line:,}, character 8")
     page.wait_for(".line:has(mark) .line-number", f"{line:,}")
 
+    # This cuts just after a row that has an LF and a lone CR in its note.
+    skipped = 1 + 8 * 1000
+    rest = "".join(io.StringIO(text, newline="").readlines()[skipped:])
+    (record, line), (records, lines) = as_python_reads(rest)
+    page.enter(".skip input", f"{skipped}")
+    page.wait_for(".size", f"{records:,} records on {lines:,} lines, below {skipped:,} skipped")
+    page.wait_for(".place", f"record {record:,}, line {skipped + line:,}, character 8")
+    page.wait_for(".line:has(mark) .line-number", f"{skipped + line:,}")
+
     row = "abc,12," * 200
     give("wide.csv", f"{row}x\n{row}x\n{row}x, y\n" * 300)
     page.wait_for(".place", "record 3, line 3, character 1,402")

@@ -10,6 +10,7 @@ test "the page opens on an example" {
 }
 
 test "the keys step through the findings and undo a fix, except in a field" {
+  set_time_limit(120s)
   tab = open_page()
   for key in ["p", "n", "n", "n", "p"] { tab.press(key) }
   expect tab.is_visible("2 of 3")

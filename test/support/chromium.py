@@ -59,6 +59,14 @@ class Page:
         reply = self.call("Runtime.evaluate", expression=expression, userGesture=True)
         assert "exceptionDetails" not in reply, reply
 
+    def enter(self, selector, text):
+        """Types over what's in a field, and presses Enter."""
+        self.call("Page.bringToFront")
+        self.evaluate(selector, ".focus()")
+        self.evaluate(selector, ".select()")
+        self.call("Input.insertText", text=text)
+        self.call("Input.dispatchKeyEvent", type="keyDown", key="Enter", windowsVirtualKeyCode=13, text="\r")
+
     def download(self, label, path, seconds=60):
         """Presses a button, and returns the text of the file that it should save at `path`."""
         self.call("Browser.setDownloadBehavior", behavior="allow", downloadPath=str(path.parent))
