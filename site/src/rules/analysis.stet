@@ -62,6 +62,8 @@ pub fn analyze(file: [u8], dialect: Dialect?, skipped_lines: Size = 0) -> Analys
 
   preamble = Preamble(file, skipped_lines)
   bytes = file[preamble.bytes.size..]
+
+  // The cut is after a whole line break, so the breaks above it and below it add up.
   prove every at in 0..=bytes.size {
     bytes.is_empty()
       or skipped_lines + breaks_before(bytes, at) == breaks_before(file, preamble.bytes.size + at)

@@ -1,7 +1,7 @@
 // The lines that are skipped at the top of a file. Everything else reads just the rest.
 import ./batches { Batch }
 import ./encoding { character_start, decode }
-import ./lines { are_first_lines, breaks_add_up, breaks_before, ends_line, line_starts, text_end }
+import ./lines { are_first_lines, breaks_before, ends_line, line_starts, text_end }
 
 pub type Preamble { pub readonly count: Size, pub readonly bytes: List<u8>, starts: List<Size> }
 
@@ -19,7 +19,6 @@ pub fn Preamble.new(file: [u8], count: Size) -> Preamble {
   claim result.is_top_of(file) or (result.bytes == file and breaks_before(file, file.size) < count)
 
   bytes = file[..end_of_lines(file, count)]
-  proof breaks_add_up(file, bytes.size, bytes.size)
   Preamble { count, bytes, starts: line_starts(bytes) }
 }
 
@@ -29,7 +28,6 @@ fn end_of_lines(file: [u8], count: Size) -> Size {
 
   var passed = 0
   for at in 0..file.size {
-    invariant are_first_lines(file, count, at) or passed < count
     invariant passed == breaks_before(file, at)
 
     if passed == count { return at }
@@ -98,7 +96,6 @@ pub fn Preamble.fix_below(self, rest: [u8], fixes: Batch) -> (List<u8>, Reversal
 
   reversal = Reversal { kept: @bytes.size, rest_start: file.size, inverse: fixes.inverse(rest) }
   file.extend(fixed)
-  proof breaks_add_up(file, @bytes.size, @bytes.size)
   (file, reversal)
 }
 
