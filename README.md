@@ -41,8 +41,8 @@ scanner's state machine finds neither quoted nor escaped. The rest of that machi
 against a plain reader that shares no code with it.
 
 **Every finding gives both the record number and the physical line.** It's proved that both numbers
-are right for the byte that's blamed, and that this byte is in the stretch that it explains. What counts
-as a line break, and the character's position in its line, are only tested.
+are right for the byte that's blamed, with any lines skipped, and that this byte is in the stretch that it explains.
+What counts as a line break, and the character's position in its line, are only tested.
 
 **The verdict names the first severe stretch.** It's proved that the headline gives the place of that stretch's
 first suspect, or the sentence below it does if the reading has just one column, and that no record above the
@@ -94,7 +94,7 @@ is proved to be marked only as:
 
 The last three are guesses that need more evidence than that, and weighing it is only tested. It's also
 proved that a record's mark leads to its own stretch, that a band of the strip shows a severe stretch if its
-records touch one, and that Trace finds any row that the file has, and leads to its stretch or the nearest
+records touch one, and that Trace finds any row that the file has and doesn't skip, and leads to its stretch or the nearest
 severe one above. Which records a band has is only tested.
 
 **A row that's said to be cut off never gets a fix.** That's proved. So is that a finding which takes in a last
@@ -136,14 +136,26 @@ first line, and a quoted field that holds all its text but for line breaks at th
 is checked on every call. That the cause is its row's, that just the last line break is left off, that the scanner
 reads both files back, their encoding, and the counts and warnings beforehand are only tested.
 
-**Which character is to blame is a guess, and isn't proved.** The page proposes causes, reads the record
-again as each would have it, and keeps those whose values best fit their columns. If several fit
-equally, it shows them as a tie. Tests plant six kinds of mistake in generated files, and expect each
-to be found in its own record. For a short or a long row the page reads again only what a guess changes, which
-is tested against reading it all. One script gives the built page a 50 MB file, and compares its record and line
-numbers with those of Python's csv module. Another gives it 200 such rows of 990 columns, and allows Findings and
-the report five seconds each. A third gives it one mistake in 25,000 of 250,000 rows, and allows the group and its
-fix ten seconds each.
+**Below any skipped lines, the rest gets the same readings, findings and fixes as it would on its own.** It's proved
+that just that many whole lines are skipped if the file has them, that the readings are those of the rest alone, and
+that only the rest is divided into records, so no finding or group has a skipped line. The other rules here then
+apply to the rest. It's proved that a number which is taken is the one that was typed, and leaves a line unless it's
+0. That the findings, groups and fixes match those of the rest on its own is only tested, on generated files. So are
+which numbers are refused, and the line numbers outside a suspect's place, Trace and Rejects.
+
+**No fix changes a skipped line.** It's proved that the fixed file is the skipped lines and then the fixed rest,
+with nothing added but the CR that's described below, and that skipping as many lines again skips the same bytes.
+It's proved that what's kept for Undo gives back the whole file. That the page uses these, and downloads the whole
+file, is only tested.
+
+**Which character is to blame is a guess, and isn't proved.** The page proposes causes, reads the record again as
+each would have it, and keeps those whose values best fit their columns. If several fit equally, it shows them as a
+tie. Tests plant six kinds of mistake in generated files, and expect each to be found in its own record. For a short
+or a long row the page reads again only what a guess changes, which is tested against reading it all. One script
+gives the built page a 50 MB file, and compares its record and line numbers with those of Python's csv module,
+before and after skipping 8,001 lines. Another gives it 200 such rows of 990 columns, and allows Findings and the
+report five seconds each. A third gives it one mistake in 25,000 of 250,000 rows, and allows the group and its fix
+ten seconds each.
 
 ## Groups, and setting rows aside
 
@@ -196,7 +208,8 @@ ranked again on the rest, and the best is shown. Setting the number that's alrea
 - If the last skipped line ends in a lone CR, and a fix leaves an LF just below it, that LF becomes a CR LF. The two
   would otherwise make one line break, which would change the skipped line and lose the next. It takes mixed line breaks.
 - Setting the number isn't a fix. The fixes stay, and Undo leaves the number alone. Undo takes back the last fix even
-  if its line has been skipped since, and the lines are then counted again from the top.
+  if its line has been skipped since, and the lines are then counted again from the top. If that fix had added the only
+  line that's left, there are no records until the number is lowered.
 - An empty box means 0. Anything but digits is refused, and so is a number that leaves no lines, or only blank ones,
   since a file of those is refused as empty. The page gives the reason, and the box goes back to the number in force.
 
@@ -282,7 +295,7 @@ The file can't always settle this, so the rule can mislead:
   has no quotes.
 - A file may be UTF-8, Windows-1252, or UTF-16 with a byte order mark. It may have up to 50 MB and 2,000,000
   lines, with none over 1 MB. One that has a NUL byte is refused. Reading took 2 to 5 seconds for 10 MB
-  here, and each fix reads it again.
+  here, and each fix or new number of lines to skip reads it again.
 - The text shows up to 2,000 bytes of a line. A record of over 1,000 fields or 32 KB is located, but no
   guesses are tried on it, except near the start of a runaway quote. Such a field's end is looked for at the
   next 12 separators and line breaks, and then after each quote, up to the end of the line where it closes.
@@ -296,6 +309,7 @@ The file can't always settle this, so the rule can mislead:
 | In site/src | |
 |-|-|
 | rules/machine, scanner, lines, sheet | Bytes to fields, records and places. rules/quoted_breaks has the first rule's proof |
+| rules/preamble | The skipped lines, and making a fix below them |
 | rules/values, survey, voting, header, scoring, ranking | How many fields are right, and which reading is best |
 | rules/effects, alike/ | The shortcut for readings that a file can't tell apart, and its proof |
 | rules/columns, stretches | What's usual, and which records aren't |
