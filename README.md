@@ -11,6 +11,7 @@ It's written in Stet, whose pages are experimental. It has been tried only in Ch
     stet test --thorough --scripts   # needs Chromium and Python
     stet release                     # writes the site to site/dist
     stet build && SITE=site/tmp/site slow/tall_files.py   # 2,000,000 lines
+    stet build && SITE=site/tmp/site slow/wide_files.py   # 990 columns
 
 ## Using it
 
@@ -153,7 +154,7 @@ each would have it, and keeps those whose values best fit their columns. If seve
 tie. Tests plant six kinds of mistake in generated files, and expect each to be found in its own record. For a short
 or a long row the page reads again only what a guess changes, which is tested against reading it all. One script
 gives the built page a 50 MB file, and compares its record and line numbers with those of Python's csv module,
-before and after skipping 8,001 lines. Another gives it 200 such rows of 990 columns, and allows Findings and the
+before and after skipping 8,001 lines. Another, in slow/, gives it 200 such rows of 990 columns, and allows Findings and the
 report five seconds each. A third gives it one mistake in 25,000 of 250,000 rows, and allows the group and its fix
 ten seconds each.
 

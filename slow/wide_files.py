@@ -7,7 +7,8 @@ import tempfile
 import time
 
 sys.dont_write_bytecode = True
-from support.chromium import find_browser, open_site
+sys.path.insert(0, str(pathlib.Path(__file__).resolve().parent.parent / "test"))
+from support.chromium import open_site
 
 MOST_SECONDS = 5
 
@@ -49,10 +50,6 @@ def check(page, path):
     assert page.text(".total") == "200 findings"
     press("Copy report", ".toasts", "The report is copied.")
 
-
-if not find_browser():
-    pathlib.Path(os.environ["SKIP_FILE"]).write_text("There's no Chromium.")
-    sys.exit(0)
 
 for name, contents in FILES.items():
     with open_site(os.environ["SITE"]) as opened, tempfile.TemporaryDirectory() as scratch:
