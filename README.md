@@ -32,131 +32,137 @@ Drop a file on the page, choose one, paste some text, or try one of the six exam
 
 ## The rules that it keeps
 
-The proofs are about the functions in site/src/rules, and cover the calls that return. That those don't
-panic, that the page draws their answers, and that it applies the fix that it shows are only tested.
+A *reading* is a choice of separator, quote and escape. A *finding* is a stretch of damaged records, and is either
+severe or minor. Its *suspects* are the characters that may be to blame. A quote is *broken* if it never closes or
+closes too early, and *loose* if it's in an unquoted value.
 
-**A line break inside a properly quoted field never starts a new record.** It's proved that once a
-field opens with a quote, no record starts for as long as the quotes after it are escaped. It's also
-proved that the records cover every byte in order, and end at just those line breaks that the
-scanner's state machine finds neither quoted nor escaped. The rest of that machine is only tested,
-against a plain reader that shares no code with it.
+The proofs are about the functions in site/src/rules, in the reading that's shown. For every rule below, it's only
+tested that those functions don't panic, that the page shows their answers, that its buttons make the right fix, Undo
+or download, and that a file is read and written in its own encoding.
 
-**Every finding gives both the record number and the physical line.** It's proved that both numbers
-are right for the byte that's blamed, with any lines skipped, and that this byte is in the stretch that it explains.
-What counts as a line break, and the character's position in its line, are only tested.
+**Which character is to blame, and why, is a guess. So is the fix.** The page proposes causes, reads the record again
+as each would have it, and keeps those whose values best fit their columns. If several fit equally, it shows a tie.
+Nothing proves that a fix puts each value in the column that was meant, so look before you confirm one. REVIEWS.md has
+files where it doesn't.
 
-**The verdict names the first severe stretch.** It's proved that the headline gives the place of that stretch's
-first suspect, or the sentence below it does if the reading has just one column, and that no record above the
-stretch has broken quotes or the wrong count, apart from blank lines. It's proved to say "Every record has N
-fields" just when there are columns and no findings, and every record then has N fields, and quotes that the
-scanner calls sound. That it notices each broken or loose quote is only tested. The rest of the verdict's
-words, and the report, are only tested too.
+**A line break inside a properly quoted field never starts a new record.** It's proved that once a field opens with a
+quote, no record starts for as long as the quotes after it are escaped. It's also proved that every byte is in just one
+record, in order, and that records end at just those line breaks that the page reads as neither quoted nor escaped. The
+rest of how it reads quotes and escapes is only tested, against a plain reader that shares no code with it.
+
+**Every finding gives both the record number and the physical line.** It's proved that both numbers are right for the
+character that's blamed, with any lines skipped, and that this character is in the finding's own records. It's also
+proved that the numbers are right in Rejects, and for the row that Trace finds. Other line numbers, a character's
+position in its line, and what counts as a line break are only tested.
+
+**The verdict names the first severe finding.** It's proved that the verdict gives the place of that finding's first
+suspect, and that no record above the finding has broken quotes or the wrong count, apart from blank lines. It's
+proved to say "Every record has N fields" just when there are columns and no findings. Every record then has N fields,
+and no quote that the page reads as broken or loose. That doesn't prove that the file is right: two stray quotes can
+swallow a row unnoticed. Noticing each broken or loose quote, the rest of the verdict's words, and the report are only
+tested.
 
 **Readings that score equally are shown as a tie.** It's proved that:
 
 - All 24 readings are listed. Two share a rank just when they share a score, none is above a better
   one, and the file opens in one of the best.
-- Each has the evidence that its own dialect would find, despite the shortcut for readings that a file
-  can't tell apart.
-- Its score is what that evidence gives, unless it's held just below the best reading that overrules it.
+- Each is scored on the rows and cells that it finds itself, unless it's held just below a reading that overrules it, as
+  "Where the brief is silent" describes.
 - The readings given as tied with the one that's shown are just those that have its score. Each is said
   to split the file differently just when it does, from the first byte where it does.
 
-Counting the evidence is only tested, against a plain count. So are a value's type, which reading
-overrules which, the order within a tie, and that the work grows no faster than the file.
+Counting those rows and cells is only tested. So are a value's type, which reading overrules which, the order within a
+tie, that the best reading has the file's true separator, and that the work grows no faster than the file.
 
-**Short rows are never quietly padded.** It's proved that a record has one more field than it has
-separators that are neither quoted nor escaped, and that the table of columns has no value read where
-the record has no field. It's proved that every record with the wrong count is in a finding, which is
-marked minor only if the line is blank. It's proved that a stretch of short rows gets no fix, and that
-no fix adds a separator.
+**Short rows are never quietly padded.** It's proved that a record has one more field than it has separators that are
+neither quoted nor escaped, and that the table of columns shows no value as read where the record has no field. It's
+proved that every record with the wrong count is in a finding, which is minor only if the line is blank, and that no
+fix adds a separator. Rows that are marked as short are proved to get no fix. But short rows that are taken for the
+pieces of one split row can get a fix, which joins them.
 
-**When a row agrees with the header on the number of fields, neither is called short or long, and every
-row that disagrees is in a finding.** This is proved for the header that's found, as is that its count is
-the chosen one. It's proved that a header is found where rule 1 below says so, given the commonest count
-and which values are text. Those two are only tested, as are rule 3, that a file with no header isn't given
-one, and opening the file with its true separator. The proofs leave out a header whose own quote is broken,
-or that's below a title with a broken quote.
+**When a row agrees with the header on the number of fields, neither is called short or long, and every row that
+disagrees is in a finding.** This is proved for the header that's found, whose count is then taken as right. It's
+proved that a header is found where rule 1 of "The right field count" says so, unless it or a title above it has a
+broken quote. Finding the commonest count, and telling text from other values, are only tested. So are rule 3, and
+that a file with no header isn't given one.
 
 **A sound header on the first line is never called short or long if every row below has broken quotes.** This is
-proved in every reading, for a first record of two or more fields, as is that its count is the chosen one. That
+proved in every reading, for a header of two or more fields, whose count is then taken as right. That
 the file opens in the reading which finds those quotes broken is only tested. It may not, if the values have line
 breaks or another separator.
 
-**A record is marked only for a flaw that it has.** It's proved that one which is called short, long or blank,
-or is said to have a broken or a loose quote, is so as the scanner reads it. After the first record, a broken
-quote's stretch takes in only those with the wrong count. A record with the right count and sound quotes
-is proved to be marked only as:
+**A record is marked only for a flaw that it has.** It's proved that a record which is marked as short, long or blank,
+or for a broken or a loose quote, is so in this reading. A broken quote's finding takes in later records only if they
+have the wrong count. A record with the right count and sound quotes is proved to be marked only as:
 
-- a repeat of the header, if it is one;
+- a repeat of the header that's found, if it has just the same text;
 - the start of a split row, if the next record is short;
 - swallowing rows, if it has a quoted line break;
 - shifted, if two of its values are judged not to fit their columns.
 
-The last three are guesses that need more evidence than that, and weighing it is only tested. It's also
-proved that a record's mark leads to its own stretch, that a band of the strip shows a severe stretch if its
-records touch one, and that Trace finds any row that the file has and doesn't skip, and leads to its stretch or the nearest
-severe one above. Which records a band has is only tested.
+The last three are guesses that need more evidence than that, so a good record can be marked. That each of these four
+is noticed is only tested.
 
-**A row that's said to be cut off never gets a fix.** That's proved. So is that a finding which takes in a last
-record that's cut inside a quote has no other suspect, and is placed at the end of the file. Recognizing such a
-record, and giving it a finding of its own, are only tested.
+**The marks, the strip and Trace lead to the right finding.** It's proved that a record's mark leads to its own
+finding, and that a band of the strip shows a severe finding if its records are in one. It's proved that Trace finds
+any row that isn't skipped, and leads to its finding or else the nearest severe one above. It names that finding's
+first suspect, which in a run of damaged rows may be another row's mistake. Which records a band has, and the number
+of the file's last line, are only tested.
 
-**A fix changes only its own bytes.** It's proved that applying one leaves the bytes on either side as
-they were. Choosing the fix, and writing the download in
-the file's own encoding, are only tested.
+**A row that's said to be cut off never gets a fix.** That's proved. It's also proved that once the page sees that the
+file is cut inside a quote, that finding blames the end of the file and nothing else. Seeing the cut, and giving it a
+finding of its own, are only tested.
 
-**No fix loses any of a value's text.** It's proved that every fix does just one of these, as its cause allows:
+**A fix changes only its own bytes.** It's proved that applying one leaves the bytes on either side as they were.
+
+**No fix loses any of a value's text.** Only part of this is proved: that every fix does just one of these, as its
+cause allows.
 
 - It adds or removes one quote, or adds one backslash.
 - It removes only separators, only white space, only line breaks, or one exact repeat of the header. It
   may leave a CR in the separators' place.
 - It puts text in quotes, or escapes its quotes, and that text then has the value that it had outside quotes.
-- It joins a value's lines with spaces. Only line breaks and spaces can change, and the function that
-  joins them keeps each line whole.
+- It joins a value's lines with spaces. Only line breaks and spaces can change, and each line is kept whole.
 
-That's about the bytes that a fix replaces. A quote that's added or removed also changes how the bytes after
-it are read. That the scanner then stores the same text, that escaping begins at the first quote that needs
-it, and that a fix is offered at all, are only tested, on generated damage.
+It isn't proved that what's removed was no part of a value, or that the values read the same once a quote is added or
+removed. A wrong guess can lose an inch mark or a ditto mark. That the values come out right, and that a fix is
+offered at all, are only tested, on generated damage.
 
 **Fixing a group changes each ready row just as its own fix would, and every other record keeps its bytes and its
 values.** It's proved that every damaged row is in the one group that has its cause and column, and that the groups
 are in order. It's proved that a group's fix has just its ready rows' own fixes, that each of those stays within its
-row, and that applying them leaves every other byte as it was. A ready row is proved to have one suspect, neither
-warning, and no swallowed lines counted against it. Counting those lines is only tested. So are finding the column,
-that a row which meets the conditions is ready, that its fix leaves it sound, and that the other records are then
-read as they were before.
+row, and that every other byte is left as it was. A row is proved not to be ready if its suspects tie, if it's warned
+of as a second mistake or a duplicate, or if it's found to swallow lines. Finding those things, and the column, is
+only tested. So is that the other rows are ready, that their fixes leave them sound, and that the other records keep
+their values.
 
-**One Undo gives back the exact file from before a group's fix.** It's proved that the inverse of any fix, of one
-row or many, gives back the original bytes. That the page keeps it and applies it is only tested.
+**One Undo gives back the exact file from before a group's fix.** It's proved that what's kept for Undo gives back the
+whole file, byte for byte, after a fix of one row or of many, and with any lines skipped.
 
-**Every record is in just one of the two downloads, with its text unchanged.** It's proved that Sound rows has the
-bytes of just the records that are in no finding, in order, with nothing added but the LF that's described below.
-It's proved that Rejects has an entry for just the others, in order, and that each has the record's number, its
-first line, and a quoted field that holds all its text but for line breaks at the end. That every reject has a cause
-is checked on every call. That the cause is its row's, that just the last line break is left off, that the scanner
-reads both files back, their encoding, and the counts and warnings beforehand are only tested.
+**Every record is in just one of the two downloads, with its text unchanged.** Skipped lines aren't records, and are
+in neither. It's proved that Sound rows has the bytes of just the records that are in no finding, in order, with
+nothing added but the LF that "Groups, and setting rows aside" describes. It's proved that Rejects has an entry for
+just the others, in order, with the record's number, its first line, and all its text but for line breaks at the end.
+That every reject has a cause is checked on every call. That the cause is its row's, that just the last line break is
+left off, that both files can be read back, and the counts and warnings beforehand are only tested.
 
 **Below any skipped lines, the rest gets the same readings, findings and fixes as it would on its own.** It's proved
-that just that many whole lines are skipped if the file has them, that the readings are those of the rest alone, and
-that only the rest is divided into records, so no finding or group has a skipped line. The other rules here then
-apply to the rest. It's proved that a number which is taken is the one that was typed, and leaves a line unless it's
-0. That the findings, groups and fixes match those of the rest on its own is only tested, on generated files. So are
-which numbers are refused, and the line numbers outside a suspect's place, Trace and Rejects.
+that the number which is used is the one that was typed, that it leaves a line when it's set, and that just that many
+whole lines are skipped. It's proved that the readings and records are those of the rest alone, so no finding or group
+has a skipped line. The other rules here then apply to the rest. That its findings, groups and fixes are those it
+would get on its own is only tested, and so is which numbers are refused. The rule doesn't hold if the rest begins
+with a byte order mark, which is then read as text.
 
-**No fix changes a skipped line.** It's proved that the fixed file is the skipped lines and then the fixed rest,
-with nothing added but the CR that's described below, and that skipping as many lines again skips the same bytes.
-It's proved that what's kept for Undo gives back the whole file. That the page uses these, and downloads the whole
-file, is only tested.
+**No fix changes a skipped line.** It's proved that the fixed file is the skipped lines and then the fixed rest, with
+nothing added but the CR that "Skipping lines" describes, and that skipping as many lines again skips the same bytes.
+Undo can change one, if it takes back a fix from before the line was skipped.
 
-**Which character is to blame is a guess, and isn't proved.** The page proposes causes, reads the record again as
-each would have it, and keeps those whose values best fit their columns. If several fit equally, it shows them as a
-tie. Tests plant six kinds of mistake in generated files, and expect each to be found in its own record. For a short
-or a long row the page reads again only what a guess changes, which is tested against reading it all. One script
-gives the built page a 50 MB file, and compares its record and line numbers with those of Python's csv module,
-before and after skipping 8,001 lines. Another, in slow/, gives it 200 such rows of 990 columns, and allows Findings and the
-report five seconds each. A third gives it one mistake in 25,000 of 250,000 rows, and allows the group and its fix
-ten seconds each.
+**How the guesses are tested.** Tests plant six kinds of mistake in generated files, and expect each to be found in its
+own record. For a short or a long row the page reads again only what a guess changes, which is tested against reading it
+all. One script gives the built page a 50 MB file, and compares its record and line numbers with those of Python's csv
+module, before and after skipping 8,001 lines. Another, in slow/, gives it 200 short or long rows of 990 columns, and
+allows Findings and the report five seconds each. A third gives it one mistake in 25,000 of 250,000 rows, and allows the
+group and its fix ten seconds each.
 
 ## Groups, and setting rows aside
 
