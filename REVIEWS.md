@@ -84,3 +84,86 @@ I saw each of these. They may be deliberate, and README.md gives most, but they 
   another file. The fix is discarded with no question.
 - **Should "Escape the value's quotes" keep the backslashes of `"say \"hi\" now"`?** In a file that doubles its quotes,
   the group's fix leaves them in the value, with no warning.
+
+## 2027-01-08, a second look, of 8c24d5c
+
+The code is as it was in the review above, whose bugs I don't repeat. I tried the built page in Chromium, on:
+
+- about 80 files that look like real exports, and about 1,400 generated ones whose true values I knew. Most of those had
+  one of 19 kinds of mistake, and I compared the fixed download with the truth;
+- 1,500 small files with unescaped quotes, to see which reading they open in;
+- 400 damaged files, each alone and below two skipped lines. Both ways gave the same verdict, groups and fixes, and the
+  record and line numbers agreed with Python's csv module in the 398 that were read as it reads;
+- 200,000 columns, 3,000 different field counts, 600,000 findings, and 31 fixes in a row. None took over 6 seconds;
+- a phone-sized window with touch, right-to-left text, Ctrl+Z in each box, double clicks, and a drop onto a dialog.
+
+Nothing panicked, and no proved rule failed. I didn't try a real phone, a screen reader or another browser. When a script
+clicked both a fix and "Open a file", with no real input at all, "Discard your fixes?" declined itself and the file didn't
+open. I couldn't get that by mouse, keyboard or touch.
+
+### Bugs, worst first
+
+1. **A sound file is called damaged, and its fix breaks it,** if one column has its values in apostrophes. Exports do
+   that to keep an account number's leading zeros.
+   - Input: `account,name⏎'001',Ann⏎'002',"Lee, Bo"⏎'003',Cy⏎'004',Di⏎`
+   - Right: "Every record has 2 fields." It's valid CSV, and every record is sound with commas and double quotes.
+   - Seen: it opens with single quotes, by 80% to 60%, and blames an "Unquoted comma in a value" inside `"Lee, Bo"`. The
+     fix writes `'"Lee, Bo"'` and gives the all clear, but Python's csv module now finds 3 fields there. In 500 rows with
+     50 such names, Sound rows left out those 50, and "Fix 50 rows" broke them all. A line break in double quotes is
+     likewise said to end its record.
+
+2. **A fix puts a backslash in a file that has none, and gives the all clear while rows are still swallowed.**
+   - Input: `id,item,price⏎1,Pen,9.50⏎2,"Monitor 24"",4.00⏎3,Desk,2.00⏎4,"⏎Cup",1.00⏎5,Mug,3.00⏎`. It takes an unescaped
+     inch mark, and a next quoted value that begins with a line break or a comma.
+   - Right: `"Monitor 24"""`, with a warning that the quote swallows lines, as when that value is `"Cup, red"`. Nothing
+     in the file suggests backslash escapes.
+   - Seen: it opens as "escaped by backslash", with no tie. The row is ready, its fix writes `"Monitor 24\""`, and "Every
+     record has 3 fields." With the two values in rows 5 and 900 of 1,000, Python's csv module read the fixed download as
+     107 records in place of 1,001.
+
+3. **A thousands comma is blamed on the separator before it, and the fix changes two values.** Unlike the first review's
+   bug 1, this needs no empty column.
+   - Input: `id,amount⏎1001,9.50⏎1002,4.00⏎1003,12,000.00⏎1004,2.00⏎`
+   - Right: the comma in `12,000.00`, or at least a tie. No id has a comma, and no amount is written `000.00`.
+   - Seen: the only suspect is the comma after `1003`, with no warning. The group's fix writes `"1003,12",000.00`, and
+     gives the all clear. Below `item,qty,price⏎Pen,12,9.50⏎Cup,100,4.00⏎`, and above `Mug,25,2.00⏎`, the row
+     `Car,1,12,500.00` likewise becomes `Car,"1,12",500.00`.
+
+4. **A broken comma file gets the all clear if its lines end in semicolons,** as they can after a trip through a
+   spreadsheet that's set to semicolons.
+   - Input: `id,name,amount;;⏎1,Ann,9.50;;⏎2,Lee, Bo,4.00;;⏎3,Cy,2.00;;⏎`
+   - Right: the unquoted comma at record 3, line 3, or at least some doubt. The semicolons only part empty fields.
+   - Seen: it's read with semicolons, and "Every record has 3 fields. No quote or separator seems out of place." 500
+     sound rows like these open with commas, and a warning of a tie. One broken row among them turns that into the
+     plain all clear.
+
+5. **A group's fix damages a sound row below a stray quote.**
+   - Input: `note,qty,status⏎fine,1,paid⏎"late,2,open⏎good,3,paid⏎"ring first⏎then knock",4,open⏎ok,5,paid⏎`
+   - Right: one mistake, the stray quote on line 3. Removing it gives the all clear, so lines 5 and 6 need no fix.
+   - Seen: that quote is held back, but line 6 is a second group, "Quote that's never opened", and is the only one with
+     "Fix 1 row". That writes `"then knock",4,open`. Once the stray quote is removed, the row that was sound is broken.
+
+6. **After a comma and a space, the fix makes a number's or a date's quotes part of its value.**
+   - Input: `id, amount⏎1, "9.50"⏎2, "4.00"⏎3, "2.00"⏎`
+   - Right: "Space before a quote", and `1,"9.50"`. That's what the page does if the values are names.
+   - Seen: "Quote in an unquoted value". "Fix 3 rows" writes `1," ""9.50"""` and gives the all clear, so no amount is a
+     number any longer, even to an importer that trims spaces.
+
+### For the owner to decide
+
+I saw each of these too.
+
+- **Should a second header be noticed if it isn't an exact repeat?** `id,name,amount⏎1,Ann,9.50⏎2,Bo,4.00⏎` joined to
+  `id,amount,name⏎3,2.00,Cy⏎4,1.00,Di⏎` gets the all clear, with half its names under amount. So does a second header
+  that differs only in being quoted.
+- **Should a duplicate row be deleted with no warning?** `Ann,,Leeds⏎Bo,4,York⏎Cy,2,Hull⏎Ann,,Leeds⏎Di,3,Bath⏎` has no
+  header, but its first row has no number. Record 4 is a "Repeated header", and the group's fix removes it.
+- **Should a space after a closing quote be removed?** The group's fix makes `2,"Lee, Bo" ,4.00` into
+  `2,"""Lee, Bo"" ",4.00`, so the name gains two quotes.
+- **Should one backslash be enough to choose backslash escapes?** `id,path,n⏎1,C:\a\b,1⏎2,C:\a\,,2⏎3,D:\x,3⏎` gets the
+  all clear that way, though an ordinary importer finds 4 fields in record 3.
+- **Should a valid file's verdict say that it's valid?** A properly quoted value that holds a small CSV file can be
+  called a "Quote that's never closed". `Total,30,90,60.00` below 30 rows of `id,item,qty,price` is "Values in the wrong
+  columns". Both get "The rows first go wrong", as a file that can't be imported does.
+- **Should the verdict stay in view on a phone?** At 375 by 667, opening a damaged file scrolls the page down to the
+  text. The verdict and "Lines to skip" are then above the screen.
