@@ -168,3 +168,49 @@ test "so it does in any file that's nothing but damage" (pieces: List<Piece>, di
   study = analyze("a" + pieces.map(piece => "{piece.text}").join(""), dialect).study
   for group in group_rows(study) { check_fix(study, group) }
 }
+
+const bank_statement = """
+  date,text,debit,credit
+  2026-03-01,Rent,900.00,
+  2026-03-02,Pay,,800.00
+  2026-03-03,Tea,2.00,
+  2026-03-04,Car,1,200.00,
+  2026-03-05,Pay,,1,800.00
+
+  """
+
+test "an amount beside an empty column is kept whole" {
+  expect verdict(study_of(bank_statement)).headline
+    == "The rows first go wrong at record 5, line 5, character 17."
+  expect outline(bank_statement)
+    == ["unquoted_separator in debit: 5", "unquoted_separator in credit: 6"]
+  expect fix_group(fix_group(bank_statement, 0), 0)
+    == bank_statement.replace("1,200.00", `"1,200.00"`).replace("1,800.00", `"1,800.00"`)
+}
+
+test "without its decimals, it ties with the empty field" {
+  expect outline(bank_statement.replace(".00", ""))
+    == ["unquoted_separator: 5, 1 tie", "extra_separator: 6, 1 tie"]
+}
+
+fn prices_with(row: Str) -> Text {
+  "item,qty,price\nPen,12,9.50\nCup,100,4.00\n{row}\nMug,25,2.00\n"
+}
+
+test "an amount's first digits aren't joined to the number before it" {
+  text = "id,amount\n1001,9.50\n1002,4.00\n1003,12,000.00\n1004,2.00\n"
+  expect verdict(study_of(text)).headline
+    == "The rows first go wrong at record 4, line 4, character 8."
+  expect fix_group(text, 0) == text.replace("12,000.00", `"12,000.00"`)
+  expect fix_group(prices_with("Car,1,12,500.00"), 0) == prices_with(`Car,1,"12,500.00"`)
+}
+
+test "two numbers that could each be kept whole tie, even if just one has decimals" {
+  suspects = study_of(prices_with("Car,1,120,500.00")).finding(0).suspects
+  expect suspects.map(it => it.meant) == [["Car", "1,120", "500.00"], ["Car", "1", "120,500.00"]]
+}
+
+test "a number isn't kept whole if that empties a column that's always filled" {
+  suspects = study_of(prices_with("Car,2,150.00,")).finding(0).suspects
+  expect suspects.map(it => (it.cause, it.place.character)) == [(:extra_separator, 13)]
+}
