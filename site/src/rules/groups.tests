@@ -1,4 +1,5 @@
 import ./analysis { analyze }
+import ./diagnosis { all_suspects }
 import ./dialect { Dialect, Style }
 import ./scanner { Piece }
 import ./sheet { Sheet }
@@ -213,4 +214,65 @@ test "two numbers that could each be kept whole tie, even if just one has decima
 test "a number isn't kept whole if that empties a column that's always filled" {
   suspects = study_of(prices_with("Car,2,150.00,")).finding(0).suspects
   expect suspects.map(it => (it.cause, it.place.character)) == [(:extra_separator, 13)]
+}
+
+// What a column has in two sound rows, and then in a row that's to be damaged.
+table Usual | first: Str | second: Str | third: Str {
+  id        | "1001"     | "1002"      | "1003"
+  name      | "Rent"     | "Pay"       | "Car"
+  count     | "12"       | "100"       | "1"
+  hundreds  | "120"      | "450"       | "300"
+  price     | "9.50"     | "4.00"      | "250.00"
+  debit     | "900.00"   | ""          | ""
+  credit    | ""         | "800.00"    | ""
+  unused    | ""         | ""          | ""
+}
+
+table Large | text: Str {
+  whole     | "1,200"
+  cents     | "12,000.00"
+  owed      | "-$999,050.5"
+  millions  | "1,200,300.00"
+}
+
+type Usuals = List<Usual> where 1 <= it.size <= 5
+type Copies = Int where 1 <= it <= 6
+
+// Its last row has a large amount in one column, which was written without quotes.
+data Ledger { usuals: Usuals, copies: Copies, amount: Large, at: u8 }
+
+test "a group's fix keeps any large amount whole, and is made if the amount is plain" (
+  file: Ledger,
+) {
+  at = Int(file.at) % file.usuals.size
+  var usuals = copy file.usuals
+  if usuals[at] is :name { usuals[at] = :debit }
+
+  var meant = usuals.map(it => "{it.third}")
+  meant[at] = file.amount.text
+  top = "name,".repeat(usuals.size)
+    + "end\n"
+    + "{usuals.map(it => "{it.first}").join(",")},x\n{usuals.map(it => "{it.second}").join(",")},y\n".repeat(
+      file.copies
+    )
+  text = "{top}{meant.join(",")},z\n"
+  study = analyze(text, Dialect {}).study
+  suspects = all_suspects(study.sheet, study.layout, study.stretches[0])
+  expect suspects.any(it => it.meant == (meant + ["z"]).map(value => some(value)))
+
+  [group] = group_rows(study) else panic("not one")
+  meant[at] = "\"{file.amount.text}\""
+  expect group.ready.is_empty() or group.fixes.apply(text) == "{top}{meant.join(",")},z\n"
+
+  // Only a neighbor of up to three digits could make a second number.
+  is_plain = usuals[at] is :price | :debit | :credit
+    and file.amount is not :whole
+    and usuals.all(it => it is not :count | :hundreds)
+  if is_plain { expect group.ready.size == 1 }
+}
+
+test "so it does if a long row's other values are all more usual one column along" {
+  later = List.filled_by(29, i => "{i + 2}").join(",")
+  top = "name,".repeat(30) + "end\n" + "9.50,1,{later}\n".repeat(4)
+  expect fix_group("{top}1,200.00,{later},31\n", 0) == "{top}\"1,200.00\",{later},31\n"
 }
