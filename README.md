@@ -292,6 +292,15 @@ The file can't always settle this, so the rule can mislead:
 - If a row's extra separator is followed by a space, as in `Portland, OR`, keeping the pieces as one value
   beats dropping one, so long as every value then fits its column's type. That doesn't apply if a space
   follows most separators in the sound rows. It's still a guess, since the piece may really be a stray.
+- If keeping a number like `1,200.00` or `1,200` whole gives a long row the right count, with every value of its
+  column's type and nothing empty that the sound rows always fill, its comma wins or ties. It wins if it has decimals,
+  and so do most of its column's sound numbers. But two numbers that could each be kept whole tie. So no group's fix
+  splits such a number. It's a guess, which is only tested, and it has limits:
+  - A debit of 2 and a credit of 150.00, with an extra comma after them, are fixed to a debit of `2,150.00`.
+  - It knows only commas between threes, with no 0 in front, and perhaps a sign or `$`. So it doesn't cover `1.200,00`,
+    `1,20,000`, `£1,200` or `(1,200)`.
+  - It doesn't cover a row that has two split numbers, or another extra field, or an empty value where the sound rows
+    have none. A group's fix can still split a number there.
 - "Remove this header" is offered even where every column is text or always empty. The diagnosis then warns that
   if the file has no header, this is a duplicate row, and the fix would delete it.
 - No fix turns `\"` into `""`. In a reading that escapes by doubling, the backslash may be the end of a path, so

@@ -14,6 +14,7 @@ pub type Column {
   pub readonly kind: Kind = :text,
   seen: Int = 0,
   kinds: List<Int> = List.filled(Kind.all.size, 0),
+  with_decimals: Int = 0,
   quoted: Int = 0,
   indented: Int = 0,
   with_separator: Int = 0,
@@ -89,8 +90,10 @@ fn Column.take_name(edit self, bytes: [u8], dialect: Dialect, field: Field) {
 
 fn Column.learn(edit self, bytes: [u8], field: Field, separator: u8) {
   cell = content(bytes, field)
+  kind = kind_of(cell)
   @seen += 1
-  @kinds[Int(kind_of(cell))] += 1
+  @kinds[Int(kind)] += 1
+  if kind is :number and cell.has('.') { @with_decimals += 1 }
   @shortest = min(@shortest, cell.size)
   @longest = max(@longest, cell.size)
   if field.opens_quote() { @quoted += 1 }
@@ -125,6 +128,11 @@ pub fn Column.fits_type(self, cell: [u8]) -> Bool {
   kind = kind_of(cell)
   kind is :empty or @kind is :empty or kind == @kind or not @is_rare(@kinds[Int(kind)])
 }
+
+pub fn Column.is_always_filled(self) -> Bool { @seen > 0 and @kinds[Int(Kind.empty)] == 0 }
+
+// Whether most of its numbers do.
+pub fn Column.has_decimals(self) -> Bool { @with_decimals * 2 > @kinds[Int(Kind.number)] }
 
 pub fn Column.surprise_if_absent(self) -> Int {
   if @is_rare(@kinds[Int(Kind.empty)]) { 3 } else { 0 }

@@ -3,16 +3,21 @@ import ./dialect { Separator }
 import ./escapes { in_quotes }
 import ./guesses { Change, Guess, Scene, replacing }
 import ./lineup { Lineup }
+import ./values { has_thousands }
 
 // This is more than mending one field can take off a row's surprise.
 const hopeless_margin = 24
 
 // The columns at which a row may have slipped, since the fields before fit from the left and the
-// rest fit from the right. Trying only these keeps a file with hundreds of columns quick.
-fn slip_columns(lineup: Lineup) -> List<Size> {
+// rest fit from the right. Trying only these keeps a file with hundreds of columns quick. A number
+// that may have been split is always tried, since it can tie however much it costs.
+fn slip_columns(scene: Scene, lineup: Lineup) -> List<Size> {
   costs = lineup.slip_surprises()
   limit = (costs.min() else 0) + hopeless_margin
-  List<Size>.filled_by(costs.size, column => column).filter(column => costs[column] <= limit)
+  List<Size>.filled_by(costs.size, column => column).filter(column => {
+    costs[column] <= limit
+      or (column < scene.width < scene.fields.size and has_thousands(scene.joined_text(column)))
+  })
 }
 
 pub fn for_long_row(scene: Scene, lineup: Lineup) -> List<Guess> {
@@ -23,7 +28,7 @@ pub fn for_long_row(scene: Scene, lineup: Lineup) -> List<Guess> {
 
   extra = scene.fields.size - scene.width
   var guesses = List<Guess>()
-  for column in slip_columns(lineup) {
+  for column in slip_columns(scene, lineup) {
     guesses.push(dropping(scene, column, extra))
     if column < scene.width and joining(scene, column, extra) is some(guess) { guesses.push(guess) }
   }
@@ -81,7 +86,7 @@ pub fn for_short_row(scene: Scene, lineup: Lineup) -> List<Guess> {
   claim every guess in result { scene.record_has(guess.at) }
   claim every guess in result { guess.change is :gap(_) }
 
-  slip_columns(lineup).map(column => {
+  slip_columns(scene, lineup).map(column => {
     at = scene.fields.get(column)?.start else scene.last_field().end
     Guess { cause: :missing_value, at, change: :gap(column) }
   })

@@ -9,7 +9,7 @@ import ./safe_fixes { is_safe }
 import ./scanner { Field, fill }
 import ./sheet { Place, Sheet }
 import ./stretches { Stretch, Symptom, is_fair, swallower }
-import ./trials { Trial, contenders, try_guess }
+import ./trials { Trial, best_of, try_guess }
 
 // A guess may read the record again, so one that's larger than this gets only a first impression.
 const most_bytes_tried = 32_000
@@ -178,15 +178,14 @@ fn describe(sheet: Sheet, lineup: Lineup, trial: Trial) -> Suspect {
   }
 }
 
-// The guesses that cost least. Of those that come to the same values, only the first is kept.
+// The best guesses. Of those that come to the same values, only the first is kept.
 fn likeliest(scene: Scene, layout: Layout, lineup: Lineup, guesses: [Guess]) -> List<Trial> {
   claim every trial in result { guesses.has(trial.guess) }
 
-  trials = contenders(scene, layout, guesses.filter_map(it => try_guess(scene, layout, lineup, it)))
-  least = trials.map(trial => trial.cost).min()
+  trials = best_of(scene, layout, guesses.filter_map(it => try_guess(scene, layout, lineup, it)))
   var tied = List<Trial>(), seen = Set<Splice>()
   for trial in trials {
-    if trial.cost != least or seen.has(trial.splice) { continue }
+    if seen.has(trial.splice) { continue }
     seen.add(trial.splice)
     tied.push(trial)
   }

@@ -53,6 +53,11 @@ pub fn Scene.start(self) -> Size { @fields[0].start }
 
 pub fn Scene.last_field(self) -> Field { @fields[@fields.size - 1] }
 
+// The text that a long row has in a column, if all its extra fields are part of that value.
+pub fn Scene.joined_text(self, column: Size) -> [u8] {
+  @bytes[@fields[column].start..@fields[column + @fields.size - @width].end]
+}
+
 // Only a record with a runaway quote may go on past the end of its scene.
 pub spec fn Scene.is_whole(self) -> Bool {
   not @fields.is_empty() and fill(@fields, @bytes, @dialect, @start(), @last_field().next)

@@ -8,14 +8,15 @@ import ./scanner { Field }
 import ./stretches { is_whole_row }
 import ./values { content, value_of }
 
-// How badly some values fit their columns.
-pub data Fit { surprise: Int = 0, misfits: Int = 0, wrong_types: Int = 0 }
+// How badly some values fit their columns. One is `unfilled` if it's empty where no sound row's is.
+pub data Fit { surprise: Int = 0, misfits: Int = 0, wrong_types: Int = 0, unfilled: Int = 0 }
 
 pub fn Fit.plus(self, other: Fit) -> Fit {
   Fit {
     surprise: @surprise + other.surprise,
     misfits: @misfits + other.misfits,
     wrong_types: @wrong_types + other.wrong_types,
+    unfilled: @unfilled + other.unfilled,
   }
 }
 
@@ -25,6 +26,11 @@ pub fn fit_of(layout: Layout, bytes: [u8], field: Field, column: Size) -> Fit {
     surprise: layout.surprise(bytes, [field], first_column: column),
     misfits: if layout.columns[column].rejects(cell) { 1 } else { 0 },
     wrong_types: if layout.columns[column].fits_type(cell) { 0 } else { 1 },
+    unfilled: if layout.columns[column].is_always_filled() and cell.trim().is_empty() {
+      1
+    } else {
+      0
+    },
   }
 }
 

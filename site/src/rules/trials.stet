@@ -5,7 +5,7 @@ import ./lineup { Fit, Lineup, Splice, fit_of }
 import ./repairs { Repair }
 import ./scanner { Field, read_fields }
 import ./stretches { swallower }
-import ./values { value_of }
+import ./values { has_thousands, value_of }
 
 // What it counts against a repair to leave a loose quote, or a broken record after the mended one.
 const loose_quote_cost = 4
@@ -53,8 +53,7 @@ pub fn try_guess(scene: Scene, layout: Layout, lineup: Lineup, guess: Guess) -> 
 }
 
 fn joined_at(scene: Scene, column: Size) -> Patch {
-  last = scene.fields[column + scene.fields.size - scene.width]
-  bytes = scene.bytes[scene.fields[column].start..last.end]
+  bytes = scene.joined_text(column).list()
   Patch {
     column,
     bytes,
@@ -106,22 +105,46 @@ fn read_again(
 
 fn loose_quotes(fields: [Field]) -> Int { fields.count(field => field.quoting is :loose(_)) }
 
-// The trials that are left to compete on cost. Half of "Portland, OR" can look more usual than the
-// whole, so keeping such a value beats dropping a piece, whatever they cost. It also beats blaming
-// another separator, if that leaves a value out of place.
-pub fn contenders(scene: Scene, layout: Layout, take trials: List<Trial>) -> List<Trial> {
+// The trials that explain the damage best, in the order that they were given. Splitting a number
+// would change it unnoticed, so one that fits its row whole is always among them. Its decimals
+// settle the matter if its column has them too.
+pub fn best_of(scene: Scene, layout: Layout, trials: [Trial]) -> List<Trial> {
   claim every trial in result { trials.has(trial) }
 
-  if trials.any(trial => trial.keeps_a_phrase(scene)) and not layout.is_usually_indented() {
-    trials.retain(trial => match trial.guess.cause {
-      :extra_value => false
-      :unquoted_separator | :extra_separator =>
-        trial.keeps_a_phrase(scene) or not trial.has_misfits()
-      else => true
-    })
+  numbers = trials.filter(trial => trial.number_column(scene) is not none)
+  is_settled = numbers.filter_map(trial => trial.number_column(scene)).any(column => {
+    scene.joined_text(column).has('.') and layout.columns[column].has_decimals()
+  })
+
+  if is_settled { return numbers }
+
+  has_phrase = trials.any(trial => trial.keeps_a_phrase(scene)) and not layout.is_usually_indented()
+  least = trials.filter(trial => trial.contends(scene, has_phrase)).map(trial => trial.cost).min()
+  trials.filter(trial => {
+    (trial.cost == least and trial.contends(scene, has_phrase))
+      or trial.number_column(scene) is not none
+  })
+}
+
+// The column in which this keeps a number such as 1,200.00 whole, if every value then fits.
+fn Trial.number_column(self, scene: Scene) -> Size? {
+  if @guess.cause is not :unquoted_separator or @fit.wrong_types > 0 or @fit.unfilled > 0 {
+    return none
   }
 
-  trials
+  column = scene.fields.partition_point(field => field.end < @guess.at)
+  if has_thousands(scene.joined_text(column)) { column } else { none }
+}
+
+// Whether this competes on cost. Half of "Portland, OR" can look more usual than the whole, so
+// keeping such a phrase beats dropping a piece, whatever they cost. It also beats blaming another
+// separator, if that leaves a value out of place.
+fn Trial.contends(self, scene: Scene, has_phrase: Bool) -> Bool {
+  not has_phrase or match @guess.cause {
+    :extra_value => false
+    :unquoted_separator | :extra_separator => @keeps_a_phrase(scene) or not @has_misfits()
+    else => true
+  }
 }
 
 // Whether this joins pieces that a space shows to be one value, and leaves every type fitting.

@@ -66,6 +66,24 @@ fn Outcome.is_phrase(self, scene: Scene, layout: Layout) -> Bool {
     and later.first_items(scene.fields.size - scene.width).all(it => scene.bytes[it.start] == ' ')
 }
 
+// The column in which this keeps a number whole, if the row then fits.
+fn Outcome.number(self, layout: Layout) -> Int? {
+  if @guess.cause is not :unquoted_separator or @has_wrong_types { return none }
+  for i, column in layout.columns {
+    if @meant[i] == "" and column.is_always_filled() { return none }
+  }
+
+  @meant.find_where(meant => {
+    value = meant else return false
+    (whole, decimals) = value.cut('.')
+    groups = whole.split(',').list()
+    groups.size > 1
+      and value.bytes.all(byte => byte is '0'..='9' | ',' | '.')
+      and decimals?.has(',') != true
+      and groups[1..].all(group => group.size == 3)
+  })
+}
+
 fn best_outcomes(scene: Scene, layout: Layout) -> List<Outcome> {
   lineup = Lineup(scene, layout)
   guesses = if scene.fields.size > scene.width {
@@ -74,7 +92,13 @@ fn best_outcomes(scene: Scene, layout: Layout) -> List<Outcome> {
     for_short_row(scene, lineup)
   }
 
-  var outcomes = guesses.filter_map(guess => outcome_of(scene, layout, guess))
+  all = guesses.filter_map(guess => outcome_of(scene, layout, guess))
+  is_won = all.any(it => {
+    i = it.number(layout) else return false
+    it.meant[i]?.has('.') == true and layout.columns[i].has_decimals()
+  })
+
+  var outcomes: List<Outcome> = if is_won { [] } else { copy all }
   if outcomes.any(it => it.is_phrase(scene, layout)) {
     outcomes.retain(it => it.guess.cause is not :extra_value)
     outcomes.retain(it => {
@@ -85,9 +109,10 @@ fn best_outcomes(scene: Scene, layout: Layout) -> List<Outcome> {
   }
 
   var best = List<Outcome>()
-  for outcome in outcomes {
-    is_least = outcomes.all(other => outcome.cost <= other.cost)
-    if is_least and best.all(other => other.meant != outcome.meant) { best.push(outcome) }
+  for outcome in all {
+    is_least = outcomes.has(outcome) and outcomes.all(other => outcome.cost <= other.cost)
+    is_best = is_least or outcome.number(layout) is not none
+    if is_best and best.all(other => other.meant != outcome.meant) { best.push(outcome) }
   }
 
   best
@@ -97,6 +122,8 @@ table Cell  | text: Str {
   word      | "red"
   other     | "tan"
   number    | "1"
+  hundreds  | "200"
+  cents     | "200.50"
   nothing   | ""
   spaced    | " OR"
   quoted    | `"red"`

@@ -5,6 +5,7 @@ import ./machine { State, step, symbol_at }
 import ./scanner { Field }
 
 const digits = ascii_set("0123456789")
+const signs = ascii_set("+-$")
 const clock_characters = ascii_set("0123456789:.+- ZAPMapmUTC")
 const empty_words: List<Text> = ["na", "n/a", "null", "nan", "-", `\N`]
 const flag_words: List<Text> = ["true", "false", "yes", "no"]
@@ -79,6 +80,17 @@ fn is_number_suffix(suffix: [u8]) -> Bool {
     ['e' | 'E', ..] => suffix[1..].utf8()?.to_int() is not none
     else => false
   }
+}
+
+// Whether it's a number such as 1,200 or -$12,000.50, whose commas all part its thousands.
+pub fn has_thousands(cell: [u8]) -> Bool {
+  value = cell.trim()
+  start = value.skip(0, signs)
+  var end = value.skip(start, digits)
+  if not (1 <= end - start <= 3 and value[start] != '0' and value.get(end) == ',') { return false }
+
+  while value.get(end) == ',' and value.skip(end + 1, digits) == end + 4 { end += 4 }
+  not value[end..].has(',') and is_number(value)
 }
 
 // Three numbers with the same mark between them, in any order, and perhaps a time.

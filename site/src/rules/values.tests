@@ -21,3 +21,9 @@ expect value_of(`"kept"`, Dialect { style: :unquoted }) == `"kept"`
 expect value_of(`12" pipe`, Dialect {}) == `12" pipe`
 
 expect value_of("a\\\r\nb", Dialect { style: :double_backslash }) == "a\r\nb"
+
+expect has_thousands(each("1,200", "12,000.00", "-$999,050.5", " 1,200,300 "))
+
+expect not has_thousands(
+  each("", "200.00", "1,12", "1003,120", "0,200", "1,2000", "1.5,200", "1,200.00,300", "1,200 kg")
+)
