@@ -1,3 +1,5 @@
+import ./summary { verdict }
+
 type Mistake =
   | stray_quote
   | lost_closing_quote
@@ -152,4 +154,28 @@ test "so does a file whose every row has lost its last quote" {
   study = analyze("\"id\",\"name\"\n" + "\"1\",\"Ann\n".repeat(20_000), none).study
   place = study.finding(0).suspects[0].place
   expect (study.layout.width(), place.line, place.character) == (2, 2, 5)
+}
+
+const accounts = "account,name\n'001',Ann\n'002',\"Lee, Bo\"\n'003',Cy\n'004',Di\n"
+
+test "a column in apostrophes doesn't make a sound file damaged" {
+  (name, lines) = each(("Lee, Bo", 5), ("Lee\nBo", 6))
+  found = analyze(accounts.replace("Lee, Bo", name), none)
+  expect found.reading.dialect == Dialect {} and found.rivals.all(it => it.parts_at is none)
+  expect verdict(found.study).headline == "Every record has 2 fields."
+  expect (found.study.sheet.records.size, found.study.sheet.line_count()) == (5, lines)
+}
+
+test "its one damaged row is fixed with double quotes" {
+  text = accounts.replace("Cy", "Roy, Cy")
+  study = analyze(text, none).study
+  expect study.stretches.map(it => (it.first, it.last)) == [(3, 3)]
+  expect study.finding(0).suspects.map(it => it.repair?.apply(text).utf8_lossy())
+    == [accounts.replace("Cy", `"Roy, Cy"`)]
+}
+
+test "a file whose single quotes hold a separator still opens with them" {
+  text = "id,name,amount\n1,'Ann',9.50\n2,'Lee, Bo',4.00\n3,'Cy',2.00\n4,'Di',7.25\n"
+  found = analyze(text, none)
+  expect found.reading.dialect == Dialect { style: :single } and found.study.stretches.is_empty()
 }
