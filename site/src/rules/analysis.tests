@@ -1,3 +1,4 @@
+import ./dialect { Separator }
 import ./summary { verdict }
 
 type Mistake =
@@ -178,4 +179,34 @@ test "a file whose single quotes hold a separator still opens with them" {
   text = "id,name,amount\n1,'Ann',9.50\n2,'Lee, Bo',4.00\n3,'Cy',2.00\n4,'Di',7.25\n"
   found = analyze(text, none)
   expect found.reading.dialect == Dialect { style: :single } and found.study.stretches.is_empty()
+}
+
+table Filler | text: Str {
+  zeros      | "'007'"
+  word       | "'red'"
+  plain      | "red"
+  number     | "7"
+  irish      | "O'Neil"
+  quoted     | `"a ""b"""`
+}
+
+type Fillers = List<Filler> where 1 <= it.size <= 4
+
+// Every row has the fillers and a name. The name of one has the separator or a line break.
+data Accounts { separator: Separator, fillers: Fillers, rows: RowCount, row: u8, has_break: Bool }
+
+test "a sound file that needs its double quotes opens with them, whatever is in apostrophes" (
+  file: Accounts,
+) {
+  separator = "{Char(file.separator.byte)}"
+  var text = "code{separator}".repeat(file.fillers.size) + "name\n"
+  for row in 0..file.rows {
+    quoted = if file.has_break { "\"Lee\nBo\"" } else { "\"Lee{separator} Bo\"" }
+    for filler in file.fillers { text.add("{filler.text}{separator}") }
+    text.add(if row == Int(file.row) % file.rows { "{quoted}\n" } else { "Ann\n" })
+  }
+
+  found = analyze(text, none)
+  expect found.reading.dialect == Dialect { separator: file.separator }
+  expect found.study.stretches.is_empty() and found.rivals.all(it => it.parts_at is none)
 }
