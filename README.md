@@ -66,13 +66,16 @@ tested.
 
 - All 24 readings are listed. Two share a rank just when they share a score, none is above a better
   one, and the file opens in one of the best.
-- Each is scored on the rows and cells that it finds itself, unless it's held just below a reading that overrules it, as
-  "Where the brief is silent" describes.
+- Each is scored on the rows and cells that it finds itself, unless it's held just below a reading that overrules it, or
+  below double quotes, as "Where the brief is silent" describes.
+- If a value is found that needs its double quotes, and none that needs single ones, the best reading with double
+  quotes ranks above both with single quotes for that separator, unless it scores 0.
 - The readings given as tied with the one that's shown are just those that have its score. Each is said
   to split the file differently just when it does, from the first byte where it does.
 
-Counting those rows and cells is only tested. So are a value's type, which reading overrules which, the order within a
-tie, that the best reading has the file's true separator, and that the work grows no faster than the file.
+Counting those rows and cells is only tested. So are a value's type, finding one that needs its quotes, which reading
+overrules which, the order within a tie, that the best reading has the file's true separator, and that the work grows no
+faster than the file.
 
 **Short rows are never quietly padded.** It's proved that a record has one more field than it has separators that are
 neither quoted nor escaped, and that the table of columns shows no value as read where the record has no field. It's
@@ -277,6 +280,13 @@ The file can't always settle this, so the rule can mislead:
   It may leave one, as in the list `a|b|c`, if most rows are sound and the header has only its own separator,
   and not as prose has a comma. A separator that isn't in its header is then scored below it, unless that
   one's reading convinces too. If several convince, it's only held below the best.
+- If some properly double-quoted value holds the separator or a line break, and no properly single-quoted value does,
+  single quotes are scored below the best double quotes for that separator, and don't convince. If that score is 0
+  they tie, with single quotes listed last. It's a guess, for columns like `'001'`, and it has limits:
+  - If no value needs its double quotes, such a file can still open with single ones, and a fix then writes those.
+  - So can one whose apostrophes pair up around a separator or a line break, as in `'t Hooft,James'`.
+  - A file that's really in single quotes opens with double ones if they hold nothing together, and one line is like
+    `"Sales, March"`. Readings has the other, and skipping such a title gives it back.
 - Two stray quotes can pair up into one well-formed field. It's marked if its first line has enough separators
   for a row, and the next line looks like one, or most of the next 30 do. Blank lines aren't counted. In two
   text columns, a line looks like a row only if it has two values, neither empty, and no space after its

@@ -1,6 +1,7 @@
 // Measures how consistent a file's rows and column types become under one dialect.
 import ./dialect { Dialect }
 import ./header { Header, find_header, same_agreed_count, same_header }
+import ./lines { has_break }
 import ./scanner { Field, are_alike, read_fields }
 import ./survey { Position, are_alike_from, read_row }
 import ./values { Kind, content, is_jumbled, kind_of }
@@ -49,7 +50,8 @@ pub fn Evidence.score(self) -> Score {
 }
 
 // `evidence` is for the right number of fields, and `commonest` for the number that the most rows
-// vote for. A dialect `splits_cleanly` if it leaves most rows with no jumbled field.
+// vote for. A dialect `splits_cleanly` if it leaves most rows with no jumbled field, and
+// `needs_quotes` if some properly quoted value holds its separator or a line break.
 pub data Weighing {
   evidence: Evidence,
   commonest: Evidence,
@@ -57,6 +59,7 @@ pub data Weighing {
   has_agreeing_row: Bool,
   has_plain_header: Bool,
   splits_cleanly: Bool,
+  needs_quotes: Bool,
 }
 
 // What the score rests on. Rows that all repeat one mistake aren't sound, but they still show how
@@ -113,7 +116,7 @@ pub fn weigh(bytes: [u8], dialect: Dialect) -> Weighing {
     result.evidence.width == read_fields(bytes, dialect, 0).size
   }
 
-  (tallies, rows) = tally_rows(bytes, dialect)
+  (tallies, rows, needs_quotes) = tally_rows(bytes, dialect)
   voters = find_voters(bytes, dialect)
   commonest = usual_width(tallies, voters, 1)
   header = find_header(bytes, dialect, commonest)
@@ -126,25 +129,35 @@ pub fn weigh(bytes: [u8], dialect: Dialect) -> Weighing {
     has_agreeing_row: agreed is not none,
     has_plain_header: header?.is_plain() == true,
     splits_cleanly: tallies.map((_, tally) => tally.clean_rows).sum() * 2 > rows,
+    needs_quotes,
   }
 }
 
-// A tally for each number of fields, and the number of rows in all. These are the rows of a survey,
-// but the loop is written out so that a proof can compare two dialects' passes of it.
-fn tally_rows(bytes: [u8], dialect: Dialect) -> (Map<Int, Tally>, Int) {
-  var tallies = Map<Int, Tally>(), rows = 0, position = Position {}
+// A tally for each number of fields, the number of rows in all, and whether any needs its quotes.
+// These are the rows of a survey, but the loop is written out so that a proof can compare two
+// dialects' passes of it.
+fn tally_rows(bytes: [u8], dialect: Dialect) -> (Map<Int, Tally>, Int, Bool) {
+  var tallies = Map<Int, Tally>(), rows = 0, needs_quotes = false, position = Position {}
   while position.at < bytes.size {
     row = read_row(bytes, dialect, position)
     if row.fields is none { rows += 1 }
     if row.fields is some(fields) and fields[fields.size - 1].end > position.at {
       tallies.get_or_insert(fields.size, Tally {}).add(bytes, fields, rows == 0)
       rows += 1
+      if not needs_quotes { needs_quotes = quotes_a_delimiter(bytes, dialect, fields) }
     }
 
     position = row.next
   }
 
-  (tallies, rows)
+  (tallies, rows, needs_quotes)
+}
+
+fn quotes_a_delimiter(bytes: [u8], dialect: Dialect, fields: [Field]) -> Bool {
+  fields.any(field => {
+    field.quoting is :quoted
+      and (content(bytes, field).has(dialect.separator.byte) or has_break(content(bytes, field)))
+  })
 }
 
 fn evidence_for(width: Int, tallies: Map<Int, Tally>, rows: Int) -> Evidence {

@@ -61,7 +61,12 @@ view Choice(analysis: Analysis, reading: Reading) {
     }
     if reading.is_held_back() {
       <small class="evidence">
-        "Its score is lowered, since the header has no {reading.dialect.separator.noun}"
+        noun = reading.dialect.separator.noun
+        if reading.is_outquoted {
+          "Its score is lowered, since only double quotes hold a {noun} or a line break"
+        } else {
+          "Its score is lowered, since the header has no {noun}"
+        }
       </small>
     }
     if analysis.rivals.first_where(it => it.dialect == reading.dialect) is some(rival) {

@@ -1,5 +1,6 @@
 import test_tabs { css, wait }
 import ../helpers { open_example, open_file }
+import ../rules/analysis { accounts }
 import ../rules/study { ledger }
 
 with test_tabs
@@ -51,4 +52,12 @@ test "so does one whose score is lowered" {
   expect tab.texts(css(".group .score")) == ["33.33%", "33.32%", "0.00%"]
   note = "Its score is lowered, since the header has no comma"
   expect tab.texts(css(".evidence")).count(it => it == note) == 6
+}
+
+test "single quotes that hold nothing together are ranked just below the double ones that do" {
+  tab = open_file(accounts)
+  tab.click(css(".reading"))
+  expect tab.texts(css(".group .score"))[..2] == ["60.00%", "59.99%"]
+  note = "Its score is lowered, since only double quotes hold a comma or a line break"
+  expect tab.texts(css(".evidence")).count(it => it == note) == 2
 }
