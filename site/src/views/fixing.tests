@@ -1,6 +1,6 @@
 import test_tabs { BrowserTab, css, wait }
 import ../helpers { drop_file, open_file, open_page }
-import ../rules/encoding { pack }
+import ../rules/encoding { Encoding, pack }
 
 with test_tabs
 
@@ -95,4 +95,18 @@ test "a fix is made in the chosen reading, which stays chosen" {
   press(tab, "Remove the empty field")
   expect tab.texts(css(".reading .dialect")) == [chosen]
   expect tab.texts(css(".field-count")) == ["3", "3", "4", "3", "3", "2", "3"]
+}
+
+test "two joined files that each have a byte order mark are mended into one" {
+  encoding = each(Encoding.utf8_marked, :utf16_little, :utf16_big)
+  header = each("id,name,amount\n", "\"id\",\"name\",\"amount\"\n")
+  rows = "1,Ann,9.50\n2,Bo,4.00\n3,Cy,2.00\n"
+  file = pack(encoding, header + rows)
+  tab = open_file(file + file)
+  expect tab.texts(css(".diagnosis h3, .place, .stepper span"))
+    == ["Repeated header", "record 5, line 5, character 1", "1 of 1"]
+
+  press(tab, "Remove this header")
+  press(tab, "Download")
+  expect tab.downloads()[0].body == pack(encoding, header + rows + rows)
 }
