@@ -1,6 +1,7 @@
 import ./analysis { analyze }
 import ./diagnosis { all_suspects }
 import ./dialect { Dialect, Style }
+import ./encoding { Encoding, pack, unpack }
 import ./scanner { Piece }
 import ./sheet { Sheet }
 import ./study { study_of }
@@ -275,4 +276,36 @@ test "so it does if a long row's other values are all more usual one column alon
   later = List.filled_by(29, i => "{i + 2}").join(",")
   top = "name,".repeat(30) + "end\n" + "9.50,1,{later}\n".repeat(4)
   expect fix_group("{top}1,200.00,{later},31\n", 0) == "{top}\"1,200.00\",{later},31\n"
+}
+
+table Name  | text: Str {
+  bare      | "id"
+  quoted    | `"id"`
+  inches    | `size 12"`
+  listed    | `"last, first"`
+  escaped   | `"a,""b"""`
+  two_lines | "\"account\nnumber\""
+}
+
+type Names = List<Name> where 1 <= it.size <= 3
+
+test "joined files have a repeated header for each but the first, and its fix leaves their rows" (
+  names: Names,
+  copies: Copies,
+  encoding: Encoding,
+  ending: Ending,
+) {
+  header = names.map(name => "{name.text},").join("") + "note{ending.text}"
+  rows = ("7,".repeat(names.size) + "gift{ending.text}").repeat(9)
+  (found, bytes) = unpack(List.filled(copies + 1, pack(encoding, header + rows)).flat_map(it => it))
+  study = analyze(bytes, none).study
+
+  // A loose quote in the first header is a finding too, and in the others if they have no mark.
+  if encoding is :plain and names.has(:inches) { return }
+
+  groups = group_rows(study).filter(it => it.mistake.cause is :repeated_header)
+  expect groups.map(it => it.ready.size) == [copies]
+  expect study.stretches.count(it => it.first > 0) == copies
+  expect pack(found, groups[0].fixes.apply(bytes))
+    == pack(encoding, header + rows.repeat(copies + 1))
 }
