@@ -98,13 +98,16 @@ breaks or another separator.
 or for a broken or a loose quote, is so in this reading. A broken quote's finding takes in later records only if they
 have the wrong count. A record with the right count and sound quotes is proved to be marked only as:
 
-- a repeat of the header that's found, if it has just the same text;
+- a repeat of the header that's found, if it has just the same text, perhaps after a byte order mark;
 - the start of a split row, if the next record is short;
 - swallowing rows, if it has a quoted line break;
 - shifted, if two of its values are judged not to fit their columns.
 
-The last three are guesses that need more evidence than that, so a good record can be marked. That each of these four
-is noticed is only tested.
+A mark keeps a first name's quote from opening, so a repeat may be read as several records, or with the wrong count.
+Its finding is then severe. It's proved to begin with the mark and the header, and only tested to end with them.
+
+The last three in the list are guesses that need more evidence than that, so a good record can be marked. That each of
+the four is noticed is only tested.
 
 **The marks, the strip and Trace lead to the right finding.** It's proved that a record's mark leads to its own
 finding, and that a band of the strip shows a severe finding if its records are in one. It's proved that Trace finds
@@ -122,8 +125,8 @@ finding of its own, are only tested.
 cause allows.
 
 - It adds or removes one quote, or adds one backslash.
-- It removes only separators, only white space, only line breaks, or one exact repeat of the header. It
-  may leave a CR in the separators' place.
+- It removes only separators, only white space, only line breaks, or one exact repeat of the header, with any
+  byte order mark in front of it. It may leave a CR in the separators' place.
 - It puts text in quotes, or escapes its quotes, and that text then has the value that it had outside quotes.
 - It joins a value's lines with spaces. Only line breaks and spaces can change, and each line is kept whole.
 
@@ -210,7 +213,7 @@ ranked again on the rest, and the best is shown. Setting the number that's alrea
 
 - The rest gets the readings, findings and fixes that it would on its own. Records count from the first one below the
   skipped lines, and lines from the top of the file. The encoding is still the whole file's, so a byte order mark
-  below the first line is just text.
+  at the top of the rest is just text.
 - Skipped lines stay in the text, dimmed, with no record number or field count, and no bar in the strip. They're in no
   finding or group. The report says how many there are, and Trace says so if it's asked for one.
 - No fix changes a skipped line, and the whole-file download keeps them. Sound rows and Rejects leave them out, and
@@ -228,8 +231,8 @@ ranked again on the rest, and the best is shown. Setting the number that's alrea
 1. The header is the first record that has more than half the commonest field count, provided that it
    has at least two fields and they're all text or empty. Otherwise there's no header.
 2. If any record below the header has the header's count, that count is right, however many records
-   differ. An exact repeat of the header doesn't count for this, nor does a record with broken quotes,
-   or a line that it swallows.
+   differ. A repeat of the header doesn't count for this, with or without a byte order mark. Nor does a
+   record with broken quotes, or a line that it swallows.
 3. Otherwise the right count is the commonest, but the first row's counts three times over unless it's 1.
    If that goes against the header, then the verdict, the header's diagnosis and the report give both
    counts, and say that either the header or the rows could be at fault.
@@ -311,6 +314,8 @@ The file can't always settle this, so the rule can mislead:
     `1,20,000`, `£1,200` or `(1,200)`.
   - It doesn't cover a row that has two split numbers, or another extra field, or an empty value where the sound rows
     have none. A group's fix can still split a number there.
+- A repeat of the header with a byte order mark in front is a "Repeated header", in UTF-8 and UTF-16. Its fix removes
+  that mark too, and the file keeps its own first one. A mark in front of any other line is just text.
 - "Remove this header" is offered even where every column is text or always empty. The diagnosis then warns that
   if the file has no header, this is a duplicate row, and the fix would delete it.
 - No fix turns `\"` into `""`. In a reading that escapes by doubling, the backslash may be the end of a path, so

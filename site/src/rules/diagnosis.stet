@@ -60,18 +60,13 @@ spec fn has_byte(sheet: Sheet, stretch: Stretch, at: Int) -> Bool {
       or at == sheet.records[stretch.last].end == sheet.bytes.size)
 }
 
-// A repeated header's fix may take out only the header's text and a line break.
+// A repeated header's fix may take out only a byte order mark, the header's text and a line break.
 pub spec fn Suspect.has_safe_fix(self, sheet: Sheet, layout: Layout) -> Bool {
   repair = @repair else return true
   if @cause is not :repeated_header { return is_safe(repair, @cause, sheet.bytes, sheet.dialect) }
 
   header = layout.header else return false
-  text_end = repair.start + header.text.size
-  repair.text.is_empty()
-    and repair.start != header.start
-    and text_end <= repair.end <= sheet.bytes.size
-    and sheet.bytes[repair.start..text_end] == header.text
-    and every at in text_end..repair.end { sheet.bytes[at] is '\r' | '\n' }
+  repair.text.is_empty() and header.is_repeated_in(sheet.bytes, repair.start, repair.end)
 }
 
 // Its suspects begin after the first `skipped`, which has to be fewer than there are.
@@ -226,7 +221,7 @@ fn guesses_for(
     }
     :too_many => quote_guesses.for_loose_quote(scene) + count_guesses.for_long_row(scene, lineup)
     :too_few if plain_shortfall(scene) is none => count_guesses.for_short_row(scene, lineup)
-    :too_few | :shifted | :repeated_header | :blank => []
+    :too_few | :shifted | :misread_header | :repeated_header | :blank => []
   }
 }
 
@@ -235,10 +230,12 @@ fn first_impression(scene: Scene, layout: Layout, symptom: Symptom) -> Guess {
   proved require scene.is_whole()
   claim scene.record_has(result.at)
   claim if result.change is :repair(repair) {
-    (symptom, result.cause) is (:blank, :blank) | (:repeated_header, :repeated_header)
-      and repair.start == scene.start()
-      and repair.end == scene.bytes.size
-      and repair.text.is_empty()
+    repair.start == scene.start() and repair.text.is_empty() and match (symptom, result.cause) {
+      (:blank, :blank) | (:repeated_header, :repeated_header) => repair.end == scene.bytes.size
+      (:misread_header, :repeated_header) => layout.header is some(header)
+        and header.is_repeated_in(scene.bytes, repair.start, repair.end)
+      else => false
+    }
   }
 
   (start, end, fields) = (scene.start(), scene.bytes.size, scene.fields)
@@ -253,6 +250,11 @@ fn first_impression(scene: Scene, layout: Layout, symptom: Symptom) -> Guess {
     :too_few => plain_shortfall(scene)
       else Guess { cause: :missing_value, at: scene.last_field().end }
     :shifted => Guess { cause: :shifted, at: fields[layout.misfits(scene.bytes, fields)[0]].start }
+    :misread_header => {
+      // Its last record may run on below it.
+      own_end = layout.end_of_marked_header(scene.bytes, start) else panic("there's no header here")
+      Guess { cause: :repeated_header, at: start, change: removing(start, own_end) }
+    }
     :repeated_header => Guess { cause: :repeated_header, at: start, change: removing(start, end) }
     :blank => Guess { cause: :blank, at: start, change: removing(start, end) }
   }

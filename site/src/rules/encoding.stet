@@ -9,6 +9,9 @@ pub table Encoding | mark: [u8] {
   utf16_big        | [0xFE, 0xFF]
 }
 
+// A mark that comes later in a file, as it is once that's unpacked from UTF-8 or UTF-16.
+pub const inner_mark: [u8] = [0xEF, 0xBB, 0xBF]
+
 pub type Refusal = empty | workbook | not_text
 
 // What Windows-1252 has from 0x80 to 0x9F. The rest of it is Latin-1.

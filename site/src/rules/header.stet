@@ -1,5 +1,6 @@
 // Finds a file's header, and whether any row bears out its number of fields.
 import ./dialect { Dialect, Separator }
+import ./encoding { inner_mark }
 import ./lines { has_break }
 import ./machine { starts_record }
 import ./scanner { Field, are_alike, may_start_field, read_fields }
@@ -28,6 +29,11 @@ pub spec fn Header.is_read_right(self, bytes: [u8], dialect: Dialect) -> Bool {
       or (@field_count is none and any field in fields { field.is_misquoted() }))
 }
 
+// A file that's joined on may bring its own byte order mark.
+pub spec fn Header.is_written_as(self, text: [u8]) -> Bool {
+  text == @text or text == inner_mark + @text
+}
+
 // Whether a record starts at `at` that has the header's count, and isn't broken or a repeat.
 pub spec fn Header.is_agreed_at(self, bytes: [u8], dialect: Dialect, at: Int) -> Bool {
   if not (0 <= at < bytes.size and starts_record(bytes, dialect, at)) { return false }
@@ -35,7 +41,7 @@ pub spec fn Header.is_agreed_at(self, bytes: [u8], dialect: Dialect, at: Int) ->
   fields = read_fields(bytes, dialect, at)
   @field_count == fields.size
     and (every field in fields { not field.is_misquoted() })
-    and @text != bytes[at..fields[fields.size - 1].end]
+    and not @is_written_as(bytes[at..fields[fields.size - 1].end])
 }
 
 // Whether every record before `end` is a title whose quotes aren't broken, or is blank.
@@ -119,7 +125,37 @@ fn as_header(bytes: [u8], fields: [Field]) -> Header? {
 
 // Whether a record is the header, or a repeat of it.
 pub fn Header.matches(self, bytes: [u8], fields: [Field]) -> Bool {
-  @text == row_text(bytes, fields)
+  claim result == @is_written_as(bytes[fields[0].start..fields[fields.size - 1].end])
+
+  text = row_text(bytes, fields)
+  text == @text or text.strip_prefix(inner_mark) == @text[..]
+}
+
+// Whether the bytes from `start` up to `end` are just a repeat of it, with or without a mark.
+pub spec fn Header.is_repeated_in(self, bytes: [u8], start: Int, end: Int) -> Bool {
+  after_mark = start + inner_mark.size
+  start != @start
+    and (@fills(bytes, start, end)
+      or (@fills(bytes, after_mark, end) and start >= 0 and bytes[start..after_mark] == inner_mark))
+}
+
+// Whether the bytes from `start` up to `end` have its text, and then only line breaks.
+spec fn Header.fills(self, bytes: [u8], start: Int, end: Int) -> Bool {
+  text_end = start + @text.size
+  0 <= start
+    and text_end <= end <= bytes.size
+    and bytes[start..text_end] == @text
+    and every at in text_end..end { bytes[at] is '\r' | '\n' }
+}
+
+// Where the line ends, if a byte order mark and then the header come at `start`. This goes by the
+// bytes, since the mark keeps a first name's quote from opening.
+pub fn Header.end_of_marked_repeat(self, bytes: [u8], start: Size) -> Size? {
+  claim if result is some(end) { start < end and @is_repeated_in(bytes, start, end) }
+
+  rest = try bytes[start..].strip_prefix(inner_mark)?.strip_prefix(@text)
+  if start == @start or rest is not [] | ['\r' | '\n', ..] { return none }
+  bytes.size - rest.size + (if rest.starts_with("\r\n") { 2 } else { min(rest.size, 1) })
 }
 
 // Whether it has just one kind of separator, and isn't prose such as "Acme, Inc."

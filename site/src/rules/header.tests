@@ -23,6 +23,7 @@ test "one agreeing row settles the count, unless it's a repeat or its quotes are
   expect width_below("a,b,c\n1,2,3\n") == 3
   expect width_below("a,b,c\n1,2\" pipe,3\n") == 3
   expect width_below("a,b,c\na,b,c\n") == 4
+  expect width_below("a,b,c\n\u{feff}a,b,c\n") == 4
   expect width_below("a,b,c\n1,\"2\"x,3\n") == 4
   expect width_below("a,b,c\n1,2,3,\"one\nx,y,z\ntwo\"x\n") == 4
 }

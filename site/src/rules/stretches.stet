@@ -7,7 +7,8 @@ import ./sheet { Sheet }
 import ./values { content, is_jumbled, kind_of, value_of }
 
 // A symptom that isn't severe leaves every value in its own column. One that `repeats` makes a
-// single stretch of neighbors that have it in the same way.
+// single stretch of neighbors that have it in the same way. A `misread_header` is a repeat after a
+// byte order mark, which isn't read as one record of the right count.
 pub table Symptom | is_severe: Bool | repeats: Bool {
   broken_quote    | true            | false
   swallowed_rows  | true            | false
@@ -15,6 +16,7 @@ pub table Symptom | is_severe: Bool | repeats: Bool {
   too_many        | true            | true
   too_few         | true            | true
   shifted         | true            | true
+  misread_header  | true            | false
   repeated_header | false           | false
   loose_quote     | false           | true
   blank           | false           | true
@@ -80,6 +82,7 @@ spec fn shows(sheet: Sheet, layout: Layout, index: Size, symptom: Symptom, is_fi
       and layout.misfits(sheet.bytes, fields) returns _
       and layout.misfits(sheet.bytes, fields).size >= 2
     :repeated_header => is_first and layout.repeats_header(sheet.bytes, fields)
+    :misread_header => not is_first or starts_marked_header(sheet, layout, index)
     :loose_quote => record.field_count == width and record.quotes is :loose
     :blank => record.is_blank and record.field_count != width
   }
@@ -139,6 +142,8 @@ fn continues(sheet: Sheet, previous: Stretch, next: Stretch) -> Bool {
 fn stretch_from(sheet: Sheet, layout: Layout, first: Size) -> Stretch? {
   claim if result is some(found) { is_fair(found, sheet, layout) }
 
+  if marked_header_from(sheet, layout, first) is some(found) { return found }
+
   if sheet.records[first].quotes is :broken {
     return Stretch { first, last: end_of_fallout(sheet, layout, first), symptom: :broken_quote }
   }
@@ -148,6 +153,24 @@ fn stretch_from(sheet: Sheet, layout: Layout, first: Size) -> Stretch? {
   }
 
   Stretch { first, last: first, symptom: try symptom_of(sheet, layout, first) }
+}
+
+fn starts_marked_header(sheet: Sheet, layout: Layout, index: Size) -> Bool {
+  layout.end_of_marked_header(sheet.bytes, sheet.records[index].start) is not none
+}
+
+fn marked_header_from(sheet: Sheet, layout: Layout, first: Size) -> Stretch? {
+  claim if result is some(found) { is_fair(found, sheet, layout) }
+
+  record = sheet.records[first]
+  end = try layout.end_of_marked_header(sheet.bytes, record.start)
+  if record.field_count == layout.width()
+      and record.quotes is not :broken
+      and layout.repeats_header(sheet.bytes, sheet.fields(first)) {
+    return Stretch { first, last: first, symptom: :repeated_header }
+  }
+
+  Stretch { first, last: sheet.record_index(end - 1), symptom: :misread_header }
 }
 
 fn symptom_of(sheet: Sheet, layout: Layout, index: Size) -> Symptom? {
@@ -176,7 +199,7 @@ fn end_of_fallout(sheet: Sheet, layout: Layout, first: Size) -> Size {
   for index in first + 1..min(first + most_pieces, sheet.records.size) {
     // A long record with broken quotes is another damaged row, and not a piece of this one.
     record = sheet.records[index]
-    if record.field_count == layout.width() { break }
+    if record.field_count == layout.width() or starts_marked_header(sheet, layout, index) { break }
     if record.field_count > layout.width() and record.quotes is :broken { break }
     if sheet.fields(index).any(field => is_orphan(sheet, field)) {
       return if sheet.is_cut_in_quote(index) { index - 1 } else { index }
@@ -280,6 +303,7 @@ fn end_of_split_row(sheet: Sheet, layout: Layout, first: Size) -> Size? {
     record = sheet.records[index]
     joined += record.field_count - 1
     if joined > layout.width() or record.quotes is :broken { break }
+    if starts_marked_header(sheet, layout, index) { break }
     if joined == layout.width() and not record.is_blank {
       return if fits_when_joined(sheet, layout, first, index) { index } else { none }
     }
