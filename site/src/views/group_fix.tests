@@ -95,3 +95,23 @@ test "a group can be fixed by keyboard, and on a phone" {
   expect tab.texts(css(".fix-count")) == ["1 fix"] and tab.is_focused(css(".groups"))
   expect not tab.overflows_horizontally(css("html"))
 }
+
+test "a file with CR CR LF is left with CR LF, however its blank lines are removed" {
+  lines = "id,name,amount\n1,Ann,9.50\n2,Bo,4.00\n3,Cy,2.00\n"
+  file = lines.replace("\n", "\r\r\n")
+  tab = open_findings(file)
+  expect tab.texts(css(".groups b, .extent")) == ["Blank line", "4 rows, first at record 2, line 2"]
+  press_and_wait(tab, "Sound rows")
+  fix(tab, "Fix 4 rows")
+  for button in ["Download", "Undo"] { press_and_wait(tab, button) }
+  expect tab.texts(css(".size")) == ["8 records on 8 lines"]
+
+  for left in reverse 0..4 {
+    press_and_wait(tab, "Close the gap")
+    if left > 0 { press_and_wait(tab, "Go to the next finding") }
+  }
+
+  press_and_wait(tab, "Download")
+  expect tab.downloads().map(it => it.body.utf8_lossy())
+    == List.filled(3, lines.replace("\n", "\r\n"))
+}
