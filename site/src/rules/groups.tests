@@ -90,7 +90,7 @@ table Line        | text: Str {
   blank           | ""
 }
 
-table Ending | text: Str {
+pub table Ending | text: Str {
   lf         | "\n"
   crlf       | "\r\n"
   cr         | "\r"
