@@ -121,12 +121,18 @@ finding of its own, are only tested.
 
 **A fix changes only its own bytes.** It's proved that applying one leaves the bytes on either side as they were.
 
+**Removing blank lines never turns CR CR LF into a lone CR, except at the end of a skipped line.** Where a record ends
+in a lone CR and a blank line below it ends in CR LF, that record ends in CR LF once the blank line is gone. That's
+proved of Sound rows. Of a fix, it's proved where the blank line that it removes is just below a byte that it keeps, and
+that it adds an LF only in place of line breaks that had one. A group's fix of several blank lines in a row is only
+tested, against a model that removes one at a time.
+
 **No fix loses any of a value's text.** Only part of this is proved: that every fix does just one of these, as its
 cause allows.
 
 - It adds or removes one quote, or adds one backslash.
 - It removes only separators, only white space, only line breaks, or one exact repeat of the header, with any
-  byte order mark in front of it. It may leave a CR in the separators' place.
+  byte order mark in front of it. It may leave a CR in the separators' place, or an LF in the line breaks'.
 - It puts text in quotes, or escapes its quotes, and that text then has the value that it had outside quotes.
 - It joins a value's lines with spaces. Only line breaks and spaces can change, and each line is kept whole.
 
@@ -135,7 +141,8 @@ removed. A wrong guess can lose an inch mark or a ditto mark. That the values co
 offered at all, are only tested, on generated damage.
 
 **Fixing a group changes each ready row just as its own fix would, and every other record keeps its bytes and its
-values.** It's proved that every damaged row is in the one group that has its cause and column, and that the groups
+values.** The one exception is the LF that a blank line leaves to a lone CR above it.
+It's proved that every damaged row is in the one group that has its cause and column, and that the groups
 are in order. It's proved that a group's fix has just its ready rows' own fixes, that each of those stays within its
 row, and that every other byte is left as it was. A row is proved not to be ready if its suspects tie, if it's warned
 of as a second mistake or a duplicate, or if it's found to swallow lines. Finding those things, and the column, is
@@ -147,7 +154,7 @@ whole file, byte for byte, after a fix of one row or of many, and with any lines
 
 **Every record is in just one of the two downloads, with its text unchanged.** Skipped lines aren't records, and are
 in neither. It's proved that Sound rows has the bytes of just the records that are in no finding, in order, with
-nothing added but the LF that "Groups, and setting rows aside" describes. It's proved that Rejects has an entry for
+nothing added but the LFs that "Groups, and setting rows aside" describes. It's proved that Rejects has an entry for
 just the others, in order, with the record's number, its first line, and all its text but for line breaks at the end.
 That every reject has a cause is checked on every call. That the cause is its row's, that just the last line break is
 left off, that both files can be read back, and the counts and warnings beforehand are only tested.
@@ -198,6 +205,8 @@ Undo or change of reading, once the verdict is shown. The report and the two dow
 says how many records go in each, and warns if the header is a reject or if rejects swallow lines.
 
 - A quote that's open at the end of the file takes in the last line break, so that's part of the reject's text.
+- A record that ends in a lone CR takes the LF of a blank line below it, in Sound rows as after a fix. So a file that
+  has CR CR LF is left with CR LF.
 - In a one-column file with mixed line breaks, a sound blank line's LF could land just after a lone CR. Sound rows
   then has one LF more than the file did, since the blank record would otherwise be lost.
 - Fixes count as saved once the whole file, or both of these, have been downloaded.

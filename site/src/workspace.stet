@@ -177,10 +177,14 @@ fn reread(file: List<u8>, dialect: Dialect?, skipped_lines: Size) {
 
 fn make(fixes: Batch, analysis: Analysis) {
   (file, reversal) = analysis.preamble.fix_below(analysis.study.sheet.bytes, fixes)
+
+  // An LF that the fix has left may be part of the record above.
+  start = analysis.preamble.bytes.size + fixes.starts[0]
+  is_in_break = file[..start].ends_with("\r") and file[start..].starts_with("\n")
   await examine(file, analysis.reading.dialect, analysis.preamble.count)
   @reversals.push(reversal)
   @downloaded.clear()
-  selection.show_mended(fixes.starts[0])
+  selection.show_mended(fixes.starts[0] + (if is_in_break { 1 } else { 0 }))
 }
 
 fn examine(file: List<u8>, dialect: Dialect?, skipped_lines: Size) {

@@ -2,6 +2,7 @@ import ./analysis { analyze }
 import ./diagnosis { all_suspects }
 import ./dialect { Dialect, Style }
 import ./encoding { Encoding, pack, unpack }
+import ./preamble { Preamble }
 import ./scanner { Piece }
 import ./sheet { Sheet }
 import ./study { study_of }
@@ -91,9 +92,9 @@ table Line        | text: Str {
 }
 
 pub table Ending | text: Str {
-  lf         | "\n"
-  crlf       | "\r\n"
-  cr         | "\r"
+  lf             | "\n"
+  crlf           | "\r\n"
+  cr             | "\r"
 }
 
 type Lines = List<(Line, Ending)> where it.size <= 20
@@ -151,12 +152,20 @@ fn check_fix(study: Study, group: Group) {
       expected.push(contents(row, 0))
     }
 
+    // A blank line leaves its LF to a lone CR above it.
+    if own.stretch.symptom is :blank
+        and sheet.bytes[sheet.records[index].end - 1] == '\n'
+        and expected.last()?.0.last() == '\r' {
+      expected[expected.size - 1].0.push('\n')
+    }
+
     index = own.stretch.last + 1
   }
 
-  fixed = Sheet(group.fixes.apply(sheet.bytes), sheet.dialect)
+  (file, reversal) = Preamble(sheet.bytes, 0).fix_below(sheet.bytes, group.fixes)
+  fixed = Sheet(file, sheet.dialect)
   expect List.filled_by(fixed.records.size, it => contents(fixed, it)) == expected
-  expect group.fixes.inverse(sheet.bytes).apply(fixed.bytes) == sheet.bytes
+  expect reversal.apply(fixed.bytes) == sheet.bytes
 }
 
 test "a group's fix does to each ready row what its own would, and keeps every other record" (

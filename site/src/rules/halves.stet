@@ -16,11 +16,23 @@ pub fn is_header_rejected(study: Study) -> Bool {
   study.stretch_of(study.sheet.record_index(header.start)) is not none
 }
 
+// Whether a record is one of the rejected blank lines that come just below a sound record.
+spec fn is_in_gap(study: Study, index: Int) -> Bool {
+  record = study.sheet.records.get(index) else return false
+  record.is_blank
+    and study.is_marked(index)
+    and index > 0
+    and (not study.is_marked(index - 1) or is_in_gap(study, index - 1))
+}
+
 // The bytes of the records before `end` that are in no finding.
 spec fn sound_before(study: Study, end: Int) -> [u8] {
   record = study.sheet.records.get(end - 1) else return []
   above = sound_before(study, end - 1)
-  if study.is_marked(end - 1) { return above }
+  if study.is_marked(end - 1) {
+    leaves_line_feed = is_in_gap(study, end - 1) and study.sheet.bytes[record.end - 1] == '\n'
+    return if leaves_line_feed and above.last() == '\r' { above + "\n" } else { above }
+  }
 
   own = study.sheet.bytes[record.start..record.end]
   if above.last() == '\r' and own[0] == '\n' { above + "\n" + own } else { above + own }
@@ -30,15 +42,26 @@ pub fn sound_rows(study: Study) -> List<u8> {
   claim result == sound_before(study, study.sheet.records.size)
 
   bytes = study.sheet.bytes[..]
-  var rows = List<u8>()
+  var rows = List<u8>(), is_below_sound = false
   for index, record in study.sheet.records {
     invariant rows == sound_before(study, index)
+    invariant is_below_sound
+      == (index > 0 and (not study.is_marked(index - 1) or is_in_gap(study, index - 1)))
 
-    if study.stretch_of(index) is not none { continue }
+    if study.stretch_of(index) is not none {
+      // A blank line leaves its LF to the lone CR above it, so that CR CR LF becomes CR LF.
+      is_below_sound = is_below_sound and record.is_blank
+      if is_below_sound and bytes[record.end - 1] == '\n' and rows.last() == '\r' {
+        rows.push('\n')
+      }
+
+      continue
+    }
 
     // A blank record would be lost if its LF became part of the line break above.
     if bytes[record.start] == '\n' and rows.last() == '\r' { rows.push('\n') }
     rows.extend(bytes[record.start..record.end])
+    is_below_sound = true
   }
 
   rows

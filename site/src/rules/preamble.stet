@@ -76,7 +76,7 @@ pub type Reversal { kept: Size, rest_start: Size, inverse: Batch }
 // Returns the whole file with these fixes to its `rest`, and what would take them back.
 pub fn Preamble.fix_below(self, rest: [u8], fixes: Batch) -> (List<u8>, Reversal) {
   require fixes.end() <= rest.size
-  spec alone = fixes.after(0, rest)
+  spec alone = fixes.keeping_line_feeds(rest).after(0, rest)
   claim result.0
     == if @bytes.last() == '\r' and alone.first() == '\n' {
       @bytes + "\r" + alone
@@ -88,13 +88,14 @@ pub fn Preamble.fix_below(self, rest: [u8], fixes: Batch) -> (List<u8>, Reversal
   claim if @is_whole() { @is_top_of(result.0) }
   claim result.1.after(result.0) == @bytes + rest
 
-  fixed = fixes.apply(rest)
+  made = fixes.keeping_line_feeds(rest)
+  fixed = made.apply(rest)
   var file = @bytes
 
   // An LF would become part of the skipped line's break, so it's given a CR of its own.
   if @bytes.last() == '\r' and fixed.first() == '\n' { file.push('\r') }
 
-  reversal = Reversal { kept: @bytes.size, rest_start: file.size, inverse: fixes.inverse(rest) }
+  reversal = Reversal { kept: @bytes.size, rest_start: file.size, inverse: made.inverse(rest) }
   file.extend(fixed)
   (file, reversal)
 }

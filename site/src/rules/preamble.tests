@@ -156,7 +156,7 @@ test "a group's fix leaves the skipped lines as they were, and can be taken back
   for group in group_rows(found.study) {
     (fixed, reversal) = found.preamble.fix_below(rest, group.fixes)
     expect Preamble(fixed, top.line_count()).bytes == top.text()
-    expect fixed == concat([top.text(), group.fixes.apply(rest)])
+    expect fixed == concat([top.text(), Preamble(rest, 0).fix_below(rest, group.fixes).0])
     expect reversal.apply(fixed) == whole
   }
 }
@@ -249,4 +249,10 @@ test "no way of removing blank lines leaves a lone CR for a CR CR LF, or changes
     left = without_blanks(lines, finding.stretch.first, finding.stretch.last + 1)
     expect found.preamble.fix_below(rest, fixes).0 == top + left.join("")
   }
+}
+
+test "a file with only lone CRs has only those once its blank line is removed" {
+  found = skipping(0, "id,name\r1,Ann\r\r2,Bo\r")
+  fixed = found.preamble.fix_below(found.study.sheet.bytes, group_rows(found.study)[0].fixes).0
+  expect fixed == "id,name\r1,Ann\r2,Bo\r" and sound_rows(found.study) == fixed
 }

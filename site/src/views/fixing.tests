@@ -110,3 +110,11 @@ test "two joined files that each have a byte order mark are mended into one" {
   press(tab, "Download")
   expect tab.downloads()[0].body == pack(encoding, header + rows + rows)
 }
+
+test "the next finding is the one below a gap that's closed, though its LF is left above" {
+  tab = open_file("id,name\n1,Ann\n2,Bo,\r\r\n3,Cy\n4,Di,\n")
+  tab.click("Next finding")
+  press(tab, "Close the gap")
+  press(tab, "Go to the next finding")
+  expect tab.texts(css(".place")) == ["record 5, line 5, character 5"]
+}
