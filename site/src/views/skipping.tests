@@ -159,3 +159,31 @@ test "the box fits a phone, and takes its number as the focus leaves" {
   skip_lines(tab, "abc")
   expect not tab.overflows_horizontally(css("html"))
 }
+
+test "a number that would cut a quoted value in two is refused, with the value's lines" {
+  tab = open_file("\"Account statement\nMarch 2026\",,\nid,name,amount\n1,Ann,9.50\n2,Bo,4.00\n")
+  skip_lines(tab, "1")
+  expect tab.texts(css(".refusal"))
+    == ["Skipping that many would cut the quoted value that runs from line 1 to line 2."]
+  expect tab.value(skip_box) == "0" and tab.texts(css(".size")) == ["4 records on 5 lines"]
+
+  skip_lines(tab, "2")
+  expect tab.texts(css(".size")) == ["3 records on 3 lines, below 2 skipped"]
+  expect headline(tab) == "Every record has 3 fields." and tab.count(css(".refusal")) == 0
+
+  skip_lines(tab, "1")
+  expect tab.value(skip_box) == "2" and tab.count(css(".refusal")) == 1
+}
+
+test "if Undo leaves the number inside a quoted value, it's lowered, and the page says why" {
+  tab = open_file("a,b\n\n1,\"x\ny\"\n2,z\n3,w\n")
+  press_and_wait(tab, "Close the gap")
+  skip_lines(tab, "3")
+  press_and_wait(tab, "Undo")
+  expect tab.value(skip_box) == "2" and text_of(tab) == "a,b\n\n1,\"x↵\ny\"\n2,z\n3,w\n"
+  expect tab.texts(css(".lowered")) == [
+    "Lines to skip was lowered to 2, so as not to cut the quoted value that runs from line 3 to line 4.",
+  ]
+  expect tab.texts(css(".size")) == ["3 records on 4 lines, below 2 skipped"]
+  expect headline(tab) == "Every record has 2 fields."
+}
