@@ -4,6 +4,7 @@ import ./effects { read_alike }
 import ./lines { breaks_add_up, breaks_before }
 import ./machine { ends_field }
 import ./preamble { Preamble }
+import ./quoted_breaks { cuts_a_value }
 import ./ranking { Reading, first_disagreement, rank_readings }
 import ./scanner { same_field_ends }
 import ./scoring { weigh }
@@ -31,7 +32,10 @@ pub fn analyze(file: [u8], dialect: Dialect?, skipped_lines: Size = 0) -> Analys
   claim result.preamble.count == skipped_lines == result.study.sheet.skipped_lines
   claim result.preamble.is_top_of(file) or breaks_before(file, file.size) < skipped_lines
 
-  // So a line's number in the sheet is the one that it has in the whole file.
+  // The first record doesn't start inside a quoted value, as the file reads with no lines skipped.
+  claim not cuts_a_value(file, rank_readings(file)[0].dialect, result.preamble.bytes.size)
+
+  // A line's number in the sheet is the one that it has in the whole file.
   claim every at in 0..=rest.size {
     rest.is_empty()
       or skipped_lines + breaks_before(rest, at)

@@ -20,6 +20,28 @@ spec fn is_escaped(bytes: [u8], style: Style, start: Int, end: Int) -> Bool {
     and is_escaped(bytes, style, start + 2, end)
 }
 
+// Whether a field opens with the quote at `open`, and ends with its next unescaped one, at `close`.
+pub spec fn is_properly_quoted(bytes: [u8], dialect: Dialect, open: Int, close: Int) -> Bool {
+  0 <= open < close < bytes.size
+    and (open == 0 or ends_field(bytes, dialect, open - 1))
+    and dialect.style.quote == bytes[open]
+    and dialect.style.quote == bytes[close]
+    and is_escaped(bytes, dialect.style, open + 1, close)
+    and may_end_field(bytes, dialect, close + 1)
+}
+
+spec fn may_end_field(bytes: [u8], dialect: Dialect, at: Int) -> Bool {
+  byte = bytes.get(at) else return true
+  byte == dialect.separator.byte or byte is '\r' | '\n'
+}
+
+// Whether cutting the file before the byte at `cut` would cut such a field in two.
+pub spec fn cuts_a_value(bytes: [u8], dialect: Dialect, cut: Int) -> Bool {
+  any open in 0..cut {
+    any close in cut..bytes.size { is_properly_quoted(bytes, dialect, open, close) }
+  }
+}
+
 // A field begins with a quote at `open`, and every quote after it is escaped until `close`.
 pub proof fn no_record_starts_inside_quotes(
   bytes: [u8],
