@@ -45,10 +45,12 @@ as each would have it, and keeps those whose values best fit their columns. If s
 Nothing proves that a fix puts each value in the column that was meant, so look before you confirm one. REVIEWS.md has
 files where it doesn't.
 
-**A line break inside a properly quoted field never starts a new record.** It's proved that once a field opens with a
-quote, no record starts for as long as the quotes after it are escaped. It's also proved that every byte is in just one
-record, in order, and that records end at just those line breaks that the page reads as neither quoted nor escaped. The
-rest of how it reads quotes and escapes is only tested, against a plain reader that shares no code with it.
+**A line break inside a properly quoted field never starts a new record, whatever is skipped.** It's proved that once a
+field opens with a quote, no record starts for as long as the quotes after it are escaped. It's proved that the skipped
+lines never end inside a properly quoted value, as the whole file reads with none skipped. It's also proved that every
+byte is in just one record, in order, and that records end at just those line breaks that the page reads as neither
+quoted nor escaped. The rest of how it reads quotes and escapes is only tested, against a plain reader that shares no
+code with it.
 
 **Every finding gives both the record number and the physical line.** It's proved that both numbers are right for the
 character that's blamed, with any lines skipped, and that this character is in the finding's own records. It's also
@@ -161,10 +163,11 @@ left off, that both files can be read back, and the counts and warnings beforeha
 
 **Below any skipped lines, the rest gets the same readings, findings and fixes as it would on its own.** It's proved
 that the number which is used is the one that was typed, that it leaves a line when it's set, and that just that many
-whole lines are skipped. It's proved that the readings and records are those of the rest alone, so no finding or group
-has a skipped line. The other rules here then apply to the rest. That its findings, groups and fixes are those it
-would get on its own is only tested, and so is which numbers are refused. The rule doesn't hold if the rest begins
-with a byte order mark, which is then read as text.
+whole lines are skipped. It's proved that a number is refused or lowered for cutting a quoted value just when it does,
+that the lines given for that value are right, and that it's lowered to just above that record. It's proved that the
+readings and records are those of the rest alone, so no finding or group has a skipped line. The other rules here then
+apply to the rest. That its findings, groups and fixes are those it would get on its own is only tested, and so is which
+other numbers are refused. The rule doesn't hold if the rest begins with a byte order mark, which is then read as text.
 
 **No fix changes a skipped line.** It's proved that the fixed file is the skipped lines and then the fixed rest, with
 nothing added but the CR that "Skipping lines" describes, and that skipping as many lines again skips the same bytes.
@@ -216,8 +219,8 @@ in 50 MB, they took about 60 and 15 seconds, and the page paused for 10 while it
 
 ## Skipping lines
 
-"Lines to skip" is 0 for each file that's opened, and the page never sets it. A number takes effect on Enter, or on
-leaving the box. That many physical lines at the top are then skipped, whatever quotes they have. The readings are
+"Lines to skip" is 0 for each file that's opened, and the page never raises it. A number takes effect on Enter, or on
+leaving the box. That many physical lines at the top are then skipped. The readings are
 ranked again on the rest, and the best is shown. Setting the number that's already in force changes nothing.
 
 - The rest gets the readings, findings and fixes that it would on its own. Records count from the first one below the
@@ -229,9 +232,15 @@ ranked again on the rest, and the best is shown. Setting the number that's alrea
   the page says so beforehand. As after a change of reading, one of those two no longer counts toward saving the fixes.
 - If the last skipped line ends in a lone CR, and a fix leaves an LF just below it, that LF becomes a CR LF. The two
   would otherwise make one line break, which would change the skipped line and lose the next. It takes mixed line breaks.
-- Setting the number isn't a fix. The fixes stay, and Undo leaves the number alone. Undo takes back the last fix even
-  if its line has been skipped since, and the lines are then counted again from the top. If that fix had added the only
-  line that's left, there are no records until the number is lowered.
+- A number that would cut a properly quoted value in two is refused, and the reason gives the value's first and last
+  lines. If Undo or a fix leaves the number inside one, it's lowered to just above that record, and the page says so.
+  As with any new number, the best reading is then shown. A quote that never closes, or closes too early, can be skipped.
+- That's judged in the reading that the whole file would open in, whichever is shown. So a title's stray quote can't be
+  skipped alone if a later one closes it properly. And a value can be cut if that reading doesn't find it, as when a
+  stray quote above has turned it inside out.
+- Setting the number isn't a fix. The fixes stay, and Undo otherwise leaves the number alone. Undo takes back the last
+  fix even if its line has been skipped since, and the lines are then counted again from the top. If that fix had added
+  the only line that's left, there are no records until a lower number is set.
 - An empty box means 0. Anything but digits is refused, and so is a number that leaves no lines, or only blank ones,
   since a file of those is refused as empty. The page gives the reason, and the box goes back to the number in force.
 
@@ -349,7 +358,7 @@ The file can't always settle this, so the rule can mislead:
 | In site/src | |
 |-|-|
 | rules/machine, scanner, lines, sheet | Bytes to fields, records and places. rules/quoted_breaks has the first rule's proof |
-| rules/preamble | The skipped lines, and making a fix below them |
+| rules/preamble, cuts | The skipped lines, making a fix below them, and keeping them from cutting a value |
 | rules/values, survey, voting, header, scoring, ranking | How many fields are right, and which reading is best |
 | rules/effects, alike/ | The shortcut for readings that a file can't tell apart, and its proof |
 | rules/columns, stretches | What's usual, and which records aren't |

@@ -100,7 +100,7 @@ action replace_file(input: Input) {
   revise.stop()
   skip_lines.stop()
   reset_skip_entry()
-  await examine(bytes, none, 0)
+  show(await examine(bytes, none, 0))
   reset_skip_entry()
   @source = opened
   @reversals.clear()
@@ -117,7 +117,7 @@ pub action revise(revision: Revision) {
 
   skipped_lines = analysis.preamble.count
   match revision {
-    :read_as(dialect) => await reread(analysis.whole_file(), dialect, skipped_lines)
+    :read_as(dialect) => show_afresh(await examine(analysis.whole_file(), dialect, skipped_lines))
     :fix(repair) => {
       var fixes = Batch()
       fixes.add(repair)
@@ -131,7 +131,8 @@ pub action revise(revision: Revision) {
     }
     :undo => {
       reversal = @reversals.last() else return
-      await examine(reversal.apply(analysis.whole_file()), analysis.reading.dialect, skipped_lines)
+      file = reversal.apply(analysis.whole_file())
+      show(await examine(file, analysis.reading.dialect, skipped_lines))
       _ = @reversals.pop()
       @downloaded.clear()
 
@@ -159,7 +160,14 @@ pub action skip_lines(typed: Text) {
       analysis.preamble.count
     }
 
-    if count != analysis.preamble.count { await reread(file, none, count) }
+    if count != analysis.preamble.count {
+      found = await examine(file, none, count)
+      if found.lowered_for is some(value) {
+        @skip_refusal = :cuts(value)
+      } else {
+        show_afresh(found)
+      }
+    }
   }
 
   if @skip_entry == typed { reset_skip_entry() }
@@ -167,8 +175,8 @@ pub action skip_lines(typed: Text) {
 
 fn reset_skip_entry() { @skip_entry = "{@current?.preamble.count else 0}" }
 
-fn reread(file: List<u8>, dialect: Dialect?, skipped_lines: Size) {
-  await examine(file, dialect, skipped_lines)
+fn show_afresh(take found: Analysis) {
+  show(found)
 
   // The file is now parted in another way, so one half is no use with the other.
   if @downloaded.size < Half.all.size { @downloaded.clear() }
@@ -181,19 +189,29 @@ fn make(fixes: Batch, analysis: Analysis) {
   // An LF that the fix has left may be part of the record above.
   start = analysis.preamble.bytes.size + fixes.starts[0]
   is_in_break = file[..start].ends_with("\r") and file[start..].starts_with("\n")
-  await examine(file, analysis.reading.dialect, analysis.preamble.count)
+  found = await examine(file, analysis.reading.dialect, analysis.preamble.count)
+  mended = start - found.preamble.bytes.size + (if is_in_break { 1 } else { 0 })
+  show(found)
   @reversals.push(reversal)
   @downloaded.clear()
-  selection.show_mended(fixes.starts[0] + (if is_in_break { 1 } else { 0 }))
+  selection.show_mended(mended)
 }
 
-fn examine(file: List<u8>, dialect: Dialect?, skipped_lines: Size) {
-  found = await worker.run(() => analyze(file, dialect, skipped_lines: skipped_lines))
+fn examine(file: List<u8>, dialect: Dialect?, skipped_lines: Size) -> Analysis {
+  await worker.run(() => analyze(file, dialect, skipped_lines: skipped_lines))
     else analyze(file, dialect, skipped_lines: skipped_lines)
+}
+
+fn show(take found: Analysis) {
+  // The box follows a number that's been lowered, unless another has been typed there meanwhile.
+  if @skip_entry == "{@current?.preamble.count else 0}" and found.lowered_for is not none {
+    @skip_entry = "{found.preamble.count}"
+  }
+
+  @groups = if found.study.stretches.is_empty() { Frozen.of([]) } else { none }
   @current = Frozen.of(found)
   @outcome = none
   @skip_refusal = none
-  @groups = if found.study.stretches.is_empty() { Frozen.of([]) } else { none }
 }
 
 pub fn download() {

@@ -1,4 +1,5 @@
 // All the slow work on a file, which the page does in one go, away from its own thread.
+import ./cuts { QuotedValue, skip_around_values }
 import ./dialect { Dialect }
 import ./effects { read_alike }
 import ./lines { breaks_add_up, breaks_before }
@@ -15,22 +16,27 @@ import ./study { Study }
 // differently, if they ever do.
 pub data Rival { dialect: Dialect, parts_at: Place? }
 
-// `reading` is the one of `readings` that was studied. All but `preamble` is about the rest of the
-// file.
+// `reading` is the one of `readings` that was studied. Fewer lines were skipped than were asked for
+// if there's a value that the number was `lowered_for`. The others are about the rest of the file.
 pub data Analysis {
   preamble: Preamble,
+  lowered_for: QuotedValue?,
   readings: List<Reading>,
   reading: Reading,
   rivals: List<Rival>,
   study: Study,
 }
 
-// Studies the file below its skipped lines, in the given dialect or else in the best.
+// Studies the file below its skipped lines, in the given dialect or else in the best. If the number
+// has to be lowered, the dialect was chosen for other lines, so the best is used.
 pub fn analyze(file: [u8], dialect: Dialect?, skipped_lines: Size = 0) -> Analysis {
   spec rest = result.study.sheet.bytes
   claim result.preamble.bytes + rest == file
-  claim result.preamble.count == skipped_lines == result.study.sheet.skipped_lines
-  claim result.preamble.is_top_of(file) or breaks_before(file, file.size) < skipped_lines
+  claim (result.preamble, result.lowered_for) == skip_around_values(file, skipped_lines)
+  spec count = result.preamble.count
+  claim count == result.study.sheet.skipped_lines
+  claim count == skipped_lines or result.lowered_for is not none
+  claim result.preamble.is_top_of(file) or breaks_before(file, file.size) < count
 
   // The first record doesn't start inside a quoted value, as the file reads with no lines skipped.
   claim not cuts_a_value(file, rank_readings(file)[0].dialect, result.preamble.bytes.size)
@@ -38,12 +44,11 @@ pub fn analyze(file: [u8], dialect: Dialect?, skipped_lines: Size = 0) -> Analys
   // A line's number in the sheet is the one that it has in the whole file.
   claim every at in 0..=rest.size {
     rest.is_empty()
-      or skipped_lines + breaks_before(rest, at)
-        == breaks_before(file, result.preamble.bytes.size + at)
+      or count + breaks_before(rest, at) == breaks_before(file, result.preamble.bytes.size + at)
   }
 
   claim result.readings == rank_readings(rest) and result.readings.has(result.reading)
-  claim if dialect is some(chosen) {
+  claim if dialect is some(chosen) and result.lowered_for is none {
     result.reading.dialect == chosen
   } else {
     every other in result.readings { other.score <= result.reading.score }
@@ -64,28 +69,29 @@ pub fn analyze(file: [u8], dialect: Dialect?, skipped_lines: Size = 0) -> Analys
 
   claim every rival in result.rivals { rival.is_right(result.study.sheet) }
 
-  preamble = Preamble(file, skipped_lines)
+  (preamble, lowered_for) = skip_around_values(file, skipped_lines)
   bytes = file[preamble.bytes.size..]
 
   // The cut is after a whole line break, so the breaks above it and below it add up.
   prove every at in 0..=bytes.size {
     bytes.is_empty()
-      or skipped_lines + breaks_before(bytes, at) == breaks_before(file, preamble.bytes.size + at)
+      or preamble.count + breaks_before(bytes, at) == breaks_before(file, preamble.bytes.size + at)
   } by {
     breaks_add_up(file, preamble.bytes.size, preamble.bytes.size)
     breaks_add_up(file, preamble.bytes.size, preamble.bytes.size + at)
   }
 
   readings = rank_readings(bytes)
-  reading = readings.first_where(it => it.dialect == dialect) else readings[0]
-  study = Study(bytes, reading, skipped_lines: skipped_lines)
-  tied = readings.filter(it => it.rank == reading.rank and it.dialect != reading.dialect)
+  reading =
+    readings.first_where(it => it.dialect == dialect and lowered_for is none) else readings[0]
+  study = Study(bytes, reading, skipped_lines: preamble.count)
   Analysis {
-    rivals: tied.map(it => rival_for(study.sheet, it.dialect)),
+    rivals: rivals_of(reading, readings, study.sheet),
     study,
     reading,
     readings,
     preamble,
+    lowered_for,
   }
 }
 
@@ -101,6 +107,18 @@ spec fn Rival.is_right(self, sheet: Sheet) -> Bool {
       sheet.is_right(place)
         and ends_field(bytes, own, place.offset) != ends_field(bytes, @dialect, place.offset)
     }
+}
+
+fn rivals_of(reading: Reading, readings: [Reading], sheet: Sheet) -> List<Rival> {
+  claim every rival in result { rival.is_right(sheet) }
+  claim every other: Dialect {
+    (any rival in result { rival.dialect == other })
+      == (other != reading.dialect
+        and any tied in readings { tied.dialect == other and tied.rank == reading.rank })
+  }
+
+  tied = readings.filter(it => it.rank == reading.rank and it.dialect != reading.dialect)
+  tied.map(it => rival_for(sheet, it.dialect))
 }
 
 fn rival_for(sheet: Sheet, dialect: Dialect) -> Rival {

@@ -12,6 +12,18 @@ pub spec fn breaks_before(bytes: [u8], end: Int) -> Int {
   breaks_before(bytes, end - 1) + (if ends_line(bytes, end - 1) { 1 } else { 0 })
 }
 
+pub fn count_breaks(bytes: [u8], end: Size) -> Size {
+  require end <= bytes.size
+  claim result == breaks_before(bytes, end)
+
+  var count: Size = 0
+  for at in 0..end {
+    if ends_line(bytes, at) { count += 1 }
+  }
+
+  count
+}
+
 // Whether `starts` has the offset of every line up to `end`, in order.
 pub spec fn are_line_starts(starts: [Size], bytes: [u8], end: Int) -> Bool {
   starts.size == breaks_before(bytes, end) + 1 and every at in 0..=end {
@@ -25,6 +37,17 @@ pub spec fn are_first_lines(bytes: [u8], count: Int, end: Int) -> Bool {
   0 <= end <= bytes.size
     and breaks_before(bytes, end) == count
     and (end == 0 or ends_line(bytes, end - 1))
+}
+
+// There's just one place where the first `count` lines end, and the file has at least that many.
+pub proof fn first_lines_end_once(bytes: [u8], count: Int, end: Size) {
+  require are_first_lines(bytes, count, end)
+  claim every other in 0..=bytes.size { are_first_lines(bytes, count, other) == (other == end) }
+  claim count <= breaks_before(bytes, bytes.size)
+
+  prove every later in 0..=bytes.size {
+    every earlier in 0..=later { breaks_before(bytes, earlier) <= breaks_before(bytes, later) }
+  }
 }
 
 // Cutting a file in two loses no line break and adds none, unless the cut is inside a CR LF.

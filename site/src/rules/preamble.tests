@@ -113,6 +113,10 @@ fn Top.line_count(self) -> Size {
 test "the rest gets what it would on its own, apart from line numbers" (top: Top, file: Export) {
   (rest, count) = (file.study().sheet.bytes, top.line_count())
   (alone, found) = (analyze(rest, none), skipping(count, concat([top.text(), rest])))
+
+  // The page refuses such a number.
+  if found.lowered_for is not none { return }
+
   expect found.preamble.bytes == top.text() and found.study.sheet.bytes == rest
   expect (found.readings, found.reading) == (alone.readings, alone.reading)
   expect found.study.stretches == alone.study.stretches
@@ -152,6 +156,8 @@ test "a group's fix leaves the skipped lines as they were, and can be taken back
 ) {
   whole = concat([top.text(), file.study().sheet.bytes])
   found = skipping(top.line_count(), whole)
+  if found.lowered_for is not none { return }
+
   rest = found.study.sheet.bytes
   for group in group_rows(found.study) {
     (fixed, reversal) = found.preamble.fix_below(rest, group.fixes)

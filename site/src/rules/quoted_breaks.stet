@@ -1,7 +1,7 @@
 // Proves that a line break inside a properly quoted field never starts a new record. "Properly
 // quoted" is defined here from the bytes, so that it can't share a mistake with the state machine.
 import ./dialect { Dialect, Style }
-import ./machine { ends_field, state_after }
+import ./machine { ends_field, starts_record, state_after }
 import ./scanner { read_records }
 
 // Whether every quote mark from `start` up to `end` is escaped, and no escape is left hanging.
@@ -30,7 +30,7 @@ pub spec fn is_properly_quoted(bytes: [u8], dialect: Dialect, open: Int, close: 
     and may_end_field(bytes, dialect, close + 1)
 }
 
-spec fn may_end_field(bytes: [u8], dialect: Dialect, at: Int) -> Bool {
+pub fn may_end_field(bytes: [u8], dialect: Dialect, at: Int) -> Bool {
   byte = bytes.get(at) else return true
   byte == dialect.separator.byte or byte is '\r' | '\n'
 }
@@ -66,6 +66,8 @@ proof fn stays_quoted(bytes: [u8], dialect: Dialect, start: Size, end: Size) {
   require state is :quoted or (state is :quoted_escape and bytes.get(start) == '\n')
 
   claim every at in start..end { not ends_field(bytes, dialect, at) }
+  claim every at in start..=end { is_in_quotes(bytes, dialect, at) }
+  claim state_after(bytes, dialect, end) is :quoted or bytes.get(end) == '\n'
 
   decreases end - start
 
@@ -74,4 +76,99 @@ proof fn stays_quoted(bytes: [u8], dialect: Dialect, start: Size, end: Size) {
       dialect.style.quote == bytes[start] or (dialect.style.has_backslash and bytes[start] == '\\')
     stays_quoted(bytes, dialect, start + (if is_pair { 2 } else { 1 }), end)
   }
+}
+
+spec fn is_in_quotes(bytes: [u8], dialect: Dialect, at: Int) -> Bool {
+  state_after(bytes, dialect, at) is :quoted | :quoted_escape | :closed
+}
+
+// The same as `is_properly_quoted`, as the state machine sees it.
+pub spec fn is_read_as_quoted(bytes: [u8], dialect: Dialect, open: Int, close: Int) -> Bool {
+  0 <= open < close < bytes.size
+    and state_after(bytes, dialect, open) is :between
+    and (every at in open + 1..=close { state_after(bytes, dialect, at) is not :between })
+    and state_after(bytes, dialect, close + 1) is :closed
+    and dialect.style.quote == bytes[close]
+    and may_end_field(bytes, dialect, close + 1)
+}
+
+pub proof fn reads_quotes_right(bytes: [u8], dialect: Dialect) {
+  claim every open in 0..bytes.size {
+    every close in 0..bytes.size {
+      is_properly_quoted(bytes, dialect, open, close)
+        == is_read_as_quoted(bytes, dialect, open, close)
+    }
+  }
+
+  claim every open in 0..bytes.size {
+    every close in 0..bytes.size {
+      if is_read_as_quoted(bytes, dialect, open, close) {
+        every at in open + 1..=close { is_in_quotes(bytes, dialect, at) }
+      }
+    }
+  }
+
+  prove every open in 0..bytes.size {
+    every close in 0..bytes.size {
+      is_properly_quoted(bytes, dialect, open, close)
+          == is_read_as_quoted(bytes, dialect, open, close)
+        and if is_read_as_quoted(bytes, dialect, open, close) {
+          every at in open + 1..=close { is_in_quotes(bytes, dialect, at) }
+        }
+    }
+  } by {
+    reads_one_right(bytes, dialect, open, close)
+  }
+}
+
+proof fn reads_one_right(bytes: [u8], dialect: Dialect, open: Size, close: Size) {
+  claim is_properly_quoted(bytes, dialect, open, close)
+    == is_read_as_quoted(bytes, dialect, open, close)
+  claim if is_read_as_quoted(bytes, dialect, open, close) {
+    every at in open + 1..=close { is_in_quotes(bytes, dialect, at) }
+  }
+
+  if is_properly_quoted(bytes, dialect, open, close) {
+    stays_quoted(bytes, dialect, open + 1, close)
+  }
+
+  if is_read_as_quoted(bytes, dialect, open, close) {
+    was_quoted(bytes, dialect, open + 1, close + 1)
+    was_escaped(bytes, dialect, open + 1, close)
+  }
+}
+
+// A field that has left its quotes never goes back into them.
+proof fn was_quoted(bytes: [u8], dialect: Dialect, start: Size, end: Size) {
+  require start <= end <= bytes.size and is_in_quotes(bytes, dialect, end)
+  require every at in start..end { state_after(bytes, dialect, at) is not :between }
+  claim every at in start..=end { is_in_quotes(bytes, dialect, at) }
+
+  if start < end { was_quoted(bytes, dialect, start, end - 1) }
+}
+
+proof fn was_escaped(bytes: [u8], dialect: Dialect, start: Size, close: Size) {
+  spec state = state_after(bytes, dialect, start)
+
+  require start <= close < bytes.size and dialect.style.quote == bytes[close]
+  require state is :quoted or (state is :quoted_escape and bytes[start] == '\n')
+  require state_after(bytes, dialect, close + 1) is :closed
+  require every at in start..=close { is_in_quotes(bytes, dialect, at) }
+
+  claim is_escaped(bytes, dialect.style, start, close)
+
+  decreases close - start
+
+  if start < close {
+    is_pair =
+      dialect.style.quote == bytes[start] or (dialect.style.has_backslash and bytes[start] == '\\')
+    was_escaped(bytes, dialect, start + (if is_pair { 2 } else { 1 }), close)
+  }
+}
+
+pub proof fn no_cut_at_record_start(bytes: [u8], dialect: Dialect, start: Size) {
+  require starts_record(bytes, dialect, start)
+  claim not cuts_a_value(bytes, dialect, start)
+
+  reads_quotes_right(bytes, dialect)
 }

@@ -1,28 +1,44 @@
 // The box that sets how many lines at the top are skipped.
+import ../rules/cuts { QuotedValue }
 import ../rules/preamble { Unusable }
 import ../workspace
 
 // A number waits for Enter or for the focus to leave, so that typing 10 doesn't first skip 1.
 pub view SkipBox() {
+  has_note = workspace.skip_refusal is not none or workspace.current?.lowered_for is not none
+
   <label class="skip">
     "Lines to skip"
     <input
       inputmode="numeric"
       enterkeyhint="done"
       autocomplete="off"
-      aria-describedby={if workspace.skip_refusal is none { none } else { "skip-refusal" }}
+      aria-describedby={if has_note { "skip-note" } else { none }}
       value={workspace.skip_entry}
       on.input={workspace.enter_skip(value)}
       on.change={workspace.skip_lines(value)}
     />
   </label>
   if workspace.skip_refusal is some(refusal) {
-    <p id="skip-refusal" class="danger refusal" role="alert">{reason(refusal)}</p>
+    <p id="skip-note" class="danger refusal" role="alert">{reason(refusal)}</p>
+  } else if workspace.current is some(analysis) and analysis.lowered_for is some(value) {
+    <p id="skip-note" class="warning lowered" role="alert">
+      "Lines to skip was lowered to {analysis.preamble.count.with_commas()}, "
+      "so as not to cut {describe(value)}."
+    </p>
   }
 }
 
-table reason(refusal: Unusable) -> Str {
-  :not_whole          => "Lines to skip takes only a whole number from 0 up, in digits."
-  :leaves_no_lines    => "Skipping that many would leave no lines."
-  :leaves_blank_lines => "Skipping that many would leave only blank lines."
+fn reason(refusal: Unusable) -> Text {
+  match refusal {
+    :not_whole => "Lines to skip takes only a whole number from 0 up, in digits."
+    :leaves_no_lines => "Skipping that many would leave no lines."
+    :leaves_blank_lines => "Skipping that many would leave only blank lines."
+    :cuts(value) => "Skipping that many would cut {describe(value)}."
+  }
+}
+
+fn describe(value: QuotedValue) -> Text {
+  (first, last) = (value.first_line.with_commas(), value.last_line.with_commas())
+  "the quoted value that runs from line {first} to line {last}"
 }

@@ -108,15 +108,16 @@ test "a group's fix leaves a skipped blank line, and Undo reaches a line that's 
 }
 
 test "Undo may take away the only line that isn't skipped" {
-  tab = open_file("\"abc\n")
+  tab = open_file("\"Sales\n\"abc\n")
+  skip_lines(tab, "1")
   tab.click("Next suspect")
   press_and_wait(tab, "Add the closing quote")
-  skip_lines(tab, "1")
+  skip_lines(tab, "2")
   press_and_wait(tab, "Undo")
-  expect tab.texts(css(".size")) == ["0 records on 0 lines, below 1 skipped"]
+  expect tab.texts(css(".size")) == ["0 records on 0 lines, below 2 skipped"]
 
-  skip_lines(tab, "0")
-  expect tab.texts(css(".size")) == ["1 record on 1 line"]
+  skip_lines(tab, "1")
+  expect tab.texts(css(".size")) == ["1 record on 1 line, below 1 skipped"]
 }
 
 test "numbers wait for a fix and for each other, but don't land on the next file" {
@@ -186,4 +187,25 @@ test "if Undo leaves the number inside a quoted value, it's lowered, and the pag
   ]
   expect tab.texts(css(".size")) == ["3 records on 4 lines, below 2 skipped"]
   expect headline(tab) == "Every record has 2 fields."
+}
+
+const sales = "\"Sales\nid,item\n1,Pen\n2,\"Cup\n3,pipe 12\"\n4,\"Mug, red\"\n5,\"Mug, tan\"\n"
+
+test "so it is if a fix lets a skipped quote close, and a number that's waiting still has its turn" {
+  tab = open_file(sales)
+  skip_lines(tab, "1")
+  press_and_wait(tab, "Remove the quote")
+  expect tab.value(skip_box) == "0" and tab.is_visible("1 fix")
+  expect tab.has_text(
+    css(".lowered"),
+    "lowered to 0, so as not to cut the quoted value that runs from line 1 to line 5.",
+  )
+
+  press_and_wait(tab, "Undo")
+  expect tab.count(css(".lowered")) == 0 and text_of(tab).replace("↵", "") == sales
+  skip_lines(tab, "1")
+  tab.click("Remove the quote")
+  skip_lines(tab, "5")
+  wait(1s)
+  expect tab.value(skip_box) == "5" and tab.count(css(".skipped")) == 5
 }
