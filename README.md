@@ -47,7 +47,9 @@ files where it doesn't.
 
 **A line break inside a properly quoted field never starts a new record, whatever is skipped.** It's proved that once a
 field opens with a quote, no record starts for as long as the quotes after it are escaped. It's proved that the skipped
-lines never end inside a properly quoted value, as the whole file reads with none skipped. It's also proved that every
+lines never end inside a properly quoted value, as the whole file reads with none skipped. No record below them starts
+inside such a value either, if they end between records and the rest is shown in that reading. Otherwise the rule is
+about the values that the rest has in its own reading. It's also proved that every
 byte is in just one record, in order, and that records end at just those line breaks that the page reads as neither
 quoted nor escaped. The rest of how it reads quotes and escapes is only tested, against a plain reader that shares no
 code with it.

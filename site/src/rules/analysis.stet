@@ -3,9 +3,9 @@ import ./cuts { QuotedValue, skip_around_values }
 import ./dialect { Dialect }
 import ./effects { read_alike }
 import ./lines { breaks_add_up, breaks_before }
-import ./machine { ends_field }
+import ./machine { ends_field, reads_on_alike, starts_record }
 import ./preamble { Preamble }
-import ./quoted_breaks { cuts_a_value }
+import ./quoted_breaks { cuts_a_value, is_properly_quoted, no_cut_at_record_start }
 import ./ranking { Reading, first_disagreement, rank_readings }
 import ./scanner { same_field_ends }
 import ./scoring { weigh }
@@ -92,6 +92,36 @@ pub fn analyze(file: [u8], dialect: Dialect?, skipped_lines: Size = 0) -> Analys
     readings,
     preamble,
     lowered_for,
+  }
+}
+
+// No record starts inside a properly quoted value of the whole file, whatever is skipped. A value
+// below the skipped lines may be read in another way if the rest has another reading, or begins in
+// mid-record. Then no_record_starts_inside_quotes covers the values that it does have.
+pub proof fn no_record_starts_inside_the_files_quotes(
+  file: [u8],
+  chosen: Dialect?,
+  count: Size,
+  open: Size,
+  close: Size,
+) {
+  require analyze(file, chosen, skipped_lines: count) returns _ and rank_readings(file) returns _
+
+  spec sheet = analyze(file, chosen, skipped_lines: count).study.sheet
+  spec top = file.size - sheet.bytes.size
+  spec whole = rank_readings(file)[0].dialect
+
+  require is_properly_quoted(file, whole, open, close)
+  require open < top or (sheet.dialect == whole and starts_record(file, whole, top))
+
+  claim every record in sheet.records { not (open < top + record.start <= close) }
+
+  if top <= open {
+    prove sheet.bytes == file[top..]
+    reads_on_alike(file, whole, top)
+    prove every record in sheet.records { not cuts_a_value(file, whole, top + record.start) } by {
+      no_cut_at_record_start(file, whole, top + record.start)
+    }
   }
 }
 

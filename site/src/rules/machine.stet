@@ -56,6 +56,14 @@ pub spec fn starts_record(bytes: [u8], dialect: Dialect, at: Int) -> Bool {
   at == 0 or ends_record(bytes, dialect, at - 1)
 }
 
+// From the start of a field, the rest of a file reads as it would on its own.
+pub proof fn reads_on_alike(bytes: [u8], dialect: Dialect, start: Size) {
+  require start <= bytes.size and state_after(bytes, dialect, start) is :between
+  claim every at in 0..=bytes.size - start {
+    state_after(bytes[start..], dialect, at) == state_after(bytes, dialect, start + at)
+  }
+}
+
 spec fn separators_before(bytes: [u8], dialect: Dialect, end: Int) -> Int {
   if end <= 0 { return 0 }
   separates = ends_field(bytes, dialect, end - 1) and bytes[end - 1] == dialect.separator.byte
