@@ -103,9 +103,6 @@ pub fn Batch.keeping_line_feeds(self, bytes: [u8]) -> Batch {
 
   var kept = Batch(), is_after_cr = false
   for i, start in @starts {
-    invariant kept.starts == @starts[..i] and kept.ends == @ends[..i]
-    invariant every done in 0..i { @keeps_at(done, kept.text(done), bytes) }
-
     if start > kept.end() { is_after_cr = bytes[start - 1] == '\r' }
     text: [u8] = if is_after_cr and @drops_a_line_feed(i, bytes) { "\n" } else { @text(i) }
     if text.last() is some(byte) { is_after_cr = byte == '\r' }

@@ -147,7 +147,6 @@ proof fn score_carries_over(reading: Reading, before: [Reading], after: [Reading
   require keeps_all(before, after) and keeps_all(after, before) and has_its_score(reading, before)
   claim has_its_score(reading, after)
 
-  prove keeps_convincing(before, after) and keeps_convincing(after, before)
   prove every earned: Score {
     if is_held(reading, earned, before) { is_held(reading, earned, after) }
   } by {

@@ -54,6 +54,15 @@ pub fn verdict(study: Study) -> Verdict {
     }
   }
 
+  // The stretches are in order, so the first severe one starts above any other.
+  prove every stretch in study.stretches {
+    if stretch.symptom.is_severe {
+      study.first_trouble() is some(first)
+        and study.first_goes_wrong_in(first)
+        and study.stretches[first].first <= stretch.first
+    }
+  }
+
   found = verdict_on_rows(study)
   dispute = header_dispute(study) else return found
   Verdict { ..found, detail: "{found.detail} {dispute}" }
