@@ -69,7 +69,7 @@ fn span_across(file: [u8], dialect: Dialect, cut: Size) -> Span? {
   }
 
   quote = try dialect.style.quote
-  if not (file[..cut].has(quote) and file[cut..].has(quote)) { return none }
+  if not (file[..cut].has(quote) and may_close_after(file, dialect, cut)) { return none }
 
   proof reads_quotes_right(file, dialect)
   var state = State.between, record: Size = 0, open: Size = 0
@@ -100,4 +100,18 @@ fn span_across(file: [u8], dialect: Dialect, cut: Size) -> Span? {
   }
 
   none
+}
+
+// Whether the next quote could close a value, or be escaped in one. Most open one instead, which
+// saves reading from the top.
+fn may_close_after(file: [u8], dialect: Dialect, cut: Size) -> Bool {
+  require cut <= file.size
+  claim result or not cuts_a_value(file, dialect, cut)
+
+  proof reads_quotes_right(file, dialect)
+  quote = dialect.style.quote else return false
+  at = cut + (file[cut..].find(quote) else return false)
+  may_end_field(file, dialect, at + 1)
+    or file[at + 1] == quote
+    or (at > 0 and (file[at - 1] == quote or file[at - 1] == '\\'))
 }
