@@ -108,7 +108,7 @@ have the wrong count. A record with the right count and sound quotes is proved t
 - shifted, if two of its values are judged not to fit their columns.
 
 A mark keeps a first name's quote from opening, so a repeat may be read as several records, or with the wrong count.
-Its finding is then severe. It's proved to begin with the mark and the header, and only tested to end with them.
+Its finding is then severe. It's proved that each of its records has part of that repeat.
 
 The last three in the list are guesses that need more evidence than that, so a good record can be marked. That each of
 the four is noticed is only tested.

@@ -53,9 +53,16 @@ pub spec fn account_for(stretches: [Stretch], records: [Record], width: Int, end
 // Each record of a stretch shows its symptom.
 pub spec fn is_fair(stretch: Stretch, sheet: Sheet, layout: Layout) -> Bool {
   (stretch.symptom is not :split_row or stretch.first < stretch.last)
+    and (stretch.symptom is not :misread_header or is_marked_header(stretch, sheet, layout))
     and every index in 0..sheet.records.size {
       not stretch.has(index) or shows(sheet, layout, index, stretch.symptom, index == stretch.first)
     }
+}
+
+// Whether each of its records has part of one repeat of the header.
+spec fn is_marked_header(stretch: Stretch, sheet: Sheet, layout: Layout) -> Bool {
+  (some(first), some(last)) = (sheet.records.get(stretch.first), sheet.records.get(stretch.last)) else return false
+  layout.end_of_marked_header(sheet.bytes, first.start) is some(end) and last.start < end
 }
 
 // What has to be true of a record for it to be marked, as the first of its stretch or a later one.
@@ -82,7 +89,7 @@ spec fn shows(sheet: Sheet, layout: Layout, index: Size, symptom: Symptom, is_fi
       and layout.misfits(sheet.bytes, fields) returns _
       and layout.misfits(sheet.bytes, fields).size >= 2
     :repeated_header => is_first and layout.repeats_header(sheet.bytes, fields)
-    :misread_header => not is_first or starts_marked_header(sheet, layout, index)
+    :misread_header => true
     :loose_quote => record.field_count == width and record.quotes is :loose
     :blank => record.is_blank and record.field_count != width
   }

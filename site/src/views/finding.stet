@@ -68,7 +68,7 @@ pub view Diagnosis(study: Study, finding: Finding, suspect: Suspect) {
       </p>
     }
     <FixButton suspect={suspect}/>
-    if finding.stretch.symptom is not :blank | :repeated_header {
+    if suspect.cause is not :blank | :repeated_header {
       cells = compare(study, study.sheet.fields(finding.stretch.first), suspect)
       <Comparison cells={cells} has_guess={not suspect.meant.is_empty()}/>
     }

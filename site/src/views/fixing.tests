@@ -118,3 +118,13 @@ test "the next finding is the one below a gap that's closed, though its LF is le
   press(tab, "Go to the next finding")
   expect tab.texts(css(".place")) == ["record 5, line 5, character 5"]
 }
+
+test "a header that its byte order mark has split is a severe finding, with the same fix" {
+  file = "\"last, first\",amount\nAnn,9.50\nBo,4.00\n"
+  tab = open_file("{file}\u{feff}{file}")
+  expect tab.texts(css(".verdict h2, .diagnosis h3"))
+    == ["The rows first go wrong at record 4, line 4, character 1.", "Repeated header"]
+  expect tab.count(css(".diagnosis table")) == 0
+  press(tab, "Remove this header")
+  expect tab.texts(css(".verdict h2")) == ["Every record has 2 fields."]
+}
