@@ -26,3 +26,20 @@ with open_site(os.environ["SITE"]) as page, tempfile.TemporaryDirectory() as scr
 
     give("ledger.csv", "id,name,amount,status\n1,Ann,950.00,paid\n" + "19,Ivy Lee,5,600.00,paid\n" * 1_999_998)
     page.wait_for(".place", "record 3, line 3, character 13")
+
+    rows = "id,name,amount\r\n" + "7,Ann Lee,9.50\r\n" * 999_999
+    give("doubled.csv", rows.replace("\r", "\r\r"))
+    page.wait_for(".file h2", "doubled.csv")
+    page.click("Findings")
+    page.wait_for(".extent", "1,000,000 rows, first at record 2, line 2")
+    assert page.download("Sound rows", pathlib.Path(scratch) / "doubled-sound.csv") == rows
+    page.click("Fix 1,000,000 rows")
+    page.wait_for(".where", "record 2, line 2")
+    page.click("Confirm")
+    page.wait_for(".verdict h2", "Every record has 3 fields.")
+    assert page.download("Download", pathlib.Path(scratch) / "doubled-fixed.csv") == rows
+
+    give("noted.csv", "1,2\n" * 1_999_997 + '1,"a\nb"\n1,2\n')
+    page.wait_for(".file h2", "noted.csv")
+    page.enter(".skip input", "1999998")
+    page.wait_for(".refusal", "from line 1,999,998 to line 1,999,999", is_part=True)
