@@ -49,10 +49,9 @@ files where it doesn't.
 field opens with a quote, no record starts for as long as the quotes after it are escaped. It's proved that the skipped
 lines never end inside a properly quoted value, as the whole file reads with none skipped. No record below them starts
 inside such a value either, if they end between records and the rest is shown in that reading. Otherwise the rule is
-about the values that the rest has in its own reading. It's also proved that every
-byte is in just one record, in order, and that records end at just those line breaks that the page reads as neither
-quoted nor escaped. The rest of how it reads quotes and escapes is only tested, against a plain reader that shares no
-code with it.
+about the values that the rest has in its own reading. It's also proved that every byte is in just one record, in order,
+and that records end at just those line breaks that the page reads as neither quoted nor escaped. The rest of how it
+reads quotes and escapes is only tested, against a plain reader that shares no code with it.
 
 **Every finding gives both the record number and the physical line.** It's proved that both numbers are right for the
 character that's blamed, with any lines skipped, and that this character is in the finding's own records. It's also
@@ -107,11 +106,11 @@ have the wrong count. A record with the right count and sound quotes is proved t
 - swallowing rows, if it has a quoted line break;
 - shifted, if two of its values are judged not to fit their columns.
 
-A mark keeps a first name's quote from opening, so a repeat may be read as several records, or with the wrong count.
-Its finding is then severe. It's proved that each of its records has part of that repeat.
+The last three are guesses that need more evidence than that, so a good record can be marked. That each of these four
+is noticed is only tested.
 
-The last three in the list are guesses that need more evidence than that, so a good record can be marked. That each of
-the four is noticed is only tested.
+A byte order mark keeps a first name's quote from opening, so a repeat may be read as several records, or with the wrong
+count. Its finding is then severe, and each of its records is proved to have part of that repeat.
 
 **The marks, the strip and Trace lead to the right finding.** It's proved that a record's mark leads to its own
 finding, and that a band of the strip shows a severe finding if its records are in one. It's proved that Trace finds
@@ -128,8 +127,8 @@ finding of its own, are only tested.
 **Removing blank lines never turns CR CR LF into a lone CR, except at the end of a skipped line.** Where a record ends
 in a lone CR and a blank line below it ends in CR LF, that record ends in CR LF once the blank line is gone. That's
 proved of Sound rows. Of a fix, it's proved where the blank line that it removes is just below a byte that it keeps, and
-that it adds an LF only in place of line breaks that had one. A group's fix of several blank lines in a row is only
-tested, against a model that removes one at a time.
+that it adds an LF only in place of line breaks that had one. The later lines of a run that a group's fix removes are
+only tested, against a model that removes one at a time.
 
 **No fix loses any of a value's text.** Only part of this is proved: that every fix does just one of these, as its
 cause allows.
@@ -145,13 +144,15 @@ removed. A wrong guess can lose an inch mark or a ditto mark. That the values co
 offered at all, are only tested, on generated damage.
 
 **Fixing a group changes each ready row just as its own fix would, and every other record keeps its bytes and its
-values.** The one exception is the LF that a blank line leaves to a lone CR above it.
-It's proved that every damaged row is in the one group that has its cause and column, and that the groups
-are in order. It's proved that a group's fix has just its ready rows' own fixes, that each of those stays within its
-row, and that every other byte is left as it was. A row is proved not to be ready if its suspects tie, if it's warned
-of as a second mistake or a duplicate, or if it's found to swallow lines. Finding those things, and the column, is
-only tested. So is that the other rows are ready, that their fixes leave them sound, and that the other records keep
-their values.
+values.** The one exception is the LF that a blank line leaves to a lone CR above it. It's proved that every damaged row
+is in the one group that has its cause and column, and that the groups are in order. It's proved that a group's fix has
+just its ready rows' own fixes, that each of those stays within its row, and that every other byte is left as it was. A
+row is proved not to be ready if its suspects tie, if it's warned of as a second mistake or a duplicate, or if it's
+found to swallow lines. Finding those things, and the column, is only tested. So is that the other rows are ready, that
+their fixes leave them sound, and that the other records keep their values.
+
+**No group's fix splits a number that fits its row whole.** "Where the brief is silent" has the rule and its limits.
+It's only tested, on generated ledgers and against a slow model of the guesses.
 
 **One Undo gives back the exact file from before a group's fix.** It's proved that what's kept for Undo gives back the
 whole file, byte for byte, after a fix of one row or of many, and with any lines skipped.
@@ -222,8 +223,8 @@ in 50 MB, they took about 60 and 15 seconds, and the page paused for 10 while it
 ## Skipping lines
 
 "Lines to skip" is 0 for each file that's opened, and the page never raises it. A number takes effect on Enter, or on
-leaving the box. That many physical lines at the top are then skipped. The readings are
-ranked again on the rest, and the best is shown. Setting the number that's already in force changes nothing.
+leaving the box. That many physical lines at the top are then skipped. The readings are ranked again on the rest, and
+the best is shown. Setting the number that's already in force changes nothing.
 
 - The rest gets the readings, findings and fixes that it would on its own. Records count from the first one below the
   skipped lines, and lines from the top of the file. The encoding is still the whole file's, so a byte order mark
@@ -327,8 +328,8 @@ The file can't always settle this, so the rule can mislead:
   follows most separators in the sound rows. It's still a guess, since the piece may really be a stray.
 - If keeping a number like `1,200.00` or `1,200` whole gives a long row the right count, with every value of its
   column's type and nothing empty that the sound rows always fill, its comma wins or ties. It wins if it has decimals,
-  and so do most of its column's sound numbers. But two numbers that could each be kept whole tie. So no group's fix
-  splits such a number. It's a guess, which is only tested, and it has limits:
+  and so do most of its column's sound numbers. But two numbers that could each be kept whole tie. It's a guess, with
+  limits:
   - A debit of 2 and a credit of 150.00, with an extra comma after them, are fixed to a debit of `2,150.00`.
   - It knows only commas between threes, with no 0 in front, and perhaps a sign or `$`. So it doesn't cover `1.200,00`,
     `1,20,000`, `£1,200` or `(1,200)`.
@@ -349,11 +350,43 @@ The file can't always settle this, so the rule can mislead:
   here, and each fix or new number of lines to skip reads it again.
 - The text shows up to 2,000 bytes of a line. A record of over 1,000 fields or 32 KB is located, but no
   guesses are tried on it, except near the start of a runaway quote. Such a field's end is looked for at the
-  next 12 separators and line breaks, and then after each quote, up to the end of the line where it closes.
-- The report on 200 short rows of 990 columns took under a second here, after about a second for the groups. Wide
-  rows are slower where each guess reads much of the row again: 6 seconds for 200 that have a broken quote among 990
-  quoted values, and from 12 to 100 for 200 that are twice as long as their 500 columns. So is a long row whose first
-  value has a line break. The groups take as long again for every 200 such rows, and the report waits for them.
+  next 12 separators and line breaks, and then after each quote, up to 200 places in all or the end of the line where
+  it closes.
+- The report on 200 short rows of 990 columns took under a second here, after about a second for the groups. Wide rows
+  are slower where each guess reads much of the row again: 6 seconds for 200 that have a broken quote among 990 quoted
+  values, and from 12 to 100 for 200 that are twice as long as their 500 columns. So is a long row whose first value has
+  a line break. A long row of 990 three-digit numbers has a tie at every comma, and 200 took 3 seconds. The groups take
+  as long again for every 200 such rows, and the report waits for them.
+
+## Other known limits
+
+REVIEWS.md has a file for each of these.
+
+It can give the all clear when it shouldn't:
+
+- Ditto marks on neighboring lines can pair up and swallow a row, unless they're in the last column.
+- A broken comma file whose lines all end in `;;` is read with semicolons.
+- A second header isn't noticed if its names are in another order, or it differs in its quotes.
+- One backslash can be enough to choose backslash escapes. So can an unescaped inch mark in a file that has none, and its
+  fix then writes `\"`, which an ordinary importer misreads.
+
+A fix, or a group's, can do harm with no warning:
+
+- Below a stray quote, a sound value's later line can be "fixed". Mend the stray quote first.
+- In `1, "9.50"` or `"Lee, Bo" ,4.00`, the quotes become part of the value.
+- Two short rows, or a good row and a footer such as `Page 1 of 2`, can be joined into one.
+- In a file with no header, a copy of a first row that has only text and empty values can be removed as a header.
+- The click that leaves "Lines to skip" can land on a fix that the new number has just brought up.
+
+And:
+
+- A file that's cut inside a character is refused if it's UTF-16. In UTF-8, the cut's character number is wrong.
+- Unescaped JSON is slow to group: 10,000 values of 100 keys took two minutes. With over 200 keys, the opening quote is
+  blamed, and there's no fix.
+- Sound rows doesn't warn that the right count is in doubt, and may then have just the bad rows.
+- The two downloads count as saving a fix to a line that's been skipped since, though neither has it.
+- A valid file can be told that its rows go wrong, for a total row or a quoted value that holds a small CSV file.
+- On a phone, opening a damaged file scrolls the verdict and "Lines to skip" out of view.
 
 ## The code
 

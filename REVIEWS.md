@@ -1,5 +1,7 @@
 # Reviews
 
+Since fixed: bugs 1 and 3 of each review, and the first one's question about CR CR LF. README.md has the rest as limits.
+
 ## 2027-01-08, of 47d0d31
 
 I tried the built page in Chromium, with about 100 files: joined, cut short, nested, in each encoding, and up to 21 MB.
