@@ -4,8 +4,8 @@ import ./lines { breaks_before, count_breaks, first_lines_end_once }
 import ./machine { State, ends_record, starts_record, state_after, step, symbol_at }
 import ./preamble { Preamble }
 import ./quoted_breaks {
-  cuts_a_value, is_properly_quoted, is_read_as_quoted, may_end_field, no_cut_at_record_start,
-  reads_quotes_right,
+  cuts_a_value, is_inside_quotes, is_properly_quoted, is_read_as_quoted, may_end_field,
+  no_cut_at_record_start, reads_quotes_right,
 }
 import ./ranking { rank_readings }
 
@@ -79,6 +79,12 @@ fn span_across(file: [u8], dialect: Dialect, cut: Size) -> Span? {
     invariant state_after(file, dialect, open) is :between and starts_record(file, dialect, record)
     invariant every earlier in record..at { not ends_record(file, dialect, earlier) }
     invariant every later in open + 1..=at { state_after(file, dialect, later) is not :between }
+
+    // A field that has left its quotes never goes back into them.
+    invariant if is_inside_quotes(file, dialect, at) {
+      every later in open + 1..=at { is_inside_quotes(file, dialect, later) }
+    }
+
     invariant every first in 0..cut {
       every close in cut..at { not is_read_as_quoted(file, dialect, first, close) }
     }

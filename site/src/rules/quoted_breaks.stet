@@ -66,7 +66,7 @@ proof fn stays_quoted(bytes: [u8], dialect: Dialect, start: Size, end: Size) {
   require state is :quoted or (state is :quoted_escape and bytes.get(start) == '\n')
 
   claim every at in start..end { not ends_field(bytes, dialect, at) }
-  claim every at in start..=end { is_in_quotes(bytes, dialect, at) }
+  claim every at in start..=end { is_inside_quotes(bytes, dialect, at) }
   claim state_after(bytes, dialect, end) is :quoted or bytes.get(end) == '\n'
 
   decreases end - start
@@ -78,7 +78,7 @@ proof fn stays_quoted(bytes: [u8], dialect: Dialect, start: Size, end: Size) {
   }
 }
 
-spec fn is_in_quotes(bytes: [u8], dialect: Dialect, at: Int) -> Bool {
+pub spec fn is_inside_quotes(bytes: [u8], dialect: Dialect, at: Int) -> Bool {
   state_after(bytes, dialect, at) is :quoted | :quoted_escape | :closed
 }
 
@@ -86,7 +86,7 @@ spec fn is_in_quotes(bytes: [u8], dialect: Dialect, at: Int) -> Bool {
 pub spec fn is_read_as_quoted(bytes: [u8], dialect: Dialect, open: Int, close: Int) -> Bool {
   0 <= open < close < bytes.size
     and state_after(bytes, dialect, open) is :between
-    and (every at in open + 1..=close { state_after(bytes, dialect, at) is not :between })
+    and (every at in open + 1..=close { is_inside_quotes(bytes, dialect, at) })
     and state_after(bytes, dialect, close + 1) is :closed
     and dialect.style.quote == bytes[close]
     and may_end_field(bytes, dialect, close + 1)
@@ -100,51 +100,20 @@ pub proof fn reads_quotes_right(bytes: [u8], dialect: Dialect) {
     }
   }
 
-  claim every open in 0..bytes.size {
-    every close in 0..bytes.size {
-      if is_read_as_quoted(bytes, dialect, open, close) {
-        every at in open + 1..=close { is_in_quotes(bytes, dialect, at) }
-      }
-    }
-  }
-
   prove every open in 0..bytes.size {
     every close in 0..bytes.size {
       is_properly_quoted(bytes, dialect, open, close)
-          == is_read_as_quoted(bytes, dialect, open, close)
-        and if is_read_as_quoted(bytes, dialect, open, close) {
-          every at in open + 1..=close { is_in_quotes(bytes, dialect, at) }
-        }
+        == is_read_as_quoted(bytes, dialect, open, close)
     }
   } by {
-    reads_one_right(bytes, dialect, open, close)
+    if is_properly_quoted(bytes, dialect, open, close) {
+      stays_quoted(bytes, dialect, open + 1, close)
+    }
+
+    if is_read_as_quoted(bytes, dialect, open, close) {
+      was_escaped(bytes, dialect, open + 1, close)
+    }
   }
-}
-
-proof fn reads_one_right(bytes: [u8], dialect: Dialect, open: Size, close: Size) {
-  claim is_properly_quoted(bytes, dialect, open, close)
-    == is_read_as_quoted(bytes, dialect, open, close)
-  claim if is_read_as_quoted(bytes, dialect, open, close) {
-    every at in open + 1..=close { is_in_quotes(bytes, dialect, at) }
-  }
-
-  if is_properly_quoted(bytes, dialect, open, close) {
-    stays_quoted(bytes, dialect, open + 1, close)
-  }
-
-  if is_read_as_quoted(bytes, dialect, open, close) {
-    was_quoted(bytes, dialect, open + 1, close + 1)
-    was_escaped(bytes, dialect, open + 1, close)
-  }
-}
-
-// A field that has left its quotes never goes back into them.
-proof fn was_quoted(bytes: [u8], dialect: Dialect, start: Size, end: Size) {
-  require start <= end <= bytes.size and is_in_quotes(bytes, dialect, end)
-  require every at in start..end { state_after(bytes, dialect, at) is not :between }
-  claim every at in start..=end { is_in_quotes(bytes, dialect, at) }
-
-  if start < end { was_quoted(bytes, dialect, start, end - 1) }
 }
 
 proof fn was_escaped(bytes: [u8], dialect: Dialect, start: Size, close: Size) {
@@ -153,7 +122,7 @@ proof fn was_escaped(bytes: [u8], dialect: Dialect, start: Size, close: Size) {
   require start <= close < bytes.size and dialect.style.quote == bytes[close]
   require state is :quoted or (state is :quoted_escape and bytes[start] == '\n')
   require state_after(bytes, dialect, close + 1) is :closed
-  require every at in start..=close { is_in_quotes(bytes, dialect, at) }
+  require every at in start..=close { is_inside_quotes(bytes, dialect, at) }
 
   claim is_escaped(bytes, dialect.style, start, close)
 

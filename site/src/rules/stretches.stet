@@ -61,7 +61,8 @@ pub spec fn is_fair(stretch: Stretch, sheet: Sheet, layout: Layout) -> Bool {
 
 // Whether each of its records has part of one repeat of the header.
 spec fn is_marked_header(stretch: Stretch, sheet: Sheet, layout: Layout) -> Bool {
-  (some(first), some(last)) = (sheet.records.get(stretch.first), sheet.records.get(stretch.last)) else return false
+  (some(first), some(last)) =
+    (sheet.records.get(stretch.first), sheet.records.get(stretch.last)) else return false
   layout.end_of_marked_header(sheet.bytes, first.start) is some(end) and last.start < end
 }
 
