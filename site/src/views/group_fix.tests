@@ -1,5 +1,6 @@
-import test_tabs { BrowserTab, css, wait }
-import ../helpers { open_findings, press_and_wait, text_of }
+import test_tabs { BrowserTab, css, in_row, wait }
+import ../helpers { open_findings, press_and_wait, skip_lines, text_of }
+import ../rules/encoding { pack }
 import ../rules/groups { commas, joined_files, juniors, nicknames, runaway }
 
 with test_tabs
@@ -114,4 +115,71 @@ test "a file with CR CR LF is left with CR LF, however its blank lines are remov
   press_and_wait(tab, "Download")
   expect tab.downloads().map(it => it.body.utf8_lossy())
     == List.filled(3, lines.replace("\n", "\r\n"))
+}
+
+test "joined files with byte order marks and CR CR LF are mended into one, by either group first" {
+  file = pack(:utf8_marked, "id,qty\r\r\n1,2\r\r\n")
+  tab = open_findings(file + file)
+  expect tab.texts(css(".groups b, .extent")) == [
+    "Blank line",
+    "4 rows, first at record 2, line 2",
+    "Repeated header",
+    "1 row, at record 5, line 5",
+  ]
+  press_and_wait(tab, "Sound rows")
+
+  for button in each(["Fix 4 rows", "Fix 1 row"], ["Fix 1 row", "Fix 4 rows"]) { fix(tab, button) }
+  press_and_wait(tab, "Download")
+  mended = pack(:utf8_marked, "id,qty\r\n1,2\r\n1,2\r\n")
+  expect tab.downloads().map(it => it.body) == [mended, mended]
+}
+
+test "a repeated header that's read as two records is one row, and no piece of the short one above" {
+  header = "\u{feff}\"account\nnumber\",name,amount\n"
+  (upper, lower) = ("1,Ann,9.50\n2,Bo,4.00\n3,Cy\n", "4,Di,7.25\n5,Ed,3.10\n")
+  tab = open_findings("{header}{upper}{header}{lower}")
+  expect tab.texts(css(".size")) == ["8 records on 9 lines"]
+  expect tab.texts(css(".groups b, .extent"))
+    == ["Short row", "1 row, at record 4, line 5", "Repeated header", "1 row, at record 5, line 6"]
+
+  press_and_wait(tab, "Rejects")
+  expect tab.downloads()[0].body.utf8_lossy().lines()[1..] == [
+    `4,5,Short row,"3,Cy"`,
+    "5,6,Repeated header,\"\u{feff}\"\"account\"",
+    `6,7,Repeated header,"number"",name,amount"`,
+  ]
+
+  fix(tab, "Fix 1 row")
+  press_and_wait(tab, "Download")
+  expect tab.downloads()[1].body == "{header}{upper}{lower}"
+}
+
+test "a skipped line keeps its lone CR when the blank lines of a CR CR LF file are removed" {
+  tab = open_findings("Sales\r\r\nid,name\r\r\n1,Ann\r\r\n")
+  skip_lines(tab, "1")
+  expect tab.texts(css(".groups b, .extent")) == ["Blank line", "3 rows, first at record 1, line 2"]
+  press_and_wait(tab, "Sound rows")
+  fix(tab, "Fix 3 rows")
+  press_and_wait(tab, "Download")
+  expect tab.downloads().map(it => it.body.utf8_lossy())
+    == ["id,name\r\n1,Ann\r\n", "Sales\rid,name\r\n1,Ann\r\n"]
+
+  press_and_wait(tab, "Undo")
+  expect tab.texts(css(".size")) == ["5 records on 5 lines, below 1 skipped"]
+}
+
+test "an amount in millions and a city with its state are each quoted whole" {
+  top = "id,city,amount\n1,Salem,9.50\n2,Leeds,4.00\n"
+  tab = open_findings("{top}3,York,-$1,200,300.50\n4,Portland, OR,2.00\n")
+  expect tab.texts(css(".verdict h2"))
+    == ["The rows first go wrong at record 4, line 4, character 11."]
+  expect tab.texts(css(".groups b")) == ["Unquoted comma in a value", "Unquoted comma in a value"]
+  expect tab.texts(css(".extent"))
+    == ["1 row in amount, at record 4, line 4", "1 row in city, at record 5, line 5"]
+
+  tab.click(in_row("1 row in amount, at record 4, line 4", "Fix 1 row"))
+  press_and_wait(tab, "Confirm")
+  fix(tab, "Fix 1 row")
+  expect text_of(tab) == "{top}3,York,\"-$1,200,300.50\"\n4,\"Portland, OR\",2.00\n"
+  expect tab.texts(css(".verdict h2")) == ["Every record has 3 fields."]
 }

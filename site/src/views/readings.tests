@@ -61,3 +61,25 @@ test "single quotes that hold nothing together are ranked just below the double 
   note = "Its score is lowered, since only double quotes hold a comma or a line break"
   expect tab.texts(css(".evidence")).count(it => it == note) == 2
 }
+
+test "with semicolons too, just the single quotes are lowered, and they stay above no quotes" {
+  tab = open_file("id;name;amount\n'001';Ann;4,50\n'002';\"Lee; Bo\";7,25\n'003';Cy;2,00\n")
+  expect tab.texts(css(".reading .dialect")) == ["semicolon · double quotes, escaped by doubling"]
+  expect tab.texts(css(".verdict h2")) == ["Every record has 3 fields."]
+
+  tab.click(css(".reading"))
+  expect tab.texts(css(".group .score"))[..3] == ["75.00%", "74.99%", "58.32%"]
+  expect tab.texts(css(".group summary .badge"))[..3] == ["2-way tie", "2-way tie", "2-way tie"]
+  expect tab.texts(css(".choice .dialect"))[..6] == [
+    "semicolon · double quotes, escaped by doubling",
+    "semicolon · double quotes, escaped by backslash",
+    "semicolon · single quotes, escaped by doubling",
+    "semicolon · single quotes, escaped by backslash",
+    "semicolon · no quotes, no escapes",
+    "semicolon · no quotes, backslash escapes",
+  ]
+
+  note = "Its score is lowered, since only double quotes hold a semicolon or a line break"
+  choices = tab.texts(css(".choice"))
+  expect choices.filter(it => it.contains(note)) == choices[2..4]
+}

@@ -209,3 +209,40 @@ test "so it is if a fix lets a skipped quote close, and a number that's waiting 
   wait(1s)
   expect tab.value(skip_box) == "5" and tab.count(css(".skipped")) == 5
 }
+
+test "a number that cuts a value is refused in a reading with no quotes too, which stays chosen" {
+  tab = open_file("id,note\n1,\"ring\ntwice\"\n2,gift\n")
+  chosen = "comma · no quotes, no escapes"
+  tab.click("Readings")
+  press_and_wait(tab, css(".choice .dialect", text: chosen))
+  expect tab.texts(css(".size")) == ["4 records on 4 lines"]
+
+  skip_lines(tab, "2")
+  expect tab.texts(css(".refusal"))
+    == ["Skipping that many would cut the quoted value that runs from line 2 to line 3."]
+  expect tab.value(skip_box) == "0" and tab.texts(css(".reading .dialect")) == [chosen]
+
+  skip_lines(tab, "3")
+  expect tab.texts(css(".size")) == ["1 record on 1 line, below 3 skipped"]
+  expect tab.texts(css(".reading .dialect")) == ["comma · double quotes, escaped by doubling"]
+}
+
+test "a refusal takes the place of the note on a lowered number, and a fix clears both" {
+  tab = open_file("a,b\n\n1,\"x\ny\"\n2,z\n3,w,\n")
+  tab.click("Previous finding")
+  press_and_wait(tab, "Close the gap")
+  skip_lines(tab, "3")
+  press_and_wait(tab, "Undo")
+  expect tab.has_text(css(".lowered"), "Lines to skip was lowered to 2,")
+
+  skip_lines(tab, "x")
+  expect tab.texts(css(".lowered, .refusal"))
+    == ["Lines to skip takes only a whole number from 0 up, in digits."]
+  expect tab.value(skip_box) == "2"
+
+  expect tab.texts(css(".diagnosis h3, .place")) == ["Extra comma", "record 3, line 6, character 4"]
+  press_and_wait(tab, "Remove the empty field")
+  expect tab.count(css(".lowered, .refusal")) == 0 and tab.value(skip_box) == "2"
+  press_and_wait(tab, "Download")
+  expect tab.downloads()[0].body == "a,b\n\n1,\"x\ny\"\n2,z\n3,w\n"
+}
