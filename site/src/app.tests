@@ -1,5 +1,5 @@
 import test_tabs { css, role, wait }
-import ./helpers { open_example, open_page }
+import ./testing/pages { open_example, open_page }
 
 with test_tabs
 

@@ -1,7 +1,4 @@
-import ./rules/ranking { rank_readings }
-import ./rules/study { Study }
-
-pub fn study_of(text: [u8]) -> Study { Study(text, rank_readings(text)[0]) }
+import ./testing/studies { study_of }
 
 // The best reading, and then each suspect's cause, record, line and character.
 fn outcome(example: Example) -> List<Text> {

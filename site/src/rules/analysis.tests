@@ -1,3 +1,4 @@
+import ../testing/samples { accounts }
 import ./dialect { Separator }
 import ./summary { verdict }
 
@@ -156,8 +157,6 @@ test "so does a file whose every row has lost its last quote" {
   place = study.finding(0).suspects[0].place
   expect (study.layout.width(), place.line, place.character) == (2, 2, 5)
 }
-
-pub const accounts = "account,name\n'001',Ann\n'002',\"Lee, Bo\"\n'003',Cy\n'004',Di\n"
 
 test "a column in apostrophes doesn't make a sound file damaged" {
   (name, lines) = each(("Lee, Bo", 5), ("Lee\nBo", 6))

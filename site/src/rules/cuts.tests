@@ -1,5 +1,5 @@
+import ../testing/generators { Piece, spell }
 import ./analysis { analyze }
-import ./scanner { Piece }
 
 // How many lines are skipped, and the first and last of a value that the number would have cut.
 fn outcome(file: Str, count: Size) -> (Int, (Int, Int)?) {
@@ -33,7 +33,7 @@ test "a number that's lowered gets the best reading, and not the one that was ch
 test "in any file, a number is lowered just if the whole file has a quoted field across it" (
   pieces: List<Piece>,
 ) {
-  file = pieces.first_items(24).map(piece => "{piece.text}").join("")
+  file = spell(pieces.first_items(24))
   whole = analyze(file, none).study.sheet
   for count in 0..whole.line_count() {
     cut = whole.line_starts[count]

@@ -1,18 +1,11 @@
+import ../testing/generators { Piece, spell }
+import ../testing/samples { orders_with }
+import ../testing/studies { all_suspects }
 import ./dialect { Dialect, Style }
-import ./scanner { Piece, read_fields, read_records }
+import ./scanner { read_fields, read_records }
 import ./scoring { weigh }
-import ./stretches { find_stretches, orders_with }
+import ./stretches { find_stretches }
 import ./values { value_of }
-
-pub fn all_suspects(sheet: Sheet, layout: Layout, stretch: Stretch) -> List<Suspect> {
-  count = diagnose(sheet, layout, stretch).suspect_count
-  var suspects = List<Suspect>()
-  while suspects.size < count {
-    suspects.append(diagnose(sheet, layout, stretch, skipped: suspects.size).suspects)
-  }
-
-  suspects
-}
 
 fn suspects_in(text: Str, style: Style = :double, width: Size = 4) -> List<Suspect> {
   sheet = Sheet(text.bytes.list(), Dialect { style })
@@ -245,11 +238,11 @@ test "any damage is blamed within its stretch, and no repair adds a separator or
 }
 
 test "so is a file that's nothing but damage" (pieces: List<Piece>, dialect: Dialect) {
-  check_every_finding(pieces.map(piece => "{piece.text}").join(""), dialect)
+  check_every_finding(spell(pieces), dialect)
 }
 
 test "so is any value that's written without its quotes" (pieces: List<Piece>, style: Style) {
-  name = pieces.first_items(8).map(piece => "{piece.text}").join("")
+  name = spell(pieces.first_items(8))
   check_every_finding(orders_with("4,Al{name},1.00,"), Dialect { style })
 }
 

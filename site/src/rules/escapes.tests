@@ -1,5 +1,6 @@
+import ../testing/generators { Piece, spell }
 import ./dialect { Dialect }
-import ./scanner { Piece, read_fields }
+import ./scanner { read_fields }
 import ./values { value_of }
 
 // What the scanner makes of a field that should be well formed.
@@ -17,7 +18,7 @@ test "the scanner reads back a value that's been put in quotes" (
   pieces: List<Piece>,
   style: Style,
 ) {
-  value = pieces.map(piece => "{piece.text}").join("")
+  value = spell(pieces)
   field = in_quotes(with_backslashes_escaped(value, style), style) else return
   expect read_back(field, style) == value
 }

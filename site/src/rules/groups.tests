@@ -1,20 +1,13 @@
+import ../testing/generators { DamagedFile, Ending, Piece, spell }
+import ../testing/samples { commas, joined_files, juniors, nicknames, runaway, split_notes }
+import ../testing/studies { all_suspects, study_of }
 import ./analysis { analyze }
-import ./diagnosis { all_suspects }
 import ./dialect { Dialect, Style }
 import ./encoding { Encoding, pack, unpack }
 import ./preamble { Preamble }
-import ./scanner { Piece }
 import ./sheet { Sheet }
-import ./study { study_of }
 import ./summary { verdict }
 import ./values { value_of }
-
-pub const commas = "id,name,amount\n1,Ann,9.50\n2,Lee, Bo,4.00\n3,Cy,1,200.00\n4,Roy, Di,7.25\n5,Ed,3.10\n6,Fox, Flo,8.00\n"
-pub const nicknames = "id,name,amount\n1,Ann,9.50\n2,\"Bo \"B\" Lee\",4.00\n3,Cy,2.00\n4,\"Di \"D\" Roy\",soon\n5,Ed,3.10\n6,\"Flo \"F\" Fox\",8.00\n7,Gus,1.00\n"
-pub const juniors = "id,first,last,amount\n1,Ann,Lee,9.50\n3,Cy,Roy,2.00\n4,Di,Fox, Jr,7.25\n5,Ed,Day,3.10\n6,Flo,Ray, Jr,soon\n7,Gus,Orr,1.00\n8,Hal,Key\n"
-pub const runaway = "id,name,amount\n1,Ann,9.50\n2,\"Bo,4.00\n3,Cy,2.00\n4,Roy, Di,7.25\n5,\"Ed\",3.10\n6,Fox, Flo,8.00\n7,Gus,1.00\n"
-pub const split_notes = "id,note,amount\n1,\"call,\nthen ring\",9.50\n2,ring\ntwice,4.00\n3,gift,2.00\n4,leave at\nthe door,7.25\n5,none,3.10\n"
-pub const joined_files = "name,qty\nBo,1\n\nname,qty\nCy,2\n\n\nname,qty\nDi,3\n"
 
 // Each group's cause and column, the record numbers of its rows, and why some are held back.
 fn outline(text: Str) -> List<Text> {
@@ -74,46 +67,6 @@ test "blank lines and repeated headers can be removed in either order" {
 
 test "a sound file has no groups" { expect outline("id,name\n1,Ann\n").is_empty() }
 
-table Line        | text: Str {
-  sound           | "4,Al Bay,1.00"
-  quoted_break    | "4,\"Al\nBay\",1.00"
-  comma_in_name   | "4,Bay, Al,1.00"
-  comma_in_amount | "4,Al Bay,1,250.00"
-  empty_field     | "4,Al Bay,1.00,"
-  lone_comma      | ","
-  unescaped       | `4,"Al "B" Bay",1.00`
-  inch_mark       | `4,Al 12" Bay,1.00`
-  stray_quote     | `4,"Al Bay,1.00`
-  unopened        | `4,Bay, Al",1.00`
-  first_half      | "4,Al"
-  second_half     | "Bay,1.00"
-  header          | "id,name,paid"
-  blank           | ""
-}
-
-pub table Ending | text: Str {
-  lf             | "\n"
-  crlf           | "\r\n"
-  cr             | "\r"
-}
-
-type Lines = List<(Line, Ending)> where it.size <= 20
-type Scratches = List<(u8, Piece)> where it.size <= 3
-
-// Damaged rows with any line breaks, and perhaps some marks put in anywhere.
-pub data Export { has_top: Bool, lines: Lines, scratches: Scratches, style: Style }
-
-pub fn Export.study(self) -> Study {
-  top = "id,name,paid\n" + "1,Ann Lee,12.50\n2,Bo Chen,8.00\n".repeat(12)
-  var bytes = @lines.map(((line, ending)) => "{line.text}{ending.text}").join("").into_bytes()
-  for (position, piece) in @scratches {
-    at = Int(position) % (bytes.size + 1)
-    bytes = concat([bytes[..at], piece.text, bytes[at..]])
-  }
-
-  analyze(concat([if @has_top { top } else { "a\n" }, bytes]), Dialect { style: @style }).study
-}
-
 // A record's bytes, and its values.
 fn contents(sheet: Sheet, index: Size) -> (List<u8>, List<Text>) {
   record = sheet.records[index]
@@ -121,7 +74,9 @@ fn contents(sheet: Sheet, index: Size) -> (List<u8>, List<Text>) {
   (sheet.bytes[record.start..record.end].list(), values)
 }
 
-test "each marked record is in just one row of one group, which is ready or held" (file: Export) {
+test "each marked record is in just one row of one group, which is ready or held" (
+  file: DamagedFile,
+) {
   study = file.study()
   groups = group_rows(study)
   rows = groups.flat_map(group => group.rows.filter_map(first => study.row_at(first)))
@@ -169,14 +124,14 @@ fn check_fix(study: Study, group: Group) {
 }
 
 test "a group's fix does to each ready row what its own would, and keeps every other record" (
-  file: Export,
+  file: DamagedFile,
 ) {
   study = file.study()
   for group in group_rows(study) { check_fix(study, group) }
 }
 
 test "so it does in any file that's nothing but damage" (pieces: List<Piece>, dialect: Dialect) {
-  study = analyze("a" + pieces.map(piece => "{piece.text}").join(""), dialect).study
+  study = analyze("a" + spell(pieces), dialect).study
   for group in group_rows(study) { check_fix(study, group) }
 }
 

@@ -1,11 +1,11 @@
+import ../testing/generators { DamagedFile }
+import ../testing/samples { cut_short, split_notes }
+import ../testing/studies { study_of }
 import ./analysis { analyze }
 import ./dialect { Dialect, Separator }
 import ./encoding { decode }
-import ./groups { Export, group_rows, split_notes }
-import ./study { study_of }
+import ./groups { group_rows }
 import ./values { value_of }
-
-pub const cut_short = "id;note;amount\n1;\"call\nfirst\";9.50\n2;gift\n3;none;2.00\n4;a 24\" screen;7.25\n5;none;3.10\n6;\"Lee, D"
 
 // The values of each reject, from a file that has to be well formed.
 fn read_rejects(study: Study) -> List<List<Text>> {
@@ -68,7 +68,7 @@ fn texts(sheet: Sheet) -> List<Text> {
   })
 }
 
-test "putting the rejects back among the sound rows gives every record's text" (file: Export) {
+test "putting the rejects back among the sound rows gives every record's text" (file: DamagedFile) {
   study = file.study()
   var merged = texts(Sheet(sound_rows(study), study.sheet.dialect))
   rejected = read_rejects(study)

@@ -1,7 +1,7 @@
+import ../testing/generators { spell }
+import ../testing/studies { all_suspects }
 import ./analysis { analyze }
-import ./diagnosis { all_suspects }
 import ./dialect { Dialect, Style }
-import ./scanner
 
 fn shown(text: Str, line: Size, blame: Blame? = none, most_bytes: Size = 100) -> List<Text> {
   pieces = highlight(Sheet(text.bytes, Dialect {}), line, blame, most_bytes)
@@ -28,11 +28,11 @@ test "a long line is cut down to the part with the blame" {
 }
 
 test "every suspect is on one of the file's lines, and is marked there" (
-  marks: List<scanner.Piece>,
+  tail: List<generators.Piece>,
   style: Style,
   is_gap: Bool,
 ) {
-  text = "id,name,paid\n1,Al,2\n3," + marks.map(mark => "{mark.text}").join("") + each("", "\\\n")
+  text = "id,name,paid\n1,Al,2\n3," + spell(tail) + each("", "\\\n")
   study = analyze(text, Dialect { style }).study
   for stretch in study.stretches {
     for suspect in all_suspects(study.sheet, study.layout, stretch) {

@@ -1,4 +1,4 @@
-import ../examples { study_of }
+import ../testing/studies { study_of }
 import ./analysis { analyze }
 
 test "one bad record shows in its band, however many good ones share it" {

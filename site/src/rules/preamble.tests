@@ -1,26 +1,11 @@
+import ../testing/generators { DamagedFile, Ending, Piece, spell }
+import ../testing/samples { commented, statement }
 import ./analysis { Analysis, analyze }
 import ./dialect { Dialect }
-import ./groups { Ending, Export, group_rows }
+import ./groups { group_rows }
 import ./halves { rejects, sound_rows }
-import ./scanner { Piece }
 import ./summary { report, verdict }
 import ./wording { group_extent, locate, mistake_title }
-
-pub const statement = """
-  Account statement
-  Account,12345678
-  Period,2026-03-01,2026-03-31
-
-  id,name,amount,status
-  1,Ann,9.50,paid
-  2,Lee, Bo,4.00,open
-  3,Cy,2.00,paid
-  4,Di,7.25,paid
-  5,Ed,3.10,open
-
-  """
-
-pub const commented = "# from the ledger\n\nname,qty\nBo,1\n\nCy,2\n\nDi,3\n"
 
 fn skipping(count: Size, file: [u8]) -> Analysis { analyze(file, none, skipped_lines: count) }
 
@@ -103,14 +88,17 @@ test "the two downloads leave the skipped lines out" {
 data Top { pieces: List<Piece>, has_lone_cr: Bool }
 
 fn Top.text(self) -> Text {
-  @pieces.map(piece => "{piece.text}").join("") + (if @has_lone_cr { "\r" } else { "\n" })
+  spell(@pieces) + (if @has_lone_cr { "\r" } else { "\n" })
 }
 
 fn Top.line_count(self) -> Size {
   @text().replace("\r\n", "\n").bytes.count(byte => byte is '\r' | '\n')
 }
 
-test "the rest gets what it would on its own, apart from line numbers" (top: Top, file: Export) {
+test "the rest gets what it would on its own, apart from line numbers" (
+  top: Top,
+  file: DamagedFile,
+) {
   (rest, count) = (file.study().sheet.bytes, top.line_count())
   (alone, found) = (analyze(rest, none), skipping(count, concat([top.text(), rest])))
 
@@ -152,7 +140,7 @@ test "a fix can't join an LF to a skipped line's lone CR" {
 
 test "a group's fix leaves the skipped lines as they were, and can be taken back" (
   top: Top,
-  file: Export,
+  file: DamagedFile,
 ) {
   whole = concat([top.text(), file.study().sheet.bytes])
   found = skipping(top.line_count(), whole)

@@ -1,5 +1,7 @@
-import ./groups { Export, group_rows, joined_files, nicknames, split_notes }
-import ./study { study_of }
+import ../testing/generators { DamagedFile }
+import ../testing/samples { joined_files, nicknames, split_notes }
+import ../testing/studies { study_of }
+import ./groups { group_rows }
 
 fn outline(text: Str) -> List<Text> {
   study = study_of(text)
@@ -28,7 +30,7 @@ test "it has five rows at most, and just the part of a long one that's near the 
   expect shown[4] == "record 11, line 11: …é{near},1,[Lee, Bo|\"Lee, Bo\"],2,{near}…"
 }
 
-test "any group can be previewed" (file: Export) {
+test "any group can be previewed" (file: DamagedFile) {
   study = file.study()
   for group in group_rows(study) {
     expect previews(study, group).count(it => it.before != it.after) == min(group.ready.size, 5)

@@ -1,6 +1,6 @@
+import ../testing/generators { Piece, spell }
 import ./dialect { Separator }
 import ./effects { read_alike }
-import ./scanner { Piece }
 import ./scoring { Evidence }
 
 fn winners(text: Str) -> List<Text> {
@@ -43,7 +43,7 @@ test "with no row to agree, the header's width stands until it's well outvoted, 
 }
 
 test "sharing work between dialects changes no answer" (pieces: List<Piece>) {
-  text = pieces.map(piece => "{piece.text}").join("")
+  text = spell(pieces)
   readings = rank_readings(text)
   expect Set.of(readings.map(it => it.dialect)).size == 24
   for reading in readings {

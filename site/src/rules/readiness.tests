@@ -1,6 +1,6 @@
+import ../testing/samples { orders_with }
 import ./analysis { analyze }
 import ./dialect { Dialect, Style }
-import ./stretches { orders_with }
 
 // Each row's cause, column and fate.
 fn fates_in(text: Str, style: Style = :double) -> List<Text> {

@@ -1,3 +1,4 @@
+import ../testing/generators { Piece, spell }
 import ./dialect { Separator, Style }
 
 fn split(text: Str, dialect: Dialect = Dialect {}) -> List<List<Text>> {
@@ -39,24 +40,13 @@ test "a quote that's escaped isn't loose" {
   expect quotings(`12\" pipe`, style: each(Style.double_backslash, :unquoted_backslash)) == [:bare]
 }
 
-pub table Piece   | text: Str {
-  letter          | "é"
-  comma           | ","
-  tab             | "\t"
-  quote           | `"`
-  apostrophe      | "'"
-  backslash       | `\`
-  line_feed       | "\n"
-  carriage_return | "\r"
-}
-
 test "properly quoted fields read back whole" (
   rows: List<(List<Piece>, List<Piece>)>,
   dialect: Dialect,
 ) {
   quote = "{Char(dialect.style.quote else return)}"
   written = rows.map(((left, right)) => [left, right].map(pieces => {
-    value = pieces.map(piece => "{piece.text}").join("")
+    value = spell(pieces)
     inside = if dialect.style.has_backslash {
       value.replace(`\`, `\\`).replace(quote, "\\{quote}")
     } else {

@@ -1,5 +1,6 @@
+import ../testing/generators { Piece, spell }
 import ./dialect { Style }
-import ./scanner { Piece, Quotes }
+import ./scanner { Quotes }
 import ./values { value_of }
 
 fn locate(text: Str, offset: Size) -> (Int, Int, Int) {
@@ -107,7 +108,7 @@ fn Reader.take_record(edit self) -> PlainRecord {
 }
 
 fn check_against_plain_reader(pieces: [Piece], dialect: Dialect) {
-  text = pieces.map(piece => "{piece.text}").join("")
+  text = spell(pieces)
   sheet = Sheet(text.bytes.list(), dialect)
   var reader = Reader(text, dialect)
   for index, record in sheet.records {

@@ -1,8 +1,4 @@
-// A sound file of four columns, with `rows` put in after its fourth record.
-pub fn orders_with(rows: Str) -> Text {
-  "id,name,paid,note\n1,Ann Lee,12.50,\n2,Bo Chen,8.00,fragile\n3,Cy Diaz,140.25,by noon\n{rows}\n"
-    + "7,Di Frey,3.75,\n8,Ed Gray,61.00,\"ring, then wait\"\n9,Flo Hu,9.10,gift\n10,Gus Ito,5.00,\n11,Hal Jay,7.20,\n"
-}
+import ../testing/samples { orders_with }
 
 fn describe(text: Str, width: Size = 4) -> List<Text> {
   stretches =

@@ -1,21 +1,8 @@
+import ../testing/samples { ledger }
+import ../testing/studies { study_of }
 import ./analysis { analyze }
 import ./dialect { Dialect, Separator }
 import ./guesses { Cause }
-
-pub const ledger = """
-  id,name,amount,status
-  1,Ann,950.00,paid
-  2,Bo,1,200.00,open
-  3,Cy,2,310.50,paid
-  4,Di,4,075.25,open
-  5,Ed,1,999.99,paid
-  6,Flo,3,400.00,open
-  7,Gus,7,120.75,paid
-  8,Hal,2,005.10,open
-
-  """
-
-pub fn study_of(text: Str) -> Study { analyze(text, none).study }
 
 // The number of columns, and then each finding's cause, records, line and character.
 fn outline(text: Str) -> List<Text> {

@@ -1,7 +1,8 @@
+import ../testing/samples { juniors, orders_with }
 import ./analysis { analyze }
 import ./dialect { Dialect }
-import ./groups { group_rows, juniors }
-import ./stretches { Symptom, orders_with }
+import ./groups { group_rows }
+import ./stretches { Symptom }
 
 fn judge(rows: Str) -> (Symptom?, Tone) {
   study = analyze(orders_with(rows), none).study

@@ -1,6 +1,6 @@
 // Finds a miscounted row's suspects the slow way, by reading the whole row again for each guess.
+import ../testing/studies { all_suspects }
 import ./count_guesses { for_long_row, for_short_row, other_separator }
-import ./diagnosis { all_suspects }
 import ./dialect { Dialect, Style }
 import ./quote_guesses { for_loose_quote }
 import ./sheet { Sheet }

@@ -1,5 +1,5 @@
 import test_tabs { css }
-import ../helpers { open_example, open_file }
+import ../testing/pages { open_example, open_file }
 
 with test_tabs
 

@@ -1,40 +1,35 @@
-import test_tabs { BrowserTab, css, wait }
-import ../helpers { drop_file, open_file, open_page }
+import test_tabs { css, wait }
 import ../rules/encoding { Encoding, pack }
+import ../testing/pages { drop_file, open_file, open_page, press_and_wait }
 
 with test_tabs
 
 const two_faults = "id,name,paid\r\n1,Zoë,2\r\n2,Lee, Al,3\r\n3,Bo,4\r\n4,Cy,,5\r\n5,Di\r\n6,Ed,7"
 
-fn press(tab: BrowserTab, button: Str) {
-  tab.click(button)
-  wait(1s)
-}
-
 test "removing the stray quote gives back the swallowed records, and can be undone" {
   set_time_limit(120s)
   tab = open_page()
-  press(tab, "Remove the quote")
+  press_and_wait(tab, "Remove the quote")
   expect tab.texts(css(".outcome")) == ["The file now has 9,596 records, with 2 findings left."]
   expect tab.texts(css(".line-number")).has("3,402") and tab.count(css(".line.severe")) == 0
 
-  press(tab, "Go to the next finding")
+  press_and_wait(tab, "Go to the next finding")
   expect tab.texts(css(".place")) == ["record 8,626, line 8,630, character 25"]
 
-  press(tab, "Undo")
+  press_and_wait(tab, "Undo")
   expect tab.texts(css(".place")) == ["record 3,398, line 3,402, character 18"]
   expect not tab.is_visible("Undo")
 }
 
 test "the download has just the fixes, in the file's own encoding, with short rows left short" {
   tab = open_file(pack(:utf16_little, two_faults))
-  press(tab, "Quote the value")
-  press(tab, "Go to the next finding")
-  press(tab, "Remove the empty field")
-  press(tab, "Go to the next finding")
+  press_and_wait(tab, "Quote the value")
+  press_and_wait(tab, "Go to the next finding")
+  press_and_wait(tab, "Remove the empty field")
+  press_and_wait(tab, "Go to the next finding")
   expect tab.texts(css(".diagnosis h3")) == ["Short row"] and tab.count(css(".fix")) == 0
 
-  press(tab, "Download")
+  press_and_wait(tab, "Download")
   expect tab.downloads().map(file => file.name) == ["mine-fixed.csv"]
   fixed = "id,name,paid\r\n1,Zoë,2\r\n2,\"Lee, Al\",3\r\n3,Bo,4\r\n4,Cy,5\r\n5,Di\r\n6,Ed,7"
   expect tab.downloads()[0].body == pack(:utf16_little, fixed)
@@ -49,13 +44,13 @@ test "a double click makes one fix" {
 
 test "another file doesn't replace unsaved fixes without asking" {
   tab = open_file(two_faults)
-  press(tab, "Quote the value")
+  press_and_wait(tab, "Quote the value")
   drop_file(tab, "next.csv", "a,b")
-  press(tab, "Cancel")
+  press_and_wait(tab, "Cancel")
   expect tab.texts(css(".file h2")) == ["mine.csv"] and tab.is_visible("1 fix")
 
   drop_file(tab, "next.csv", "a,b")
-  press(tab, "Discard")
+  press_and_wait(tab, "Discard")
   expect tab.texts(css(".file h2")) == ["next.csv"] and not tab.is_visible("1 fix")
 }
 
@@ -71,16 +66,16 @@ test "a fix may leave nothing of the file but a line break" {
   expect tab.texts(css(".diagnosis h3")) == ["File ends in mid-row"] and tab.count(css(".fix")) == 0
 
   drop_file(tab, "ended.csv", "\"\n")
-  press(tab, css(".fix"))
+  press_and_wait(tab, css(".fix"))
   expect tab.texts(css(".size")) == ["1 record on 1 line"] and tab.texts(css(".line samp")) == [""]
-  press(tab, "Undo")
+  press_and_wait(tab, "Undo")
   expect tab.texts(css(".line samp")) == [`"`]
 }
 
 test "once the fixes are downloaded, another file opens without a question" {
   tab = open_file(two_faults)
-  press(tab, "Quote the value")
-  press(tab, "Download")
+  press_and_wait(tab, "Quote the value")
+  press_and_wait(tab, "Download")
   drop_file(tab, "next.csv", "a,b")
   expect tab.texts(css(".file h2")) == ["next.csv"]
 }
@@ -89,10 +84,10 @@ test "a fix is made in the chosen reading, which stays chosen" {
   tab = open_file(two_faults)
   chosen = "comma · no quotes, no escapes"
   tab.click("Readings")
-  press(tab, css(".choice .dialect", text: chosen))
+  press_and_wait(tab, css(".choice .dialect", text: chosen))
   tab.click("Diagnosis")
   tab.click("Next finding")
-  press(tab, "Remove the empty field")
+  press_and_wait(tab, "Remove the empty field")
   expect tab.texts(css(".reading .dialect")) == [chosen]
   expect tab.texts(css(".field-count")) == ["3", "3", "4", "3", "3", "2", "3"]
 }
@@ -106,16 +101,16 @@ test "two joined files that each have a byte order mark are mended into one" {
   expect tab.texts(css(".diagnosis h3, .place, .stepper span"))
     == ["Repeated header", "record 5, line 5, character 1", "1 of 1"]
 
-  press(tab, "Remove this header")
-  press(tab, "Download")
+  press_and_wait(tab, "Remove this header")
+  press_and_wait(tab, "Download")
   expect tab.downloads()[0].body == pack(encoding, header + rows + rows)
 }
 
 test "the next finding is the one below a gap that's closed, though its LF is left above" {
   tab = open_file("id,name\n1,Ann\n2,Bo,\r\r\n3,Cy\n4,Di,\n")
   tab.click("Next finding")
-  press(tab, "Close the gap")
-  press(tab, "Go to the next finding")
+  press_and_wait(tab, "Close the gap")
+  press_and_wait(tab, "Go to the next finding")
   expect tab.texts(css(".place")) == ["record 5, line 5, character 5"]
 }
 
@@ -125,6 +120,6 @@ test "a header that its byte order mark has split is a severe finding, with the 
   expect tab.texts(css(".verdict h2, .diagnosis h3"))
     == ["The rows first go wrong at record 4, line 4, character 1.", "Repeated header"]
   expect tab.count(css(".diagnosis table")) == 0
-  press(tab, "Remove this header")
+  press_and_wait(tab, "Remove this header")
   expect tab.texts(css(".verdict h2")) == ["Every record has 2 fields."]
 }

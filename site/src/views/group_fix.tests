@@ -1,14 +1,9 @@
-import test_tabs { BrowserTab, css, in_row, wait }
-import ../helpers { open_findings, press_and_wait, skip_lines, text_of }
+import test_tabs { css, in_row, wait }
 import ../rules/encoding { pack }
-import ../rules/groups { commas, joined_files, juniors, nicknames, runaway }
+import ../testing/pages { fix_and_confirm, open_findings, press_and_wait, skip_lines, text_of }
+import ../testing/samples { commas, joined_files, juniors, nicknames, runaway }
 
 with test_tabs
-
-fn fix(tab: BrowserTab, button: Str) {
-  tab.click(button)
-  press_and_wait(tab, "Confirm")
-}
 
 test "a group's fix is shown first, counts as one, and is taken back by one Undo" {
   tab = open_findings(commas)
@@ -19,7 +14,7 @@ test "a group's fix is shown first, counts as one, and is taken back by one Undo
   press_and_wait(tab, "Cancel")
   expect text_of(tab) == commas and tab.count(css(".fix-count")) == 0
 
-  fix(tab, "Fix 3 rows")
+  fix_and_confirm(tab, "Fix 3 rows")
   expect tab.texts(css(".fix-count")) == ["1 fix"]
   expect tab.texts(css(".group-outcome")) == ["3 rows were fixed, and 0 held back."]
   expect tab.texts(css(".extent")) == ["1 row in amount, at record 4, line 4"]
@@ -35,7 +30,7 @@ test "a group's fix is shown first, counts as one, and is taken back by one Undo
 
 test "rows that are held back are counted, and a group of just those offers no fix" {
   tab = open_findings(nicknames)
-  fix(tab, "Fix 2 rows")
+  fix_and_confirm(tab, "Fix 2 rows")
   expect tab.texts(css(".group-outcome")) == ["2 rows were fixed, and 1 held back."]
   expect tab.texts(css(".extent")) == ["1 row in name, at record 5, line 5"]
   expect tab.count(css(".fix-group")) == 0
@@ -43,7 +38,7 @@ test "rows that are held back are counted, and a group of just those offers no f
 
 test "a group's fix mixes with a single one in Undo" {
   tab = open_findings(runaway)
-  fix(tab, "Fix 1 row")
+  fix_and_confirm(tab, "Fix 1 row")
   after_group = runaway.replace("Fox, Flo", `"Fox, Flo"`)
   tab.click(css(".group b", text: "Stray quote"))
   press_and_wait(tab, "Remove the quote")
@@ -63,7 +58,7 @@ test "rows that are removed are shown so, and the last group's outcome stays" {
   expect tab.texts(css(".before")) == ["name,qty↵", "name,qty↵"]
   expect tab.texts(css(".after")) == ["removed", "removed"]
   press_and_wait(tab, "Confirm")
-  fix(tab, "Fix 3 rows")
+  fix_and_confirm(tab, "Fix 3 rows")
   expect text_of(tab) == "name,qty\nBo,1\nCy,2\nDi,3\n"
   expect tab.texts(css(".group-outcome")) == ["3 rows were fixed, and 0 held back."]
 }
@@ -103,7 +98,7 @@ test "a file with CR CR LF is left with CR LF, however its blank lines are remov
   tab = open_findings(file)
   expect tab.texts(css(".groups b, .extent")) == ["Blank line", "4 rows, first at record 2, line 2"]
   press_and_wait(tab, "Sound rows")
-  fix(tab, "Fix 4 rows")
+  fix_and_confirm(tab, "Fix 4 rows")
   for button in ["Download", "Undo"] { press_and_wait(tab, button) }
   expect tab.texts(css(".size")) == ["8 records on 8 lines"]
 
@@ -128,7 +123,10 @@ test "joined files with byte order marks and CR CR LF are mended into one, by ei
   ]
   press_and_wait(tab, "Sound rows")
 
-  for button in each(["Fix 4 rows", "Fix 1 row"], ["Fix 1 row", "Fix 4 rows"]) { fix(tab, button) }
+  for button in each(["Fix 4 rows", "Fix 1 row"], ["Fix 1 row", "Fix 4 rows"]) {
+    fix_and_confirm(tab, button)
+  }
+
   press_and_wait(tab, "Download")
   mended = pack(:utf8_marked, "id,qty\r\n1,2\r\n1,2\r\n")
   expect tab.downloads().map(it => it.body) == [mended, mended]
@@ -149,7 +147,7 @@ test "a repeated header that's read as two records is one row, and no piece of t
     `6,7,Repeated header,"number"",name,amount"`,
   ]
 
-  fix(tab, "Fix 1 row")
+  fix_and_confirm(tab, "Fix 1 row")
   press_and_wait(tab, "Download")
   expect tab.downloads()[1].body == "{header}{upper}{lower}"
 }
@@ -159,7 +157,7 @@ test "a skipped line keeps its lone CR when the blank lines of a CR CR LF file a
   skip_lines(tab, "1")
   expect tab.texts(css(".groups b, .extent")) == ["Blank line", "3 rows, first at record 1, line 2"]
   press_and_wait(tab, "Sound rows")
-  fix(tab, "Fix 3 rows")
+  fix_and_confirm(tab, "Fix 3 rows")
   press_and_wait(tab, "Download")
   expect tab.downloads().map(it => it.body.utf8_lossy())
     == ["id,name\r\n1,Ann\r\n", "Sales\rid,name\r\n1,Ann\r\n"]
@@ -179,7 +177,7 @@ test "an amount in millions and a city with its state are each quoted whole" {
 
   tab.click(in_row("1 row in amount, at record 4, line 4", "Fix 1 row"))
   press_and_wait(tab, "Confirm")
-  fix(tab, "Fix 1 row")
+  fix_and_confirm(tab, "Fix 1 row")
   expect text_of(tab) == "{top}3,York,\"-$1,200,300.50\"\n4,\"Portland, OR\",2.00\n"
   expect tab.texts(css(".verdict h2")) == ["Every record has 3 fields."]
 }

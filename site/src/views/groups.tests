@@ -1,6 +1,6 @@
 import test_tabs { BrowserTab, css, wait }
-import ../helpers { drop_file, open_findings, press_and_wait }
-import ../rules/groups { commas, juniors, nicknames, runaway }
+import ../testing/pages { drop_file, open_findings, press_and_wait }
+import ../testing/samples { commas, juniors, nicknames, runaway }
 
 with test_tabs
 

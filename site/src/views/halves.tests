@@ -1,9 +1,7 @@
 import test_tabs { css }
-import ../helpers { drop_file, open_findings, press_and_wait, skip_lines }
 import ../rules/encoding { Encoding, pack }
-import ../rules/groups { commas, runaway }
-import ../rules/halves { cut_short }
-import ../rules/preamble { statement }
+import ../testing/pages { drop_file, open_findings, press_and_wait, skip_lines }
+import ../testing/samples { commas, cut_short, runaway, statement }
 
 with test_tabs
 

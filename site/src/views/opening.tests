@@ -1,5 +1,5 @@
 import test_tabs { css, wait }
-import ../helpers { drop_file, open_example, open_file, open_page }
+import ../testing/pages { drop_file, open_example, open_file, open_page }
 
 with test_tabs
 

@@ -1,7 +1,6 @@
 import test_tabs { css, wait }
-import ../helpers { open_example, open_file }
-import ../rules/analysis { accounts }
-import ../rules/study { ledger }
+import ../testing/pages { open_example, open_file }
+import ../testing/samples { accounts, ledger }
 
 with test_tabs
 

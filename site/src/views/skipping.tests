@@ -1,7 +1,7 @@
 import test_tabs { BrowserTab, css, wait }
-import ../helpers { drop_file, open_file, press_and_wait, skip_box, skip_lines, text_of }
 import ../rules/encoding { Encoding, pack }
-import ../rules/preamble { commented, statement }
+import ../testing/pages { drop_file, open_file, press_and_wait, skip_box, skip_lines, text_of }
+import ../testing/samples { commented, ledger, statement }
 
 with test_tabs
 

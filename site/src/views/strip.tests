@@ -1,5 +1,5 @@
 import test_tabs { css, wait }
-import ../helpers { open_file, open_page, skip_lines }
+import ../testing/pages { open_file, open_page, skip_lines }
 
 with test_tabs
 

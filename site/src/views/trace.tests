@@ -1,6 +1,6 @@
 import test_tabs { css }
-import ../helpers { open_file, open_page, skip_lines }
-import ../rules/preamble { statement }
+import ../testing/pages { open_file, open_page, skip_lines }
+import ../testing/samples { statement }
 
 with test_tabs
 

@@ -1,6 +1,6 @@
 import test_tabs { css }
-import ../helpers { drop_file, open_file, open_page }
-import ../rules/study { ledger }
+import ../testing/pages { drop_file, open_file, open_page }
+import ../testing/samples { ledger }
 
 with test_tabs
 

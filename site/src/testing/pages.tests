@@ -1,3 +1,4 @@
+// Steps that the page tests share.
 import test_tabs { BrowserTab, css, open_blank_tab, wait }
 
 pub fn open_page() -> BrowserTab {
@@ -48,3 +49,8 @@ pub fn skip_lines(tab: BrowserTab, typed: Str) {
 }
 
 pub fn text_of(tab: BrowserTab) -> Text { tab.texts(css(".line samp")).join("\n") + "\n" }
+
+pub fn fix_and_confirm(tab: BrowserTab, button: Str) {
+  tab.click(button)
+  press_and_wait(tab, "Confirm")
+}
