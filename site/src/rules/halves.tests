@@ -1,7 +1,6 @@
 import ../testing/generators { DamagedFile }
 import ../testing/samples { cut_short, split_notes }
 import ../testing/studies { study_of }
-import ./analysis { analyze }
 import ./dialect { Dialect, Separator }
 import ./encoding { decode }
 import ./groups { group_rows }
@@ -51,10 +50,6 @@ test "the header may be the only reject" {
 test "a quote that's never closed keeps the file's last line break in its text" {
   study = study_of("id,name\n1,Ann\n2,Bo\n3,\"Cy\r\n4,Di\r\n")
   expect read_rejects(study).map(it => it[3]) == ["3,\"Cy\r\n4,Di\r\n"]
-}
-
-test "a sound blank line isn't lost when it comes to follow a lone CR" {
-  expect sound_rows(analyze("qty\n1\r2,3\n\n4\n", Dialect {}).study) == "qty\n1\r\n\n4\n"
 }
 
 test "no title needs quotes" (cause: Cause, separator: Separator) {

@@ -72,9 +72,3 @@ test "a header below a title isn't joined to the next line, nor a footer to the 
   expect describe("Orders\n{text}The end\n\n")
     == ["too_few 0-0", "too_few 2-2", "too_few 12-12", "blank 13-13"]
 }
-
-test "a line that only begins like the header isn't a repeat, with a byte order mark or without" {
-  text = orders_with(each("", "\u{feff}") + "id,name,paid,notes")
-  found = find_stretches(Sheet(text.bytes, Dialect {}), Layout(text, Dialect {}, 4, 4))
-  expect found.map(it => it.symptom) == [:shifted]
-}

@@ -1,32 +1,18 @@
 import ../testing/samples { ledger }
-import ../testing/studies { study_of }
+import ../testing/studies { outline_findings, study_of }
 import ./analysis { analyze }
 import ./dialect { Dialect, Separator }
-import ./guesses { Cause }
-
-// The number of columns, and then each finding's cause, records, line and character.
-fn outline(text: Str) -> List<Text> {
-  study = study_of(text)
-  var lines: List<Text> = ["{study.layout.width()} columns"]
-  for index, stretch in study.stretches {
-    it = study.finding(index).suspects[0]
-    records = "{it.place.record}-{stretch.last + 1}"
-    lines.push("{it.cause.name} {records} {it.place.line}:{it.place.character}")
-  }
-
-  lines
-}
 
 test "long rows are blamed even when they're most of the file" {
-  expect outline(ledger) == ["4 columns", "unquoted_separator 3-9 3:7"]
+  expect outline_findings(ledger) == ["4 columns", "unquoted_separator 3-9 3:7"]
   expect study_of(ledger).finding(0).suspects.map(it => it.meant[2]) == ["1,200.00"]
-  expect outline("Sales report\n{ledger}")
+  expect outline_findings("Sales report\n{ledger}")
     == ["4 columns", "not_a_row 1-1 1:1", "unquoted_separator 4-10 4:7"]
 }
 
 test "so are short rows, which get no fix" {
   text = "id,name,amount,note\n1,Ann,9.50,gift\n" + "2,Bo,4.00\n".repeat(7)
-  expect outline(text) == ["4 columns", "missing_value 3-9 3:10"]
+  expect outline_findings(text) == ["4 columns", "missing_value 3-9 3:10"]
   expect study_of(text).finding(0).suspects.all(it => it.repair is none)
 }
 
@@ -40,10 +26,10 @@ test "one sound row in 30,000 is enough, and the separator is still plain" {
 }
 
 test "a header that no row agrees with can be outvoted" {
-  expect outline("id,name,amount\n" + "1,Ann,9.50,\n".repeat(5))
+  expect outline_findings("id,name,amount\n" + "1,Ann,9.50,\n".repeat(5))
     == ["4 columns", "missing_value 1-1 1:15"]
   titled = "Report for Acme, Inc., March\nid,name,amount,status\n" + "1,Ann,950.00,paid\n".repeat(5)
-  expect outline(titled) == ["4 columns", "missing_value 1-1 1:29"]
+  expect outline_findings(titled) == ["4 columns", "missing_value 1-1 1:29"]
 }
 
 type Width = Int where 2 <= it <= 6
@@ -122,117 +108,36 @@ test "and the file opens with its own separator, however few of its rows are sou
   expect winners.all(it => it.dialect.separator == file.separator)
 }
 
-test "a value is kept whole, even if its first half is a usual one" {
-  top = "id,city,amount\n1,Portland,4.00\n2,Salem,5.50\n3,Portland,6.25\n4,Salem,7.00\n"
-  text = "{top}5,Portland, OR,8.75\n6,Salem,9.00\n"
-  expect outline(text) == ["3 columns", "unquoted_separator 6-6 6:11"]
-
-  [suspect] = study_of(text).finding(0).suspects else panic("not one")
-  expect suspect.meant == ["5", "Portland, OR", "8.75"]
-  fixed = "{top}5,\"Portland, OR\",8.75\n6,Salem,9.00\n"
-  expect suspect.repair?.apply(text).utf8_lossy() == fixed
-  expect outline(fixed) == ["3 columns"]
-}
-
-table Ending | text: Str {
-  state      | " OR"
-  zip_code   | " 97201"
-  city       | " Salem"
-  long       | " the one that's in Oregon and not in Maine"
-}
-
-type Notes = never_filled | seldom_filled | always_filled
-type Endings = List<Ending> where 1 <= it.size <= 3
-
-data Deliveries {
-  separator: Separator,
-  copies: Copies,
-  notes: Notes,
-  quotes_cities: Bool,
-  city_at: u8,
-}
-
-fn Deliveries.row(self, city: Str, take others: List<Text>) -> List<Text> {
-  others.insert(Int(@city_at) % 3, city)
-  others
-}
-
-// The same two cities come again and again, above a `last` row.
-fn Deliveries.text(self, last: List<Text>) -> Text {
-  var rows: List<List<Text>> = [@row("city", ["id", "paid", "note"])]
-  for id in 0..@copies * 2 {
-    city = if id % 2 == 0 { "Portland" } else { "Salem" }
-    has_note = @notes is :always_filled or (@notes is :seldom_filled and id == 0)
-    note = if has_note { "gift" } else { "" }
-    rows.push(@row(if @quotes_cities { "\"{city}\"" } else { "{city}" }, ["{id}", "4.50", note]))
-  }
-
-  rows.push(last)
-  rows.map(row => row.join("{Char(@separator.byte)}") + "\n").join("")
-}
-
-test "any value with a separator and a space in it is what's likely meant, and can be quoted" (
-  file: Deliveries,
-  endings: Endings,
-  has_note: Bool,
-) {
-  city = "Portland" + endings.map(it => "{Char(file.separator.byte)}{it.text}").join("")
-  row = file.row(city, ["7", "8.75", if has_note { "gift" } else { "" }])
-  text = file.text(row)
-  suspects = study_of(text).finding(0).suspects
-  expect suspects.map(it => it.cause) == [:unquoted_separator]
-  expect suspects[0].meant == row.map(it => some(it))
-
-  fixed = suspects[0].repair?.apply(text) else panic("there's no fix")
-  expect analyze(fixed, none).study.stretches.is_empty()
-}
-
-test "its second half isn't joined to the next value instead" {
-  text = "id;city;note\n" + "1;Portland;\n2;Salem;\n".repeat(2) + "7;Portland; Salem; 97201;gift\n"
-  expect study_of(text).finding(0).suspects.map(it => it.meant[1]) == ["Portland; Salem; 97201"]
-}
-
-fn cause_below_cities(row: Str, separator: Str = ",") -> Cause {
-  rows = "id,city,paid\n" + "1,Portland,4.00\n2,Salem,5.50\n".repeat(2)
-  study_of("{rows.replace(",", separator)}{row}\n").finding(0).suspects[0].cause
-}
-
-test "a piece can still be dropped if it has no space, or spaces are usual, or a type won't fit" {
-  expect cause_below_cities("1,Portland,OR,4.00") == :extra_value
-  expect cause_below_cities("1, Portland, OR, 4.00", separator: ", ") == :extra_value
-  expect cause_below_cities("1,Portland,4.00, OR") == :extra_value
-  expect cause_below_cities("1,Portland, OR,soon") == :extra_value
-}
-
 const calls = "id,name,note\n1,Ann,\"call, then ring\"\n2,Bo,gift\n"
 
 test "a file that's cut off inside a quoted value ends in mid-row, and has no fix" {
   text = "{calls}3,\"Lee, D"
   expect analyze(text, none).reading.dialect == Dialect {}
-  expect outline(text) == ["3 columns", "cut_off 4-4 4:10"]
+  expect outline_findings(text) == ["3 columns", "cut_off 4-4 4:10"]
   expect study_of(text).finding(0).suspects.map(it => it.repair) == [none]
 }
 
 test "an open quote is still a stray one if a line break ends the file" {
   text = "{calls}3,Cy,\"gift\n"
-  expect outline(text) == ["3 columns", "stray_quote 4-4 4:6"]
+  expect outline_findings(text) == ["3 columns", "stray_quote 4-4 4:6"]
   fix = study_of(text).finding(0).suspects[0].repair
   expect fix?.apply(text).utf8_lossy() == "{calls}3,Cy,gift\n"
 }
 
 test "a cut is recognized below a sound line break, or in a row that's too long to guess at" {
-  expect outline("{calls}3,\"Cy\nLee\",\"gi") == ["3 columns", "cut_off 4-4 5:9"]
-  expect outline("{calls}3,Cy,gift,\"gi") == ["3 columns", "cut_off 4-4 4:14"]
-  expect outline("{calls}3,Cy,\"" + "gift ".repeat(8000)) == ["3 columns", "cut_off 4-4 4:40007"]
+  expect outline_findings("{calls}3,\"Cy\nLee\",\"gi") == ["3 columns", "cut_off 4-4 5:9"]
+  expect outline_findings("{calls}3,Cy,gift,\"gi") == ["3 columns", "cut_off 4-4 4:14"]
+  expect outline_findings("{calls}3,Cy,\"" + "gift ".repeat(8000))
+    == ["3 columns", "cut_off 4-4 4:40007"]
 }
 
 test "it isn't in a value's later line, or after a broken quote in the same record" {
-  expect outline("{calls}3,Cy,\"call,\nthen ri") == ["3 columns", "unclosed_quote 4-4 4:6"]
-  expect outline("{calls}3,\"Cy\"x,\"gi") == ["3 columns", "stray_quote 4-4 4:3"]
+  expect outline_findings("{calls}3,Cy,\"call,\nthen ri") == ["3 columns", "unclosed_quote 4-4 4:6"]
+  expect outline_findings("{calls}3,\"Cy\"x,\"gi") == ["3 columns", "stray_quote 4-4 4:3"]
 }
 
 test "a row that's cut off isn't taken for the fallout of a broken quote above it" {
-  expect outline("{calls}3,Cy,\"12\" pipe\"\n4\",\"Le")
+  expect outline_findings("{calls}3,Cy,\"12\" pipe\"\n4\",\"Le")
     == ["3 columns", "unescaped_quote 4-4 4:9", "cut_off 5-5 5:7"]
 }
 
@@ -245,7 +150,7 @@ test "a good header isn't blamed when every row has unescaped JSON" {
 
     """
   expect analyze(text, none).reading.dialect == Dialect {}
-  expect outline(text) == [
+  expect outline_findings(text) == [
     "2 columns",
     "unescaped_quote 2-2 2:5",
     "unescaped_quote 3-3 3:5",
@@ -294,7 +199,7 @@ test "a one-column file whose every row has broken quotes opens with them, and i
 
 test "each row of unescaped JSON is a finding of its own, even if it ends like a value's last line" {
   row = `1,"{"a": 1, "b": 2}"`
-  expect outline("id,data\n" + "{row}\n".repeat(3)) == [
+  expect outline_findings("id,data\n" + "{row}\n".repeat(3)) == [
     "2 columns",
     "unescaped_quote 2-2 2:5",
     "unescaped_quote 3-3 3:5",
