@@ -152,7 +152,7 @@ test "a sound list of folders opens promptly" {
   expect analyze("{row}\n".repeat(20_000), none).reading.score == 10_000
 }
 
-test "so does a file whose every row has lost its last quote" {
+test "a file whose every row has lost its last quote opens promptly" {
   study = analyze("\"id\",\"name\"\n" + "\"1\",\"Ann\n".repeat(20_000), none).study
   place = study.finding(0).suspects[0].place
   expect (study.layout.width(), place.line, place.character) == (2, 2, 5)
@@ -166,7 +166,7 @@ test "a column in apostrophes doesn't make a sound file damaged" {
   expect (found.study.sheet.records.size, found.study.sheet.line_count()) == (5, lines)
 }
 
-test "its one damaged row is fixed with double quotes" {
+test "a file with a column in apostrophes has its damaged row fixed with double quotes" {
   text = accounts.replace("Cy", "Roy, Cy")
   study = analyze(text, none).study
   expect study.stretches.map(it => (it.first, it.last)) == [(3, 3)]

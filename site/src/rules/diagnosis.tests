@@ -62,7 +62,7 @@ test "suspects that fit equally well are all given" {
     == [[none, "fig", "yam"], ["fig", none, "yam"], ["fig", "yam", none]]
 }
 
-test "other symptoms are located too" {
+test "a shifted row, a repeated header and a blank line are each located" {
   expect explain("4,Bay,Al,1.00") == ["shifted: 4,Bay,‸Al,1.00"]
   expect explain("id,name,paid,note") == ["repeated_header: ‸id,name,paid,note => "]
   expect explain("\n") == ["blank: ‸\n => "]
@@ -81,7 +81,7 @@ test "a quote that runs on for thousands of lines is still mended" {
   expect suspect.cause == :stray_quote and suspect.meant == ["4", "Al Bay", "1.00", ""]
 }
 
-test "so is one that a second stray quote closes, thousands of lines later" {
+test "a stray quote is mended even if a second one closes it, thousands of lines later" {
   rows = "4,\"Al Bay,1.00," + "\n5,Bo Day,2.00,".repeat(3000) + "\n6,Cy\",3.00,"
   [suspect] = suspects_in(orders_with(rows)) else panic("not one")
   expect suspect.cause == :stray_quote and suspect.meant == ["4", "Al Bay", "1.00", ""]
@@ -112,7 +112,7 @@ test "escaping a value's quotes keeps a path's last backslash" {
     == [`unescaped_quote: 4,Al,1.00,"cd ‸"C:\in\" now" => 4,Al,1.00,"cd ""C:\in\"" now"`]
 }
 
-test "it keeps both quotes of an empty JSON string too" {
+test "escaping a value's quotes keeps both quotes of an empty JSON string" {
   suspects =
     suspects_in(orders_with(`4,Al,1.00,"{"to":""}"`), style: each(Style.double, :double_backslash))
   expect suspects.map(it => it.meant[3]) == [`{"to":""}`]
@@ -237,11 +237,17 @@ test "any damage is blamed within its stretch, and no repair adds a separator or
   check_every_finding(bytes, Dialect { style })
 }
 
-test "so is a file that's nothing but damage" (pieces: List<Piece>, dialect: Dialect) {
+test "in a file that's nothing but damage, blame stays in its stretch and every repair is safe" (
+  pieces: List<Piece>,
+  dialect: Dialect,
+) {
   check_every_finding(spell(pieces), dialect)
 }
 
-test "so is any value that's written without its quotes" (pieces: List<Piece>, style: Style) {
+test "for any value that's written without quotes, blame stays in its stretch and every repair is safe" (
+  pieces: List<Piece>,
+  style: Style,
+) {
   name = spell(pieces.first_items(8))
   check_every_finding(orders_with("4,Al{name},1.00,"), Dialect { style })
 }
@@ -267,7 +273,7 @@ test "a note whose quotes weren't escaped is what's meant, and what's stored aft
 
 type Items = Int where 0 <= it <= 90
 
-test "its first quote is blamed, however many separators are on either side" (
+test "a note's first unescaped quote is blamed, however many separators are on either side" (
   earlier: Items,
   later: Items,
   quotes_later_items: Bool,

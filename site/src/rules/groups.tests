@@ -116,7 +116,10 @@ test "a group's fix does to each ready row what its own would, and keeps every o
   for group in group_rows(study) { check_fix(study, group) }
 }
 
-test "so it does in any file that's nothing but damage" (pieces: List<Piece>, dialect: Dialect) {
+test "in a file that's nothing but damage, a group's fix still changes just its ready rows" (
+  pieces: List<Piece>,
+  dialect: Dialect,
+) {
   study = analyze("a" + spell(pieces), dialect).study
   for group in group_rows(study) { check_fix(study, group) }
 }

@@ -14,7 +14,7 @@ test "the header is the first record with more than half the commonest count" {
   expect header_of("\na,b\n1\n2\n", 1) == "a,b"
 }
 
-test "if that record has one field or a typed value, there's no header" {
+test "there's no header if the first record below any titles has one field or a typed value" {
   expect header_of("name\na,b\n", 1) is none
   expect header_of("a,2026,c\nd,e,f\n", 3) is none
 }
@@ -33,7 +33,7 @@ test "rows that agree with a first row that isn't a header settle nothing" {
   expect width_below("a,b\n1,2\n") == 4
 }
 
-test "nor does a header whose quote runs away" {
+test "a header doesn't settle the count if its quote runs away past its line" {
   expect width_below("a,b,\"c,d\n1,2,3,\"x\"\n1,2,3\n") == 4
   expect width_below("a,\"b\"x,c\n1,2,3\n") == 3
 }

@@ -70,7 +70,7 @@ test "any value with a separator and a space in it is what's likely meant, and c
   expect analyze(fixed, none).study.stretches.is_empty()
 }
 
-test "its second half isn't joined to the next value instead" {
+test "the second half of a phrase isn't joined to the next value" {
   text = "id;city;note\n" + "1;Portland;\n2;Salem;\n".repeat(2) + "7;Portland; Salem; 97201;gift\n"
   expect study_of(text).finding(0).suspects.map(it => it.meant[1]) == ["Portland; Salem; 97201"]
 }

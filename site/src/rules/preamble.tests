@@ -32,7 +32,7 @@ test "records count from below the skipped lines, and lines from the top" {
   expect groups_in(skipping(2, commented)) == ["Blank line: 2 rows, first at record 3, line 5"]
 }
 
-test "the readings are ranked on the rest" {
+test "the readings are ranked on what's below the skipped lines" {
   acme = "Acme,March\n1;Ann;4,50\n2;Bo;7,25\n3;Cy;2,00\n"
   expect skipping(0, acme).reading.dialect.separator is :comma
 
@@ -87,7 +87,7 @@ fn Top.line_count(self) -> Size {
   @text().replace("\r\n", "\n").bytes.count(byte => byte is '\r' | '\n')
 }
 
-test "the rest gets what it would on its own, apart from line numbers" (
+test "below skipped lines, the rest gets what it would on its own, apart from line numbers" (
   top: Top,
   file: DamagedFile,
 ) {
@@ -132,7 +132,7 @@ test "a group's fix leaves the skipped lines as they were, and can be taken back
   }
 }
 
-test "a number is used if it leaves a line that isn't blank" {
+test "a number of lines to skip is used if it leaves a line that isn't blank" {
   expect count_to_skip(each("", " ", "0", "00"), each(statement, "\n")) == 0
   expect count_to_skip(each("9", " 9 ", "09"), statement) == 9
   expect count_to_skip("2", each("a\r\nb\rc", "\n\n,\n")) == 2
@@ -145,7 +145,7 @@ test "a number is used if it leaves a line that isn't blank" {
   expect count_to_skip("1", "a,b\n\n \n") fails :leaves_blank_lines
 }
 
-test "anything but a whole number is refused" {
+test "anything but a whole number of lines to skip is refused" {
   expect count_to_skip(
     each("-1", "1.5", "1,5", "abc", "4a", "1 2", "1e0", "0x1"),
     statement,

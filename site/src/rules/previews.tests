@@ -16,13 +16,13 @@ test "a preview has the ready rows, and leaves out one that's held back" {
   ]
 }
 
-test "it has every piece of a split row, and the line break of a row that's removed" {
+test "a preview has every piece of a split row, and the line break of a row that's removed" {
   expect outline(split_notes)[0]
     == `record 3, line 4 to record 4, line 5: 2,[ring↵twice|"ring↵twice"],4.00`
   expect outline(joined_files)[0] == "record 3, line 3: [↵|]"
 }
 
-test "it has five rows at most, and just the part of a long one that's near the change" {
+test "a preview has five rows at most, and just the part of a long one that's near the change" {
   long = "é".repeat(50)
   shown = outline("a,b,c,d,e\n" + "{long},1,Ann,2,{long}\n{long},1,Lee, Bo,2,{long}\n".repeat(6))
   near = "é".repeat(38)

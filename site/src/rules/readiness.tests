@@ -66,13 +66,13 @@ test "a fix is held back if it would join a lone CR to the LF of another record"
   expect fates_in("qty\n1\r,\n2\n") == ["extra_separator: joins_breaks"]
 }
 
-test "so is one below a header that a byte order mark has split" {
+test "a header's fix is held back if it would join line breaks once a misread one above it is gone" {
   header = "\"last, first\",qty"
   expect fates_in("{header}\nBo,1\r\u{feff}{header}\n{header}\n\nCy,2\nDi,3\n")
     == ["repeated_header: ready", "repeated_header: joins_breaks", "blank: ready"]
 }
 
-test "a marked header whose last quote runs away loses just its own line, and not in a group" {
+test "a repeated header whose last quote runs away loses just its own line, and not in a group" {
   file = "\"name,\",qty\nBo,1\nCy,2\n"
   text = "{file}\u{feff}{file}"
   expect fates_in(text) == ["repeated_header: swallows_lines"]

@@ -72,12 +72,12 @@ test "the field count and the evidence are those of a plain count" (top: Row, ru
 
 fn width_of(text: Str) -> Int { weigh(text, Dialect {}).evidence.width }
 
-test "the lines that a quote swallows still outvote a title" {
+test "the lines that a quote swallows outvote a title" {
   rows = "1,\"Ann,2,x\n" + "3,Bo,4,y\n".repeat(5)
   expect width_of(each("Sales\n", "Acme, March\nid,name,paid,note\n") + rows) == 4
 }
 
-test "they don't outvote a first record that's the only one with sound quotes" {
+test "swallowed lines don't outvote a first record that's the only one with sound quotes" {
   expect width_of(each("", "\n") + "id,name\n1,\"Ann\n" + "3,Bo,4,y\n".repeat(5)) == 2
 }
 

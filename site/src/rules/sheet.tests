@@ -129,7 +129,7 @@ test "a plain reader finds the same records, lines and values" (
   check_against_plain_reader(pieces, dialect)
 }
 
-test "so it does in every file of four marks" {
+test "a plain reader finds the same records, lines and values in every file of four marks" {
   for style in Style.all {
     for number in 0..Piece.all.size.pow(4) {
       pieces = List.filled_by(4, i => Piece.all[number / Piece.all.size.pow(i) % Piece.all.size])

@@ -44,7 +44,7 @@ test "short rows whose counts add up by chance aren't joined" {
   expect describe(orders_with(each("4", "4;Al Bay;1.00;"))) == ["too_few 4-4"]
 }
 
-test "nor are they in a file of mostly short rows, where a row that's really split still is" {
+test "in a file of mostly short rows, two are joined only if they're really one split row" {
   rows = "id,name,note\n1,Ann,gift\n2,Bo\n3,Cy\n4,Di\n5,Ed\n"
   expect describe(rows, width: 3) == ["too_few 2-5"]
   expect describe("{rows}Gray,gift\n", width: 3) == ["too_few 2-4", "split_row 5-6"]
@@ -55,7 +55,7 @@ test "the lines of a field that a stray quote turns inside out belong to its str
   expect describe(orders_with(rows)) == ["broken_quote 4-6", "too_few 7-7"]
 }
 
-test "the same goes for single quotes" {
+test "the lines of a field that a stray single quote turns inside out belong to its stretch" {
   text = "a,b,c\n1,'x,'one\ntwo'\n2,y,z\n"
   dialect = Dialect { style: :single }
   expect find_stretches(Sheet(text.bytes, dialect), Layout(text, dialect, 3, 3))

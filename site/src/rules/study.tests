@@ -10,7 +10,7 @@ test "long rows are blamed even when they're most of the file" {
     == ["4 columns", "not_a_row 1-1 1:1", "unquoted_separator 4-10 4:7"]
 }
 
-test "so are short rows, which get no fix" {
+test "short rows are blamed even when they're most of the file, and get no fix" {
   text = "id,name,amount,note\n1,Ann,9.50,gift\n" + "2,Bo,4.00\n".repeat(7)
   expect outline_findings(text) == ["4 columns", "missing_value 3-9 3:10"]
   expect study_of(text).finding(0).suspects.all(it => it.repair is none)
@@ -101,7 +101,7 @@ test "if a row agrees with the header, just the rows that don't are short or lon
   }
 }
 
-test "and the file opens with its own separator, however few of its rows are sound" (
+test "if a row agrees with the header, the file opens with its own separator, however few are sound" (
   file: Miscounted,
 ) {
   winners = analyze(file.text(), none).readings.filter(it => it.rank == 1)
@@ -117,7 +117,7 @@ test "a file that's cut off inside a quoted value ends in mid-row, and has no fi
   expect study_of(text).finding(0).suspects.map(it => it.repair) == [none]
 }
 
-test "an open quote is still a stray one if a line break ends the file" {
+test "a quote that's open at the end of the file is a stray one if a line break ends the file" {
   text = "{calls}3,Cy,\"gift\n"
   expect outline_findings(text) == ["3 columns", "stray_quote 4-4 4:6"]
   fix = study_of(text).finding(0).suspects[0].repair
@@ -131,7 +131,7 @@ test "a cut is recognized below a sound line break, or in a row that's too long 
     == ["3 columns", "cut_off 4-4 4:40007"]
 }
 
-test "it isn't in a value's later line, or after a broken quote in the same record" {
+test "a cut isn't recognized in a value's later line, or after a broken quote in the same record" {
   expect outline_findings("{calls}3,Cy,\"call,\nthen ri") == ["3 columns", "unclosed_quote 4-4 4:6"]
   expect outline_findings("{calls}3,\"Cy\"x,\"gi") == ["3 columns", "stray_quote 4-4 4:3"]
 }

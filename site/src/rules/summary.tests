@@ -91,7 +91,7 @@ test "two stray quotes don't get the all clear in a file of two text columns" {
   )
 }
 
-test "a poem and an address in two text columns still do" {
+test "a poem and an address in two text columns get the all clear" {
   poem = "Rose,\"Roses are red,\nViolets are blue,\nAnd so are you.\"\n"
   address = "Ann,\"Flat 1, Mill House\nHigh Street, Leeds\nYorkshire, UK\"\n"
   found = analyze("title,text\n{poem}{address}", none)
@@ -180,7 +180,7 @@ test "the report lists every group before its findings, and says why rows are he
     """)
 }
 
-test "its groups cover the rows beyond its 200 findings" {
+test "the report's groups cover the rows beyond its 200 findings" {
   text = "id,name,paid\n" + "1,Ann,9.50\n2,Lee, Bo,4.00\n".repeat(1200) + "3,Cy\n4,Di,2.00\n5,Ed\n"
   lines = report_on(analyze(text, none)).lines()
   expect lines.filter(line => line.starts_with("- ")) == [

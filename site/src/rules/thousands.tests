@@ -24,7 +24,7 @@ test "an amount beside an empty column is kept whole" {
     == bank_statement.replace("1,200.00", `"1,200.00"`).replace("1,800.00", `"1,800.00"`)
 }
 
-test "without its decimals, it ties with the empty field" {
+test "an amount with no decimals ties with the empty field beside it" {
   expect outline_groups(bank_statement.replace(".00", ""))
     == ["unquoted_separator: 5, 1 tie", "extra_separator: 6, 1 tie"]
 }
@@ -106,7 +106,7 @@ test "a group's fix keeps any large amount whole, and is made if the amount is p
   if is_plain { expect group.ready.size == 1 }
 }
 
-test "so it does if a long row's other values are all more usual one column along" {
+test "an amount is kept whole even if its row's other values are all more usual one column along" {
   later = List.filled_by(29, i => "{i + 2}").join(",")
   top = "name,".repeat(30) + "end\n" + "9.50,1,{later}\n".repeat(4)
   expect fix_group("{top}1,200.00,{later},31\n", 0) == "{top}\"1,200.00\",{later},31\n"

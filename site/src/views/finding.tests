@@ -28,7 +28,7 @@ test "suspects that tie can each be seen" {
   expect tab.texts(css(".place")) == ["record 4, line 4, character 5"]
 }
 
-test "so can more than five, of which the report gives just the first five" {
+test "more than five tied suspects can each be seen, and the report gives just the first five" {
   tab = open_file("a,b,c,d,e,f\n1,1,1,1,1,1\n1,1,1,1,1\n")
   expect tab.has_text(css(".verdict"), "That's one of 6 suspects that tie.")
   for number, character in [1, 3, 5, 7, 9, 10, 1] {

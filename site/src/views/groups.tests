@@ -85,7 +85,7 @@ test "a row in the middle of a run can be fixed singly, and the group then goes 
   expect tab.texts(css(".place")) == ["record 4, line 4, character 7"]
 }
 
-test "so can a row that's held back" {
+test "a row that's held back from its group's fix can be fixed singly" {
   tab = open_findings(nicknames)
   expect tab.texts(css(".held")) == ["1 row is held back, since it may have a second mistake."]
   select_group(tab, "3 rows in name, first at record 3, line 3")

@@ -42,7 +42,7 @@ test "the page warns of swallowed lines, or a header that's a reject" {
     == ["The header is a reject, so the sound rows won't have it."]
 }
 
-test "they have the fixes so far, which are saved once both are downloaded" {
+test "the two downloads have the fixes so far, which are saved once both are downloaded" {
   tab = open_findings(commas)
   tab.click("Fix 3 rows")
   press_and_wait(tab, "Confirm")
@@ -58,7 +58,7 @@ test "they have the fixes so far, which are saved once both are downloaded" {
   expect tab.texts(css(".file h2")) == ["next.csv"] and not tab.is_visible("Rejects")
 }
 
-test "the page says that both leave out the skipped lines, and the report says how many there are" {
+test "the page says that the two downloads leave out the skipped lines, and the report counts those" {
   tab = open_findings(statement)
   expect not tab.has_text(css(".halves"), "skipped")
   skip_lines(tab, "4")

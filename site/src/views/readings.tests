@@ -45,7 +45,7 @@ test "a reading that's scored by its broken rows says so, and doesn't call them 
   ]
 }
 
-test "so does one whose score is lowered" {
+test "a reading whose score is lowered for a separator that the header lacks says so" {
   tab = open_file("id|tags|paid\n1|a|4,50\n2|a|b|4,50\n3|a|b|c|4,50\n4|a|b|4,50\n5|a|b|c|4,50\n")
   tab.click(css(".reading"))
   expect tab.texts(css(".group .score")) == ["33.33%", "33.32%", "0.00%"]
@@ -61,7 +61,7 @@ test "single quotes that hold nothing together are ranked just below the double 
   expect tab.texts(css(".evidence")).count(it => it == note) == 2
 }
 
-test "with semicolons too, just the single quotes are lowered, and they stay above no quotes" {
+test "in a file with semicolons, just the single quotes are lowered, and they stay above no quotes" {
   tab = open_file("id;name;amount\n'001';Ann;4,50\n'002';\"Lee; Bo\";7,25\n'003';Cy;2,00\n")
   expect tab.texts(css(".reading .dialect")) == ["semicolon · double quotes, escaped by doubling"]
   expect tab.texts(css(".verdict h2")) == ["Every record has 3 fields."]

@@ -191,7 +191,7 @@ test "if Undo leaves the number inside a quoted value, it's lowered, and the pag
 
 const sales = "\"Sales\nid,item\n1,Pen\n2,\"Cup\n3,pipe 12\"\n4,\"Mug, red\"\n5,\"Mug, tan\"\n"
 
-test "so it is if a fix lets a skipped quote close, and a number that's waiting still has its turn" {
+test "the number is lowered if a fix lets a skipped quote close, and one that's waiting has its turn" {
   tab = open_file(sales)
   skip_lines(tab, "1")
   press_and_wait(tab, "Remove the quote")

@@ -61,7 +61,7 @@ test "when the rows outvote the header, the verdict, its diagnosis and the repor
   expect tab.texts(css(".diagnosis .alert")) == [dispute]
 }
 
-test "that goes for rows that have lost their only separator too" {
+test "the verdict doubts both the header and the rows if the rows have lost their only separator" {
   tab = open_file("id;name\n1\n2\n3\n4\n")
   expect tab.texts(css(".verdict .detail"))[0]
     .contains("The header has 2 fields and the rows have 1,")
