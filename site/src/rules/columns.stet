@@ -72,20 +72,6 @@ pub fn Layout.is_header(self, bytes: [u8], fields: [Field]) -> Bool {
   @header is some(header) and header.matches(bytes, fields)
 }
 
-pub fn Layout.repeats_header(self, bytes: [u8], fields: [Field]) -> Bool {
-  claim if result {
-    @header is some(header)
-      and header.start != fields[0].start
-      and header.is_written_as(bytes[fields[0].start..fields[fields.size - 1].end])
-  }
-
-  @is_header(bytes, fields) and @header?.start != fields[0].start
-}
-
-pub fn Layout.end_of_marked_header(self, bytes: [u8], start: Size) -> Size? {
-  @header?.end_of_marked_repeat(bytes, start)
-}
-
 fn Column.take_name(edit self, bytes: [u8], dialect: Dialect, field: Field) {
   if field.is_misquoted() { return }
   name = value_of(bytes[field.start..field.end], dialect)

@@ -148,7 +148,7 @@ fn part_to_try(scene: Scene, layout: Layout, symptom: Symptom) -> Size? {
 
   // A header's names can't be lined up by their types.
   if symptom is :too_few | :too_many and layout.is_header(scene.bytes, scene.fields) { return none }
-  end = if symptom.repeats { scene.last_field().next } else { scene.bytes.size }
+  end = if symptom.forms_runs() { scene.last_field().next } else { scene.bytes.size }
   if end <= limit { end } else { none }
 }
 
@@ -221,7 +221,7 @@ fn guesses_for(
     }
     :too_many => quote_guesses.for_loose_quote(scene) + count_guesses.for_long_row(scene, lineup)
     :too_few if plain_shortfall(scene) is none => count_guesses.for_short_row(scene, lineup)
-    :too_few | :shifted | :misread_header | :repeated_header | :blank => []
+    :too_few | :shifted | :repeated_header(_, _) | :blank => []
   }
 }
 
@@ -231,9 +231,8 @@ fn first_impression(scene: Scene, layout: Layout, symptom: Symptom) -> Guess {
   claim scene.record_has(result.at)
   claim if result.change is :repair(repair) {
     repair.start == scene.start() and repair.text.is_empty() and match (symptom, result.cause) {
-      (:blank, :blank) | (:repeated_header, :repeated_header) => repair.end == scene.bytes.size
-      (:misread_header, :repeated_header) => layout.header is some(header)
-        and header.is_repeated_in(scene.bytes, repair.start, repair.end)
+      (:blank, :blank) => repair.end == scene.bytes.size
+      (:repeated_header(repeat, _), :repeated_header) => repair.end == repeat.end
       else => false
     }
   }
@@ -250,12 +249,10 @@ fn first_impression(scene: Scene, layout: Layout, symptom: Symptom) -> Guess {
     :too_few => plain_shortfall(scene)
       else Guess { cause: :missing_value, at: scene.last_field().end }
     :shifted => Guess { cause: :shifted, at: fields[layout.misfits(scene.bytes, fields)[0]].start }
-    :misread_header => {
-      // Its last record may run on below it.
-      own_end = layout.end_of_marked_header(scene.bytes, start) else panic("there's no header here")
-      Guess { cause: :repeated_header, at: start, change: removing(start, own_end) }
+    :repeated_header(repeat, _) => {
+      // If it's misread, its last record may run on below it, so the fix goes by its own end.
+      Guess { cause: :repeated_header, at: start, change: removing(start, repeat.end) }
     }
-    :repeated_header => Guess { cause: :repeated_header, at: start, change: removing(start, end) }
     :blank => Guess { cause: :blank, at: start, change: removing(start, end) }
   }
 }

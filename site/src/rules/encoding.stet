@@ -10,7 +10,7 @@ pub table Encoding | mark: [u8] {
 }
 
 // A mark that comes later in a file, as it is once that's unpacked from UTF-8 or UTF-16.
-pub const inner_mark: [u8] = [0xEF, 0xBB, 0xBF]
+pub const byte_order_mark: [u8] = [0xEF, 0xBB, 0xBF]
 
 pub type Refusal = empty | workbook | not_text
 

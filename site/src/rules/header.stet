@@ -1,6 +1,6 @@
 // Finds a file's header, and whether any row bears out its number of fields.
 import ./dialect { Dialect, Separator }
-import ./encoding { inner_mark }
+import ./encoding { byte_order_mark }
 import ./lines { has_break }
 import ./machine { starts_record }
 import ./scanner { Field, are_alike, may_start_field, read_fields }
@@ -18,6 +18,9 @@ pub type Header {
   pub readonly next: Size,
 }
 
+// The header's text where it comes again, from `start` up to `end`, which is past its line break.
+pub data Repeat { start: Size, end: Size, has_byte_order_mark: Bool }
+
 // Whether this is what's read from its start, with a count unless one of its quotes is broken.
 pub spec fn Header.is_read_right(self, bytes: [u8], dialect: Dialect) -> Bool {
   if not (@start < bytes.size and read_fields(bytes, dialect, @start) returns _) { return false }
@@ -31,7 +34,7 @@ pub spec fn Header.is_read_right(self, bytes: [u8], dialect: Dialect) -> Bool {
 
 // A file that's joined on may bring its own byte order mark.
 pub spec fn Header.is_written_as(self, text: [u8]) -> Bool {
-  text == @text or text == inner_mark + @text
+  text == @text or text == byte_order_mark + @text
 }
 
 // Whether a record starts at `at` that has the header's count, and isn't broken or a repeat.
@@ -128,15 +131,17 @@ pub fn Header.matches(self, bytes: [u8], fields: [Field]) -> Bool {
   claim result == @is_written_as(bytes[fields[0].start..fields[fields.size - 1].end])
 
   text = row_text(bytes, fields)
-  text == @text or text.strip_prefix(inner_mark) == @text[..]
+  text == @text or text.strip_prefix(byte_order_mark) == @text[..]
 }
 
-// Whether the bytes from `start` up to `end` are just a repeat of it, with or without a mark.
+// Whether the bytes from `start` up to `end` are just a repeat of it, and any byte order mark.
 pub spec fn Header.is_repeated_in(self, bytes: [u8], start: Int, end: Int) -> Bool {
-  after_mark = start + inner_mark.size
+  after_mark = start + byte_order_mark.size
   start != @start
     and (@fills(bytes, start, end)
-      or (@fills(bytes, after_mark, end) and start >= 0 and bytes[start..after_mark] == inner_mark))
+      or (@fills(bytes, after_mark, end)
+        and start >= 0
+        and bytes[start..after_mark] == byte_order_mark))
 }
 
 // Whether the bytes from `start` up to `end` have its text, and then only line breaks.
@@ -148,14 +153,21 @@ spec fn Header.fills(self, bytes: [u8], start: Int, end: Int) -> Bool {
     and every at in text_end..end { bytes[at] is '\r' | '\n' }
 }
 
-// Where the line ends, if a byte order mark and then the header come at `start`. This goes by the
-// bytes, since the mark keeps a first name's quote from opening.
-pub fn Header.end_of_marked_repeat(self, bytes: [u8], start: Size) -> Size? {
-  claim if result is some(end) { start < end and @is_repeated_in(bytes, start, end) }
+// The repeat of the header that begins at `start`, if one does. This goes by the bytes and not by
+// the fields, since a byte order mark keeps a first name's quote from opening.
+pub fn Header.repeat_at(self, bytes: [u8], start: Size) -> Repeat? {
+  claim if result is some(repeat) {
+    repeat.start == start
+      and (start < repeat.end or start == bytes.size)
+      and @is_repeated_in(bytes, start, repeat.end)
+  }
 
-  rest = try bytes[start..].strip_prefix(inner_mark)?.strip_prefix(@text)
+  after_mark = bytes[start..].strip_prefix(byte_order_mark)?.strip_prefix(@text)
+  rest = try (after_mark else bytes[start..].strip_prefix(@text))
   if start == @start or rest is not [] | ['\r' | '\n', ..] { return none }
-  bytes.size - rest.size + (if rest.starts_with("\r\n") { 2 } else { min(rest.size, 1) })
+
+  end = bytes.size - rest.size + (if rest.starts_with("\r\n") { 2 } else { min(rest.size, 1) })
+  Repeat { start, end, has_byte_order_mark: after_mark is not none }
 }
 
 // Whether it has just one kind of separator, and isn't prose such as "Acme, Inc."

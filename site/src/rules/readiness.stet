@@ -130,11 +130,12 @@ fn joins_breaks(study: Study, row: Stretch, fixed: [u8]) -> Bool {
 
   // So do the repeated headers above a repeated header.
   var top = row.first
-  while top > 0 and is_header(row) and study.row_at(top - 1) is some(above) and is_header(above) {
+  while row.symptom is :repeated_header(_, _)
+      and top > 0
+      and study.row_at(top - 1) is some(above)
+      and above.symptom is :repeated_header(_, _) {
     top = above.first
   }
 
   bytes[..records[top].start].ends_with("\r")
 }
-
-fn is_header(row: Stretch) -> Bool { row.symptom is :repeated_header | :misread_header }

@@ -47,3 +47,25 @@ test "a line that only begins like the header isn't a repeat, with a byte order 
   found = find_stretches(Sheet(text.bytes, Dialect {}), Layout(text, Dialect {}, 4, 4))
   expect found.map(it => it.symptom) == [:shifted]
 }
+
+// The symptom of the record that repeats `header` after `lead`, and whether that's severe.
+fn symptom_of_repeat(lead: Str, header: Str) -> (Text, Bool) {
+  rows = "1,Ann\n".repeat(9)
+  study = analyze("{header}\n{rows}{lead}{header}\n{rows}", Dialect {}).study
+  symptom = study.row_at(10)?.symptom else panic("the repeat is in no finding")
+  (symptom.name, symptom.is_severe())
+}
+
+// A repeat with no byte order mark is reported for the header's own flaw, if that has one.
+test symptom_of_repeat {
+  "", "id,name"                   => ("repeated_header", false)
+  "\u{feff}", "id,name"           => ("repeated_header", false)
+  "", "id,size 12\""              => ("loose_quote", false)
+  "\u{feff}", "id,size 12\""      => ("repeated_header", false)
+  "", "id,\"a\"b"                 => ("broken_quote", true)
+  "\u{feff}", "id,\"a\"b"         => ("repeated_header", true)
+  "", "id,\"name\n2,Bo\""         => ("swallowed_rows", true)
+  "\u{feff}", "id,\"name\n2,Bo\"" => ("repeated_header", false)
+  "", "\"id, old\",name"          => ("repeated_header", false)
+  "\u{feff}", "\"id, old\",name"  => ("repeated_header", true)
+}

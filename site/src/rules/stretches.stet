@@ -1,25 +1,40 @@
 // Finds the damaged stretches of a file, and says what's wrong with each on its face.
 import ./columns { Layout }
 import ./dialect { Dialect }
+import ./header { Repeat }
 import ./lines { has_break, next_line, text_end }
 import ./scanner { Field, Record, read_fields }
 import ./sheet { Sheet }
 import ./values { content, is_jumbled, kind_of, value_of }
 
-// A symptom that isn't severe leaves every value in its own column. One that `repeats` makes a
-// single stretch of neighbors that have it in the same way. A `misread_header` is a repeat after a
-// byte order mark, which isn't read as one record of the right count.
-pub table Symptom | is_severe: Bool | repeats: Bool {
-  broken_quote    | true            | false
-  swallowed_rows  | true            | false
-  split_row       | true            | false
-  too_many        | true            | true
-  too_few         | true            | true
-  shifted         | true            | true
-  misread_header  | true            | false
-  repeated_header | false           | false
-  loose_quote     | false           | true
-  blank           | false           | true
+// A repeated header `is_misread` if it isn't read as one record with the right count, which a byte
+// order mark in front of it can bring about.
+pub type Symptom =
+  | broken_quote
+  | swallowed_rows
+  | split_row
+  | too_many
+  | too_few
+  | shifted
+  | repeated_header(repeat: Repeat, is_misread: Bool)
+  | loose_quote
+  | blank
+
+// A symptom that isn't severe leaves every value in its own column.
+pub fn Symptom.is_severe(self) -> Bool {
+  match self {
+    :broken_quote | :swallowed_rows | :split_row | :too_many | :too_few | :shifted => true
+    :repeated_header(_, is_misread) => is_misread
+    :loose_quote | :blank => false
+  }
+}
+
+// Whether neighbors that have it in the same way make a single stretch, with a row for each record.
+pub fn Symptom.forms_runs(self) -> Bool {
+  match self {
+    :too_many | :too_few | :shifted | :loose_quote | :blank => true
+    :broken_quote | :swallowed_rows | :split_row | :repeated_header(_, _) => false
+  }
 }
 
 // The records from index `first` to `last`, with both included.
@@ -45,7 +60,7 @@ pub spec fn breaks_an_import(record: Record, width: Int) -> Bool {
 pub spec fn account_for(stretches: [Stretch], records: [Record], width: Int, end: Int) -> Bool {
   every index, record in records {
     index >= end or not is_flawed(record, width) or any stretch in stretches {
-      stretch.has(index) and (stretch.symptom.is_severe or not breaks_an_import(record, width))
+      stretch.has(index) and (stretch.symptom.is_severe() or not breaks_an_import(record, width))
     }
   }
 }
@@ -53,17 +68,9 @@ pub spec fn account_for(stretches: [Stretch], records: [Record], width: Int, end
 // Each record of a stretch shows its symptom.
 pub spec fn is_fair(stretch: Stretch, sheet: Sheet, layout: Layout) -> Bool {
   (stretch.symptom is not :split_row or stretch.first < stretch.last)
-    and (stretch.symptom is not :misread_header or is_marked_header(stretch, sheet, layout))
     and every index in 0..sheet.records.size {
       not stretch.has(index) or shows(sheet, layout, index, stretch.symptom, index == stretch.first)
     }
-}
-
-// Whether each of its records has part of one repeat of the header.
-spec fn is_marked_header(stretch: Stretch, sheet: Sheet, layout: Layout) -> Bool {
-  (some(first), some(last)) =
-    (sheet.records.get(stretch.first), sheet.records.get(stretch.last)) else return false
-  layout.end_of_marked_header(sheet.bytes, first.start) is some(end) and last.start < end
 }
 
 // What has to be true of a record for it to be marked, as the first of its stretch or a later one.
@@ -89,8 +96,14 @@ spec fn shows(sheet: Sheet, layout: Layout, index: Size, symptom: Symptom, is_fi
     :shifted => record.field_count == width
       and layout.misfits(sheet.bytes, fields) returns _
       and layout.misfits(sheet.bytes, fields).size >= 2
-    :repeated_header => is_first and layout.repeats_header(sheet.bytes, fields)
-    :misread_header => true
+    :repeated_header(repeat, is_misread) => layout.header is some(header)
+      and header.repeat_at(sheet.bytes, repeat.start) == repeat
+      and (if is_first { record.start == repeat.start } else { record.start < repeat.end })
+      and if is_misread {
+        repeat.has_byte_order_mark
+      } else {
+        is_first and header.matches(sheet.bytes, fields) and not breaks_an_import(record, width)
+      }
     :loose_quote => record.field_count == width and record.quotes is :loose
     :blank => record.is_blank and record.field_count != width
   }
@@ -115,15 +128,24 @@ pub fn find_stretches(sheet: Sheet, layout: Layout) -> List<Stretch> {
     if record.field_count == layout.width() { not is_called_short_or_long(result, index) }
   }
 
-  var stretches = List<Stretch>(), index: Size = 0
+  var stretches = List<Stretch>(), index: Size = 0, repeat = next_repeat(sheet, layout, 0)
   while index < sheet.records.size {
     invariant index <= sheet.records.size and are_in_order(stretches, index)
 
     // A record is only passed over if it has no flaw, or the stretch before it takes it in.
     invariant account_for(stretches, sheet.records, layout.width(), index)
     invariant every stretch in stretches { is_fair(stretch, sheet, layout) }
+    invariant if repeat is some(it) { is_repeat_from(it, sheet, layout, index) }
 
-    found = stretch_from(sheet, layout, index) else {
+    // Another file begins at a repeated header, so no damage above one takes it in.
+    if repeat is some(it) and it.first == index {
+      stretches.push(it)
+      index = it.last + 1
+      repeat = next_repeat(sheet, layout, index)
+      continue
+    }
+
+    found = stretch_from(sheet, layout, index, repeat?.first else sheet.records.size) else {
       index += 1
       continue
     }
@@ -141,44 +163,66 @@ pub fn find_stretches(sheet: Sheet, layout: Layout) -> List<Stretch> {
 }
 
 fn continues(sheet: Sheet, previous: Stretch, next: Stretch) -> Bool {
-  next.symptom.repeats
+  next.symptom.forms_runs()
     and next.symptom == previous.symptom
     and next.first == previous.last + 1
     and sheet.records[next.first].field_count == sheet.records[previous.last].field_count
 }
 
-fn stretch_from(sheet: Sheet, layout: Layout, first: Size) -> Stretch? {
-  claim if result is some(found) { is_fair(found, sheet, layout) }
+spec fn is_repeat_from(stretch: Stretch, sheet: Sheet, layout: Layout, from: Int) -> Bool {
+  from <= stretch.first <= stretch.last < sheet.records.size and is_fair(stretch, sheet, layout)
+}
 
-  if marked_header_from(sheet, layout, first) is some(found) { return found }
+// The first repeated header from the record at index `from` on.
+fn next_repeat(sheet: Sheet, layout: Layout, from: Size) -> Stretch? {
+  claim if result is some(found) { is_repeat_from(found, sheet, layout, from) }
 
-  if sheet.records[first].quotes is :broken {
-    return Stretch { first, last: end_of_fallout(sheet, layout, first), symptom: :broken_quote }
+  for index in from..sheet.records.size {
+    if repeat_from(sheet, layout, index) is some(found) { return found }
   }
 
-  if end_of_split_row(sheet, layout, first) is some(last) {
+  none
+}
+
+fn repeat_from(sheet: Sheet, layout: Layout, first: Size) -> Stretch? {
+  claim if result is some(found) { is_repeat_from(found, sheet, layout, first) }
+
+  header = try layout.header
+  record = sheet.records[first]
+  repeat = try header.repeat_at(sheet.bytes, record.start)
+  fields = sheet.fields(first)
+  is_misread = record.field_count != layout.width()
+    or record.quotes is :broken
+    or not header.matches(sheet.bytes, fields)
+
+  // With no byte order mark to blame, a flaw is the header's own, and is reported as that flaw.
+  has_flaw = is_misread
+    or record.quotes is :loose
+    or swallower(sheet.bytes, sheet.dialect, layout, fields) is not none
+  if has_flaw and not repeat.has_byte_order_mark { return none }
+
+  last = if is_misread { sheet.record_index(repeat.end - 1) } else { first }
+  Stretch { first, last, symptom: :repeated_header(repeat, is_misread) }
+}
+
+// The damage that begins with the record at `first`, if any does. It stops before the one at `end`.
+fn stretch_from(sheet: Sheet, layout: Layout, first: Size, end: Size) -> Stretch? {
+  require first < end <= sheet.records.size
+  claim if result is some(found) { is_fair(found, sheet, layout) }
+
+  if sheet.records[first].quotes is :broken {
+    return Stretch {
+      first,
+      last: end_of_fallout(sheet, layout, first, end),
+      symptom: :broken_quote,
+    }
+  }
+
+  if end_of_split_row(sheet, layout, first, end) is some(last) {
     return Stretch { first, last, symptom: :split_row }
   }
 
   Stretch { first, last: first, symptom: try symptom_of(sheet, layout, first) }
-}
-
-fn starts_marked_header(sheet: Sheet, layout: Layout, index: Size) -> Bool {
-  layout.end_of_marked_header(sheet.bytes, sheet.records[index].start) is not none
-}
-
-fn marked_header_from(sheet: Sheet, layout: Layout, first: Size) -> Stretch? {
-  claim if result is some(found) { is_fair(found, sheet, layout) }
-
-  record = sheet.records[first]
-  end = try layout.end_of_marked_header(sheet.bytes, record.start)
-  if record.field_count == layout.width()
-      and record.quotes is not :broken
-      and layout.repeats_header(sheet.bytes, sheet.fields(first)) {
-    return Stretch { first, last: first, symptom: :repeated_header }
-  }
-
-  Stretch { first, last: sheet.record_index(end - 1), symptom: :misread_header }
 }
 
 fn symptom_of(sheet: Sheet, layout: Layout, index: Size) -> Symptom? {
@@ -192,22 +236,21 @@ fn symptom_of(sheet: Sheet, layout: Layout, index: Size) -> Symptom? {
   if record.field_count > layout.width() { return :too_many }
   if record.field_count < layout.width() { return :too_few }
   if record.quotes is :loose { return :loose_quote }
-  if layout.repeats_header(sheet.bytes, fields) { return :repeated_header }
   if is_shifted(sheet.bytes, layout, fields) { :shifted } else { none }
 }
 
 // A broken quote can turn a quoted field inside out, so that its lines become records. They're part
 // of the same damage, as far as the one with the orphaned closing quote. If that one is cut off,
 // it's a finding of its own.
-fn end_of_fallout(sheet: Sheet, layout: Layout, first: Size) -> Size {
-  require first < sheet.records.size
-  claim first <= result < sheet.records.size
+fn end_of_fallout(sheet: Sheet, layout: Layout, first: Size, end: Size) -> Size {
+  require first < end <= sheet.records.size
+  claim first <= result < end
   claim every index in first + 1..=result { sheet.records[index].field_count != layout.width() }
 
-  for index in first + 1..min(first + most_pieces, sheet.records.size) {
+  for index in first + 1..min(first + most_pieces, end) {
     // A long record with broken quotes is another damaged row, and not a piece of this one.
     record = sheet.records[index]
-    if record.field_count == layout.width() or starts_marked_header(sheet, layout, index) { break }
+    if record.field_count == layout.width() { break }
     if record.field_count > layout.width() and record.quotes is :broken { break }
     if sheet.fields(index).any(field => is_orphan(sheet, field)) {
       return if sheet.is_cut_in_quote(index) { index - 1 } else { index }
@@ -293,16 +336,17 @@ pub fn is_whole_row(line: [u8], dialect: Dialect, layout: Layout) -> Bool {
 }
 
 // Where the record at `first` would end, if it's one row that unquoted line breaks have split.
-fn end_of_split_row(sheet: Sheet, layout: Layout, first: Size) -> Size? {
+fn end_of_split_row(sheet: Sheet, layout: Layout, first: Size, end: Size) -> Size? {
+  require end <= sheet.records.size
   claim if result is some(last) {
-    first < last < sheet.records.size
+    first < last < end
       and sheet.records[first].field_count <= layout.width()
       and every index in first + 1..=last { sheet.records[index].field_count < layout.width() }
   }
 
   if sheet.records[first].is_blank { return none }
   var joined: Int = sheet.records[first].field_count
-  for index in first + 1..min(first + most_pieces, sheet.records.size) {
+  for index in first + 1..min(first + most_pieces, end) {
     invariant joined >= sheet.records[first].field_count >= 1
     invariant every earlier in first + 1..index {
       sheet.records[earlier].field_count == 1 or sheet.records[earlier].field_count < layout.width()
@@ -311,7 +355,6 @@ fn end_of_split_row(sheet: Sheet, layout: Layout, first: Size) -> Size? {
     record = sheet.records[index]
     joined += record.field_count - 1
     if joined > layout.width() or record.quotes is :broken { break }
-    if starts_marked_header(sheet, layout, index) { break }
     if joined == layout.width() and not record.is_blank {
       return if fits_when_joined(sheet, layout, first, index) { index } else { none }
     }
