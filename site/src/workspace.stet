@@ -8,9 +8,10 @@ import ./rules/analysis { Analysis, analyze }
 import ./rules/batches { Batch }
 import ./rules/dialect { Dialect }
 import ./rules/encoding { pack }
+import ./rules/fixing { Reversal, make_fixes }
 import ./rules/groups { Group, group_rows }
 import ./rules/halves { rejects, sound_rows }
-import ./rules/preamble { Reversal, Unusable, count_to_skip }
+import ./rules/preamble { Unusable, count_to_skip }
 import ./rules/readiness { Mistake }
 import ./rules/repairs { Repair }
 import ./rules/study { Study }
@@ -118,11 +119,7 @@ pub action revise(revision: Revision) {
   skipped_lines = analysis.preamble.count
   match revision {
     :read_as(dialect) => show_afresh(await examine(analysis.whole_file(), dialect, skipped_lines))
-    :fix(repair) => {
-      var fixes = Batch()
-      fixes.add(repair)
-      await make(fixes, analysis)
-    }
+    :fix(repair) => await make(Batch.of(repair), analysis)
     :fix_group(mistake) => {
       group = @groups?.first_where(it => it.mistake == mistake) else return
       await make(group.fixes, analysis)
@@ -184,15 +181,11 @@ fn show_afresh(take found: Analysis) {
 }
 
 fn make(fixes: Batch, analysis: Analysis) {
-  (file, reversal) = analysis.preamble.fix_below(analysis.study.sheet.bytes, fixes)
-
-  // An LF that the fix has left may be part of the record above.
-  start = analysis.preamble.bytes.size + fixes.starts[0]
-  is_in_break = file[..start].ends_with("\r") and file[start..].starts_with("\n")
-  found = await examine(file, analysis.reading.dialect, analysis.preamble.count)
-  mended = start - found.preamble.bytes.size + (if is_in_break { 1 } else { 0 })
+  fixed = make_fixes(analysis.preamble, analysis.study.sheet.bytes, fixes)
+  found = await examine(fixed.file, analysis.reading.dialect, analysis.preamble.count)
+  mended = fixed.mended_at() - found.preamble.bytes.size
   show(found)
-  @reversals.push(reversal)
+  @reversals.push(take fixed.reversal)
   @downloaded.clear()
   selection.show_mended(mended)
 }

@@ -1,4 +1,5 @@
 import ../testing/samples { accounts }
+import ../testing/studies { with_fix }
 import ./dialect { Separator }
 import ./summary { verdict }
 
@@ -107,8 +108,8 @@ fn check_planted(file: Export, mistake: Mistake, index: Size) {
   expect suspect.place.record == index + 1
   expect above.count("\n") < suspect.place.line <= through.count("\n")
   expect (suspect.repair is none) == (mistake is :lost_field)
-  if suspect.repair is some(repair) {
-    expect analyze(repair.apply(text), file.dialect).study.stretches.is_empty()
+  if with_fix(text, suspect) is some(fixed) {
+    expect analyze(fixed, file.dialect).study.stretches.is_empty()
   }
 }
 
@@ -170,7 +171,7 @@ test "a file with a column in apostrophes has its damaged row fixed with double 
   text = accounts.replace("Cy", "Roy, Cy")
   study = analyze(text, none).study
   expect study.stretches.map(it => (it.first, it.last)) == [(3, 3)]
-  expect study.finding(0).suspects.map(it => it.repair?.apply(text).utf8_lossy())
+  expect study.finding(0).suspects.map(it => with_fix(text, it)?.utf8_lossy())
     == [accounts.replace("Cy", `"Roy, Cy"`)]
 }
 

@@ -23,12 +23,18 @@ pub fn Batch.new() -> Batch {
   Batch {}
 }
 
+pub fn Batch.of(repair: Repair) -> Batch {
+  var batch = Batch()
+  batch.add(repair)
+  batch
+}
+
 pub fn Batch.size(self) -> Size { @starts.size }
 
 // Where the last repair ends.
 pub fn Batch.end(self) -> Size { @ends.last() else 0 }
 
-spec fn Batch.end_of(self, done: Int) -> Int { @ends.get(done - 1) else 0 }
+pub spec fn Batch.end_of(self, done: Int) -> Int { @ends.get(done - 1) else 0 }
 
 pub fn Batch.text(self, index: Size) -> [u8] {
   @texts[@text_starts[index]..@text_starts[index + 1]]
@@ -86,39 +92,6 @@ pub fn Batch.apply(self, bytes: [u8]) -> List<u8> {
 
   repaired.extend(bytes[from..])
   repaired
-}
-
-// Whether a repair just removes blank lines, of which one has an LF.
-fn Batch.drops_a_line_feed(self, index: Size, bytes: [u8]) -> Bool {
-  removed = bytes[@starts[index]..@ends[index]]
-  @text(index).is_empty() and removed.has('\n') and removed.all(byte => byte is '\r' | '\n')
-}
-
-// The same repairs, but blank lines leave their LF to a lone CR above them, so that CR CR LF
-// becomes CR LF. No one repair can know that, since another may remove the line with that CR.
-pub fn Batch.keeping_line_feeds(self, bytes: [u8]) -> Batch {
-  require @end() <= bytes.size
-  claim result.starts == @starts and result.ends == @ends
-  claim every i in 0..@size() { @keeps_at(i, result.text(i), bytes) }
-
-  var kept = Batch(), is_after_cr = false
-  for i, start in @starts {
-    if start > kept.end() { is_after_cr = bytes[start - 1] == '\r' }
-    text: [u8] = if is_after_cr and @drops_a_line_feed(i, bytes) { "\n" } else { @text(i) }
-    if text.last() is some(byte) { is_after_cr = byte == '\r' }
-    kept.add(Repair { start, end: @ends[i], text })
-  }
-
-  kept
-}
-
-// Whether `text` is a repair's own, or the LF of the blank lines that it removes. If the byte above
-// those stays, it has to be the LF just when that's a CR.
-spec fn Batch.keeps_at(self, index: Size, text: [u8], bytes: [u8]) -> Bool {
-  if not (index < @size() and @end() <= bytes.size) { return false }
-  if not @drops_a_line_feed(index, bytes) { return text == @text(index) }
-  if @starts[index] == @end_of(index) { return text.is_empty() or text == "\n" }
-  if bytes[@starts[index] - 1] == '\r' { text == "\n" } else { text.is_empty() }
 }
 
 // The batch that takes this one back, given the bytes from before it's applied.

@@ -2,6 +2,7 @@
 import ./dialect { Separator }
 import ./escapes { in_quotes }
 import ./guesses { Change, Guess, Scene, replacing }
+import ./line_breaks { cr_to_keep_apart }
 import ./lineup { Lineup }
 import ./values { has_thousands }
 
@@ -55,13 +56,11 @@ fn dropping(scene: Scene, column: Size, extra: Size) -> Guess {
       and scene.bytes[byte] == scene.dialect.separator.byte
   }
 
-  // A value's escaped CR would be lost if it met the LF, so the row then ends with its own CR LF.
-  would_fuse = scene.bytes[..at].ends_with("\\\r") and scene.bytes.get(at + extra) == '\n'
-  Guess {
-    cause: :extra_separator,
-    at,
-    change: replacing(at, at + extra, if would_fuse { "\r" } else { "" }),
-  }
+  // A value's escaped CR would be lost if it joined the row's LF. A CR that ends the record above
+  // isn't this row's to look after, so readiness.stet holds such a fix back from its group.
+  (above, below) = (scene.bytes[..at], scene.bytes[at + extra..])
+  text: [u8] = if above.ends_with("\\\r") { cr_to_keep_apart(above, below) } else { "" }
+  Guess { cause: :extra_separator, at, change: replacing(at, at + extra, text) }
 }
 
 // The guess that the field in `column` and the `extra` ones after it were meant as one value.

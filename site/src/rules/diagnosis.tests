@@ -1,6 +1,6 @@
 import ../testing/generators { Piece, spell }
 import ../testing/samples { orders_with }
-import ../testing/studies { all_suspects }
+import ../testing/studies { all_suspects, with_fix }
 import ./dialect { Dialect, Style }
 import ./scanner { read_fields, read_records }
 import ./scoring { weigh }
@@ -21,7 +21,7 @@ fn explain(rows: Str, style: Style = :double) -> List<Text> {
   suspects_in(text, style: style).map(suspect => {
     at = suspect.place.offset - start
     blamed = "{suspect.cause.name}: {rows[..at]}‸{rows[at..]}"
-    repaired = suspect.repair?.apply(text) else return blamed
+    repaired = with_fix(text, suspect) else return blamed
     "{blamed} => {repaired[start..max(start, repaired.size - after)].utf8_lossy()}"
   })
 }
@@ -177,7 +177,7 @@ test "joining a value's pieces keeps its quotes and what's escaped" {
 test "removing an empty field keeps an escaped CR before it" {
   text = "a\n\\\r,\nc\n"
   suspect = suspects_in(text, style: :double_backslash, width: 1)[0]
-  expect suspect.repair?.apply(text).utf8_lossy() == "a\n\\\r\r\nc\n"
+  expect with_fix(text, suspect)?.utf8_lossy() == "a\n\\\r\r\nc\n"
 }
 
 // Every value that an importer would store, end to end.
@@ -211,7 +211,7 @@ fn check_every_finding(bytes: [u8], dialect: Dialect) {
   for stretch in find_stretches(sheet, layout) {
     for suspect in all_suspects(sheet, layout, stretch) {
       expect stretch.has(suspect.place.record - 1)
-      repaired = suspect.repair?.apply(bytes) else continue
+      repaired = with_fix(bytes, suspect) else continue
       expect stretch.symptom != :too_few and repaired != bytes
       expect repaired.count(byte => byte == separator) <= bytes.count(byte => byte == separator)
       if suspect.cause is :repeated_header { continue }
@@ -262,7 +262,7 @@ test "a note whose quotes weren't escaped is what's meant, and what's stored aft
   written = note.replace(`\`, if style.has_backslash { `\\` } else { `\` })
   text = orders_with("4,Al Bay,1.00,{quote}{written}{quote}")
   for suspect in suspects_in(text, style: style) {
-    fixed = suspect.repair?.apply(text) else panic("there's no fix")
+    fixed = with_fix(text, suspect) else panic("there's no fix")
 
     // A single quote may be taken for a stray one, which leaves the last as an apostrophe.
     kept = if quote == "'" and suspect.cause is :stray_quote { "{note}'" } else { note }

@@ -3,6 +3,7 @@ import ../testing/samples { commas, joined_files, juniors, nicknames, runaway, s
 import ../testing/studies { fix_group, outline_groups, study_of }
 import ./analysis { analyze }
 import ./dialect { Dialect }
+import ./fixing { make_fixes }
 import ./preamble { Preamble }
 import ./sheet { Sheet }
 import ./summary { verdict }
@@ -103,10 +104,10 @@ fn check_fix(study: Study, group: Group) {
     index = own.stretch.last + 1
   }
 
-  (file, reversal) = Preamble(sheet.bytes, 0).fix_below(sheet.bytes, group.fixes)
-  fixed = Sheet(file, sheet.dialect)
+  made = make_fixes(Preamble(sheet.bytes, 0), sheet.bytes, group.fixes)
+  fixed = Sheet(made.file, sheet.dialect)
   expect List.filled_by(fixed.records.size, it => contents(fixed, it)) == expected
-  expect reversal.apply(fixed.bytes) == sheet.bytes
+  expect made.reversal.apply(fixed.bytes) == sheet.bytes
 }
 
 test "a group's fix does to each ready row what its own would, and keeps every other record" (

@@ -2,6 +2,7 @@
 import ./escapes { in_quotes, is_in_quotes }
 import ./groups { Group }
 import ./guesses { Cause }
+import ./line_breaks { lf_left_by_blank_lines, lf_to_keep_apart }
 import ./lines { breaks_before }
 import ./sheet { Sheet }
 import ./study { Study }
@@ -48,19 +49,16 @@ pub fn sound_rows(study: Study) -> List<u8> {
     invariant is_below_sound
       == (index > 0 and (not study.is_marked(index - 1) or is_in_gap(study, index - 1)))
 
+    own = bytes[record.start..record.end]
     if study.stretch_of(index) is not none {
-      // A blank line leaves its LF to the lone CR above it, so that CR CR LF becomes CR LF.
       is_below_sound = is_below_sound and record.is_blank
-      if is_below_sound and bytes[record.end - 1] == '\n' and rows.last() == '\r' {
-        rows.push('\n')
-      }
-
+      if is_below_sound { rows.extend(lf_left_by_blank_lines(rows, own)) }
       continue
     }
 
-    // A blank record would be lost if its LF became part of the line break above.
-    if bytes[record.start] == '\n' and rows.last() == '\r' { rows.push('\n') }
-    rows.extend(bytes[record.start..record.end])
+    // A sound blank line would be lost if it became part of the line break above.
+    rows.extend(lf_to_keep_apart(rows, own))
+    rows.extend(own)
     is_below_sound = true
   }
 

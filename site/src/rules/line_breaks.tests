@@ -1,26 +1,24 @@
-// What comes of a lone CR that a fix or a download brings up against an LF, as in CR CR LF.
 import ../testing/generators { Ending }
-import ../testing/studies { findings_in, skipping }
+import ../testing/studies { findings_in, skipping, with_fixes }
 import ./analysis { Analysis, analyze }
 import ./batches { Batch }
 import ./dialect { Dialect }
+import ./fixing { Fixed, make_fixes }
 import ./groups { group_rows }
 import ./halves { sound_rows }
-import ./preamble { Reversal }
 
-fn first_fix(found: Analysis) -> (List<u8>, Reversal) {
-  var fixes = Batch()
-  fixes.add(found.study.row_finding(0).suspects[0].repair else panic("there's no fix"))
-  found.preamble.fix_below(found.study.sheet.bytes, fixes)
+fn first_fix(found: Analysis) -> Fixed {
+  repair = found.study.row_finding(0).suspects[0].repair else panic("there's no fix")
+  make_fixes(found.preamble, found.study.sheet.bytes, Batch.of(repair))
 }
 
 test "a fix can't join an LF to a skipped line's lone CR" {
   file = "Sales\r\r\n\nid,name\n1,Ann\n"
-  (fixed, reversal) = first_fix(skipping(1, file))
-  expect fixed == "Sales\r\r\nid,name\n1,Ann\n" and reversal.apply(fixed) == file
-  expect findings_in(skipping(1, fixed)) == ["blank at record 1, line 2, character 1"]
+  fixed = first_fix(skipping(1, file))
+  expect fixed.file == "Sales\r\r\nid,name\n1,Ann\n" and fixed.reversal.apply(fixed.file) == file
+  expect findings_in(skipping(1, fixed.file)) == ["blank at record 1, line 2, character 1"]
 
-  expect first_fix(skipping(1, "Sales\r\"\n")).0 == "Sales\r\r\n"
+  expect first_fix(skipping(1, "Sales\r\"\n")).file == "Sales\r\r\n"
 }
 
 test "a sound blank line isn't lost when it comes to follow a lone CR" {
@@ -77,23 +75,22 @@ test "no way of removing blank lines leaves a lone CR for a CR CR LF, or changes
 
   blanks =
     group_rows(study).first_where(it => it.mistake.cause is :blank) else panic("there are none")
-  (fixed, reversal) = found.preamble.fix_below(rest, blanks.fixes)
-  expect fixed == top + closed.join("") and reversal.apply(fixed) == top + rest
+  fixed = make_fixes(found.preamble, rest, blanks.fixes)
+  expect fixed.file == top + closed.join("") and fixed.reversal.apply(fixed.file) == top + rest
 
   // One fix removes a run of blank lines, or just one of them.
   runs = List.filled_by(study.stretches.size, index => study.finding(index))
   for finding in (runs + blanks.rows.map(row => study.row_finding(row))).filter(
     it => it.stretch.symptom is :blank
   ) {
-    var fixes = Batch()
-    fixes.add(finding.suspects[0].repair else panic("there's no fix"))
+    fixes = Batch.of(finding.suspects[0].repair else panic("there's no fix"))
     left = without_blanks(lines, finding.stretch.first, finding.stretch.last + 1)
-    expect found.preamble.fix_below(rest, fixes).0 == top + left.join("")
+    expect make_fixes(found.preamble, rest, fixes).file == top + left.join("")
   }
 }
 
 test "a file with only lone CRs has only those once its blank line is removed" {
   found = skipping(0, "id,name\r1,Ann\r\r2,Bo\r")
-  fixed = found.preamble.fix_below(found.study.sheet.bytes, group_rows(found.study)[0].fixes).0
+  fixed = with_fixes(found.study.sheet.bytes, group_rows(found.study)[0].fixes)
   expect fixed == "id,name\r1,Ann\r2,Bo\r" and sound_rows(found.study) == fixed
 }

@@ -1,5 +1,5 @@
 // How a long row is diagnosed if a space follows its extra separator, as in "Portland, OR".
-import ../testing/studies { outline_findings, study_of }
+import ../testing/studies { outline_findings, study_of, with_fix }
 import ./analysis { analyze }
 import ./dialect { Separator }
 import ./guesses { Cause }
@@ -12,7 +12,7 @@ test "a value is kept whole, even if its first half is a usual one" {
   [suspect] = study_of(text).finding(0).suspects else panic("not one")
   expect suspect.meant == ["5", "Portland, OR", "8.75"]
   fixed = "{top}5,\"Portland, OR\",8.75\n6,Salem,9.00\n"
-  expect suspect.repair?.apply(text).utf8_lossy() == fixed
+  expect with_fix(text, suspect)?.utf8_lossy() == fixed
   expect outline_findings(fixed) == ["3 columns"]
 }
 
@@ -66,7 +66,7 @@ test "any value with a separator and a space in it is what's likely meant, and c
   expect suspects.map(it => it.cause) == [:unquoted_separator]
   expect suspects[0].meant == row.map(it => some(it))
 
-  fixed = suspects[0].repair?.apply(text) else panic("there's no fix")
+  fixed = with_fix(text, suspects[0]) else panic("there's no fix")
   expect analyze(fixed, none).study.stretches.is_empty()
 }
 

@@ -1,5 +1,4 @@
 // The lines that are skipped at the top of a file. Everything else reads just the rest.
-import ./batches { Batch }
 import ./cuts { QuotedValue }
 import ./encoding { character_start, decode }
 import ./lines { are_first_lines, breaks_before, ends_line, line_starts, text_end }
@@ -7,7 +6,7 @@ import ./lines { are_first_lines, breaks_before, ends_line, line_starts, text_en
 pub type Preamble { pub readonly count: Size, pub readonly bytes: List<u8>, starts: List<Size> }
 
 // Whether it has all the lines that were asked for.
-spec fn Preamble.is_whole(self) -> Bool { are_first_lines(@bytes, @count, @bytes.size) }
+pub spec fn Preamble.is_whole(self) -> Bool { are_first_lines(@bytes, @count, @bytes.size) }
 
 // Whether skipping `count` lines of the file would skip just these bytes.
 pub spec fn Preamble.is_top_of(self, file: [u8]) -> Bool {
@@ -69,49 +68,3 @@ pub fn count_to_skip(typed: Str, file: [u8]) -> Size fails Unusable {
   if rest.trim().is_empty() { fail :leaves_blank_lines }
   count
 }
-
-// Takes back a fix that was made below the first `kept` bytes, whichever lines are skipped by then.
-// The rest of the fixed file begins at `rest_start`.
-pub type Reversal { kept: Size, rest_start: Size, inverse: Batch }
-
-// Returns the whole file with these fixes to its `rest`, and what would take them back.
-pub fn Preamble.fix_below(self, rest: [u8], fixes: Batch) -> (List<u8>, Reversal) {
-  require fixes.end() <= rest.size
-  spec alone = fixes.keeping_line_feeds(rest).after(0, rest)
-  claim result.0
-    == if @bytes.last() == '\r' and alone.first() == '\n' {
-      @bytes + "\r" + alone
-    } else {
-      @bytes + alone
-    }
-
-  // Skipping as many lines again skips the same bytes.
-  claim if @is_whole() { @is_top_of(result.0) }
-  claim result.1.after(result.0) == @bytes + rest
-
-  made = fixes.keeping_line_feeds(rest)
-  fixed = made.apply(rest)
-  var file = @bytes
-
-  // An LF would become part of the skipped line's break, so it's given a CR of its own.
-  if @bytes.last() == '\r' and fixed.first() == '\n' { file.push('\r') }
-
-  reversal = Reversal { kept: @bytes.size, rest_start: file.size, inverse: made.inverse(rest) }
-  file.extend(fixed)
-  (file, reversal)
-}
-
-spec fn Reversal.after(self, file: [u8]) -> [u8] {
-  if not (@kept <= @rest_start <= file.size) { return [] }
-  file[..@kept] + @inverse.after(0, file[@rest_start..])
-}
-
-pub fn Reversal.apply(self, file: [u8]) -> List<u8> {
-  require @kept <= @rest_start <= file.size
-  claim result == @after(file)
-
-  file[..@kept] + @inverse.apply(file[@rest_start..])
-}
-
-// Where in the whole file it makes its first change.
-pub fn Reversal.start(self) -> Size { @kept + @inverse.starts[0] }

@@ -1,8 +1,9 @@
 import ../testing/generators { DamagedFile, Piece, spell }
 import ../testing/samples { commented, statement }
-import ../testing/studies { findings_in, skipping }
+import ../testing/studies { findings_in, skipping, with_fixes }
 import ./analysis { Analysis, analyze }
 import ./dialect { Dialect }
+import ./fixing { make_fixes }
 import ./groups { group_rows }
 import ./halves { rejects, sound_rows }
 import ./summary { report, verdict }
@@ -125,10 +126,10 @@ test "a group's fix leaves the skipped lines as they were, and can be taken back
 
   rest = found.study.sheet.bytes
   for group in group_rows(found.study) {
-    (fixed, reversal) = found.preamble.fix_below(rest, group.fixes)
-    expect Preamble(fixed, top.line_count()).bytes == top.text()
-    expect fixed == concat([top.text(), Preamble(rest, 0).fix_below(rest, group.fixes).0])
-    expect reversal.apply(fixed) == whole
+    fixed = make_fixes(found.preamble, rest, group.fixes)
+    expect Preamble(fixed.file, top.line_count()).bytes == top.text()
+    expect fixed.file == concat([top.text(), with_fixes(rest, group.fixes)])
+    expect fixed.reversal.apply(fixed.file) == whole
   }
 }
 

@@ -1,6 +1,7 @@
 // What kind of mistake a damaged row has, and whether it can be fixed without being looked at.
 import ./diagnosis { Finding }
 import ./guesses { Cause }
+import ./line_breaks { could_join, would_join }
 import ./repairs { Repair }
 import ./scanner { read_fields, record_of }
 import ./stretches { Stretch, swallower }
@@ -121,14 +122,14 @@ fn is_one_sound_record(study: Study, row: Stretch, fixed: [u8]) -> Bool {
 
 // Whether a fix would leave an LF just after a lone CR, which makes one line break of the two.
 fn joins_breaks(study: Study, row: Stretch, fixed: [u8]) -> Bool {
-  // A blank line below a blank line goes with it.
+  // A blank line below a blank line is in the same group, and goes with it.
   if row.symptom is :blank { return false }
 
   (bytes, records) = (study.sheet.bytes[..], study.sheet.records[..])
   following = if fixed.is_empty() { bytes[records[row.last].end..] } else { fixed }
-  if not following.starts_with("\n") { return false }
+  if not could_join(following) { return false }
 
-  // So do the repeated headers above a repeated header.
+  // The repeated headers just above a repeated header go with it too.
   var top = row.first
   while row.symptom is :repeated_header(_, _)
       and top > 0
@@ -137,5 +138,5 @@ fn joins_breaks(study: Study, row: Stretch, fixed: [u8]) -> Bool {
     top = above.first
   }
 
-  bytes[..records[top].start].ends_with("\r")
+  would_join(bytes[..records[top].start], following)
 }

@@ -1,4 +1,5 @@
 import ../testing/samples { orders_with }
+import ../testing/studies { with_fix }
 import ./analysis { analyze }
 import ./dialect { Dialect, Style }
 
@@ -76,6 +77,6 @@ test "a repeated header whose last quote runs away loses just its own line, and 
   file = "\"name,\",qty\nBo,1\nCy,2\n"
   text = "{file}\u{feff}{file}"
   expect fates_in(text) == ["repeated_header: swallows_lines"]
-  fix = analyze(text, Dialect {}).study.finding(0).suspects[0].repair
-  expect fix?.apply(text).utf8_lossy() == "{file}Bo,1\nCy,2\n"
+  suspect = analyze(text, Dialect {}).study.finding(0).suspects[0]
+  expect with_fix(text, suspect)?.utf8_lossy() == "{file}Bo,1\nCy,2\n"
 }

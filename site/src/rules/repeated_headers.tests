@@ -1,6 +1,7 @@
 // How a header is found and removed where it comes again, as it does when files are joined.
 import ../testing/generators { Ending }
 import ../testing/samples { orders_with }
+import ../testing/studies { with_fixes }
 import ./analysis { analyze }
 import ./columns { Layout }
 import ./dialect { Dialect }
@@ -38,7 +39,7 @@ test "joined files have a repeated header for each but the first, and its fix le
   groups = group_rows(study).filter(it => it.mistake.cause is :repeated_header)
   expect groups.map(it => it.ready.size) == [copies]
   expect study.stretches.count(it => it.first > 0) == copies
-  expect pack(found, groups[0].fixes.apply(bytes))
+  expect pack(found, with_fixes(bytes, groups[0].fixes))
     == pack(encoding, header + rows.repeat(copies + 1))
 }
 

@@ -1,5 +1,5 @@
 import ../testing/samples { ledger }
-import ../testing/studies { outline_findings, study_of }
+import ../testing/studies { outline_findings, study_of, with_fix }
 import ./analysis { analyze }
 import ./dialect { Dialect, Separator }
 
@@ -120,8 +120,8 @@ test "a file that's cut off inside a quoted value ends in mid-row, and has no fi
 test "a quote that's open at the end of the file is a stray one if a line break ends the file" {
   text = "{calls}3,Cy,\"gift\n"
   expect outline_findings(text) == ["3 columns", "stray_quote 4-4 4:6"]
-  fix = study_of(text).finding(0).suspects[0].repair
-  expect fix?.apply(text).utf8_lossy() == "{calls}3,Cy,gift\n"
+  suspect = study_of(text).finding(0).suspects[0]
+  expect with_fix(text, suspect)?.utf8_lossy() == "{calls}3,Cy,gift\n"
 }
 
 test "a cut is recognized below a sound line break, or in a row that's too long to guess at" {
@@ -157,7 +157,7 @@ test "a good header isn't blamed when every row has unescaped JSON" {
     "unescaped_quote 4-4 4:5",
     "unescaped_quote 5-5 5:5",
   ]
-  fixed = study_of(text).finding(0).suspects[0].repair?.apply(text) else panic("there's no fix")
+  fixed = with_fix(text, study_of(text).finding(0).suspects[0]) else panic("there's no fix")
   expect fixed.utf8_lossy().lines()[1] == `1,"{""a"":1,""b"":2}"`
 }
 
@@ -187,7 +187,7 @@ test "a sound header has no finding, however the rows' broken quotes split them"
 test "in two text columns, a later line that's like one row doesn't cost a long row its fix" {
   text = "name,tags\nAnn,\"tan\npink,gray\"\nBo,,\"red\ngreen,blue\"\nCy,tan\n"
   suspect = analyze(text, Dialect {}).study.finding(0).suspects[0]
-  expect suspect.repair?.apply(text).utf8_lossy() == text.replace(",,", ",")
+  expect with_fix(text, suspect)?.utf8_lossy() == text.replace(",,", ",")
 }
 
 test "a one-column file whose every row has broken quotes opens with them, and its header has no finding" {

@@ -1,5 +1,5 @@
 // How a long row is diagnosed and fixed if one of its numbers has a comma between its thousands.
-import ../testing/studies { all_suspects, fix_group, outline_groups, study_of }
+import ../testing/studies { all_suspects, fix_group, outline_groups, study_of, with_fixes }
 import ./analysis { analyze }
 import ./dialect { Dialect }
 import ./groups { group_rows }
@@ -97,7 +97,7 @@ test "a group's fix keeps any large amount whole, and is made if the amount is p
 
   [group] = group_rows(study) else panic("not one")
   meant[at] = "\"{file.amount.text}\""
-  expect group.ready.is_empty() or group.fixes.apply(text) == "{top}{meant.join(",")},z\n"
+  expect group.ready.is_empty() or with_fixes(text, group.fixes) == "{top}{meant.join(",")},z\n"
 
   // Only a neighbor of up to three digits could make a second number.
   is_plain = usuals[at] is :price | :debit | :credit

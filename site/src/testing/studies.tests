@@ -1,8 +1,11 @@
 // Studies a file as the page does, for the tests of the rules.
 import ../rules/analysis { Analysis, analyze }
+import ../rules/batches { Batch }
 import ../rules/columns { Layout }
 import ../rules/diagnosis { Suspect, diagnose }
+import ../rules/fixing { make_fixes }
 import ../rules/groups { group_rows }
+import ../rules/preamble { Preamble }
 import ../rules/sheet { Sheet }
 import ../rules/stretches { Stretch }
 import ../rules/study { Study }
@@ -45,13 +48,23 @@ pub fn outline_groups(text: Str) -> List<Text> {
   })
 }
 
-pub fn fix_group(text: Str, index: Size) -> Text {
-  group_rows(study_of(text))[index].fixes.apply(text).utf8_lossy()
-}
-
 pub fn findings_in(found: Analysis) -> List<Text> {
   List.filled_by(found.study.stretches.size, index => {
     suspect = found.study.finding(index).suspects[0]
     "{suspect.cause.name} at {locate(suspect.place)}"
   })
+}
+
+// Makes fixes as the page does, to a file that has no lines skipped.
+pub fn with_fixes(file: [u8], fixes: Batch) -> List<u8> {
+  make_fixes(Preamble(file, 0), file, fixes).file
+}
+
+// Returns none if the suspect has no fix.
+pub fn with_fix(file: [u8], suspect: Suspect) -> List<u8>? {
+  with_fixes(file, Batch.of(try suspect.repair))
+}
+
+pub fn fix_group(text: Str, index: Size) -> Text {
+  with_fixes(text, group_rows(study_of(text))[index].fixes).utf8_lossy()
 }
