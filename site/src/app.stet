@@ -3,11 +3,11 @@ import uploads
 import widgets/dialog
 import widgets/toasts
 import widgets/tooltips
+import ./state/workspace
+import ./views/bench { Bench }
 import ./views/help { HelpDialog }
 import ./views/opening { OpenButtons, open_first }
-import ./views/bench { Bench }
 import ./views/verdict { Verdict }
-import ./workspace
 
 view Page() {
   <uploads.DropZone class="app" on.files={open_first(value)} on.keydown={help.hear_key(event)}>

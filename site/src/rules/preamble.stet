@@ -1,5 +1,4 @@
 // The lines that are skipped at the top of a file. Everything else reads just the rest.
-import ./cuts { QuotedValue }
 import ./encoding { character_start, decode }
 import ./lines { are_first_lines, breaks_before, ends_line, line_starts, text_end }
 
@@ -45,7 +44,7 @@ pub fn Preamble.text(self, line: Size, most_bytes: Size) -> Text {
   decode(@bytes[start..to]) + (if to < end { "…" } else { "" })
 }
 
-pub type Unusable = not_whole | leaves_no_lines | leaves_blank_lines | cuts(QuotedValue)
+pub type Unusable = not_whole | leaves_no_lines | leaves_blank_lines
 
 // Reads a number of lines to skip, as a person typed it.
 pub fn count_to_skip(typed: Str, file: [u8]) -> Size fails Unusable {

@@ -40,10 +40,10 @@ pub fn open_example(name: Str) -> BrowserTab {
   tab
 }
 
-pub const skip_box = "Lines to skip"
+pub const skip_field = "Lines to skip"
 
 pub fn skip_lines(tab: BrowserTab, typed: Str) {
-  tab.type(skip_box, typed)
+  tab.type(skip_field, typed)
   tab.press("enter")
   wait(1s)
 }

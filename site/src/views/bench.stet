@@ -3,8 +3,8 @@ import icons { Icon }
 import extra/panes { Pane, Panes }
 import widgets/tabs
 import ../rules/analysis { Analysis }
-import ../selection { Panel }
-import ../workspace
+import ../state/opener
+import ../state/selection { Panel }
 import ./finding { Diagnosis }
 import ./findings { Findings }
 import ./fixing { Mended }
@@ -50,8 +50,8 @@ view FilePane(analysis: Analysis) {
 
   <section class="file" aria-label="File">
     <header>
-      <h2>{workspace.source.name}</h2>
-      if workspace.source.is_example { <span class="badge">"Example"</span> }
+      <h2>{opener.source.name}</h2>
+      if opener.source.is_example { <span class="badge">"Example"</span> }
       <span class="muted size">
         "{sheet.records.size.with_noun("record", "records")} on {sheet.line_count().with_noun("line", "lines")}"
         if sheet.skipped_lines > 0 { ", below {sheet.skipped_lines.with_commas()} skipped" }

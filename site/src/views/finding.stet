@@ -4,7 +4,7 @@ import ../rules/diagnosis { Finding, Suspect }
 import ../rules/highlighting { highlight }
 import ../rules/study { Study }
 import ../rules/wording
-import ../selection
+import ../state/selection
 import ../rules/displacement { compare }
 import ./comparison { Comparison }
 import ./fixing { FixButton }

@@ -5,8 +5,10 @@ import ../rules/analysis { Analysis }
 import ../rules/study { Study }
 import ../rules/summary { report }
 import ../rules/wording
-import ../selection
-import ../workspace
+import ../state/grouping
+import ../state/opener
+import ../state/selection
+import ../state/workspace
 import ./groups { Groups }
 import ./halves { Halves }
 
@@ -14,9 +16,9 @@ pub view Findings(analysis: Analysis) {
   action copy_report() {
     skip if running
 
-    while workspace.groups is none { await sleep(50ms) }
-    (some(shown), some(groups)) = (workspace.current, workspace.groups) else return
-    if await Clipboard.write(report(workspace.source.name, shown, groups)) {
+    while grouping.groups is none { await sleep(50ms) }
+    (some(shown), some(groups)) = (workspace.current, grouping.groups) else return
+    if await Clipboard.write(report(opener.source.name, shown, groups)) {
       toasts.show("The report is copied.", kind: :success)
     } else {
       toasts.show("This browser wouldn't copy the report.", kind: :error)

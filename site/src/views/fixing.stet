@@ -3,8 +3,9 @@ import icons { Icon }
 import ../rules/diagnosis { Suspect }
 import ../rules/study { Study }
 import ../rules/wording
-import ../selection
-import ../workspace
+import ../state/downloads
+import ../state/revisions
+import ../state/selection
 import ./group_fix { GroupOutcome }
 import ./groups { Grouping }
 
@@ -12,7 +13,7 @@ pub view FixButton(suspect: Suspect) {
   repair = suspect.repair else return
 
   <div class="row">
-    <button class="fix" on.click={workspace.revise(:fix(repair))}>
+    <button class="fix" on.click={revisions.revise(:fix(repair))}>
       <Icon name={icons.wrench}/>{wording.remedy(suspect.cause)}
     </button>
     <small class="muted">"This changes a copy, and can be undone."</small>
@@ -41,13 +42,13 @@ pub view Mended(study: Study) {
 }
 
 pub view Fixes() {
-  if workspace.fix_count == 0 { return }
+  if revisions.fix_count == 0 { return }
 
   <div class="row">
-    <span class="badge success fix-count">{workspace.fix_count.with_noun("fix", "fixes")}</span>
-    <button class="ghost" on.click={workspace.revise(:undo)}>
+    <span class="badge success fix-count">{revisions.fix_count.with_noun("fix", "fixes")}</span>
+    <button class="ghost" on.click={revisions.revise(:undo)}>
       <Icon name={icons.undo_2}/>"Undo"
     </button>
-    <button on.click={workspace.download()}><Icon name={icons.download}/>"Download"</button>
+    <button on.click={downloads.save_file()}><Icon name={icons.download}/>"Download"</button>
   </div>
 }

@@ -5,7 +5,7 @@ import ../rules/groups { Group }
 import ../rules/previews { Preview, previews }
 import ../rules/study { Study }
 import ../rules/wording
-import ../workspace
+import ../state/revisions
 
 const columns = [
   data_table.column("row", "Row", width: 190, cell_class: "wrap", has_data: false),
@@ -18,7 +18,7 @@ pub view GroupFixDialog(study: Study, group: Group, on.close) {
   live table = data_table.table(@shown, preview => preview.place, columns, is_paged: false)
 
   fn confirm() {
-    workspace.revise(:fix_group(group.mistake))
+    revisions.revise(:fix_group(group.mistake))
     on.close()
   }
 
@@ -63,7 +63,7 @@ view After(preview: Preview) {
 // The status is drawn even while it's empty, so that a screen reader hears it change.
 pub view GroupOutcome() {
   <div role="status">
-    if workspace.outcome is some(it) {
+    if revisions.outcome is some(it) {
       <p class="alert success group-outcome">
         "{it.fixed.with_noun("row was", "rows were")} fixed, and {it.held.with_commas()} held back."
       </p>

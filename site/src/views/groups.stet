@@ -3,15 +3,15 @@ import icons { Icon }
 import ../rules/groups { Group }
 import ../rules/study { Study }
 import ../rules/wording
-import ../selection
-import ../workspace
+import ../state/grouping
+import ../state/selection
 import ./group_fix { GroupFixDialog, GroupOutcome }
 
 pub view Groups(study: Study) {
   <section class="groups" aria-label="Damaged rows" tabindex="-1">
     <h3>"Damaged rows"</h3>
     <GroupOutcome/>
-    if workspace.groups is some(groups) {
+    if grouping.groups is some(groups) {
       <GroupList study={study} groups={groups}/>
     } else {
       <Grouping/>

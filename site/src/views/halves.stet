@@ -3,7 +3,8 @@ import icons { Icon }
 import ../rules/halves { is_header_rejected, reject_count }
 import ../rules/study { Study }
 import ../rules/wording
-import ../workspace { Half }
+import ../state/downloads { Half }
+import ../state/grouping
 
 pub view Halves(study: Study) {
   rejected = reject_count(study)
@@ -16,7 +17,7 @@ pub view Halves(study: Study) {
     if is_header_rejected(study) {
       <p class="alert warning">"The header is a reject, so the sound rows won't have it."</p>
     }
-    if workspace.groups is some(groups) and wording.swallow_warning(groups) is some(warning) {
+    if grouping.groups is some(groups) and wording.swallow_warning(groups) is some(warning) {
       <p class="alert warning">{warning}</p>
     }
     <div class="row">
@@ -32,8 +33,8 @@ view Download(half: Half, count: Int) {
     <button
       class="small"
       aria-describedby="count-{half.name}"
-      disabled={workspace.groups is none}
-      on.click={workspace.download_half(half)}
+      disabled={grouping.groups is none}
+      on.click={downloads.save_half(half)}
     >
       <Icon name={icons.download}/>{half.label}
     </button>

@@ -1,8 +1,8 @@
 // The keyboard shortcuts, and a dialog that explains the page.
 import widgets/dialog
 import widgets/shortcuts { Command }
-import ../selection
-import ../workspace
+import ../state/revisions
+import ../state/selection
 
 type Shortcut = next | previous | undo | help
 
@@ -22,7 +22,7 @@ pub fn hear_key(event: KeyEvent) {
   match @listener.press(event, commands) else return {
     :next => selection.step(1)
     :previous => selection.step(-1)
-    :undo => workspace.revise(:undo)
+    :undo => revisions.revise(:undo)
     :help => show()
   }
 }

@@ -4,11 +4,11 @@ import uploads
 import widgets/dialog
 import widgets/menus
 import ../examples { Example }
-import ../workspace
+import ../state/opener
 import ./help
 
 pub fn open_first(files: [File]) {
-  if files.first() is some(file) { workspace.open(:file(file)) }
+  if files.first() is some(file) { opener.open(:file(file)) }
 }
 
 pub view OpenButtons() {
@@ -21,7 +21,7 @@ pub view OpenButtons() {
     <menus.Menu class="ghost">
       view label() { "Examples" <Icon name={icons.chevron_down}/> }
       for example in Example.all {
-        <menus.MenuItem on.click={workspace.open(:example(example))}>
+        <menus.MenuItem on.click={opener.open(:example(example))}>
           <span class="example">
             <b>{example.file_name}</b><small class="muted">{example.summary}</small>
           </span>
@@ -40,7 +40,7 @@ view PasteDialog(on.close) {
   var text = ""
 
   fn submit() {
-    workspace.open(:pasted(@text))
+    opener.open(:pasted(@text))
     on.close()
   }
 

@@ -3,7 +3,7 @@ import ../rules/analysis { Analysis }
 import ../rules/dialect { Dialect }
 import ../rules/ranking { Reading }
 import ../rules/scoring { Score }
-import ../workspace
+import ../state/revisions
 
 pub fn percent(score: Score) -> Text { "{score / 100}.{(score % 100).zero_pad(2)}%" }
 
@@ -38,7 +38,7 @@ view Choice(analysis: Analysis, reading: Reading) {
   <button
     class="plain choice"
     aria-pressed={is_current}
-    on.click={workspace.revise(:read_as(reading.dialect))}
+    on.click={revisions.revise(:read_as(reading.dialect))}
   >
     <span class="name">
       <DialectName dialect={reading.dialect}/>

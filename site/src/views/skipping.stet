@@ -1,11 +1,11 @@
 // The box that sets how many lines at the top are skipped.
 import ../rules/cuts { QuotedValue }
-import ../rules/preamble { Unusable }
-import ../workspace
+import ../state/skip_box { Refusal }
+import ../state/workspace
 
 // A number waits for Enter or for the focus to leave, so that typing 10 doesn't first skip 1.
 pub view SkipBox() {
-  has_note = workspace.skip_refusal is not none or workspace.current?.lowered_for is not none
+  has_note = skip_box.refusal is not none or workspace.current?.lowered_for is not none
 
   <label class="skip">
     "Lines to skip"
@@ -14,12 +14,12 @@ pub view SkipBox() {
       enterkeyhint="done"
       autocomplete="off"
       aria-describedby={if has_note { "skip-note" } else { none }}
-      value={workspace.skip_entry}
-      on.input={workspace.enter_skip(value)}
-      on.change={workspace.skip_lines(value)}
+      value={skip_box.entry}
+      on.input={skip_box.enter(value)}
+      on.change={skip_box.submit(value)}
     />
   </label>
-  if workspace.skip_refusal is some(refusal) {
+  if skip_box.refusal is some(refusal) {
     <p id="skip-note" class="danger refusal" role="alert">{reason(refusal)}</p>
   } else if workspace.current is some(analysis) and analysis.lowered_for is some(value) {
     <p id="skip-note" class="warning lowered" role="alert">
@@ -29,11 +29,11 @@ pub view SkipBox() {
   }
 }
 
-fn reason(refusal: Unusable) -> Text {
+fn reason(refusal: Refusal) -> Text {
   match refusal {
-    :not_whole => "Lines to skip takes only a whole number from 0 up, in digits."
-    :leaves_no_lines => "Skipping that many would leave no lines."
-    :leaves_blank_lines => "Skipping that many would leave only blank lines."
+    :unusable(:not_whole) => "Lines to skip takes only a whole number from 0 up, in digits."
+    :unusable(:leaves_no_lines) => "Skipping that many would leave no lines."
+    :unusable(:leaves_blank_lines) => "Skipping that many would leave only blank lines."
     :cuts(value) => "Skipping that many would cut {describe(value)}."
   }
 }

@@ -1,6 +1,6 @@
 import test_tabs { BrowserTab, css, wait }
 import ../rules/encoding { Encoding, pack }
-import ../testing/pages { drop_file, open_file, press_and_wait, skip_box, skip_lines, text_of }
+import ../testing/pages { drop_file, open_file, press_and_wait, skip_field, skip_lines, text_of }
 import ../testing/samples { commented, ledger, statement }
 
 with test_tabs
@@ -12,10 +12,10 @@ fn headline(tab: BrowserTab) -> Text { tab.texts(css(".verdict h2"))[0] }
 test "skipped lines stay in the text, and the rest is read without them" {
   tab = open_file(statement)
   opening = headline(tab)
-  expect opening.contains("record 1, line 1,") and tab.value(skip_box) == "0"
+  expect opening.contains("record 1, line 1,") and tab.value(skip_field) == "0"
 
   skip_lines(tab, "4")
-  expect headline(tab) == at_the_comma and tab.is_focused(skip_box)
+  expect headline(tab) == at_the_comma and tab.is_focused(skip_field)
   expect tab.texts(css(".size")) == ["6 records on 6 lines, below 4 skipped"]
   expect tab.texts(css(".legend span")) == ["id", "name", "amount", "status"]
   expect text_of(tab) == statement
@@ -33,7 +33,7 @@ test "skipped lines stay in the text, and the rest is read without them" {
     == ["record 1, line 4, character 1", "record 4, line 7, character 6"]
 
   skip_lines(tab, each("0", ""))
-  expect headline(tab) == opening and tab.value(skip_box) == "0"
+  expect headline(tab) == opening and tab.value(skip_field) == "0"
   expect tab.count(css(".skipped")) == 0 and tab.texts(css(".size")) == ["10 records on 10 lines"]
 }
 
@@ -56,7 +56,7 @@ test "a number that can't be used is refused, and another file starts at 0" {
   skip_lines(tab, "4")
   for typed in ["10", "-1", "1.5", "abc"] {
     skip_lines(tab, typed)
-    expect headline(tab) == at_the_comma and tab.value(skip_box) == "4"
+    expect headline(tab) == at_the_comma and tab.value(skip_field) == "4"
     expect tab.texts(css(".refusal")) == [
       if typed == "10" {
         "Skipping that many would leave no lines."
@@ -72,7 +72,7 @@ test "a number that can't be used is refused, and another file starts at 0" {
 
   skip_lines(tab, "abc")
   drop_file(tab, "next.csv", statement)
-  expect tab.value(skip_box) == "0" and tab.count(css(".skipped, .refusal")) == 0
+  expect tab.value(skip_field) == "0" and tab.count(css(".skipped, .refusal")) == 0
 }
 
 test "the download keeps the skipped lines, and Undo leaves the number alone" {
@@ -88,7 +88,7 @@ test "the download keeps the skipped lines, and Undo leaves the number alone" {
   expect tab.is_visible("1 fix")
   press_and_wait(tab, "Undo")
   expect tab.texts(css(".place")) == ["record 4, line 7, character 6"]
-  expect tab.value(skip_box) == "3" and text_of(tab) == statement
+  expect tab.value(skip_field) == "3" and text_of(tab) == statement
 }
 
 test "a group's fix leaves a skipped blank line, and Undo reaches a line that's skipped since" {
@@ -125,18 +125,20 @@ test "numbers wait for a fix and for each other, but don't land on the next file
   skip_lines(tab, "4")
   tab.click("Quote the value")
   for typed in ["2", "3"] {
-    tab.type(skip_box, typed)
+    tab.type(skip_field, typed)
     tab.press("enter")
   }
 
   wait(2s)
-  expect tab.is_visible("1 fix") and tab.value(skip_box) == "3" and tab.count(css(".skipped")) == 3
+  expect tab.is_visible("1 fix")
+    and tab.value(skip_field) == "3"
+    and tab.count(css(".skipped")) == 3
 
   press_and_wait(tab, "Download")
-  tab.type(skip_box, "4")
+  tab.type(skip_field, "4")
   if each(true, false) { tab.press("enter") }
   drop_file(tab, "next.csv", commented)
-  expect tab.value(skip_box) == "0" and tab.texts(css(".size")) == ["8 records on 8 lines"]
+  expect tab.value(skip_field) == "0" and tab.texts(css(".size")) == ["8 records on 8 lines"]
 }
 
 test "the box is beside the reading, and the click that leaves it isn't lost" {
@@ -144,7 +146,7 @@ test "the box is beside the reading, and the click that leaves it isn't lost" {
   (reading, box) = (tab.bounding_box(css(".reading")), tab.bounding_box(css(".skip")))
   expect (box.y - reading.y).abs() < 8.0
 
-  tab.type(skip_box, "4")
+  tab.type(skip_field, "4")
   press_and_wait(tab, "Findings")
   expect tab.texts(css(".extent")) == ["1 row in name, at record 3, line 7"]
 }
@@ -152,7 +154,7 @@ test "the box is beside the reading, and the click that leaves it isn't lost" {
 test "the box fits a phone, and takes its number as the focus leaves" {
   tab = open_file(statement)
   tab.resize(360, 740)
-  tab.type(skip_box, "4")
+  tab.type(skip_field, "4")
   tab.press("tab")
   wait(1s)
   expect headline(tab) == at_the_comma
@@ -166,14 +168,14 @@ test "a number that would cut a quoted value in two is refused, with the value's
   skip_lines(tab, "1")
   expect tab.texts(css(".refusal"))
     == ["Skipping that many would cut the quoted value that runs from line 1 to line 2."]
-  expect tab.value(skip_box) == "0" and tab.texts(css(".size")) == ["4 records on 5 lines"]
+  expect tab.value(skip_field) == "0" and tab.texts(css(".size")) == ["4 records on 5 lines"]
 
   skip_lines(tab, "2")
   expect tab.texts(css(".size")) == ["3 records on 3 lines, below 2 skipped"]
   expect headline(tab) == "Every record has 3 fields." and tab.count(css(".refusal")) == 0
 
   skip_lines(tab, "1")
-  expect tab.value(skip_box) == "2" and tab.count(css(".refusal")) == 1
+  expect tab.value(skip_field) == "2" and tab.count(css(".refusal")) == 1
 }
 
 test "if Undo leaves the number inside a quoted value, it's lowered, and the page says why" {
@@ -181,7 +183,7 @@ test "if Undo leaves the number inside a quoted value, it's lowered, and the pag
   press_and_wait(tab, "Close the gap")
   skip_lines(tab, "3")
   press_and_wait(tab, "Undo")
-  expect tab.value(skip_box) == "2" and text_of(tab) == "a,b\n\n1,\"x↵\ny\"\n2,z\n3,w\n"
+  expect tab.value(skip_field) == "2" and text_of(tab) == "a,b\n\n1,\"x↵\ny\"\n2,z\n3,w\n"
   expect tab.texts(css(".lowered")) == [
     "Lines to skip was lowered to 2, so as not to cut the quoted value that runs from line 3 to line 4.",
   ]
@@ -195,7 +197,7 @@ test "the number is lowered if a fix lets a skipped quote close, and one that's 
   tab = open_file(sales)
   skip_lines(tab, "1")
   press_and_wait(tab, "Remove the quote")
-  expect tab.value(skip_box) == "0" and tab.is_visible("1 fix")
+  expect tab.value(skip_field) == "0" and tab.is_visible("1 fix")
   expect tab.has_text(
     css(".lowered"),
     "lowered to 0, so as not to cut the quoted value that runs from line 1 to line 5.",
@@ -207,7 +209,7 @@ test "the number is lowered if a fix lets a skipped quote close, and one that's 
   tab.click("Remove the quote")
   skip_lines(tab, "5")
   wait(1s)
-  expect tab.value(skip_box) == "5" and tab.count(css(".skipped")) == 5
+  expect tab.value(skip_field) == "5" and tab.count(css(".skipped")) == 5
 }
 
 test "a number that cuts a value is refused in a reading with no quotes too, which stays chosen" {
@@ -220,7 +222,7 @@ test "a number that cuts a value is refused in a reading with no quotes too, whi
   skip_lines(tab, "2")
   expect tab.texts(css(".refusal"))
     == ["Skipping that many would cut the quoted value that runs from line 2 to line 3."]
-  expect tab.value(skip_box) == "0" and tab.texts(css(".reading .dialect")) == [chosen]
+  expect tab.value(skip_field) == "0" and tab.texts(css(".reading .dialect")) == [chosen]
 
   skip_lines(tab, "3")
   expect tab.texts(css(".size")) == ["1 record on 1 line, below 3 skipped"]
@@ -238,11 +240,11 @@ test "a refusal takes the place of the note on a lowered number, and a fix clear
   skip_lines(tab, "x")
   expect tab.texts(css(".lowered, .refusal"))
     == ["Lines to skip takes only a whole number from 0 up, in digits."]
-  expect tab.value(skip_box) == "2"
+  expect tab.value(skip_field) == "2"
 
   expect tab.texts(css(".diagnosis h3, .place")) == ["Extra comma", "record 3, line 6, character 4"]
   press_and_wait(tab, "Remove the empty field")
-  expect tab.count(css(".lowered, .refusal")) == 0 and tab.value(skip_box) == "2"
+  expect tab.count(css(".lowered, .refusal")) == 0 and tab.value(skip_field) == "2"
   press_and_wait(tab, "Download")
   expect tab.downloads()[0].body == "a,b\n\n1,\"x\ny\"\n2,z\n3,w\n"
 }

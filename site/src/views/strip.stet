@@ -1,7 +1,7 @@
 // The strip beside the text, which has the field counts of the whole file from top to bottom.
 import ../rules/overview { Band, bands_of, bar_length, patches_of, usual_bar }
 import ../rules/study { Study }
-import ../selection
+import ../state/selection
 import ./text { line_height, scroll_to_line }
 
 const most_bands = 160

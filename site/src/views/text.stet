@@ -4,7 +4,7 @@ import ../rules/highlighting { Piece, highlight }
 import ../rules/overview { bar_length }
 import ../rules/preamble { Preamble }
 import ../rules/study { Study }
-import ../selection
+import ../state/selection
 
 pub const line_height = 24
 const caption_height = 28.0

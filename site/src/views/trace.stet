@@ -3,7 +3,7 @@ import ../examples { failed_row }
 import ../rules/study { Study }
 import ../rules/tracing { Counting, Trail, follow, is_skipped }
 import ../rules/wording
-import ../selection
+import ../state/selection
 import ./text { scroll_to_line }
 
 var typed = ""

@@ -2,7 +2,7 @@
 import icons { Icon }
 import ../rules/analysis { Analysis }
 import ../rules/summary
-import ../selection
+import ../state/selection
 import ./fixing { Fixes }
 
 pub view Verdict(analysis: Analysis) {

@@ -1,7 +1,7 @@
 // The ways in which a file gets into the page.
-import ./examples { Example }
-import ./rules/encoding { Encoding, Refusal, unpack }
-import ./rules/lines { next_line }
+import ../examples { Example }
+import ../rules/encoding { Encoding, Refusal, unpack }
+import ../rules/lines { next_line }
 
 // The whole file is held in memory, along with an index of its lines and records.
 const most_megabytes = 50

@@ -1,8 +1,9 @@
 // What the person is looking at in the open file.
-import ./rules/diagnosis { Finding, Suspect }
-import ./rules/groups { Group }
-import ./rules/highlighting { Blame }
-import ./rules/readiness { Mistake }
+import ../rules/diagnosis { Finding, Suspect }
+import ../rules/groups { Group }
+import ../rules/highlighting { Blame }
+import ../rules/readiness { Mistake }
+import ./grouping
 import ./workspace
 
 pub table Panel | label: Str {
@@ -38,8 +39,8 @@ pub live finding: Finding? = match @subject {
   :nothing | :mended(_) => none
 }
 
-pub live group: Group? = workspace.groups?.first_where(it => it.mistake == @scope)
-pub live is_regrouping = @scope is not none and workspace.groups is none
+pub live group: Group? = grouping.groups?.first_where(it => it.mistake == @scope)
+pub live is_regrouping = @scope is not none and grouping.groups is none
 
 pub live suspect: Suspect? = @finding?.suspects.first()
 
