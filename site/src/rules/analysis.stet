@@ -1,20 +1,15 @@
 // All the slow work on a file, which the page does in one go, away from its own thread.
 import ./cuts { QuotedValue, skip_around_values }
 import ./dialect { Dialect }
-import ./effects { read_alike }
 import ./lines { breaks_add_up, breaks_before }
-import ./machine { ends_field, reads_on_alike, starts_record }
+import ./machine { reads_on_alike, starts_record }
 import ./preamble { Preamble }
 import ./quoted_breaks { cuts_a_value, is_properly_quoted, no_cut_at_record_start }
-import ./ranking { Reading, first_disagreement, rank_readings }
-import ./scanner { same_field_ends }
+import ./ranking { rank_readings }
+import ./readings { Reading }
+import ./rivals { Rival, rivals_of }
 import ./scoring { weigh }
-import ./sheet { Place, Sheet }
 import ./study { Study }
-
-// A reading that ties with the one that was studied, and where the two first split the file
-// differently, if they ever do.
-pub data Rival { dialect: Dialect, parts_at: Place? }
 
 // `reading` is the one of `readings` that was studied. Fewer lines were skipped than were asked for
 // if there's a value that the number was `lowered_for`. The others are about the rest of the file.
@@ -126,39 +121,3 @@ pub proof fn no_record_starts_inside_the_files_quotes(
 }
 
 pub fn Analysis.whole_file(self) -> List<u8> { @preamble.bytes + @study.sheet.bytes }
-
-// Whether it ends fields just where the sheet does until `parts_at`, and doesn't there.
-spec fn Rival.is_right(self, sheet: Sheet) -> Bool {
-  (bytes, own) = (sheet.bytes, sheet.dialect)
-  (every at in 0..(@parts_at?.offset else bytes.size) {
-    ends_field(bytes, own, at) == ends_field(bytes, @dialect, at)
-  })
-    and if @parts_at is some(place) {
-      sheet.is_right(place)
-        and ends_field(bytes, own, place.offset) != ends_field(bytes, @dialect, place.offset)
-    }
-}
-
-fn rivals_of(reading: Reading, readings: [Reading], sheet: Sheet) -> List<Rival> {
-  claim every rival in result { rival.is_right(sheet) }
-  claim every other: Dialect {
-    (any rival in result { rival.dialect == other })
-      == (other != reading.dialect
-        and any tied in readings { tied.dialect == other and tied.rank == reading.rank })
-  }
-
-  tied = readings.filter(it => it.rank == reading.rank and it.dialect != reading.dialect)
-  tied.map(it => rival_for(sheet, it.dialect))
-}
-
-fn rival_for(sheet: Sheet, dialect: Dialect) -> Rival {
-  claim result.dialect == dialect and result.is_right(sheet)
-
-  if read_alike(sheet.bytes, sheet.dialect, dialect) {
-    proof same_field_ends(sheet.bytes, sheet.dialect, dialect)
-    return Rival { dialect, parts_at: none }
-  }
-
-  offset = first_disagreement(sheet.bytes, sheet.dialect, dialect)
-  Rival { dialect, parts_at: offset.map(at => sheet.place(at)) }
-}

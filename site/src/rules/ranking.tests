@@ -1,6 +1,5 @@
 import ../testing/generators { Piece, spell }
 import ./dialect { Separator }
-import ./effects { read_alike }
 import ./scoring { Evidence }
 
 fn winners(text: Str) -> List<Text> {
@@ -46,16 +45,8 @@ test "sharing work between dialects changes no answer" (pieces: List<Piece>) {
   text = spell(pieces)
   readings = rank_readings(text)
   expect Set.of(readings.map(it => it.dialect)).size == 24
-  for reading in readings {
-    expect reading.weighing == weigh(text, reading.dialect)
-    for other in all_dialects().filter(it => read_alike(text, it, reading.dialect)) {
-      expect first_disagreement(text, reading.dialect, other) is none
-    }
-  }
+  for reading in readings { expect reading.weighing == weigh(text, reading.dialect) }
 }
-
-expect first_disagreement("a,\"b,c\"", Dialect {}, Dialect { style: :unquoted }) == 4
-expect first_disagreement("a,\"b\"", Dialect {}, Dialect { style: :unquoted }) is none
 
 test "rows that all repeat a mistake keep up the score, though they aren't sound" {
   best = rank_readings("a,b\n1,2\n" + "1,2,3\n".repeat(8))[0]
@@ -133,26 +124,4 @@ fn Lists.text(self) -> Text {
 
 test "a file opens with its header's separator, whatever lists its rows end with" (file: Lists) {
   expect rank_readings(file.text())[0].dialect == Dialect { separator: file.separator }
-}
-
-test "double quotes that hold one separator don't lower the single quotes of another" {
-  readings = rank_readings("id;note\n'1';a,\"b,c\"\n'2';d\n")
-  expect readings.filter(it => it.is_outquoted).map(it => it.dialect.separator) == [:comma, :comma]
-  expect readings[0].dialect == Dialect { separator: :semicolon, style: :single }
-}
-
-test "single quotes that a value needs keep their score, even if another needs double ones" {
-  text = "id,name\n'1',\"Lee, Bo\"\n'2','Roy{each(",", "\n")} Cy'\n'3',Di\n"
-  expect rank_readings(text)[0].dialect == Dialect { style: :single }
-}
-
-test "double quotes that score 0 tie with the single ones, and are listed first" {
-  readings = rank_readings("\"Sales, March\"\n'a','b'\n'c','d'\n")
-  commas = readings.filter(it => it.dialect.separator is :comma)
-  expect commas.all(it => it.rank == 1) and readings[0].dialect == Dialect {}
-}
-
-test "a list's separator doesn't win once the single quotes are lowered" {
-  rows = "'001',a|b|c\n".repeat(20)
-  expect rank_readings("account,tags\n{rows}'002',\"Lee, Bo\"\n")[0].dialect == Dialect {}
 }

@@ -1,7 +1,7 @@
 // Everything that's known about a file under one reading.
 import ./columns { Layout }
 import ./diagnosis { Finding, diagnose }
-import ./ranking { Reading }
+import ./readings { Reading }
 import ./scoring { weigh }
 import ./sheet { Place, Sheet }
 import ./stretches {

@@ -1,7 +1,7 @@
 // The readings of the file in order, with those that score equally in one group.
 import ../rules/analysis { Analysis }
 import ../rules/dialect { Dialect }
-import ../rules/ranking { Reading }
+import ../rules/readings { Reading }
 import ../rules/scoring { Score }
 import ../state/revisions
 
@@ -59,7 +59,7 @@ view Choice(analysis: Analysis, reading: Reading) {
         "where {percent(basis.type_score())} of cells fit"
       </small>
     }
-    if reading.is_held_back() {
+    if reading.is_lowered() {
       <small class="evidence">
         noun = reading.dialect.separator.noun
         if reading.is_outquoted {
