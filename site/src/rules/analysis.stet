@@ -1,4 +1,5 @@
-// All the slow work on a file, which the page does in one go, away from its own thread.
+// The work on a file that its verdict waits for, which the page does in one go, away from its own
+// thread. The groups are worked out afterward, and a finding is diagnosed only when it's wanted.
 import ./cuts { QuotedValue, skip_around_values }
 import ./dialect { Dialect }
 import ./lines { breaks_add_up, breaks_before }

@@ -69,8 +69,13 @@ pub spec fn Suspect.has_safe_fix(self, sheet: Sheet, layout: Layout) -> Bool {
   repair.text.is_empty() and header.is_repeated_in(sheet.bytes, repair.start, repair.end)
 }
 
-// Its suspects begin after the first `skipped`, which has to be fewer than there are.
-pub fn diagnose(sheet: Sheet, layout: Layout, stretch: Stretch, skipped: Size = 0) -> Finding {
+// Its suspects begin with the one at index `first_suspect`, which has to be one that there is.
+pub fn diagnose(
+  sheet: Sheet,
+  layout: Layout,
+  stretch: Stretch,
+  first_suspect: Size = 0,
+) -> Finding {
   proved require is_stretch(sheet, layout, stretch)
   claim result.stretch == stretch
   claim every suspect in result.suspects { sheet.is_right(suspect.place) }
@@ -111,7 +116,7 @@ pub fn diagnose(sheet: Sheet, layout: Layout, stretch: Stretch, skipped: Size = 
     tied = likeliest(scene, layout, lineup, guesses_for(sheet, layout, scene, lineup, stretch))
     if not tied.is_empty() {
       suspects =
-        tied[skipped..].first_items(suspects_at_a_time).map(it => describe(sheet, lineup, it))
+        tied[first_suspect..].first_items(suspects_at_a_time).map(it => describe(sheet, lineup, it))
       return Finding { stretch, suspects, suspect_count: tied.size }
     }
   }
@@ -177,7 +182,7 @@ fn describe(sheet: Sheet, lineup: Lineup, trial: Trial) -> Suspect {
 fn likeliest(scene: Scene, layout: Layout, lineup: Lineup, guesses: [Guess]) -> List<Trial> {
   claim every trial in result { guesses.has(trial.guess) }
 
-  trials = best_of(scene, layout, guesses.filter_map(it => try_guess(scene, layout, lineup, it)))
+  trials = best_of(layout, guesses.filter_map(it => try_guess(scene, layout, lineup, it)))
   var tied = List<Trial>(), seen = Set<Splice>()
   for trial in trials {
     if seen.has(trial.splice) { continue }

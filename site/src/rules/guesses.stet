@@ -1,5 +1,5 @@
 // The mistakes that could explain a damaged record. These are only proposed here, and
-// diagnosis.stet tries each against the file.
+// trials.stet tries each against the file.
 import ./dialect { Dialect }
 import ./repairs { Repair }
 import ./safe_fixes { is_safe, without_gaps }

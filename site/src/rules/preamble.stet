@@ -1,4 +1,5 @@
-// The lines that are skipped at the top of a file. Everything else reads just the rest.
+// The lines that are skipped at the top of a file. The readings and findings are those of the rest,
+// but cuts.stet reads the whole file to see where the skipped lines may end.
 import ./encoding { character_start, decode }
 import ./lines { are_first_lines, breaks_before, ends_line, line_starts, text_end }
 

@@ -93,8 +93,8 @@ proof fn every_byte_is_in_a_record(sheet: Sheet, last: Size) {
 }
 
 // A file may have thousands of stretches, so each is diagnosed only when it's wanted. Its suspects
-// begin after the first `skipped`.
-pub fn Study.finding(self, index: Size, skipped: Size = 0) -> Finding {
+// begin with the one at index `first_suspect`.
+pub fn Study.finding(self, index: Size, first_suspect: Size = 0) -> Finding {
   claim every suspect in result.suspects { @sheet.is_right(suspect.place) }
   claim result.stretch == @stretches[index]
   claim every suspect in result.suspects { result.stretch.has(suspect.place.record - 1) }
@@ -116,7 +116,7 @@ pub fn Study.finding(self, index: Size, skipped: Size = 0) -> Finding {
     every suspect in result.suspects { suspect.repair is none }
   }
 
-  diagnose(@sheet, @layout, @stretches[index], skipped: skipped)
+  diagnose(@sheet, @layout, @stretches[index], first_suspect: first_suspect)
 }
 
 pub spec fn Study.first_goes_wrong_in(self, index: Int) -> Bool {
@@ -190,7 +190,7 @@ pub spec fn Study.is_marked(self, record: Int) -> Bool {
 }
 
 // Diagnoses just the row that a marked record is part of.
-pub fn Study.row_finding(self, record: Size, skipped: Size = 0) -> Finding {
+pub fn Study.row_finding(self, record: Size, first_suspect: Size = 0) -> Finding {
   claim @row_at(record) == result.stretch
   claim every suspect in result.suspects {
     @sheet.is_right(suspect.place)
@@ -203,7 +203,7 @@ pub fn Study.row_finding(self, record: Size, skipped: Size = 0) -> Finding {
   }
 
   row = @row_at(record) else panic("the record is in no finding")
-  diagnose(@sheet, @layout, row, skipped: skipped)
+  diagnose(@sheet, @layout, row, first_suspect: first_suspect)
 }
 
 pub fn Study.has_header_in(self, stretch: Stretch) -> Bool {

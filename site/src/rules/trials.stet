@@ -1,4 +1,5 @@
-// Tries a guess on a damaged record, by reading what it changes as the guess would have it.
+// Tries a guess on a damaged record, by reading what it changes as the guess would have it, and
+// chooses the trials that explain the damage best.
 import ./columns { Layout }
 import ./guesses { Cause, Guess, Scene }
 import ./lineup { Fit, Lineup, Splice, fit_of }
@@ -18,7 +19,15 @@ pub type Trial {
   pub readonly cost: Int,
   pub readonly splice: Splice,
   fit: Fit,
+  keeps: Keeps,
 }
+
+pub fn Trial.has_misfits(self) -> Bool { @fit.misfits > 0 }
+
+// What a guess keeps whole, where the row has it in pieces. A `number` is one such as 1,200, and
+// it's a `decimal` too if it has decimals, as its column does. A `phrase` has a space after each of
+// its separators, as "Portland, OR" has.
+data Keeps { number: Bool = false, decimal: Bool = false, phrase: Bool = false }
 
 // The `fields` of `bytes` that a guess puts from `column` on, after a `gap` of so many columns.
 data Patch {
@@ -49,7 +58,29 @@ pub fn try_guess(scene: Scene, layout: Layout, lineup: Lineup, guess: Guess) -> 
   }
 
   cost = guess.cause.handicap + patch.penalty + fit.surprise
-  Trial { guess, cost, splice: lineup.simplest(splice), fit }
+  Trial {
+    guess,
+    cost,
+    splice: lineup.simplest(splice),
+    fit,
+    keeps: kept_by(guess, fit, scene, layout),
+  }
+}
+
+// Nothing counts as kept unless every value then has its column's type. Nor does a number, if it
+// leaves a column empty that the sound rows always fill.
+fn kept_by(guess: Guess, fit: Fit, scene: Scene, layout: Layout) -> Keeps {
+  if guess.cause is not :unquoted_separator or fit.wrong_types > 0 { return Keeps {} }
+
+  column = scene.fields.partition_point(field => field.end < guess.at)
+  text = scene.joined_text(column)
+  later_pieces = scene.fields[column + 1..].first_items(scene.fields.size - scene.width)
+  number = fit.unfilled == 0 and has_thousands(text)
+  Keeps {
+    number,
+    decimal: number and text.has('.') and layout.columns[column].has_decimals(),
+    phrase: later_pieces.all(field => scene.bytes[field.start] == ' '),
+  }
 }
 
 fn joined_at(scene: Scene, column: Size) -> Patch {
@@ -105,54 +136,32 @@ fn read_again(
 
 fn loose_quotes(fields: [Field]) -> Int { fields.count(field => field.quoting is :loose(_)) }
 
-// The trials that explain the damage best, in the order that they were given. Splitting a number
-// would change it unnoticed, so one that fits its row whole is always among them. Its decimals
-// settle the matter if its column has them too.
-pub fn best_of(scene: Scene, layout: Layout, trials: [Trial]) -> List<Trial> {
+// The trials that stand best, in the order that they were given. Splitting a number would change it
+// unnoticed, so any that keeps one whole is among them, however it stands.
+pub fn best_of(layout: Layout, trials: [Trial]) -> List<Trial> {
   claim every trial in result { trials.has(trial) }
 
-  numbers = trials.filter(trial => trial.number_column(scene) is not none)
-  is_settled = numbers.filter_map(trial => trial.number_column(scene)).any(column => {
-    scene.joined_text(column).has('.') and layout.columns[column].has_decimals()
-  })
-
-  if is_settled { return numbers }
-
-  has_phrase = trials.any(trial => trial.keeps_a_phrase(scene)) and not layout.is_usually_indented()
-  least = trials.filter(trial => trial.contends(scene, has_phrase)).map(trial => trial.cost).min()
-  trials.filter(trial => {
-    (trial.cost == least and trial.contends(scene, has_phrase))
-      or trial.number_column(scene) is not none
-  })
+  has_decimal = trials.any(it => it.keeps.decimal)
+  has_phrase = trials.any(it => it.keeps.phrase) and not layout.is_usually_indented()
+  best = trials.map(it => it.standing(has_decimal, has_phrase)).min()
+  trials.filter(it => it.keeps.number or it.standing(has_decimal, has_phrase) == best)
 }
 
-// The column in which this keeps a number such as 1,200.00 whole, if every value then fits.
-fn Trial.number_column(self, scene: Scene) -> Size? {
-  if @guess.cause is not :unquoted_separator or @fit.wrong_types > 0 or @fit.unfilled > 0 {
-    return none
-  }
-
-  column = scene.fields.partition_point(field => field.end < @guess.at)
-  if has_thousands(scene.joined_text(column)) { column } else { none }
+// The lower the better, and each part counts only where those before it are equal.
+//   1. If some trial keeps a decimal, those that keep no number lose.
+//   2. If some trial keeps a phrase, those that would break it up lose.
+//   3. The one that costs less wins.
+fn Trial.standing(self, has_decimal: Bool, has_phrase: Bool) -> (Bool, Bool, Int) {
+  (has_decimal and not @keeps.number, has_phrase and @loses_to_a_phrase(), @cost)
 }
 
-// Whether this competes on cost. Half of "Portland, OR" can look more usual than the whole, so
-// keeping such a phrase beats dropping a piece, whatever they cost. It also beats blaming another
-// separator, if that leaves a value out of place.
-fn Trial.contends(self, scene: Scene, has_phrase: Bool) -> Bool {
-  not has_phrase or match @guess.cause {
-    :extra_value => false
-    :unquoted_separator | :extra_separator => @keeps_a_phrase(scene) or not @has_misfits()
-    else => true
+// Half of "Portland, OR" can look more usual than the whole, so keeping the phrase beats dropping a
+// piece, whatever they cost. It also beats blaming another separator, if that leaves a value out of
+// place.
+fn Trial.loses_to_a_phrase(self) -> Bool {
+  match @guess.cause {
+    :extra_value => true
+    :unquoted_separator | :extra_separator => @has_misfits() and not @keeps.phrase
+    else => false
   }
 }
-
-// Whether this joins pieces that a space shows to be one value, and leaves every type fitting.
-fn Trial.keeps_a_phrase(self, scene: Scene) -> Bool {
-  if @guess.cause is not :unquoted_separator or @fit.wrong_types > 0 { return false }
-
-  later = scene.fields[scene.fields.partition_point(field => field.start <= @guess.at)..]
-  later.first_items(scene.fields.size - scene.width).all(field => scene.bytes[field.start] == ' ')
-}
-
-pub fn Trial.has_misfits(self) -> Bool { @fit.misfits > 0 }

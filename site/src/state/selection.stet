@@ -34,8 +34,8 @@ pub live selected: Size? = match @subject {
 }
 
 pub live finding: Finding? = match @subject {
-  :stretch(index) => workspace.current?.study.finding(index, skipped: @suspect_index)
-  :row(first) => workspace.current?.study.row_finding(first, skipped: @suspect_index)
+  :stretch(index) => workspace.current?.study.finding(index, first_suspect: @suspect_index)
+  :row(first) => workspace.current?.study.row_finding(first, first_suspect: @suspect_index)
   :nothing | :mended(_) => none
 }
 

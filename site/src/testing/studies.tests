@@ -19,7 +19,7 @@ pub fn all_suspects(sheet: Sheet, layout: Layout, stretch: Stretch) -> List<Susp
   count = diagnose(sheet, layout, stretch).suspect_count
   var suspects = List<Suspect>()
   while suspects.size < count {
-    suspects.append(diagnose(sheet, layout, stretch, skipped: suspects.size).suspects)
+    suspects.append(diagnose(sheet, layout, stretch, first_suspect: suspects.size).suspects)
   }
 
   suspects

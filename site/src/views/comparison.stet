@@ -8,8 +8,8 @@ const most_rows = 300
 pub view Comparison(cells: List<Cell>, has_guess: Bool) {
   // In a very wide file, the table begins just before the damage.
   live first_displaced = cells.find_where(cell => cell.is_displaced) else 0
-  live skipped = if cells.size > most_rows { max(@first_displaced - 2, 0) } else { 0 }
-  live shown = cells[@skipped..].first_items(most_rows).list()
+  live first_shown = if cells.size > most_rows { max(@first_displaced - 2, 0) } else { 0 }
+  live shown = cells[@first_shown..].first_items(most_rows).list()
   live columns = [
     data_table.column("column", "Column", width: 112, has_data: false),
     data_table.column("read", "Read as", cell_class: "wrap", has_data: false),
@@ -41,7 +41,7 @@ pub view Comparison(cells: List<Cell>, has_guess: Bool) {
   </data_table.Table>
   if @shown.size < cells.size {
     <small class="muted">
-      "These are fields {@skipped + 1} to {@skipped + @shown.size} of {cells.size}."
+      "These are fields {@first_shown + 1} to {@first_shown + @shown.size} of {cells.size}."
     </small>
   }
 }
