@@ -1,14 +1,11 @@
 #!/usr/bin/env python3
 """Times the built page's findings and report on files with hundreds of columns."""
-import os
 import pathlib
 import sys
-import tempfile
-import time
 
 sys.dont_write_bytecode = True
 sys.path.insert(0, str(pathlib.Path(__file__).resolve().parent.parent / "test"))
-from support.chromium import open_site
+from support.chromium import open_page, time_limit
 
 MOST_SECONDS = 5
 
@@ -33,26 +30,14 @@ FILES = {
     "comment.csv": wide_file(NUMBERS[:989] + ['"a\nb"'], NUMBERS[:990] + ['"a\nb"']),
 }
 
-
-def check(page, path):
-    def press(button, selector, text):
-        start = time.monotonic()
-        page.click(button)
-        page.wait_for(selector, text, is_part=True)
-        seconds = time.monotonic() - start
-        print(f"{path.name}: {button} took {seconds:.1f} s", flush=True)
-        assert seconds < MOST_SECONDS
-
-    page.wait_for(".file h2", "orders.csv")
-    page.choose_file(str(path))
-    page.wait_for(".file h2", path.name)
-    press("Findings", ".entry small", "record 3, line")
-    assert page.text(".total") == "200 findings"
-    press("Copy report", ".toasts", "The report is copied.")
-
-
 for name, contents in FILES.items():
-    with open_site(os.environ["SITE"]) as opened, tempfile.TemporaryDirectory() as scratch:
-        file = pathlib.Path(scratch) / name
-        file.write_text(contents)
-        check(opened, file)
+    with open_page() as page:
+        page.open_file(name, contents)
+        with time_limit(f"{name}: Findings", MOST_SECONDS):
+            page.click("Findings")
+            page.wait_for(".entry small", "record 3, line", is_part=True)
+        assert page.text(".total") == "200 findings"
+
+        with time_limit(f"{name}: Copy report", MOST_SECONDS):
+            page.click("Copy report")
+            page.wait_for(".toasts", "The report is copied.", is_part=True)

@@ -5,13 +5,10 @@ The record and line numbers that it should show come from Python's csv module.
 """
 import csv
 import io
-import os
-import pathlib
 import sys
-import tempfile
 
 sys.dont_write_bytecode = True
-from support.chromium import find_browser, open_site
+from support.chromium import open_page
 
 MOST_BYTES = 50_000_000
 
@@ -36,15 +33,10 @@ def as_python_reads(text):
     return first_bad, (record, reader.line_num)
 
 
-def check(page, folder):
-    def give(name, text):
-        (folder / name).write_bytes(text.encode())
-        page.choose_file(str(folder / name))
-
-    page.wait_for(".file h2", "orders.csv")
+with open_page() as page:
     text = largest_file()
     (record, line), (records, lines) = as_python_reads(text)
-    give("largest.csv", text)
+    page.open_file("largest.csv", text)
     page.wait_for(".size", f"{records:,} records on {lines:,} lines")
     page.wait_for(".place", f"record {record:,}, line {line:,}, character 8")
     page.wait_for(".line:has(mark) .line-number", f"{line:,}")
@@ -59,10 +51,10 @@ def check(page, folder):
     page.wait_for(".line:has(mark) .line-number", f"{skipped + line:,}")
 
     row = "abc,12," * 200
-    give("wide.csv", f"{row}x\n{row}x\n{row}x, y\n" * 300)
+    page.open_file("wide.csv", f"{row}x\n{row}x\n{row}x, y\n" * 300)
     page.wait_for(".place", "record 3, line 3, character 1,402")
 
-    give("folders.csv", '"id","folder"\n' + '"1","C:\\in\\"\n' * 100_000)
+    page.open_file("folders.csv", '"id","folder"\n' + '"1","C:\\in\\"\n' * 100_000)
     page.wait_for(".verdict h2", "Every record has 2 fields.")
 
     for name, contents, complaint in [
@@ -70,13 +62,5 @@ def check(page, folder):
         ("tall.csv", "1,2\n" * 2_000_001, "has over 2,000,000 lines"),
         ("flat.json", "1," * 500_001, "has a line of over 1 MB"),
     ]:
-        give(name, contents)
+        page.choose_file(name, contents)
         page.wait_for(".toasts", f"{name} {complaint}", is_part=True)
-
-
-if not find_browser():
-    pathlib.Path(os.environ["SKIP_FILE"]).write_text("There's no Chromium.")
-    sys.exit(0)
-
-with open_site(os.environ["SITE"]) as opened, tempfile.TemporaryDirectory() as scratch:
-    check(opened, pathlib.Path(scratch))

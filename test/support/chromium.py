@@ -1,11 +1,13 @@
-"""Drives a built site in a real Chromium, over its debugging pipe."""
+"""Drives the built page in a real Chromium, over its debugging pipe. A script begins with open_page."""
 import contextlib
 import functools
 import http.server
 import json
 import os
+import pathlib
 import shutil
 import subprocess
+import sys
 import tempfile
 import threading
 import time
@@ -22,7 +24,8 @@ class QuietHandler(http.server.SimpleHTTPRequestHandler):
 
 
 class Page:
-    def __init__(self, process, address):
+    def __init__(self, process, address, folder):
+        self.folder = folder
         self.process, self.unread, self.last_id, self.session = process, b"", 0, {}
         target = self.call("Target.createTarget", url=address)["targetId"]
         self.session = self.call("Target.attachToTarget", targetId=target, flatten=True)
@@ -67,9 +70,10 @@ class Page:
         self.call("Input.insertText", text=text)
         self.call("Input.dispatchKeyEvent", type="keyDown", key="Enter", windowsVirtualKeyCode=13, text="\r")
 
-    def download(self, label, path, seconds=60):
-        """Presses a button, and returns the text of the file that it should save at `path`."""
-        self.call("Browser.setDownloadBehavior", behavior="allow", downloadPath=str(path.parent))
+    def download(self, label, name, seconds=60):
+        """Presses a button, and returns the text of the file that it should save as `name`."""
+        path = self.folder / name
+        self.call("Browser.setDownloadBehavior", behavior="allow", downloadPath=str(self.folder))
         self.click(label)
         deadline = time.monotonic() + seconds
         while not path.exists():
@@ -77,9 +81,17 @@ class Page:
             time.sleep(0.05)
         return path.read_bytes().decode()
 
-    def choose_file(self, path):
+    def choose_file(self, name, text):
+        """Writes a file in UTF-8, with its line breaks as they are, and gives it to the page."""
+        path = self.folder / name
+        path.write_bytes(text.encode())
         field = self.evaluate("input[type=file]")["objectId"]
-        self.call("DOM.setFileInputFiles", files=[path], objectId=field)
+        self.call("DOM.setFileInputFiles", files=[str(path)], objectId=field)
+
+    def open_file(self, name, text):
+        """Chooses a file, and waits until it's shown."""
+        self.choose_file(name, text)
+        self.wait_for(".file h2", name)
 
     def wait_for(self, selector, text, seconds=180, is_part=False):
         deadline = time.monotonic() + seconds
@@ -89,13 +101,30 @@ class Page:
 
 
 @contextlib.contextmanager
-def open_site(folder):
-    handler = functools.partial(QuietHandler, directory=folder)
+def time_limit(what, most_seconds):
+    start = time.monotonic()
+    yield
+    seconds = time.monotonic() - start
+    print(f"{what} took {seconds:.1f} s", flush=True)
+    assert seconds < most_seconds
+
+
+@contextlib.contextmanager
+def open_page():
+    """Serves the site that SITE names, and gives its page once the first example is shown."""
+    if not find_browser():
+        if "SKIP_FILE" not in os.environ:
+            sys.exit("There's no Chromium.")
+        pathlib.Path(os.environ["SKIP_FILE"]).write_text("There's no Chromium.")
+        sys.exit(0)
+
+    handler = functools.partial(QuietHandler, directory=os.environ["SITE"])
     server = http.server.ThreadingHTTPServer(("127.0.0.1", 0), handler)
     threading.Thread(target=server.serve_forever, daemon=True).start()
-    with tempfile.TemporaryDirectory(ignore_cleanup_errors=True) as profile:
+    with tempfile.TemporaryDirectory(ignore_cleanup_errors=True) as scratch:
+        folder = pathlib.Path(scratch)
         flags = ["--headless", "--remote-debugging-pipe", "--window-size=1280,900",
-                 "--disable-background-networking", f"--user-data-dir={profile}"]
+                 "--disable-background-networking", f"--user-data-dir={folder / 'profile'}"]
         # Chromium has no sandbox for root, which is how a container often runs it.
         if os.geteuid() == 0:
             flags.append("--no-sandbox")
@@ -104,7 +133,9 @@ def open_site(folder):
         command = ["sh", "-c", 'exec "$@" 3<&0 4>&1 >/dev/null 2>&1', "sh", find_browser(), *flags]
         process = subprocess.Popen(command, stdin=subprocess.PIPE, stdout=subprocess.PIPE)
         try:
-            yield Page(process, f"http://127.0.0.1:{server.server_port}/")
+            page = Page(process, f"http://127.0.0.1:{server.server_port}/", folder)
+            page.wait_for(".file h2", "orders.csv")
+            yield page
         finally:
             process.terminate()
             process.wait()
