@@ -153,7 +153,7 @@ fn part_to_try(scene: Scene, layout: Layout, symptom: Symptom) -> Size? {
 
   // A header's names can't be lined up by their types.
   if symptom is :too_few | :too_many and layout.is_header(scene.bytes, scene.fields) { return none }
-  end = if symptom.forms_runs() { scene.last_field().next } else { scene.bytes.size }
+  end = if symptom.forms_runs { scene.last_field().next } else { scene.bytes.size }
   if end <= limit { end } else { none }
 }
 
@@ -226,7 +226,7 @@ fn guesses_for(
     }
     :too_many => quote_guesses.for_loose_quote(scene) + count_guesses.for_long_row(scene, lineup)
     :too_few if plain_shortfall(scene) is none => count_guesses.for_short_row(scene, lineup)
-    :too_few | :shifted | :repeated_header(_, _) | :blank => []
+    :too_few | :shifted | :repeated_header | :blank => []
   }
 }
 
@@ -237,7 +237,8 @@ fn first_impression(scene: Scene, layout: Layout, symptom: Symptom) -> Guess {
   claim if result.change is :repair(repair) {
     repair.start == scene.start() and repair.text.is_empty() and match (symptom, result.cause) {
       (:blank, :blank) => repair.end == scene.bytes.size
-      (:repeated_header(repeat, _), :repeated_header) => repair.end == repeat.end
+      (:repeated_header, :repeated_header) => layout.header is some(header)
+        and header.is_repeated_in(scene.bytes, repair.start, repair.end)
       else => false
     }
   }
@@ -254,8 +255,9 @@ fn first_impression(scene: Scene, layout: Layout, symptom: Symptom) -> Guess {
     :too_few => plain_shortfall(scene)
       else Guess { cause: :missing_value, at: scene.last_field().end }
     :shifted => Guess { cause: :shifted, at: fields[layout.misfits(scene.bytes, fields)[0]].start }
-    :repeated_header(repeat, _) => {
+    :repeated_header => {
       // If it's misread, its last record may run on below it, so the fix goes by its own end.
+      repeat = layout.header?.repeat_at(scene.bytes, start) else panic("there's no header here")
       Guess { cause: :repeated_header, at: start, change: removing(start, repeat.end) }
     }
     :blank => Guess { cause: :blank, at: start, change: removing(start, end) }

@@ -18,8 +18,8 @@ pub type Header {
   pub readonly next: Size,
 }
 
-// The header's text where it comes again, from `start` up to `end`, which is past its line break.
-pub data Repeat { start: Size, end: Size, has_byte_order_mark: Bool }
+// The header's text where it comes again. Its `end` is past its line break.
+pub data Repeat { end: Size, has_byte_order_mark: Bool }
 
 // Whether this is what's read from its start, with a count unless one of its quotes is broken.
 pub spec fn Header.is_read_right(self, bytes: [u8], dialect: Dialect) -> Bool {
@@ -157,9 +157,7 @@ spec fn Header.fills(self, bytes: [u8], start: Int, end: Int) -> Bool {
 // the fields, since a byte order mark keeps a first name's quote from opening.
 pub fn Header.repeat_at(self, bytes: [u8], start: Size) -> Repeat? {
   claim if result is some(repeat) {
-    repeat.start == start
-      and (start < repeat.end or start == bytes.size)
-      and @is_repeated_in(bytes, start, repeat.end)
+    (start < repeat.end or start == bytes.size) and @is_repeated_in(bytes, start, repeat.end)
   }
 
   after_mark = bytes[start..].strip_prefix(byte_order_mark)?.strip_prefix(@text)
@@ -167,7 +165,7 @@ pub fn Header.repeat_at(self, bytes: [u8], start: Size) -> Repeat? {
   if start == @start or rest is not [] | ['\r' | '\n', ..] { return none }
 
   end = bytes.size - rest.size + (if rest.starts_with("\r\n") { 2 } else { min(rest.size, 1) })
-  Repeat { start, end, has_byte_order_mark: after_mark is not none }
+  Repeat { end, has_byte_order_mark: after_mark is not none }
 }
 
 // Whether it has just one kind of separator, and isn't prose such as "Acme, Inc."

@@ -39,8 +39,7 @@ fn worst_stretch(study: Study, first: Size, last: Size) -> Size? {
   claim every stretch in study.stretches {
     if stretch.first <= last and first <= stretch.last {
       result is some(index)
-        and (study.stretches.get(index)?.symptom.is_severe() == true
-          or not stretch.symptom.is_severe())
+        and (study.stretches.get(index)?.is_severe() == true or not stretch.is_severe())
     }
   }
 
@@ -56,7 +55,7 @@ fn worst_stretch(study: Study, first: Size, last: Size) -> Size? {
   prove every index in from..from + touched.size { study.stretches[index] == touched[index - from] }
 
   if touched.is_empty() { return none }
-  from + (touched.find_where(stretch => stretch.symptom.is_severe()) else 0)
+  from + (touched.find_where(stretch => stretch.is_severe()) else 0)
 }
 
 pub fn patches_of(bands: [Band?]) -> List<Patch> {

@@ -131,10 +131,10 @@ fn joins_breaks(study: Study, row: Stretch, fixed: [u8]) -> Bool {
 
   // The repeated headers just above a repeated header go with it too.
   var top = row.first
-  while row.symptom is :repeated_header(_, _)
-      and top > 0
+  while top > 0
+      and row.symptom is :repeated_header
       and study.row_at(top - 1) is some(above)
-      and above.symptom is :repeated_header(_, _) {
+      and above.symptom is :repeated_header {
     top = above.first
   }
 

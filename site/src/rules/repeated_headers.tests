@@ -53,8 +53,8 @@ test "a line that only begins like the header isn't a repeat, with a byte order 
 fn symptom_of_repeat(lead: Str, header: Str) -> (Text, Bool) {
   rows = "1,Ann\n".repeat(9)
   study = analyze("{header}\n{rows}{lead}{header}\n{rows}", Dialect {}).study
-  symptom = study.row_at(10)?.symptom else panic("the repeat is in no finding")
-  (symptom.name, symptom.is_severe())
+  row = study.row_at(10) else panic("the repeat is in no finding")
+  (row.symptom.name, row.is_severe())
 }
 
 // A repeat with no byte order mark is reported for the header's own flaw, if that has one.

@@ -1,44 +1,27 @@
 // Finds the damaged stretches of a file, and says what's wrong with each on its face.
 import ./columns { Layout }
 import ./dialect { Dialect }
-import ./header { Repeat }
 import ./lines { has_break, next_line, text_end }
 import ./scanner { Field, Record, read_fields }
 import ./sheet { Sheet }
 import ./values { content, is_jumbled, kind_of, value_of }
 
-// A repeated header `is_misread` if it isn't read as one record with the right count, which a byte
-// order mark in front of it can bring about.
-pub type Symptom =
-  | broken_quote
-  | swallowed_rows
-  | split_row
-  | too_many
-  | too_few
-  | shifted
-  | repeated_header(repeat: Repeat, is_misread: Bool)
-  | loose_quote
-  | blank
-
-// A symptom that isn't severe leaves every value in its own column.
-pub fn Symptom.is_severe(self) -> Bool {
-  match self {
-    :broken_quote | :swallowed_rows | :split_row | :too_many | :too_few | :shifted => true
-    :repeated_header(_, is_misread) => is_misread
-    :loose_quote | :blank => false
-  }
+// A symptom that `forms_runs` makes a single stretch of neighbors that have it in the same way.
+pub table Symptom | forms_runs: Bool {
+  broken_quote    | false
+  swallowed_rows  | false
+  split_row       | false
+  too_many        | true
+  too_few         | true
+  shifted         | true
+  repeated_header | false
+  loose_quote     | true
+  blank           | true
 }
 
-// Whether neighbors that have it in the same way make a single stretch, with a row for each record.
-pub fn Symptom.forms_runs(self) -> Bool {
-  match self {
-    :too_many | :too_few | :shifted | :loose_quote | :blank => true
-    :broken_quote | :swallowed_rows | :split_row | :repeated_header(_, _) => false
-  }
-}
-
-// The records from index `first` to `last`, with both included.
-pub data Stretch { key first: Size, last: Size, symptom: Symptom }
+// The records from index `first` to `last`, with both included. A repeated header `is_misread` if
+// it isn't read as one record with the right count, which a byte order mark can bring about.
+pub data Stretch { key first: Size, last: Size, symptom: Symptom, is_misread: Bool = false }
 
 // A row that's split over more lines than this is reported in pieces.
 const most_pieces = 30
@@ -47,6 +30,15 @@ const most_pieces = 30
 const most_lines_sampled = 30
 
 pub fn Stretch.has(self, record: Int) -> Bool { @first <= record <= @last }
+
+// A stretch that isn't severe leaves every value in its own column.
+pub fn Stretch.is_severe(self) -> Bool {
+  match @symptom {
+    :broken_quote | :swallowed_rows | :split_row | :too_many | :too_few | :shifted => true
+    :repeated_header => @is_misread
+    :loose_quote | :blank => false
+  }
+}
 
 spec fn is_flawed(record: Record, width: Int) -> Bool {
   record.field_count != width or record.quotes is not :sound
@@ -60,7 +52,7 @@ pub spec fn breaks_an_import(record: Record, width: Int) -> Bool {
 pub spec fn account_for(stretches: [Stretch], records: [Record], width: Int, end: Int) -> Bool {
   every index, record in records {
     index >= end or not is_flawed(record, width) or any stretch in stretches {
-      stretch.has(index) and (stretch.symptom.is_severe() or not breaks_an_import(record, width))
+      stretch.has(index) and (stretch.is_severe() or not breaks_an_import(record, width))
     }
   }
 }
@@ -69,18 +61,19 @@ pub spec fn account_for(stretches: [Stretch], records: [Record], width: Int, end
 pub spec fn is_fair(stretch: Stretch, sheet: Sheet, layout: Layout) -> Bool {
   (stretch.symptom is not :split_row or stretch.first < stretch.last)
     and every index in 0..sheet.records.size {
-      not stretch.has(index) or shows(sheet, layout, index, stretch.symptom, index == stretch.first)
+      not stretch.has(index) or shows(sheet, layout, index, stretch)
     }
 }
 
 // What has to be true of a record for it to be marked, as the first of its stretch or a later one.
-spec fn shows(sheet: Sheet, layout: Layout, index: Size, symptom: Symptom, is_first: Bool) -> Bool {
+spec fn shows(sheet: Sheet, layout: Layout, index: Size, stretch: Stretch) -> Bool {
   opaque
 
   require index < sheet.records.size
 
   (record, fields, width) = (sheet.records[index], sheet.fields(index), layout.width())
-  match symptom {
+  is_first = index == stretch.first
+  match stretch.symptom {
     :broken_quote => if is_first { record.quotes is :broken } else { record.field_count != width }
     :swallowed_rows =>
       is_first and swallower(sheet.bytes, sheet.dialect, layout, fields) is not none
@@ -96,10 +89,11 @@ spec fn shows(sheet: Sheet, layout: Layout, index: Size, symptom: Symptom, is_fi
     :shifted => record.field_count == width
       and layout.misfits(sheet.bytes, fields) returns _
       and layout.misfits(sheet.bytes, fields).size >= 2
-    :repeated_header(repeat, is_misread) => layout.header is some(header)
-      and header.repeat_at(sheet.bytes, repeat.start) == repeat
-      and (if is_first { record.start == repeat.start } else { record.start < repeat.end })
-      and if is_misread {
+    :repeated_header => layout.header is some(header)
+      and sheet.records.get(stretch.first) is some(top)
+      and header.repeat_at(sheet.bytes, top.start) is some(repeat)
+      and record.start < repeat.end
+      and if stretch.is_misread {
         repeat.has_byte_order_mark
       } else {
         is_first and header.matches(sheet.bytes, fields) and not breaks_an_import(record, width)
@@ -163,7 +157,7 @@ pub fn find_stretches(sheet: Sheet, layout: Layout) -> List<Stretch> {
 }
 
 fn continues(sheet: Sheet, previous: Stretch, next: Stretch) -> Bool {
-  next.symptom.forms_runs()
+  next.symptom.forms_runs
     and next.symptom == previous.symptom
     and next.first == previous.last + 1
     and sheet.records[next.first].field_count == sheet.records[previous.last].field_count
@@ -196,13 +190,13 @@ fn repeat_from(sheet: Sheet, layout: Layout, first: Size) -> Stretch? {
     or not header.matches(sheet.bytes, fields)
 
   // With no byte order mark to blame, a flaw is the header's own, and is reported as that flaw.
-  has_flaw = is_misread
-    or record.quotes is :loose
-    or swallower(sheet.bytes, sheet.dialect, layout, fields) is not none
-  if has_flaw and not repeat.has_byte_order_mark { return none }
+  if not repeat.has_byte_order_mark {
+    if is_misread or record.quotes is :loose { return none }
+    if swallower(sheet.bytes, sheet.dialect, layout, fields) is not none { return none }
+  }
 
   last = if is_misread { sheet.record_index(repeat.end - 1) } else { first }
-  Stretch { first, last, symptom: :repeated_header(repeat, is_misread) }
+  Stretch { first, last, symptom: :repeated_header, is_misread }
 }
 
 // The damage that begins with the record at `first`, if any does. It stops before the one at `end`.
@@ -226,7 +220,9 @@ fn stretch_from(sheet: Sheet, layout: Layout, first: Size, end: Size) -> Stretch
 }
 
 fn symptom_of(sheet: Sheet, layout: Layout, index: Size) -> Symptom? {
-  claim if result is some(symptom) { shows(sheet, layout, index, symptom, true) }
+  claim if result is some(symptom) {
+    shows(sheet, layout, index, Stretch { first: index, last: index, symptom })
+  }
 
   record = sheet.records[index]
   if record.is_blank and record.field_count != layout.width() { return :blank }

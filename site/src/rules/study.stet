@@ -121,8 +121,8 @@ pub fn Study.finding(self, index: Size, first_suspect: Size = 0) -> Finding {
 
 pub spec fn Study.first_goes_wrong_in(self, index: Int) -> Bool {
   0 <= index < @stretches.size
-    and @stretches[index].symptom.is_severe()
-    and every earlier in 0..index { not @stretches[earlier].symptom.is_severe() }
+    and @stretches[index].is_severe()
+    and every earlier in 0..index { not @stretches[earlier].is_severe() }
 }
 
 // The stretch where the rows first go wrong, or else the first with a lesser flaw.
@@ -135,7 +135,7 @@ pub fn Study.first_trouble(self) -> Size? {
   claim if result is some(index) { index == 0 or @first_goes_wrong_in(index) }
 
   if @stretches.is_empty() { return none }
-  @stretches.find_where(stretch => stretch.symptom.is_severe()) else 0
+  @stretches.find_where(stretch => stretch.is_severe()) else 0
 }
 
 // The first stretch that isn't over before the given record.
@@ -172,8 +172,8 @@ pub fn Study.row_at(self, record: Size) -> Stretch? {
   claim every stretch in @stretches {
     if stretch.has(record) {
       result
-        == if stretch.symptom.forms_runs() {
-          Stretch { first: record, last: record, symptom: stretch.symptom }
+        == if stretch.symptom.forms_runs {
+          Stretch { ..stretch, first: record, last: record }
         } else {
           stretch
         }
@@ -181,7 +181,7 @@ pub fn Study.row_at(self, record: Size) -> Stretch? {
   }
 
   stretch = @stretches[try @stretch_of(record)]
-  if not stretch.symptom.forms_runs() { return stretch }
+  if not stretch.symptom.forms_runs { return stretch }
   Stretch { ..stretch, first: record, last: record }
 }
 

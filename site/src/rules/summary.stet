@@ -28,8 +28,7 @@ pub fn verdict(study: Study) -> Verdict {
   }
 
   // If there's a severe stretch, it names the first one's first suspect.
-  claim (result.tone is :broken)
-    == (width != 1 and study.stretches.any(it => it.symptom.is_severe()))
+  claim (result.tone is :broken) == (width != 1 and study.stretches.any(it => it.is_severe()))
   claim every index in 0..study.stretches.size {
     if width != 1 and study.first_goes_wrong_in(index) {
       result.headline
@@ -57,7 +56,7 @@ pub fn verdict(study: Study) -> Verdict {
 
   // The stretches are in order, so the first severe one starts above any other.
   prove every stretch in study.stretches {
-    if stretch.symptom.is_severe() {
+    if stretch.is_severe() {
       study.first_trouble() is some(first)
         and study.first_goes_wrong_in(first)
         and study.stretches[first].first <= stretch.first
@@ -89,7 +88,7 @@ fn verdict_on_rows(study: Study) -> Verdict {
 
   finding = study.finding(index)
   suspect = finding.suspects[0]
-  if not finding.stretch.symptom.is_severe() {
+  if not finding.stretch.is_severe() {
     return Verdict {
       tone: :doubtful,
       headline: "The columns line up, but an importer could still stumble.",
@@ -110,7 +109,7 @@ fn verdict_on_rows(study: Study) -> Verdict {
 fn damage_in_one_column(study: Study) -> Text? {
   if study.layout.width() != 1 { return none }
   finding = study.finding(try study.first_trouble())
-  if not finding.stretch.symptom.is_severe() { return none }
+  if not finding.stretch.is_severe() { return none }
 
   blame = "the rows first go wrong at {locate(finding.suspects[0].place)}."
   "If the file has just one column, {blame} {likely_cause(study, finding)}"

@@ -17,7 +17,7 @@ test judge {
   "4,Bay, Al,1.00,"             => (:too_many, :broken)
   "4,Al Bay"                    => (:too_few, :broken)
   "4,Bay,Al,1.00"               => (:shifted, :broken)
-  "id,name,paid,note"           => (:repeated_header(..), :doubtful)
+  "id,name,paid,note"           => (:repeated_header, :doubtful)
   "4,Al Bay,1.00,12\" pipe"     => (:loose_quote, :doubtful)
   ""                            => (:blank, :doubtful)
   "4,Al Bay,1.00,"              => (none, :sound)

@@ -20,7 +20,7 @@ spec fn is_right_lead(study: Study, record: Int, lead: Lead) -> Bool {
     :within(index) => study.stretches.get(index) is some(it) and it.first <= record <= it.last
     :after(index) => study.stretches.get(index) is some(it)
       and it.last < record
-      and it.symptom.is_severe()
+      and it.is_severe()
       and is_clear_from(study, index + 1, record)
     :clear => is_clear_from(study, 0, record)
   }
@@ -29,7 +29,7 @@ spec fn is_right_lead(study: Study, record: Int, lead: Lead) -> Bool {
 // Whether no stretch from index `first` on has the record, or is severe and above it.
 spec fn is_clear_from(study: Study, first: Int, record: Int) -> Bool {
   every index, it in study.stretches {
-    index < first or record < it.first or (it.last < record and not it.symptom.is_severe())
+    index < first or record < it.first or (it.last < record and not it.is_severe())
   }
 }
 
@@ -76,7 +76,7 @@ pub fn follow(study: Study, row: Int, counting: Counting) -> Trail? {
 
   record = place.record - 1
   nearest = study.stretches.find_last_where(stretch => {
-    stretch.has(record) or (stretch.last < record and stretch.symptom.is_severe())
+    stretch.has(record) or (stretch.last < record and stretch.is_severe())
   })
 
   index = nearest else return Trail { place, lead: :clear }

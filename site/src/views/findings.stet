@@ -63,7 +63,7 @@ view Entry(study: Study, index: Size) {
     aria-current={selection.selected == index}
     on.click={selection.select(index)}
   >
-    <span class="dot" class.severe={finding.stretch.symptom.is_severe()}></span>
+    <span class="dot" class.severe={finding.stretch.is_severe()}></span>
     <span class="words">
       <b>{wording.title(suspect.cause, study.sheet.dialect.separator.noun)}</b>
       <small class="muted">{wording.locate(suspect.place)}</small>
@@ -75,6 +75,6 @@ view Entry(study: Study, index: Size) {
     if last > first {
       <span class="badge">"{(last - first + 1).with_commas()} lines"</span>
     }
-    if not finding.stretch.symptom.is_severe() { <span class="badge warning">"Minor"</span> }
+    if not finding.stretch.is_severe() { <span class="badge warning">"Minor"</span> }
   </button>
 }

@@ -45,7 +45,7 @@ pub view Strip(study: Study) {
 
 view Bar(study: Study, band: Band, y: Int) {
   width = study.layout.width()
-  is_severe = band.stretch.map(index => study.stretches[index].symptom.is_severe())
+  is_severe = band.stretch.map(index => study.stretches[index].is_severe())
 
   <g
     class.severe={is_severe == true}

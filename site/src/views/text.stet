@@ -82,7 +82,7 @@ view Line(study: Study, line: Size) {
   index = study.sheet.record_index(start)
   record = study.sheet.records[index]
   stretch = study.stretch_of(index)
-  is_severe = stretch.map(it => study.stretches[it].symptom.is_severe())
+  is_severe = stretch.map(it => study.stretches[it].is_severe())
 
   // A click here is only a shortcut. The strip and the list of findings do the same by keyboard.
   <div
