@@ -4,6 +4,7 @@ import ./groups { Group }
 import ./guesses { Cause }
 import ./line_breaks { lf_left_by_blank_lines, lf_to_keep_apart }
 import ./lines { breaks_before }
+import ./machine { ends_record }
 import ./sheet { Sheet }
 import ./study { Study }
 import ./wording { title }
@@ -52,6 +53,7 @@ pub fn sound_rows(study: Study) -> List<u8> {
     own = bytes[record.start..record.end]
     if study.stretch_of(index) is not none {
       is_below_sound = is_below_sound and record.is_blank
+      proof blank_line_is_one_break(study.sheet, index)
       if is_below_sound { rows.extend(lf_left_by_blank_lines(rows, own)) }
       continue
     }
@@ -63,6 +65,24 @@ pub fn sound_rows(study: Study) -> List<u8> {
   }
 
   rows
+}
+
+// So a blank line has an LF just when it ends in one.
+proof fn blank_line_is_one_break(sheet: Sheet, index: Size) {
+  require index < sheet.records.size
+
+  spec record = sheet.records[index]
+  claim if record.is_blank {
+    (every at in record.start..record.end { sheet.bytes[at] is '\r' | '\n' })
+      and every at in record.start..record.end - 1 { sheet.bytes[at] == '\r' }
+  }
+
+  if record.is_blank {
+    prove sheet.bytes[record.start] == '\r' or ends_record(sheet.bytes, sheet.dialect, record.start)
+    prove ends_record(sheet.bytes, sheet.dialect, record.start)
+      or (sheet.bytes.get(record.start + 1) == '\n'
+        and ends_record(sheet.bytes, sheet.dialect, record.start + 1))
+  }
 }
 
 // An entry for each record before `end` that's in a finding.
