@@ -73,7 +73,10 @@ pub fn analyze(file: [u8], dialect: Dialect?, skipped_lines: Size = 0) -> Analys
     bytes.is_empty()
       or preamble.count + breaks_before(bytes, at) == breaks_before(file, preamble.bytes.size + at)
   } by {
+    // This counts the breaks above the cut,
     breaks_add_up(file, preamble.bytes.size, preamble.bytes.size)
+
+    // and this adds those below it.
     breaks_add_up(file, preamble.bytes.size, preamble.bytes.size + at)
   }
 

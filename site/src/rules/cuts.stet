@@ -77,6 +77,8 @@ fn span_across(file: [u8], dialect: Dialect, cut: Size) -> Span? {
     invariant state == state_after(file, dialect, at) and record <= open <= at
     invariant open < cut or at == 0
     invariant state_after(file, dialect, open) is :between and starts_record(file, dialect, record)
+
+    // No other record or field has started since these two did.
     invariant every earlier in record..at { not ends_record(file, dialect, earlier) }
     invariant every later in open + 1..=at { state_after(file, dialect, later) is not :between }
 

@@ -28,6 +28,7 @@ fn end_of_lines(file: [u8], count: Size) -> Size {
 
   var passed = 0
   for at in 0..file.size {
+    // So the loop returns just after the last line that's wanted.
     invariant passed == breaks_before(file, at)
 
     if passed == count { return at }

@@ -118,10 +118,6 @@ proof fn score_carries_over(reading: Reading, before: [Reading], after: [Reading
 
   prove every earned: Score {
     if obeys_overruling(reading, earned, before) { obeys_overruling(reading, earned, after) }
-  } by {
-    if obeys_overruling(reading, earned, before) {
-      overruling_carries_over(reading, earned, before, after)
-    }
   }
 }
 
